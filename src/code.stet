@@ -1,0 +1,77 @@
+// The bands on a bird, packed into one integer, and the ways in which they can be damaged.
+//
+// Each band is a byte. The left leg is the high half of the word, and a leg's top band is its high
+// byte, so codes that begin with the same bands sort together. A leg's empty slots are at its
+// bottom, which gives each arrangement of bands exactly one integer.
+
+pub const leg_slots = 4
+pub const slot_count = 2 * leg_slots
+
+// A color's number in the plan, which counts from 1.
+pub type Color = u8
+pub const no_band: Color = 0
+
+// A place for a band, from the top of the left leg to the bottom of the right one.
+pub type Slot = Int where 0 <= it < slot_count
+
+pub type Leg = u32
+pub type Code = u64
+
+pub inline fn join(left: Leg, right: Leg) -> Code { (u64(left) << 32) | u64(right) }
+pub inline fn left_leg(code: Code) -> Leg { u32(code >> 32) }
+pub inline fn right_leg(code: Code) -> Leg { u32.wrap(code) }
+
+// Packs a leg's colors, which are listed from the top down.
+pub fn pack_leg(colors: [Color]) -> Leg {
+  require colors.size <= leg_slots
+
+  var leg: Leg = 0
+  for at, color in colors { leg |= u32(color) << (24 - 8 * at) }
+  leg
+}
+
+pub inline fn band_count(leg: Leg) -> Int { leg_slots - leg.trailing_zeros() / 8 }
+
+pub inline fn color_at(code: Code, slot: Slot) -> Color {
+  claim result == code.be_bytes()[slot]
+
+  u8.wrap(code >> shift_of(slot))
+}
+
+pub inline fn with_color(code: Code, slot: Slot, color: Color) -> Code {
+  // Only that slot changes.
+  claim every at in 0..8 {
+    color_at(result, at) == if at == slot { color } else { color_at(code, at) }
+  } by bits
+
+  (code & ~(u64(0xff) << shift_of(slot))) | (u64(color) << shift_of(slot))
+}
+
+pub inline fn without_band(code: Code, slot: Slot) -> Code {
+  // The bands below it on the same leg each move up a slot, and the others stay where they are.
+  claim every at in 0..8 {
+    color_at(result, at)
+      == if at < slot or at / leg_slots != slot / leg_slots {
+        color_at(code, at)
+      } else if at % leg_slots == leg_slots - 1 {
+        no_band
+      } else {
+        color_at(code, at + 1)
+      }
+  } by bits
+
+  whole_leg = if slot < leg_slots { u64(0xffff_ffff) << 32 } else { u64(0xffff_ffff) }
+  from_slot_down = (u64.max_value() >> (8 * slot)) & whole_leg
+  (code & ~from_slot_down) | (((code & from_slot_down) <<% 8) & from_slot_down)
+}
+
+pub inline fn with_legs_swapped(code: Code) -> Code {
+  // Each band moves to the same height on the other leg.
+  claim every at in 0..8 {
+    color_at(result, at) == color_at(code, (at + leg_slots) % slot_count)
+  } by bits
+
+  code.rotate_left(32)
+}
+
+inline fn shift_of(slot: Slot) -> Int { 56 - 8 * slot }
