@@ -1,0 +1,67 @@
+// What one mishap can make a code look like. Each of those appearances is a *form* of the code.
+import ./code { Code, Color, Slot, color_at, no_band, slot_count }
+
+// For each color, the others that it may be read as.
+pub type Confusions { read_as: List<List<Color>> } where read_as.size == 256
+
+pub fn Confusions.new() -> Confusions { Confusions { read_as: List.filled(256, List<Color>()) } }
+
+pub fn Confusions.add(edit self, worn: Color, read: Color) {
+  require worn != no_band, read != no_band
+
+  if worn != read { _ = @read_as[worn].push_unique(read) }
+}
+
+// The rule: a bird looks as it was banded, or has its legs swapped, or has one damaged band.
+pub spec fn Confusions.is_form(self, form: Code, worn: Code) -> Bool {
+  form == worn
+    or form == code.with_legs_swapped(worn)
+    or any slot in 0..slot_count { @is_damaged_at(form, worn, slot) }
+}
+
+spec fn Confusions.is_damaged_at(self, form: Code, worn: Code, slot: Slot) -> Bool {
+  color_at(worn, slot) != no_band
+    and (form == code.without_band(worn, slot)
+      or any read in @read_as[color_at(worn, slot)] { form == code.with_color(worn, slot, read) })
+}
+
+// Replaces the list's items with the forms of this code. A form may be listed more than once.
+pub fn Confusions.list_forms(self, worn: Code, edit forms: List<Code>) {
+  claim every form: Code { forms.has(form) == @is_form(form, worn) }
+
+  forms.clear()
+  for slot in 0..slot_count {
+    invariant every form: Code {
+      forms.has(form) == any done in 0..slot { @is_damaged_at(form, worn, done) }
+    }
+
+    @add_damaged_forms(worn, slot, edit forms)
+  }
+
+  forms.push(code.with_legs_swapped(worn))
+  forms.push(worn)
+}
+
+inline fn Confusions.add_damaged_forms(self, worn: Code, slot: Slot, edit forms: List<Code>) {
+  claim every form: Code {
+    forms.has(form) == ((old forms).has(form) or @is_damaged_at(form, worn, slot))
+  }
+
+  color = color_at(worn, slot)
+  if color == no_band { return }
+  forms.push(code.without_band(worn, slot))
+  for read in @read_as[color] { forms.push(code.with_color(worn, slot, read)) }
+}
+
+pub type Mishap = intact | lost(Slot) | misread(Slot) | swapped
+
+// Works out which mishap turned a code into one of its forms. A swap changes slots in pairs, and a
+// loss changes the number of bands, so only one kind can fit.
+pub fn explain(worn: Code, form: Code) -> Mishap {
+  if form == worn { return :intact }
+  if form == code.with_legs_swapped(worn) { return :swapped }
+
+  // Of two equal bands in a row, this blames the lower one.
+  slot = (worn ^ form).leading_zeros() / 8
+  if form == code.without_band(worn, slot) { :lost(slot) } else { :misread(slot) }
+}
