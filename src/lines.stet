@@ -1,0 +1,37 @@
+// The syntax that the plan, the register and a list of sightings share: lines of words.
+
+// Input that can't be used, with the reason in the user's terms.
+pub data Invalid { message: Text }
+
+// Returns the words that come before the line's comment, if it has one. Only a # that's a word by
+// itself starts a comment, so a bird that's named #12 isn't skipped.
+pub fn words_of(line: [u8]) -> List<Str> {
+  text = line.utf8() else fail Invalid { message: "the line isn't UTF-8" }
+
+  // This covers comments too. In a file whose lines end with a bare CR, one would hide the rest.
+  for char in text.chars {
+    if char != '\t' and char.is_unsafe_to_print() {
+      fail Invalid { message: "the line has a control character" }
+    }
+  }
+
+  var words = List<Str>()
+  for word in text.words() {
+    if word == "#" { break }
+    words.push(word)
+  }
+
+  words
+}
+
+// Calls `handle` with the words of each line that has any, and adds the line's number to a failure.
+pub fn each_line(file: [u8], handle: fn([Str]) fails Invalid) {
+  var line_number = 0
+  for line in (file.strip_prefix("\u{feff}") else file).split('\n') {
+    line_number += 1
+    {
+      words = words_of(line.strip_suffix("\r") else line)
+      if not words.is_empty() { handle(words) }
+    } catch e { fail Invalid { message: "line {line_number}: {e.message}" } }
+  }
+}
