@@ -1,0 +1,67 @@
+// A study's banding plan: the colors, how many bands new birds get, and the likely confusions.
+import ./code { Color, leg_slots }
+import ./lines { Invalid }
+import ./mishaps { Confusions }
+import ./palette { Palette }
+
+type BandCount = Int where 0 <= it <= leg_slots
+
+// How many bands a new code has on each leg.
+pub data Layout { left: BandCount, right: BandCount } where left + right > 0
+
+pub data Plan { palette: Palette, stock: List<Color>, layout: Layout, confusions: Confusions }
+
+pub fn parse(file: [u8]) -> Plan {
+  var colors = Palette.new(), stock = List<Color>(), confusions = Confusions.new()
+  var bands: Layout? = none
+  lines.each_line(file, words => {
+    rest = words[1..]
+    match words[0] {
+      "stock" => for name in rest { stock.push(colors.add(name)) }
+      "other" => for name in rest { _ = colors.add(name) }
+      "bands" => {
+        if bands is not none { fail Invalid { message: "there's already a bands line" } }
+        bands = parse_layout(rest)
+      }
+      "confuse" => {
+        group = two_or_more_colors(colors, rest)
+        for worn in group {
+          for read in group { confusions.add(worn, read) }
+        }
+      }
+      "fade" => {
+        group = two_or_more_colors(colors, rest)
+        for read in group[1..] { confusions.add(group[0], read) }
+      }
+      else => fail Invalid {
+        message: "expected stock, other, bands, confuse or fade, but got '{words[0]}'",
+      }
+    }
+  })
+
+  layout = bands else fail Invalid { message: "the plan needs a line such as: bands 2 2" }
+  Plan { palette: colors, stock, layout, confusions }
+}
+
+fn parse_layout(words: [Str]) -> Layout {
+  if words is [first, second]
+      and parse_band_count(first) is some(left)
+      and parse_band_count(second) is some(right)
+      and left + right > 0 {
+    return Layout { left, right }
+  }
+
+  fail Invalid {
+    message: "bands takes a count from 0 to {leg_slots} for each leg, and they can't both be 0",
+  }
+}
+
+fn parse_band_count(word: Str) -> BandCount? { BandCount.of(try word.to_int()) }
+
+fn two_or_more_colors(colors: Palette, names: [Str]) -> List<Color> {
+  if names.size < 2 {
+    fail Invalid { message: "a confusion needs at least two colors" }
+  }
+
+  names.map(name => colors.color(name))
+}
