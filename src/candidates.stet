@@ -1,0 +1,61 @@
+// Goes through every code that the stock allows, once each, in a good order for picking.
+//
+// A code is a number with a digit for each band. Pass k has the codes whose digits add up to k,
+// modulo the number of colors. Two of those differ in at least two bands, so they pack closely, and
+// in trials with 6 to 13 colors about 5% more codes fitted than with a single pass.
+//
+// A pass doesn't count upward, but takes long strides that wrap around. Counting would fit 10 to
+// 20% more codes, but it would give a whole season's birds the same left leg, so that a glimpse of
+// that leg would tell nothing, and it would use up the first color long before the others.
+import ./code { Code, Color, leg_slots }
+import ./plan { Layout }
+
+// 2^64 over the golden ratio.
+const golden_fraction: u64 = 0x9e37_79b9_7f4a_7c15
+
+pub type Candidates {
+  stock: [Color],
+  layout: Layout,
+  pass_size: Int,
+  stride: Int,
+  pass: Int = 0,
+  position: Int = 0,  // All the digits but the last.
+}
+
+pub fn Candidates.new(stock: [Color], layout: Layout) -> Candidates {
+  pass_size = stock.size.pow(layout.left + layout.right - 1)
+
+  // With no common factor, the strides land on every position before they come back to 0.
+  var stride = Int(u64(pass_size).mul_high(golden_fraction))
+  while stride.gcd(pass_size) != 1 { stride += 1 }
+  Candidates { stock, layout, pass_size, stride }
+}
+
+pub Candidates is Iterator {
+  fn next(edit self) -> Code? {
+    if @pass == @stock.size { return none }
+    candidate = @current()
+    @position += @stride
+    if @position >= @pass_size { @position -= @pass_size }
+    if @position == 0 { @pass += 1 }
+    candidate
+  }
+}
+
+fn Candidates.current(self) -> Code {
+  last_band = @layout.left + @layout.right - 1
+  var candidate: Code = 0, digits = @position, digit_sum = 0
+  for band in 0..last_band {
+    digit = digits % @stock.size
+    digits /= @stock.size
+    digit_sum += digit
+    candidate = code.with_color(candidate, @slot_of(band), @stock[digit])
+  }
+
+  last_digit = (@pass - digit_sum).floor_mod(@stock.size)
+  code.with_color(candidate, @slot_of(last_band), @stock[last_digit])
+}
+
+fn Candidates.slot_of(self, band: Int) -> Int {
+  if band < @layout.left { band } else { leg_slots + band - @layout.left }
+}
