@@ -1,0 +1,70 @@
+// Picks new codes whose forms overlap with no other bird's.
+import ./candidates { Candidates }
+import ./code { Code }
+import ./code_set { CodeSet }
+import ./mishaps { Confusions }
+import ./plan { Plan }
+
+// No sighting fits both birds, whichever mishap each of them has.
+spec fn are_distinguishable(confusions: Confusions, a: Code, b: Code) -> Bool {
+  claim if result { a != b } by { prove confusions.is_form(a, a) }
+
+  every seen: Code {
+    not (confusions.is_form(seen, a) and confusions.is_form(seen, b))
+  }
+}
+
+// Takes each candidate that fits beside the codes in use and those picked so far. It returns fewer
+// than are wanted only when the candidates run out.
+pub fn pick(plan: Plan, in_use: [Code], wanted: Size) -> List<Code> {
+  // A new code can't be mistaken for an old one, or for another new one.
+  claim every picked in result {
+    every worn in in_use { are_distinguishable(plan.confusions, picked, worn) }
+  }
+
+  claim every i in 0..result.size {
+    every j in 0..i { are_distinguishable(plan.confusions, result[i], result[j]) }
+  }
+
+  // Whatever the confusions are, no two birds end up with the same code because of this call.
+  claim every picked in result { not in_use.has(picked) }
+  claim every i in 0..result.size {
+    every j in 0..i { result[i] != result[j] }
+  }
+
+  claim result.size <= wanted
+
+  var taken = CodeSet.new(), forms = List<Code>(), codes = List<Code>()
+  for at, worn in in_use {
+    invariant every i in 0..at { holds_forms(taken, plan.confusions, in_use[i]) }
+
+    plan.confusions.list_forms(worn, edit forms)
+    taken.add_all(forms)
+  }
+
+  for candidate in Candidates.new(plan.stock, plan.layout) {
+    invariant every worn in in_use { holds_forms(taken, plan.confusions, worn) }
+    invariant every picked in codes { holds_forms(taken, plan.confusions, picked) }
+    invariant every picked in codes {
+      every worn in in_use { are_distinguishable(plan.confusions, picked, worn) }
+    }
+
+    invariant every i in 0..codes.size {
+      every j in 0..i { are_distinguishable(plan.confusions, codes[i], codes[j]) }
+    }
+
+    if codes.size == wanted { break }
+    plan.confusions.list_forms(candidate, edit forms)
+    if forms.any(form => taken.has(form)) { continue }
+    taken.add_all(forms)
+    codes.push(candidate)
+  }
+
+  codes
+}
+
+spec fn holds_forms(taken: CodeSet, confusions: Confusions, worn: Code) -> Bool {
+  every form: Code {
+    if confusions.is_form(form, worn) { taken.has(form) }
+  }
+}
