@@ -23,6 +23,13 @@ pub fn Study.plan_text(self) -> Text {
   text
 }
 
+// Each bird is named by its position.
+pub fn Study.register_text(self) -> Text {
+  var text = ""
+  for at, bird in @birds { text += "{at} {bird.written()}\n" }
+  text
+}
+
 pub fn Legs.written(self) -> Text { "{leg_text(@left)}/{leg_text(@right)}" }
 
 fn leg_text(leg: [Hue]) -> Text {
