@@ -1,8 +1,8 @@
 // A set of codes that stays small as it fills up.
 //
 // Picking spends most of its time waiting for lookups here, and makes the most when nearly every
-// form is taken. So up to 64 codes that differ only in the top band of each leg share an entry, with
-// a bit for each, and a crowded set still fits in the processor's cache.
+// form is taken. So up to 64 codes that differ only in the top band of each leg share an entry,
+// with a bit for each, and a crowded set still fits in the processor's cache.
 import ./code { Code }
 
 // The low three bits of each leg's top band choose the bit, and the others choose the entry.
@@ -26,9 +26,12 @@ pub fn CodeSet.add(edit self, member: Code) {
   spec bits = @blocks.get(block_of(member)) else 0
   prove every other: Code {
     if block_of(other) == block_of(member) {
-      ((bits | bit_of(member)) & bit_of(other) != 0) == (other == member or bits & bit_of(other) != 0)
+      ((bits | bit_of(member)) & bit_of(other) != 0)
+        == (other == member or bits & bit_of(other) != 0)
     }
-  } by { has_its_own_bit(member, other, bits) }
+  } by {
+    has_its_own_bit(member, other, bits)
+  }
 
   @blocks.get_or_insert(block_of(member), 0) |= bit_of(member)
 }

@@ -32,6 +32,8 @@ pub fn each_line(file: [u8], handle: fn([Str]) fails Invalid) {
     {
       words = words_of(line.strip_suffix("\r") else line)
       if not words.is_empty() { handle(words) }
-    } catch e { fail Invalid { message: "line {line_number}: {e.message}" } }
+    } catch e {
+      fail Invalid { message: "line {line_number}: {e.message}" }
+    }
   }
 }

@@ -18,7 +18,10 @@ pub data Study {
 
 pub fn Study.plan_text(self) -> Text {
   var text = "bands {@left} {@right}\n"
-  for at, hue in Hue.all { text += "{if at < @stock_size { "stock" } else { "other" }} {hue.name}\n" }
+  for at, hue in Hue.all {
+    text += "{if at < @stock_size { "stock" } else { "other" }} {hue.name}\n"
+  }
+
   for (worn, read) in @fades { text += "fade {worn.name} {read.name}\n" }
   text
 }
