@@ -104,3 +104,31 @@ pub fn describes(notes: [Note], leg: [Hue]) -> Bool {
     :hidden_stretch => describes(notes[1..], leg) or (not leg.is_empty() and describes(notes, leg[1..]))
   }
 }
+
+pub data Noted { left: Notes, right: Notes }
+
+pub fn Noted.written(self) -> Text { "{notes_text(@left)}/{notes_text(@right)}" }
+
+pub fn Noted.fits(self, look: Legs) -> Bool {
+  describes(@left, look.left) and describes(@right, look.right)
+}
+
+// Random notes seldom fit a bird, so this also gives each way to see the first few: in full, with a
+// band unread on each leg, and with either leg hidden.
+pub fn Study.sightings(self, random: Noted) -> List<Noted> {
+  var sightings: List<Noted> = [random]
+  for look in @birds.first_items(2).flat_map(bird => @looks(bird)) {
+    sightings.extend([
+      Noted { left: notes_of(look.left), right: notes_of(look.right) },
+      Noted { left: notes_of(look.left, unread: 0), right: notes_of(look.right, unread: 1) },
+      Noted { left: notes_of(look.left), right: [:hidden_stretch] },
+      Noted { left: [:hidden_stretch], right: notes_of(look.right) },
+    ])
+  }
+
+  sightings.first_items(60)
+}
+
+fn notes_of(leg: [Hue], unread: Int? = none) -> List<Note> {
+  List.filled_by(leg.size, at => if unread == at { Note.unread_band } else { Note.band(leg[at]) })
+}
