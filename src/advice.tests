@@ -1,0 +1,58 @@
+import ./index { Index }
+import ./model { Legs, Noted, Study }
+import ./plan { Plan }
+import ./sighting
+
+fn advise(parsed: Plan, birds: [Text], seen: Str) -> Check? {
+  codes = birds.map(written => parsed.palette.parse_code(written))
+  best_check(codes, Index.new(parsed.confusions, codes).find(sighting.parse(seen, parsed.palette)))
+}
+
+// For each color that a close look could find in this slot, the birds that could show it. The
+// model's plan numbers the colors in order from 1.
+fn plain_outcomes(study: Study, noted: Noted, slot: Int) -> Map<Color, List<Bird>> {
+  var outcomes = Map<Color, List<Bird>>()
+  for bird, legs in study.birds {
+    var real = legs.after_losses().filter(look => noted.fits(look))
+    if study.readings(legs).any(look => noted.fits(look)) { real.push(legs) }
+    for look in real {
+      band = if slot < 4 { look.left.get(slot) } else { look.right.get(slot - 4) }
+      _ = outcomes.get_or_insert(band.map(hue => u8(Int(hue) + 1)) else 0, [])
+        .push_unique(u32(bird))
+    }
+  }
+
+  outcomes
+}
+
+fn worst_case(outcomes: Map<Color, List<Bird>>) -> Int? {
+  outcomes.map((_, birds) => birds.size).max()
+}
+
+test "the check keeps the real bird, and no other band does better" (study: Study, random: Noted) {
+  parsed = plan.parse(study.plan_text())
+  for noted in study.sightings(random).first_items(9) {
+    by_slot = List.filled_by(8, slot => plain_outcomes(study, noted, slot))
+    fitting = study.birds.count(bird => study.looks(bird).any(look => noted.fits(look)))
+    useful = by_slot.filter(outcomes => outcomes.any((_, birds) => birds.size < fitting))
+    check = advise(parsed, study.birds.map(bird => bird.written()), noted.written()) else {
+      expect useful.is_empty()
+      continue
+    }
+
+    outcomes = Map.of(check.outcomes, outcome => (outcome.color, outcome.birds))
+    expect outcomes == by_slot[check.slot] and useful.has(outcomes)
+    expect worst_case(outcomes) == useful.filter_map(other => worst_case(other)).min()
+  }
+}
+
+test "of two bands with the same worst case, the one that splits the rest is chosen" {
+  parsed = plan.parse("stock a b c\nbands 1 1")
+  expect advise(parsed, ["a/a", "a/a", "b/b", "b/c"], "?/?")?.slot == 4
+}
+
+test "there's nothing to check for one bird, or for two that each lost what told them apart" {
+  parsed = plan.parse("stock a b c\nbands 2 1")
+  expect advise(parsed, ["a,b/c"], "*/*") is none
+  expect advise(parsed, ["a,b/c", "a,c/c"], "a/c") is none
+}
