@@ -1,0 +1,68 @@
+import ./model { Noted, Study }
+import ./plan
+
+fn resolver_for(plan_text: Str, register_text: Str) -> Resolver {
+  study = plan.parse(plan_text)
+  Resolver.new(study, register.parse(register_text, study.palette))
+}
+
+fn resolve(birds: Str, seen: Str) -> Text {
+  resolver_for("stock R O G B W\nbands 2 2\nconfuse R O\nfade B W", birds).resolve(seen).text
+}
+
+test "each bird is listed with the mishap that would explain it" {
+  expect resolve("A1 R,G/W\nA2 W/R,G\nA3 R,G/B\nA4 R,G/O,W\nA5 R,G/G", "R,G/W") == """
+    R,G/W fits 4 birds
+      A1  R,G/W  as banded
+      A2  W/R,G  if left and right were swapped
+      A3  R,G/B  if right band 1 (B) was read as W
+      A4  R,G/O,W  if right band 1 (O) was lost
+      check right band 1:
+        R: A2
+        B: A3
+        W: A1 A4
+    """
+}
+
+test "a bird is listed once, however many mishaps could explain it" {
+  expect resolve("A1 O,O,G/B", "O,G/B") == """
+    O,G/B fits 1 bird
+      A1  O,O,G/B  if left band 2 (O) was lost
+    """
+  expect resolve("A1 O,R/B", "R,*/B") == """
+    R,*/B fits 1 bird
+      A1  O,R/B  if left band 1 (O) was lost, or if left band 1 (O) was read as R
+    """
+}
+
+test "a missing band can be the detail that decides" {
+  expect resolve("A1 G/B\nA2 G/G,G,B", "G/?").contains("fits 1 bird")
+  expect resolve("A1 G/B\nA2 G/B,B,B", "G/B,*").ends_with("band 2:\n    none: A1\n    B: A2")
+}
+
+test "old birds with the same code are all reported" {
+  expect resolve("A1 G/B\nA2 G/B", "G/B") == """
+    G/B fits 2 birds
+      A1  G/B  as banded
+      A2  G/B  as banded
+      no single band would tell them apart
+    """
+}
+
+expect resolve("A1 G,G/B,B", "G/B") == "G/B fits 0 birds"
+expect resolve("", "*/*") == "*/* fits 0 birds"
+
+test "the report names just the birds that fit" (study: Study, random: Noted) {
+  resolver = resolver_for(study.plan_text(), study.register_text())
+  looks = study.birds.map(bird => study.looks(bird))
+  for noted in study.sightings(random) {
+    var expected = List<Text>()
+    for at, bird in study.birds {
+      if looks[at].any(look => noted.fits(look)) { expected.push("  {at}  {bird.written()}  ") }
+    }
+
+    report = resolver.resolve(noted.written())
+    expect report.bird_count == expected.size
+    for at, start in expected { expect report.text.lines()[at + 1].starts_with(start) }
+  }
+}
