@@ -5,11 +5,14 @@ import system
 import ./lines { Invalid }
 import ./plan { Plan }
 import ./register { Prefix, TooFewCodes }
+import ./report { Resolver }
 
 // Issues leg-band color codes that survive a mishap, and works out which birds a sighting could be.
 type Command =
   // add new codes to the register, and print them
   | issue(plan: cli.File, register: cli.File, count: Count, IssueOptions)
+  // list the birds that fit each sighting, such as 'R,?/*', or each line of standard input
+  | resolve(plan: cli.File, register: cli.File, sighting: List<Text>)
 
 type Count = Size where it > 0, "has to be at least 1"
 
@@ -25,6 +28,10 @@ table Exit     | code: u8 {
   fell_short   | 1
   bad_input    | 2
   write_failed | 3
+}
+
+fn Exit.or_worse(self, other: Exit) -> Exit {
+  if other.code > @code { other } else { self }
 }
 
 data Failure { exit: Exit, message: Text }
@@ -44,6 +51,10 @@ fn run(command: Command) -> Exit {
     :issue(plan_file, register_file, count, options) => {
       issue(read_plan(plan_file.path()), register_file.path(), count, options.prefix)
       :done
+    }
+    :resolve(plan_file, register_file, sightings) => {
+      resolver = read_resolver(read_plan(plan_file.path()), register_file.path())
+      if sightings.is_empty() { resolve_input(resolver) } else { resolve_all(resolver, sightings) }
     }
   }
 }
@@ -76,6 +87,54 @@ fn issue(study: Plan, path: Path, count: Count, prefix: Prefix) {
       message: "the new codes are at the end of the register, but couldn't be printed: {e.unquoted()}",
     }
   }
+}
+
+// A bad sighting doesn't stop the rest. The worst outcome decides the exit code.
+fn resolve_all(resolver: Resolver, sightings: [Text]) -> Exit {
+  var exit = Exit.done
+  for at, written in sightings {
+    outcome = answer(resolver, written) catch e { refuse("sighting {at + 1}", e) }
+    exit = exit.or_worse(outcome)
+  }
+
+  exit
+}
+
+fn resolve_input(resolver: Resolver) -> Exit {
+  var exit = Exit.done, line_number = 0
+  io.each_stdin_line(line => {
+    line_number += 1
+    outcome = answer_line(resolver, line) catch e { refuse("line {line_number}", e) }
+    exit = exit.or_worse(outcome)
+  }) catch e {
+    fail Failure { exit: :bad_input, message: "{e.unquoted()}" }
+  }
+
+  exit
+}
+
+fn answer_line(resolver: Resolver, line: [u8]) -> Exit {
+  match lines.words_of(line) {
+    [] => :done
+    [written] => answer(resolver, written)
+    else => fail Invalid { message: "expected one sighting, with no spaces in it" }
+  }
+}
+
+fn answer(resolver: Resolver, written: Str) -> Exit {
+  found = resolver.resolve(written)
+  Console.print(found.text)
+  if found.bird_count == 0 { :fell_short } else { :done }
+}
+
+fn refuse(place: Str, problem: Invalid) -> Exit {
+  print_error("{place}: {problem.message}")
+  :bad_input
+}
+
+fn read_resolver(take study: Plan, path: Path) -> Resolver {
+  birds = register.parse(read(path), study.palette) catch Invalid(e) { fail invalid_file(path, e) }
+  Resolver.new(study, birds)
 }
 
 fn read_plan(path: Path) -> Plan {

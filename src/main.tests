@@ -64,3 +64,69 @@ test "codes that couldn't be printed stay in the register" with scenarios {
     expect read_file("birds") == old_birds + "new-1 R,R/R,R\n"
   })
 }
+
+const three_birds = """
+  R,?/G,B fits 3 birds
+    A17  R,O/G,B  as banded
+    A52  R,W/G,B  as banded
+    B03  G,B/R,M  if left and right were swapped
+    check left band 2:
+      O: A17
+      B: B03
+      W: A52
+
+  """
+
+const one_bird = "G,B/M fits 1 bird\n  B03  G,B/R,M  if right band 1 (R) was lost\n"
+
+test "resolve takes sightings as operands, or else as lines" with scenarios {
+  with_tool(() => {
+    expected = CommandResult { stdout: three_birds + one_bird }
+    expect run_command("resolve plan birds 'R,?/G,B' G,B/M") == expected
+    expect run_command("resolve plan birds", input: "# dawn\r\nR,?/G,B\r\n\r\nG,B/M # pond")
+      == expected
+  })
+}
+
+test "a sighting that fits no bird, or can't be read, doesn't stop the rest" with scenarios {
+  with_tool(() => {
+    expect run_command("resolve plan birds W/W G,B/M")
+      == CommandResult { exit_code: 1, stdout: "W/W fits 0 birds\n" + one_bird }
+    expect run_command("resolve plan birds", input: "\nX/R\nW/W\nR, O/G\nG,B/M\n")
+      == CommandResult {
+        exit_code: 2,
+        stdout: "W/W fits 0 birds\n" + one_bird,
+        stderr: "bandcodes: line 2: 'X' isn't one of the plan's colors\n"
+          + "bandcodes: line 4: expected one sighting, with no spaces in it\n",
+      }
+
+    expect run_command("resolve plan birds ''").exit_code == 2
+  })
+}
+
+test "nothing is resolved against a register that's only partly understood" with scenarios {
+  with_tool(() => {
+    write_file("birds", old_birds + "C1 R,P/G,B\n")
+    expect run_command("resolve plan birds G,B/M")
+      == refusal(2, "birds: line 4: 'P' isn't one of the plan's colors")
+  })
+}
+
+test "a reader sees the register from before an issue or after it" with scenarios {
+  with_tool(() => check_concurrent("issue plan birds 2", "resolve plan birds '*/*'"))
+}
+
+// Changes one byte of a valid file, or cuts the file short there.
+test "a damaged file or sighting never crashes the tool" (position: u8, new_byte: u8?)
+    with scenarios {
+  (name, text) = each(("plan", plan_text), ("birds", old_birds), ("seen", "*,R,?/none\n"))
+  var damaged = copy text.bytes
+  at = Int(position) % damaged.size
+  if new_byte is some(byte) { damaged[at] = byte } else { damaged.truncate(at) }
+  with_tool(() => {
+    write_file(name, damaged)
+    input = if name == "seen" { damaged[..] } else { "*/*".bytes }
+    expect run_command("resolve plan birds", input: input).exit_code <= 2
+    expect run_command("issue plan birds 1").exit_code <= 2
+  })
+}

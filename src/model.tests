@@ -85,15 +85,19 @@ pub fn Study.can_confuse(self, one: Legs, other: Legs) -> Bool {
 
 // What an observer noted of one leg, from the top down.
 pub type Note = band(Hue) | unread_band | hidden_stretch
-pub type Notes = List<Note> where it.count(note => note is not :hidden_stretch) <= 4 and it.size <= 7
+
+pub type Notes = List<Note>
+  where it.count(note => note is not :hidden_stretch) <= 4 and it.size <= 7
 
 pub fn notes_text(notes: [Note]) -> Text {
   if notes.is_empty() { return "none" }
-  notes.map(note => match note {
-    :band(hue) => hue.name
-    :unread_band => "?"
-    :hidden_stretch => "*"
-  }).join(",")
+  notes
+    .map(note => match note {
+      :band(hue) => hue.name
+      :unread_band => "?"
+      :hidden_stretch => "*"
+    })
+    .join(",")
 }
 
 pub fn describes(notes: [Note], leg: [Hue]) -> Bool {
@@ -101,7 +105,8 @@ pub fn describes(notes: [Note], leg: [Hue]) -> Bool {
   match first {
     :band(hue) => leg.first() == hue and describes(notes[1..], leg[1..])
     :unread_band => not leg.is_empty() and describes(notes[1..], leg[1..])
-    :hidden_stretch => describes(notes[1..], leg) or (not leg.is_empty() and describes(notes, leg[1..]))
+    :hidden_stretch =>
+      describes(notes[1..], leg) or (not leg.is_empty() and describes(notes, leg[1..]))
   }
 }
 
