@@ -14,6 +14,8 @@ pub const no_band: Color = 0
 // A place for a band, from the top of the left leg to the bottom of the right one.
 pub type Slot = Int where 0 <= it < slot_count
 
+pub type BandCount = Int where 0 <= it <= leg_slots
+
 pub type Leg = u32
 pub type Code = u64
 

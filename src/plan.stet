@@ -1,10 +1,8 @@
 // A study's banding plan: the colors, how many bands new birds get, and the likely confusions.
-import ./code { Color, leg_slots }
+import ./code { BandCount, Color, leg_slots }
 import ./lines { Invalid }
 import ./mishaps { Confusions }
 import ./palette { Palette }
-
-type BandCount = Int where 0 <= it <= leg_slots
 
 // How many bands a new code has on each leg.
 pub data Layout { left: BandCount, right: BandCount } where left + right > 0

@@ -1,6 +1,6 @@
 // A sighting, which may be partial. It's written like a code, with ? for a band whose color wasn't
 // made out, and * for a stretch of leg that wasn't seen and may have any number of bands.
-import ./code { Color, Leg, leg_slots }
+import ./code { BandCount, Color, Leg, leg_slots }
 import ./palette { Palette }
 
 pub data Sighting { left: LegPattern, right: LegPattern }
@@ -8,9 +8,10 @@ pub data Sighting { left: LegPattern, right: LegPattern }
 // The legs that fit one side of a sighting. Each way to fill its hidden stretches is a Shape.
 // Every leg that fits lies from `low` to `high`, which are equal if the whole leg was read.
 pub type LegPattern { shapes: List<Shape>, pub readonly low: Leg, pub readonly high: Leg }
+  claim every shape in @shapes { @low <= shape.lowest_leg() and shape.highest_leg() <= @high }
 
 // The legs that have `size` bands, and have these colors in the bytes that `known` covers.
-data Shape { size: Int, known: u32, colors: u32 }
+data Shape { size: BandCount, known: u32, colors: u32 }
 
 pub fn parse(text: Str, names: Palette) -> Sighting {
   (left, right) = palette.split_legs(text)
@@ -32,7 +33,7 @@ fn parse_leg(text: Str, names: Palette) -> LegPattern {
     }
   }
 
-  low = shapes.map(shape => shape.colors).min() else fail palette.too_many_bands()
+  low = shapes.map(shape => shape.lowest_leg()).min() else fail palette.too_many_bands()
   high = shapes.map(shape => shape.highest_leg()).max() else panic("there's a shape")
   LegPattern { shapes, low, high }
 }
@@ -58,13 +59,23 @@ fn Shape.with_band(self, seen: Color?) -> Shape? {
   }
 }
 
+fn Shape.lowest_leg(self) -> Leg { @colors }
+
 fn Shape.highest_leg(self) -> Leg {
   empty_slots = u32(u64(0xffff_ffff) >> (8 * @size))
   @colors | ~(@known | empty_slots)
 }
 
+inline fn Shape.fits(self, leg: Leg) -> Bool {
+  claim if result { @lowest_leg() <= leg <= @highest_leg() } by bits
+
+  leg & @known == @colors and code.band_count(leg) == @size
+}
+
 pub inline fn LegPattern.fits(self, leg: Leg) -> Bool {
-  @shapes.any(shape => leg & shape.known == shape.colors and code.band_count(leg) == shape.size)
+  claim if result { @low <= leg <= @high }
+
+  @shapes.any(shape => shape.fits(leg))
 }
 
 // Returns the part of a list that could fit, if the list is sorted by the leg that `leg_of` gives.
