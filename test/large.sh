@@ -1,0 +1,36 @@
+#!/bin/sh
+# Runs the built program, $PROGRAM, on a study of 100,000 birds. It runs in an empty folder.
+set -eu
+
+printf 'stock R O Y G B W K P M L S T U V\nbands 3 3\nconfuse R O P\nfade B W\n' > plan
+: > birds
+
+# The second run has to keep clear of the first one's codes.
+"$PROGRAM" issue plan birds 50000 > printed
+"$PROGRAM" issue plan birds 50000 >> printed
+cmp printed birds
+test "$(wc -l < birds)" -eq 100000
+cut -d ' ' -f 1 birds > names
+
+# Damages every bird's code with a sed script. Each sighting has to fit its own bird and no other.
+expect_own_bird() {
+  cut -d ' ' -f 2 birds | sed "$1" | "$PROGRAM" resolve plan birds > report
+  awk '/^  / { print $1 }' report | cmp names -
+}
+
+expect_own_bird ''
+expect_own_bird 's|^.,||'
+expect_own_bird 's|,.\(,.\)$|\1|'
+expect_own_bird 's|\(.*\)/\(.*\)|\2/\1|'
+expect_own_bird 's|R|P|'
+expect_own_bird 's|B|W|'
+
+"$PROGRAM" resolve plan birds '*/*' > report
+test "$(head -n 1 report)" = '*/* fits 100,000 birds'
+
+# This tries all 7.5 million codes.
+code=0
+"$PROGRAM" issue plan birds 1000000 2> error || code=$?
+test "$code" -eq 1
+grep -q 'found room for only' error
+cmp printed birds
