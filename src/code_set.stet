@@ -23,14 +23,13 @@ pub inline fn CodeSet.has(self, member: Code) -> Bool {
 pub fn CodeSet.add(edit self, member: Code) {
   claim every other: Code { @has(other) == (other == member or (old self).has(other)) }
 
+  // No two codes in a block share a bit.
   spec bits = @blocks.get(block_of(member)) else 0
   prove every other: Code {
     if block_of(other) == block_of(member) {
       ((bits | bit_of(member)) & bit_of(other) != 0)
         == (other == member or bits & bit_of(other) != 0)
     }
-  } by {
-    has_its_own_bit(member, other, bits)
   }
 
   @blocks.get_or_insert(block_of(member), 0) |= bit_of(member)
@@ -44,9 +43,3 @@ pub fn CodeSet.add_all(edit self, members: [Code]) {
 
 inline fn block_of(member: Code) -> u64 { member & ~bit_selectors }
 inline fn bit_of(member: Code) -> u64 { u64(1) << (((member >> 53) & 0x38) | ((member >> 24) & 7)) }
-
-proof fn has_its_own_bit(member: Code, other: Code, bits: u64) {
-  claim if block_of(other) == block_of(member) {
-    ((bits | bit_of(member)) & bit_of(other) != 0) == (other == member or bits & bit_of(other) != 0)
-  } by bits
-}

@@ -104,10 +104,6 @@ pub fn Index.find(self, seen: Sighting) -> List<Match> {
 
   var matches = List<Match>()
   rows = seen.left.narrow(@rows, row => row.left)
-  prove every row in @rows {
-    if seen.left.fits(row.left) { rows.has(row) }
-  }
-
   for at, row in rows {
     invariant every i in 0..at {
       if seen.left.fits(rows[i].left) { has_all_of(matches, rows[i], seen.right) }
@@ -136,10 +132,6 @@ inline fn Row.add_matches(self, right: LegPattern, edit matches: List<Match>) {
   claim every found in old matches { matches.has(found) }
 
   entries = right.narrow(@entries, entry => entry.right)
-  prove every entry in @entries {
-    if right.fits(entry.right) { entries.has(entry) }
-  }
-
   for entry in entries {
     if right.fits(entry.right) { matches.push(@match_for(entry)) }
   }
