@@ -14,3 +14,13 @@
 6. The detail that I'm told to check never rules out the bird that I really saw.
 
 ## Other rules
+- Swapped legs count as the bird's one mishap, so a sighting that's swapped and also misread may not list the bird. `?` and `*` don't count as mishaps.
+- Confusions don't chain: listing R with O, and O with Y, doesn't confuse R with Y.
+- Color names are case-sensitive, so `b` and `B` can be two blues. A color can't be named `none`, or have `,`, `/`, `?` or `*` in its name.
+- Old codes may have any number of bands up to the limit, and may be equal. Birds' names have to be unique.
+- One line that can't be understood in the plan or the register stops the command. A bad sighting is reported, and the rest are still resolved.
+- `#12` is a word and not a comment. Control characters other than tabs are refused, even in a comment. CR LF and a byte-order mark are accepted.
+- `issue` never creates the register, since a mistyped name would hand out every code again.
+- A new bird is named with the prefix and the lowest number that's free. The same files always give the same codes.
+- Codes that were saved but couldn't be printed stay in the register.
+- Birds are reported in the register's order. One that fits as banded is shown without the mishaps that would also fit.
