@@ -24,11 +24,14 @@ pub type Candidates {
 
 pub fn Candidates.new(stock: [Color], layout: Layout) -> Candidates {
   pass_size = stock.size.pow(layout.left + layout.right - 1)
+  Candidates { stock, layout, pass_size, stride: stride_for(pass_size) }
+}
 
-  // With no common factor, the strides land on every position before they come back to 0.
+// With no common factor, the strides land on every position before they come back to 0.
+pub fn stride_for(pass_size: Int) -> Int {
   var stride = Int(u64(pass_size).mul_high(golden_fraction))
   while stride.gcd(pass_size) != 1 { stride += 1 }
-  Candidates { stock, layout, pass_size, stride }
+  stride
 }
 
 pub Candidates is Iterator {

@@ -12,6 +12,8 @@ pub fn Confusions.add(edit self, worn: Color, read: Color) {
   if worn != read { _ = @read_as[worn].push_unique(read) }
 }
 
+pub inline fn Confusions.readings_of(self, worn: Color) -> [Color] { @read_as[worn] }
+
 // The rule: a bird looks as it was banded, or has its legs swapped, or has one damaged band.
 pub spec fn Confusions.is_form(self, form: Code, worn: Code) -> Bool {
   form == worn

@@ -39,6 +39,8 @@ pub fn Palette.color(self, name: Str) -> Color {
   @colors.get(name) else fail Invalid { message: "'{name}' isn't one of the plan's colors" }
 }
 
+pub fn Palette.size(self) -> Size { @names.size }
+
 pub fn Palette.name(self, color: Color) -> Str { @names[Int(color) - 1] }
 
 // Splits a code or a sighting into its left and right legs.

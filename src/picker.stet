@@ -2,8 +2,13 @@
 import ./candidates { Candidates }
 import ./code { Code }
 import ./code_set { CodeSet }
+import ./form_grid
 import ./mishaps { Confusions }
 import ./plan { Plan }
+import ./sieve
+
+// Past this many bits of the sieve's grid for each bird, a set of the forms is smaller.
+const max_bits_per_bird = 2048
 
 // No sighting fits both birds, whichever mishap each of them has.
 spec fn are_distinguishable(confusions: Confusions, a: Code, b: Code) -> Bool {
@@ -17,6 +22,17 @@ spec fn are_distinguishable(confusions: Confusions, a: Code, b: Code) -> Bool {
 // Takes each candidate that fits beside the codes in use and those picked so far. It returns fewer
 // than are wanted only when the candidates run out.
 pub fn pick(plan: Plan, in_use: [Code], wanted: Size) -> List<Code> {
+  tested claim same as pick_one_by_one
+
+  if form_grid.size_for(plan.stock, plan.layout) is some(bits)
+      and bits / max_bits_per_bird <= in_use.size + wanted {
+    sieve.pick(plan, in_use, wanted)
+  } else {
+    pick_one_by_one(plan, in_use, wanted)
+  }
+}
+
+pub fn pick_one_by_one(plan: Plan, in_use: [Code], wanted: Size) -> List<Code> {
   // A new code can't be mistaken for an old one, or for another new one.
   claim every picked in result {
     every worn in in_use { are_distinguishable(plan.confusions, picked, worn) }

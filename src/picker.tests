@@ -36,3 +36,9 @@ test "an old code with more bands blocks the code that it becomes by losing one"
 test "ten colors, two to a leg, give over 450 codes" {
   expect pick(plans.parse("stock a b c d e f g h i j\nbands 2 2"), [], 10_000).size > 450
 }
+
+test "a plan that's too large for the sieve still gives codes" {
+  (colors, bands) = each((58, "1 1"), (16, "4 0"), (255, "4 4"))
+  parsed = plans.parse("bands {bands}\nstock {List.filled_by(colors, i => "c{i}").join(" ")}")
+  expect pick(parsed, [], 20).size == 20
+}

@@ -7,7 +7,11 @@ import ./palette { Palette }
 // How many bands a new code has on each leg.
 pub data Layout { left: BandCount, right: BandCount } where left + right > 0
 
-pub data Plan { palette: Palette, stock: List<Color>, layout: Layout, confusions: Confusions }
+pub data Plan { palette: Palette, stock: Stock, layout: Layout, confusions: Confusions }
+
+// Colors are numbered as they're listed, so none is in stock twice.
+type Stock = List<Color>
+  where not it.has(code.no_band) and every i in 1..it.size { it[i - 1] < it[i] }
 
 pub fn parse(file: [u8]) -> Plan {
   var colors = Palette.new(), stock = List<Color>(), confusions = Confusions.new()

@@ -1,0 +1,219 @@
+// The forms that are taken, as a grid of bits with a row for each left leg and a column for each
+// right one. A swap of unequal legs, or a misreading as a color that isn't in stock, has no place
+// in it. Those *strays* go in a set.
+import hint
+import ./code { Code, Color }
+import ./code_set { CodeSet }
+import ./leg_table { Forms, LegNumber, LegTable, max_legs }
+import ./mishaps { Confusions }
+import ./plan { Layout }
+
+// One load has to cover a bit for each color, wherever in a byte they begin.
+const bits_per_load = 57
+pub type ColorCount = Int where 0 < it <= bits_per_load
+
+pub type FormGrid {
+  color_count: ColorCount,
+  confusions: Confusions,
+  left: LegTable,
+  right: LegTable,
+  has_equal_legs: Bool,
+  bits: Bits,
+  has_strays: Bool,
+  strays: CodeSet = CodeSet.new(),
+  forms: List<Code> = [],  // Scratch space.
+}
+
+// Returns the number of bits in the plan's grid, or none if it has too many colors or legs for one.
+pub fn size_for(stock: [Color], layout: Layout) -> Int? {
+  colors = try ColorCount.of(stock.size)
+  rows = leg_table.count_legs(colors, layout.left)
+  columns = leg_table.count_legs(colors, layout.right)
+  if max(rows, columns) <= max_legs { rows * columns } else { none }
+}
+
+pub fn FormGrid.new(stock: [Color], layout: Layout, confusions: Confusions) -> FormGrid {
+  require layout.right > 0
+
+  has_equal_legs = layout.left == layout.right
+  left = LegTable.new(stock, layout.left, confusions)
+  right = if has_equal_legs { left } else { LegTable.new(stock, layout.right, confusions) }
+  FormGrid {
+    color_count: stock.size,
+    confusions,
+    bits: Bits.new(left.leg_count, right.leg_count),
+    left,
+    right,
+    has_equal_legs,
+    has_strays: not has_equal_legs
+      or stock.any(color => confusions.readings_of(color).any(read => not stock.has(read))),
+  }
+}
+
+// Takes all the forms of these codes, which needn't be of the plan's stock or layout.
+pub simd fn FormGrid.add_worn(edit self, codes: [Code]) {
+  for worn in codes {
+    if @left.whole_number_of(code.left_leg(worn)) is some(left)
+        and @right.whole_number_of(code.right_leg(worn)) is some(right) {
+      @add(left, right)
+    } else {
+      @add_form_by_form(worn)
+    }
+  }
+}
+
+// Whether the code with these legs could lose a band, and then look like a form that's taken.
+pub inline fn FormGrid.has_taken_loss(self, left: LegNumber, right: LegNumber) -> Bool {
+  @bits.has_either(@left.entries[left].losses, right, left, @right.entries[right].losses)
+}
+
+// Takes the forms of the code with these legs if they're all free, and returns whether they were.
+pub inline fn FormGrid.add_if_free(edit self, left: LegNumber, right: LegNumber) -> Bool {
+  (on_left, on_right) = (@left.entries[left], @right.entries[right])
+  is_taken = @has_taken_loss(left, right)
+    | @bits.has_either(on_left.misreads, right, left, on_right.misreads)
+    | @bits.has(left, right)
+    | (@has_equal_legs and @bits.has(right, left))
+  if is_taken { return false }
+  if (on_left.has_more_misreads | on_right.has_more_misreads | @has_strays)
+      and @has_taken_extra(left, right) {
+    return false
+  }
+
+  @add(left, right)
+  true
+}
+
+inline fn FormGrid.add(edit self, left: LegNumber, right: LegNumber) {
+  (on_left, on_right) = (@left.entries[left], @right.entries[right])
+  @bits.set_both(on_left.losses, right, left, on_right.losses)
+  @bits.set_both(on_left.misreads, right, left, on_right.misreads)
+  @bits.set(left, right)
+  if @has_equal_legs { @bits.set(right, left) }
+  if on_left.has_more_misreads | on_right.has_more_misreads | @has_strays {
+    @add_extras(left, right)
+  }
+}
+
+// The extra forms are the strays, and the misreads that a leg's entry has no room for.
+fn FormGrid.has_taken_extra(edit self, left: LegNumber, right: LegNumber) -> Bool {
+  hint.no_inline()
+  if @left.more_misreads_of(left).any(misread => @bits.has(misread, right)) { return true }
+  if @right.more_misreads_of(right).any(misread => @bits.has(left, misread)) { return true }
+  if not @has_strays { return false }
+  @confusions.list_forms(@code_of(left, right), edit @forms)
+  @forms.any(form => @strays.has(form))
+}
+
+fn FormGrid.add_extras(edit self, left: LegNumber, right: LegNumber) {
+  hint.no_inline()
+  if @has_strays { return @add_form_by_form(@code_of(left, right)) }
+  for misread in @left.more_misreads_of(left) { @bits.set(misread, right) }
+  for misread in @right.more_misreads_of(right) { @bits.set(left, misread) }
+}
+
+fn FormGrid.add_form_by_form(edit self, worn: Code) {
+  hint.no_inline()
+  @confusions.list_forms(worn, edit @forms)
+  for form in @forms {
+    if @left.number_of(code.left_leg(form)) is some(left)
+        and @right.number_of(code.right_leg(form)) is some(right) {
+      @bits.set(left, right)
+    } else if @has_strays {
+      @strays.add(form)
+    }
+  }
+}
+
+pub inline fn FormGrid.code_of(self, left: LegNumber, right: LegNumber) -> Code {
+  code.join(@left.entries[left].leg, @right.entries[right].leg)
+}
+
+// A right leg without its bottom band, and a bit for each digit that the band could have.
+pub data Opening { top: LegNumber = 0, digits: u64 = 0 }
+
+// Lists the right legs that may still be free beside this left one, and returns how many items it
+// wrote. Each of the others has a form that's taken.
+pub simd fn FormGrid.list_openings(self, left: LegNumber, edit openings: [Opening]) -> Size {
+  row = @bits.row(left)
+  var blocked = copy row
+  for short in @left.entries[left].losses { merge(edit blocked, @bits.row(short)) }
+  for misread in @left.entries[left].misreads { merge(edit blocked, @bits.row(misread)) }
+
+  rights = @right.entries[..]
+  top_count = @right.leg_count - rights.size
+  all_digits = (u64(1) << @color_count) - 1
+  var count: Size = 0
+  for first in 0..top_count by bits_per_load {
+    in_range = (u64(1) << min(top_count - first, bits_per_load)) - 1
+    var free_tops = ~load_bits(row, u16(rights.size + first)) & in_range
+    while free_tops != 0 {
+      top = u16(first + free_tops.trailing_zeros())
+      free_tops &= free_tops - 1
+
+      // Losing any band but the bottom one leaves the digits in consecutive columns.
+      right = u16(top * @color_count)
+      var taken = load_bits(blocked, right)
+      for at in 1..4 { taken |= load_bits(row, rights[right].losses[at]) }
+
+      digits = ~taken & all_digits
+      openings[count] = Opening { top, digits }
+      count += Int(digits != 0)
+    }
+  }
+
+  count
+}
+
+inline fn merge(edit bits: [u8], more: [u8]) {
+  require bits.size == more.size
+
+  for at in 0..bits.size { bits[at] |= more[at] }
+}
+
+inline fn load_bits(row: [u8], first: LegNumber) -> u64 { row.load_le64(first >> 3) >> (first & 7) }
+
+type Bits { row_bytes: Int where 0 <= it <= max_legs, bytes: List<u8> }
+
+fn Bits.new(rows: Int, columns: Int) -> Bits {
+  row_bytes = columns.ceil_div(8)
+  Bits { row_bytes, bytes: List.filled(rows * row_bytes + 8, u8(0)) }
+}
+
+// A row, and enough of what follows it that `load_bits` can begin at any of its columns.
+inline fn Bits.row(self, row: LegNumber) -> [u8] { @bytes[row * @row_bytes..][..@row_bytes + 8] }
+
+inline fn Bits.byte_of(self, row: LegNumber, column: LegNumber) -> Int {
+  row * @row_bytes + (column >> 3)
+}
+
+inline fn Bits.has(self, row: LegNumber, column: LegNumber) -> Bool {
+  (u32(@bytes[@byte_of(row, column)]) >> (column & 7)) & 1 != 0
+}
+
+inline fn Bits.set(edit self, row: LegNumber, column: LegNumber) {
+  @bytes[@byte_of(row, column)] |= u8(1) << (column & 7)
+}
+
+// Tests these rows of one column, and these columns of one row.
+inline fn Bits.has_either(
+  self,
+  rows: Forms,
+  column: LegNumber,
+  row: LegNumber,
+  columns: Forms,
+) -> Bool {
+  var found: u32 = 0
+  for at in 0..4 { found |= @bytes[@byte_of(rows[at], column)] }
+  found >>= column & 7
+  for at in 0..4 {
+    found |= u32(@bytes[@byte_of(row, columns[at])]) >> (columns[at] & 7)
+  }
+
+  found & 1 != 0
+}
+
+inline fn Bits.set_both(edit self, rows: Forms, column: LegNumber, row: LegNumber, columns: Forms) {
+  for at in 0..4 { @set(rows[at], column) }
+  for at in 0..4 { @set(row, columns[at]) }
+}

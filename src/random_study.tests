@@ -1,0 +1,50 @@
+// Generates plans and registers that are larger and more varied than the model's.
+import sim
+import ./code { Code, Color }
+import ./plan { Plan }
+
+// Names of one letter, of several, and of more than fit in any fixed space.
+fn color_name(number: Int) -> Text {
+  match Sim.below(8) {
+    0 => "grün{number}"
+    1 => "{"very-".repeat(Sim.below(12))}pale{number}"
+    else => if number < 26 { "{Char(u8(65 + number))}" } else { "c{number}" }
+  }
+}
+
+// The stocked colors are scattered among the others.
+pub fn any_plan(stock_size: Int, other_count: Int, left: Int, right: Int) -> Plan {
+  names = List.filled_by(stock_size + other_count, number => color_name(number))
+  var text = "bands {left} {right}\n", stock_left = stock_size
+  for at, name in names {
+    is_stocked = Sim.below(names.size - at) < stock_left
+    stock_left -= Int(is_stocked)
+    text += "{if is_stocked { "stock" } else { "other" }} {name}\n"
+  }
+
+  for _ in 0..Sim.below(5) {
+    group = List.filled_by(2 + Sim.below(2), _ => names[Sim.below(names.size)])
+    text += "{sim.one_of(["confuse", "fade"])} {group.join(" ")}\n"
+  }
+
+  plan.parse(text) catch e { panic("{e.message}") }
+}
+
+// Most legs are of the plan's stock and layout, and the rest may be anything.
+pub fn any_codes(study: Plan, count: Int) -> List<Code> {
+  List.filled_by(count, _ => {
+    code.join(any_leg(study, study.layout.left), any_leg(study, study.layout.right))
+  })
+}
+
+pub fn any_color(study: Plan) -> Color { u8(1 + Sim.below(study.palette.size())) }
+
+fn any_leg(study: Plan, bands: Int) -> code.Leg {
+  code.pack_leg(
+    if Sim.below(4) == 0 {
+      List.filled_by(Sim.below(5), _ => any_color(study))
+    } else {
+      List.filled_by(bands, _ => study.stock[Sim.below(study.stock.size)])
+    }
+  )
+}

@@ -1,0 +1,33 @@
+import sim
+import ./picker
+import ./plan as plans
+import ./random_study
+
+test "the sieve picks what trying each candidate does" (_seed: u8) {
+  (colors, left, right) = sim.one_of([
+    (1, 4, 4),
+    (2, 4, 4),
+    (3, 3, 3),
+    (3, 2, 3),
+    (4, 4, 1),
+    (4, 1, 3),
+    (5, 0, 4),
+    (5, 2, 2),
+    (9, 3, 0),
+    (9, 2, 1),
+    (20, 1, 1),
+    (57, 0, 1),
+  ])
+
+  study = random_study.any_plan(colors, Sim.below(3), left, right)
+  in_use = random_study.any_codes(study, sim.one_of([0, 1, 5, 40]))
+  wanted = sim.one_of([0, 1, 7, 10_000])
+  expect pick(study, in_use, wanted) == picker.pick_one_by_one(study, in_use, wanted)
+}
+
+test "the most colors that the sieve takes all get their turn" {
+  study = plans.parse("bands 1 1\nstock {List.filled_by(57, i => "c{i}").join(" ")}")
+  in_use = pick(study, [], each(0, 30))
+  expect pick(study, in_use, 100) == picker.pick_one_by_one(study, in_use, 100)
+  expect in_use.size + pick(study, in_use, 100).size == 57
+}
