@@ -3,6 +3,12 @@
 // Input that can't be used, with the reason in the user's terms.
 pub data Invalid { message: Text }
 
+pub fn Invalid.on_line(self, line_number: Int) -> Invalid {
+  Invalid { message: "line {line_number}: {@message}" }
+}
+
+pub fn without_byte_order_mark(file: [u8]) -> [u8] { file.strip_prefix("\u{feff}") else file }
+
 // Returns the words that come before the line's comment, if it has one. Only a # that's a word by
 // itself starts a comment, so a bird that's named #12 isn't skipped.
 pub fn words_of(line: [u8]) -> List<Str> {
@@ -27,13 +33,13 @@ pub fn words_of(line: [u8]) -> List<Str> {
 // Calls `handle` with the words of each line that has any, and adds the line's number to a failure.
 pub fn each_line(file: [u8], handle: fn([Str]) fails Invalid) {
   var line_number = 0
-  for line in (file.strip_prefix("\u{feff}") else file).split('\n') {
+  for line in without_byte_order_mark(file).split('\n') {
     line_number += 1
     {
       words = words_of(line.strip_suffix("\r") else line)
       if not words.is_empty() { handle(words) }
     } catch e {
-      fail Invalid { message: "line {line_number}: {e.message}" }
+      fail e.on_line(line_number)
     }
   }
 }

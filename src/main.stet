@@ -62,7 +62,7 @@ fn run(command: Command) -> Exit {
 // The codes are saved before they're printed, so nobody bands a bird with one that could come up
 // again. Other runs wait their turn for the register.
 fn issue(study: Plan, path: Path, count: Count, prefix: Prefix) {
-  var new_lines = ""
+  var new_lines = List<u8>()
   io.update(path, contents => {
     // If a mistyped name made a new register, every code would be issued a second time.
     file = contents

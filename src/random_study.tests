@@ -4,8 +4,8 @@ import ./code { Code, Color }
 import ./plan { Plan }
 
 // Names of one letter, of several, and of more than fit in any fixed space.
-fn color_name(number: Int) -> Text {
-  match Sim.below(8) {
+fn color_name(number: Int, is_varied: Bool) -> Text {
+  match if is_varied { Sim.below(8) } else { 2 } {
     0 => "grün{number}"
     1 => "{"very-".repeat(Sim.below(12))}pale{number}"
     else => if number < 26 { "{Char(u8(65 + number))}" } else { "c{number}" }
@@ -14,7 +14,8 @@ fn color_name(number: Int) -> Text {
 
 // The stocked colors are scattered among the others.
 pub fn any_plan(stock_size: Int, other_count: Int, left: Int, right: Int) -> Plan {
-  names = List.filled_by(stock_size + other_count, number => color_name(number))
+  is_varied = Sim.below(2) == 0
+  names = List.filled_by(stock_size + other_count, number => color_name(number, is_varied))
   var text = "bands {left} {right}\n", stock_left = stock_size
   for at, name in names {
     is_stocked = Sim.below(names.size - at) < stock_left
@@ -47,4 +48,34 @@ fn any_leg(study: Plan, bands: Int) -> code.Leg {
       List.filled_by(bands, _ => study.stock[Sim.below(study.stock.size)])
     }
   )
+}
+
+// Most lines are laid out as `issue` would write them.
+pub fn any_register(study: Plan, count: Int) -> Text {
+  var text: Text = sim.one_of(["", "\u{feff}"])
+  for at, worn in any_codes(study, count) {
+    text += "{rarely([" ", "\n", "# A0 A/A\n"])}{rarely(["#", "é", "ring-".repeat(Sim.below(60))])}"
+    text += "b{at}{rarely(["\t"])} "
+    study.palette.write_code(worn, edit text)
+    text += "{rarely([" ", "\r", " # dead"])}\n"
+  }
+
+  text
+}
+
+pub fn rarely(choices: [Text]) -> Text {
+  if Sim.below(6) == 0 { choices[Sim.below(choices.size)] } else { "" }
+}
+
+// Changes, adds or removes one byte.
+pub fn damage(edit text: List<u8>) {
+  if text.is_empty() { return }
+  at = Sim.below(text.size)
+  likely = " \t\r\n#,/?*AB01".bytes
+  byte = if Sim.below(4) == 0 { u8(Sim.below(256)) } else { likely[Sim.below(likely.size)] }
+  match Sim.below(3) {
+    0 => text[at] = byte
+    1 => text.insert(at, byte)
+    else => _ = text.remove(at)
+  }
 }

@@ -1,5 +1,7 @@
+import sim
 import ./model { Study }
 import ./plan as plans
+import ./random_study
 
 fn small_plan() -> Plan { plans.parse("stock R G B\nother M\nbands 1 1") }
 
@@ -38,4 +40,71 @@ test "issuing one at a time gives the codes that issuing all at once does" (stud
   for _ in all_at_once { file = issue(parsed, file, 1, "new-").new_file }
   expect parse(file, parsed.palette).codes == before + all_at_once
   expect issue(parsed, file, 1, "new-") fails TooFewCodes { available: 0 }
+}
+
+// The plain versions of reading the register and naming new birds.
+fn plain_parse(file: [u8], palette: Palette) -> Register {
+  var names = Set<Text>(), codes = List<Code>()
+  lines.each_line(file, words => {
+    [name, written] = words
+      else fail Invalid { message: "expected a bird's name and its code, as in: A17 R,O/G,B" }
+
+    if not names.add(name) {
+      fail Invalid { message: "there's already a bird named '{name}'" }
+    }
+
+    codes.push(palette.parse_code(written))
+  })
+
+  Register { names: names.keys(), codes }
+}
+
+fn plain_lines_for(codes: [Code], palette: Palette, prefix: Str, names_in_use: Set<Text>) -> Text {
+  var text = "", number = 1
+  for picked in codes {
+    while names_in_use.has("{prefix}{number}") { number += 1 }
+    text.add("{prefix}{number} ")
+    palette.write_code(picked, edit text)
+    text.push('\n')
+    number += 1
+  }
+
+  text
+}
+
+test "any register is read, or refused, as the plain version would" (_seed: u8) {
+  study = random_study.any_plan(sim.one_of([1, 5, 30, 250]), Sim.below(6), 2, 3)
+  var file = random_study.any_register(study, Sim.below(20)).into_bytes()
+  for _ in 0..6 {
+    expected = plain_parse(file, study.palette) catch problem {
+      expect parse(file, study.palette) fails Invalid { message: problem.message }
+      return
+    }
+
+    expect parse(file, study.palette) == expected
+    random_study.damage(edit file)
+  }
+}
+
+test "a name that's used twice is found, however its lines are laid out" {
+  name = each("A", "12345678", "123456789", "a-name-of-more-than-16-bytes", "grün")
+  (first, second) = (each("{name} ", "\t {name}\t"), each("{name} ", " {name}  "))
+  file = "{name}x R/R\n{first}R/R\n{second}G/G\n# This leaves room to read ahead.\n"
+  expect parse(file, small_plan().palette) fails Invalid {
+    message: "line 3: there's already a bird named '{name}'",
+  }
+}
+
+test "new birds are named and written as the plain version would" (_seed: u8) {
+  study = random_study.any_plan(30, 0, Sim.below(3), 2)
+  prefix = sim.one_of(["", "n", "n1", "n0"])
+  var names = Set<Text>()
+  for _ in 0..Sim.below(20) {
+    names.add("{prefix}{sim.one_of(["", "", "", "", "0", "+", "9".repeat(19)])}{Sim.below(14)}")
+  }
+
+  file = names.map(name => "{name} none/none\n").join("")
+  codes = picker.pick(study, parse(file, study.palette).codes, 5)
+  expect issue(study, file, codes.size, prefix).new_lines
+    == plain_lines_for(codes, study.palette, prefix, names).bytes
 }

@@ -1,0 +1,165 @@
+// Reads and writes legs a word of bytes at a time. The reading only covers well-formed text that
+// isn't near the end of its buffer. It turns down the rest, for the palette to read or refuse.
+import masks
+import ./code { Code, Color, Leg, leg_slots }
+import ./palette { Palette }
+
+// A leg is only read if this many bytes are left, counting from each of its names.
+pub const lookahead = 16
+
+// Multiplying by this mixes a word into its high bits. It's 2^64 over the golden ratio.
+pub const mixer: u64 = 0x9e37_79b9_7f4a_7c15
+
+const table_bits = 10
+
+// A name is known by its first 16 bytes, with zeros after its end. The empty name marks a free
+// slot.
+data Spelling { low: u64 = 0, high: u64 = 0, symbol: u8 = 0 }
+
+pub type Speller {
+  by_letter: [u8; 256],  // The symbols whose names are one byte.
+  has_only_letters: Bool,
+  by_hash: List<Spelling>,
+  names: List<List<u8>>,    // By color, each with a comma after it.
+  short_names: [u64; 256],  // The same as words, for those that fit.
+}
+
+// Each name is read as a symbol, which for a color is its number. `marks` are further names, which
+// take the symbols from 255 downward. A color that loses its symbol to one isn't read.
+pub fn Speller.new(colors: Palette, marks: [Str] = []) -> Speller {
+  var speller = Speller {
+    by_letter: [0; 256],
+    has_only_letters: true,
+    by_hash: List.filled(1 << table_bits, Spelling {}),
+    names: [[]],
+    short_names: [0; 256],
+  }
+
+  for color in 1..=colors.size() {
+    name = colors.name(u8(color))
+    speller.names.push(concat([name, ","]))
+    speller.short_names[color] = speller.names[color].load_le64_padded()
+    if color <= 255 - marks.size { speller.add(name, u8(color)) }
+  }
+
+  for at, mark in marks { speller.add(mark, u8(255 - at)) }
+  speller
+}
+
+fn Speller.add(edit self, name: [u8], symbol: u8) {
+  if name is [letter] { @by_letter[letter] = symbol } else { @has_only_letters = false }
+  if name.size >= lookahead { return }
+  (low, high) = (name.load_le64_padded(), name[min(name.size, 8)..].load_le64_padded())
+  var slot = first_slot(low, high)
+  while @by_hash[slot].low != 0 { slot = next_slot(slot) }
+  @by_hash[slot] = Spelling { low, high, symbol }
+}
+
+inline fn first_slot(low: u64, high: u64) -> Int {
+  Int(((low +% high) *% mixer) >> (64 - table_bits))
+}
+
+inline fn next_slot(slot: Int) -> Int { (slot + 1) & ((1 << table_bits) - 1) }
+
+// Reads up to four names with commas between them. Returns their symbols, packed as a leg's colors
+// are, and where the last name ends. The caller has to see that the right thing comes next.
+pub inline fn Speller.read_leg(self, text: [u8], at: Size) -> (Leg, Size)? {
+  if at > text.size - lookahead { return none }
+  if @has_only_letters and @read_letters(text.load_le64(at)) is some((leg, count)) {
+    return (leg, at + 2 * count - 1)
+  }
+
+  @read_names(text, at)
+}
+
+// The letters are the word's even bytes, for as long as the odd ones are commas.
+inline fn Speller.read_letters(self, word: u64) -> (Leg, Size)? {
+  not_commas = (word ^ 0x2c00_2c00_2c00_2c00) & 0xff00_ff00_ff00_ff00
+  count = (not_commas | (1 << 63)).trailing_zeros() / 16 + 1
+  var symbols: u32 = 0
+  for band in 0..leg_slots {
+    symbols |= u32(@by_letter[u8.wrap(word >> (16 * band))]) << (24 - 8 * band)
+  }
+
+  unused = u32(u64(0xffff_ffff) >> (8 * count))
+  if has_zero_byte(symbols | unused) { none } else { (symbols & ~unused, count) }
+}
+
+inline fn has_zero_byte(word: u32) -> Bool { (word -% 0x0101_0101) & ~word & 0x8080_8080 != 0 }
+
+simd fn Speller.read_names(self, text: [u8], start: Size) -> (Leg, Size)? {
+  var leg: Leg = 0, at = start
+  for band in 0..leg_slots {
+    if at > text.size - lookahead { return none }
+    window = text[at..][..lookahead]
+    ends = masks.bitmask_x16(k => (window[k] <= ' ') | (window[k] == ',') | (window[k] == '/'))
+    if ends == 0 { return none }
+    size = ends.trailing_zeros()
+    low = window.load_le64(0) & low_bytes(min(size, 8))
+    high = window.load_le64(8) & low_bytes(max(size - 8, 0))
+
+    var slot = first_slot(low, high)
+    while (@by_hash[slot].low != low) | (@by_hash[slot].high != high) {
+      if @by_hash[slot].low == 0 { break }
+      slot = next_slot(slot)
+    }
+
+    symbol = @by_hash[slot].symbol
+    if symbol == 0 {
+      return if band == 0 and window[..size] == palette.bare_leg.bytes {
+        (0, at + size)
+      } else {
+        none
+      }
+    }
+
+    leg |= u32(symbol) << (24 - 8 * band)
+    at += size
+    if window[size] != ',' { return (leg, at) }
+    at += 1
+  }
+
+  none
+}
+
+// A mask of a word's first bytes.
+pub inline fn low_bytes(count: Int) -> u64 {
+  require 0 <= count <= 8
+
+  ((u64(1) << (4 * count)) <<% (4 * count)) -% 1
+}
+
+// Reads two legs and the line ending after them. Returns where the legs end, and the next line
+// starts.
+pub inline fn Speller.read_last_word(self, text: [u8], at: Size) -> (Code, Size, Size)? {
+  (left, slash) = try @read_leg(text, at)
+  if text[slash] != '/' { return none }
+  (right, end) = try @read_leg(text, slash + 1)
+  line_feed = if text[end] == '\r' { end + 1 } else { end }
+  if text.get(line_feed) != '\n' { return none }
+  (code.join(left, right), end, line_feed + 1)
+}
+
+// Appends the code, and a line ending.
+pub inline fn Speller.write_line(self, worn: Code, edit out: List<u8>) {
+  @write_leg(code.left_leg(worn), '/', edit out)
+  @write_leg(code.right_leg(worn), '\n', edit out)
+}
+
+inline fn Speller.write_leg(self, leg: Leg, ending: u8, edit out: List<u8>) {
+  if leg == 0 { out.extend("{palette.bare_leg},") }
+  var rest = leg
+  while rest != 0 {
+    color: Color = u8(rest >> 24)
+    rest <<%= 8
+    end = out.size + @names[color].size
+    if @names[color].size <= 8 {
+      out.put_le64(@short_names[color])
+      out.truncate(end)
+    } else {
+      out.extend(@names[color])
+    }
+  }
+
+  out[out.size - 1] = ending
+}
