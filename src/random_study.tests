@@ -79,3 +79,33 @@ pub fn damage(edit text: List<u8>) {
     else => _ = text.remove(at)
   }
 }
+
+pub fn any_study() -> Plan {
+  (left, right) = sim.one_of([(3, 3), (2, 2), (4, 4), (1, 3), (0, 2), (2, 0)])
+  any_plan(sim.one_of([2, 3, 5, 13, 14, 33, 253]), Sim.below(3), left, right)
+}
+
+// Some form of one of the codes, which may be partly hidden, or have too many bands.
+pub fn any_sighting(study: Plan, codes: [Code]) -> Text {
+  var forms = List<Code>()
+  study.confusions.list_forms(codes[Sim.below(codes.size)], edit forms)
+  form = forms[Sim.below(forms.size)]
+  "{any_notes(study, code.left_leg(form))}/{any_notes(study, code.right_leg(form))}"
+}
+
+fn any_notes(study: Plan, leg: code.Leg) -> Text {
+  var words: List<Text> =
+    List.filled_by(code.band_count(leg), at => "{study.palette.name(leg.be_bytes()[at])}")
+  for _ in 0..Sim.below(4) {
+    at = Sim.below(words.size + 1)
+    match Sim.below(8) {
+      0 => words.insert(at, sim.one_of(["*", "*", "?"]))
+      1 => words.replace_range(at, words.size, ["*"])
+      2 => words.replace_range(0, at, ["*"])
+      3 => if at < words.size { words[at] = study.palette.name(any_color(study)) }
+      else => if at < words.size { words[at] = "?" }
+    }
+  }
+
+  if words.is_empty() { "none" } else { words.join(",") }
+}

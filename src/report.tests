@@ -1,5 +1,9 @@
+import sim
+import ./lines { Invalid }
 import ./model { Noted, Study }
+import ./plain_report
 import ./plan
+import ./random_study
 
 fn resolver_for(plan_text: Str, register_text: Str) -> Resolver {
   study = plan.parse(plan_text)
@@ -64,5 +68,22 @@ test "the report names just the birds that fit" (study: Study, random: Noted) {
     report = resolver.resolve(noted.written())
     expect report.bird_count == expected.size
     for at, start in expected { expect report.text.lines()[at + 1].starts_with(start) }
+  }
+}
+
+test "a report is the plain version's, byte for byte" (_seed: u8) {
+  study = random_study.any_study()
+  file = random_study.any_register(study, sim.one_of([1, 3, 20, 150]))
+  birds = register.parse(file, study.palette)
+  plain_birds = plain_report.Birds { names: birds.names, codes: birds.codes }
+  resolver = Resolver.new(study, birds)
+  for _ in 0..12 {
+    written = random_study.any_sighting(study, birds.codes)
+    expected = plain_report.resolve(study, plain_birds, written) catch problem {
+      expect resolver.resolve(written) fails Invalid { message: problem.message }
+      continue
+    }
+
+    expect resolver.resolve(written).text + "\n" == expected
   }
 }
