@@ -1,40 +1,34 @@
 // Chooses the band that's worth a closer look, when a sighting fits several birds.
 import ./code { Code, Color, Slot, slot_count }
-import ./index { Bird, Match }
-import ./mishaps
+import ./matches { Match }
 
 // What a closer look may find in the slot, and the birds that it could then still be.
-pub data Outcome { color: Color, birds: List<Bird> }
+pub data Outcome { color: Color, birds: List<Size> }
 
 pub data Check { slot: Slot, outcomes: List<Outcome> }
 
 // Picks the slot that leaves the fewest birds in the worst case, and then on the whole. Returns
 // none if no slot could rule out any bird. The matches have to be in order of bird.
-pub fn best_check(codes: [Code], matches: [Match]) -> Check? {
-  bird_count = matches.chunks_by(found => found.bird).size
-  if bird_count < 2 { return none }
-
-  close_ups = matches.map(found => Match { ..found, form: up_close(codes[found.bird], found.form) })
+pub fn best_check(codes: [Code], found: [Match]) -> Check? {
+  if found.size < 2 { return none }
   List
-    .filled_by(slot_count, slot => check_at(slot, close_ups))
-    .filter(check => check.outcomes.any(outcome => outcome.birds.size < bird_count))
+    .filled_by(slot_count, slot => check_at(slot, codes, found))
+    .filter(check => check.outcomes.any(outcome => outcome.birds.size < found.size))
     .min_by(check => check.birds_left())
 }
 
-// A closer look corrects a misread color or swapped legs, but a lost band is still gone.
-fn up_close(worn: Code, form: Code) -> Code {
-  if mishaps.explain(worn, form) is :lost(_) { form } else { worn }
-}
-
-// A bird that may or may not have lost a band can be under several outcomes.
-fn check_at(slot: Slot, close_ups: [Match]) -> Check {
+// A bird that may or may not have lost a band can be under two outcomes.
+fn check_at(slot: Slot, codes: [Code], found: [Match]) -> Check {
   var outcomes = List<Outcome>()
-  for close_up in close_ups {
-    color = code.color_at(close_up.form, slot)
-    if edit outcomes.first_where(outcome => outcome.color == color) is some(outcome) {
-      if outcome.birds.last() != close_up.bird { outcome.birds.push(close_up.bird) }
-    } else {
-      outcomes.push(Outcome { color, birds: [close_up.bird] })
+  for one in found {
+    bird = matches.bird_of(one)
+    (first, second) = matches.close_ups(codes[bird], matches.fit_of(one))
+    for color in [code.color_at(first, slot), code.color_at(second, slot)] {
+      if edit outcomes.first_where(outcome => outcome.color == color) is some(outcome) {
+        if outcome.birds.last() != bird { outcome.birds.push(bird) }
+      } else {
+        outcomes.push(Outcome { color, birds: [bird] })
+      }
     }
   }
 

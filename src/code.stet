@@ -34,6 +34,12 @@ pub fn pack_leg(colors: [Color]) -> Leg {
 
 pub inline fn band_count(leg: Leg) -> Int { leg_slots - leg.trailing_zeros() / 8 }
 
+// Returns 0xff in each slot that has no band, and 0 in the others.
+pub inline fn empty_slots(code: Code) -> u64 {
+  low_bits: u64 = 0x7f7f_7f7f_7f7f_7f7f
+  (~(((code & low_bits) + low_bits) | code | low_bits) >> 7) * 0xff
+}
+
 pub inline fn color_at(code: Code, slot: Slot) -> Color {
   claim result == code.be_bytes()[slot]
 

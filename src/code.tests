@@ -20,3 +20,10 @@ test "the bands below a lost one slide up, and never onto the other leg" {
 
 expect with_color(0x01020000_03000000, 1, 9) == 0x01090000_03000000
 expect with_legs_swapped(0x01020000_03000000) == 0x03000000_01020000
+
+test "a slot is empty only if its whole byte is 0" (code: Code) {
+  expect empty_slots(code).be_bytes()[..]
+    == code.be_bytes().map(color => if color == no_band { u8(0xff) } else { 0 })
+}
+
+expect empty_slots(0x01800000_ff7f0100) == 0x0000ffff_000000ff

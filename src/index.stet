@@ -1,138 +1,286 @@
-// Finds the birds that a sighting could be, without looking at the others.
+// Finds the birds that a sighting could be, without looking at most of the others.
 //
-// Every form of every code is stored, in a row for its left leg. The rows are sorted, and so are
-// the right legs in each. A full sighting takes a binary search at each level, and a partial one
-// only scans the range that its topmost bands leave open.
-import ./code { Code, Leg }
+// Only the codes as they were banded are stored. Each bird is in two rows: one for its left leg,
+// which lists its right one, and one for its right leg, which lists its left. A mishap leaves one
+// leg as it was, so a search goes through a few rows, and judges the other legs in them.
+import ./code { Code, Leg, leg_slots }
+import ./matches { Fit, Match, match_of, only }
 import ./mishaps { Confusions }
-import ./sighting { LegPattern, Sighting }
+import ./sighting { Pattern }
+import ./verdicts { Judge, Judges, Key, Legs, Marks, fits_if_damaged, fits_unchanged, meanings }
 
-// A bird's position in the register.
-pub type Bird = u32
+// 0 for the left leg, and 1 for the right.
+type Side = Int where 0 <= it <= 1
 
-pub type Index { rows: List<Row> }
-  claim every i in 0..@rows.size {
-    every j in 0..i { @rows[j].left <= @rows[i].left }
-  }
-  claim every row in @rows { is_in_order(row.entries) }
-
-data Row { left: Leg, entries: List<Entry> }
-data Entry { right: Leg, bird: Bird }
-
-// A bird, and a form of its code that fits the sighting.
-pub data Match { bird: Bird, form: Code }
-
-spec fn is_in_order(entries: [Entry]) -> Bool {
-  every i in 0..entries.size {
-    every j in 0..i { entries[j].right <= entries[i].right }
-  }
+pub type Index {
+  codes: List<Code>,
+  confusions: Confusions,
+  judges: Judges,
+  digits: [u8; 256],
+  digit_count: Int where 0 <= it <= verdicts.max_digit,
+  has_shared_digits: Bool,
+  max_bands: code.BandCount,
+  // The entries in a leg's row on one side are from starts[2 * key + side] up to the next start.
+  starts: List<Size>,
+  other_legs: Legs,
+  birds: List<u32>,
+  // Each key that has a row on either side.
+  keys: Legs,
+  key_count: Size,
 }
 
-pub spec fn Index.holds(self, bird: Bird, form: Code) -> Bool {
-  any row in @rows {
-    row.left == code.left_leg(form) and row.entries.has(entry_for(bird, form))
+pub fn Index.new(color_count: Size, confusions: Confusions, codes: [Code]) -> Index {
+  var digits = [u8(0); 256], all_bands: Leg = 0
+  for color in 0..256 { digits[color] = verdicts.digit_of(u8(color)) }
+  for worn in codes { all_bands |= code.left_leg(worn) | code.right_leg(worn) }
+  max_bands = code.band_count(all_bands)
+
+  // Each row's start begins as its end, and comes down as the row is filled.
+  row_count = 2 << (4 * max_bands)
+  var starts = List<Size>.filled(row_count + 1, 0)
+  for worn in codes {
+    starts[row_of(key_of(digits, code.left_leg(worn)), 0)] += 1
+    starts[row_of(key_of(digits, code.right_leg(worn)), 1)] += 1
   }
-}
 
-inline fn entry_for(bird: Bird, form: Code) -> Entry { Entry { right: code.right_leg(form), bird } }
-
-pub fn Index.new(confusions: Confusions, codes: [Code]) -> Index {
-  // No form of any bird's code is left out.
-  claim every bird: Bird, form: Code {
-    if bird < codes.size and confusions.is_form(form, codes[bird]) { result.holds(bird, form) }
+  var used_keys = List<Key>()
+  for row in 0..row_count by 2 {
+    if starts[row] + starts[row + 1] > 0 { used_keys.push(u16(row / 2)) }
   }
 
-  var rows = group_by_left_leg(confusions, codes).map((left, entries) => sorted_row(left, entries))
-  rows.sort_by_int(row => row.left)
-  Index { rows }
-}
+  for row in 0..row_count { starts[row + 1] += starts[row] }
 
-spec fn is_grouped(by_left: Map<Leg, List<Entry>>, bird: Bird, form: Code) -> Bool {
-  by_left.get(code.left_leg(form)) is some(entries) and entries.has(entry_for(bird, form))
-}
-
-fn group_by_left_leg(confusions: Confusions, codes: [Code]) -> Map<Leg, List<Entry>> {
-  claim every bird: Bird, form: Code {
-    if bird < codes.size and confusions.is_form(form, codes[bird]) {
-      is_grouped(result, bird, form)
+  var other_legs = Legs.new(2 * codes.size), birds = List.filled(2 * codes.size, u32(0))
+  for bird, worn in reverse codes {
+    legs = [key_of(digits, code.left_leg(worn)), key_of(digits, code.right_leg(worn))]
+    for side in 0..2 {
+      edit entry = starts[row_of(legs[side], side)]
+      entry -= 1
+      other_legs.set(entry, legs[1 - side])
+      birds[entry] = u32(bird)
     }
   }
 
-  var by_left = Map<Leg, List<Entry>>(), forms = List<Code>()
-  for at, worn in codes {
-    invariant every bird: Bird, form: Code {
-      if bird < at and confusions.is_form(form, codes[bird]) { is_grouped(by_left, bird, form) }
+  var keys = Legs.new(used_keys.size)
+  for at, key in used_keys { keys.set(at, key) }
+  Index {
+    codes,
+    confusions,
+    judges: Judges.new(color_count, confusions),
+    digits,
+    digit_count: min(color_count, verdicts.max_digit),
+    has_shared_digits: color_count > verdicts.max_digit,
+    max_bands,
+    starts,
+    other_legs,
+    birds,
+    keys,
+    key_count: used_keys.size,
+  }
+}
+
+inline fn row_of(key: Key, side: Side) -> Int { 2 * Int(key) + side }
+
+inline fn key_of(digits: [u8; 256], leg: Leg) -> Key { pack(digits_of(digits, leg)) }
+
+inline fn digits_of(digits: [u8; 256], leg: Leg) -> Marks {
+  var marks: Marks = 0
+  for slot in 0..leg_slots {
+    marks |= u32(digits[u8.wrap(leg >> (24 - 8 * slot))]) << (8 * slot)
+  }
+
+  marks
+}
+
+// Keeps the low four bits of each byte.
+inline fn pack(marks: Marks) -> Key {
+  nibbles = marks & 0x0f0f_0f0f
+  pairs = (nibbles | (nibbles >> 4)) & 0x00ff_00ff
+  u16.wrap(pairs | (pairs >> 8))
+}
+
+// Returns a match for each bird that fits any of the patterns, in the register's order.
+pub fn Index.find(self, patterns: [Pattern]) -> List<Match> {
+  // No bird is missed that, after at most one mishap, fits the sighting, and no other is listed.
+  tested claim every bird in 0..@codes.size {
+    result.any(found => matches.bird_of(found) == bird)
+      == could_be(@codes[bird], patterns, @confusions)
+  }
+
+  var found = List<Match>()
+  for seen in patterns {
+    start = found.size
+    @add_entries(seen, edit found)
+    count = @identify(seen, edit found[start..])
+    found.truncate(start + count)
+  }
+
+  count = matches.sort_and_merge(edit found)
+  found.truncate(count)
+  found
+}
+
+spec fn could_be(worn: Code, patterns: [Pattern], confusions: Confusions) -> Bool {
+  any seen in patterns {
+    seen.fits(worn) or seen.fits(code.with_legs_swapped(worn)) or any slot in 0..code.slot_count {
+      code.color_at(worn, slot) != code.no_band
+        and (seen.fits(code.without_band(worn, slot))
+          or any read in confusions.readings_of(code.color_at(worn, slot)) {
+            seen.fits(code.with_color(worn, slot, read))
+          })
     }
-
-    confusions.list_forms(worn, edit forms)
-    add_forms(edit by_left, u32(at), forms)
-  }
-
-  by_left
-}
-
-fn add_forms(edit by_left: Map<Leg, List<Entry>>, bird: Bird, forms: [Code]) {
-  claim every form in forms { is_grouped(by_left, bird, form) }
-  claim every other: Bird, form: Code {
-    if is_grouped(old by_left, other, form) { is_grouped(by_left, other, form) }
-  }
-
-  for form in forms {
-    by_left.get_or_insert(code.left_leg(form), []).push(entry_for(bird, form))
   }
 }
 
-fn sorted_row(left: Leg, entries: [Entry]) -> Row {
-  claim result.left == left and is_in_order(result.entries)
-  claim every entry in entries { result.entries.has(entry) }
+// Replaces each entry with its bird, and drops any that don't really fit. Returns how many are
+// left.
+pub inline fn Index.identify(self, seen: Pattern, edit found: [Match]) -> Size {
+  for edit entry in found {
+    entry = match_of(@birds[matches.bird_of(entry)], matches.fit_of(entry))
+  }
 
-  var row = Row { left, entries: copy entries }
-  row.entries.sort_by_int(entry => entry.right)
-  row
+  if @has_shared_digits { @recheck(seen, edit found) } else { found.size }
 }
 
-// Returns the matches in the register's order. One may be repeated, if two mishaps give its form.
-pub fn Index.find(self, seen: Sighting) -> List<Match> {
-  // The searches never skip a form that fits the sighting.
-  claim every bird: Bird, form: Code {
-    if @holds(bird, form)
-        and seen.left.fits(code.left_leg(form))
-        and seen.right.fits(code.right_leg(form)) {
-      result.has(Match { bird, form })
+fn Index.recheck(self, seen: Pattern, edit found: [Match]) -> Size {
+  var count: Size = 0
+  for at in 0..found.size {
+    bird = matches.bird_of(found[at])
+    fit = matches.recheck(matches.fit_of(found[at]), @codes[bird], seen, @confusions)
+    found[count] = match_of(u64(bird), fit)
+    count += Int(fit != 0)
+  }
+
+  count
+}
+
+// What was seen of one leg.
+data SeenLeg {
+  marks: Marks,
+  key: Key,   // It has 0 in the open slots.
+  open: u32,  // A bit for each slot that could have any color.
+  color_count: Int,
+}
+
+inline fn Index.seen_leg(self, seen: Pattern, side: Side) -> SeenLeg {
+  shift = 32 - 32 * side
+  colors = u32.wrap(seen.colors >> shift)
+  digits = if @has_shared_digits { digits_of(@digits, colors) } else { colors.swap_bytes() }
+  unread = u32.wrap(seen.unread >> shift).swap_bytes() & 0x1010_1010
+  hidden = u32.wrap(seen.hidden >> shift).swap_bytes() & 0x1111_1111
+  worn_slots = u32((u64(1) << (8 * @max_bands)) - 1)
+  SeenLeg {
+    marks: digits | unread | hidden,
+    key: pack(digits),
+    open: (unread | (hidden & worn_slots)) & 0x1010_1010,
+    color_count: ((digits + 0x0f0f_0f0f) & 0x1010_1010).count_ones(),
+  }
+}
+
+// Adds matches in no order, which have an entry where the bird would be. A bird may have several.
+pub simd fn Index.add_entries(self, seen: Pattern, edit found: List<Match>) {
+  (left, right) = (@seen_leg(seen, 0), @seen_leg(seen, 1))
+
+  // The leg that more is known of has fewer birds in its rows.
+  side = Int(right.color_count > left.color_count)
+  (anchor, other) = if side == 0 { (left, right) } else { (right, left) }
+
+  // First come the birds on which that leg was seen as it is.
+  other_judge = @judges.judge_for(other.marks)
+  @each_key(anchor, key => {
+    @scan_row(
+      key,
+      side,
+      other_judge,
+      verdict => verdict != 0,
+      edit found,
+      verdict => meanings[1 - side][verdict],
+    )
+    @scan_row(key, 1 - side, other_judge, fits_unchanged, edit found, _ => only(matches.swapped))
+  })
+
+  // On the rest it's damaged, and the other leg is as it was. Either one's rows would find them.
+  anchor_judge = @judges.judge_for(anchor.marks)
+  if other.color_count + 1 >= anchor.color_count
+      and (other.open == 0 or anchor.open != 0 or anchor.color_count < @max_bands) {
+    @each_key(other, key => {
+      @scan_row(
+        key,
+        1 - side,
+        anchor_judge,
+        fits_if_damaged,
+        edit found,
+        verdict => meanings[side][verdict],
+      )
+    })
+  } else {
+    @each_damaged_key(anchor, anchor_judge, (key, verdict) => {
+      @scan_row(key, side, other_judge, fits_unchanged, edit found, _ => meanings[side][verdict])
+    })
+  }
+}
+
+inline fn Index.scan_row(
+  self,
+  key: Key,
+  side: Side,
+  judge: Judge,
+  is_wanted: fn(u8) -> Bool,
+  edit found: List<Match>,
+  fit_for: fn(u8) -> Fit,
+) {
+  row = row_of(key, side)
+  if row + 1 >= @starts.size { return }
+  @other_legs.scan(@starts[row], @starts[row + 1], judge, is_wanted, (entry, verdict) => {
+    @birds.prefetch(entry)
+    found.push(match_of(u64(entry), fit_for(verdict)))
+  })
+}
+
+// Visits the key of each worn leg that fits as it is. Some may have no row.
+inline fn Index.each_key(self, seen: SeenLeg, visit: fn(Key)) {
+  if seen.open == 0 {
+    visit(seen.key)
+  } else if seen.open.is_power_of_two() {
+    slot = seen.open.trailing_zeros() / 8
+    first = Int(verdicts.mark_at(seen.marks, slot) == verdicts.unread)
+    for digit in first..=@digit_count { visit(seen.key | u16(digit << (4 * slot))) }
+  } else {
+    judge = @judges.judge_for(seen.marks)
+    @keys.scan(0, @key_count, judge, fits_unchanged, (at, _) => visit(@keys.key_at(at)))
+  }
+}
+
+// Visits the key and the verdict of each worn leg that fits if it's damaged.
+inline fn Index.each_damaged_key(self, seen: SeenLeg, judge: Judge, visit: fn(Key, u8)) {
+  if seen.open != 0 {
+    @keys.scan(
+      0,
+      @key_count,
+      judge,
+      fits_if_damaged,
+      (at, verdict) => visit(@keys.key_at(at), verdict),
+    )
+    return
+  }
+
+  // A bit for each digit in each slot that may have been misread.
+  var misreads: u64 = 0
+  for slot in 0..leg_slots {
+    misreads |= u64(@judges.misread_from[(seen.key >> (4 * slot)) & 15]) << (16 * slot)
+  }
+
+  while misreads != 0 {
+    (slot, digit) = (misreads.trailing_zeros() / 16, misreads.trailing_zeros() % 16)
+    misreads &= misreads - 1
+    visit(seen.key & ~u16(15 << (4 * slot)) | u16(digit << (4 * slot)), u8(0x01) << slot)
+  }
+
+  if seen.color_count >= @max_bands { return }
+  for slot in 0..=seen.color_count {
+    above = seen.key & u16((1 << (4 * slot)) - 1)
+    for digit in 1..=@digit_count {
+      visit(above | u16(digit << (4 * slot)) | ((seen.key - above) << 4), u8(0x10) << slot)
     }
-  }
-
-  var matches = List<Match>()
-  rows = seen.left.narrow(@rows, row => row.left)
-  for at, row in rows {
-    invariant every i in 0..at {
-      if seen.left.fits(rows[i].left) { has_all_of(matches, rows[i], seen.right) }
-    }
-
-    if seen.left.fits(row.left) { row.add_matches(seen.right, edit matches) }
-  }
-
-  matches.sort_by_int(found => found.bird)
-  matches
-}
-
-spec fn has_all_of(matches: [Match], row: Row, right: LegPattern) -> Bool {
-  every entry in row.entries {
-    if right.fits(entry.right) { matches.has(row.match_for(entry)) }
-  }
-}
-
-inline fn Row.match_for(self, entry: Entry) -> Match {
-  Match { bird: entry.bird, form: code.join(@left, entry.right) }
-}
-
-inline fn Row.add_matches(self, right: LegPattern, edit matches: List<Match>) {
-  proved require is_in_order(@entries)
-  claim has_all_of(matches, self, right)
-  claim every found in old matches { matches.has(found) }
-
-  entries = right.narrow(@entries, entry => entry.right)
-  for entry in entries {
-    if right.fits(entry.right) { matches.push(@match_for(entry)) }
   }
 }

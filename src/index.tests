@@ -1,32 +1,71 @@
 import ./model { Noted, Study }
 import ./plan
 
+// The forms that a match's reasons stand for. A misread band may have been read as any color that
+// makes it fit.
+fn forms_of(found: Match, index: Index, patterns: [Pattern]) -> List<Code> {
+  (worn, fit) = (index.codes[matches.bird_of(found)], matches.fit_of(found))
+  var forms = List<Code>()
+  if fit & only(matches.as_banded) != 0 { forms.push(worn) }
+  if fit & only(matches.swapped) != 0 { forms.push(code.with_legs_swapped(worn)) }
+  for slot in 0..code.slot_count {
+    if fit & only(matches.first_lost + slot) != 0 { forms.push(code.without_band(worn, slot)) }
+    if fit & only(matches.first_misread + slot) != 0 {
+      misreads = misreads_that_fit(index, worn, slot, patterns)
+      expect not misreads.is_empty()
+      forms.extend(misreads)
+    }
+
+    // The misreadings of a bird that fits as banded tell nothing more, so they aren't reasons.
+    if fit & only(matches.as_banded) != 0 {
+      forms.extend(misreads_that_fit(index, worn, slot, patterns))
+    }
+  }
+
+  forms
+}
+
+fn misreads_that_fit(index: Index, worn: Code, slot: Int, patterns: [Pattern]) -> List<Code> {
+  index.confusions.readings_of(code.color_at(worn, slot))
+    .map(read => code.with_color(worn, slot, read))
+    .filter(form => patterns.any(seen => seen.fits(form)))
+}
+
 test "a sighting finds every form of every bird that fits, and no other" (
   study: Study,
   random: Noted,
 ) {
   parsed = plan.parse(study.plan_text())
   codes = study.birds.map(bird => parsed.palette.parse_code(bird.written()))
-  index = Index.new(parsed.confusions, codes)
+  index = Index.new(parsed.palette.size(), parsed.confusions, codes)
   looks = study.birds.map(bird => study.looks(bird))
   for noted in study.sightings(random) {
-    var expected = Set<Match>()
+    var expected = Set<(Size, Code)>()
     for bird, own_looks in looks {
       for look in own_looks.filter(look => noted.fits(look)) {
-        expected.add(Match { bird: u32(bird), form: parsed.palette.parse_code(look.written()) })
+        expected.add((bird, parsed.palette.parse_code(look.written())))
       }
     }
 
-    found = index.find(sighting.parse(noted.written(), parsed.palette))
-    expect Set.of(found) == expected
-    expect found.map(each_match => each_match.bird).is_sorted()
+    patterns = sighting.parse(noted.written(), parsed.palette)
+    found = index.find(patterns)
+    expect Set.of(
+      found.flat_map(
+        one => forms_of(one, index, patterns).map(form => (matches.bird_of(one), form))
+      )
+    ) == expected
+    expect found.map(one => matches.bird_of(one)) == Set.of(expected.map(pair => pair.0)).keys()
   }
 }
 
 test "colors with high numbers are found in any slot" {
   parsed = plan.parse("bands 1 1\nstock {List.filled_by(255, i => "c{i + 1}").join(" ")}")
-  index = Index.new(parsed.confusions, [0x01020304_05060708, 0xff80ff80_ff80ffff])
+
+  // The last bird's colors have the same digits as the one before it.
+  index = Index.new(255, parsed.confusions, [
+    0x01020304_05060708, 0xff80ff80_ff80ffff, 0x0f080f08_0f080f0f,
+  ])
   text = each("c255,c128,c255,c128/c255,c128,c255,c255", "?,?,?,c128/*,c255,c255", "c255,*/?,?,?,?")
-  expect Set.of(index.find(sighting.parse(text, parsed.palette)).map(found => found.bird)).keys()
+  expect index.find(sighting.parse(text, parsed.palette)).map(found => matches.bird_of(found))
     == [1]
 }

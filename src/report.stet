@@ -1,48 +1,50 @@
 // Puts the answer to a sighting into words.
 import ./advice { Check }
 import ./code { Code, Slot, color_at, leg_slots, no_band }
-import ./index { Index, Match }
-import ./mishaps
+import ./index { Index }
+import ./matches
+import ./mishaps { Confusions }
 import ./palette { Palette }
 import ./plan { Plan }
 import ./register { Register }
-import ./sighting
+import ./sighting { Pattern }
 
-pub type Resolver { palette: Palette, birds: Register, index: Index }
+pub type Resolver { palette: Palette, confusions: Confusions, birds: Register, index: Index }
 
 // The text has no line ending after its last line.
 pub data Report { text: Text, bird_count: Size }
 
 pub fn Resolver.new(take study: Plan, take birds: Register) -> Resolver {
-  index = Index.new(study.confusions, birds.codes)
-  Resolver { palette: study.palette, birds, index }
+  index = Index.new(study.palette.size(), study.confusions, birds.codes)
+  Resolver { palette: study.palette, confusions: study.confusions, birds, index }
 }
 
 pub fn Resolver.resolve(self, written: Str) -> Report {
-  matches = @index.find(sighting.parse(written, @palette))
-  by_bird = matches.chunks_by(found => found.bird)
-  var text = "{written} fits {by_bird.size.with_noun("bird", "birds")}"
-  for own in by_bird { @write_bird(own, edit text) }
+  patterns = sighting.parse(written, @palette)
+  found = @index.find(patterns)
+  var text = "{written} fits {found.size.with_noun("bird", "birds")}"
+  for one in found { @write_bird(matches.bird_of(one), patterns, edit text) }
 
-  if by_bird.size > 1 {
-    if advice.best_check(@birds.codes, matches) is some(check) {
+  if found.size > 1 {
+    if advice.best_check(@birds.codes, found) is some(check) {
       @write_check(check, edit text)
     } else {
       text.add("\n  no single band would tell them apart")
     }
   }
 
-  Report { text, bird_count: by_bird.size }
+  Report { text, bird_count: found.size }
 }
 
-// Writes the line for one bird, given all of its matches.
-fn Resolver.write_bird(self, own: [Match], edit out: Text) {
-  worn = @birds.codes[own[0].bird]
-  out.add("\n  {@birds.names[own[0].bird]}  ")
+fn Resolver.write_bird(self, bird: Size, patterns: [Pattern], edit out: Text) {
+  worn = @birds.codes[bird]
+  out.add("\n  {@birds.names[bird]}  ")
   @palette.write_code(worn, edit out)
   out.add("  ")
 
-  var forms = own.map(found => found.form)
+  var forms = List<Code>()
+  @confusions.list_forms(worn, edit forms)
+  forms.retain(form => patterns.any(seen => seen.fits(form)))
   forms.sort()
   forms.dedup()
 

@@ -1,85 +1,80 @@
 // A sighting, which may be partial. It's written like a code, with ? for a band whose color wasn't
 // made out, and * for a stretch of leg that wasn't seen and may have any number of bands.
-import ./code { BandCount, Color, Leg, leg_slots }
+import ./code { BandCount, Code, Color, leg_slots }
 import ./palette { Palette }
 
-pub data Sighting { left: LegPattern, right: LegPattern }
+// What was seen in each slot. A slot whose byte is set in `unread` has a band of any color, and one
+// that's set in `hidden` may also be empty. The others have what's in `colors`.
+pub data Pattern { colors: Code = 0, unread: u64 = 0, hidden: u64 = 0 }
 
-// The legs that fit one side of a sighting. Each way to fill its hidden stretches is a Shape.
-// Every leg that fits lies from `low` to `high`, which are equal if the whole leg was read.
-pub type LegPattern { shapes: List<Shape>, pub readonly low: Leg, pub readonly high: Leg }
-  claim every shape in @shapes { @low <= shape.lowest_leg() and shape.highest_leg() <= @high }
+pub inline fn Pattern.known(self) -> u64 { ~(@unread | @hidden) }
 
-// The legs that have `size` bands, and have these colors in the bytes that `known` covers.
-data Shape { size: BandCount, known: u32, colors: u32 }
-
-pub fn parse(text: Str, names: Palette) -> Sighting {
-  (left, right) = palette.split_legs(text)
-  Sighting { left: parse_leg(left, names), right: parse_leg(right, names) }
+pub inline fn Pattern.fits(self, form: Code) -> Bool {
+  form & @known() == @colors and code.empty_slots(form) & @unread == 0
 }
 
-fn parse_leg(text: Str, names: Palette) -> LegPattern {
-  var shapes: List<Shape> = [Shape { size: 0, known: 0, colors: 0 }]
+// A form fits a sighting if it fits any of these. There's only one, unless a hidden stretch has
+// something below it, and then there's one for each number of bands that it could hide.
+pub fn parse(text: Str, names: Palette) -> List<Pattern> {
+  (left, right) = palette.split_legs(text)
+  lefts = parse_leg(left, names, first_slot: 0)
+  rights = parse_leg(right, names, first_slot: leg_slots)
+  lefts.flat_map(on_left => rights.map(on_right => Pattern {
+    colors: on_left.colors | on_right.colors,
+    unread: on_left.unread | on_right.unread,
+    hidden: on_left.hidden | on_right.hidden,
+  }))
+}
+
+// The top `size` bands of a leg.
+data Top { size: BandCount, pattern: Pattern }
+
+fn parse_leg(text: Str, names: Palette, first_slot: Int) -> List<Pattern> {
+  var tops: List<Top> = [Top { size: 0, pattern: Pattern {} }], is_below_hidden = false
   if text != palette.bare_leg {
     for word in text.split(',') {
-      shapes = match word {
-        "*" => with_hidden_stretch(shapes)
-        "?" => shapes.filter_map(shape => shape.with_band(none))
-        else => {
-          color = names.color(word)
-          shapes.filter_map(shape => shape.with_band(color))
-        }
+      if word == "*" {
+        is_below_hidden = true
+        continue
       }
+
+      if is_below_hidden { tops = with_hidden_stretch(tops, first_slot) }
+      is_below_hidden = false
+      color = if word == "?" { none } else { some(names.color(word)) }
+      tops = tops.filter_map(top => top.with_band(color, first_slot))
     }
   }
 
-  low = shapes.map(shape => shape.lowest_leg()).min() else fail palette.too_many_bands()
-  high = shapes.map(shape => shape.highest_leg()).max() else panic("there's a shape")
-  LegPattern { shapes, low, high }
+  if tops.is_empty() { fail palette.too_many_bands() }
+  tops.map(top => {
+    var hidden: Code = 0
+    for slot in top.size..leg_slots { hidden = code.with_color(hidden, first_slot + slot, 0xff) }
+    if is_below_hidden { Pattern { ..top.pattern, hidden } } else { top.pattern }
+  })
 }
 
-fn with_hidden_stretch(shapes: [Shape]) -> List<Shape> {
-  var longer = List<Shape>()
-  for shape in shapes {
-    for size in shape.size..=leg_slots { _ = longer.push_unique(Shape { ..shape, size }) }
+fn with_hidden_stretch(tops: [Top], first_slot: Int) -> List<Top> {
+  var longer = List<Top>()
+  for top in tops {
+    var next: Top? = top
+    while next is some(current) {
+      _ = longer.push_unique(current)
+      next = current.with_band(none, first_slot)
+    }
   }
 
   longer
 }
 
 // Adds a band at the bottom, or returns none if the leg is full.
-fn Shape.with_band(self, seen: Color?) -> Shape? {
+fn Top.with_band(self, seen: Color?, first_slot: Int) -> Top? {
   if @size == leg_slots { return none }
-  color = seen else return Shape { ..self, size: @size + 1 }
-  shift = 24 - 8 * @size
-  Shape {
-    size: @size + 1,
-    known: @known | (0xff << shift),
-    colors: @colors | (u32(color) << shift),
+  slot = first_slot + @size
+  pattern = if seen is some(color) {
+    Pattern { ..@pattern, colors: code.with_color(@pattern.colors, slot, color) }
+  } else {
+    Pattern { ..@pattern, unread: code.with_color(@pattern.unread, slot, 0xff) }
   }
-}
 
-fn Shape.lowest_leg(self) -> Leg { @colors }
-
-fn Shape.highest_leg(self) -> Leg {
-  empty_slots = u32(u64(0xffff_ffff) >> (8 * @size))
-  @colors | ~(@known | empty_slots)
-}
-
-inline fn Shape.fits(self, leg: Leg) -> Bool {
-  claim if result { @lowest_leg() <= leg <= @highest_leg() } by bits
-
-  leg & @known == @colors and code.band_count(leg) == @size
-}
-
-pub inline fn LegPattern.fits(self, leg: Leg) -> Bool {
-  claim if result { @low <= leg <= @high }
-
-  @shapes.any(shape => shape.fits(leg))
-}
-
-// Returns the part of a list that could fit, if the list is sorted by the leg that `leg_of` gives.
-pub inline fn LegPattern.narrow<T>(self, items: [T], leg_of: fn(T) -> Leg) -> [T] {
-  rest = items[items.partition_point(item => leg_of(item) < @low)..]
-  rest[..rest.partition_point(item => leg_of(item) <= @high)]
+  Top { size: @size + 1, pattern }
 }

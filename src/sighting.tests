@@ -16,25 +16,21 @@ fn legs_up_to(bands: Int) -> List<List<Hue>> {
   legs
 }
 
-test "a pattern fits just the legs that the notes describe, and they're in its range" (
-  notes: Notes,
-) {
-  pattern = parse_leg(model.notes_text(notes), hues())
+test "the patterns fit just the legs that the notes describe" (notes: Notes) {
+  patterns = parse("{model.notes_text(notes)}/{model.notes_text(notes)}", hues())
+  fitting = legs_up_to(4).first_where(leg => model.describes(notes, leg)) else panic("one does")
   for leg in legs_up_to(4) {
-    packed = code.pack_leg(leg.map(hue => u8(Int(hue) + 1)))
-    expect pattern.fits(packed) == model.describes(notes, leg)
-    if pattern.fits(packed) { expect pattern.low <= packed <= pattern.high }
+    form = code.join(packed(leg), packed(fitting))
+    expect patterns.any(seen => seen.fits(form)) == model.describes(notes, leg)
+    expect patterns.any(seen => seen.fits(code.with_legs_swapped(form)))
+      == model.describes(notes, leg)
   }
 }
 
-test "the bands that were read from the top narrow the search" {
-  legs: List<Leg> = [0, 0x01000000, 0x01020000, 0x01020300, 0x01ff0000, 0x02000000]
-  expect parse_leg("a,b", hues()).narrow(legs, leg => leg) == legs[2..3]
-  expect parse_leg("a,*", hues()).narrow(legs, leg => leg) == legs[1..5]
-}
+fn packed(leg: [Hue]) -> code.Leg { code.pack_leg(leg.map(hue => u8(Int(hue) + 1))) }
 
-test "a long run of stars doesn't multiply the shapes" {
-  expect parse_leg("*,".repeat(1000) + "a,*", hues()).shapes.size == 10
+test "a long run of stars doesn't multiply the patterns" {
+  expect parse("{"*,".repeat(1000)}a,*/*", hues()).size == 4
 }
 
 test "a malformed sighting is refused" {

@@ -1,0 +1,107 @@
+// A bird that fits a sighting, and the ways in which it does, packed into one integer.
+import sorted/numbers
+import ./code { Code, Slot, color_at, slot_count }
+import ./mishaps { Confusions }
+import ./sighting { Pattern }
+
+// A set of reasons why a bird fits, with a bit for each.
+pub type Fit = u32
+
+pub const first_misread = 0  // These two are followed by a reason for each other slot.
+pub const first_lost = slot_count
+pub const swapped = 2 * slot_count
+pub const as_banded = swapped + 1
+pub const reason_count = as_banded + 1
+
+pub inline fn only(reason: Int) -> Fit { u32(1) << reason }
+
+// The bird is in the high bits, so that matches sort into the register's order.
+pub type Match = u64
+
+pub inline fn match_of(bird: u64, fit: Fit) -> Match { (bird << reason_count) | fit }
+pub inline fn bird_of(found: Match) -> Size { Int(found >> reason_count) }
+pub inline fn fit_of(found: Match) -> Fit { u32(found & ((1 << reason_count) - 1)) }
+
+// Sorts the matches, and makes one of all that have the same bird. Returns how many are left.
+pub inline fn sort_and_merge(edit matches: [Match]) -> Size {
+  if matches.size < 2 { return matches.size }
+  numbers.sort_u64s(edit matches)
+
+  var last = matches[0], count: Size = 0
+  for at in 1..matches.size {
+    found = matches[at]
+    matches[count] = last
+    is_new = bird_of(found) != bird_of(last)
+    count += Int(is_new)
+    last = found | (last & (u64(is_new) -% 1))
+  }
+
+  matches[count] = last
+  count + 1
+}
+
+// Takes the reasons that were found when some colors couldn't be told apart, and returns the real
+// ones. A bird that seemed to fit as banded may turn out to have been misread.
+pub fn recheck(rough: Fit, worn: Code, seen: Pattern, confusions: Confusions) -> Fit {
+  var fit: Fit = 0
+  if rough & (only(as_banded) | (only(first_lost) - 1)) != 0 {
+    differences = (worn & seen.known()) ^ seen.colors
+    if differences == 0 {
+      fit = only(as_banded)
+    } else {
+      slot = differences.leading_zeros() / 8
+      if code.with_color(differences, slot, 0) == 0
+          and confusions.readings_of(color_at(worn, slot)).has(color_at(seen.colors, slot)) {
+        fit = only(first_misread + slot)
+      }
+    }
+  }
+
+  for slot in 0..slot_count {
+    if rough & only(first_lost + slot) != 0 and seen.fits(code.without_band(worn, slot)) {
+      fit |= only(first_lost + slot)
+    }
+  }
+
+  if rough & only(swapped) != 0 and seen.fits(code.with_legs_swapped(worn)) { fit |= only(swapped) }
+  fit
+}
+
+// A closer look corrects a misread color or swapped legs, but a lost band is still gone. So each
+// slot may show its own color, or the one below it. These two codes have, between them, every color
+// that the bird could show in each slot.
+pub inline fn close_ups(worn: Code, fit: Fit) -> (Code, Code) {
+  losses = u8.wrap(fit >> first_lost)
+  (by_any, by_all) = moved_slots[losses]
+  may_be_whole = fit != u32(losses) << first_lost
+  (move_up(worn, by_any), move_up(worn, by_all & (u64(may_be_whole) -% 1)))
+}
+
+inline fn move_up(worn: Code, slots: u64) -> Code {
+  next_below = (worn <<% 8) & 0xffff_ff00_ffff_ff00
+  worn ^ ((worn ^ next_below) & slots)
+}
+
+// For each set of losses, the slots that any of them changes, and those that all of them do.
+const moved_slots: [(u64, u64); 256] = list_moved_slots()
+
+fn list_moved_slots() -> [(u64, u64); 256] {
+  var moved = [(u64(0), u64(0)); 256]
+  for losses in 1..256 {
+    var by_any: u64 = 0, by_all = u64.max_value()
+    for slot in 0..slot_count {
+      if losses & (1 << slot) != 0 {
+        by_any |= from_slot_down(slot)
+        by_all &= from_slot_down(slot)
+      }
+    }
+
+    moved[losses] = (by_any, by_all)
+  }
+
+  moved
+}
+
+fn from_slot_down(slot: Slot) -> u64 {
+  (u64(0xffff_ffff) >> (8 * (slot % code.leg_slots))) << (32 - 32 * (slot / code.leg_slots))
+}

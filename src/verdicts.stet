@@ -1,0 +1,170 @@
+// Judges 64 worn legs at a time against what was seen of a leg, with or without a mishap.
+//
+// A color is cut down to a *digit* of four bits, so that a vector shuffle can look it up. Each slot
+// has a table that says, for each digit, which explanations it leaves standing. A leg's *verdict*
+// is those that all four slots leave: a low bit for each band that may have been misread, and a
+// high bit for each that may have been lost. A band that was read right counts as one of the first,
+// so a leg that fits as it is has all four low bits.
+import masks
+import ./code { Color, leg_slots, no_band }
+import ./matches { Fit, only }
+import ./mishaps { Confusions }
+
+// With more colors than this, some share a digit. An empty slot is 0.
+pub const max_digit = 15
+pub type Digit = u8 where it <= max_digit
+
+pub fn digit_of(color: Color) -> Digit {
+  if color == no_band { 0 } else { (color - 1) % max_digit + 1 }
+}
+
+// What was seen in a slot is a digit, or one of these.
+pub const unread = 16
+pub const hidden = 17
+const mark_count = 18
+
+// What was seen of a leg, with a byte for each slot. The top one is the low byte.
+pub type Marks = u32
+
+pub const lanes = 64
+pub const unchanged: u8 = 0x0f
+
+type Table = [u8; 16]
+pub type Judge = [Table; leg_slots]
+
+// A slot's table is made from what was seen there, and what was seen in the slot above, which is
+// where its band would be after a loss.
+pub type Judges {
+  by_own: [[Table; mark_count]; leg_slots],
+  by_above: [[Table; mark_count]; leg_slots],
+  pub readonly misread_from: [u16; 16],  // A bit for each other digit that may be read as this one.
+}
+
+pub fn Judges.new(color_count: Size, confusions: Confusions) -> Judges {
+  var misread_from = [u16(0); 16]
+  for color in 1..=color_count {
+    worn = digit_of(u8(color))
+    for read in confusions.readings_of(u8(color)) {
+      if digit_of(read) != worn { misread_from[digit_of(read)] |= u16(1) << worn }
+    }
+  }
+
+  var by_own = [[[u8(0); 16]; mark_count]; leg_slots], by_above = by_own
+  for slot in 0..leg_slots {
+    (misread_here, lost_here) = (u8(0x01) << slot, u8(0x10) << slot)
+    lost_above = lost_here - 0x10
+    for mark in 0..mark_count {
+      for digit in 0..16 {
+        edit own = by_own[slot][mark][digit]
+        if shows(mark, digit) {
+          own = ~(lost_here | lost_above)
+          by_above[slot][mark][digit] = lost_above
+        } else if mark <= max_digit and (misread_from[mark] >> digit) & 1 != 0 {
+          own = misread_here
+        }
+
+        if digit != 0 { own |= lost_here }
+      }
+    }
+  }
+
+  Judges { by_own, by_above, misread_from }
+}
+
+fn shows(mark: Int, digit: Int) -> Bool {
+  mark == digit or mark == hidden or (mark == unread and digit != 0)
+}
+
+pub inline fn Judges.judge_for(self, seen: Marks) -> Judge {
+  var judge = [[u8(0); 16]; leg_slots]
+  for slot in 1..leg_slots {
+    own = @by_own[slot][mark_at(seen, slot)]
+    above = @by_above[slot][mark_at(seen, slot - 1)]
+    for digit in 0..16 { judge[slot][digit] = own[digit] | above[digit] }
+  }
+
+  // Nothing is above the top slot. Its table rules out every loss if the leg was seen to be full.
+  bottom = mark_at(seen, leg_slots - 1)
+  possible = if (bottom == 0) | (bottom == hidden) { u8(0xff) } else { unchanged }
+  top = @by_own[0][mark_at(seen, 0)]
+  for digit in 0..16 { judge[0][digit] = top[digit] & possible }
+  judge
+}
+
+pub inline fn mark_at(seen: Marks, slot: Int) -> u8 { u8.wrap(seen >> (8 * slot)) }
+
+// A leg's digits, with the top one in the low bits.
+pub type Key = u16
+
+// A list of legs. Each key is split in two, so that a vector can hold a byte of each of 64 legs.
+pub type Legs { upper: List<u8>, lower: List<u8> }
+
+pub fn Legs.new(count: Size) -> Legs {
+  Legs { upper: List.filled(count + lanes, u8(0)), lower: List.filled(count + lanes, u8(0)) }
+}
+
+pub inline fn Legs.set(edit self, at: Int, key: Key) {
+  (@upper[at], @lower[at]) = (u8.wrap(key), u8(key >> 8))
+}
+
+pub inline fn Legs.key_at(self, at: Int) -> Key { u16(@upper[at]) | (u16(@lower[at]) << 8) }
+
+pub inline fn Legs.prefetch(self, at: Int) {
+  @upper.prefetch(at)
+  @upper.prefetch(at + lanes - 1)
+  @lower.prefetch(at)
+  @lower.prefetch(at + lanes - 1)
+}
+
+// Calls `visit` with the position and verdict of each leg in the range whose verdict is wanted.
+pub inline fn Legs.scan(
+  self,
+  start: Size,
+  end: Size,
+  judge: Judge,
+  is_wanted: fn(u8) -> Bool,
+  visit: fn(Size, u8),
+) {
+  var at = start
+  while at < end {
+    (upper, lower) = (@upper[at..][..lanes], @lower[at..][..lanes])
+    (first, second, third, fourth) = (judge[0], judge[1], judge[2], judge[3])
+    var verdicts = [u8(0); lanes]
+    for k in 0..lanes {
+      verdicts[k] =
+        first[upper[k] & 15] & second[upper[k] >> 4] & third[lower[k] & 15] & fourth[lower[k] >> 4]
+    }
+
+    var wanted = masks.bitmask_x64(k => is_wanted(verdicts[k]))
+    wanted &= u64.max_value() >> (lanes - min(end - at, lanes))
+    while wanted != 0 {
+      k = wanted.trailing_zeros()
+      wanted &= wanted - 1
+      visit(at + k, verdicts[k])
+    }
+
+    at += lanes
+  }
+}
+
+pub inline fn fits_unchanged(verdict: u8) -> Bool { verdict & unchanged == unchanged }
+pub inline fn fits_if_damaged(verdict: u8) -> Bool { (verdict != 0) & (verdict != unchanged) }
+
+// What each verdict means on the left leg and on the right, if the other leg fits as it is.
+pub const meanings: [[Fit; 256]; 2] = [list_meanings(0), list_meanings(leg_slots)]
+
+fn list_meanings(first_slot: Int) -> [Fit; 256] {
+  var fits = [u32(0); 256]
+  for verdict in 0..256 {
+    (misreads, losses) = (u32(verdict & 15), u32(verdict >> 4))
+    whole = if fits_unchanged(u8(verdict)) {
+      only(matches.as_banded)
+    } else {
+      misreads << (matches.first_misread + first_slot)
+    }
+
+    fits[verdict] = whole | (losses << (matches.first_lost + first_slot))
+  }
+
+  fits
+}
