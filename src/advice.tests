@@ -1,34 +1,33 @@
 import ./index { Index }
 import ./model { Legs, Noted, Study }
 import ./plan { Plan }
+import ./random_study
 import ./sighting
 
 fn advise(parsed: Plan, birds: [Text], seen: Str) -> Check? {
   codes = birds.map(written => parsed.palette.parse_code(written))
-  best_check(
-    codes,
-    Index.new(parsed.palette.size(), parsed.confusions, codes)
-      .find(sighting.parse(seen, parsed.palette)),
-  )
+  index = Index.new(parsed.palette.size(), parsed.confusions, random_study.labels_of(codes))
+  best_check(index.birds, index.find(sighting.parse(seen, parsed.palette)))
 }
 
 // For each color that a close look could find in this slot, the birds that could show it. The
 // model's plan numbers the colors in order from 1.
-fn plain_outcomes(study: Study, noted: Noted, slot: Int) -> Map<Color, List<Size>> {
-  var outcomes = Map<Color, List<Size>>()
+fn plain_outcomes(study: Study, noted: Noted, slot: Int) -> Map<Color, List<Bird>> {
+  var outcomes = Map<Color, List<Bird>>()
   for bird, legs in study.birds {
     var real = legs.after_losses().filter(look => noted.fits(look))
     if study.readings(legs).any(look => noted.fits(look)) { real.push(legs) }
     for look in real {
       band = if slot < 4 { look.left.get(slot) } else { look.right.get(slot - 4) }
-      _ = outcomes.get_or_insert(band.map(hue => u8(Int(hue) + 1)) else 0, []).push_unique(bird)
+      _ = outcomes.get_or_insert(band.map(hue => u8(Int(hue) + 1)) else 0, [])
+        .push_unique(u32(bird))
     }
   }
 
   outcomes
 }
 
-fn worst_case(outcomes: Map<Color, List<Size>>) -> Int? {
+fn worst_case(outcomes: Map<Color, List<Bird>>) -> Int? {
   outcomes.map((_, birds) => birds.size).max()
 }
 

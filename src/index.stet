@@ -4,6 +4,7 @@
 // which lists its right one, and one for its right leg, which lists its left. A mishap leaves one
 // leg as it was, so a search goes through a few rows, and judges the other legs in them.
 import ./code { Code, Leg, leg_slots }
+import ./labels { Bird, Labels }
 import ./matches { Fit, Match, match_of, only }
 import ./mishaps { Confusions }
 import ./sighting { Pattern }
@@ -13,8 +14,8 @@ import ./verdicts { Judge, Judges, Key, Legs, Marks, fits_if_damaged, fits_uncha
 type Side = Int where 0 <= it <= 1
 
 pub type Index {
-  codes: List<Code>,
-  confusions: Confusions,
+  pub readonly birds: Labels,
+  pub readonly confusions: Confusions,
   judges: Judges,
   digits: [u8; 256],
   digit_count: Int where 0 <= it <= verdicts.max_digit,
@@ -23,25 +24,29 @@ pub type Index {
   // The entries in a leg's row on one side are from starts[2 * key + side] up to the next start.
   starts: List<Size>,
   other_legs: Legs,
-  birds: List<u32>,
+  wearers: List<Bird>,
   // Each key that has a row on either side.
   keys: Legs,
   key_count: Size,
 }
 
-pub fn Index.new(color_count: Size, confusions: Confusions, codes: [Code]) -> Index {
-  var digits = [u8(0); 256], all_bands: Leg = 0
+pub simd fn Index.new(color_count: Size, confusions: Confusions, take birds: Labels) -> Index {
+  var digits = [u8(0); 256], all_bands: Code = 0, count = 0
   for color in 0..256 { digits[color] = verdicts.digit_of(u8(color)) }
-  for worn in codes { all_bands |= code.left_leg(worn) | code.right_leg(worn) }
-  max_bands = code.band_count(all_bands)
+  birds.each((_, worn) => {
+    all_bands |= worn
+    count += 1
+  })
+
+  max_bands = code.band_count(code.left_leg(all_bands) | code.right_leg(all_bands))
 
   // Each row's start begins as its end, and comes down as the row is filled.
   row_count = 2 << (4 * max_bands)
   var starts = List<Size>.filled(row_count + 1, 0)
-  for worn in codes {
+  birds.each((_, worn) => {
     starts[row_of(key_of(digits, code.left_leg(worn)), 0)] += 1
     starts[row_of(key_of(digits, code.right_leg(worn)), 1)] += 1
-  }
+  })
 
   var used_keys = List<Key>()
   for row in 0..row_count by 2 {
@@ -50,21 +55,21 @@ pub fn Index.new(color_count: Size, confusions: Confusions, codes: [Code]) -> In
 
   for row in 0..row_count { starts[row + 1] += starts[row] }
 
-  var other_legs = Legs.new(2 * codes.size), birds = List.filled(2 * codes.size, u32(0))
-  for bird, worn in reverse codes {
+  var other_legs = Legs.new(2 * count), wearers = List.filled(2 * count, u32(0))
+  birds.each((bird, worn) => {
     legs = [key_of(digits, code.left_leg(worn)), key_of(digits, code.right_leg(worn))]
     for side in 0..2 {
       edit entry = starts[row_of(legs[side], side)]
       entry -= 1
       other_legs.set(entry, legs[1 - side])
-      birds[entry] = u32(bird)
+      wearers[entry] = bird
     }
-  }
+  })
 
   var keys = Legs.new(used_keys.size)
   for at, key in used_keys { keys.set(at, key) }
   Index {
-    codes,
+    birds,
     confusions,
     judges: Judges.new(color_count, confusions),
     digits,
@@ -73,7 +78,7 @@ pub fn Index.new(color_count: Size, confusions: Confusions, codes: [Code]) -> In
     max_bands,
     starts,
     other_legs,
-    birds,
+    wearers,
     keys,
     key_count: used_keys.size,
   }
@@ -101,12 +106,6 @@ inline fn pack(marks: Marks) -> Key {
 
 // Returns a match for each bird that fits any of the patterns, in the register's order.
 pub fn Index.find(self, patterns: [Pattern]) -> List<Match> {
-  // No bird is missed that, after at most one mishap, fits the sighting, and no other is listed.
-  tested claim every bird in 0..@codes.size {
-    result.any(found => matches.bird_of(found) == bird)
-      == could_be(@codes[bird], patterns, @confusions)
-  }
-
   var found = List<Match>()
   for seen in patterns {
     start = found.size
@@ -120,23 +119,11 @@ pub fn Index.find(self, patterns: [Pattern]) -> List<Match> {
   found
 }
 
-spec fn could_be(worn: Code, patterns: [Pattern], confusions: Confusions) -> Bool {
-  any seen in patterns {
-    seen.fits(worn) or seen.fits(code.with_legs_swapped(worn)) or any slot in 0..code.slot_count {
-      code.color_at(worn, slot) != code.no_band
-        and (seen.fits(code.without_band(worn, slot))
-          or any read in confusions.readings_of(code.color_at(worn, slot)) {
-            seen.fits(code.with_color(worn, slot, read))
-          })
-    }
-  }
-}
-
 // Replaces each entry with its bird, and drops any that don't really fit. Returns how many are
 // left.
 pub inline fn Index.identify(self, seen: Pattern, edit found: [Match]) -> Size {
   for edit entry in found {
-    entry = match_of(@birds[matches.bird_of(entry)], matches.fit_of(entry))
+    entry = match_of(@wearers[Int(entry >> matches.reason_count)], matches.fit_of(entry))
   }
 
   if @has_shared_digits { @recheck(seen, edit found) } else { found.size }
@@ -146,8 +133,8 @@ fn Index.recheck(self, seen: Pattern, edit found: [Match]) -> Size {
   var count: Size = 0
   for at in 0..found.size {
     bird = matches.bird_of(found[at])
-    fit = matches.recheck(matches.fit_of(found[at]), @codes[bird], seen, @confusions)
-    found[count] = match_of(u64(bird), fit)
+    fit = matches.recheck(matches.fit_of(found[at]), @birds.code_of(bird), seen, @confusions)
+    found[count] = match_of(bird, fit)
     count += Int(fit != 0)
   }
 
@@ -232,7 +219,7 @@ inline fn Index.scan_row(
   row = row_of(key, side)
   if row + 1 >= @starts.size { return }
   @other_legs.scan(@starts[row], @starts[row + 1], judge, is_wanted, (entry, verdict) => {
-    @birds.prefetch(entry)
+    @wearers.prefetch(entry)
     found.push(match_of(u64(entry), fit_for(verdict)))
   })
 }

@@ -1,10 +1,12 @@
+import sim
 import ./model { Noted, Study }
 import ./plan
+import ./random_study { labels_of }
 
 // The forms that a match's reasons stand for. A misread band may have been read as any color that
 // makes it fit.
 fn forms_of(found: Match, index: Index, patterns: [Pattern]) -> List<Code> {
-  (worn, fit) = (index.codes[matches.bird_of(found)], matches.fit_of(found))
+  (worn, fit) = (index.birds.code_of(matches.bird_of(found)), matches.fit_of(found))
   var forms = List<Code>()
   if fit & only(matches.as_banded) != 0 { forms.push(worn) }
   if fit & only(matches.swapped) != 0 { forms.push(code.with_legs_swapped(worn)) }
@@ -37,13 +39,13 @@ test "a sighting finds every form of every bird that fits, and no other" (
 ) {
   parsed = plan.parse(study.plan_text())
   codes = study.birds.map(bird => parsed.palette.parse_code(bird.written()))
-  index = Index.new(parsed.palette.size(), parsed.confusions, codes)
+  index = Index.new(parsed.palette.size(), parsed.confusions, labels_of(codes))
   looks = study.birds.map(bird => study.looks(bird))
   for noted in study.sightings(random) {
-    var expected = Set<(Size, Code)>()
+    var expected = Set<(Bird, Code)>()
     for bird, own_looks in looks {
       for look in own_looks.filter(look => noted.fits(look)) {
-        expected.add((bird, parsed.palette.parse_code(look.written())))
+        expected.add((u32(bird), parsed.palette.parse_code(look.written())))
       }
     }
 
@@ -62,10 +64,30 @@ test "colors with high numbers are found in any slot" {
   parsed = plan.parse("bands 1 1\nstock {List.filled_by(255, i => "c{i + 1}").join(" ")}")
 
   // The last bird's colors have the same digits as the one before it.
-  index = Index.new(255, parsed.confusions, [
-    0x01020304_05060708, 0xff80ff80_ff80ffff, 0x0f080f08_0f080f0f,
-  ])
+  codes: List<Code> = [0x01020304_05060708, 0xff80ff80_ff80ffff, 0x0f080f08_0f080f0f]
+  index = Index.new(255, parsed.confusions, labels_of(codes))
   text = each("c255,c128,c255,c128/c255,c128,c255,c255", "?,?,?,c128/*,c255,c255", "c255,*/?,?,?,?")
   expect index.find(sighting.parse(text, parsed.palette)).map(found => matches.bird_of(found))
     == [1]
+}
+
+fn could_be(worn: Code, patterns: [Pattern], confusions: Confusions) -> Bool {
+  var forms = List<Code>()
+  confusions.list_forms(worn, edit forms)
+  forms.any(form => patterns.any(seen => seen.fits(form)))
+}
+
+test "in a larger study, no bird that fits is missed, and no other is listed" (_seed: u8) {
+  study = random_study.any_study()
+  codes = random_study.any_codes(study, sim.one_of([1, 70, 300]))
+  index = Index.new(study.palette.size(), study.confusions, labels_of(codes))
+  for _ in 0..8 {
+    patterns = sighting.parse(random_study.any_sighting(study, codes), study.palette) catch _ {
+      continue
+    }  // It has too many bands.
+
+    birds = List.filled_by(codes.size, bird => u32(bird))
+    expect index.find(patterns).map(found => matches.bird_of(found))
+      == birds.filter(bird => could_be(codes[bird], patterns, study.confusions))
+  }
 }

@@ -5,7 +5,8 @@ import system
 import ./lines { Invalid }
 import ./plan { Plan }
 import ./register { Prefix, TooFewCodes }
-import ./report { Resolver }
+import ./report { Resolver, Scratch }
+import ./sheet { Sheet }
 
 // Issues leg-band color codes that survive a mishap, and works out which birds a sighting could be.
 type Command =
@@ -122,9 +123,10 @@ fn answer_line(resolver: Resolver, line: [u8]) -> Exit {
 }
 
 fn answer(resolver: Resolver, written: Str) -> Exit {
-  found = resolver.resolve(written)
-  Console.print(found.text)
-  if found.bird_count == 0 { :fell_short } else { :done }
+  var out = Sheet {}, scratch = Scratch {}
+  bird_count = resolver.resolve(written, edit scratch, edit out)
+  Stdout.write(out.text())
+  if bird_count == 0 { :fell_short } else { :done }
 }
 
 fn refuse(place: Str, problem: Invalid) -> Exit {
@@ -132,9 +134,8 @@ fn refuse(place: Str, problem: Invalid) -> Exit {
   :bad_input
 }
 
-fn read_resolver(take study: Plan, path: Path) -> Resolver {
-  birds = register.parse(read(path), study.palette) catch Invalid(e) { fail invalid_file(path, e) }
-  Resolver.new(study, birds)
+fn read_resolver(study: Plan, path: Path) -> Resolver {
+  Resolver.new(study, read(path)) catch Invalid(e) { fail invalid_file(path, e) }
 }
 
 fn read_plan(path: Path) -> Plan {

@@ -1,6 +1,7 @@
 // A bird that fits a sighting, and the ways in which it does, packed into one integer.
 import sorted/numbers
 import ./code { Code, Slot, color_at, slot_count }
+import ./labels { Bird }
 import ./mishaps { Confusions }
 import ./sighting { Pattern }
 
@@ -19,7 +20,7 @@ pub inline fn only(reason: Int) -> Fit { u32(1) << reason }
 pub type Match = u64
 
 pub inline fn match_of(bird: u64, fit: Fit) -> Match { (bird << reason_count) | fit }
-pub inline fn bird_of(found: Match) -> Size { Int(found >> reason_count) }
+pub inline fn bird_of(found: Match) -> Bird { u32(found >> reason_count) }
 pub inline fn fit_of(found: Match) -> Fit { u32(found & ((1 << reason_count) - 1)) }
 
 // Sorts the matches, and makes one of all that have the same bird. Returns how many are left.
@@ -31,7 +32,7 @@ pub inline fn sort_and_merge(edit matches: [Match]) -> Size {
   for at in 1..matches.size {
     found = matches[at]
     matches[count] = last
-    is_new = bird_of(found) != bird_of(last)
+    is_new = (found ^ last) >> reason_count != 0
     count += Int(is_new)
     last = found | (last & (u64(is_new) -% 1))
   }
@@ -65,6 +66,15 @@ pub fn recheck(rough: Fit, worn: Code, seen: Pattern, confusions: Confusions) ->
 
   if rough & only(swapped) != 0 and seen.fits(code.with_legs_swapped(worn)) { fit |= only(swapped) }
   fit
+}
+
+// Losing either of two equal bands in a row gives the same form. This blames the lower one.
+pub inline fn without_repeats(fit: Fit, worn: Code) -> Fit {
+  same_as_next = code.empty_slots(worn ^ move_up(worn, u64.max_value()))
+
+  // The product gathers a bit from each slot into its top byte, with the first slot's lowest.
+  slots = ((same_as_next & 0x0101_0101_0101_0101) *% 0x8040_2010_0804_0201) >> 56
+  fit & ~(u32(slots) << first_lost)
 }
 
 // A closer look corrects a misread color or swapped legs, but a lost band is still gone. So each

@@ -3,8 +3,19 @@ import ./code { BandCount, Code, Color, Leg, Slot, color_at, leg_slots, no_band,
 import ./mishaps
 import ./palette { Palette }
 import ./plan { Plan }
+import ./register
 
 pub data Birds { names: List<Text>, codes: List<Code> }
+
+pub fn birds_in(file: [u8], study: Plan) -> Birds {
+  var birds = Birds { names: [], codes: [] }
+  register.each_bird(file, study.palette, (name, _, worn) => {
+    birds.names.push(name.utf8_lossy())
+    birds.codes.push(worn)
+  })
+
+  birds
+}
 
 // A bird, and a form of its code that fits the sighting.
 data Match { bird: Int, form: Code }

@@ -1,6 +1,7 @@
 // Generates plans and registers that are larger and more varied than the model's.
 import sim
 import ./code { Code, Color }
+import ./labels { Labels }
 import ./plan { Plan }
 
 // Names of one letter, of several, and of more than fit in any fixed space.
@@ -108,4 +109,11 @@ fn any_notes(study: Plan, leg: code.Leg) -> Text {
   }
 
   if words.is_empty() { "none" } else { words.join(",") }
+}
+
+// The birds have no text, so each takes one cell, and is known by its position.
+pub fn labels_of(codes: [Code]) -> Labels {
+  var birds = Labels.new(0)
+  for worn in codes { _ = birds.add("", "", worn) }
+  birds
 }

@@ -8,19 +8,6 @@ import ./picker
 import ./plan { Plan }
 import ./speller { Speller }
 
-// Bird i is names[i], and wears codes[i]. Old codes may overlap, or even be equal.
-pub data Register { names: List<Text>, codes: List<Code> }
-
-pub fn parse(file: [u8], palette: Palette) -> Register {
-  var birds = Register { names: [], codes: [] }
-  each_bird(file, palette, (name, _, worn) => {
-    birds.names.push(name.utf8_lossy())
-    birds.codes.push(worn)
-  })
-
-  birds
-}
-
 // No bird's line is shorter than `A R/R`.
 pub simd fn max_birds(file: [u8]) -> Size {
   var line_count = 1
@@ -33,7 +20,8 @@ pub simd fn max_birds(file: [u8]) -> Size {
   min(line_count, file.size / 5)
 }
 
-// Calls `visit` with each bird's name, its code as it's written, and its code.
+// Calls `visit` with each bird's name, its code as it's written, and its code. Old codes may
+// overlap, or even be equal.
 pub simd fn each_bird(file: [u8], palette: Palette, visit: fn([u8], [u8], Code)) {
   colors = Speller.new(palette)
   var names = NameSet.new(file, max_birds(file)), line_number = 0

@@ -3,6 +3,19 @@ import ./model { Study }
 import ./plan as plans
 import ./random_study
 
+// Bird i is names[i], and wears codes[i].
+data Register { names: List<Text>, codes: List<Code> }
+
+fn parse(file: [u8], palette: Palette) -> Register {
+  var birds = Register { names: [], codes: [] }
+  each_bird(file, palette, (name, _, worn) => {
+    birds.names.push(name.utf8_lossy())
+    birds.codes.push(worn)
+  })
+
+  birds
+}
+
 fn small_plan() -> Plan { plans.parse("stock R G B\nother M\nbands 1 1") }
 
 test "birds are read in order, and old codes may be equal" {

@@ -1,86 +1,191 @@
 // Puts the answer to a sighting into words.
+import hint
 import ./advice { Check }
-import ./code { Code, Slot, color_at, leg_slots, no_band }
+import ./code { Code, slot_count }
 import ./index { Index }
-import ./matches
-import ./mishaps { Confusions }
+import ./labels { Labels }
+import ./matches { Match, bird_of, only }
 import ./palette { Palette }
 import ./plan { Plan }
-import ./register { Register }
+import ./register
+import ./sheet { Sheet }
 import ./sighting { Pattern }
+import ./wording { Phrases, ending_size, line_break, reason_size }
 
-pub type Resolver { palette: Palette, confusions: Confusions, birds: Register, index: Index }
+// How many birds ahead a label is fetched from memory.
+const fetch_ahead = 16
 
-// The text has no line ending after its last line.
-pub data Report { text: Text, bird_count: Size }
+// The most that `write_usual_birds` writes for a bird, counting what spills.
+const max_usual_line = 255 + reason_size + ending_size
 
-pub fn Resolver.new(take study: Plan, take birds: Register) -> Resolver {
-  index = Index.new(study.palette.size(), study.confusions, birds.codes)
-  Resolver { palette: study.palette, confusions: study.confusions, birds, index }
+pub type Resolver { pub readonly palette: Palette, pub readonly index: Index, phrases: Phrases }
+
+// Lists that are kept from one report to the next.
+pub data Scratch { forms: List<Explained> = [] }
+
+data Explained { form: Code, reason: Int }
+
+pub fn Resolver.new(study: Plan, register_file: [u8]) -> Resolver {
+  var birds = Labels.new(register.max_birds(register_file))
+  register.each_bird(register_file, study.palette, (name, written, worn) => {
+    _ = birds.add(name, written, worn)
+  })
+
+  index = Index.new(study.palette.size(), study.confusions, birds)
+  Resolver { palette: study.palette, index, phrases: Phrases.new(study.palette) }
 }
 
-pub fn Resolver.resolve(self, written: Str) -> Report {
+// Writes the report, and returns the number of birds in it.
+pub fn Resolver.resolve(self, written: Str, edit scratch: Scratch, edit out: Sheet) -> Size {
   patterns = sighting.parse(written, @palette)
   found = @index.find(patterns)
-  var text = "{written} fits {found.size.with_noun("bird", "birds")}"
-  for one in found { @write_bird(matches.bird_of(one), patterns, edit text) }
+  @write_report(written, patterns, found, found.size, edit scratch, edit out)
+  found.size
+}
 
-  if found.size > 1 {
-    if advice.best_check(@birds.codes, found) is some(check) {
-      @write_check(check, edit text)
+// The sighting has the first `count` matches. Any others are those of the sightings to come.
+pub inline fn Resolver.write_report(
+  self,
+  written: [u8],
+  patterns: [Pattern],
+  found: [Match],
+  count: Size,
+  edit scratch: Scratch,
+  edit out: Sheet,
+) {
+  out.add(written)
+  if @phrases.counts.get(count) is some(phrase) {
+    out.add_phrase(phrase)
+  } else {
+    out.add(wording.bird_count(count))
+  }
+
+  var done: Size = 0
+  while done < count {
+    out.reserve(max_usual_line)
+    (done, out.size) = @write_usual_birds(patterns, found, done, count, edit out.bytes, out.size)
+    if done < count and out.bytes.size - out.size >= max_usual_line {
+      @write_any_bird(found[done], patterns, edit scratch.forms, edit out)
+      done += 1
+    }
+  }
+
+  if count < 2 {
+    out.size -= line_break.size - 1  // No indented line follows.
+  } else {
+    @write_advice(found[..count], edit out)
+  }
+}
+
+// Writes the birds' lines until it runs out of room, or comes to one that takes more than copying
+// its label and a phrase for its only reason. Returns how far it got in the matches and the output.
+inline fn Resolver.write_usual_birds(
+  self,
+  patterns: [Pattern],
+  found: [Match],
+  first: Size,
+  count: Size,
+  edit out: [u8],
+  start: Size,
+) -> (Size, Size) {
+  // With several patterns, it isn't known what color a misread band was read as.
+  unusual = if patterns.size > 1 { only(matches.first_lost) - 1 } else { 0 }
+  seen = patterns[0].colors
+  var at = start
+  for done in first..count {
+    @index.birds.prefetch(bird_of(found[min(done + fetch_ahead, found.size - 1)]))
+    if out.size - at < max_usual_line { return (done, at) }
+    bird = bird_of(found[done])
+    cell = @index.birds.cell(bird)
+
+    // A bird that fits as it is needs no other explanation.
+    var fit = min(matches.fit_of(found[done]), only(matches.as_banded))
+    if (fit & (fit -% 1)) | (fit & unusual) != 0 {
+      fit = matches.without_repeats(fit, cell.worn())
+      if (fit & (fit -% 1)) | (fit & unusual) != 0 { return (done, at) }
+    }
+
+    reason = fit.trailing_zeros()
+    read_color = code.color_at(seen & (0 -% u64(reason < matches.first_lost)), reason % slot_count)
+    phrase = @phrases.reasons[wording.reason_at(reason, cell.worn())]
+    ending = @phrases.endings[read_color]
+    if phrase.is_too_long() or ending.is_too_long() { return (done, at) }
+
+    edit line = out[at..][..max_usual_line]
+    var size = 0
+    if cell.has_whole_text() {
+      size = cell.copy_text(edit line)
     } else {
-      text.add("\n  no single band would tell them apart")
+      text = @index.birds.text_of(bird)
+      if text.size > 255 { return (done, at) }
+      line[..text.size].copy_from(text)
+      size = text.size
+    }
+
+    size += phrase.copy_to(edit line[size..])
+    size += ending.copy_to(edit line[size..])
+    at += size
+  }
+
+  (count, at)
+}
+
+simd fn Resolver.write_any_bird(
+  self,
+  found: Match,
+  patterns: [Pattern],
+  edit forms: List<Explained>,
+  edit out: Sheet,
+) {
+  hint.no_inline()
+  worn = @index.birds.code_of(bird_of(found))
+  var fit = matches.without_repeats(min(matches.fit_of(found), only(matches.as_banded)), worn)
+  forms.clear()
+  while fit != 0 {
+    reason = fit.trailing_zeros()
+    fit &= fit - 1
+    if reason >= matches.swapped {
+      forms.push(Explained { form: code.with_legs_swapped(worn), reason })
+    } else if reason >= matches.first_lost {
+      forms.push(Explained { form: code.without_band(worn, reason - matches.first_lost), reason })
+    } else {
+      for read in @index.confusions.readings_of(code.color_at(worn, reason)) {
+        form = code.with_color(worn, reason, read)
+        if patterns.any(seen => seen.fits(form)) { forms.push(Explained { form, reason }) }
+      }
     }
   }
 
-  Report { text, bird_count: found.size }
-}
-
-fn Resolver.write_bird(self, bird: Size, patterns: [Pattern], edit out: Text) {
-  worn = @birds.codes[bird]
-  out.add("\n  {@birds.names[bird]}  ")
-  @palette.write_code(worn, edit out)
-  out.add("  ")
-
-  var forms = List<Code>()
-  @confusions.list_forms(worn, edit forms)
-  forms.retain(form => patterns.any(seen => seen.fits(form)))
-  forms.sort()
-  forms.dedup()
-
-  // A bird that fits as it is needs no other explanation.
-  if forms.has(worn) { forms = [worn] }
-  for at, form in forms {
-    if at > 0 { out.add(", or ") }
-    @write_mishap(worn, form, edit out)
-  }
-}
-
-fn Resolver.write_mishap(self, worn: Code, form: Code, edit out: Text) {
-  match mishaps.explain(worn, form) {
-    :intact => out.add("as banded")
-    :swapped => out.add("if left and right were swapped")
-    :lost(slot) => out.add("if {@band_name(worn, slot)} was lost")
-    :misread(slot) => {
-      out.add("if {@band_name(worn, slot)} was read as {@palette.name(color_at(form, slot))}")
+  forms.sort_with((a, b) => a.form < b.form)
+  out.add(@index.birds.text_of(bird_of(found)))
+  for at, explained in forms {
+    if at == 0 { out.add("  ") } else { out.add(", or ") }
+    out.add(@phrases.reason_texts[wording.reason_at(explained.reason, worn)])
+    if explained.reason < matches.first_lost {
+      out.add(@palette.name(code.color_at(explained.form, explained.reason)))
     }
   }
+
+  out.add(line_break)
 }
 
-fn Resolver.write_check(self, check: Check, edit out: Text) {
-  out.add("\n  check {slot_name(check.slot)}:")
+fn Resolver.write_advice(self, found: [Match], edit out: Sheet) {
+  if advice.best_check(@index.birds, found) is some(check) {
+    @write_check(check, edit out)
+  } else {
+    out.add(wording.no_check)
+  }
+
+  out.add("\n")
+}
+
+fn Resolver.write_check(self, check: Check, edit out: Sheet) {
+  out.add_phrase(@phrases.checks[check.slot])
   for outcome in check.outcomes {
-    out.add(
-      "\n    {if outcome.color == no_band { palette.bare_leg } else { @palette.name(outcome.color) }}:"
-    )
-    for bird in outcome.birds { out.add(" {@birds.names[bird]}") }
+    out.add(wording.outcome_heading(@palette, outcome.color))
+    for bird in outcome.birds {
+      out.add(" ")
+      out.add(@index.birds.name_of(bird))
+    }
   }
-}
-
-fn Resolver.band_name(self, worn: Code, slot: Slot) -> Text {
-  "{slot_name(slot)} ({@palette.name(color_at(worn, slot))})"
-}
-
-fn slot_name(slot: Slot) -> Text {
-  "{if slot < leg_slots { "left" } else { "right" }} band {slot % leg_slots + 1}"
 }

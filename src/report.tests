@@ -6,12 +6,21 @@ import ./plan
 import ./random_study
 
 fn resolver_for(plan_text: Str, register_text: Str) -> Resolver {
-  study = plan.parse(plan_text)
-  Resolver.new(study, register.parse(register_text, study.palette))
+  Resolver.new(plan.parse(plan_text), register_text)
+}
+
+// The text has no line ending after its last line.
+data Report { text: Text, bird_count: Size }
+
+fn Resolver.report(self, written: Str) -> Report {
+  var out = Sheet {}, scratch = Scratch {}
+  bird_count = @resolve(written, edit scratch, edit out)
+  text = out.text().utf8()?.strip_suffix("\n") else panic("a report is lines of text")
+  Report { text, bird_count }
 }
 
 fn resolve(birds: Str, seen: Str) -> Text {
-  resolver_for("stock R O G B W\nbands 2 2\nconfuse R O\nfade B W", birds).resolve(seen).text
+  resolver_for("stock R O G B W\nbands 2 2\nconfuse R O\nfade B W", birds).report(seen).text
 }
 
 test "each bird is listed with the mishap that would explain it" {
@@ -65,7 +74,7 @@ test "the report names just the birds that fit" (study: Study, random: Noted) {
       if looks[at].any(look => noted.fits(look)) { expected.push("  {at}  {bird.written()}  ") }
     }
 
-    report = resolver.resolve(noted.written())
+    report = resolver.report(noted.written())
     expect report.bird_count == expected.size
     for at, start in expected { expect report.text.lines()[at + 1].starts_with(start) }
   }
@@ -74,16 +83,15 @@ test "the report names just the birds that fit" (study: Study, random: Noted) {
 test "a report is the plain version's, byte for byte" (_seed: u8) {
   study = random_study.any_study()
   file = random_study.any_register(study, sim.one_of([1, 3, 20, 150]))
-  birds = register.parse(file, study.palette)
-  plain_birds = plain_report.Birds { names: birds.names, codes: birds.codes }
-  resolver = Resolver.new(study, birds)
+  birds = plain_report.birds_in(file, study)
+  resolver = Resolver.new(study, file)
   for _ in 0..12 {
     written = random_study.any_sighting(study, birds.codes)
-    expected = plain_report.resolve(study, plain_birds, written) catch problem {
-      expect resolver.resolve(written) fails Invalid { message: problem.message }
+    expected = plain_report.resolve(study, birds, written) catch problem {
+      expect resolver.report(written) fails Invalid { message: problem.message }
       continue
     }
 
-    expect resolver.resolve(written).text + "\n" == expected
+    expect resolver.report(written).text + "\n" == expected
   }
 }
