@@ -4,10 +4,20 @@ import ./plan { Plan }
 import ./random_study
 import ./sighting
 
+data Check { slot: Slot, outcomes: Map<Color, List<Bird>> }
+
 fn advise(parsed: Plan, birds: [Text], seen: Str) -> Check? {
   codes = birds.map(written => parsed.palette.parse_code(written))
   index = Index.new(parsed.palette.size(), parsed.confusions, random_study.labels_of(codes))
-  best_check(index.birds, index.find(sighting.parse(seen, parsed.palette)))
+  found = index.find(sighting.parse(seen, parsed.palette))
+  var adviser = Adviser.new(parsed.palette.size())
+  slot = try adviser.best_slot(index.birds, found)
+  var outcomes = Map<Color, List<Bird>>()
+  for outcome in adviser.list_outcomes(slot, found) {
+    outcomes.get_or_insert(outcome.color, []).push(outcome.bird)
+  }
+
+  Check { slot, outcomes }
 }
 
 // For each color that a close look could find in this slot, the birds that could show it. The
@@ -42,7 +52,7 @@ test "the check keeps the real bird, and no other band does better" (study: Stud
       continue
     }
 
-    outcomes = Map.of(check.outcomes, outcome => (outcome.color, outcome.birds))
+    outcomes = check.outcomes
     expect outcomes == by_slot[check.slot] and useful.has(outcomes)
     expect worst_case(outcomes) == useful.filter_map(other => worst_case(other)).min()
   }
@@ -57,4 +67,12 @@ test "there's nothing to check for one bird, or for two that each lost what told
   parsed = plan.parse("stock a b c\nbands 2 1")
   expect advise(parsed, ["a,b/c"], "*/*") is none
   expect advise(parsed, ["a,b/c", "a,c/c"], "a/c") is none
+}
+
+test "more birds than a byte can count are counted right" {
+  parsed = plan.parse("stock a b c\nbands 1 1")
+  count = each(255, 256, 600)
+  birds = List<Text>.filled(count, "a/a") + ["a/b", "b/b", "b/b"]
+  check = advise(parsed, birds, "?/?") else panic("b can be told from a")
+  expect check.slot == 4 and check.outcomes.map((_, own) => own.size) == [count, 3]
 }

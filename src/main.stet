@@ -5,7 +5,7 @@ import system
 import ./lines { Invalid }
 import ./plan { Plan }
 import ./register { Prefix, TooFewCodes }
-import ./report { Resolver, Scratch }
+import ./report { Resolver }
 import ./sheet { Sheet }
 
 // Issues leg-band color codes that survive a mishap, and works out which birds a sighting could be.
@@ -123,7 +123,7 @@ fn answer_line(resolver: Resolver, line: [u8]) -> Exit {
 }
 
 fn answer(resolver: Resolver, written: Str) -> Exit {
-  var out = Sheet {}, scratch = Scratch {}
+  var out = Sheet {}, scratch = resolver.new_scratch()
   bird_count = resolver.resolve(written, edit scratch, edit out)
   Stdout.write(out.text())
   if bird_count == 0 { :fell_short } else { :done }

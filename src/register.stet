@@ -13,7 +13,7 @@ pub simd fn max_birds(file: [u8]) -> Size {
   var line_count = 1
   for block in file.chunks(128) {
     var count: u8 = 0
-    for byte in block { count +%= u8(byte == '\n') }
+    for byte in block { count += u8(byte == '\n') }
     line_count += count
   }
 

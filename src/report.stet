@@ -1,6 +1,6 @@
 // Puts the answer to a sighting into words.
 import hint
-import ./advice { Check }
+import ./advice { Adviser, Outcome }
 import ./code { Code, slot_count }
 import ./index { Index }
 import ./labels { Labels }
@@ -15,13 +15,16 @@ import ./wording { Phrases, ending_size, line_break, reason_size }
 // How many birds ahead a label is fetched from memory.
 const fetch_ahead = 16
 
-// The most that `write_usual_birds` writes for a bird, counting what spills.
+// Room for all that's written for one bird in the usual way, counting what spills.
 const max_usual_line = 255 + reason_size + ending_size
+const max_usual_outcome = 256 + labels.max_name
 
 pub type Resolver { pub readonly palette: Palette, pub readonly index: Index, phrases: Phrases }
 
 // Lists that are kept from one report to the next.
-pub data Scratch { forms: List<Explained> = [] }
+pub type Scratch { adviser: Adviser, forms: List<Explained> = [] }
+
+pub fn Resolver.new_scratch(self) -> Scratch { Scratch { adviser: Adviser.new(@palette.size()) } }
 
 data Explained { form: Code, reason: Int }
 
@@ -73,7 +76,7 @@ pub inline fn Resolver.write_report(
   if count < 2 {
     out.size -= line_break.size - 1  // No indented line follows.
   } else {
-    @write_advice(found[..count], edit out)
+    @write_advice(found[..count], edit scratch.adviser, edit out)
   }
 }
 
@@ -169,23 +172,52 @@ simd fn Resolver.write_any_bird(
   out.add(line_break)
 }
 
-fn Resolver.write_advice(self, found: [Match], edit out: Sheet) {
-  if advice.best_check(@index.birds, found) is some(check) {
-    @write_check(check, edit out)
-  } else {
-    out.add(wording.no_check)
+simd fn Resolver.write_advice(self, found: [Match], edit adviser: Adviser, edit out: Sheet) {
+  hint.no_inline()
+  slot = adviser.best_slot(@index.birds, found) else return out.add("{wording.no_check}\n")
+  out.add_phrase(@phrases.checks[slot])
+  outcomes = adviser.list_outcomes(slot, found)
+  var done: Size = 0
+  while done < outcomes.size {
+    out.reserve(max_usual_outcome)
+    (done, out.size) = @write_usual_outcomes(outcomes, done, edit out.bytes, out.size)
+    if done < outcomes.size and out.bytes.size - out.size >= max_usual_outcome {
+      if done == 0 or outcomes[done - 1].color != outcomes[done].color {
+        out.add(@phrases.heading_texts[outcomes[done].color])
+      }
+
+      out.add(" ")
+      out.add(@index.birds.name_of(outcomes[done].bird))
+      done += 1
+    }
   }
 
   out.add("\n")
 }
 
-fn Resolver.write_check(self, check: Check, edit out: Sheet) {
-  out.add_phrase(@phrases.checks[check.slot])
-  for outcome in check.outcomes {
-    out.add(wording.outcome_heading(@palette, outcome.color))
-    for bird in outcome.birds {
-      out.add(" ")
-      out.add(@index.birds.name_of(bird))
+// Like `write_usual_birds`, this stops when it's out of room or comes to a long name.
+inline fn Resolver.write_usual_outcomes(
+  self,
+  outcomes: [Outcome],
+  first: Size,
+  edit out: [u8],
+  start: Size,
+) -> (Size, Size) {
+  var at = start, last_color = if first == 0 { -1 } else { Int(outcomes[first - 1].color) }
+  for done in first..outcomes.size {
+    outcome = outcomes[done]
+    (cell, heading) = (@index.birds.cell(outcome.bird), @phrases.headings[outcome.color])
+    if out.size - at < max_usual_outcome or not cell.has_short_name() or heading.is_too_long() {
+      return (done, at)
     }
+
+    // The heading is always copied, but it's only kept for a color's first bird.
+    edit line = out[at..][..max_usual_outcome]
+    heading_end = Int(heading.copy_to(edit line)) * Int(outcome.color != last_color)
+    line[heading_end] = ' '
+    at += heading_end + 1 + cell.copy_name(edit line[heading_end + 1..])
+    last_color = outcome.color
   }
+
+  (outcomes.size, at)
 }

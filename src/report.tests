@@ -13,7 +13,7 @@ fn resolver_for(plan_text: Str, register_text: Str) -> Resolver {
 data Report { text: Text, bird_count: Size }
 
 fn Resolver.report(self, written: Str) -> Report {
-  var out = Sheet {}, scratch = Scratch {}
+  var out = Sheet {}, scratch = @new_scratch()
   bird_count = @resolve(written, edit scratch, edit out)
   text = out.text().utf8()?.strip_suffix("\n") else panic("a report is lines of text")
   Report { text, bird_count }

@@ -1,7 +1,7 @@
 // The words of a report, and blocks of them that are made ahead of time.
 //
 // Each line's ending comes with the next line's indent.
-import ./code { Code, Color, Slot, leg_slots, no_band }
+import ./code { Code, Slot, leg_slots }
 import ./matches { reason_count }
 import ./palette { Palette }
 import ./sheet { Phrase, phrase_of }
@@ -19,6 +19,8 @@ pub data Phrases {
   // The color that was read, if any, and the line break.
   endings: List<Phrase<ending_size>>,
   checks: List<Phrase<32>>,
+  heading_texts: List<Text>,
+  headings: List<Phrase<32>>,
 }
 
 pub fn Phrases.new(colors: Palette) -> Phrases {
@@ -26,7 +28,11 @@ pub fn Phrases.new(colors: Palette) -> Phrases {
     List.filled_by(colors.size() + 1, color => if color == 0 { "" } else { colors.name(u8(color)) })
   reason_texts =
     names.flat_map(name => List.filled_by(reason_count, reason => reason_text(reason, name)))
+  heading_texts =
+    names.map(name => "\n    {if name.is_empty() { palette.bare_leg } else { name[..] }}:")
   Phrases {
+    headings: heading_texts.map(text => phrase_of<32>(text)),
+    heading_texts,
     counts: List.filled_by(128, count => phrase_of<32>(bird_count(count))),
     reasons: reason_texts.map(text => phrase_of<reason_size>("  {text}")),
     reason_texts,
@@ -38,10 +44,6 @@ pub fn Phrases.new(colors: Palette) -> Phrases {
 pub fn bird_count(count: Int) -> Text { " fits {count.with_noun("bird", "birds")}{line_break}" }
 
 pub const no_check = "no single band would tell them apart"
-
-pub fn outcome_heading(colors: Palette, color: Color) -> Text {
-  "\n    {if color == no_band { palette.bare_leg } else { colors.name(color) }}:"
-}
 
 pub inline fn reason_at(reason: Int, worn: Code) -> Int {
   Int(code.color_at(worn, reason % code.slot_count)) * reason_count + reason
