@@ -1,8 +1,11 @@
 // The command line, and all of the program's input and output.
 import cli
+import cores
 import io
 import system
+import ./batch { Answers }
 import ./lines { Invalid }
+import ./pieces { Cutter, Piece }
 import ./plan { Plan }
 import ./register { Prefix, TooFewCodes }
 import ./report { Resolver }
@@ -101,25 +104,79 @@ fn resolve_all(resolver: Resolver, sightings: [Text]) -> Exit {
   exit
 }
 
-fn resolve_input(resolver: Resolver) -> Exit {
-  var exit = Exit.done, line_number = 0
-  io.each_stdin_line(line => {
-    line_number += 1
-    outcome = answer_line(resolver, line) catch e { refuse("line {line_number}", e) }
-    exit = exit.or_worse(outcome)
-  }) catch e {
-    fail Failure { exit: :bad_input, message: "{e.unquoted()}" }
-  }
+// A piece of input should give about this much output, which stays in the cache until it's printed.
+const output_target = 96 << 10
 
-  exit
+// No core gets further ahead than this, apart from its last few sightings.
+const max_output = 4 * output_target
+
+// What the cores share: the answers that have been printed, whose lists can be used again, and how
+// much input it has lately taken to fill them.
+locked type Supplies { spare: List<Answers> = [], piece_size: Size = 1024 }
+
+fn Supplies.next_piece_size(self) -> Size { @piece_size }
+fn Supplies.take_spare(edit self) -> Answers? { @spare.pop() }
+
+fn Supplies.give_back(edit self, take answers: Answers, input_size: Size) {
+  ideal = min(input_size * output_target / (answers.output.size + 1), 2 * @piece_size + 64)
+  @piece_size = min((3 * @piece_size + ideal) / 4, 64 << 10)
+  @spare.push(answers)
 }
 
-fn answer_line(resolver: Resolver, line: [u8]) -> Exit {
-  match lines.words_of(line) {
-    [] => :done
-    [written] => answer(resolver, written)
-    else => fail Invalid { message: "expected one sighting, with no spaces in it" }
+locked port Shared = Supplies { next_piece_size, take_spare, give_back }
+
+// A piece, and the answers for its lines up to `done`.
+data Answered { piece: Piece, done: Size, answers: Answers }
+
+data Progress { exit: Exit = :done, line_count: Size = 0 }
+
+// The cores each answer a piece of the input at a time, and the answers are printed in order.
+fn resolve_input(resolver: Resolver) -> Exit {
+  with Shared = Supplies {} {
+    (progress, _) = cores.fold_stream(
+      Cutter.new(),
+      (edit cutter) => cutter.next(Shared.next_piece_size(), () => io.read_stdin_chunk()),
+      :in_order,
+      Progress {},
+      (take piece) => {
+        var answers = Shared.take_spare() else Answers.new(resolver)
+        done = answers.answer(resolver, piece.text, 0, piece.size, max_output)
+        Answered { piece, done, answers }
+      },
+      (edit so_far, take answered) => print_piece(resolver, answered, edit so_far),
+    ) catch e {
+      fail Failure { exit: :bad_input, message: "{e.unquoted()}" }
+    }
+
+    progress.exit
   }
+}
+
+fn print_piece(resolver: Resolver, take answered: Answered, edit progress: Progress) {
+  piece = take answered.piece
+  var answers = take answered.answers, start: Size = 0, done = answered.done
+  print_answers(answers, edit progress)
+  while done < piece.size {
+    (start, done) = (done, answers.answer(resolver, piece.text, done, piece.size, output_target))
+    print_answers(answers, edit progress)
+  }
+
+  Shared.give_back(answers, done - start)
+}
+
+fn print_answers(answers: Answers, edit progress: Progress) {
+  var printed: Size = 0
+  for problem in answers.problems {
+    Stdout.write(answers.output.text()[printed..problem.output_size])
+    printed = problem.output_size
+    progress.exit = refuse("line {progress.line_count + problem.line_number}", problem.invalid)
+  }
+
+  // Lost output is reported when the program ends.
+  Stdout.write(answers.output.text()[printed..])
+  _ = Stdout.flush()
+  if answers.has_unmatched { progress.exit = progress.exit.or_worse(:fell_short) }
+  progress.line_count += answers.line_count
 }
 
 fn answer(resolver: Resolver, written: Str) -> Exit {

@@ -104,6 +104,19 @@ test "a sighting that fits no bird, or can't be read, doesn't stop the rest" wit
   })
 }
 
+test "lines that several cores answer come out in order, with the right numbers" with scenarios {
+  with_tool(() => {
+    group = "R,?/G,B\nG,B/M\n".repeat(100) + "X/R\n"
+    refusals =
+      [201, 402, 603].map(line => "bandcodes: line {line}: 'X' isn't one of the plan's colors\n")
+    expect run_command("resolve plan birds", input: group.repeat(3)) == CommandResult {
+      exit_code: 2,
+      stdout: (three_birds + one_bird).repeat(300),
+      stderr: refusals.join(""),
+    }
+  })
+}
+
 test "nothing is resolved against a register that's only partly understood" with scenarios {
   with_tool(() => {
     write_file("birds", old_birds + "C1 R,P/G,B\n")

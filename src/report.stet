@@ -10,6 +10,7 @@ import ./plan { Plan }
 import ./register
 import ./sheet { Sheet }
 import ./sighting { Pattern }
+import ./speller { Speller }
 import ./wording { Phrases, ending_size, line_break, reason_size }
 
 // How many birds ahead a label is fetched from memory.
@@ -19,7 +20,12 @@ const fetch_ahead = 16
 const max_usual_line = 255 + reason_size + ending_size
 const max_usual_outcome = 256 + labels.max_name
 
-pub type Resolver { pub readonly palette: Palette, pub readonly index: Index, phrases: Phrases }
+pub type Resolver {
+  palette: Palette,
+  pub readonly speller: Speller,
+  pub readonly index: Index,
+  phrases: Phrases,
+}
 
 // Lists that are kept from one report to the next.
 pub type Scratch { adviser: Adviser, forms: List<Explained> = [] }
@@ -35,7 +41,12 @@ pub fn Resolver.new(study: Plan, register_file: [u8]) -> Resolver {
   })
 
   index = Index.new(study.palette.size(), study.confusions, birds)
-  Resolver { palette: study.palette, index, phrases: Phrases.new(study.palette) }
+  Resolver {
+    palette: study.palette,
+    speller: Speller.new(study.palette, sighting.marks),
+    index,
+    phrases: Phrases.new(study.palette),
+  }
 }
 
 // Writes the report, and returns the number of birds in it.

@@ -13,6 +13,19 @@ pub inline fn Pattern.fits(self, form: Code) -> Bool {
   form & @known() == @colors and code.empty_slots(form) & @unread == 0
 }
 
+// A speller that's given these reads ? as 255 and * as 254.
+pub const marks: List<Text> = ["?", "*"]
+
+// Takes a sighting as a speller read it. Returns none if a hidden stretch has something below it.
+pub inline fn pattern_of(symbols: Code) -> Pattern? {
+  unread = code.empty_slots(~symbols)
+  stars = code.empty_slots(~symbols ^ 0x0101_0101_0101_0101)
+  next = (stars >> 8) & 0x00ff_ffff_00ff_ffff
+  below = next | ((next >> 8) & 0x0000_ffff_0000_ffff) | ((next >> 16) & 0x0000_00ff_0000_00ff)
+  if symbols & below != 0 { return none }
+  Pattern { colors: symbols & ~(unread | stars), unread, hidden: stars | below }
+}
+
 // A form fits a sighting if it fits any of these. There's only one, unless a hidden stretch has
 // something below it, and then there's one for each number of bands that it could hide.
 pub fn parse(text: Str, names: Palette) -> List<Pattern> {

@@ -26,7 +26,7 @@ pub type Speller {
 
 // Each name is read as a symbol, which for a color is its number. `marks` are further names, which
 // take the symbols from 255 downward. A color that loses its symbol to one isn't read.
-pub fn Speller.new(colors: Palette, marks: [Str] = []) -> Speller {
+pub fn Speller.new(colors: Palette, marks: [Text] = []) -> Speller {
   var speller = Speller {
     by_letter: [0; 256],
     has_only_letters: true,

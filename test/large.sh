@@ -28,7 +28,13 @@ expect_own_bird 's|B|W|'
 "$PROGRAM" resolve plan birds '*/*' > report
 test "$(head -n 1 report)" = '*/* fits 100,000 birds'
 
-# This tries all 7.5 million codes.
+# Reports that are far larger than a core's share of the output still come out whole and in order.
+mixed='*/* R,R,R/* ?,?,?/R,O,Y */* G,*/*,B,* */R,O'
+for _ in 1 2 3; do printf '%s\n' "$mixed" | tr ' ' '\n'; done > seen
+xargs "$PROGRAM" resolve plan birds < seen | cksum > one_at_a_time
+"$PROGRAM" resolve plan birds < seen | cksum | cmp one_at_a_time -
+
+# This rules out all 7.5 million codes.
 code=0
 "$PROGRAM" issue plan birds 1000000 2> error || code=$?
 test "$code" -eq 1

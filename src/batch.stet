@@ -1,0 +1,147 @@
+// Answers many lines of sightings, a stage at a time.
+//
+// Each stage has the memory fetched that the next will need, so that little time is spent waiting.
+import hint
+import ./lines { Invalid }
+import ./matches { Match }
+import ./report { Resolver, Scratch }
+import ./sheet { Sheet }
+import ./sighting { Pattern }
+
+const max_lines = 64
+const max_entries = 2048
+
+// A line that was refused. Its number counts from the first line that these answers cover.
+pub data Problem { line_number: Size, output_size: Size, invalid: Invalid }
+
+// The reports on some lines, and the lists that were used to make them.
+pub type Answers {
+  pub readonly output: Sheet = Sheet {},
+  pub readonly problems: List<Problem> = [],
+  pub readonly line_count: Size = 0,
+  pub readonly has_unmatched: Bool = false,  // Whether some sighting fits no bird.
+  queries: List<Query> = [],
+  found: List<Match> = [],
+  scratch: Scratch,
+}
+
+// A sighting that's from `start` to `end` of the text, and whose matches stop at `found_end`.
+data Query { seen: Pattern, start: Size, end: Size, next_line: Size, found_end: Size = 0 }
+
+pub fn Answers.new(resolver: Resolver) -> Answers { Answers { scratch: resolver.new_scratch() } }
+
+// Replaces the answers with those for the lines from `start` to `end`. It stops early once it has
+// `enough` bytes of output, and returns how far it got. Any text after `end` is only looked at, but
+// the last lines are read faster if there's some.
+pub fn Answers.answer(
+  edit self,
+  resolver: Resolver,
+  text: [u8],
+  start: Size,
+  end: Size,
+  enough: Size,
+) -> Size {
+  (@output.size, @line_count, @has_unmatched) = (0, 0, false)
+  @problems.clear()
+  var at = start
+  while at < end and @output.size < enough {
+    read_queries(resolver, text, at, end, edit @queries)
+    if @queries.is_empty() {
+      line = text[at..end][..text[at..end].find_or_end('\n')]
+      @answer_any_line(
+        resolver,
+        if at + line.size < end { line.strip_suffix("\r") else line } else { line },
+      )
+      at = min(at + line.size + 1, end)
+    } else {
+      find_entries(resolver, edit @queries, edit @found)
+      sort_matches(resolver, edit @queries, edit @found)
+      at = @write_reports(resolver, text)
+    }
+  }
+
+  at
+}
+
+fn Answers.answer_any_line(edit self, resolver: Resolver, line: [u8]) {
+  @line_count += 1
+  {
+    match lines.words_of(line) {
+      [] => {}
+      [written] => if resolver.resolve(written, edit @scratch, edit @output) == 0 {
+        @has_unmatched = true
+      }
+      else => fail Invalid { message: "expected one sighting, with no spaces in it" }
+    }
+  } catch invalid {
+    @problems.push(Problem { line_number: @line_count, output_size: @output.size, invalid })
+  }
+}
+
+// Reads lines for as long as each is just a sighting that has one pattern.
+simd fn read_queries(
+  resolver: Resolver,
+  text: [u8],
+  start: Size,
+  end: Size,
+  edit queries: List<Query>,
+) {
+  hint.no_inline()
+  queries.clear()
+  var at = start
+  while at < end and queries.size < max_lines {
+    (symbols, word_end, next_line) = resolver.speller.read_last_word(text, at) else break
+    seen = sighting.pattern_of(symbols) else break
+    if next_line > end { break }
+    queries.push(Query { seen, start: at, end: word_end, next_line })
+    at = next_line
+  }
+}
+
+// If there are a great many entries, this drops the last queries, which are then read again.
+simd fn find_entries(resolver: Resolver, edit queries: List<Query>, edit found: List<Match>) {
+  hint.no_inline()
+  found.clear()
+  for at in 0..queries.size {
+    resolver.index.add_entries(queries[at].seen, edit found)
+    queries[at].found_end = found.size
+    if found.size >= max_entries { return queries.truncate(at + 1) }
+  }
+}
+
+simd fn sort_matches(resolver: Resolver, edit queries: [Query], edit found: List<Match>) {
+  hint.no_inline()
+  var start: Size = 0, kept: Size = 0
+  for edit query in queries {
+    size = query.found_end - start
+    if kept != start { found.copy_items(start, kept, size) }
+    count = resolver.index.identify(query.seen, edit found[kept..][..size])
+    kept += matches.sort_and_merge(edit found[kept..][..count])
+    (start, query.found_end) = (query.found_end, kept)
+  }
+
+  found.truncate(kept)
+}
+
+// Returns where the next line starts.
+simd fn Answers.write_reports(edit self, resolver: Resolver, text: [u8]) -> Size {
+  hint.no_inline()
+  var start: Size = 0, next_line: Size = 0
+  for query in @queries {
+    count = query.found_end - start
+    written = text[query.start..query.end]
+    resolver.write_report(
+      written,
+      [query.seen],
+      @found[start..],
+      count,
+      edit @scratch,
+      edit @output,
+    )
+    @has_unmatched |= count == 0
+    (start, next_line) = (query.found_end, query.next_line)
+  }
+
+  @line_count += @queries.size
+  next_line
+}

@@ -1,0 +1,77 @@
+import sim
+import ./plain_report { Birds }
+import ./plan { Plan }
+import ./random_study { rarely }
+
+// The reports, with each refusal in its place among them.
+fn plain_transcript(study: Plan, birds: Birds, input: [u8]) -> Text {
+  var text = ""
+  all_lines = input.split('\n').list()
+  for at, line in all_lines {
+    {
+      match lines.words_of(
+        if at + 1 < all_lines.size { line.strip_suffix("\r") else line } else { line }
+      ) {
+        [] => {}
+        [written] => text += plain_report.resolve(study, birds, written)
+        else => fail Invalid { message: "expected one sighting, with no spaces in it" }
+      }
+    } catch e {
+      text += "{at + 1}: {e.message}\n"
+    }
+  }
+
+  text
+}
+
+fn transcript(resolver: Resolver, input: [u8], enough: Size) -> Text {
+  var answers = Answers.new(resolver), text = "", done: Size = 0, line_count = 0
+  while done < input.size {
+    done = answers.answer(
+      resolver,
+      concat([input, "/A\nA/A\nA/A\nA/A\nA/A\n"]),
+      done,
+      input.size,
+      enough,
+    )
+    output = answers.output.text().utf8() else panic("reports are text")
+    expect answers.has_unmatched == output.contains(" fits 0 birds")
+
+    var printed: Size = 0
+    for problem in answers.problems {
+      text += output[printed..problem.output_size]
+      text += "{line_count + problem.line_number}: {problem.invalid.message}\n"
+      printed = problem.output_size
+    }
+
+    text += output[printed..]
+    line_count += answers.line_count
+  }
+
+  text
+}
+
+test "any lines are answered or refused as the plain version would" (_seed: u8) {
+  study = random_study.any_study()
+  file = random_study.any_register(study, sim.one_of([1, 4, 25]))
+  birds = plain_report.birds_in(file, study)
+  var input = List<u8>()
+  for _ in 0..sim.one_of([1, 5, 30]) {
+    input.extend(rarely([" ", "\n", "# dawn\n"]))
+    input.extend(random_study.any_sighting(study, birds.codes))
+    input.extend("{rarely([" ", "\r", " # pond"])}\n")
+  }
+
+  for _ in 0..Sim.below(4) { random_study.damage(edit input) }
+  if Sim.below(3) == 0 { input.pop() }
+  expect transcript(Resolver.new(study, file), input, sim.one_of([1, 500, 1 << 20]))
+    == plain_transcript(study, birds, input)
+}
+
+test "a batch ends at its limit of lines or of entries, and no line is lost" {
+  study = plan.parse("stock A B C\nbands 2 2\nfade A B")
+  file = List.filled_by(60, i => "{i} A,{["A", "B", "C"][i % 3]}/C,B\n").join("")
+  input = each("B,B/B,B\n".repeat(max_lines + 2), "*/*\n".repeat(max_entries / 100))
+  expect transcript(Resolver.new(study, file), input, 1 << 20)
+    == plain_transcript(study, plain_report.birds_in(file, study), input)
+}

@@ -1,0 +1,46 @@
+// Cuts input that arrives in chunks into pieces of whole lines, for the cores to share.
+import ./lines
+import ./speller { lookahead }
+
+// The lines are the first `size` bytes. The rest lets the last of them be read as fast as the
+// others.
+pub data Piece { text: List<u8>, size: Size }
+
+pub type Cutter {
+  pending: List<u8> = [],
+  start: Size = 0,
+  lines_end: Size = 0,  // What's after this is a line that hasn't ended yet.
+  is_first: Bool = true,
+  has_ended: Bool = false,
+}
+
+pub fn Cutter.new() -> Cutter { Cutter {} }
+
+// Returns lines of about `size` bytes. It only reads when it has no whole line, so someone who
+// types a sighting gets its answer at once.
+pub fn Cutter.next<E>(edit self, size: Size, read: fn() -> List<u8>? fails E) -> Piece? {
+  while @start == @lines_end {
+    if @has_ended { return none }
+    @add(read())
+  }
+
+  ready = @pending[@start..@lines_end]
+  cut = min(size, ready.size)
+  whole = ready[..min(cut + ready[cut..].find_or_end('\n') + 1, ready.size)]
+  kept = if @is_first { lines.without_byte_order_mark(whole) } else { whole }
+  piece = Piece { text: concat([kept, [u8(0); lookahead]]), size: kept.size }
+  (@start, @is_first) = (@start + whole.size, false)
+  piece
+}
+
+fn Cutter.add(edit self, chunk: [u8]?) {
+  @pending.remove_range(0, @start)
+  (@start, @lines_end) = (0, 0)
+  bytes = chunk else {
+    (@lines_end, @has_ended) = (@pending.size, true)
+    return
+  }
+
+  if bytes.find_last('\n') is some(last) { @lines_end = @pending.size + last + 1 }
+  @pending.extend(bytes)
+}
