@@ -11,6 +11,9 @@ import ./sighting { Pattern }
 const max_lines = 64
 const max_entries = 2048
 
+// How many sightings ahead the index is fetched from memory.
+const fetch_ahead = 3
+
 // A line that was refused. Its number counts from the first line that these answers cover.
 pub data Problem { line_number: Size, output_size: Size, invalid: Invalid }
 
@@ -103,6 +106,7 @@ simd fn find_entries(resolver: Resolver, edit queries: List<Query>, edit found: 
   hint.no_inline()
   found.clear()
   for at in 0..queries.size {
+    if queries.get(at + fetch_ahead) is some(later) { resolver.index.prefetch(later.seen) }
     resolver.index.add_entries(queries[at].seen, edit found)
     queries[at].found_end = found.size
     if found.size >= max_entries { return queries.truncate(at + 1) }

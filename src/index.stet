@@ -8,7 +8,9 @@ import ./labels { Bird, Labels }
 import ./matches { Fit, Match, match_of, only }
 import ./mishaps { Confusions }
 import ./sighting { Pattern }
-import ./verdicts { Judge, Judges, Key, Legs, Marks, fits_if_damaged, fits_unchanged, meanings }
+import ./verdicts {
+  Judge, Judges, Key, Legs, Marks, Row, fits_if_damaged, fits_unchanged, meanings,
+}
 
 // 0 for the left leg, and 1 for the right.
 type Side = Int where 0 <= it <= 1
@@ -27,7 +29,7 @@ pub type Index {
   wearers: List<Bird>,
   // Each key that has a row on either side.
   keys: Legs,
-  key_count: Size,
+  all_keys: Row,
 }
 
 pub simd fn Index.new(color_count: Size, confusions: Confusions, take birds: Labels) -> Index {
@@ -40,34 +42,36 @@ pub simd fn Index.new(color_count: Size, confusions: Confusions, take birds: Lab
 
   max_bands = code.band_count(code.left_leg(all_bands) | code.right_leg(all_bands))
 
-  // Each row's start begins as its end, and comes down as the row is filled.
   row_count = 2 << (4 * max_bands)
-  var starts = List<Size>.filled(row_count + 1, 0)
+  var sizes = List<Size>.filled(row_count, 0)
   birds.each((_, worn) => {
-    starts[row_of(key_of(digits, code.left_leg(worn)), 0)] += 1
-    starts[row_of(key_of(digits, code.right_leg(worn)), 1)] += 1
+    sizes[row_of(key_of(digits, code.left_leg(worn)), 0)] += 1
+    sizes[row_of(key_of(digits, code.right_leg(worn)), 1)] += 1
   })
 
-  var used_keys = List<Key>()
+  var used_keys = List<Key>(), starts = List<Size>.filled(row_count + 1, 0)
+  for row in 0..row_count { starts[row + 1] = starts[row] + sizes[row] }
   for row in 0..row_count by 2 {
-    if starts[row] + starts[row + 1] > 0 { used_keys.push(u16(row / 2)) }
+    if starts[row + 2] > starts[row] { used_keys.push(u16(row / 2)) }
   }
 
-  for row in 0..row_count { starts[row + 1] += starts[row] }
-
+  // Each size is now what's left to fill.
   var other_legs = Legs.new(2 * count), wearers = List.filled(2 * count, u32(0))
   birds.each((bird, worn) => {
     legs = [key_of(digits, code.left_leg(worn)), key_of(digits, code.right_leg(worn))]
     for side in 0..2 {
-      edit entry = starts[row_of(legs[side], side)]
-      entry -= 1
-      other_legs.set(entry, legs[1 - side])
+      number = row_of(legs[side], side)
+      row = Row { start: starts[number], end: starts[number + 1] }
+      entry = row.end - sizes[number]
+      sizes[number] -= 1
+      other_legs.set(row, entry, legs[1 - side])
       wearers[entry] = bird
     }
   })
 
+  all_keys = Row { start: 0, end: used_keys.size }
   var keys = Legs.new(used_keys.size)
-  for at, key in used_keys { keys.set(at, key) }
+  for at, key in used_keys { keys.set(all_keys, at, key) }
   Index {
     birds,
     confusions,
@@ -80,7 +84,7 @@ pub simd fn Index.new(color_count: Size, confusions: Confusions, take birds: Lab
     other_legs,
     wearers,
     keys,
-    key_count: used_keys.size,
+    all_keys,
   }
 }
 
@@ -207,6 +211,16 @@ pub simd fn Index.add_entries(self, seen: Pattern, edit found: List<Match>) {
   }
 }
 
+// Fetches the rows that a search is most likely to need.
+pub inline fn Index.prefetch(self, seen: Pattern) {
+  @prefetch_rows(@seen_leg(seen, 0).key)
+  @prefetch_rows(@seen_leg(seen, 1).key)
+}
+
+inline fn Index.prefetch_rows(self, key: Key) {
+  if @starts.get(row_of(key, 0)) is some(start) { @other_legs.prefetch<4>(start) }
+}
+
 inline fn Index.scan_row(
   self,
   key: Key,
@@ -218,10 +232,15 @@ inline fn Index.scan_row(
 ) {
   row = row_of(key, side)
   if row + 1 >= @starts.size { return }
-  @other_legs.scan(@starts[row], @starts[row + 1], judge, is_wanted, (entry, verdict) => {
-    @wearers.prefetch(entry)
-    found.push(match_of(u64(entry), fit_for(verdict)))
-  })
+  @other_legs.scan(
+    Row { start: @starts[row], end: @starts[row + 1] },
+    judge,
+    is_wanted,
+    (entry, verdict) => {
+      @wearers.prefetch(entry)
+      found.push(match_of(u64(entry), fit_for(verdict)))
+    },
+  )
 }
 
 // Visits the key of each worn leg that fits as it is. Some may have no row.
@@ -231,10 +250,11 @@ inline fn Index.each_key(self, seen: SeenLeg, visit: fn(Key)) {
   } else if seen.open.is_power_of_two() {
     slot = seen.open.trailing_zeros() / 8
     first = Int(verdicts.mark_at(seen.marks, slot) == verdicts.unread)
+    for digit in first..=@digit_count { @prefetch_rows(seen.key | u16(digit << (4 * slot))) }
     for digit in first..=@digit_count { visit(seen.key | u16(digit << (4 * slot))) }
   } else {
     judge = @judges.judge_for(seen.marks)
-    @keys.scan(0, @key_count, judge, fits_unchanged, (at, _) => visit(@keys.key_at(at)))
+    @keys.scan(@all_keys, judge, fits_unchanged, (at, _) => visit(@keys.key_at(@all_keys, at)))
   }
 }
 
@@ -242,11 +262,10 @@ inline fn Index.each_key(self, seen: SeenLeg, visit: fn(Key)) {
 inline fn Index.each_damaged_key(self, seen: SeenLeg, judge: Judge, visit: fn(Key, u8)) {
   if seen.open != 0 {
     @keys.scan(
-      0,
-      @key_count,
+      @all_keys,
       judge,
       fits_if_damaged,
-      (at, verdict) => visit(@keys.key_at(at), verdict),
+      (at, verdict) => visit(@keys.key_at(@all_keys, at), verdict),
     )
     return
   }

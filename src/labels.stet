@@ -89,7 +89,7 @@ pub const max_text = cell_size - text_at
 pub const max_name = 16
 
 pub inline fn Labels.cell(self, bird: Bird) -> Cell {
-  Cell { bytes: @bytes[Int(bird) * cell_size..][..cell_size] }
+  Cell { bytes: @bytes[Int(bird) * cell_size..Int(bird) * cell_size + cell_size] }
 }
 
 pub inline fn Cell.worn(self) -> Code { @bytes.load_le64(0) }

@@ -96,38 +96,40 @@ pub inline fn mark_at(seen: Marks, slot: Int) -> u8 { u8.wrap(seen >> (8 * slot)
 // A leg's digits, with the top one in the low bits.
 pub type Key = u16
 
-// A list of legs. Each key is split in two, so that a vector can hold a byte of each of 64 legs.
-pub type Legs { upper: List<u8>, lower: List<u8> }
+// Rows of legs, one after another. A row has the low byte of each of its keys and then the high
+// byte of each, so that a vector can hold a byte of each of 64 legs.
+pub type Legs { bytes: List<u8> }
 
-pub fn Legs.new(count: Size) -> Legs {
-  Legs { upper: List.filled(count + lanes, u8(0)), lower: List.filled(count + lanes, u8(0)) }
+// The legs from `start` up to `end`.
+pub data Row { start: Size, end: Size }
+
+pub fn Legs.new(count: Size) -> Legs { Legs { bytes: List.filled(2 * count + lanes, u8(0)) } }
+
+pub inline fn Legs.set(edit self, row: Row, at: Size, key: Key) {
+  (@bytes[row.start + at], @bytes[row.end + at]) = (u8.wrap(key), u8(key >> 8))
 }
 
-pub inline fn Legs.set(edit self, at: Int, key: Key) {
-  (@upper[at], @lower[at]) = (u8.wrap(key), u8(key >> 8))
+pub inline fn Legs.key_at(self, row: Row, at: Size) -> Key {
+  u16(@bytes[row.start + at]) | (u16(@bytes[row.end + at]) << 8)
 }
 
-pub inline fn Legs.key_at(self, at: Int) -> Key { u16(@upper[at]) | (u16(@lower[at]) << 8) }
-
-pub inline fn Legs.prefetch(self, at: Int) {
-  @upper.prefetch(at)
-  @upper.prefetch(at + lanes - 1)
-  @lower.prefetch(at)
-  @lower.prefetch(at + lanes - 1)
+// Fetches the first cache lines from this leg on.
+pub inline fn Legs.prefetch<line_count>(self, start: Size) {
+  for line in 0..line_count { @bytes.prefetch(2 * start + 64 * line) }
 }
 
-// Calls `visit` with the position and verdict of each leg in the range whose verdict is wanted.
+// Calls `visit` with the position and verdict of each leg in the row whose verdict is wanted.
 pub inline fn Legs.scan(
   self,
-  start: Size,
-  end: Size,
+  row: Row,
   judge: Judge,
   is_wanted: fn(u8) -> Bool,
   visit: fn(Size, u8),
 ) {
-  var at = start
-  while at < end {
-    (upper, lower) = (@upper[at..][..lanes], @lower[at..][..lanes])
+  var at = row.start
+  while at < row.end {
+    upper = @bytes[row.start + at..row.start + at + lanes]
+    lower = @bytes[row.end + at..row.end + at + lanes]
     (first, second, third, fourth) = (judge[0], judge[1], judge[2], judge[3])
     var verdicts = [u8(0); lanes]
     for k in 0..lanes {
@@ -136,7 +138,7 @@ pub inline fn Legs.scan(
     }
 
     var wanted = masks.bitmask_x64(k => is_wanted(verdicts[k]))
-    wanted &= u64.max_value() >> (lanes - min(end - at, lanes))
+    wanted &= u64.max_value() >> (lanes - min(row.end - at, lanes))
     while wanted != 0 {
       k = wanted.trailing_zeros()
       wanted &= wanted - 1
