@@ -1,20 +1,19 @@
-import ./index { Index }
 import ./model { Legs, Noted, Study }
 import ./plan { Plan }
 import ./random_study
 import ./sighting
 
-data Check { slot: Slot, outcomes: Map<Color, List<Bird>> }
+data Check { slot: Slot, outcomes: Map<Color, List<Int>> }
 
 fn advise(parsed: Plan, birds: [Text], seen: Str) -> Check? {
   codes = birds.map(written => parsed.palette.parse_code(written))
-  index = Index.new(parsed.palette.size(), parsed.confusions, random_study.labels_of(codes))
+  index = random_study.index_of(parsed, codes)
   found = index.find(sighting.parse(seen, parsed.palette))
   var adviser = Adviser.new(parsed.palette.size())
   slot = try adviser.best_slot(index.birds, found)
-  var outcomes = Map<Color, List<Bird>>()
+  var outcomes = Map<Color, List<Int>>()
   for outcome in adviser.list_outcomes(slot, found) {
-    outcomes.get_or_insert(outcome.color, []).push(outcome.bird)
+    outcomes.get_or_insert(outcome.color, []).push(random_study.position_of(outcome.bird, index))
   }
 
   Check { slot, outcomes }
@@ -22,22 +21,21 @@ fn advise(parsed: Plan, birds: [Text], seen: Str) -> Check? {
 
 // For each color that a close look could find in this slot, the birds that could show it. The
 // model's plan numbers the colors in order from 1.
-fn plain_outcomes(study: Study, noted: Noted, slot: Int) -> Map<Color, List<Bird>> {
-  var outcomes = Map<Color, List<Bird>>()
+fn plain_outcomes(study: Study, noted: Noted, slot: Int) -> Map<Color, List<Int>> {
+  var outcomes = Map<Color, List<Int>>()
   for bird, legs in study.birds {
     var real = legs.after_losses().filter(look => noted.fits(look))
     if study.readings(legs).any(look => noted.fits(look)) { real.push(legs) }
     for look in real {
       band = if slot < 4 { look.left.get(slot) } else { look.right.get(slot - 4) }
-      _ = outcomes.get_or_insert(band.map(hue => u8(Int(hue) + 1)) else 0, [])
-        .push_unique(u32(bird))
+      _ = outcomes.get_or_insert(band.map(hue => u8(Int(hue) + 1)) else 0, []).push_unique(bird)
     }
   }
 
   outcomes
 }
 
-fn worst_case(outcomes: Map<Color, List<Bird>>) -> Int? {
+fn worst_case(outcomes: Map<Color, List<Int>>) -> Int? {
   outcomes.map((_, birds) => birds.size).max()
 }
 

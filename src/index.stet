@@ -19,7 +19,6 @@ pub type Index {
   pub readonly birds: Labels,
   pub readonly confusions: Confusions,
   judges: Judges,
-  digits: [u8; 256],
   digit_count: Int where 0 <= it <= verdicts.max_digit,
   has_shared_digits: Bool,
   max_bands: code.BandCount,
@@ -32,22 +31,38 @@ pub type Index {
   all_keys: Row,
 }
 
-pub simd fn Index.new(color_count: Size, confusions: Confusions, take birds: Labels) -> Index {
-  var digits = [u8(0); 256], all_bands: Code = 0, count = 0
-  for color in 0..256 { digits[color] = verdicts.digit_of(u8(color)) }
-  birds.each((_, worn) => {
-    all_bands |= worn
-    count += 1
-  })
+// A bird, and the key of each of its legs.
+pub data Wearer { bird: Bird, left: Key, right: Key }
 
-  max_bands = code.band_count(code.left_leg(all_bands) | code.right_leg(all_bands))
+pub inline fn wearer_of(bird: Bird, worn: Code) -> Wearer {
+  Wearer {
+    bird,
+    left: pack(digits_of(code.left_leg(worn))),
+    right: pack(digits_of(code.right_leg(worn))),
+  }
+}
 
+// The birds may be listed in any number of parts.
+pub fn Index.new(
+  color_count: Size,
+  confusions: Confusions,
+  take birds: Labels,
+  parts: [List<Wearer>],
+) -> Index {
+  var all_bands: Key = 0
+  for part in parts {
+    for wearer in part { all_bands |= wearer.left | wearer.right }
+  }
+
+  max_bands = (16 - all_bands.leading_zeros()).ceil_div(4)
   row_count = 2 << (4 * max_bands)
   var sizes = List<Size>.filled(row_count, 0)
-  birds.each((_, worn) => {
-    sizes[row_of(key_of(digits, code.left_leg(worn)), 0)] += 1
-    sizes[row_of(key_of(digits, code.right_leg(worn)), 1)] += 1
-  })
+  for part in parts {
+    for wearer in part {
+      sizes[row_of(wearer.left, 0)] += 1
+      sizes[row_of(wearer.right, 1)] += 1
+    }
+  }
 
   var used_keys = List<Key>(), starts = List<Size>.filled(row_count + 1, 0)
   for row in 0..row_count { starts[row + 1] = starts[row] + sizes[row] }
@@ -56,18 +71,20 @@ pub simd fn Index.new(color_count: Size, confusions: Confusions, take birds: Lab
   }
 
   // Each size is now what's left to fill.
-  var other_legs = Legs.new(2 * count), wearers = List.filled(2 * count, u32(0))
-  birds.each((bird, worn) => {
-    legs = [key_of(digits, code.left_leg(worn)), key_of(digits, code.right_leg(worn))]
-    for side in 0..2 {
-      number = row_of(legs[side], side)
-      row = Row { start: starts[number], end: starts[number + 1] }
-      entry = row.end - sizes[number]
-      sizes[number] -= 1
-      other_legs.set(row, entry, legs[1 - side])
-      wearers[entry] = bird
+  var other_legs = Legs.new(starts[row_count]), wearers = List.filled(starts[row_count], u32(0))
+  for part in parts {
+    for wearer in part {
+      legs = [wearer.left, wearer.right]
+      for side in 0..2 {
+        number = row_of(legs[side], side)
+        row = Row { start: starts[number], end: starts[number + 1] }
+        entry = row.end - sizes[number]
+        sizes[number] -= 1
+        other_legs.set(row, entry, legs[1 - side])
+        wearers[entry] = wearer.bird
+      }
     }
-  })
+  }
 
   all_keys = Row { start: 0, end: used_keys.size }
   var keys = Legs.new(used_keys.size)
@@ -76,7 +93,6 @@ pub simd fn Index.new(color_count: Size, confusions: Confusions, take birds: Lab
     birds,
     confusions,
     judges: Judges.new(color_count, confusions),
-    digits,
     digit_count: min(color_count, verdicts.max_digit),
     has_shared_digits: color_count > verdicts.max_digit,
     max_bands,
@@ -90,12 +106,10 @@ pub simd fn Index.new(color_count: Size, confusions: Confusions, take birds: Lab
 
 inline fn row_of(key: Key, side: Side) -> Int { 2 * Int(key) + side }
 
-inline fn key_of(digits: [u8; 256], leg: Leg) -> Key { pack(digits_of(digits, leg)) }
-
-inline fn digits_of(digits: [u8; 256], leg: Leg) -> Marks {
+inline fn digits_of(leg: Leg) -> Marks {
   var marks: Marks = 0
   for slot in 0..leg_slots {
-    marks |= u32(digits[u8.wrap(leg >> (24 - 8 * slot))]) << (8 * slot)
+    marks |= u32(verdicts.digit_of(u8.wrap(leg >> (24 - 8 * slot)))) << (8 * slot)
   }
 
   marks
@@ -156,7 +170,7 @@ data SeenLeg {
 inline fn Index.seen_leg(self, seen: Pattern, side: Side) -> SeenLeg {
   shift = 32 - 32 * side
   colors = u32.wrap(seen.colors >> shift)
-  digits = if @has_shared_digits { digits_of(@digits, colors) } else { colors.swap_bytes() }
+  digits = if @has_shared_digits { digits_of(colors) } else { colors.swap_bytes() }
   unread = u32.wrap(seen.unread >> shift).swap_bytes() & 0x1010_1010
   hidden = u32.wrap(seen.hidden >> shift).swap_bytes() & 0x1111_1111
   worn_slots = u32((u64(1) << (8 * @max_bands)) - 1)

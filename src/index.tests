@@ -1,7 +1,9 @@
 import sim
 import ./model { Noted, Study }
 import ./plan
-import ./random_study { labels_of }
+import ./random_study { index_of, position_of }
+
+fn position_in(index: Index, found: Match) -> Int { position_of(matches.bird_of(found), index) }
 
 // The forms that a match's reasons stand for. A misread band may have been read as any color that
 // makes it fit.
@@ -39,13 +41,13 @@ test "a sighting finds every form of every bird that fits, and no other" (
 ) {
   parsed = plan.parse(study.plan_text())
   codes = study.birds.map(bird => parsed.palette.parse_code(bird.written()))
-  index = Index.new(parsed.palette.size(), parsed.confusions, labels_of(codes))
+  index = index_of(parsed, codes)
   looks = study.birds.map(bird => study.looks(bird))
   for noted in study.sightings(random) {
-    var expected = Set<(Bird, Code)>()
+    var expected = Set<(Int, Code)>()
     for bird, own_looks in looks {
       for look in own_looks.filter(look => noted.fits(look)) {
-        expected.add((u32(bird), parsed.palette.parse_code(look.written())))
+        expected.add((bird, parsed.palette.parse_code(look.written())))
       }
     }
 
@@ -53,10 +55,10 @@ test "a sighting finds every form of every bird that fits, and no other" (
     found = index.find(patterns)
     expect Set.of(
       found.flat_map(
-        one => forms_of(one, index, patterns).map(form => (matches.bird_of(one), form))
+        one => forms_of(one, index, patterns).map(form => (position_in(index, one), form))
       )
     ) == expected
-    expect found.map(one => matches.bird_of(one)) == Set.of(expected.map(pair => pair.0)).keys()
+    expect found.map(one => position_in(index, one)) == Set.of(expected.map(pair => pair.0)).keys()
   }
 }
 
@@ -65,9 +67,9 @@ test "colors with high numbers are found in any slot" {
 
   // The last bird's colors have the same digits as the one before it.
   codes: List<Code> = [0x01020304_05060708, 0xff80ff80_ff80ffff, 0x0f080f08_0f080f0f]
-  index = Index.new(255, parsed.confusions, labels_of(codes))
+  index = index_of(parsed, codes)
   text = each("c255,c128,c255,c128/c255,c128,c255,c255", "?,?,?,c128/*,c255,c255", "c255,*/?,?,?,?")
-  expect index.find(sighting.parse(text, parsed.palette)).map(found => matches.bird_of(found))
+  expect index.find(sighting.parse(text, parsed.palette)).map(found => position_in(index, found))
     == [1]
 }
 
@@ -80,14 +82,14 @@ fn could_be(worn: Code, patterns: [Pattern], confusions: Confusions) -> Bool {
 test "in a larger study, no bird that fits is missed, and no other is listed" (_seed: u8) {
   study = random_study.any_study()
   codes = random_study.any_codes(study, sim.one_of([1, 70, 300]))
-  index = Index.new(study.palette.size(), study.confusions, labels_of(codes))
+  index = index_of(study, codes)
   for _ in 0..8 {
     patterns = sighting.parse(random_study.any_sighting(study, codes), study.palette) catch _ {
       continue
     }  // It has too many bands.
 
-    birds = List.filled_by(codes.size, bird => u32(bird))
-    expect index.find(patterns).map(found => matches.bird_of(found))
+    birds = List.filled_by(codes.size, bird => bird)
+    expect index.find(patterns).map(found => position_in(index, found))
       == birds.filter(bird => could_be(codes[bird], patterns, study.confusions))
   }
 }

@@ -2,7 +2,11 @@
 //
 // Resolving jumps about among the birds, so each one's data is kept together. It takes one cell of
 // half a cache line, or more cells if its text is long. A bird is known by its first cell's number.
+import parallel
 import ./code { Code }
+import ./palette { Palette }
+import ./register
+import ./speller { Speller }
 
 pub type Bird = u32
 
@@ -17,20 +21,59 @@ const text_at = 10
 // the text begins in the next.
 const oversize = 255
 
-pub type Labels { bytes: List<u8>, pub readonly cell_count: Size = 0 }
+pub type Labels { bytes: List<u8> }
 
-pub fn Labels.new(likely_count: Size) -> Labels {
-  Labels { bytes: List.filled((likely_count + 1) * cell_size, u8(0)) }
+// Labels the birds of a register, on all the cores. Also returns what `note` makes of each bird, in
+// a list for each part of the file.
+pub fn read<T: Plain>(
+  file: [u8],
+  palette: Palette,
+  note: pure fn(Bird, Code) -> T,
+  part_size: Size = register.part_size,
+) -> (Labels, List<List<T>>) {
+  (parts, colors) = (register.split(file, part_size), Speller.new(palette))
+  var bounds: List<Int> = [0]
+  for at, count in parallel.map(parts, max_cells) { bounds.push(bounds[at] + count * cell_size) }
+
+  var bytes = List.filled(bounds[parts.size], u8(0))
+  var results = parallel.map_parts(edit bytes, bounds, (at, edit cells) => {
+    var notes = List<T>(), used: Size = 0
+    notes.reserve_exact(cells.size / cell_size)
+    hashes = register.read_part(parts[at], palette, colors, (name, written, worn) => {
+      notes.push(note(u32((bounds[at] + used) / cell_size), worn))
+      used += write_label(edit cells[used..], name, written, worn)
+    })
+
+    (notes, hashes)
+  })
+
+  register.check(file, palette, List.filled_by(parts.size, at => results[at].1.take()))
+  (Labels { bytes }, List.filled_by(parts.size, at => results[at].0.take()))
 }
 
-pub inline fn Labels.add(edit self, name: [u8], written: [u8], worn: Code) -> Bird {
-  size = name.size + 2 + written.size
-  start = if size < oversize { text_at } else { cell_size }
-  bird = u32(@cell_count)
-  @cell_count += (start + size).ceil_div(cell_size)
-  if @bytes.size < @cell_count * cell_size { @bytes.grow_to((@cell_count + 256) * cell_size, 0) }
+// A bird's text is at most a byte longer than its line.
+simd fn max_cells(part: [u8]) -> Size {
+  var count: Size = 0, start: Size = 0
+  while start < part.size {
+    line_size = part[start..].find_or_end('\n')
+    if line_size > 0 { count += cells_for(line_size + 1) }
+    start += line_size + 1
+  }
 
-  edit cells = @bytes[Int(bird) * cell_size..]
+  count
+}
+
+inline fn cells_for(text_size: Size) -> Size {
+  (start_for(text_size) + text_size).ceil_div(cell_size)
+}
+
+inline fn start_for(text_size: Size) -> Size {
+  if text_size < oversize { text_at } else { cell_size }
+}
+
+// Returns the number of bytes in the cells that it took.
+inline fn write_label(edit cells: [u8], name: [u8], written: [u8], worn: Code) -> Size {
+  size = name.size + 2 + written.size
   cells.store_le64(0, worn)
   if size < oversize {
     (cells[name_size_at], cells[text_size_at]) = (u8(name.size), u8(size))
@@ -40,26 +83,11 @@ pub inline fn Labels.add(edit self, name: [u8], written: [u8], worn: Code) -> Bi
     cells.store_le64(24, u64(size))
   }
 
-  edit text = cells[start..][..size]
+  edit text = cells[start_for(size)..][..size]
   text[..name.size].copy_from(name)
   (text[name.size], text[name.size + 1]) = (' ', ' ')
   text[name.size + 2..].copy_from(written)
-  bird
-}
-
-pub inline fn Labels.each(self, visit: fn(Bird, Code)) {
-  var at: Size = 0
-  while at < @cell_count {
-    bird = u32(at)
-    visit(bird, @code_of(bird))
-
-    // A branch lets the processor go on to the next bird before it has loaded this one.
-    if @cell(bird).has_whole_text() {
-      at += 1
-    } else {
-      at += (@text_start(bird) + @text_of(bird).size).ceil_div(cell_size)
-    }
-  }
+  cells_for(size) * cell_size
 }
 
 pub inline fn Labels.code_of(self, bird: Bird) -> Code { @cell(bird).worn() }
@@ -69,17 +97,13 @@ pub inline fn Labels.prefetch(self, bird: Bird) { @bytes.prefetch(Int(bird) * ce
 pub fn Labels.text_of(self, bird: Bird) -> [u8] {
   cell = @cell(bird).bytes
   size = if cell[text_size_at] == oversize { Int(cell.load_le64(24)) } else { cell[text_size_at] }
-  @bytes[Int(bird) * cell_size + @text_start(bird)..][..size]
+  @bytes[Int(bird) * cell_size + start_for(size)..][..size]
 }
 
 pub fn Labels.name_of(self, bird: Bird) -> [u8] {
   cell = @cell(bird).bytes
   size = if cell[text_size_at] == oversize { Int(cell.load_le64(16)) } else { cell[name_size_at] }
   @text_of(bird)[..size]
-}
-
-inline fn Labels.text_start(self, bird: Bird) -> Int {
-  if @cell(bird).bytes[text_size_at] == oversize { cell_size } else { text_at }
 }
 
 // A bird's first cell. Its text is copied in blocks of a fixed size, which may run past the end.

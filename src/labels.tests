@@ -1,14 +1,13 @@
-fn Labels.list(self) -> List<Bird> {
-  var birds = List<Bird>()
-  @each((bird, _) => birds.push(bird))
-  birds
-}
+import ./plan
 
 test "a label of any size reads back, and so does the one after it" {
   name = "n".repeat(each(1, 15, 16, 17, 18, 49, 50, 249, 250, 251, 1000))
-  var birds = Labels.new(0)
-  added = [birds.add(name, "R/G", 7), birds.add("A17", "R,O/G,B", 8)]
-  expect birds.list() == added and added.map(bird => birds.code_of(bird)) == [7, 8]
-  expect birds.name_of(added[0]) == name.bytes and birds.text_of(added[0]) == "{name}  R/G".bytes
-  expect birds.text_of(added[1]) == "A17  R,O/G,B".bytes
+  file = "{name} R/G{each("\n", "\r\n\n# A comment.\n")}A17 R,G/G,R"
+  palette = plan.parse("stock R G\nbands 1 1").palette
+  (birds, notes) = read(file, palette, (bird, worn) => (bird, worn), each(0, 5000))
+  [(first, first_code), (second, second_code)] = notes.flatten() else panic("there are two")
+  expect (first_code, second_code) == (0x01000000_02000000, 0x01020000_02010000)
+  expect (birds.code_of(first), birds.code_of(second)) == (first_code, second_code)
+  expect birds.name_of(first) == name.bytes and birds.text_of(first) == "{name}  R/G".bytes
+  expect birds.text_of(second) == "A17  R,G/G,R".bytes
 }

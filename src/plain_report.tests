@@ -1,17 +1,17 @@
 // The plain version of resolving a sighting, which tries every form of every bird.
 import ./code { BandCount, Code, Color, Leg, Slot, color_at, leg_slots, no_band, slot_count }
+import ./lines
 import ./mishaps
 import ./palette { Palette }
 import ./plan { Plan }
-import ./register
 
 pub data Birds { names: List<Text>, codes: List<Code> }
 
 pub fn birds_in(file: [u8], study: Plan) -> Birds {
   var birds = Birds { names: [], codes: [] }
-  register.each_bird(file, study.palette, (name, _, worn) => {
-    birds.names.push(name.utf8_lossy())
-    birds.codes.push(worn)
+  lines.each_line(file, words => {
+    birds.names.push(words[0])
+    birds.codes.push(study.palette.parse_code(words[1]))
   })
 
   birds

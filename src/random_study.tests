@@ -1,7 +1,8 @@
 // Generates plans and registers that are larger and more varied than the model's.
 import sim
 import ./code { Code, Color }
-import ./labels { Labels }
+import ./index { Index }
+import ./labels { Bird }
 import ./plan { Plan }
 
 // Names of one letter, of several, and of more than fit in any fixed space.
@@ -111,9 +112,19 @@ fn any_notes(study: Plan, leg: code.Leg) -> Text {
   if words.is_empty() { "none" } else { words.join(",") }
 }
 
-// The birds have no text, so each takes one cell, and is known by its position.
-pub fn labels_of(codes: [Code]) -> Labels {
-  var birds = Labels.new(0)
-  for worn in codes { _ = birds.add("", "", worn) }
-  birds
+// Each bird is named by its position.
+pub fn index_of(study: Plan, codes: [Code]) -> Index {
+  var file = ""
+  for at, worn in codes {
+    file += "{at} "
+    study.palette.write_code(worn, edit file)
+    file += "\n"
+  }
+
+  (birds, wearers) = labels.read(file, study.palette, index.wearer_of)
+  Index.new(study.palette.size(), study.confusions, birds, wearers)
+}
+
+pub fn position_of(bird: Bird, in_index: Index) -> Int {
+  in_index.birds.name_of(bird).to_int() else panic("the index is from index_of")
 }

@@ -1,52 +1,95 @@
 // The register of codes in use: a text file with a line for each bird, such as `A17 R,O/G,B`.
 import masks
+import parallel
 import ./code { Code }
 import ./lines { Invalid }
-import ./name_set { NameSet }
 import ./palette { Palette }
 import ./picker
 import ./plan { Plan }
+import ./repeats
 import ./speller { Speller }
 
-// No bird's line is shorter than `A R/R`.
-pub simd fn max_birds(file: [u8]) -> Size {
-  var line_count = 1
-  for block in file.chunks(128) {
-    var count: u8 = 0
-    for byte in block { count += u8(byte == '\n') }
-    line_count += count
+// A large file is read in parts of about this size, on all the cores.
+pub const part_size = 128 << 10
+
+// Cuts the file into parts that are whole lines.
+pub fn split(file: [u8], size: Size = part_size) -> List<[u8]> {
+  var parts = List<[u8]>(), rest = lines.without_byte_order_mark(file)
+  while not rest.is_empty() {
+    cut = min(size, rest.size)
+    end = min(cut + rest[cut..].find_or_end('\n') + 1, rest.size)
+    parts.push(rest[..end])
+    rest = rest[end..]
   }
 
-  min(line_count, file.size / 5)
+  parts
 }
 
-// Calls `visit` with each bird's name, its code as it's written, and its code. Old codes may
-// overlap, or even be equal.
-pub simd fn each_bird(file: [u8], palette: Palette, visit: fn([u8], [u8], Code)) {
-  colors = Speller.new(palette)
-  var names = NameSet.new(file, max_birds(file)), line_number = 0
-  var at: Size = file.size - lines.without_byte_order_mark(file).size
-  while at < file.size {
-    line_number += 1
-
+// Reads a part, and calls `visit` with each bird's name, its code as it's written, and its code.
+// Old codes may overlap, or even be equal. Every part's hashes then have to be given to `check`.
+pub simd fn read_part(
+  part: [u8],
+  palette: Palette,
+  colors: Speller,
+  visit: fn([u8], [u8], Code),
+) -> List<u64>? {
+  var hashes = List<u64>(), at: Size = 0
+  hashes.reserve(part.size / 20)
+  while at < part.size {
     // Nearly every line is a name in ASCII, one space and a code.
-    name_end = end_of_ascii_word(file, at)
-    name = file[at..name_end]
+    name_end = end_of_ascii_word(part, at)
+    name = part[at..name_end]
     if not name.is_empty()
-        and file.get(name_end) == ' '
+        and part.get(name_end) == ' '
         and name != "#".bytes
-        and colors.read_last_word(file, name_end + 1) is some((worn, end, next))
-        and names.add(at, name.size) {
-      visit(name, file[name_end + 1..end], worn)
+        and colors.read_last_word(part, name_end + 1) is some((worn, end, next)) {
+      hashes.push(repeats.hash_of(part[at..], name.size))
+      visit(name, part[name_end + 1..end], worn)
       at = next
       continue
     }
 
-    line = file[at..][..file[at..].find_or_end('\n')]
-    bird = parse_line(line, at, palette, edit names) catch e { fail e.on_line(line_number) }
-    if bird is some((other_name, written, worn)) { visit(other_name, written, worn) }
+    line = part[at..][..part[at..].find_or_end('\n')]
     at += line.size + 1
+    {
+      words = lines.words_of(line.strip_suffix("\r") else line)
+      if words.is_empty() { continue }
+      (other_name, written) = name_and_code(words)
+      hashes.push(repeats.hash_of(other_name, other_name.size))
+      visit(other_name, written, palette.parse_code(written))
+    } catch _ {
+      return none  // `check` finds this mistake again, unless it comes to an earlier one.
+    }
   }
+
+  hashes
+}
+
+// Fails with the file's first mistake, if a part couldn't be read or two names are the same.
+pub fn check(file: [u8], palette: Palette, take hashes_by_part: List<List<u64>?>) {
+  var hashes = List<List<u64>>()
+  part_count = hashes_by_part.size
+  for own in take hashes_by_part {
+    if take own is some(list) { hashes.push(list) }
+  }
+
+  if hashes.size == part_count and not repeats.has_repeat(hashes) { return }
+
+  var names = Set<Text>()
+  lines.each_line(file, words => {
+    (name, written) = name_and_code(words)
+    if not names.add(name) {
+      fail Invalid { message: "there's already a bird named '{name}'" }
+    }
+
+    _ = palette.parse_code(written)
+  })
+}
+
+fn name_and_code(words: [Str]) -> (Str, Str) {
+  [name, written] = words
+    else fail Invalid { message: "expected a bird's name and its code, as in: A17 R,O/G,B" }
+  (name, written)
 }
 
 // This stops short near the end of the text.
@@ -60,20 +103,6 @@ inline fn end_of_ascii_word(text: [u8], start: Size) -> Size {
   }
 
   at
-}
-
-// Returns none for a line that's blank or a comment.
-fn parse_line(line: [u8], start: Size, palette: Palette, edit names: NameSet) -> (Str, Str, Code)? {
-  words = lines.words_of(line.strip_suffix("\r") else line)
-  if words.is_empty() { return none }
-  [name, written] = words
-    else fail Invalid { message: "expected a bird's name and its code, as in: A17 R,O/G,B" }
-
-  if not names.add(start + line.size - line.trim_start().size, name.size) {
-    fail Invalid { message: "there's already a bird named '{name}'" }
-  }
-
-  (name, written, palette.parse_code(written))
 }
 
 // The start of new birds' names. It has to read back as part of one word.
@@ -105,24 +134,48 @@ pub fn issue(plan: Plan, file: [u8], count: Size, prefix: Prefix) -> Issued {
 // The numbers from `first` to `last`, which all follow the prefix in birds' names.
 data Run { first: Int, last: Int }
 
-fn pick_lines(plan: Plan, file: [u8], count: Size, prefix: Prefix) -> List<u8> {
-  var in_use = List<Code>(), numbered = List<Run>()
-  in_use.reserve_exact(max_birds(file))
-  each_bird(file, plan.palette, (name, _, worn) => {
-    in_use.push(worn)
-    if number_in(name, prefix) is some(number) {
-      if edit numbered.last() is some(run) and run.last == number - 1 {
-        run.last = number
-      } else {
-        numbered.push(Run { first: number, last: number })
-      }
-    }
-  })
+// The birds that a part of the register already has.
+data InUse { codes: List<Code> = [], numbered: List<Run> = [], hashes: List<u64>? = none }
 
+fn pick_lines(plan: Plan, file: [u8], count: Size, prefix: Prefix) -> List<u8> {
+  colors = Speller.new(plan.palette)
+  (in_use, numbered) = read_in_use(file, plan.palette, colors, prefix)
   codes = picker.pick(plan, in_use, count)
   if codes.size < count { fail TooFewCodes { available: codes.size } }
+  lines_for(codes, colors, prefix, numbered)
+}
+
+fn read_in_use(
+  file: [u8],
+  palette: Palette,
+  colors: Speller,
+  prefix: [u8],
+) -> (List<Code>, List<Run>) {
+  var parts = parallel.map(split(file), part => {
+    var found = InUse {}
+    found.codes.reserve(part.size / 20)
+    hashes = read_part(part, palette, colors, (name, _, worn) => {
+      found.codes.push(worn)
+      if number_in(name, prefix) is some(number) { add_number(edit found.numbered, number) }
+    })
+
+    InUse { ..found, hashes }
+  })
+
+  check(file, palette, List.filled_by(parts.size, at => parts[at].hashes.take()))
+  var codes = List<Code>(), numbered = parts.flat_map(part => part.numbered)
+  codes.reserve_exact(parts.sum(part => part.codes.size))
+  for part in parts { codes.extend(part.codes) }
   numbered.sort_by_int(run => run.first)
-  lines_for(codes, Speller.new(plan.palette), prefix, numbered)
+  (codes, numbered)
+}
+
+inline fn add_number(edit runs: List<Run>, number: Int) {
+  if edit runs.last() is some(run) and run.last == number - 1 {
+    run.last = number
+  } else {
+    runs.push(Run { first: number, last: number })
+  }
 }
 
 // Returns none unless the name is one that `lines_for` could write.

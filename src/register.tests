@@ -6,13 +6,16 @@ import ./random_study
 // Bird i is names[i], and wears codes[i].
 data Register { names: List<Text>, codes: List<Code> }
 
-fn parse(file: [u8], palette: Palette) -> Register {
-  var birds = Register { names: [], codes: [] }
-  each_bird(file, palette, (name, _, worn) => {
-    birds.names.push(name.utf8_lossy())
-    birds.codes.push(worn)
-  })
+fn parse(file: [u8], palette: Palette, size: Size = part_size) -> Register {
+  var birds = Register { names: [], codes: [] }, hashes = List<List<u64>?>()
+  for part in split(file, size) {
+    hashes.push(read_part(part, palette, Speller.new(palette), (name, _, worn) => {
+      birds.names.push(name.utf8_lossy())
+      birds.codes.push(worn)
+    }))
+  }
 
+  check(file, palette, hashes)
   birds
 }
 
@@ -88,13 +91,14 @@ fn plain_lines_for(codes: [Code], palette: Palette, prefix: Str, names_in_use: S
 test "any register is read, or refused, as the plain version would" (_seed: u8) {
   study = random_study.any_plan(sim.one_of([1, 5, 30, 250]), Sim.below(6), 2, 3)
   var file = random_study.any_register(study, Sim.below(20)).into_bytes()
+  size = sim.one_of([0, 100, part_size])
   for _ in 0..6 {
     expected = plain_parse(file, study.palette) catch problem {
-      expect parse(file, study.palette) fails Invalid { message: problem.message }
+      expect parse(file, study.palette, size) fails Invalid { message: problem.message }
       return
     }
 
-    expect parse(file, study.palette) == expected
+    expect parse(file, study.palette, size) == expected
     random_study.damage(edit file)
   }
 }
@@ -103,7 +107,7 @@ test "a name that's used twice is found, however its lines are laid out" {
   name = each("A", "12345678", "123456789", "a-name-of-more-than-16-bytes", "grün")
   (first, second) = (each("{name} ", "\t {name}\t"), each("{name} ", " {name}  "))
   file = "{name}x R/R\n{first}R/R\n{second}G/G\n# This leaves room to read ahead.\n"
-  expect parse(file, small_plan().palette) fails Invalid {
+  expect parse(file, small_plan().palette, each(0, part_size)) fails Invalid {
     message: "line 3: there's already a bird named '{name}'",
   }
 }

@@ -3,11 +3,10 @@ import hint
 import ./advice { Adviser, Outcome }
 import ./code { Code, slot_count }
 import ./index { Index }
-import ./labels { Labels }
+import ./labels
 import ./matches { Match, bird_of, only }
 import ./palette { Palette }
 import ./plan { Plan }
-import ./register
 import ./sheet { Sheet }
 import ./sighting { Pattern }
 import ./speller { Speller }
@@ -35,16 +34,11 @@ pub fn Resolver.new_scratch(self) -> Scratch { Scratch { adviser: Adviser.new(@p
 data Explained { form: Code, reason: Int }
 
 pub fn Resolver.new(study: Plan, register_file: [u8]) -> Resolver {
-  var birds = Labels.new(register.max_birds(register_file))
-  register.each_bird(register_file, study.palette, (name, written, worn) => {
-    _ = birds.add(name, written, worn)
-  })
-
-  index = Index.new(study.palette.size(), study.confusions, birds)
+  (birds, wearers) = labels.read(register_file, study.palette, index.wearer_of)
   Resolver {
     palette: study.palette,
     speller: Speller.new(study.palette, sighting.marks),
-    index,
+    index: Index.new(study.palette.size(), study.confusions, birds, wearers),
     phrases: Phrases.new(study.palette),
   }
 }

@@ -14,9 +14,10 @@ import ./mishaps { Confusions }
 pub const max_digit = 15
 pub type Digit = u8 where it <= max_digit
 
-pub fn digit_of(color: Color) -> Digit {
-  if color == no_band { 0 } else { (color - 1) % max_digit + 1 }
-}
+pub inline fn digit_of(color: Color) -> Digit { digits[color] }
+
+const digits: List<Digit> =
+  List.filled_by(256, color => if color == no_band { 0 } else { u8((color - 1) % max_digit + 1) })
 
 // What was seen in a slot is a digit, or one of these.
 pub const unread = 16

@@ -1,0 +1,48 @@
+// Looks for a name that's used twice, by the names' hashes.
+import sorted/numbers
+import ./speller { low_bytes, mixer }
+
+// Hashes the first `size` bytes.
+pub inline fn hash_of(text: [u8], size: Size) -> u64 {
+  var hash: u64 = 0, at = 0
+  while size - at > 8 {
+    hash = mix(hash ^ text.load_le64(at))
+    at += 8
+  }
+
+  mix(hash ^ (text[at..].load_le64_padded() & low_bytes(size - at))) *% mixer
+}
+
+inline fn mix(word: u64) -> u64 { word.mul_high(mixer) ^ (word *% mixer) }
+
+// Whether any hash is in these lists twice. Each hash marks a bit, and only those whose bit was
+// marked twice have to be sorted.
+pub simd fn has_repeat(lists: [List<u64>]) -> Bool {
+  var marks = List.filled(lists.sum(list => list.size) / 4 + 1, Marks {})
+  for list in lists {
+    for hash in list {
+      edit word = marks[word_of(hash, marks.size)]
+      word.twice |= word.once & bit_of(hash)
+      word.once |= bit_of(hash)
+    }
+  }
+
+  var suspects = List<u64>()
+  for list in lists {
+    for hash in list {
+      if marks[word_of(hash, marks.size)].twice & bit_of(hash) != 0 { suspects.push(hash) }
+    }
+  }
+
+  numbers.sort_u64s(edit suspects)
+  for at in 1..suspects.size {
+    if suspects[at] == suspects[at - 1] { return true }
+  }
+
+  false
+}
+
+data Marks { once: u64 = 0, twice: u64 = 0 }
+
+inline fn word_of(hash: u64, word_count: Size) -> Int { Int(hash.mul_high(u64(word_count))) }
+inline fn bit_of(hash: u64) -> u64 { u64(1) << ((hash >> 24) & 63) }
