@@ -2,6 +2,7 @@
 // right one. A swap of unequal legs, or a misreading as a color that isn't in stock, has no place
 // in it. Those *strays* go in a set.
 import hint
+import parallel
 import ./code { Code, Color }
 import ./code_set { CodeSet }
 import ./leg_table { Forms, LegNumber, LegTable, max_legs }
@@ -11,6 +12,8 @@ import ./plan { Layout }
 // One load has to cover a bit for each color, wherever in a byte they begin.
 const bits_per_load = 57
 pub type ColorCount = Int where 0 < it <= bits_per_load
+
+const min_codes_to_share = 1000
 
 pub type FormGrid {
   color_count: ColorCount,
@@ -51,7 +54,19 @@ pub fn FormGrid.new(stock: [Color], layout: Layout, confusions: Confusions) -> F
 }
 
 // Takes all the forms of these codes, which needn't be of the plan's stock or layout.
-pub simd fn FormGrid.add_worn(edit self, codes: [Code]) {
+pub fn FormGrid.add_worn(edit self, codes: [Code]) {
+  if @has_strays or codes.size < max(min_codes_to_share, @bits.bytes.size / 32) {
+    return @add_each(codes)
+  }
+
+  // There are enough to pay for a second grid, which another core fills.
+  var other = FormGrid { ..self, bits: Bits.new(@left.leg_count, @right.leg_count) }
+  half = codes.size / 2
+  _ = parallel.both_complete(() => @add_each(codes[..half]), () => other.add_each(codes[half..]))
+  merge(edit @bits.bytes, other.bits.bytes)
+}
+
+simd fn FormGrid.add_each(edit self, codes: [Code]) {
   for worn in codes {
     if @left.whole_number_of(code.left_leg(worn)) is some(left)
         and @right.whole_number_of(code.right_leg(worn)) is some(right) {
@@ -62,16 +77,26 @@ pub simd fn FormGrid.add_worn(edit self, codes: [Code]) {
   }
 }
 
-// Whether the code with these legs could lose a band, and then look like a form that's taken.
-pub inline fn FormGrid.has_taken_loss(self, left: LegNumber, right: LegNumber) -> Bool {
-  @bits.has_either(@left.entries[left].losses, right, left, @right.entries[right].losses)
+// These each test some of the forms of the code with these legs.
+pub inline fn FormGrid.has_taken_left_loss(self, left: LegNumber, right: LegNumber) -> Bool {
+  @bits.has_in_column(@left.entries[left].losses, right)
+}
+
+pub inline fn FormGrid.has_taken_right_loss(self, left: LegNumber, right: LegNumber) -> Bool {
+  @bits.has_in_row(left, @right.entries[right].losses)
+}
+
+pub inline fn FormGrid.has_taken_misread(self, left: LegNumber, right: LegNumber) -> Bool {
+  @bits.has_in_column(@left.entries[left].misreads, right)
+    | @bits.has_in_row(left, @right.entries[right].misreads)
 }
 
 // Takes the forms of the code with these legs if they're all free, and returns whether they were.
 pub inline fn FormGrid.add_if_free(edit self, left: LegNumber, right: LegNumber) -> Bool {
   (on_left, on_right) = (@left.entries[left], @right.entries[right])
-  is_taken = @has_taken_loss(left, right)
-    | @bits.has_either(on_left.misreads, right, left, on_right.misreads)
+  is_taken = @has_taken_left_loss(left, right)
+    | @has_taken_right_loss(left, right)
+    | @has_taken_misread(left, right)
     | @bits.has(left, right)
     | (@has_equal_legs and @bits.has(right, left))
   if is_taken { return false }
@@ -195,17 +220,14 @@ inline fn Bits.set(edit self, row: LegNumber, column: LegNumber) {
   @bytes[@byte_of(row, column)] |= u8(1) << (column & 7)
 }
 
-// Tests these rows of one column, and these columns of one row.
-inline fn Bits.has_either(
-  self,
-  rows: Forms,
-  column: LegNumber,
-  row: LegNumber,
-  columns: Forms,
-) -> Bool {
+inline fn Bits.has_in_column(self, rows: Forms, column: LegNumber) -> Bool {
   var found: u32 = 0
   for at in 0..4 { found |= @bytes[@byte_of(rows[at], column)] }
-  found >>= column & 7
+  (found >> (column & 7)) & 1 != 0
+}
+
+inline fn Bits.has_in_row(self, row: LegNumber, columns: Forms) -> Bool {
+  var found: u32 = 0
   for at in 0..4 {
     found |= u32(@bytes[@byte_of(row, columns[at])]) >> (columns[at] & 7)
   }

@@ -12,6 +12,9 @@ import ./speller { Speller }
 // A large file is read in parts of about this size, on all the cores.
 pub const part_size = 128 << 10
 
+// This only decides how much room is set aside for lists.
+const likely_line_size = 20
+
 // Cuts the file into parts that are whole lines.
 pub fn split(file: [u8], size: Size = part_size) -> List<[u8]> {
   var parts = List<[u8]>(), rest = lines.without_byte_order_mark(file)
@@ -34,7 +37,7 @@ pub simd fn read_part(
   visit: fn([u8], [u8], Code),
 ) -> List<u64>? {
   var hashes = List<u64>(), at: Size = 0
-  hashes.reserve(part.size / 20)
+  hashes.reserve(part.size / likely_line_size)
   while at < part.size {
     // Nearly every line is a name in ASCII, one space and a code.
     name_end = end_of_ascii_word(part, at)
@@ -153,7 +156,7 @@ fn read_in_use(
 ) -> (List<Code>, List<Run>) {
   var parts = parallel.map(split(file), part => {
     var found = InUse {}
-    found.codes.reserve(part.size / 20)
+    found.codes.reserve(part.size / likely_line_size)
     hashes = read_part(part, palette, colors, (name, _, worn) => {
       found.codes.push(worn)
       if number_in(name, prefix) is some(number) { add_number(edit found.numbered, number) }
@@ -187,6 +190,7 @@ inline fn number_in(name: [u8], prefix: [u8]) -> Int? {
 // Names each bird with the prefix and the lowest number that's free. The runs have to be sorted.
 fn lines_for(codes: [Code], colors: Speller, prefix: [u8], numbered: [Run]) -> List<u8> {
   var text = List<u8>(), number = 1, next_run = 0
+  text.reserve(codes.size * (prefix.size + likely_line_size))
   for picked in codes {
     while numbered.get(next_run) is some(run) and run.first == number {
       number = run.last + 1

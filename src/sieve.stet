@@ -4,6 +4,7 @@
 // word of bits at a time, sorts them into the candidates' order, and tries only those. Forms are
 // never given back, so a code that's ruled out now would still be when its turn came.
 import hint
+import parallel
 import ./candidates
 import ./code { Code, Color }
 import ./form_grid { ColorCount, FormGrid, Opening }
@@ -15,6 +16,9 @@ import ./plan { Layout, Plan }
 const crowded_ratio = 8
 
 const block_size = 256
+
+// A core sieves this many left legs at a time.
+const lefts_at_once = 128
 
 pub fn pick(plan: Plan, in_use: [Code], wanted: Size) -> List<Code> {
   require form_grid.size_for(plan.stock, plan.layout) is not none
@@ -44,21 +48,64 @@ fn pick_ending_on_right(
   order = Order.new(stock.size, layout)
   if in_use.size * crowded_ratio < order.pass_size() {
     try_first_pass(edit taken, order, wanted, edit codes)
-    if codes.size == wanted { return codes }
   }
 
-  var passes = list_open(taken, order)
-  for edit pass in passes {
-    pass.sort_by_int(open => open.turn)
-    try_each(edit taken, pass, wanted, edit codes)
-    if codes.size == wanted { break }
-  }
-
+  if codes.size < wanted { try_open_codes(edit taken, order, wanted, edit codes) }
   codes
 }
 
-simd fn try_each(edit taken: FormGrid, opens: [Open], wanted: Size, edit codes: List<Code>) {
-  for open in opens {
+// Another core sorts each pass while the one before it is tried.
+fn try_open_codes(edit taken: FormGrid, order: Order, wanted: Size, edit codes: List<Code>) {
+  (lefts, tops) = (by_number(order.lefts), by_number(order.tops))
+  shares =
+    parallel.map(lefts.chunks(lefts_at_once).list(), share => sieve(taken, order, share, tops))
+  var buffers = List.filled(2, List<Open>())
+  _ = buffers.pipeline(
+    order.color_count,
+    (pass, edit opens) => {
+      opens.clear()
+      for passes in shares {
+        for legs in passes[pass] {
+          opens.push(order.candidate(pass, lefts[legs.left], tops[legs.top]))
+        }
+      }
+
+      opens.sort_by_int(open => open.turn)
+      true
+    },
+    (_, edit opens) => {
+      for first in 0..opens.size by block_size {
+        end = min(first + block_size, opens.size)
+        try_block(edit taken, edit opens[first..end], wanted, edit codes)
+        if codes.size == wanted { fail Enough {} }
+      }
+    },
+  ) catch _ {
+    return
+  }
+}
+
+// This ends the pipeline early.
+data Enough {}
+
+fn by_number(parts: [Part]) -> List<Part> { parts.sorted_by(part => part.number) }
+
+fn try_first_pass(edit taken: FormGrid, order: Order, wanted: Size, edit codes: List<Code>) {
+  var block = [Open { turn: 0, left: 0, right: 0 }; block_size]
+  for first in 0..order.pass_size() by block_size {
+    size = min(order.pass_size() - first, block_size)
+    order.list_first_pass(first, edit block[..size])
+    try_block(edit taken, edit block[..size], wanted, edit codes)
+    if codes.size == wanted { return }
+  }
+}
+
+// Most candidates are ruled out already, so those are sifted out first, with no branches.
+simd fn try_block(edit taken: FormGrid, edit block: [Open], wanted: Size, edit codes: List<Code>) {
+  var kept = sift(edit block, open => taken.has_taken_right_loss(open.left, open.right))
+  kept = sift(edit block[..kept], open => taken.has_taken_left_loss(open.left, open.right))
+  kept = sift(edit block[..kept], open => taken.has_taken_misread(open.left, open.right))
+  for open in block[..kept] {
     if taken.add_if_free(open.left, open.right) {
       codes.push(taken.code_of(open.left, open.right))
       if codes.size == wanted { return }
@@ -66,27 +113,14 @@ simd fn try_each(edit taken: FormGrid, opens: [Open], wanted: Size, edit codes: 
   }
 }
 
-// Goes through the first pass in order. A block of candidates is sifted with no branches, and then
-// those that are left are tried.
-simd fn try_first_pass(edit taken: FormGrid, order: Order, wanted: Size, edit codes: List<Code>) {
-  var block = [Open { turn: 0, left: 0, right: 0 }; block_size]
-  for first in 0..order.pass_size() by block_size {
-    size = min(order.pass_size() - first, block_size)
-    order.list_first_pass(first, edit block[..size])
-    kept = sift(taken, edit block[..size])
-    try_each(edit taken, block[..kept], wanted, edit codes)
-    if codes.size == wanted { return }
-  }
-}
-
-// Moves the codes that no lost band rules out to the front, and returns how many there are.
-simd fn sift(taken: FormGrid, edit opens: [Open]) -> Size {
+// Moves the candidates that aren't ruled out to the front, and returns how many there are.
+simd fn sift(edit opens: [Open], is_ruled_out: fn(Open) -> Bool) -> Size {
   hint.no_inline()
   var kept: Size = 0
   for at in 0..opens.size {
     open = opens[at]
     opens[kept] = open
-    kept += Int(not taken.has_taken_loss(open.left, open.right))
+    kept += Int(not is_ruled_out(open))
   }
 
   kept
@@ -95,26 +129,23 @@ simd fn sift(taken: FormGrid, edit opens: [Open]) -> Size {
 // A candidate that may still be free, and when it comes up in its pass.
 data Open { turn: u32, left: LegNumber, right: LegNumber }
 
-simd fn list_open(taken: FormGrid, order: Order) -> List<List<Open>> {
-  var passes = List.filled(order.color_count, List<Open>())
-  var openings = List.filled(order.tops.size, Opening {})
-  tops = order.tops.sorted_by(top => top.number)
-  for left in order.lefts {
+// The pass decides the last digit.
+data Legs { left: LegNumber, top: LegNumber }
+
+// Lists, for each pass, the codes with these left legs that may still be free. The tops have to be
+// in order of number.
+simd fn sieve(taken: FormGrid, order: Order, lefts: [Part], tops: [Part]) -> List<List<Legs>> {
+  var passes = List.filled(order.color_count, List<Legs>())
+  var openings = List.filled(tops.size, Opening {})
+  for left in lefts {
     count = taken.list_openings(left.number, edit openings)
     for opening in openings[..count] {
-      top = tops[opening.top]
-      sum = Int(left.turn) + top.turn
-      turn = u32(sum - Int(sum >= order.pass_size()) * order.pass_size())
+      digit_sum = Int(left.digit_sum) + tops[opening.top].digit_sum
       var digits = opening.digits
       while digits != 0 {
         digit = digits.trailing_zeros()
         digits &= digits - 1
-        right = u16(top.number * order.color_count + digit)
-        passes[order.residue(digit + left.digit_sum + top.digit_sum)].push(Open {
-          turn,
-          left: left.number,
-          right,
-        })
+        passes[order.residue(digit_sum + digit)].push(Legs { left: left.number, top: opening.top })
       }
     }
   }
@@ -177,6 +208,16 @@ fn inverse_modulo(number: Int, modulus: Int) -> Int {
   a_factor.floor_mod(modulus)
 }
 
+inline fn Order.candidate(self, pass: Int, left: Part, top: Part) -> Open {
+  last_digit = @residue(pass + 2 * @color_count - left.digit_sum - top.digit_sum)
+  turn = Int(left.turn) + top.turn
+  Open {
+    turn: u32(turn - Int(turn >= @pass_size()) * @pass_size()),
+    left: left.number,
+    right: u16(top.number * @color_count + last_digit),
+  }
+}
+
 // Fills the block with the first pass's candidates, from this turn on.
 fn Order.list_first_pass(self, first_turn: Int, edit block: [Open]) {
   hint.no_inline()
@@ -185,10 +226,7 @@ fn Order.list_first_pass(self, first_turn: Int, edit block: [Open]) {
   position = Int(i128(first_turn) * @stride % @pass_size())
   var low = position % lefts.size, high = position / lefts.size
   for at in 0..block.size {
-    (left, top) = (lefts[low], tops[high])
-    last_digit = @residue(2 * @color_count - left.digit_sum - top.digit_sum)
-    right = u16(top.number * @color_count + last_digit)
-    block[at] = Open { turn: u32(first_turn + at), left: left.number, right }
+    block[at] = @candidate(0, lefts[low], tops[high])
 
     low += low_stride
     carry = Int(low >= lefts.size)

@@ -31,3 +31,15 @@ test "the most colors that the sieve takes all get their turn" {
   expect pick(study, in_use, 100) == picker.pick_one_by_one(study, in_use, 100)
   expect in_use.size + pick(study, in_use, 100).size == 57
 }
+
+test "a register that's large enough to share between cores gives the same codes" {
+  study = plans.parse("stock a b c d e f g h i j k l m n\nbands 2 2\nconfuse a b c\nfade d e")
+  in_use = pick(study, [], 150).repeat(7) + pick(study, [], 200)[150..]
+  expect pick(study, in_use, 30) == picker.pick_one_by_one(study, in_use, 30)
+}
+
+test "a leg with more misreadings than its entry holds is still kept apart" {
+  study = plans.parse("stock a b c d e\nbands 2 2\nconfuse a b c d")
+  in_use = pick(study, [], each(0, 4))
+  expect pick(study, in_use, 1000) == picker.pick_one_by_one(study, in_use, 1000)
+}
