@@ -17,24 +17,29 @@ const fetch_ahead = 3
 // A line that was refused. Its number counts from the first line that these answers cover.
 pub data Problem { line_number: Size, output_size: Size, invalid: Invalid }
 
-// The reports on some lines, and the lists that were used to make them.
+// The reports on some lines.
 pub type Answers {
-  pub readonly output: Sheet = Sheet {},
+  pub readonly output: Sheet,
   pub readonly problems: List<Problem> = [],
   pub readonly line_count: Size = 0,
   pub readonly has_unmatched: Bool = false,  // Whether some sighting fits no bird.
-  queries: List<Query> = [],
-  found: List<Match> = [],
-  scratch: Scratch,
 }
+
+pub fn Answers.new(capacity: Size) -> Answers { Answers { output: Sheet.with_capacity(capacity) } }
+
+// About how many bytes these hold.
+pub fn Answers.weight(self) -> Size { @output.size + 128 * @problems.size }
+
+// The lists that are used to make answers.
+pub type Desk { queries: List<Query> = [], found: List<Match> = [], scratch: Scratch }
+
+pub fn Desk.new(resolver: Resolver) -> Desk { Desk { scratch: resolver.new_scratch() } }
 
 // A sighting that's from `start` to `end` of the text, and whose matches stop at `found_end`.
 data Query { seen: Pattern, start: Size, end: Size, next_line: Size, found_end: Size = 0 }
 
-pub fn Answers.new(resolver: Resolver) -> Answers { Answers { scratch: resolver.new_scratch() } }
-
-// Replaces the answers with those for the lines from `start` to `end`. It stops early once it has
-// `enough` bytes of output, and returns how far it got. Any text after `end` is only looked at, but
+// Replaces the answers with those for the lines from `start` to `end`. It stops early once they
+// weigh `enough`, and returns how far it got. Any text after `end` is only looked at, but
 // the last lines are read faster if there's some.
 pub fn Answers.answer(
   edit self,
@@ -43,35 +48,35 @@ pub fn Answers.answer(
   start: Size,
   end: Size,
   enough: Size,
+  edit desk: Desk,
 ) -> Size {
   (@output.size, @line_count, @has_unmatched) = (0, 0, false)
   @problems.clear()
   var at = start
-  while at < end and @output.size < enough {
-    read_queries(resolver, text, at, end, edit @queries)
-    if @queries.is_empty() {
+  while at < end and @weight() < enough {
+    read_queries(resolver, text, at, end, edit desk.queries)
+    if desk.queries.is_empty() {
       line = text[at..end][..text[at..end].find_or_end('\n')]
-      @answer_any_line(
-        resolver,
-        if at + line.size < end { line.strip_suffix("\r") else line } else { line },
-      )
+      has_ending = at + line.size < end
+      bare = if has_ending { line.strip_suffix("\r") else line } else { line }
+      @answer_any_line(resolver, bare, edit desk.scratch)
       at = min(at + line.size + 1, end)
     } else {
-      find_entries(resolver, edit @queries, edit @found)
-      sort_matches(resolver, edit @queries, edit @found)
-      at = @write_reports(resolver, text)
+      find_entries(resolver, edit desk.queries, edit desk.found)
+      sort_matches(resolver, edit desk.queries, edit desk.found)
+      at = @write_reports(resolver, text, edit desk)
     }
   }
 
   at
 }
 
-fn Answers.answer_any_line(edit self, resolver: Resolver, line: [u8]) {
+fn Answers.answer_any_line(edit self, resolver: Resolver, line: [u8], edit scratch: Scratch) {
   @line_count += 1
   {
     match lines.words_of(line) {
       [] => {}
-      [written] => if resolver.resolve(written, edit @scratch, edit @output) == 0 {
+      [written] => if resolver.resolve(written, edit scratch, edit @output) == 0 {
         @has_unmatched = true
       }
       else => fail Invalid { message: "expected one sighting, with no spaces in it" }
@@ -128,24 +133,24 @@ simd fn sort_matches(resolver: Resolver, edit queries: [Query], edit found: List
 }
 
 // Returns where the next line starts.
-simd fn Answers.write_reports(edit self, resolver: Resolver, text: [u8]) -> Size {
+simd fn Answers.write_reports(edit self, resolver: Resolver, text: [u8], edit desk: Desk) -> Size {
   hint.no_inline()
   var start: Size = 0, next_line: Size = 0
-  for query in @queries {
+  for query in desk.queries {
     count = query.found_end - start
     written = text[query.start..query.end]
     resolver.write_report(
       written,
       [query.seen],
-      @found[start..],
+      desk.found[start..],
       count,
-      edit @scratch,
+      edit desk.scratch,
       edit @output,
     )
     @has_unmatched |= count == 0
     (start, next_line) = (query.found_end, query.next_line)
   }
 
-  @line_count += @queries.size
+  @line_count += desk.queries.size
   next_line
 }

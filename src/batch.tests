@@ -25,7 +25,8 @@ fn plain_transcript(study: Plan, birds: Birds, input: [u8]) -> Text {
 }
 
 fn transcript(resolver: Resolver, input: [u8], enough: Size) -> Text {
-  var answers = Answers.new(resolver), text = "", done: Size = 0, line_count = 0
+  var answers = Answers.new(0), desk = Desk.new(resolver)
+  var text = "", done: Size = 0, line_count = 0
   while done < input.size {
     done = answers.answer(
       resolver,
@@ -33,6 +34,7 @@ fn transcript(resolver: Resolver, input: [u8], enough: Size) -> Text {
       done,
       input.size,
       enough,
+      edit desk,
     )
     output = answers.output.text().utf8() else panic("reports are text")
     expect answers.has_unmatched == output.contains(" fits 0 birds")

@@ -3,13 +3,14 @@ import cli
 import cores
 import io
 import system
-import ./batch { Answers }
+import ./batch { Answers, Desk }
 import ./lines { Invalid }
 import ./pieces { Cutter, Piece }
 import ./plan { Plan }
 import ./register { Prefix, TooFewCodes }
 import ./report { Resolver }
 import ./sheet { Sheet }
+import ./supplies { Supplies, max_output, output_target }
 
 // Issues leg-band color codes that survive a mishap, and works out which birds a sighting could be.
 type Command =
@@ -104,26 +105,13 @@ fn resolve_all(resolver: Resolver, sightings: [Text]) -> Exit {
   exit
 }
 
-// A piece of input should give about this much output, which stays in the cache until it's printed.
-const output_target = 96 << 10
-
-// No core gets further ahead than this, apart from its last few sightings.
-const max_output = 4 * output_target
-
-// What the cores share: the answers that have been printed, whose lists can be used again, and how
-// much input it has lately taken to fill them.
-locked type Supplies { spare: List<Answers> = [], piece_size: Size = 1024 }
-
-fn Supplies.next_piece_size(self) -> Size { @piece_size }
-fn Supplies.take_spare(edit self) -> Answers? { @spare.pop() }
-
-fn Supplies.give_back(edit self, take answers: Answers, input_size: Size) {
-  ideal = min(input_size * output_target / (answers.output.size + 1), 2 * @piece_size + 64)
-  @piece_size = min((3 * @piece_size + ideal) / 4, 64 << 10)
-  @spare.push(answers)
+locked port Shared = Supplies {
+  next_piece_size,
+  take_desk,
+  return_desk,
+  take_answers,
+  return_answers,
 }
-
-locked port Shared = Supplies { next_piece_size, take_spare, give_back }
 
 // A piece, and the answers for its lines up to `done`.
 data Answered { piece: Piece, done: Size, answers: Answers }
@@ -132,15 +120,15 @@ data Progress { exit: Exit = :done, line_count: Size = 0 }
 
 // The cores each answer a piece of the input at a time, and the answers are printed in order.
 fn resolve_input(resolver: Resolver) -> Exit {
-  with Shared = Supplies {} {
+  with Shared = Supplies.new() {
     (progress, _) = cores.fold_stream(
       Cutter.new(),
       (edit cutter) => cutter.next(Shared.next_piece_size(), () => io.read_stdin_chunk()),
       :in_order,
       Progress {},
       (take piece) => {
-        var answers = Shared.take_spare() else Answers.new(resolver)
-        done = answers.answer(resolver, piece.text, 0, piece.size, max_output)
+        var answers = Shared.take_answers() else Answers.new(max_output + output_target)
+        done = answer_piece(resolver, piece, 0, max_output, edit answers)
         Answered { piece, done, answers }
       },
       (edit so_far, take answered) => print_piece(resolver, answered, edit so_far),
@@ -152,16 +140,30 @@ fn resolve_input(resolver: Resolver) -> Exit {
   }
 }
 
+fn answer_piece(
+  resolver: Resolver,
+  piece: Piece,
+  start: Size,
+  enough: Size,
+  edit answers: Answers,
+) -> Size {
+  var desk = Shared.take_desk() else Desk.new(resolver)
+  done = answers.answer(resolver, piece.text, start, piece.size, enough, edit desk)
+  Shared.return_desk(desk)
+  done
+}
+
+// Any lines that were set aside are answered here, and printed as they go.
 fn print_piece(resolver: Resolver, take answered: Answered, edit progress: Progress) {
   piece = take answered.piece
   var answers = take answered.answers, start: Size = 0, done = answered.done
   print_answers(answers, edit progress)
   while done < piece.size {
-    (start, done) = (done, answers.answer(resolver, piece.text, done, piece.size, output_target))
+    (start, done) = (done, answer_piece(resolver, piece, done, output_target, edit answers))
     print_answers(answers, edit progress)
   }
 
-  Shared.give_back(answers, done - start)
+  Shared.return_answers(answers, done - start)
 }
 
 fn print_answers(answers: Answers, edit progress: Progress) {

@@ -8,6 +8,13 @@ import hint
 // The bytes after `size` are room to write in.
 pub type Sheet { pub bytes: List<u8> = [], pub size: Size = 0 }
 
+// The room takes no memory until it's used.
+pub fn Sheet.with_capacity(capacity: Size) -> Sheet {
+  var sheet = Sheet {}
+  sheet.bytes.reserve_exact(capacity)
+  sheet
+}
+
 pub fn Sheet.text(self) -> [u8] { @bytes[..@size] }
 
 pub inline fn Sheet.reserve(edit self, more: Size) {
