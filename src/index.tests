@@ -66,7 +66,13 @@ test "colors with high numbers are found in any slot" {
   parsed = plan.parse("bands 1 1\nstock {List.filled_by(255, i => "c{i + 1}").join(" ")}")
 
   // The last bird's colors have the same digits as the one before it.
-  codes: List<Code> = [0x01020304_05060708, 0xff80ff80_ff80ffff, 0x0f080f08_0f080f0f]
+  worn: Code = 0xff80ff80_ff80ffff
+  var twin = worn
+  for slot in 0..code.slot_count {
+    twin = code.with_color(twin, slot, verdicts.digit_of(code.color_at(worn, slot)))
+  }
+
+  codes: List<Code> = [0x01020304_05060708, worn, twin]
   index = index_of(parsed, codes)
   text = each("c255,c128,c255,c128/c255,c128,c255,c255", "?,?,?,c128/*,c255,c255", "c255,*/?,?,?,?")
   expect index.find(sighting.parse(text, parsed.palette)).map(found => position_in(index, found))

@@ -190,7 +190,7 @@ inline fn number_in(name: [u8], prefix: [u8]) -> Int? {
 // Names each bird with the prefix and the lowest number that's free. The runs have to be sorted.
 fn lines_for(codes: [Code], colors: Speller, prefix: [u8], numbered: [Run]) -> List<u8> {
   var text = List<u8>(), number = 1, next_run = 0
-  text.reserve(codes.size * (prefix.size + likely_line_size))
+  text.reserve(codes.size * (prefix.size + likely_line_size + colors.max_code_size()))
   for picked in codes {
     while numbered.get(next_run) is some(run) and run.first == number {
       number = run.last + 1

@@ -140,6 +140,10 @@ pub inline fn Speller.read_last_word(self, text: [u8], at: Size) -> (Code, Size,
   (code.join(left, right), end, line_feed + 1)
 }
 
+pub fn Speller.max_code_size(self) -> Size {
+  code.slot_count * (@names.map(name => name.size).max() else 0)
+}
+
 // Appends the code, and a line ending.
 pub inline fn Speller.write_line(self, worn: Code, edit out: List<u8>) {
   @write_leg(code.left_leg(worn), '/', edit out)

@@ -17,7 +17,14 @@ pub type Digit = u8 where it <= max_digit
 pub inline fn digit_of(color: Color) -> Digit { digits[color] }
 
 const digits: List<Digit> =
-  List.filled_by(256, color => if color == no_band { 0 } else { u8((color - 1) % max_digit + 1) })
+  List.filled_by(256, color => if color == no_band { 0 } else { shared_digit(color - 1) })
+
+// Each round of colors is turned by another amount. The colors of issued codes have a fixed sum, so
+// plain remainders would give many of those codes the same digits.
+fn shared_digit(place: Int) -> Digit {
+  round = place / max_digit
+  u8((place + round * round * round % 17) % max_digit + 1)
+}
 
 // What was seen in a slot is a digit, or one of these.
 pub const unread = 16
