@@ -54,16 +54,3 @@ inline fn Confusions.add_damaged_forms(self, worn: Code, slot: Slot, edit forms:
   forms.push(code.without_band(worn, slot))
   for read in @read_as[color] { forms.push(code.with_color(worn, slot, read)) }
 }
-
-pub type Mishap = intact | lost(Slot) | misread(Slot) | swapped
-
-// Works out which mishap turned a code into one of its forms. A swap changes slots in pairs, and a
-// loss changes the number of bands, so only one kind can fit.
-pub fn explain(worn: Code, form: Code) -> Mishap {
-  if form == worn { return :intact }
-  if form == code.with_legs_swapped(worn) { return :swapped }
-
-  // Of two equal bands in a row, this blames the lower one.
-  slot = (worn ^ form).leading_zeros() / 8
-  if form == code.without_band(worn, slot) { :lost(slot) } else { :misread(slot) }
-}

@@ -1,3 +1,5 @@
+import ./plain_report { explain }
+
 fn forms_of(confusions: Confusions, worn: Code) -> Set<Code> {
   var forms: List<Code> = [99]
   confusions.list_forms(worn, edit forms)

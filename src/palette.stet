@@ -74,17 +74,3 @@ fn Palette.parse_leg(self, text: Str) -> Leg {
 
   code.pack_leg(colors)
 }
-
-pub fn Palette.write_code(self, worn: Code, edit out: Text) {
-  @write_leg(code.left_leg(worn), edit out)
-  out.push('/')
-  @write_leg(code.right_leg(worn), edit out)
-}
-
-fn Palette.write_leg(self, leg: Leg, edit out: Text) {
-  if leg == 0 { out.add(bare_leg) }
-  for at in 0..code.band_count(leg) {
-    if at > 0 { out.push(',') }
-    out.add(@name(leg.be_bytes()[at]))
-  }
-}

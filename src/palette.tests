@@ -1,3 +1,5 @@
+import ./plain_report { write_code }
+
 fn palette_of(names: [Str]) -> Palette {
   var palette = Palette.new()
   for name in names { _ = palette.add(name) }
@@ -10,7 +12,7 @@ test "a code is written as it was read" {
   palette = palette_of(["R", "grün"])
   text = each("R,grün/grün,R", "none/R", "R,R,R,grün/none", "none/none")
   var written = ""
-  palette.write_code(palette.parse_code(text), edit written)
+  write_code(palette, palette.parse_code(text), edit written)
   expect written == text
 }
 

@@ -1,7 +1,6 @@
 // The plain version of resolving a sighting, which tries every form of every bird.
 import ./code { BandCount, Code, Color, Leg, Slot, color_at, leg_slots, no_band, slot_count }
 import ./lines
-import ./mishaps
 import ./palette { Palette }
 import ./plan { Plan }
 
@@ -60,7 +59,7 @@ fn Resolver.report(self, written: Str, matches: [Match]) -> Text {
 fn Resolver.write_bird(self, own: [Match], edit out: Text) {
   worn = @birds.codes[own[0].bird]
   out.add("\n  {@birds.names[own[0].bird]}  ")
-  @palette.write_code(worn, edit out)
+  write_code(@palette, worn, edit out)
   out.add("  ")
 
   var forms = own.map(found => found.form)
@@ -76,7 +75,7 @@ fn Resolver.write_bird(self, own: [Match], edit out: Text) {
 }
 
 fn Resolver.write_mishap(self, worn: Code, form: Code, edit out: Text) {
-  match mishaps.explain(worn, form) {
+  match explain(worn, form) {
     :intact => out.add("as banded")
     :swapped => out.add("if left and right were swapped")
     :lost(slot) => out.add("if {@band_name(worn, slot)} was lost")
@@ -124,7 +123,7 @@ fn best_check(codes: [Code], matches: [Match]) -> Check? {
 
 // A closer look corrects a misread color or swapped legs, but a lost band is still gone.
 fn up_close(worn: Code, form: Code) -> Code {
-  if mishaps.explain(worn, form) is :lost(_) { form } else { worn }
+  if explain(worn, form) is :lost(_) { form } else { worn }
 }
 
 // A bird that may or may not have lost a band can be under several outcomes.
@@ -198,3 +197,30 @@ fn Shape.with_band(self, seen: Color?) -> Shape? {
 }
 
 fn Shape.fits(self, leg: Leg) -> Bool { leg & @known == @colors and code.band_count(leg) == @size }
+
+pub type Mishap = intact | lost(Slot) | misread(Slot) | swapped
+
+// Works out which mishap turned a code into one of its forms. A swap changes slots in pairs, and a
+// loss changes the number of bands, so only one kind can fit.
+pub fn explain(worn: Code, form: Code) -> Mishap {
+  if form == worn { return :intact }
+  if form == code.with_legs_swapped(worn) { return :swapped }
+
+  // Of two equal bands in a row, this blames the lower one.
+  slot = (worn ^ form).leading_zeros() / 8
+  if form == code.without_band(worn, slot) { :lost(slot) } else { :misread(slot) }
+}
+
+pub fn write_code(colors: Palette, worn: Code, edit out: Text) {
+  write_leg(colors, code.left_leg(worn), edit out)
+  out.push('/')
+  write_leg(colors, code.right_leg(worn), edit out)
+}
+
+fn write_leg(colors: Palette, leg: Leg, edit out: Text) {
+  if leg == 0 { out.add(palette.bare_leg) }
+  for at in 0..code.band_count(leg) {
+    if at > 0 { out.push(',') }
+    out.add(colors.name(leg.be_bytes()[at]))
+  }
+}

@@ -3,6 +3,7 @@ import sim
 import ./code { Code, Color }
 import ./index { Index }
 import ./labels { Bird }
+import ./plain_report { write_code }
 import ./plan { Plan }
 
 // Names of one letter, of several, and of more than fit in any fixed space.
@@ -58,7 +59,7 @@ pub fn any_register(study: Plan, count: Int) -> Text {
   for at, worn in any_codes(study, count) {
     text += "{rarely([" ", "\n", "# A0 A/A\n"])}{rarely(["#", "é", "ring-".repeat(Sim.below(60))])}"
     text += "b{at}{rarely(["\t"])} "
-    study.palette.write_code(worn, edit text)
+    write_code(study.palette, worn, edit text)
     text += "{rarely([" ", "\r", " # dead"])}\n"
   }
 
@@ -117,7 +118,7 @@ pub fn index_of(study: Plan, codes: [Code]) -> Index {
   var file = ""
   for at, worn in codes {
     file += "{at} "
-    study.palette.write_code(worn, edit file)
+    write_code(study.palette, worn, edit file)
     file += "\n"
   }
 

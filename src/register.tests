@@ -1,5 +1,6 @@
 import sim
 import ./model { Study }
+import ./plain_report
 import ./plan as plans
 import ./random_study
 
@@ -80,7 +81,7 @@ fn plain_lines_for(codes: [Code], palette: Palette, prefix: Str, names_in_use: S
   for picked in codes {
     while names_in_use.has("{prefix}{number}") { number += 1 }
     text.add("{prefix}{number} ")
-    palette.write_code(picked, edit text)
+    plain_report.write_code(palette, picked, edit text)
     text.push('\n')
     number += 1
   }

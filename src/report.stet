@@ -108,9 +108,9 @@ inline fn Resolver.write_usual_birds(
 
     // A bird that fits as it is needs no other explanation.
     var fit = min(matches.fit_of(found[done]), only(matches.as_banded))
-    if (fit & (fit -% 1)) | (fit & unusual) != 0 {
+    if (fit & (fit - 1)) | (fit & unusual) != 0 {
       fit = matches.without_repeats(fit, cell.worn())
-      if (fit & (fit -% 1)) | (fit & unusual) != 0 { return (done, at) }
+      if (fit & (fit - 1)) | (fit & unusual) != 0 { return (done, at) }
     }
 
     reason = fit.trailing_zeros()
