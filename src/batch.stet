@@ -8,11 +8,11 @@ import ./report { Resolver, Scratch }
 import ./sheet { Sheet }
 import ./sighting { Pattern }
 
-const max_lines = 64
+const max_lines = 160
 const max_entries = 2048
 
 // How many sightings ahead the index is fetched from memory.
-const fetch_ahead = 3
+const fetch_ahead = 6
 
 // A line that was refused. Its number counts from the first line that these answers cover.
 pub data Problem { line_number: Size, output_size: Size, invalid: Invalid }
@@ -125,7 +125,14 @@ simd fn sort_matches(resolver: Resolver, edit queries: [Query], edit found: List
     size = query.found_end - start
     if kept != start { found.copy_items(start, kept, size) }
     count = resolver.index.identify(query.seen, edit found[kept..][..size])
+    first = kept
     kept += matches.sort_and_merge(edit found[kept..][..count])
+
+    // Writing fetches each label well ahead, which leaves the first few.
+    for at in first..min(kept, report.fetch_ahead) {
+      resolver.index.birds.prefetch(matches.bird_of(found[at]))
+    }
+
     (start, query.found_end) = (query.found_end, kept)
   }
 

@@ -13,7 +13,7 @@ import ./speller { Speller }
 import ./wording { Phrases, ending_size, line_break, reason_size }
 
 // How many birds ahead a label is fetched from memory.
-const fetch_ahead = 16
+pub const fetch_ahead = 32
 
 // Room for all that's written for one bird in the usual way, counting what spills.
 const max_usual_line = 255 + reason_size + ending_size
