@@ -57,17 +57,29 @@ Bands are counted from the top, among those that the bird still wears. The band 
 The exit code is 1 if there are too few codes or a sighting fits no bird, 2 for bad input, and 3 if `issue` couldn't update the register or print the codes.
 
 ## Speed
-With 100,000 birds (14 colors, three bands on each leg), issuing all their codes takes 0.2 s, and `resolve` starts in 0.1 s and under 70 MB. A full sighting then takes 2 µs, one with a band or two unread 15 to 30 µs, and one with the left leg hidden under 1 ms. Running out of codes is the slow case, since every combination is tried: 1 s for that plan, and a minute for ten colors with four bands on each leg.
+These times are for a large scheme on four cores: 14 colors, three bands on each leg, four confusions and 5,000 older birds.
+
+| Job | Time | Memory |
+|-|-|-|
+| Issue 90,000 codes | 37 ms | 9 MB |
+| Issue 500 more | 30 ms | 15 MB |
+| Refuse a million more | 27 ms | 11 MB |
+| Resolve one sighting | 14 ms | 11 MB |
+| Resolve a million, 30% of them partial | 0.16 s, or 0.22 s to write the 300 MB to a file | 21 MB |
+
+To repeat them, run `python3 bench/make_load.py PROGRAM FOLDER` and then `bench/time.sh PROGRAM FOLDER`. A tiny study takes 2 or 3 ms. `STET_CORES=1` keeps it to one core, where the million sightings take 0.4 s and 11 MB.
+
+A *sieve* picks the codes if the stock has at most 57 colors, or 39 with three bands on a leg, or 15 with four. It runs out of ten colors with four bands on each leg in under a second. With a larger stock, or when only a few of a plan's codes are in use or wanted, the codes are tried one by one instead, at 1 to 3 million a second. Running out of codes is then the slow case.
 
 ## What's proved, and what's tested
 These are proved for every plan and register, once they've been read:
-- No code that's picked can be confused with a code in the register, or with another new one, after at most one mishap to each bird. In particular, no code is picked twice or reissued.
-- The shifts and masks for a lost band, a misread color and swapped legs move just the bands that they should.
+- When codes are tried one by one, no code that's picked can be confused with a code in the register, or with another new one, after at most one mishap to each bird. In particular, no code is picked twice or reissued.
+- The shifts and masks that it uses for a lost band, a misread color and swapped legs move just the bands that they should.
 - The new contents of the register begin with the old contents, byte for byte.
-- The lookup finds every bird that, after at most one mishap, fits the masks that were made from the sighting.
 
-These are only tested, mostly against a plain model on generated studies:
-- Reading and writing plans, registers and codes, making a sighting's masks, and printing the birds that were found.
-- That no bird is listed that doesn't fit, and the choice of the band to check.
+These are only tested, mostly against plain versions on generated studies:
+- That the sieve picks the same codes as trying them one by one. Most studies use the sieve, so for those it's only tested that new codes can't be confused or reissued.
+- That `resolve` finds every bird that fits a sighting and no other, and the choice of the band to check.
+- Reading and writing plans, registers, codes and sightings, and printing the reports in order.
 - That new codes use the stock and the layout, and that `issue` refuses only when no further code fits.
 - That a crash, a failing disk or two runs at once can't lose a code or issue it twice. Those are simulated, and the built program is also tried with eight runs at once, and with 100,000 birds.
