@@ -1,7 +1,6 @@
 // Answers many lines of sightings, a stage at a time.
 //
 // Each stage has the memory fetched that the next will need, so that little time is spent waiting.
-import hint
 import ./lines { Invalid }
 import ./matches { Match }
 import ./report { Resolver, Scratch }
@@ -94,7 +93,6 @@ simd fn read_queries(
   end: Size,
   edit queries: List<Query>,
 ) {
-  hint.no_inline()
   queries.clear()
   var at = start
   while at < end and queries.size < max_lines {
@@ -108,7 +106,6 @@ simd fn read_queries(
 
 // If there are a great many entries, this drops the last queries, which are then read again.
 simd fn find_entries(resolver: Resolver, edit queries: List<Query>, edit found: List<Match>) {
-  hint.no_inline()
   found.clear()
   for at in 0..queries.size {
     if queries.get(at + fetch_ahead) is some(later) { resolver.index.prefetch(later.seen) }
@@ -119,7 +116,6 @@ simd fn find_entries(resolver: Resolver, edit queries: List<Query>, edit found: 
 }
 
 simd fn sort_matches(resolver: Resolver, edit queries: [Query], edit found: List<Match>) {
-  hint.no_inline()
   var start: Size = 0, kept: Size = 0
   for edit query in queries {
     size = query.found_end - start
@@ -141,7 +137,6 @@ simd fn sort_matches(resolver: Resolver, edit queries: [Query], edit found: List
 
 // Returns where the next line starts.
 simd fn Answers.write_reports(edit self, resolver: Resolver, text: [u8], edit desk: Desk) -> Size {
-  hint.no_inline()
   var start: Size = 0, next_line: Size = 0
   for query in desk.queries {
     count = query.found_end - start

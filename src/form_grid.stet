@@ -1,7 +1,6 @@
 // The forms that are taken, as a grid of bits with a row for each left leg and a column for each
 // right one. A swap of unequal legs, or a misreading as a color that isn't in stock, has no place
 // in it. Those *strays* go in a set.
-import hint
 import parallel
 import ./code { Code, Color }
 import ./code_set { CodeSet }
@@ -122,7 +121,6 @@ inline fn FormGrid.add(edit self, left: LegNumber, right: LegNumber) {
 
 // The extra forms are the strays, and the misreads that a leg's entry has no room for.
 fn FormGrid.has_taken_extra(edit self, left: LegNumber, right: LegNumber) -> Bool {
-  hint.no_inline()
   if @left.more_misreads_of(left).any(misread => @bits.has(misread, right)) { return true }
   if @right.more_misreads_of(right).any(misread => @bits.has(left, misread)) { return true }
   if not @has_strays { return false }
@@ -131,14 +129,12 @@ fn FormGrid.has_taken_extra(edit self, left: LegNumber, right: LegNumber) -> Boo
 }
 
 fn FormGrid.add_extras(edit self, left: LegNumber, right: LegNumber) {
-  hint.no_inline()
   if @has_strays { return @add_form_by_form(@code_of(left, right)) }
   for misread in @left.more_misreads_of(left) { @bits.set(misread, right) }
   for misread in @right.more_misreads_of(right) { @bits.set(left, misread) }
 }
 
 fn FormGrid.add_form_by_form(edit self, worn: Code) {
-  hint.no_inline()
   @confusions.list_forms(worn, edit @forms)
   for form in @forms {
     if @left.number_of(code.left_leg(form)) is some(left)

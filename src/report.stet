@@ -1,5 +1,4 @@
 // Puts the answer to a sighting into words.
-import hint
 import ./advice { Adviser, Outcome }
 import ./code { Code, slot_count }
 import ./index { Index }
@@ -145,7 +144,6 @@ simd fn Resolver.write_any_bird(
   edit forms: List<Explained>,
   edit out: Sheet,
 ) {
-  hint.no_inline()
   worn = @index.birds.code_of(bird_of(found))
   var fit = matches.without_repeats(min(matches.fit_of(found), only(matches.as_banded)), worn)
   forms.clear()
@@ -178,7 +176,6 @@ simd fn Resolver.write_any_bird(
 }
 
 simd fn Resolver.write_advice(self, found: [Match], edit adviser: Adviser, edit out: Sheet) {
-  hint.no_inline()
   slot = adviser.best_slot(@index.birds, found) else return out.add("{wording.no_check}\n")
   out.add_phrase(@phrases.checks[slot])
   outcomes = adviser.list_outcomes(slot, found)

@@ -3,8 +3,6 @@
 // A piece is copied as a block of a fixed size, which takes one or two instructions and no branch.
 // The next piece overwrites what spills past its end.
 
-import hint
-
 // The bytes after `size` are room to write in.
 pub type Sheet { pub bytes: List<u8> = [], pub size: Size = 0 }
 
@@ -21,10 +19,7 @@ pub inline fn Sheet.reserve(edit self, more: Size) {
   if @bytes.size - @size < more { @grow(more) }
 }
 
-fn Sheet.grow(edit self, more: Size) {
-  hint.no_inline()
-  @bytes.grow_to(@size + more + min(@size, 1 << 14), 0)
-}
+fn Sheet.grow(edit self, more: Size) { @bytes.grow_to(@size + more + min(@size, 1 << 14), 0) }
 
 pub inline fn Sheet.add(edit self, text: [u8]) {
   @reserve(text.size)

@@ -3,7 +3,6 @@
 // Once the forms are crowded, a lost band rules out nearly every code. So this finds the rest a
 // word of bits at a time, sorts them into the candidates' order, and tries only those. Forms are
 // never given back, so a code that's ruled out now would still be when its turn came.
-import hint
 import parallel
 import ./candidates
 import ./code { Code, Color }
@@ -115,7 +114,6 @@ simd fn try_block(edit taken: FormGrid, edit block: [Open], wanted: Size, edit c
 
 // Moves the candidates that aren't ruled out to the front, and returns how many there are.
 simd fn sift(edit opens: [Open], is_ruled_out: fn(Open) -> Bool) -> Size {
-  hint.no_inline()
   var kept: Size = 0
   for at in 0..opens.size {
     open = opens[at]
@@ -220,7 +218,6 @@ inline fn Order.candidate(self, pass: Int, left: Part, top: Part) -> Open {
 
 // Fills the block with the first pass's candidates, from this turn on.
 fn Order.list_first_pass(self, first_turn: Int, edit block: [Open]) {
-  hint.no_inline()
   (lefts, tops) = (@lefts[..], @tops[..])
   (low_stride, high_stride) = (@stride % lefts.size, @stride / lefts.size)
   position = Int(i128(first_turn) * @stride % @pass_size())
