@@ -143,3 +143,45 @@ test "a damaged file or sighting never crashes the tool" (position: u8, new_byte
     expect run_command("issue plan birds 1").exit_code <= 2
   })
 }
+
+// These birds are too far from the plan's layout to be in any new code's way.
+fn filler(label: Str) -> Text {
+  List.filled_by(filler_lines, i => "{label}-{"x".repeat(200)}{i} M,M,M,M/M,M,M,M\n").join("")
+}
+
+// This many fill more than one of the parts that a register is read in.
+const filler_lines = register.part_size / 200
+
+// The line is in the first part, a middle one or the last, after `old_birds` and this many fillers.
+fn large_register(line: Str, fillers_before: Int) -> Text {
+  var blocks: List<Text> = [old_birds, filler("a"), filler("b")]
+  blocks.insert(1 + fillers_before, "{line}\n")
+  blocks.join("")
+}
+
+test "a mistake in any part of a large register stops both commands" with scenarios {
+  (line, problem) = each(
+    ("C1 R,P/G,B", "'P' isn't one of the plan's colors"),
+    ("A17 W,W/W,W", "there's already a bird named 'A17'"),
+  )
+  fillers_before = each(0..=2)
+  file = large_register(line, fillers_before)
+  expect register.split(file).size > 2
+  with_tool(() => {
+    write_file("birds", file)
+    expected = refusal(2, "birds: line {4 + fillers_before * filler_lines}: {problem}")
+    expect run_command("issue plan birds 1") == expected
+    expect run_command("resolve plan birds G,B/M") == expected
+    expect read_file("birds") == file
+  })
+}
+
+test "a bird in any part of a large register is found, and keeps its name and code" with scenarios {
+  file = large_register("new-1 R,R/R,R", each(0..=2))
+  with_tool(() => {
+    write_file("birds", file)
+    expect run_command("resolve plan birds R,R/R,R")
+      == CommandResult { stdout: "R,R/R,R fits 1 bird\n  new-1  R,R/R,R  as banded\n" }
+    expect run_command("issue plan birds 1") == CommandResult { stdout: "new-2 G,R/B,R\n" }
+  })
+}

@@ -40,3 +40,20 @@ code=0
 test "$code" -eq 1
 grep -q 'found room for only' error
 cmp printed birds
+
+# A mistake far down the register stops both commands, though it's in a part that another core reads.
+expect_refusal() {
+  sed "15000$1" birds > spoiled
+  cp spoiled before
+  for command in 'issue plan spoiled 1' 'resolve plan spoiled R/R'; do
+    code=0
+    "$PROGRAM" $command > output 2> error || code=$?
+    test "$code" -eq 2
+    test ! -s output
+    test "$(cat error)" = "bandcodes: spoiled: line 15000: $2"
+  done
+  cmp before spoiled
+}
+
+expect_refusal 's|/.|/X|' "'X' isn't one of the plan's colors"
+expect_refusal 's|^new-15000|new-90|' "there's already a bird named 'new-90'"
