@@ -43,3 +43,24 @@ test "a leg with more misreadings than its entry holds is still kept apart" {
   in_use = pick(study, [], each(0, 4))
   expect pick(study, in_use, 1000) == picker.pick_one_by_one(study, in_use, 1000)
 }
+
+// The blocker only meets the stock's one code in a form that has no place in the grid.
+test "a stray form of any bird in a large register still blocks a code" {
+  (rules, blocker) = each(("bands 1 1\nfade a x", "x,y/a"), ("bands 1 2", "a,a,y/a"))
+  study = plans.parse("stock a\nother x y\n{rules}")
+  var in_use = List.filled(2000, study.palette.parse_code("y,y,y,y/y,y,y,y"))
+  expect pick(study, in_use, 1).size == 1
+
+  in_use[each(0, 999, 1000, 1999)] = study.palette.parse_code(blocker)
+  expect pick(study, in_use, 1).is_empty()
+}
+
+test "a large register gives the same codes whether or not there are strays" (_seed: u8) {
+  (left, right) = sim.one_of([(2, 2), (1, 3), (2, 1), (3, 0)])
+  study = random_study.any_plan(6, Sim.below(3), left, right)
+
+  // Each half has few different birds, so that there's room left, and none of the other half's.
+  in_use =
+    random_study.any_codes(study, 4).repeat(150) + random_study.any_codes(study, 4).repeat(150)
+  expect pick(study, in_use, 1000) == picker.pick_one_by_one(study, in_use, 1000)
+}
