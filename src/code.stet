@@ -3,6 +3,7 @@
 // Each band is a byte. The left leg is the high half of the word, and a leg's top band is its high
 // byte, so codes that begin with the same bands sort together. A leg's empty slots are at its
 // bottom, which gives each arrangement of bands exactly one integer.
+part proofs/code
 
 pub const leg_slots = 4
 pub const slot_count = 2 * leg_slots
@@ -15,6 +16,9 @@ pub const no_band: Color = 0
 pub type Slot = Int where 0 <= it < slot_count
 
 pub type BandCount = Int where 0 <= it <= leg_slots
+
+// A place for a band on one leg, from the top down.
+pub type Height = Int where 0 <= it < leg_slots
 
 pub type Leg = u32
 pub type Code = u64
@@ -30,6 +34,15 @@ pub fn pack_leg(colors: [Color]) -> Leg {
   var leg: Leg = 0
   for at, color in colors { leg |= u32(color) << (24 - 8 * at) }
   leg
+}
+
+pub inline fn band_at(leg: Leg, at: Height) -> Color { u8.wrap(leg >> (24 - 8 * at)) }
+
+// The leg has this many bands, and each is one of these colors.
+pub spec fn is_made_of(leg: Leg, colors: [Color], count: Int) -> Bool {
+  every at in 0..4 {
+    if at < count { colors.has(band_at(leg, at)) } else { band_at(leg, at) == no_band }
+  }
 }
 
 pub inline fn band_count(leg: Leg) -> Int { leg_slots - leg.trailing_zeros() / 8 }
@@ -80,6 +93,24 @@ pub inline fn with_legs_swapped(code: Code) -> Code {
   } by bits
 
   code.rotate_left(32)
+}
+
+// The same changes, to one leg.
+pub inline fn leg_with_color(leg: Leg, at: Height, color: Color) -> Leg {
+  claim every k in 0..4 {
+    band_at(result, k) == if k == at { color } else { band_at(leg, k) }
+  } by bits
+
+  left_leg(with_color(join(leg, 0), at, color))
+}
+
+pub inline fn leg_without_band(leg: Leg, at: Height) -> Leg {
+  claim every k in 0..4 {
+    band_at(result, k)
+      == if k < at { band_at(leg, k) } else if k == 3 { no_band } else { band_at(leg, k + 1) }
+  } by bits
+
+  left_leg(without_band(join(leg, 0), at))
 }
 
 inline fn shift_of(slot: Slot) -> Int { 56 - 8 * slot }

@@ -1,8 +1,11 @@
 // What one mishap can make a code look like. Each of those appearances is a *form* of the code.
-import ./code { Code, Color, Slot, color_at, no_band, slot_count }
+part proofs/mishaps
+
+import ./code { Code, Color, Height, Leg, Slot, band_at, color_at, no_band, slot_count }
 
 // For each color, the others that it may be read as.
 pub type Confusions { read_as: List<List<Color>> } where read_as.size == 256
+  claim every readings in @read_as { not readings.has(no_band) }
 
 pub fn Confusions.new() -> Confusions { Confusions { read_as: List.filled(256, List<Color>()) } }
 
@@ -25,6 +28,18 @@ spec fn Confusions.is_damaged_at(self, form: Code, worn: Code, slot: Slot) -> Bo
   color_at(worn, slot) != no_band
     and (form == code.without_band(worn, slot)
       or any read in @read_as[color_at(worn, slot)] { form == code.with_color(worn, slot, read) })
+}
+
+// The same rule for one leg. `forms_by_leg` shows that the two agree.
+pub spec fn Confusions.is_damaged_leg(self, form: Leg, worn: Leg) -> Bool {
+  any at in 0..4 { @is_damaged_band(form, worn, at) }
+}
+
+pub spec fn Confusions.is_damaged_band(self, form: Leg, worn: Leg, at: Height) -> Bool {
+  band_at(worn, at) != no_band
+    and (form == code.leg_without_band(worn, at) or any read in @readings_of(band_at(worn, at)) {
+      form == code.leg_with_color(worn, at, read)
+    })
 }
 
 // Replaces the list's items with the forms of this code. A form may be listed more than once.

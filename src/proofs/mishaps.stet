@@ -1,0 +1,55 @@
+// Lemmas about forms, for code that handles a leg at a time.
+part of mishaps
+
+pub proof fn forms_by_leg(confusions: Confusions, form: Code, worn: Code) {
+  spec (form_left, form_right) = (code.left_leg(form), code.right_leg(form))
+  spec (left, right) = (code.left_leg(worn), code.right_leg(worn))
+  claim confusions.is_form(form, worn)
+    == (form_left == left and form_right == right
+      or form_left == right and form_right == left
+      or form_right == right and confusions.is_damaged_leg(form_left, left)
+      or form_left == left and confusions.is_damaged_leg(form_right, right))
+
+  code.join_of_legs(form)
+  code.join_of_legs(worn)
+  code.legs_of_join(right, left)
+  damage_by_leg(confusions, form, worn, 0)
+  damage_by_leg(confusions, form, worn, 1)
+  damage_by_leg(confusions, form, worn, 2)
+  damage_by_leg(confusions, form, worn, 3)
+}
+
+proof fn damage_by_leg(confusions: Confusions, form: Code, worn: Code, at: Height) {
+  spec (form_left, form_right) = (code.left_leg(form), code.right_leg(form))
+  spec (left, right) = (code.left_leg(worn), code.right_leg(worn))
+  claim confusions.is_damaged_at(form, worn, at)
+    == (form_right == right and confusions.is_damaged_band(form_left, left, at))
+  claim confusions.is_damaged_at(form, worn, at + 4)
+    == (form_left == left and confusions.is_damaged_band(form_right, right, at))
+
+  code.slots_by_leg(worn, at, 0)
+  prove (form == code.without_band(worn, at))
+    == (form_right == right and form_left == code.leg_without_band(left, at)) by bits
+  prove (form == code.without_band(worn, at + 4))
+    == (form_left == left and form_right == code.leg_without_band(right, at)) by bits
+  prove every read: Color {
+    (form == code.with_color(worn, at, read))
+      == (form_right == right and form_left == code.leg_with_color(left, at, read))
+  } by bits
+
+  prove every read: Color {
+    (form == code.with_color(worn, at + 4, read))
+      == (form_left == left and form_right == code.leg_with_color(right, at, read))
+  } by bits
+}
+
+// Mishaps treat both legs alike.
+pub proof fn forms_mirror(confusions: Confusions, form: Code, worn: Code) {
+  spec (mirrored_form, mirrored) = (code.with_legs_swapped(form), code.with_legs_swapped(worn))
+  claim confusions.is_form(mirrored_form, mirrored) == confusions.is_form(form, worn)
+
+  code.swap_by_leg(form)
+  code.swap_by_leg(worn)
+  forms_by_leg(confusions, form, worn)
+  forms_by_leg(confusions, mirrored_form, mirrored)
+}
