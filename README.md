@@ -73,13 +73,14 @@ A *sieve* picks the codes if the stock has at most 57 colors, or 39 with three b
 
 ## What's proved, and what's tested
 These are proved for every plan and register, once they've been read:
-- When codes are tried one by one, no code that's picked can be confused with a code in the register, or with another new one, after at most one mishap to each bird. In particular, no code is picked twice or reissued.
+- No code that's picked can be confused with a code in the register, or with another new one, after at most one mishap to each bird. In particular, no code is picked twice or reissued.
+- A code that's picked has only stocked colors, and the plan's number of bands on each leg.
 - The shifts and masks that it uses for a lost band, a misread color and swapped legs move just the bands that they should.
 - The new contents of the register begin with the old contents, byte for byte.
 
 These are only tested, mostly against plain versions on generated studies:
-- That the sieve picks the same codes as trying them one by one. Most studies use the sieve, so for those it's only tested that new codes can't be confused or reissued.
+- That the sieve picks the same codes as trying them one by one.
 - That `resolve` finds every bird that fits a sighting and no other, and the choice of the band to check.
 - Reading and writing plans, registers, codes and sightings, and printing the reports in order.
-- That new codes use the stock and the layout, and that `issue` refuses only when no further code fits.
+- That `issue` refuses only when no further code fits.
 - That a crash, a failing disk or two runs at once can't lose a code or issue it twice. Those are simulated, and the built program is also tried with eight runs at once, and with 100,000 birds.

@@ -8,14 +8,14 @@
 // 20% more codes, but it would give a whole season's birds the same left leg, so that a glimpse of
 // that leg would tell nothing, and it would use up the first color long before the others.
 import ./code { Code, Color, leg_slots }
-import ./plan { Layout }
+import ./plan { Layout, keeps_to }
 
 // 2^64 over the golden ratio.
 const golden_fraction: u64 = 0x9e37_79b9_7f4a_7c15
 
 pub type Candidates {
-  stock: [Color],
-  layout: Layout,
+  pub readonly stock: [Color],
+  pub readonly layout: Layout,
   pass_size: Int,
   stride: Int,
   pass: Int = 0,
@@ -46,9 +46,13 @@ pub Candidates is Iterator {
 }
 
 fn Candidates.current(self) -> Code {
+  claim keeps_to(result, @stock, @layout)
+
   last_band = @layout.left + @layout.right - 1
   var candidate: Code = 0, digits = @position, digit_sum = 0
   for band in 0..last_band {
+    invariant @has_first_bands(candidate, band)
+
     digit = digits % @stock.size
     digits /= @stock.size
     digit_sum += digit
@@ -56,9 +60,26 @@ fn Candidates.current(self) -> Code {
   }
 
   last_digit = (@pass - digit_sum).floor_mod(@stock.size)
-  code.with_color(candidate, @slot_of(last_band), @stock[last_digit])
+  candidate = code.with_color(candidate, @slot_of(last_band), @stock[last_digit])
+  prove @has_first_bands(candidate, last_band + 1)
+  prove every at in 0..4 {
+    code.band_at(code.left_leg(candidate), at) == code.color_at(candidate, at)
+      and code.band_at(code.right_leg(candidate), at) == code.color_at(candidate, at + 4)
+  } by bits
+
+  candidate
 }
 
 fn Candidates.slot_of(self, band: Int) -> Int {
   if band < @layout.left { band } else { leg_slots + band - @layout.left }
+}
+
+spec fn Candidates.has_first_bands(self, candidate: Code, count: Int) -> Bool {
+  every slot in 0..8 {
+    if slot < min(count, @layout.left) or 4 <= slot < 4 + count - @layout.left {
+      @stock.has(code.color_at(candidate, slot))
+    } else {
+      code.color_at(candidate, slot) == code.no_band
+    }
+  }
 }

@@ -30,6 +30,23 @@ spec fn Confusions.is_damaged_at(self, form: Code, worn: Code, slot: Slot) -> Bo
       or any read in @read_as[color_at(worn, slot)] { form == code.with_color(worn, slot, read) })
 }
 
+// No sighting fits both birds, whichever mishap each of them has.
+pub spec fn Confusions.are_distinguishable(self, a: Code, b: Code) -> Bool {
+  claim if result { a != b } by { prove @is_form(a, a) }
+
+  every seen: Code { not (@is_form(seen, a) and @is_form(seen, b)) }
+}
+
+// No new code can be mistaken for one that's in use, or for another new one.
+pub spec fn Confusions.are_apart(self, new_codes: [Code], in_use: [Code]) -> Bool {
+  (every picked in new_codes {
+    every worn in in_use { @are_distinguishable(picked, worn) }
+  })
+    and every i in 0..new_codes.size {
+      every j in 0..i { @are_distinguishable(new_codes[i], new_codes[j]) }
+    }
+}
+
 // The same rule for one leg. `forms_by_leg` shows that the two agree.
 pub spec fn Confusions.is_damaged_leg(self, form: Leg, worn: Leg) -> Bool {
   any at in 0..4 { @is_damaged_band(form, worn, at) }

@@ -4,24 +4,34 @@ import ./code { Code }
 import ./code_set { CodeSet }
 import ./form_grid
 import ./mishaps { Confusions }
-import ./plan { Plan }
+import ./plan { Plan, keeps_to }
 import ./sieve
 
 // Past this many bits of the sieve's grid for each bird, a set of the forms is smaller.
 const max_bits_per_bird = 2048
 
-// No sighting fits both birds, whichever mishap each of them has.
-spec fn are_distinguishable(confusions: Confusions, a: Code, b: Code) -> Bool {
-  claim if result { a != b } by { prove confusions.is_form(a, a) }
-
-  every seen: Code {
-    not (confusions.is_form(seen, a) and confusions.is_form(seen, b))
-  }
-}
-
 // Takes each candidate that fits beside the codes in use and those picked so far. It returns fewer
 // than are wanted only when the candidates run out.
 pub fn pick(plan: Plan, in_use: [Code], wanted: Size) -> List<Code> {
+  // A new code can't be mistaken for an old one, or for another new one.
+  claim every picked in result {
+    every worn in in_use { plan.confusions.are_distinguishable(picked, worn) }
+  }
+
+  claim every i in 0..result.size {
+    every j in 0..i { plan.confusions.are_distinguishable(result[i], result[j]) }
+  }
+
+  // Whatever the confusions are, no two birds end up with the same code because of this call.
+  claim every picked in result { not in_use.has(picked) }
+  claim every i in 0..result.size {
+    every j in 0..i { result[i] != result[j] }
+  }
+
+  // A new code has only stocked colors, and the plan's number of bands on each leg.
+  claim every picked in result { keeps_to(picked, plan.stock, plan.layout) }
+
+  claim result.size <= wanted
   tested claim same as pick_one_by_one
 
   if form_grid.size_for(plan.stock, plan.layout) is some(bits)
@@ -33,21 +43,8 @@ pub fn pick(plan: Plan, in_use: [Code], wanted: Size) -> List<Code> {
 }
 
 pub fn pick_one_by_one(plan: Plan, in_use: [Code], wanted: Size) -> List<Code> {
-  // A new code can't be mistaken for an old one, or for another new one.
-  claim every picked in result {
-    every worn in in_use { are_distinguishable(plan.confusions, picked, worn) }
-  }
-
-  claim every i in 0..result.size {
-    every j in 0..i { are_distinguishable(plan.confusions, result[i], result[j]) }
-  }
-
-  // Whatever the confusions are, no two birds end up with the same code because of this call.
-  claim every picked in result { not in_use.has(picked) }
-  claim every i in 0..result.size {
-    every j in 0..i { result[i] != result[j] }
-  }
-
+  claim plan.confusions.are_apart(result, in_use)
+  claim every picked in result { keeps_to(picked, plan.stock, plan.layout) }
   claim result.size <= wanted
 
   var taken = CodeSet.new(), forms = List<Code>(), codes = List<Code>()
@@ -59,14 +56,16 @@ pub fn pick_one_by_one(plan: Plan, in_use: [Code], wanted: Size) -> List<Code> {
   }
 
   for candidate in Candidates.new(plan.stock, plan.layout) {
+    invariant _rest.stock == plan.stock and _rest.layout == plan.layout
+    invariant every picked in codes { keeps_to(picked, plan.stock, plan.layout) }
     invariant every worn in in_use { holds_forms(taken, plan.confusions, worn) }
     invariant every picked in codes { holds_forms(taken, plan.confusions, picked) }
     invariant every picked in codes {
-      every worn in in_use { are_distinguishable(plan.confusions, picked, worn) }
+      every worn in in_use { plan.confusions.are_distinguishable(picked, worn) }
     }
 
     invariant every i in 0..codes.size {
-      every j in 0..i { are_distinguishable(plan.confusions, codes[i], codes[j]) }
+      every j in 0..i { plan.confusions.are_distinguishable(codes[i], codes[j]) }
     }
 
     if codes.size == wanted { break }

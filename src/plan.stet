@@ -1,5 +1,5 @@
 // A study's banding plan: the colors, how many bands new birds get, and the likely confusions.
-import ./code { BandCount, Color, leg_slots }
+import ./code { BandCount, Code, Color, leg_slots }
 import ./lines { Invalid }
 import ./mishaps { Confusions }
 import ./palette { Palette }
@@ -12,6 +12,25 @@ pub data Plan { palette: Palette, stock: Stock, layout: Layout, confusions: Conf
 // Colors are numbered as they're listed, so none is in stock twice.
 type Stock = List<Color>
   where not it.has(code.no_band) and every i in 1..it.size { it[i - 1] < it[i] }
+
+// What the proofs need to know of a stock.
+pub spec fn is_stock(colors: [Color]) -> Bool {
+  not colors.has(code.no_band) and every at, color in colors { colors.find(color) == at }
+}
+
+pub proof fn stock_is_stock(plan: Plan) {
+  claim is_stock(plan.stock)
+
+  prove every j in 0..plan.stock.size {
+    every i in 0..j { plan.stock[i] < plan.stock[j] }
+  }
+}
+
+// The code has only stocked colors, and the layout's number of bands on each leg.
+pub spec fn keeps_to(worn: Code, stock: [Color], layout: Layout) -> Bool {
+  code.is_made_of(code.left_leg(worn), stock, layout.left)
+    and code.is_made_of(code.right_leg(worn), stock, layout.right)
+}
 
 pub fn parse(file: [u8]) -> Plan {
   var colors = Palette.new(), stock = List<Color>(), confusions = Confusions.new()

@@ -9,7 +9,7 @@ import ./code { Code, Color }
 import ./form_grid { ColorCount, FormGrid, Opening }
 import ./leg_table { LegNumber }
 import ./mishaps { Confusions }
-import ./plan { Layout, Plan }
+import ./plan as plans { Layout, Plan, is_stock, keeps_to }
 
 // With fewer birds than one for this many candidates in a pass, most codes are still open.
 const crowded_ratio = 8
@@ -19,9 +19,25 @@ const block_size = 256
 // A core sieves this many left legs at a time.
 const lefts_at_once = 128
 
+type InUse = ProofOnly<List<Code>>
+
+// The rule that holds each time a code is tried. The order in which they're tried doesn't matter to
+// it.
+spec fn is_safe(taken: FormGrid, codes: [Code], in_use: [Code]) -> Bool {
+  opaque
+  taken.confusions.are_apart(codes, in_use)
+    and (every worn in in_use { taken.holds(worn) })
+    and every picked in codes {
+      taken.holds(picked) and keeps_to(picked, taken.stock, taken.layout)
+    }
+}
+
 pub fn pick(plan: Plan, in_use: [Code], wanted: Size) -> List<Code> {
   require form_grid.size_for(plan.stock, plan.layout) is not none
+  claim plan.confusions.are_apart(result, in_use) and result.size <= wanted
+  claim every picked in result { keeps_to(picked, plan.stock, plan.layout) }
 
+  proof plans.stock_is_stock(plan)
   if plan.layout.right > 0 {
     return pick_ending_on_right(plan.stock, plan.layout, plan.confusions, in_use, wanted)
   }
@@ -29,8 +45,16 @@ pub fn pick(plan: Plan, in_use: [Code], wanted: Size) -> List<Code> {
   // Mishaps treat both legs alike, so this is the mirror image of a plan with a bare left leg.
   layout = Layout { left: 0, right: plan.layout.left }
   mirrored = in_use.map(worn => code.with_legs_swapped(worn))
-  pick_ending_on_right(plan.stock, layout, plan.confusions, mirrored, wanted)
-    .map(picked => code.with_legs_swapped(picked))
+  found = pick_ending_on_right(plan.stock, layout, plan.confusions, mirrored, wanted)
+  codes = found.map(picked => code.with_legs_swapped(picked))
+  prove every at, picked in codes {
+    code.with_legs_swapped(picked) == found[at] and keeps_to(picked, plan.stock, plan.layout)
+  } by {
+    code.swap_by_leg(found[at])
+  }
+
+  proof mishaps.apart_mirror(plan.confusions, codes, in_use, found, mirrored)
+  codes
 }
 
 fn pick_ending_on_right(
@@ -40,21 +64,37 @@ fn pick_ending_on_right(
   in_use: [Code],
   wanted: Size,
 ) -> List<Code> {
+  proved require is_stock(stock)
+  claim confusions.are_apart(result, in_use) and result.size <= wanted
+  claim every picked in result { keeps_to(picked, stock, layout) }
+
   var taken = FormGrid.new(stock, layout, confusions), codes = List<Code>()
   if wanted == 0 { return codes }
   taken.add_worn(in_use)
 
   order = Order.new(stock.size, layout)
   if in_use.size * crowded_ratio < order.pass_size() {
-    try_first_pass(edit taken, order, wanted, edit codes)
+    try_first_pass(edit taken, order, wanted, edit codes, proof_only(in_use))
   }
 
-  if codes.size < wanted { try_open_codes(edit taken, order, wanted, edit codes) }
+  if codes.size < wanted {
+    try_open_codes(edit taken, order, wanted, edit codes, proof_only(in_use))
+  }
+
   codes
 }
 
 // Another core sorts each pass while the one before it is tried.
-fn try_open_codes(edit taken: FormGrid, order: Order, wanted: Size, edit codes: List<Code>) {
+fn try_open_codes(
+  edit taken: FormGrid,
+  order: Order,
+  wanted: Size,
+  edit codes: List<Code>,
+  in_use: InUse,
+) {
+  proved require is_safe(taken, codes, in_use) and codes.size < wanted
+  claim is_safe(taken, codes, in_use) and codes.size <= wanted
+
   (lefts, tops) = (by_number(order.lefts), by_number(order.tops))
   shares =
     parallel.map(lefts.chunks(lefts_at_once).list(), share => sieve(taken, order, share, tops))
@@ -62,20 +102,17 @@ fn try_open_codes(edit taken: FormGrid, order: Order, wanted: Size, edit codes: 
   _ = buffers.pipeline(
     order.color_count,
     (pass, edit opens) => {
-      opens.clear()
-      for passes in shares {
-        for legs in passes[pass] {
-          opens.push(order.candidate(pass, lefts[legs.left], tops[legs.top]))
-        }
-      }
-
-      opens.sort_by_int(open => open.turn)
+      list_pass(order, pass, shares, lefts, tops, edit opens)
       true
     },
     (_, edit opens) => {
+      invariant is_safe(taken, codes, in_use) and codes.size < wanted
+
       for first in 0..opens.size by block_size {
+        invariant is_safe(taken, codes, in_use) and codes.size < wanted
+
         end = min(first + block_size, opens.size)
-        try_block(edit taken, edit opens[first..end], wanted, edit codes)
+        try_block(edit taken, edit opens[first..end], wanted, edit codes, in_use)
         if codes.size == wanted { fail Enough {} }
       }
     },
@@ -84,27 +121,68 @@ fn try_open_codes(edit taken: FormGrid, order: Order, wanted: Size, edit codes: 
   }
 }
 
+// Replaces the list's items with the pass's open codes, in the order of their turns.
+fn list_pass(
+  order: Order,
+  pass: Int,
+  shares: [List<List<Legs>>],
+  lefts: [Part],
+  tops: [Part],
+  edit opens: List<Open>,
+) {
+  opens.clear()
+  for passes in shares {
+    for legs in passes[pass] {
+      opens.push(order.candidate(pass, lefts[legs.left], tops[legs.top]))
+    }
+  }
+
+  opens.sort_by_int(open => open.turn)
+}
+
 // This ends the pipeline early.
 data Enough {}
 
 fn by_number(parts: [Part]) -> List<Part> { parts.sorted_by(part => part.number) }
 
-fn try_first_pass(edit taken: FormGrid, order: Order, wanted: Size, edit codes: List<Code>) {
+fn try_first_pass(
+  edit taken: FormGrid,
+  order: Order,
+  wanted: Size,
+  edit codes: List<Code>,
+  in_use: InUse,
+) {
+  proved require is_safe(taken, codes, in_use) and codes.size < wanted
+  claim is_safe(taken, codes, in_use) and codes.size <= wanted
+
   var block = [Open { turn: 0, left: 0, right: 0 }; block_size]
   for first in 0..order.pass_size() by block_size {
+    invariant is_safe(taken, codes, in_use) and codes.size < wanted
+
     size = min(order.pass_size() - first, block_size)
     order.list_first_pass(first, edit block[..size])
-    try_block(edit taken, edit block[..size], wanted, edit codes)
+    try_block(edit taken, edit block[..size], wanted, edit codes, in_use)
     if codes.size == wanted { return }
   }
 }
 
 // Most candidates are ruled out already, so those are sifted out first, with no branches.
-simd fn try_block(edit taken: FormGrid, edit block: [Open], wanted: Size, edit codes: List<Code>) {
+simd fn try_block(
+  edit taken: FormGrid,
+  edit block: [Open],
+  wanted: Size,
+  edit codes: List<Code>,
+  in_use: InUse,
+) {
+  proved require is_safe(taken, codes, in_use) and codes.size < wanted
+  claim is_safe(taken, codes, in_use) and codes.size <= wanted
+
   var kept = sift(edit block, open => taken.has_taken_right_loss(open.left, open.right))
   kept = sift(edit block[..kept], open => taken.has_taken_left_loss(open.left, open.right))
   kept = sift(edit block[..kept], open => taken.has_taken_misread(open.left, open.right))
   for open in block[..kept] {
+    invariant is_safe(taken, codes, in_use) and codes.size < wanted
+
     if taken.add_if_free(open.left, open.right) {
       codes.push(taken.code_of(open.left, open.right))
       if codes.size == wanted { return }

@@ -44,7 +44,7 @@ proof fn damage_by_leg(confusions: Confusions, form: Code, worn: Code, at: Heigh
 }
 
 // Mishaps treat both legs alike.
-pub proof fn forms_mirror(confusions: Confusions, form: Code, worn: Code) {
+proof fn forms_mirror(confusions: Confusions, form: Code, worn: Code) {
   spec (mirrored_form, mirrored) = (code.with_legs_swapped(form), code.with_legs_swapped(worn))
   claim confusions.is_form(mirrored_form, mirrored) == confusions.is_form(form, worn)
 
@@ -52,4 +52,44 @@ pub proof fn forms_mirror(confusions: Confusions, form: Code, worn: Code) {
   code.swap_by_leg(worn)
   forms_by_leg(confusions, form, worn)
   forms_by_leg(confusions, mirrored_form, mirrored)
+}
+
+proof fn distinguishable_mirror(confusions: Confusions, a: Code, b: Code) {
+  require confusions.are_distinguishable(code.with_legs_swapped(a), code.with_legs_swapped(b))
+  claim confusions.are_distinguishable(a, b)
+
+  prove every seen: Code {
+    not (confusions.is_form(seen, a) and confusions.is_form(seen, b))
+  } by {
+    forms_mirror(confusions, seen, a)
+    forms_mirror(confusions, seen, b)
+  }
+}
+
+pub proof fn apart_mirror(
+  confusions: Confusions,
+  new_codes: [Code],
+  in_use: [Code],
+  new_mirrored: [Code],
+  mirrored: [Code],
+) {
+  require new_mirrored.size == new_codes.size, mirrored.size == in_use.size
+  require every at, picked in new_codes { new_mirrored[at] == code.with_legs_swapped(picked) }
+  require every at, worn in in_use { mirrored[at] == code.with_legs_swapped(worn) }
+  require confusions.are_apart(new_mirrored, mirrored)
+  claim confusions.are_apart(new_codes, in_use)
+
+  prove every i in 0..new_codes.size {
+    every j in 0..in_use.size { confusions.are_distinguishable(new_codes[i], in_use[j]) }
+  } by {
+    prove confusions.are_distinguishable(new_mirrored[i], mirrored[j])
+    distinguishable_mirror(confusions, new_codes[i], in_use[j])
+  }
+
+  prove every i in 0..new_codes.size {
+    every j in 0..i { confusions.are_distinguishable(new_codes[i], new_codes[j]) }
+  } by {
+    prove confusions.are_distinguishable(new_mirrored[i], new_mirrored[j])
+    distinguishable_mirror(confusions, new_codes[i], new_codes[j])
+  }
 }
