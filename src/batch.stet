@@ -1,6 +1,7 @@
 // Answers many lines of sightings, a stage at a time.
 //
 // Each stage has the memory fetched that the next will need, so that little time is spent waiting.
+import ./index { Probe }
 import ./lines { Invalid }
 import ./matches { Match }
 import ./report { Resolver, Scratch }
@@ -30,7 +31,12 @@ pub fn Answers.new(capacity: Size) -> Answers { Answers { output: Sheet.with_cap
 pub fn Answers.weight(self) -> Size { @output.size + 128 * @problems.size }
 
 // The lists that are used to make answers.
-pub type Desk { queries: List<Query> = [], found: List<Match> = [], scratch: Scratch }
+pub type Desk {
+  queries: List<Query> = [],
+  probes: List<Probe> = [],
+  found: List<Match> = [],
+  scratch: Scratch,
+}
 
 pub fn Desk.new(resolver: Resolver) -> Desk { Desk { scratch: resolver.new_scratch() } }
 
@@ -61,7 +67,7 @@ pub fn Answers.answer(
       @answer_any_line(resolver, bare, edit desk.scratch)
       at = min(at + line.size + 1, end)
     } else {
-      find_entries(resolver, edit desk.queries, edit desk.found)
+      find_entries(resolver, edit desk.queries, edit desk.probes, edit desk.found)
       sort_matches(resolver, edit desk.queries, edit desk.found)
       at = @write_reports(resolver, text, edit desk)
     }
@@ -105,11 +111,16 @@ simd fn read_queries(
 }
 
 // If there are a great many entries, this drops the last queries, which are then read again.
-simd fn find_entries(resolver: Resolver, edit queries: List<Query>, edit found: List<Match>) {
+simd fn find_entries(
+  resolver: Resolver,
+  edit queries: List<Query>,
+  edit probes: List<Probe>,
+  edit found: List<Match>,
+) {
   found.clear()
   for at in 0..queries.size {
     if queries.get(at + fetch_ahead) is some(later) { resolver.index.prefetch(later.seen) }
-    resolver.index.add_entries(queries[at].seen, edit found)
+    resolver.index.add_entries(queries[at].seen, edit probes, edit found)
     queries[at].found_end = found.size
     if found.size >= max_entries { return queries.truncate(at + 1) }
   }

@@ -124,10 +124,10 @@ inline fn pack(marks: Marks) -> Key {
 
 // Returns a match for each bird that fits any of the patterns, in the register's order.
 pub fn Index.find(self, patterns: [Pattern]) -> List<Match> {
-  var found = List<Match>()
+  var found = List<Match>(), probes = List<Probe>()
   for seen in patterns {
     start = found.size
-    @add_entries(seen, edit found)
+    @add_entries(seen, edit probes, edit found)
     count = @identify(seen, edit found[start..])
     found.truncate(start + count)
   }
@@ -182,8 +182,20 @@ inline fn Index.seen_leg(self, seen: Pattern, side: Side) -> SeenLeg {
   }
 }
 
+// A key whose rows are worth a search. It's packed like a match, with the key where the bird would
+// be.
+pub type Probe = Match
+
+inline fn key_of(probe: Probe) -> Key { u16(probe >> matches.reason_count) }
+
 // Adds matches in no order, which have an entry where the bird would be. A bird may have several.
-pub simd fn Index.add_entries(self, seen: Pattern, edit found: List<Match>) {
+// The probes are scratch space.
+pub simd fn Index.add_entries(
+  self,
+  seen: Pattern,
+  edit probes: List<Probe>,
+  edit found: List<Match>,
+) {
   (left, right) = (@seen_leg(seen, 0), @seen_leg(seen, 1))
 
   // The leg that more is known of has fewer birds in its rows.
@@ -192,36 +204,53 @@ pub simd fn Index.add_entries(self, seen: Pattern, edit found: List<Match>) {
 
   // First come the birds on which that leg was seen as it is.
   other_judge = @judges.judge_for(other.marks)
-  @each_key(anchor, key => {
+  @list_keys(anchor, edit probes)
+  for probe in probes {
     @scan_row(
-      key,
+      key_of(probe),
       side,
       other_judge,
       verdict => verdict != 0,
-      edit found,
       verdict => meanings[1 - side][verdict],
+      edit found,
     )
-    @scan_row(key, 1 - side, other_judge, fits_unchanged, edit found, _ => only(matches.swapped))
-  })
+    @scan_row(
+      key_of(probe),
+      1 - side,
+      other_judge,
+      fits_unchanged,
+      _ => only(matches.swapped),
+      edit found,
+    )
+  }
 
   // On the rest it's damaged, and the other leg is as it was. Either one's rows would find them.
   anchor_judge = @judges.judge_for(anchor.marks)
   if other.color_count + 1 >= anchor.color_count
       and (other.open == 0 or anchor.open != 0 or anchor.color_count < @max_bands) {
-    @each_key(other, key => {
+    @list_keys(other, edit probes)
+    for probe in probes {
       @scan_row(
-        key,
+        key_of(probe),
         1 - side,
         anchor_judge,
         fits_if_damaged,
-        edit found,
         verdict => meanings[side][verdict],
+        edit found,
       )
-    })
+    }
   } else {
-    @each_damaged_key(anchor, anchor_judge, (key, verdict) => {
-      @scan_row(key, side, other_judge, fits_unchanged, edit found, _ => meanings[side][verdict])
-    })
+    @list_damaged_keys(anchor, side, anchor_judge, edit probes)
+    for probe in probes {
+      @scan_row(
+        key_of(probe),
+        side,
+        other_judge,
+        fits_unchanged,
+        _ => matches.fit_of(probe),
+        edit found,
+      )
+    }
   }
 }
 
@@ -241,47 +270,49 @@ inline fn Index.scan_row(
   side: Side,
   judge: Judge,
   is_wanted: fn(u8) -> Bool,
-  edit found: List<Match>,
   fit_for: fn(u8) -> Fit,
+  edit found: List<Match>,
 ) {
-  row = row_of(key, side)
-  if row + 1 >= @starts.size { return }
-  @other_legs.scan(
-    Row { start: @starts[row], end: @starts[row + 1] },
-    judge,
-    is_wanted,
-    (entry, verdict) => {
-      @wearers.prefetch(entry)
-      found.push(match_of(u64(entry), fit_for(verdict)))
-    },
-  )
+  number = row_of(key, side)
+  if number + 1 >= @starts.size { return }
+  row = Row { start: @starts[number], end: @starts[number + 1] }
+  @other_legs.scan(row, judge, is_wanted, fit_for, entry => @wearers.prefetch(entry), edit found)
 }
 
-// Visits the key of each worn leg that fits as it is. Some may have no row.
-inline fn Index.each_key(self, seen: SeenLeg, visit: fn(Key)) {
+// Replaces the probes with the key of each worn leg that fits as it is. Some may have no row.
+inline fn Index.list_keys(self, seen: SeenLeg, edit probes: List<Probe>) {
+  probes.clear()
   if seen.open == 0 {
-    visit(seen.key)
+    probes.push(match_of(seen.key, only(matches.as_banded)))
   } else if seen.open.is_power_of_two() {
     slot = seen.open.trailing_zeros() / 8
     first = Int(verdicts.mark_at(seen.marks, slot) == verdicts.unread)
-    for digit in first..=@digit_count { @prefetch_rows(seen.key | u16(digit << (4 * slot))) }
-    for digit in first..=@digit_count { visit(seen.key | u16(digit << (4 * slot))) }
+    for digit in first..@digit_count + 1 {
+      key = seen.key | u16(digit << (4 * slot))
+      @prefetch_rows(key)
+      probes.push(match_of(key, only(matches.as_banded)))
+    }
   } else {
-    judge = @judges.judge_for(seen.marks)
-    @keys.scan(@all_keys, judge, fits_unchanged, (at, _) => visit(@keys.key_at(@all_keys, at)))
+    @scan_keys(
+      @judges.judge_for(seen.marks),
+      fits_unchanged,
+      _ => only(matches.as_banded),
+      edit probes,
+    )
   }
 }
 
-// Visits the key and the verdict of each worn leg that fits if it's damaged.
-inline fn Index.each_damaged_key(self, seen: SeenLeg, judge: Judge, visit: fn(Key, u8)) {
+// Replaces the probes with the key of each worn leg that fits if it's damaged, and the reasons why.
+inline fn Index.list_damaged_keys(
+  self,
+  seen: SeenLeg,
+  side: Side,
+  judge: Judge,
+  edit probes: List<Probe>,
+) {
+  probes.clear()
   if seen.open != 0 {
-    @keys.scan(
-      @all_keys,
-      judge,
-      fits_if_damaged,
-      (at, verdict) => visit(@keys.key_at(@all_keys, at), verdict),
-    )
-    return
+    return @scan_keys(judge, fits_if_damaged, verdict => meanings[side][verdict], edit probes)
   }
 
   // A bit for each digit in each slot that may have been misread.
@@ -293,14 +324,31 @@ inline fn Index.each_damaged_key(self, seen: SeenLeg, judge: Judge, visit: fn(Ke
   while misreads != 0 {
     (slot, digit) = (misreads.trailing_zeros() / 16, misreads.trailing_zeros() % 16)
     misreads &= misreads - 1
-    visit(seen.key & ~u16(15 << (4 * slot)) | u16(digit << (4 * slot)), u8(0x01) << slot)
+    key = seen.key & ~u16(15 << (4 * slot)) | u16(digit << (4 * slot))
+    probes.push(match_of(key, only(matches.first_misread + leg_slots * side + slot)))
   }
 
   if seen.color_count >= @max_bands { return }
   for slot in 0..=seen.color_count {
     above = seen.key & u16((1 << (4 * slot)) - 1)
     for digit in 1..=@digit_count {
-      visit(above | u16(digit << (4 * slot)) | ((seen.key - above) << 4), u8(0x10) << slot)
+      key = above | u16(digit << (4 * slot)) | ((seen.key - above) << 4)
+      probes.push(match_of(key, only(matches.first_lost + leg_slots * side + slot)))
     }
+  }
+}
+
+// Fills an empty list with a probe for each key whose verdict is wanted.
+inline fn Index.scan_keys(
+  self,
+  judge: Judge,
+  is_wanted: fn(u8) -> Bool,
+  fit_for: fn(u8) -> Fit,
+  edit probes: List<Probe>,
+) {
+  @keys.scan(@all_keys, judge, is_wanted, fit_for, _ => {}, edit probes)
+  for edit probe in probes {
+    probe =
+      match_of(@keys.key_at(@all_keys, Int(probe >> matches.reason_count)), matches.fit_of(probe))
   }
 }

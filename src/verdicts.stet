@@ -7,7 +7,7 @@
 // so a leg that fits as it is has all four low bits.
 import masks
 import ./code { Color, leg_slots, no_band }
-import ./matches { Fit, only }
+import ./matches { Fit, Match, match_of, only }
 import ./mishaps { Confusions }
 
 // With more colors than this, some share a digit. An empty slot is 0.
@@ -126,13 +126,16 @@ pub inline fn Legs.prefetch<line_count>(self, start: Size) {
   for line in 0..line_count { @bytes.prefetch(2 * start + 64 * line) }
 }
 
-// Calls `visit` with the position and verdict of each leg in the row whose verdict is wanted.
+// Adds a match for each leg in the row whose verdict is wanted, with its position where the bird
+// would be. Each position is also given to `fetch`.
 pub inline fn Legs.scan(
   self,
   row: Row,
   judge: Judge,
   is_wanted: fn(u8) -> Bool,
-  visit: fn(Size, u8),
+  fit_for: fn(u8) -> Fit,
+  fetch: fn(Size),
+  edit found: List<Match>,
 ) {
   var at = row.start
   while at < row.end {
@@ -150,7 +153,8 @@ pub inline fn Legs.scan(
     while wanted != 0 {
       k = wanted.trailing_zeros()
       wanted &= wanted - 1
-      visit(at + k, verdicts[k])
+      fetch(at + k)
+      found.push(match_of(u64(at + k), fit_for(verdicts[k])))
     }
 
     at += lanes
