@@ -1,4 +1,6 @@
 // A bird that fits a sighting, and the ways in which it does, packed into one integer.
+part proofs/matches
+
 import sorted/numbers
 import ./code { Code, Slot, color_at, slot_count }
 import ./labels { Bird }
@@ -19,25 +21,71 @@ pub inline fn only(reason: Int) -> Fit { u32(1) << reason }
 // The bird is in the high bits, so that matches sort into the register's order.
 pub type Match = u64
 
-pub inline fn match_of(bird: u64, fit: Fit) -> Match { (bird << reason_count) | fit }
+pub inline fn match_of(bird: u64, fit: Fit) -> Match {
+  claim if fit < 1 << reason_count { number_in(result) == bird and fit_of(result) == fit } by bits
+
+  (bird << reason_count) | fit
+}
+
 pub inline fn bird_of(found: Match) -> Bird { u32(found >> reason_count) }
 pub inline fn fit_of(found: Match) -> Fit { u32(found & ((1 << reason_count) - 1)) }
 
+pub spec fn has_reason(found: Match, reason: Int) -> Bool {
+  0 <= reason < reason_count and has_bit(found, reason)
+}
+
+// What's in the bird's place, which before a search ends is an entry or a key.
+pub spec fn number_in(found: Match) -> Int { found >> reason_count }
+
+// Some match in the list has this number and this reason.
+pub spec fn gives(found: [Match], number: Int, reason: Int) -> Bool {
+  any one in found { number_in(one) == number and has_reason(one, reason) }
+}
+
+pub spec fn all_have_reasons(found: [Match]) -> Bool {
+  every one in found { fit_of(one) != 0 }
+}
+
+// No bird is listed twice, and they're in the register's order.
+pub spec fn is_in_order(found: [Match]) -> Bool {
+  every at in 1..found.size { number_in(found[at - 1]) < number_in(found[at]) }
+}
+
 // Sorts the matches, and makes one of all that have the same bird. Returns how many are left.
 pub inline fn sort_and_merge(edit matches: [Match]) -> Size {
+  claim result <= matches.size == old matches.size and is_in_order(matches[..result])
+  claim gives_the_same(matches[..result], old matches)
+  claim if all_have_reasons(old matches) { all_have_reasons(matches[..result]) }
+
   if matches.size < 2 { return matches.size }
   numbers.sort_u64s(edit matches)
 
+  spec sorted = matches
+  prove every one in sorted { (old matches).has(one) }
+  prove every one in old matches { sorted.has(one) }
+  prove gives_the_same(sorted, old matches)
   var last = matches[0], count: Size = 0
+  proof merge_starts(sorted)
   for at in 1..matches.size {
+    invariant count < at and matches.size == sorted.size and matches[at..] == sorted[at..]
+    invariant is_merged(matches[..count] + [last], sorted[..at])
+
     found = matches[at]
+    spec (done, before) = (matches[..count], last)
+    prove found == sorted[at]
     matches[count] = last
     is_new = (found ^ last) >> reason_count != 0
     count += Int(is_new)
     last = found | (last & (u64(is_new) -% 1))
+    proof merge_goes_on(done, before, sorted, at)
+    prove last == (if is_new { found } else { found | before })
+      and is_new == (number_in(found) != number_in(before)) by bits
+    prove matches[..count] == if is_new { done + [before] } else { done }
   }
 
+  spec done = matches[..count]
   matches[count] = last
+  prove matches[..count + 1] == done + [last]
   count + 1
 }
 
