@@ -1,19 +1,16 @@
 // Finds the birds that a sighting could be, without looking at most of the others.
 //
-// Only the codes as they were banded are stored. Each bird is in two rows: one for its left leg,
-// which lists its right one, and one for its right leg, which lists its left. A mishap leaves one
-// leg as it was, so a search goes through a few rows, and judges the other legs in them.
+// Only the codes as they were banded are stored, in a row for each of their legs. A mishap leaves
+// one leg as it was, so a search goes through a few rows, and judges the other legs in them.
 import ./code { Code, Leg, leg_slots }
 import ./labels { Bird, Labels }
 import ./matches { Fit, Match, match_of, only }
 import ./mishaps { Confusions }
+import ./rows { Rows, Side, Wearer, row_of }
 import ./sighting { Pattern }
 import ./verdicts {
   Judge, Judges, Key, Legs, Marks, Row, fits_if_damaged, fits_unchanged, meanings,
 }
-
-// 0 for the left leg, and 1 for the right.
-type Side = Int where 0 <= it <= 1
 
 pub type Index {
   pub readonly birds: Labels,
@@ -22,17 +19,11 @@ pub type Index {
   digit_count: Int where 0 <= it <= verdicts.max_digit,
   has_shared_digits: Bool,
   max_bands: code.BandCount,
-  // The entries in a leg's row on one side are from starts[2 * key + side] up to the next start.
-  starts: List<Size>,
-  other_legs: Legs,
-  wearers: List<Bird>,
+  rows: Rows,
   // Each key that has a row on either side.
   keys: Legs,
   all_keys: Row,
 }
-
-// A bird, and the key of each of its legs.
-pub data Wearer { bird: Bird, left: Key, right: Key }
 
 pub inline fn wearer_of(bird: Bird, worn: Code) -> Wearer {
   Wearer {
@@ -55,37 +46,8 @@ pub fn Index.new(
   }
 
   max_bands = (16 - all_bands.leading_zeros()).ceil_div(4)
-  row_count = 2 << (4 * max_bands)
-  var sizes = List<Size>.filled(row_count, 0)
-  for part in parts {
-    for wearer in part {
-      sizes[row_of(wearer.left, 0)] += 1
-      sizes[row_of(wearer.right, 1)] += 1
-    }
-  }
-
-  var used_keys = List<Key>(), starts = List<Size>.filled(row_count + 1, 0)
-  for row in 0..row_count { starts[row + 1] = starts[row] + sizes[row] }
-  for row in 0..row_count by 2 {
-    if starts[row + 2] > starts[row] { used_keys.push(u16(row / 2)) }
-  }
-
-  // Each size is now what's left to fill.
-  var other_legs = Legs.new(starts[row_count]), wearers = List.filled(starts[row_count], u32(0))
-  for part in parts {
-    for wearer in part {
-      legs = [wearer.left, wearer.right]
-      for side in 0..2 {
-        number = row_of(legs[side], side)
-        row = Row { start: starts[number], end: starts[number + 1] }
-        entry = row.end - sizes[number]
-        sizes[number] -= 1
-        other_legs.set(row, entry, legs[1 - side])
-        wearers[entry] = wearer.bird
-      }
-    }
-  }
-
+  filled = Rows.new(parts, 1 << (4 * max_bands))
+  used_keys = filled.used_keys()
   all_keys = Row { start: 0, end: used_keys.size }
   var keys = Legs.new(used_keys.size)
   for at, key in used_keys { keys.set(all_keys, at, key) }
@@ -96,15 +58,11 @@ pub fn Index.new(
     digit_count: min(color_count, verdicts.max_digit),
     has_shared_digits: color_count > verdicts.max_digit,
     max_bands,
-    starts,
-    other_legs,
-    wearers,
+    rows: filled,
     keys,
     all_keys,
   }
 }
-
-inline fn row_of(key: Key, side: Side) -> Int { 2 * Int(key) + side }
 
 inline fn digits_of(leg: Leg) -> Marks {
   var marks: Marks = 0
@@ -141,7 +99,7 @@ pub fn Index.find(self, patterns: [Pattern]) -> List<Match> {
 // left.
 pub inline fn Index.identify(self, seen: Pattern, edit found: [Match]) -> Size {
   for edit entry in found {
-    entry = match_of(@wearers[Int(entry >> matches.reason_count)], matches.fit_of(entry))
+    entry = match_of(@rows.wearers[Int(entry >> matches.reason_count)], matches.fit_of(entry))
   }
 
   if @has_shared_digits { @recheck(seen, edit found) } else { found.size }
@@ -261,7 +219,7 @@ pub inline fn Index.prefetch(self, seen: Pattern) {
 }
 
 inline fn Index.prefetch_rows(self, key: Key) {
-  if @starts.get(row_of(key, 0)) is some(start) { @other_legs.prefetch<4>(start) }
+  if @rows.starts.get(row_of(key, 0)) is some(start) { @rows.other_legs.prefetch<4>(start) }
 }
 
 inline fn Index.scan_row(
@@ -273,10 +231,15 @@ inline fn Index.scan_row(
   fit_for: fn(u8) -> Fit,
   edit found: List<Match>,
 ) {
-  number = row_of(key, side)
-  if number + 1 >= @starts.size { return }
-  row = Row { start: @starts[number], end: @starts[number + 1] }
-  @other_legs.scan(row, judge, is_wanted, fit_for, entry => @wearers.prefetch(entry), edit found)
+  row = @rows.row(row_of(key, side))
+  @rows.other_legs.scan(
+    row,
+    judge,
+    is_wanted,
+    fit_for,
+    entry => @rows.wearers.prefetch(entry),
+    edit found,
+  )
 }
 
 // Replaces the probes with the key of each worn leg that fits as it is. Some may have no row.
