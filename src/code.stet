@@ -30,10 +30,26 @@ pub inline fn right_leg(code: Code) -> Leg { u32.wrap(code) }
 // Packs a leg's colors, which are listed from the top down.
 pub fn pack_leg(colors: [Color]) -> Leg {
   require colors.size <= leg_slots
+  claim every at in 0..4 { band_at(result, at) == (colors.get(at) else no_band) }
 
   var leg: Leg = 0
-  for at, color in colors { leg |= u32(color) << (24 - 8 * at) }
+  for at, color in colors {
+    invariant every k in 0..4 {
+      band_at(leg, k) == if k < at { colors[k] } else { no_band }
+    }
+
+    leg = with_band_added(leg, at, color)
+  }
+
   leg
+}
+
+pub inline fn with_band_added(leg: Leg, at: Height, color: Color) -> Leg {
+  claim every k in 0..4 {
+    band_at(result, k) == if k == at { band_at(leg, k) | color } else { band_at(leg, k) }
+  } by bits
+
+  leg | (u32(color) << (24 - 8 * at))
 }
 
 pub inline fn band_at(leg: Leg, at: Height) -> Color { u8.wrap(leg >> (24 - 8 * at)) }

@@ -20,6 +20,14 @@ pub proof fn same_bands(a: Leg, b: Leg) {
   claim (a == b) == every at in 0..4 { band_at(a, at) == band_at(b, at) } by bits
 }
 
+pub proof fn what_count_says(leg: Leg) {
+  claim 0 <= band_count(leg) <= 4 and (band_count(leg) == 0) == (leg == 0) by bits
+  claim every at in 0..4 {
+    (at < band_count(leg) or band_at(leg, at) == no_band)
+      and (at + 1 != band_count(leg) or band_at(leg, at) != no_band)
+  } by bits
+}
+
 // What's done to a slot is done to just one leg.
 pub proof fn slots_by_leg(worn: Code, at: Height, color: Color) {
   claim color_at(worn, at) == band_at(left_leg(worn), at) by bits
