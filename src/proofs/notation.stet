@@ -13,6 +13,28 @@ pub proof fn same_top_bands(words: Words, a: Leg, b: Leg, count: code.BandCount)
   if count > 0 { same_top_bands(words, a, b, count - 1) }
 }
 
+pub proof fn bare_leg_is_written(words: Words) {
+  claim words.can_write_leg(0) and words.written_leg(0) == bare_leg.bytes
+
+  unfold words.written_leg(0)
+  code.what_count_says(0)
+}
+
+pub proof fn leg_is_written(words: Words, leg: Leg, count: Int) {
+  require 1 <= count <= 4
+  require every at in 0..4 {
+    if at < count { words.of(band_at(leg, at)).size > 0 } else { band_at(leg, at) == no_band }
+  }
+
+  claim words.can_write_leg(leg)
+  claim words.written_leg(leg)
+    == words.with_commas(leg, count - 1) + words.of(band_at(leg, count - 1))
+
+  unfold words.written_leg(leg)
+  code.what_count_says(leg)
+  prove band_count(leg) == count
+}
+
 // A written leg splits at its commas into its bands' words.
 pub proof fn leg_splits(words: Words, leg: Leg) {
   require words.are_usable(), words.can_write_leg(leg)
