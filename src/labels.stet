@@ -37,18 +37,32 @@ pub fn read<T: Plain>(
 
   var bytes = List.filled(bounds[parts.size], u8(0))
   var results = parallel.map_parts(edit bytes, bounds, (at, edit cells) => {
-    var notes = List<T>(), used: Size = 0
-    notes.reserve_exact(cells.size / cell_size)
-    hashes = register.read_part(parts[at], palette, colors, (name, written, worn) => {
-      notes.push(note(u32((bounds[at] + used) / cell_size), worn))
-      used += write_label(edit cells[used..], name, written, worn)
-    })
-
-    (notes, hashes)
+    label_part(parts[at], palette, colors, bounds[at], edit cells, note)
   })
 
   register.check(file, palette, List.filled_by(parts.size, at => results[at].1.take()))
   (Labels { bytes }, List.filled_by(parts.size, at => results[at].0.take()))
+}
+
+// The part's cells begin at byte `start` of the labels. Returns its notes and its names' hashes.
+simd fn label_part<T: Plain>(
+  part: [u8],
+  palette: Palette,
+  colors: Speller,
+  start: Int,
+  edit cells: [u8],
+  note: pure fn(Bird, Code) -> T,
+) -> (List<T>, List<u64>?) {
+  proved require colors.words == palette.words()
+
+  var reader = register.Reader.new(part), notes = List<T>(), used: Size = 0
+  notes.reserve_exact(cells.size / cell_size)
+  while reader.next(palette, colors) is some(entry) {
+    notes.push(note(u32((start + used) / cell_size), entry.worn))
+    used += write_label(edit cells[used..], entry.name, entry.written, entry.worn)
+  }
+
+  (notes, reader.finish())
 }
 
 // A bird's text is at most a byte longer than its line.

@@ -1,4 +1,5 @@
 // The syntax that the plan, the register and a list of sightings share: lines of words.
+part proofs/lines
 
 // Input that can't be used, with the reason in the user's terms.
 pub data Invalid { message: Text }
@@ -7,11 +8,27 @@ pub fn Invalid.on_line(self, line_number: Int) -> Invalid {
   Invalid { message: "line {line_number}: {@message}" }
 }
 
-pub fn without_byte_order_mark(file: [u8]) -> [u8] { file.strip_prefix("\u{feff}") else file }
+pub fn without_byte_order_mark(file: [u8]) -> [u8] {
+  claim result == unmarked(file)
+
+  file.strip_prefix("\u{feff}") else file
+}
+
+pub spec fn unmarked(file: [u8]) -> [u8] {
+  if file.size >= 3 and file[0] == 0xef and file[1] == 0xbb and file[2] == 0xbf {
+    file[3..]
+  } else {
+    file
+  }
+}
 
 // Returns the words that come before the line's comment, if it has one. Only a # that's a word by
 // itself starts a comment, so a bird that's named #12 isn't skipped.
 pub fn words_of(line: [u8]) -> List<Str> {
+  claim if succeeds {
+    is_before_comment(result.map(word => word.bytes), line.word_list())
+  }
+
   text = line.utf8() else fail Invalid { message: "the line isn't UTF-8" }
 
   // This covers comments too. In a file whose lines end with a bare CR, one would hide the rest.
@@ -23,11 +40,22 @@ pub fn words_of(line: [u8]) -> List<Str> {
 
   var words = List<Str>()
   for word in text.words() {
+    invariant words.size <= line.word_list().size
+      and _rest.remaining() == line.word_list()[words.size..]
+    invariant every at, kept in words { kept.bytes == line.word_list()[at] and kept != "#" }
+
+    prove word.bytes == line.word_list()[words.size]
     if word == "#" { break }
     words.push(word)
   }
 
   words
+}
+
+pub spec fn is_before_comment(kept: [[u8]], words: [[u8]]) -> Bool {
+  kept.size <= words.size
+    and (every at, word in kept { word == words[at] and word != "#".bytes })
+    and (kept.size == words.size or words[kept.size] == "#".bytes)
 }
 
 // Calls `handle` with the words of each line that has any, and adds the line's number to a failure.

@@ -39,6 +39,10 @@ pub spec fn Words.spell(self, worn: Code, text: [u8]) -> Bool {
   @can_write(worn) and text == @written(worn)
 }
 
+pub spec fn Words.spell_all(self, codes: [Code], texts: [[u8]]) -> Bool {
+  codes.size == texts.size and every at, worn in codes { @spell(worn, texts[at]) }
+}
+
 pub spec fn Words.written(self, worn: Code) -> [u8] {
   @written_leg(left_leg(worn)) + ['/'] + @written_leg(right_leg(worn))
 }

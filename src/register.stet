@@ -1,11 +1,14 @@
 // The register of codes in use: a text file with a line for each bird, such as `A17 R,O/G,B`.
+part proofs/register
+
 import masks
 import parallel
 import ./code { Code }
-import ./lines { Invalid }
+import ./lines { Invalid, is_ended }
+import ./notation { Words }
 import ./palette { Palette }
 import ./picker
-import ./plan { Plan }
+import ./plan { Plan, keeps_to }
 import ./repeats
 import ./speller { Speller }
 
@@ -15,69 +18,168 @@ pub const part_size = 128 << 10
 // This only decides how much room is set aside for lists.
 const likely_line_size = 20
 
+// What a register says: the codes as they're written, which are its lines' second words.
+pub spec fn codes_in_file(file: [u8]) -> List<List<u8>> { codes_in(lines.unmarked(file)) }
+
+pub spec fn codes_in(text: [u8]) -> List<List<u8>> {
+  opaque
+  text.parts('\n').flat_map(line => code_on(line))
+}
+
+spec fn code_on(line: [u8]) -> List<List<u8>> {
+  words = line.word_list()
+  if words.size >= 2 and words[0] != "#".bytes and words[1] != "#".bytes { [words[1]] } else { [] }
+}
+
 // Cuts the file into parts that are whole lines.
 pub fn split(file: [u8], size: Size = part_size) -> List<[u8]> {
+  claim codes_in_parts(result) == codes_in_file(file)
+
   var parts = List<[u8]>(), rest = lines.without_byte_order_mark(file)
+  proof nothing_has_no_codes()
   while not rest.is_empty() {
+    invariant codes_in_parts(parts) + codes_in(rest) == codes_in_file(file)
+
     cut = min(size, rest.size)
     end = min(cut + rest[cut..].find_or_end('\n') + 1, rest.size)
+    proof codes_split(rest, end)
+    spec before = parts
     parts.push(rest[..end])
+    prove parts[..before.size] == before
     rest = rest[end..]
   }
 
   parts
 }
 
-// Reads a part, and calls `visit` with each bird's name, its code as it's written, and its code.
-// Old codes may overlap, or even be equal. Every part's hashes then have to be given to `check`.
-pub simd fn read_part(
-  part: [u8],
-  palette: Palette,
-  colors: Speller,
-  visit: fn([u8], [u8], Code),
-) -> List<u64>? {
-  var hashes = List<u64>(), at: Size = 0
-  hashes.reserve(part.size / likely_line_size)
-  while at < part.size {
-    // Nearly every line is a name in ASCII, one space and a code.
-    name_end = end_of_ascii_word(part, at)
-    name = part[at..name_end]
-    if not name.is_empty()
-        and part.get(name_end) == ' '
-        and name != "#".bytes
-        and colors.read_last_word(part, name_end + 1) is some((worn, end, next)) {
-      hashes.push(repeats.hash_of(part[at..], name.size))
-      visit(name, part[name_end + 1..end], worn)
-      at = next
-      continue
+// A bird's name, its code as it's written, and its code. Old codes may overlap, or even be equal.
+pub data Entry { name: [u8], written: [u8], worn: Code }
+
+// Reads a part's birds in order. Every part's hashes then have to be given to `check`.
+pub type Reader {
+  pub readonly rest: [u8],
+  hashes: List<u64> = [],
+  pub readonly has_failed: Bool = false,
+}
+
+pub fn Reader.new(part: [u8]) -> Reader {
+  claim result.rest == part and not result.has_failed
+
+  var reader = Reader { rest: part }
+  reader.hashes.reserve(part.size / likely_line_size)
+  reader
+}
+
+// Returns none at the end of the part, or at a mistake.
+pub inline fn Reader.next(edit self, palette: Palette, colors: Speller) -> Entry? {
+  proved require colors.words == palette.words()
+  claim if result is some(entry) {
+    palette.words().spell(entry.worn, entry.written)
+      and codes_in(old @rest) == [entry.written] + codes_in(@rest)
+  } else {
+    @has_failed or codes_in(old @rest) == []
+  }
+
+  proof nothing_has_no_codes()
+  while not @rest.is_empty() {
+    invariant codes_in(@rest) == codes_in(old @rest)
+
+    text = @rest
+    if read_usual_line(text, colors) is some((entry, next_line)) {
+      @hashes.push(repeats.hash_of(text, entry.name.size))
+      @rest = text[next_line..]
+      return entry
     }
 
-    line = part[at..][..part[at..].find_or_end('\n')]
-    at += line.size + 1
-    {
-      words = lines.words_of(line.strip_suffix("\r") else line)
-      if words.is_empty() { continue }
-      (other_name, written) = name_and_code(words)
-      hashes.push(repeats.hash_of(other_name, other_name.size))
-      visit(other_name, written, palette.parse_code(written))
-    } catch _ {
-      return none  // `check` finds this mistake again, unless it comes to an earlier one.
+    line = text[..text.find_or_end('\n')]
+    @rest = text[min(line.size + 1, text.size)..]
+    proof first_line(text, line.size)
+    found = read_any_line(line, palette) catch _ {
+      @has_failed = true  // `check` finds this mistake again, unless it comes to an earlier one.
+      return none
+    }
+
+    if found is some(entry) {
+      @hashes.push(repeats.hash_of(entry.name, entry.name.size))
+      return entry
     }
   }
 
-  hashes
+  none
+}
+
+// Returns the hashes of the names, or none if the part has a mistake.
+pub fn Reader.finish(take self) -> List<u64>? {
+  claim (result is none) == old @has_failed
+
+  if @has_failed { none } else { take @hashes }
+}
+
+// Nearly every line is a name in ASCII, one space and a code. This also returns where the next
+// starts.
+inline fn read_usual_line(text: [u8], colors: Speller) -> (Entry, Size)? {
+  claim if result is some((entry, next_line)) {
+    next_line <= text.size
+      and colors.words.spell(entry.worn, entry.written)
+      and codes_in(text) == [entry.written] + codes_in(text[next_line..])
+  }
+
+  name = text[..ascii_word_size(text)]
+  if name.is_empty() or text.get(name.size) != ' ' or name == "#".bytes { return none }
+  (worn, end, next_line) = try colors.read_last_word(text, name.size + 1)
+  proof {
+    prove text[..next_line] == name + [' '] + text[name.size + 1..end] + text[end..next_line]
+    usual_line(name, colors.words, worn, text[end..next_line])
+    codes_split(text, next_line)
+  }
+
+  (Entry { name, written: text[name.size + 1..end], worn }, next_line)
+}
+
+// Returns none for a blank line or a comment.
+fn read_any_line(line: [u8], palette: Palette) -> Entry? {
+  claim if succeeds {
+    if result is some(entry) {
+      palette.words().spell(entry.worn, entry.written) and code_on(line) == [entry.written]
+    } else {
+      code_on(line) == []
+    }
+  }
+
+  bare = line.strip_suffix("\r") else line
+  prove bare.word_list() == line.word_list() by {
+    lines.space_after(bare, '\r')
+    prove bare == line or bare + ['\r'] == line
+  }
+
+  words = lines.words_of(bare)
+  if words.is_empty() { return none }
+  (name, written) = name_and_code(words)
+  prove words.map(word => word.bytes)[0] == name.bytes
+    and words.map(word => word.bytes)[1] == written.bytes
+  Entry { name, written, worn: palette.parse_code(written) }
 }
 
 // Fails with the file's first mistake, if a part couldn't be read or two names are the same.
 pub fn check(file: [u8], palette: Palette, take hashes_by_part: List<List<u64>?>) {
+  claim if succeeds {
+    every own in old hashes_by_part { own is not none }
+  }
+
+  is_all_read = hashes_by_part.all(own => own is not none)
   var hashes = List<List<u64>>()
-  part_count = hashes_by_part.size
   for own in take hashes_by_part {
     if take own is some(list) { hashes.push(list) }
   }
 
-  if hashes.size == part_count and not repeats.has_repeat(hashes) { return }
+  if is_all_read and not repeats.has_repeat(hashes) { return }
+  check_line_by_line(file, palette)
+  if not is_all_read {
+    panic("a line that's refused in its part is refused in the whole file")
+  }
+}
 
+fn check_line_by_line(file: [u8], palette: Palette) {
   var names = Set<Text>()
   lines.each_line(file, words => {
     (name, written) = name_and_code(words)
@@ -96,11 +198,18 @@ fn name_and_code(words: [Str]) -> (Str, Str) {
 }
 
 // This stops short near the end of the text.
-inline fn end_of_ascii_word(text: [u8], start: Size) -> Size {
-  var at = start
+inline fn ascii_word_size(text: [u8]) -> Size {
+  claim result <= text.size and every at in 0..result { text[at] > ' ' }
+
+  var at: Size = 0
   while at <= text.size - 16 {
+    invariant at <= text.size and every done in 0..at { text[done] > ' ' }
+
     window = text[at..][..16]
     ends = masks.bitmask_x16(k => (window[k] <= ' ') | (window[k] > '~'))
+    prove every k in 0..16 { k >= ends.trailing_zeros() or (u64(ends) >> k) & 1 != 1 } by bits
+    prove every k in 0..16 { k >= ends.trailing_zeros() or window[k] > ' ' }
+    prove every done in at..at + min(ends.trailing_zeros(), 16) { window[done - at] > ' ' }
     if ends != 0 { return at + ends.trailing_zeros() }
     at += 16
   }
@@ -138,7 +247,7 @@ pub fn issue(plan: Plan, file: [u8], count: Size, prefix: Prefix) -> Issued {
 data Run { first: Int, last: Int }
 
 // The birds that a part of the register already has.
-data InUse { codes: List<Code> = [], numbered: List<Run> = [], hashes: List<u64>? = none }
+data InUse { codes: List<Code>, numbered: List<Run>, hashes: List<u64>? }
 
 fn pick_lines(plan: Plan, file: [u8], count: Size, prefix: Prefix) -> List<u8> {
   colors = Speller.new(plan.palette)
@@ -154,23 +263,66 @@ fn read_in_use(
   colors: Speller,
   prefix: [u8],
 ) -> (List<Code>, List<Run>) {
-  var parts = parallel.map(split(file), part => {
-    var found = InUse {}
-    found.codes.reserve(part.size / likely_line_size)
-    hashes = read_part(part, palette, colors, (name, _, worn) => {
-      found.codes.push(worn)
-      if number_in(name, prefix) is some(number) { add_number(edit found.numbered, number) }
-    })
+  proved require colors.words == palette.words()
+  claim if succeeds { palette.words().spell_all(result.0, codes_in_file(file)) }
 
-    InUse { ..found, hashes }
-  })
+  texts = split(file)
+  var parts = parallel.map(texts, text => read_part(text, palette, colors, prefix))
+  spec read = parts
+  prove every at, text in texts {
+    read[at].hashes is none or palette.words().spell_all(read[at].codes, codes_in(text))
+  }
 
-  check(file, palette, List.filled_by(parts.size, at => parts[at].hashes.take()))
+  var hashes = List<List<u64>?>()
+  for at in 0..parts.size {
+    invariant hashes.size == at and parts.size == read.size
+    invariant every k in 0..parts.size {
+      parts[k].codes == read[k].codes
+        and read[k].hashes == if k < at { hashes[k] } else { parts[k].hashes }
+    }
+
+    hashes.push(parts[at].hashes.take())
+  }
+
+  check(file, palette, hashes)
   var codes = List<Code>(), numbered = parts.flat_map(part => part.numbered)
   codes.reserve_exact(parts.sum(part => part.codes.size))
-  for part in parts { codes.extend(part.codes) }
+  for at, part in parts {
+    invariant palette.words().spell_all(codes, codes_in_parts(texts[..at]))
+
+    prove texts[..at + 1][..at] == texts[..at]
+    proof notation.spellings_join(
+      palette.words(),
+      codes,
+      codes_in_parts(texts[..at]),
+      part.codes,
+      codes_in(texts[at]),
+    )
+    codes.extend(part.codes)
+  }
+
   numbered.sort_by_int(run => run.first)
   (codes, numbered)
+}
+
+simd fn read_part(part: [u8], palette: Palette, colors: Speller, prefix: [u8]) -> InUse {
+  proved require colors.words == palette.words()
+  claim result.hashes is none or palette.words().spell_all(result.codes, codes_in(part))
+
+  var reader = Reader.new(part), codes = List<Code>(), numbered = List<Run>()
+  codes.reserve(part.size / likely_line_size)
+  spec var texts = List<List<u8>>()
+  loop {
+    invariant palette.words().spell_all(codes, texts)
+      and texts + codes_in(reader.rest) == codes_in(part)
+
+    entry = reader.next(palette, colors) else break
+    codes.push(entry.worn)
+    spec texts = texts + [entry.written]
+    if number_in(entry.name, prefix) is some(number) { add_number(edit numbered, number) }
+  }
+
+  InUse { codes, numbered, hashes: reader.finish() }
 }
 
 inline fn add_number(edit runs: List<Run>, number: Int) {

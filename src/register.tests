@@ -9,11 +9,15 @@ data Register { names: List<Text>, codes: List<Code> }
 
 fn parse(file: [u8], palette: Palette, size: Size = part_size) -> Register {
   var birds = Register { names: [], codes: [] }, hashes = List<List<u64>?>()
+  colors = Speller.new(palette)
   for part in split(file, size) {
-    hashes.push(read_part(part, palette, Speller.new(palette), (name, _, worn) => {
-      birds.names.push(name.utf8_lossy())
-      birds.codes.push(worn)
-    }))
+    var reader = Reader.new(part)
+    while reader.next(palette, colors) is some(entry) {
+      birds.names.push(entry.name.utf8_lossy())
+      birds.codes.push(entry.worn)
+    }
+
+    hashes.push(reader.finish())
   }
 
   check(file, palette, hashes)

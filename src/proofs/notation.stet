@@ -96,3 +96,8 @@ pub proof fn same_parts(a: [u8], b: [u8], separator: u8) {
   parts_rejoin(a, a.parts(separator), [separator])
   parts_rejoin(b, b.parts(separator), [separator])
 }
+
+pub proof fn spellings_join(words: Words, a: [Code], a_texts: [[u8]], b: [Code], b_texts: [[u8]]) {
+  require words.spell_all(a, a_texts), words.spell_all(b, b_texts)
+  claim words.spell_all(a + b, a_texts + b_texts)
+}

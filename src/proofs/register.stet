@@ -1,0 +1,81 @@
+// Lemmas about the codes that a register's text has.
+part of register
+
+pub spec fn codes_in_parts(parts: [[u8]]) -> List<List<u8>> {
+  if parts.size == 0 {
+    []
+  } else {
+    codes_in_parts(parts[..parts.size - 1]) + codes_in(parts[parts.size - 1])
+  }
+}
+
+pub proof fn nothing_has_no_codes() {
+  claim codes_in([]) == []
+
+  unfold codes_in([])
+  parts_one([], '\n')
+}
+
+proof fn lines_join(a: [u8], b: [u8]) {
+  claim codes_in(a + ['\n'] + b) == codes_in(a) + codes_in(b)
+  claim if not a.has('\n') { codes_in(a) == code_on(a) }
+
+  unfold codes_in(a + ['\n'] + b)
+  unfold codes_in(a)
+  unfold codes_in(b)
+  parts_join(a, '\n', b)
+  flat_map_join(a.parts('\n'), b.parts('\n'), line => code_on(line))
+}
+
+proof fn codes_join(a: [u8], b: [u8]) {
+  require is_ended(a) or b.size == 0
+  claim codes_in(a + b) == codes_in(a) + codes_in(b)
+
+  nothing_has_no_codes()
+  if a.size > 0 and b.size > 0 {
+    spec lines_of_a = a[..a.size - 1]
+    prove a == lines_of_a + ['\n'] + [] and a + b == lines_of_a + ['\n'] + b
+    lines_join(lines_of_a, [])
+    lines_join(lines_of_a, b)
+  }
+}
+
+proof fn codes_split(text: [u8], at: Int) {
+  require 0 < at <= text.size, at == text.size or text[at - 1] == '\n'
+  claim codes_in(text) == codes_in(text[..at]) + codes_in(text[at..])
+
+  codes_join(text[..at], text[at..])
+  prove text[..at] + text[at..] == text
+}
+
+proof fn first_line(text: [u8], end: Int) {
+  require end == text.find_or_end('\n')
+  claim codes_in(text) == code_on(text[..end]) + codes_in(text[min(end + 1, text.size)..])
+
+  nothing_has_no_codes()
+  lines_join(text[..end], text[min(end + 1, text.size)..])
+  prove end == text.size or text == text[..end] + ['\n'] + text[end + 1..]
+}
+
+proof fn usual_line(name: [u8], words: Words, worn: Code, ending: [u8]) {
+  require name.size > 0, name != "#".bytes, lines.is_unspaced(name)
+  require words.are_usable(), words.can_write(worn), ending == ['\n'] or ending == ['\r', '\n']
+  claim codes_in(name + [' '] + words.written(worn) + ending) == [words.written(worn)]
+
+  spec written = words.written(worn)
+  spec bare = name + [' '] + written
+  spec line = bare + ending[..ending.size - 1]
+  notation.code_splits(words, worn)
+  prove written.size >= 3
+  lines.first_word(written, [])
+  lines.space_before(' ', written)
+  lines.first_word(name, [' '] + written)
+  prove bare == name + ([' '] + written) and written + [] == written
+  prove bare.word_list() == [name, written]
+  lines.space_after(bare, '\r')
+  prove line == bare or line == bare + ['\r']
+  prove not line.has('\n') and code_on(line) == [written]
+  prove bare + ending == line + ['\n'] + []
+  lines_join(line, [])
+  nothing_has_no_codes()
+}
