@@ -5,17 +5,31 @@ import ./code { Code, Color, Height, Leg, Slot, band_at, color_at, no_band, slot
 
 // For each color, the others that it may be read as.
 pub type Confusions { read_as: List<List<Color>> } where read_as.size == 256
-  claim every readings in @read_as { not readings.has(no_band) }
+  claim @read_as[no_band].is_empty() and every readings in @read_as { not readings.has(no_band) }
 
-pub fn Confusions.new() -> Confusions { Confusions { read_as: List.filled(256, List<Color>()) } }
+pub fn Confusions.new() -> Confusions {
+  claim result.are_within(0)
+
+  Confusions { read_as: List.filled(256, List<Color>()) }
+}
 
 pub fn Confusions.add(edit self, worn: Color, read: Color) {
   require worn != no_band, read != no_band
+  claim every count in Int(read)..256 {
+    if (old self).are_within(count) { @are_within(count) }
+  }
 
   if worn != read { _ = @read_as[worn].push_unique(read) }
 }
 
 pub inline fn Confusions.readings_of(self, worn: Color) -> [Color] { @read_as[worn] }
+
+// A band is only ever read as one of the first `count` colors.
+pub spec fn Confusions.are_within(self, count: Int) -> Bool {
+  every worn: Color {
+    every read in @readings_of(worn) { read <= count }
+  }
+}
 
 // The rule: a bird looks as it was banded, or has its legs swapped, or has one damaged band.
 pub spec fn Confusions.is_form(self, form: Code, worn: Code) -> Bool {

@@ -7,7 +7,17 @@ import ./palette { Palette }
 // How many bands a new code has on each leg.
 pub data Layout { left: BandCount, right: BandCount } where left + right > 0
 
-pub data Plan { palette: Palette, stock: Stock, layout: Layout, confusions: Confusions }
+pub type Plan {
+  pub readonly palette: Palette,
+  pub readonly stock: Stock,
+  pub readonly layout: Layout,
+  pub readonly confusions: Confusions,
+}
+  claim has_only_named_colors(@palette, @stock, @confusions)
+
+spec fn has_only_named_colors(colors: Palette, stock: [Color], confusions: Confusions) -> Bool {
+  confusions.are_within(colors.size()) and every color in stock { color <= colors.size() }
+}
 
 // Colors are numbered as they're listed, so none is in stock twice.
 type Stock = List<Color>
@@ -26,6 +36,14 @@ pub proof fn stock_is_stock(plan: Plan) {
   }
 }
 
+pub proof fn new_code_can_be_written(plan: Plan, picked: Code) {
+  require keeps_to(picked, plan.stock, plan.layout)
+  claim plan.palette.words().can_write(picked)
+
+  code.what_count_says(code.left_leg(picked))
+  code.what_count_says(code.right_leg(picked))
+}
+
 // The code has only stocked colors, and the layout's number of bands on each leg.
 pub spec fn keeps_to(worn: Code, stock: [Color], layout: Layout) -> Bool {
   code.is_made_of(code.left_leg(worn), stock, layout.left)
@@ -36,6 +54,8 @@ pub fn parse(file: [u8]) -> Plan {
   var colors = Palette.new(), stock = List<Color>(), confusions = Confusions.new()
   var bands: Layout? = none
   lines.each_line(file, words => {
+    invariant has_only_named_colors(colors, stock, confusions)
+
     rest = words[1..]
     match words[0] {
       "stock" => for name in rest { stock.push(colors.add(name)) }
@@ -80,6 +100,10 @@ fn parse_layout(words: [Str]) -> Layout {
 fn parse_band_count(word: Str) -> BandCount? { BandCount.of(try word.to_int()) }
 
 fn two_or_more_colors(colors: Palette, names: [Str]) -> List<Color> {
+  claim if succeeds {
+    every color in result { color <= colors.size() }
+  }
+
   if names.size < 2 {
     fail Invalid { message: "a confusion needs at least two colors" }
   }

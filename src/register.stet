@@ -8,7 +8,7 @@ import ./lines { Invalid, is_ended }
 import ./notation { Words }
 import ./palette { Palette }
 import ./picker
-import ./plan { Plan, keeps_to }
+import ./plan as plans { Plan, keeps_to }
 import ./repeats
 import ./speller { Speller }
 
@@ -220,11 +220,18 @@ inline fn ascii_word_size(text: [u8]) -> Size {
 // The start of new birds' names. It has to read back as part of one word.
 pub type Prefix = Text where is_unbroken(it), "can't have a space or a control character"
 
-fn is_unbroken(text: Str) -> Bool { text.chars.all(c => c != ' ' and not c.is_unsafe_to_print()) }
+fn is_unbroken(text: Str) -> Bool {
+  text.bytes.all(byte => not byte.is_space()) and text.chars.all(c => not c.is_unsafe_to_print())
+}
 
 pub data TooFewCodes { available: Size }
 
-pub data Issued { new_lines: List<u8>, new_file: List<u8> }
+pub data Issued {
+  new_lines: List<u8>,
+  new_file: List<u8>,
+  old_codes: ProofOnly<List<Code>>,
+  new_codes: ProofOnly<List<Code>>,
+}
 
 // Adds a line to the register for each new code.
 pub fn issue(plan: Plan, file: [u8], count: Size, prefix: Prefix) -> Issued {
@@ -234,13 +241,53 @@ pub fn issue(plan: Plan, file: [u8], count: Size, prefix: Prefix) -> Issued {
       or result.new_file == file + ['\n'] + result.new_lines
   }
 
-  new_lines = pick_lines(plan, file, count, prefix)
+  // The old codes are those on the register's lines, and the new ones are those that are printed.
+  // The next run finds them all in the new register.
+  claim if succeeds {
+    plan.palette.words().spell_all(result.old_codes, codes_in_file(file))
+      and plan.palette.words().spell_all(result.new_codes, codes_in(result.new_lines))
+      and codes_in_file(result.new_file) == codes_in_file(file) + codes_in(result.new_lines)
+  }
+
+  // There are as many as were asked for, they keep to the plan, and none can be mistaken for any
+  // other.
+  claim if succeeds {
+    result.new_codes.size == count
+      and (every picked in result.new_codes { keeps_to(picked, plan.stock, plan.layout) })
+      and plan.confusions.are_apart(result.new_codes, result.old_codes)
+  }
+
+  colors = Speller.new(plan.palette)
+  (in_use, numbered) = read_in_use(file, plan.palette, colors, prefix)
+  codes = picker.pick(plan, in_use, count)
+  if codes.size < count { fail TooFewCodes { available: codes.size } }
+
+  prove every picked in codes { plan.palette.words().can_write(picked) } by {
+    plans.new_code_can_be_written(plan, picked)
+  }
+
+  new_lines = lines_for(codes, colors, prefix, numbered)
+  new_file = with_lines_added(file, new_lines)
+  Issued { new_lines, new_file, old_codes: proof_only(in_use), new_codes: proof_only(codes) }
+}
+
+fn with_lines_added(file: [u8], new_lines: [u8]) -> List<u8> {
+  proved require codes_in_file(new_lines) == codes_in(new_lines)
+  claim result == file + new_lines or result == file + ['\n'] + new_lines
+  claim codes_in_file(result) == codes_in_file(file) + codes_in(new_lines)
+
   var new_file = List<u8>()
   new_file.reserve_exact(file.size + 1 + new_lines.size)
   new_file.extend(file)
   if file.last() is some(byte) and byte != '\n' { new_file.push('\n') }
+  proof {
+    last_line_ends(file)
+    file_grows(new_file, new_lines)
+    nothing_has_no_codes()
+  }
+
   new_file.extend(new_lines)
-  Issued { new_lines, new_file }
+  new_file
 }
 
 // The numbers from `first` to `last`, which all follow the prefix in birds' names.
@@ -248,14 +295,6 @@ data Run { first: Int, last: Int }
 
 // The birds that a part of the register already has.
 data InUse { codes: List<Code>, numbered: List<Run>, hashes: List<u64>? }
-
-fn pick_lines(plan: Plan, file: [u8], count: Size, prefix: Prefix) -> List<u8> {
-  colors = Speller.new(plan.palette)
-  (in_use, numbered) = read_in_use(file, plan.palette, colors, prefix)
-  codes = picker.pick(plan, in_use, count)
-  if codes.size < count { fail TooFewCodes { available: codes.size } }
-  lines_for(codes, colors, prefix, numbered)
-}
 
 fn read_in_use(
   file: [u8],
@@ -341,18 +380,36 @@ inline fn number_in(name: [u8], prefix: [u8]) -> Int? {
 
 // Names each bird with the prefix and the lowest number that's free. The runs have to be sorted.
 fn lines_for(codes: [Code], colors: Speller, prefix: [u8], numbered: [Run]) -> List<u8> {
+  proved require colors.words.marks.is_empty() and lines.is_unspaced(prefix)
+  proved require every picked in codes { colors.words.can_write(picked) }
+  claim colors.words.spell_all(codes, codes_in(result))
+    and codes_in_file(result) == codes_in(result)
+
   var text = List<u8>(), number = 1, next_run = 0
   text.reserve(codes.size * (prefix.size + likely_line_size + colors.max_code_size()))
-  for picked in codes {
+  proof nothing_has_no_codes()
+  for at, picked in codes {
+    invariant colors.words.spell_all(codes[..at], codes_in(text))
+    invariant is_ended(text) and codes_in_file(text) == codes_in(text)
+
     while numbered.get(next_run) is some(run) and run.first == number {
       number = run.last + 1
       next_run += 1
     }
 
+    spec before = text
     text.extend(prefix)
     text.extend_number(number, 10)
     text.push(' ')
     colors.write_line(picked, edit text)
+    spec line = prefix + signed_decimal(number) + [' '] + colors.words.written(picked) + ['\n']
+    prove text == before + line
+    proof {
+      new_line(prefix, number, colors.words, picked)
+      codes_join(before, line)
+      file_grows(before, line)
+    }
+
     number += 1
   }
 

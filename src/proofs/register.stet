@@ -79,3 +79,41 @@ proof fn usual_line(name: [u8], words: Words, worn: Code, ending: [u8]) {
   lines_join(line, [])
   nothing_has_no_codes()
 }
+
+// This holds even if the prefix begins with a byte-order mark, and the line is the file's first.
+proof fn new_line(prefix: [u8], number: Int, words: Words, worn: Code) {
+  require lines.is_unspaced(prefix), words.are_usable(), words.can_write(worn)
+
+  spec name = prefix + signed_decimal(number)
+  spec line = name + [' '] + words.written(worn) + ['\n']
+  claim codes_in(line) == [words.written(worn)] and codes_in_file(line) == [words.written(worn)]
+
+  prove signed_decimal(number).size > 0
+    and every byte in signed_decimal(number) { byte == '-' or byte.is_digit() }
+  prove name[name.size - 1] == '-' or name[name.size - 1].is_digit()
+  usual_line(name, words, worn, ['\n'])
+  prove lines.unmarked(line) == lines.unmarked(name) + [' '] + words.written(worn) + ['\n']
+  usual_line(lines.unmarked(name), words, worn, ['\n'])
+}
+
+proof fn last_line_ends(file: [u8]) {
+  claim codes_in_file(file + ['\n']) == codes_in_file(file)
+
+  prove lines.unmarked(file + ['\n']) == lines.unmarked(file) + ['\n'] + []
+
+  lines_join(lines.unmarked(file), [])
+  nothing_has_no_codes()
+}
+
+proof fn file_grows(file: [u8], more: [u8]) {
+  require is_ended(file), codes_in_file(more) == codes_in(more)
+  claim codes_in_file(file + more) == codes_in_file(file) + codes_in(more)
+
+  nothing_has_no_codes()
+  if file.size > 0 {
+    prove lines.unmarked(file + more) == lines.unmarked(file) + more
+    codes_join(lines.unmarked(file), more)
+  } else {
+    prove file + more == more
+  }
+}
