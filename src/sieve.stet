@@ -108,13 +108,8 @@ fn try_open_codes(
     (_, edit opens) => {
       invariant is_safe(taken, codes, in_use) and codes.size < wanted
 
-      for first in 0..opens.size by block_size {
-        invariant is_safe(taken, codes, in_use) and codes.size < wanted
-
-        end = min(first + block_size, opens.size)
-        try_block(edit taken, edit opens[first..end], wanted, edit codes, in_use)
-        if codes.size == wanted { fail Enough {} }
-      }
+      try_pass(edit taken, edit opens, wanted, edit codes, in_use)
+      if codes.size == wanted { fail Enough {} }
     },
   ) catch _ {
     return
@@ -138,6 +133,25 @@ fn list_pass(
   }
 
   opens.sort_by_int(open => open.turn)
+}
+
+fn try_pass(
+  edit taken: FormGrid,
+  edit opens: [Open],
+  wanted: Size,
+  edit codes: List<Code>,
+  in_use: InUse,
+) {
+  proved require is_safe(taken, codes, in_use) and codes.size < wanted
+  claim is_safe(taken, codes, in_use) and codes.size <= wanted
+
+  for first in 0..opens.size by block_size {
+    invariant is_safe(taken, codes, in_use) and codes.size < wanted
+
+    end = min(first + block_size, opens.size)
+    try_block(edit taken, edit opens[first..end], wanted, edit codes, in_use)
+    if codes.size == wanted { return }
+  }
 }
 
 // This ends the pipeline early.
