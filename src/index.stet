@@ -2,11 +2,11 @@
 //
 // Only the codes as they were banded are stored, in a row for each of their legs. A mishap leaves
 // one leg as it was, so a search goes through a few rows, and judges the other legs in them.
-import ./code { Code, Leg, leg_slots }
-import ./labels { Bird, Labels }
+import ./code { leg_slots }
+import ./labels { Labels }
 import ./matches { Fit, Match, match_of, only }
 import ./mishaps { Confusions }
-import ./rows { Rows, Side, Wearer, row_of }
+import ./rows { Rows, Side, Wearer, digits_of, pack, row_of }
 import ./sighting { Pattern }
 import ./verdicts {
   Judge, Judges, Key, Legs, Marks, Row, fits_if_damaged, fits_unchanged, meanings,
@@ -23,14 +23,6 @@ pub type Index {
   // Each key that has a row on either side.
   keys: Legs,
   all_keys: Row,
-}
-
-pub inline fn wearer_of(bird: Bird, worn: Code) -> Wearer {
-  Wearer {
-    bird,
-    left: pack(digits_of(code.left_leg(worn))),
-    right: pack(digits_of(code.right_leg(worn))),
-  }
 }
 
 // The birds may be listed in any number of parts.
@@ -62,22 +54,6 @@ pub fn Index.new(
     keys,
     all_keys,
   }
-}
-
-inline fn digits_of(leg: Leg) -> Marks {
-  var marks: Marks = 0
-  for slot in 0..leg_slots {
-    marks |= u32(verdicts.digit_of(u8.wrap(leg >> (24 - 8 * slot)))) << (8 * slot)
-  }
-
-  marks
-}
-
-// Keeps the low four bits of each byte.
-inline fn pack(marks: Marks) -> Key {
-  nibbles = marks & 0x0f0f_0f0f
-  pairs = (nibbles | (nibbles >> 4)) & 0x00ff_00ff
-  u16.wrap(pairs | (pairs >> 8))
 }
 
 // Returns a match for each bird that fits any of the patterns, in the register's order.

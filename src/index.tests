@@ -1,4 +1,5 @@
 import sim
+import ./code { Code }
 import ./model { Noted, Study }
 import ./plan
 import ./random_study { index_of, position_of }

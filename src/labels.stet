@@ -2,10 +2,14 @@
 //
 // Resolving jumps about among the birds, so each one's data is kept together. It takes one cell of
 // half a cache line, or more cells if its text is long. A bird is known by its first cell's number.
+part proofs/labels
+
 import parallel
 import ./code { Code }
+import ./notation
 import ./palette { Palette }
-import ./register
+import ./register { codes_in, codes_in_file, codes_in_parts }
+import ./rows { Wearer, wearer_of }
 import ./speller { Speller }
 
 pub type Bird = u32
@@ -21,48 +25,141 @@ const text_at = 10
 // the text begins in the next.
 const oversize = 255
 
-pub type Labels { bytes: List<u8> }
+pub type Labels { bytes: List<u8>, pub readonly all: ProofOnly<List<Bird>> }
 
-// Labels the birds of a register, on all the cores. Also returns what `note` makes of each bird, in
-// a list for each part of the file.
-pub fn read<T: Plain>(
-  file: [u8],
-  palette: Palette,
-  note: pure fn(Bird, Code) -> T,
-  part_size: Size = register.part_size,
-) -> (Labels, List<List<T>>) {
-  (parts, colors) = (register.split(file, part_size), Speller.new(palette))
-  var bounds: List<Int> = [0]
-  for at, count in parallel.map(parts, max_cells) { bounds.push(bounds[at] + count * cell_size) }
-
-  var bytes = List.filled(bounds[parts.size], u8(0))
-  var results = parallel.map_parts(edit bytes, bounds, (at, edit cells) => {
-    label_part(parts[at], palette, colors, bounds[at], edit cells, note)
-  })
-
-  register.check(file, palette, List.filled_by(parts.size, at => results[at].1.take()))
-  (Labels { bytes }, List.filled_by(parts.size, at => results[at].0.take()))
+// The code that the bird was banded with.
+pub spec fn Labels.worn(self, bird: Bird) -> Code {
+  opaque
+  code_at(@bytes, Int(bird) * cell_size)
 }
 
-// The part's cells begin at byte `start` of the labels. Returns its notes and its names' hashes.
-simd fn label_part<T: Plain>(
+// There's a bird for each line of the register that has a code, in order, and it wears that code.
+pub spec fn Labels.are_of(self, file: [u8], palette: Palette) -> Bool {
+  is_rising(@all) and palette.words().spell_all(@all.map(bird => @worn(bird)), codes_in_file(file))
+}
+
+// The parts have each bird with the keys of its code, and nothing else.
+pub spec fn Labels.are_listed_in(self, parts: [List<Wearer>]) -> Bool {
+  every wearer: Wearer {
+    rows.is_among(wearer, parts)
+      == (@all.has(wearer.bird) and rows.wears(wearer, @worn(wearer.bird)))
+  }
+}
+
+// Labels the birds of a register, on all the cores. Also returns their keys, in a list for each
+// part of the file.
+pub fn read(
+  file: [u8],
+  palette: Palette,
+  part_size: Size = register.part_size,
+) -> (Labels, List<List<Wearer>>) {
+  claim if succeeds {
+    result.0.are_of(file, palette) and result.0.are_listed_in(result.1)
+  }
+
+  (parts, colors) = (register.split(file, part_size), Speller.new(palette))
+  bounds = list_bounds(parts)
+  var bytes = List.filled(bounds[parts.size], u8(0))
+  var labeled = label_parts(parts, palette, colors, bounds, edit bytes)
+  spec as_read = labeled
+  var hashes = List<List<u64>?>(), wearers = List<List<Wearer>>()
+  for at in 0..parts.size {
+    invariant hashes.size == at == wearers.size and labeled.size == parts.size
+    invariant every k in at..parts.size { labeled[k] == as_read[k] }
+    invariant every k in 0..at {
+      hashes[k] == as_read[k].hashes and wearers[k] == as_read[k].wearers
+    }
+
+    hashes.push(labeled[at].hashes.take())
+    wearers.push(labeled[at].wearers.take())
+  }
+
+  register.check(file, palette, hashes)
+  birds = Labels { bytes, all: proof_only(birds_in(wearers)) }
+  prove every at, part in parts {
+    is_labeled(part, palette, bounds[at], birds.bytes[bounds[at]..bounds[at + 1]], wearers[at])
+  } by {
+    unfold as_read[at].is_of(part, palette, bounds[at], birds.bytes[bounds[at]..bounds[at + 1]])
+  }
+
+  proof parts_join_up(birds, wearers, parts, bounds, palette, parts.size)
+  prove wearers[..parts.size] == wearers and parts[..parts.size] == parts
+  (birds, wearers)
+}
+
+// Where each part's cells begin, and where the last one's end.
+fn list_bounds(parts: [[u8]]) -> List<Int> {
+  claim result.size == parts.size + 1 and are_bounds(result)
+
+  var bounds: List<Int> = [0]
+  for at, count in parallel.map(parts, max_cells) {
+    invariant bounds.size == at + 1 and are_bounds(bounds)
+
+    bounds.push(bounds[at] + count * cell_size)
+  }
+
+  bounds
+}
+
+data Labeled { wearers: List<Wearer>, hashes: List<u64>? }
+
+fn label_parts(
+  parts: [[u8]],
+  palette: Palette,
+  colors: Speller,
+  bounds: [Int],
+  edit bytes: [u8],
+) -> List<Labeled> {
+  proved require colors.words == palette.words()
+    and bounds.size == parts.size + 1
+    and are_bounds(bounds)
+  claim result.size == parts.size
+  claim every at, part in parts {
+    bounds[at + 1] <= bytes.size
+      and result[at].is_of(part, palette, bounds[at], bytes[bounds[at]..bounds[at + 1]])
+  }
+
+  parallel.map_parts(edit bytes, bounds, (at, edit cells) => {
+    label_part(parts[at], palette, colors, bounds[at], edit cells)
+  })
+}
+
+// The part's cells begin at byte `start` of the labels.
+simd fn label_part(
   part: [u8],
   palette: Palette,
   colors: Speller,
   start: Int,
   edit cells: [u8],
-  note: pure fn(Bird, Code) -> T,
-) -> (List<T>, List<u64>?) {
-  proved require colors.words == palette.words()
+) -> Labeled {
+  proved require colors.words == palette.words() and start % cell_size == 0
+  claim result.is_of(part, palette, start, cells)
 
-  var reader = register.Reader.new(part), notes = List<T>(), used: Size = 0
-  notes.reserve_exact(cells.size / cell_size)
-  while reader.next(palette, colors) is some(entry) {
-    notes.push(note(u32((start + used) / cell_size), entry.worn))
+  var reader = register.Reader.new(part), wearers = List<Wearer>(), used: Size = 0
+  wearers.reserve_exact(cells.size / cell_size)
+  spec var texts = List<List<u8>>()
+  loop {
+    invariant used % cell_size == 0 and texts + codes_in(reader.rest) == codes_in(part)
+    invariant has_labels(texts, palette, start, cells, used, wearers)
+
+    entry = reader.next(palette, colors) else break
+    spec (cells_before, used_before, wearers_before) = (cells, used, wearers)
+    wearer = wearer_of(u32((start + used) / cell_size), entry.worn)
+    wearers.push(wearer)
     used += write_label(edit cells[used..], entry.name, entry.written, entry.worn)
+    prove cells[..used_before] == cells_before[..used_before]
+    prove code_at(cells, used_before) == entry.worn by {
+      code_in_part(cells, used_before, cells.size, 0)
+    }
+
+    proof one_more_label(
+      texts, palette, start, cells_before, used_before, wearers_before, entry.written, cells, used,
+      wearer,
+    )
+    spec texts = texts + [entry.written]
   }
 
-  (notes, reader.finish())
+  Labeled { wearers, hashes: reader.finish() }
 }
 
 // A bird's text is at most a byte longer than its line.
@@ -87,8 +184,12 @@ inline fn start_for(text_size: Size) -> Size {
 
 // Returns the number of bytes in the cells that it took.
 inline fn write_label(edit cells: [u8], name: [u8], written: [u8], worn: Code) -> Size {
+  claim result >= cell_size
+    and result % cell_size == 0
+    and cells.size >= 8
+    and code_at(cells, 0) == worn
+
   size = name.size + 2 + written.size
-  cells.store_le64(0, worn)
   if size < oversize {
     (cells[name_size_at], cells[text_size_at]) = (u8(name.size), u8(size))
   } else {
@@ -101,10 +202,15 @@ inline fn write_label(edit cells: [u8], name: [u8], written: [u8], worn: Code) -
   text[..name.size].copy_from(name)
   (text[name.size], text[name.size + 1]) = (' ', ' ')
   text[name.size + 2..].copy_from(written)
+  cells.store_le64(0, worn)
   cells_for(size) * cell_size
 }
 
-pub inline fn Labels.code_of(self, bird: Bird) -> Code { @cell(bird).worn() }
+pub inline fn Labels.code_of(self, bird: Bird) -> Code {
+  claim result == @worn(bird)
+
+  @cell(bird).worn()
+}
 
 pub inline fn Labels.prefetch(self, bird: Bird) { @bytes.prefetch(Int(bird) * cell_size) }
 

@@ -122,7 +122,7 @@ pub fn index_of(study: Plan, codes: [Code]) -> Index {
     file += "\n"
   }
 
-  (birds, wearers) = labels.read(file, study.palette, index.wearer_of)
+  (birds, wearers) = labels.read(file, study.palette)
   Index.new(study.palette.size(), study.confusions, birds, wearers)
 }
 

@@ -33,7 +33,7 @@ pub fn Resolver.new_scratch(self) -> Scratch { Scratch { adviser: Adviser.new(@p
 data Explained { form: Code, reason: Int }
 
 pub fn Resolver.new(study: Plan, register_file: [u8]) -> Resolver {
-  (birds, wearers) = labels.read(register_file, study.palette, index.wearer_of)
+  (birds, wearers) = labels.read(register_file, study.palette)
   Resolver {
     palette: study.palette,
     speller: Speller.new(study.palette, sighting.marks),

@@ -2,14 +2,76 @@
 // and one for its right leg, which lists its left.
 part proofs/rows
 
+import ./code { Code, Leg, band_at, leg_slots }
 import ./labels { Bird }
-import ./verdicts { Key, Legs, Row }
+import ./verdicts { Key, Legs, Marks, Row, digit_at, digit_of, mark_at }
 
 // 0 for the left leg, and 1 for the right.
 pub type Side = Int where 0 <= it <= 1
 
 // A bird, and the key of each of its legs.
 pub data Wearer { bird: Bird, left: Key, right: Key }
+
+pub inline fn wearer_of(bird: Bird, worn: Code) -> Wearer {
+  claim result.bird == bird and wears(result, worn)
+
+  Wearer { bird, left: key_of(code.left_leg(worn)), right: key_of(code.right_leg(worn)) }
+}
+
+inline fn key_of(leg: Leg) -> Key {
+  claim result == key_for(leg)
+
+  key = pack(digits_of(leg))
+  proof verdicts.same_digits(key, key_for(leg))
+  key
+}
+
+pub inline fn digits_of(leg: Leg) -> Marks {
+  claim every at in 0..4 { mark_at(result, at) == digit_of(band_at(leg, at)) }
+
+  var marks: Marks = 0
+  for slot in 0..leg_slots {
+    invariant every at in 0..4 {
+      mark_at(marks, at) == if at < slot { digit_of(band_at(leg, at)) } else { 0 }
+    }
+
+    digit = digit_of(band_at(leg, slot))
+    prove every at in 0..4 {
+      mark_at(marks | (u32(digit) << (8 * slot)), at)
+        == if at == slot { mark_at(marks, at) | digit } else { mark_at(marks, at) }
+    } by bits
+
+    marks |= u32(digit) << (8 * slot)
+  }
+
+  marks
+}
+
+// Keeps the low four bits of each byte.
+pub inline fn pack(marks: Marks) -> Key {
+  claim every at in 0..4 { digit_at(result, at) == mark_at(marks, at) & 15 } by bits
+
+  nibbles = marks & 0x0f0f_0f0f
+  pairs = (nibbles | (nibbles >> 4)) & 0x00ff_00ff
+  u16.wrap(pairs | (pairs >> 8))
+}
+
+pub spec fn wears(wearer: Wearer, worn: Code) -> Bool {
+  wearer.left == key_for(code.left_leg(worn)) and wearer.right == key_for(code.right_leg(worn))
+}
+
+pub spec fn key_for(leg: Leg) -> Key {
+  opaque
+
+  claim every at in 0..4 { digit_at(result, at) == digit_of(band_at(leg, at)) }
+
+  key_of_digits(
+    digit_of(band_at(leg, 0)),
+    digit_of(band_at(leg, 1)),
+    digit_of(band_at(leg, 2)),
+    digit_of(band_at(leg, 3)),
+  )
+}
 
 pub inline fn Wearer.key_on(self, side: Side) -> Key {
   if side == 0 { @left } else { @right }

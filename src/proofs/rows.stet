@@ -24,3 +24,17 @@ spec fn Filling.has(self, wearer: Wearer, side: Side) -> Bool {
   row = @rows.row(number)
   any entry in row.start..row.end - (@room.get(number) else 0) { @rows.has_at(wearer, side, entry) }
 }
+
+spec fn key_of_digits(
+  a: verdicts.Digit,
+  b: verdicts.Digit,
+  c: verdicts.Digit,
+  d: verdicts.Digit,
+) -> Key {
+  claim digit_at(result, 0) == a
+    and digit_at(result, 1) == b
+    and digit_at(result, 2) == c
+    and digit_at(result, 3) == d by bits
+
+  u16(a) | (u16(b) << 4) | (u16(c) << 8) | (u16(d) << 12)
+}

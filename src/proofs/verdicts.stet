@@ -3,6 +3,10 @@ part of verdicts
 
 pub spec fn digit_at(key: Key, at: Height) -> Int { Int((key >> (4 * at)) & 15) }
 
+pub proof fn same_digits(a: Key, b: Key) {
+  claim (a == b) == every at in 0..4 { digit_at(a, at) == digit_at(b, at) } by bits
+}
+
 // The leg looks as it was seen.
 pub spec fn key_fits(seen: Marks, key: Key) -> Bool {
   every at in 0..4 { shows(mark_at(seen, at), digit_at(key, at)) }
