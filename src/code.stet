@@ -54,6 +54,11 @@ pub inline fn with_band_added(leg: Leg, at: Height, color: Color) -> Leg {
 
 pub inline fn band_at(leg: Leg, at: Height) -> Color { u8.wrap(leg >> (24 - 8 * at)) }
 
+// No empty slot is above a band.
+pub spec fn is_gapless(leg: Leg) -> Bool {
+  every at in 0..4 { at >= band_count(leg) or band_at(leg, at) != no_band }
+}
+
 // The leg has this many bands, and each is one of these colors.
 pub spec fn is_made_of(leg: Leg, colors: [Color], count: Int) -> Bool {
   every at in 0..4 {

@@ -1,7 +1,51 @@
 // A sighting, which may be partial. It's written like a code, with ? for a band whose color wasn't
 // made out, and * for a stretch of leg that wasn't seen and may have any number of bands.
-import ./code { BandCount, Code, Color, leg_slots }
+part proofs/sighting
+
+import ./code {
+  BandCount, Code, Color, Height, Leg, band_at, band_count, is_gapless, leg_slots, no_band,
+}
+import ./notation { Words }
 import ./palette { Palette }
+
+// What a sighting's text means: a bird that looks like this form could have been written down so.
+pub spec fn describes(text: [u8], form: Code, names: Palette) -> Bool {
+  text.parts('/') is [left, right]
+    and describes_leg(left, code.left_leg(form), names)
+    and describes_leg(right, code.right_leg(form), names)
+}
+
+spec fn describes_leg(text: [u8], leg: Leg, names: Palette) -> Bool {
+  if text == palette.bare_leg.bytes {
+    leg == 0
+  } else {
+    describes_top(text.parts(','), leg, band_count(leg), names)
+  }
+}
+
+// The notes account for just the leg's top `count` bands.
+spec fn describes_top(notes: [[u8]], leg: Leg, count: Int, names: Palette) -> Bool {
+  decreases notes.size
+
+  if notes.size == 0 { return count == 0 }
+  (above, last) = (notes[..notes.size - 1], notes[notes.size - 1])
+  if last == "*".bytes {
+    return any fewer in 0..count + 1 { describes_top(above, leg, fewer, names) }
+  }
+
+  0 < count <= leg_slots
+    and (last == "?".bytes or names.is_named(band_at(leg, count - 1), last))
+    and describes_top(above, leg, count - 1, names)
+}
+
+// Between them, the patterns fit just the forms that the text describes.
+pub spec fn stand_for(patterns: [Pattern], text: [u8], names: Palette) -> Bool {
+  (every seen in patterns { seen.is_valid(names.size()) }) and every form: Code {
+    if is_gapless(code.left_leg(form)) and is_gapless(code.right_leg(form)) {
+      (any seen in patterns { seen.fits(form) }) == describes(text, form, names)
+    }
+  }
+}
 
 // What was seen in each slot. A slot whose byte is set in `unread` has a band of any color, and one
 // that's set in `hidden` may also be empty. The others have what's in `colors`.
@@ -18,6 +62,11 @@ pub const marks: List<Text> = ["?", "*"]
 
 // Takes a sighting as a speller read it. Returns none if a hidden stretch has something below it.
 pub inline fn pattern_of(symbols: Code) -> Pattern? {
+  claim if result is some(seen) {
+    is_pattern_of(seen.on(0), code.left_leg(symbols))
+      and is_pattern_of(seen.on(1), code.right_leg(symbols))
+  } by bits
+
   unread = code.empty_slots(~symbols)
   stars = code.empty_slots(~symbols ^ 0x0101_0101_0101_0101)
   next = (stars >> 8) & 0x00ff_ffff_00ff_ffff
@@ -29,65 +78,176 @@ pub inline fn pattern_of(symbols: Code) -> Pattern? {
 // A form fits a sighting if it fits any of these. There's only one, unless a hidden stretch has
 // something below it, and then there's one for each number of bands that it could hide.
 pub fn parse(text: Str, names: Palette) -> List<Pattern> {
+  claim if succeeds { stand_for(result, text, names) }
+
   (left, right) = palette.split_legs(text)
-  lefts = parse_leg(left, names, first_slot: 0)
-  rights = parse_leg(right, names, first_slot: leg_slots)
-  lefts.flat_map(on_left => rights.map(on_right => Pattern {
-    colors: on_left.colors | on_right.colors,
-    unread: on_left.unread | on_right.unread,
-    hidden: on_left.hidden | on_right.hidden,
-  }))
+  (lefts, rights) = (parse_leg(left, names), parse_leg(right, names))
+  patterns = lefts.flat_map(on_left => rights.map(on_right => join(on_left, on_right)))
+  prove every seen in patterns { lefts.has(seen.on(0)) and rights.has(seen.on(1)) }
+  prove every on_left in lefts {
+    every on_right in rights { patterns.has(join(on_left, on_right)) }
+  }
+
+  proof legs_stand_for(patterns, lefts, rights, text, names)
+  patterns
+}
+
+// One leg of a pattern.
+pub data LegPattern { colors: Leg = 0, unread: Leg = 0, hidden: Leg = 0 }
+
+fn join(left: LegPattern, right: LegPattern) -> Pattern {
+  claim result.on(0) == left and result.on(1) == right by bits
+
+  Pattern {
+    colors: code.join(left.colors, right.colors),
+    unread: code.join(left.unread, right.unread),
+    hidden: code.join(left.hidden, right.hidden),
+  }
 }
 
 // The top `size` bands of a leg.
-data Top { size: BandCount, pattern: Pattern }
+data Top { size: BandCount, pattern: LegPattern }
 
-fn parse_leg(text: Str, names: Palette, first_slot: Int) -> List<Pattern> {
-  var tops: List<Top> = [Top { size: 0, pattern: Pattern {} }], is_below_hidden = false
-  if text != palette.bare_leg {
-    for word in text.split(',') {
-      if word == "*" {
-        is_below_hidden = true
-        continue
-      }
+fn parse_leg(text: Str, names: Palette) -> List<LegPattern> {
+  claim if succeeds { stand_for_leg(result, text, names) }
 
-      if is_below_hidden { tops = with_hidden_stretch(tops, first_slot) }
-      is_below_hidden = false
-      color = if word == "?" { none } else { some(names.color(word)) }
-      tops = tops.filter_map(top => top.with_band(color, first_slot))
+  if text == palette.bare_leg {
+    proof bare_leg_fits(names.size())
+    return [LegPattern {}]
+  }
+
+  (tops, is_below_hidden) = parse_tops(text, names)
+  if tops.is_empty() { fail palette.too_many_bands() }
+  patterns = tops.map(top => top.finished(is_below_hidden))
+  proof tops_stand_for(patterns, tops, is_below_hidden, text, names)
+  patterns
+}
+
+// Also returns whether the notes end with a hidden stretch.
+fn parse_tops(text: Str, names: Palette) -> (List<Top>, Bool) {
+  claim if succeeds { follow(result.0, result.1, text.parts(','), names) }
+
+  var tops: List<Top> = [Top { size: 0, pattern: LegPattern {} }], is_below_hidden = false
+  spec notes = text.parts(',')
+  spec var done = 0
+  proof no_notes_yet(names)
+  for word in text.split(',') {
+    invariant 0 <= done <= notes.size and _rest.remaining() == notes[done..]
+    invariant follow(tops, is_below_hidden, notes[..done], names)
+
+    prove notes[..done + 1] == notes[..done] + [word.bytes]
+    spec so_far = notes[..done]
+    spec done += 1
+    if word == "*" {
+      proof star_follows(tops, is_below_hidden, so_far, names)
+      is_below_hidden = true
+      continue
+    }
+
+    if is_below_hidden { tops = with_hidden_stretch(tops, proof_only(names.size())) }
+    is_below_hidden = false
+    color = if word == "?" { none } else { some(names.color(word)) }
+    longer = with_band(tops, color, proof_only(names.size()))
+    proof band_follows(tops, longer, color, so_far, word, names)
+    tops = longer
+  }
+
+  (tops, is_below_hidden)
+}
+
+fn with_hidden_stretch(tops: [Top], color_count: ProofOnly<Int>) -> List<Top> {
+  proved require are_valid(tops, color_count)
+  claim are_valid(result, color_count)
+  claim every leg: Leg {
+    every count in 0..5 {
+      if has_top(leg, count) { ends_at(result, leg, count) == ends_by(tops, leg, count) }
     }
   }
 
-  if tops.is_empty() { fail palette.too_many_bands() }
-  tops.map(top => {
-    var hidden: Code = 0
-    for slot in top.size..leg_slots { hidden = code.with_color(hidden, first_slot + slot, 0xff) }
-    if is_below_hidden { Pattern { ..top.pattern, hidden } } else { top.pattern }
-  })
-}
-
-fn with_hidden_stretch(tops: [Top], first_slot: Int) -> List<Top> {
   var longer = List<Top>()
-  for top in tops {
-    var next: Top? = top
-    while next is some(current) {
+  for done, top in tops {
+    invariant are_valid(longer, color_count)
+    invariant every leg: Leg {
+      every count in 0..5 {
+        if has_top(leg, count) {
+          ends_at(longer, leg, count) == ends_by(tops[..done], leg, count)
+        }
+      }
+    }
+
+    var current = top
+    loop {
+      invariant are_valid(longer, color_count)
+        and current.is_valid(color_count)
+        and top.size <= current.size
+      invariant every leg: Leg {
+        if has_top(leg, current.size) { current.fits(leg) == top.fits(leg) }
+      }
+
+      invariant every leg: Leg {
+        every count in 0..5 {
+          if has_top(leg, count) {
+            ends_at(longer, leg, count)
+              == (ends_by(tops[..done], leg, count)
+                or top.size <= count < current.size and top.fits(leg))
+          }
+        }
+      }
+
       _ = longer.push_unique(current)
-      next = current.with_band(none, first_slot)
+      if current.size == leg_slots { break }
+      current = current.with_band(none)
     }
   }
 
   longer
 }
 
-// Adds a band at the bottom, or returns none if the leg is full.
-fn Top.with_band(self, seen: Color?, first_slot: Int) -> Top? {
-  if @size == leg_slots { return none }
-  slot = first_slot + @size
+// Adds a band at the bottom of each, and drops those that are full.
+fn with_band(tops: [Top], seen: Color?, color_count: ProofOnly<Int>) -> List<Top> {
+  proved require are_valid(tops, color_count) and is_note(seen, color_count)
+  claim are_valid(result, color_count) and add_band(tops, result, seen)
+
+  var longer = List<Top>()
+  for done, top in tops {
+    invariant are_valid(longer, color_count) and add_band(tops[..done], longer, seen)
+
+    if top.size < leg_slots { longer.push(top.with_band(seen)) }
+  }
+
+  longer
+}
+
+fn Top.with_band(self, seen: Color?) -> Top {
+  require @size < leg_slots
+  claim result.size == @size + 1
+  claim every count: Int {
+    if @is_valid(count) and is_note(seen, count) { result.is_valid(count) }
+  }
+
+  claim every leg: Leg {
+    if @is_valid(255) and is_note(seen, 255) {
+      result.fits(leg) == (@fits(leg) and is_noted(band_at(leg, @size), seen))
+    }
+  }
+
   pattern = if seen is some(color) {
-    Pattern { ..@pattern, colors: code.with_color(@pattern.colors, slot, color) }
+    LegPattern { ..@pattern, colors: code.leg_with_color(@pattern.colors, @size, color) }
   } else {
-    Pattern { ..@pattern, unread: code.with_color(@pattern.unread, slot, 0xff) }
+    LegPattern { ..@pattern, unread: code.leg_with_color(@pattern.unread, @size, 0xff) }
   }
 
   Top { size: @size + 1, pattern }
+}
+
+fn Top.finished(self, is_below_hidden: Bool) -> LegPattern {
+  claim result.colors == @pattern.colors and result.unread == @pattern.unread
+  claim every at in 0..4 {
+    band_at(result.hidden, at) == if is_below_hidden and at >= @size { 0xff } else { 0 }
+  } by bits
+
+  LegPattern {
+    ..@pattern,
+    hidden: if is_below_hidden { u32(u64(0xffff_ffff) >> (8 * @size)) } else { 0 },
+  }
 }
