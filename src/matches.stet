@@ -2,10 +2,10 @@
 part proofs/matches
 
 import sorted/numbers
-import ./code { Code, Slot, color_at, slot_count }
+import ./code { Code, Color, Height, Leg, Slot, band_at, color_at, no_band, slot_count }
 import ./labels { Bird }
 import ./mishaps { Confusions }
-import ./sighting { Pattern }
+import ./sighting { LegPattern, Pattern }
 
 // A set of reasons why a bird fits, with a bit for each.
 pub type Fit = u32
@@ -16,7 +16,23 @@ pub const swapped = 2 * slot_count
 pub const as_banded = swapped + 1
 pub const reason_count = as_banded + 1
 
+pub type Reason = Int where 0 <= it < reason_count
+
 pub inline fn only(reason: Int) -> Fit { u32(1) << reason }
+
+// What each reason means. A bird that fits as banded needs no misreading to explain it.
+pub spec fn is_reason(reason: Int, worn: Code, seen: Pattern, confusions: Confusions) -> Bool {
+  opaque
+  if reason == as_banded { return seen.fits(worn) }
+  if reason == swapped { return seen.fits(code.with_legs_swapped(worn)) }
+  if reason < 0 or reason >= reason_count { return false }
+  slot = reason % slot_count
+  if color_at(worn, slot) == no_band { return false }
+  if reason >= first_lost { return seen.fits(code.without_band(worn, slot)) }
+  not seen.fits(worn) and any read in confusions.readings_of(color_at(worn, slot)) {
+    seen.fits(code.with_color(worn, slot, read))
+  }
+}
 
 // The bird is in the high bits, so that matches sort into the register's order.
 pub type Match = u64
@@ -92,28 +108,100 @@ pub inline fn sort_and_merge(edit matches: [Match]) -> Size {
 // Takes the reasons that were found when some colors couldn't be told apart, and returns the real
 // ones. A bird that seemed to fit as banded may turn out to have been misread.
 pub fn recheck(rough: Fit, worn: Code, seen: Pattern, confusions: Confusions) -> Fit {
+  claim result < 1 << reason_count
+  claim if seen.is_valid(255) and has_right_bands(rough, worn, seen) {
+    every reason in 0..18 {
+      has_reason(result, reason)
+        == (suggests(rough, reason) and is_reason(reason, worn, seen, confusions))
+    }
+  }
+
+  whole = if keeps_all_bands(rough) { recheck_whole(worn, seen, confusions) } else { 0 }
+  moved = recheck_moved(rough, worn, seen)
+  prove (whole | moved) < 1 << reason_count by bits
+  prove every reason in 0..18 {
+    has_reason(whole | moved, reason) == (has_reason(whole, reason) or has_reason(moved, reason))
+  } by bits
+
+  whole | moved
+}
+
+// The bird fits as banded, or with a band misread.
+pub inline fn keeps_all_bands(fit: Fit) -> Bool {
+  fit & (only(as_banded) | (only(first_lost) - 1)) != 0
+}
+
+inline fn recheck_whole(worn: Code, seen: Pattern, confusions: Confusions) -> Fit {
+  spec has_unread_bands = seen.is_valid(255) and code.empty_slots(worn) & seen.unread == 0
+  claim result < 1 << reason_count
+  claim if has_unread_bands {
+    every reason in 0..18 {
+      has_reason(result, reason) == (is_whole(reason) and is_reason(reason, worn, seen, confusions))
+    }
+  }
+
+  differences = (worn & seen.known()) ^ seen.colors
+  proof {
+    if has_unread_bands { what_differences_say(worn, seen, confusions) }
+    one_reason_each()
+  }
+
+  if differences == 0 { return only(as_banded) }
+  slot = differences.leading_zeros() / 8
+  is_misread = code.with_color(differences, slot, 0) == 0
+    and confusions.readings_of(color_at(worn, slot)).has(color_at(seen.colors, slot))
+  if is_misread { only(first_misread + slot) } else { 0 }
+}
+
+// Keeps each loss, and the swap, if it fits.
+inline fn recheck_moved(rough: Fit, worn: Code, seen: Pattern) -> Fit {
+  claim result < 1 << reason_count
+  claim every reason in 0..18 {
+    has_reason(result, reason)
+      == (has_reason(rough, reason)
+        and if reason == swapped {
+          seen.fits(code.with_legs_swapped(worn))
+        } else {
+          not is_whole(reason) and seen.fits(code.without_band(worn, reason - first_lost))
+        })
+  }
+
   var fit: Fit = 0
-  if rough & (only(as_banded) | (only(first_lost) - 1)) != 0 {
-    differences = (worn & seen.known()) ^ seen.colors
-    if differences == 0 {
-      fit = only(as_banded)
-    } else {
-      slot = differences.leading_zeros() / 8
-      if code.with_color(differences, slot, 0) == 0
-          and confusions.readings_of(color_at(worn, slot)).has(color_at(seen.colors, slot)) {
-        fit = only(first_misread + slot)
-      }
-    }
-  }
-
+  proof one_reason_each()
   for slot in 0..slot_count {
-    if rough & only(first_lost + slot) != 0 and seen.fits(code.without_band(worn, slot)) {
-      fit |= only(first_lost + slot)
+    invariant fit < 1 << reason_count
+    invariant every reason in 0..18 {
+      has_reason(fit, reason)
+        == (first_lost <= reason < first_lost + slot
+          and has_reason(rough, reason)
+          and seen.fits(code.without_band(worn, reason - first_lost)))
+    }
+
+    if has(rough, first_lost + slot) and seen.fits(code.without_band(worn, slot)) {
+      fit = with_reason(fit, first_lost + slot)
     }
   }
 
-  if rough & only(swapped) != 0 and seen.fits(code.with_legs_swapped(worn)) { fit |= only(swapped) }
+  if has(rough, swapped) and seen.fits(code.with_legs_swapped(worn)) {
+    fit = with_reason(fit, swapped)
+  }
+
   fit
+}
+
+inline fn has(fit: Fit, reason: Reason) -> Bool {
+  claim result == has_reason(fit, reason) by bits
+
+  fit & only(reason) != 0
+}
+
+inline fn with_reason(fit: Fit, reason: Reason) -> Fit {
+  claim (result < 1 << reason_count) == (fit < 1 << reason_count) by bits
+  claim every other in 0..18 {
+    has_reason(result, other) == (has_reason(fit, other) or other == reason)
+  } by bits
+
+  fit | only(reason)
 }
 
 // Losing either of two equal bands in a row gives the same form. This blames the lower one.

@@ -38,7 +38,7 @@ pub spec fn Confusions.is_form(self, form: Code, worn: Code) -> Bool {
     or any slot in 0..slot_count { @is_damaged_at(form, worn, slot) }
 }
 
-spec fn Confusions.is_damaged_at(self, form: Code, worn: Code, slot: Slot) -> Bool {
+pub spec fn Confusions.is_damaged_at(self, form: Code, worn: Code, slot: Slot) -> Bool {
   color_at(worn, slot) != no_band
     and (form == code.without_band(worn, slot)
       or any read in @read_as[color_at(worn, slot)] { form == code.with_color(worn, slot, read) })

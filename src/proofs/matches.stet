@@ -69,3 +69,222 @@ proof fn merge_goes_on(done: [Match], last: Match, sorted: [Match], at: Int) {
     }
   }
 }
+
+pub proof fn one_reason_each() {
+  claim every reason in 0..18 {
+    not has_reason(0, reason) and 0 < only(reason) < 1 << reason_count
+  } by bits
+
+  claim every reason in 0..18 {
+    every other in 0..18 { has_reason(only(reason), other) == (other == reason) }
+  } by bits
+}
+
+pub spec fn is_whole(reason: Int) -> Bool { reason < first_lost or reason == as_banded }
+
+// A fit that was found by digits calls for this reason to be checked.
+pub spec fn suggests(rough: Fit, reason: Int) -> Bool {
+  if is_whole(reason) { keeps_all_bands(rough) } else { has_reason(rough, reason) }
+}
+
+// Digits don't tell all colors apart, but they do tell a band from an empty slot.
+pub spec fn has_right_bands(rough: Fit, worn: Code, seen: Pattern) -> Bool {
+  (not keeps_all_bands(rough) or code.empty_slots(worn) & seen.unread == 0) and every slot in 0..8 {
+    not has_reason(rough, first_lost + slot) or color_at(worn, slot) != no_band
+  }
+}
+
+pub proof fn what_keeps_all_bands(fit: Fit) {
+  claim keeps_all_bands(fit)
+    == any reason in 0..18 { is_whole(reason) and has_reason(fit, reason) } by bits
+}
+
+proof fn what_differences_say(worn: Code, seen: Pattern, confusions: Confusions) {
+  require seen.is_valid(255), code.empty_slots(worn) & seen.unread == 0
+
+  spec differences = (worn & seen.known()) ^ seen.colors
+  claim is_reason(as_banded, worn, seen, confusions) == (differences == 0)
+  claim every slot in 0..8 {
+    is_reason(slot, worn, seen, confusions)
+      == (differences != 0
+        and slot == differences.leading_zeros() / 8
+        and code.with_color(differences, slot, 0) == 0
+        and confusions.readings_of(color_at(worn, slot)).has(color_at(seen.colors, slot)))
+  } by {
+    unfold is_reason(slot, worn, seen, confusions)
+    prove seen.fits(worn) == (differences == 0) by bits
+    prove every read in confusions.readings_of(color_at(worn, slot)) {
+      differences == 0
+        or seen.fits(code.with_color(worn, slot, read))
+          == (slot == differences.leading_zeros() / 8
+            and code.with_color(differences, slot, 0) == 0
+            and read == color_at(seen.colors, slot))
+    } by {
+      one_difference(worn, seen, slot, read)
+    }
+  }
+
+  unfold is_reason(as_banded, worn, seen, confusions)
+  prove seen.fits(worn) == (differences == 0) by bits
+}
+
+proof fn one_difference(worn: Code, seen: Pattern, slot: Slot, read: Color) {
+  require seen.on(0).has_whole_masks(),
+    seen.on(1).has_whole_masks(),
+    code.empty_slots(worn) & seen.unread == 0,
+    read != no_band
+
+  spec differences = (worn & seen.known()) ^ seen.colors
+  claim differences == 0
+    or seen.fits(code.with_color(worn, slot, read))
+      == (slot == differences.leading_zeros() / 8
+        and code.with_color(differences, slot, 0) == 0
+        and read == color_at(seen.colors, slot))
+
+  spec form = code.with_color(worn, slot, read)
+  fits_by_slot(form, seen)
+  fits_by_slot(worn, seen)
+  only_slot(differences, slot)
+  prove every at in 0..8 {
+    at == slot or is_same_at(form, seen, at) == is_same_at(worn, seen, at)
+  }
+}
+
+spec fn is_same_at(form: Code, seen: Pattern, at: Slot) -> Bool {
+  color_at(seen.unread, at) != 0
+    or color_at(seen.hidden, at) != 0
+    or color_at(form, at) == color_at(seen.colors, at)
+}
+
+proof fn fits_by_slot(form: Code, seen: Pattern) {
+  require seen.on(0).has_whole_masks(), seen.on(1).has_whole_masks()
+
+  spec differences = (form & seen.known()) ^ seen.colors
+  claim every at in 0..8 {
+    (color_at(differences, at) == 0) == is_same_at(form, seen, at)
+  } by bits
+
+  claim (code.empty_slots(form) & seen.unread == 0) == every at in 0..8 {
+    color_at(seen.unread, at) == 0 or color_at(form, at) != no_band
+  } by bits
+
+  claim (form & seen.known() == seen.colors)
+    == every at in 0..8 { is_same_at(form, seen, at) } by bits
+}
+
+proof fn only_slot(differences: u64, slot: Slot) {
+  claim (code.with_color(differences, slot, 0) == 0)
+    == every at in 0..8 { at == slot or color_at(differences, at) == 0 } by bits
+  claim differences == 0
+    or code.with_color(differences, slot, 0) != 0
+    or (slot == differences.leading_zeros() / 8 and color_at(differences, slot) != 0) by bits
+}
+
+// A bird has some reason just if it has a form that fits.
+pub proof fn reasons_are_forms(worn: Code, seen: Pattern, confusions: Confusions) {
+  claim (any reason in 0..reason_count { is_reason(reason, worn, seen, confusions) })
+    == any form: Code { confusions.is_form(form, worn) and seen.fits(form) }
+
+  prove every form: Code {
+    if confusions.is_form(form, worn) and seen.fits(form) {
+      any reason in 0..reason_count { is_reason(reason, worn, seen, confusions) }
+    }
+  } by {
+    unfold is_reason(as_banded, worn, seen, confusions)
+    unfold is_reason(swapped, worn, seen, confusions)
+    prove every slot in 0..slot_count {
+      if confusions.is_damaged_at(form, worn, slot) {
+        is_reason(as_banded, worn, seen, confusions)
+          or is_reason(slot, worn, seen, confusions)
+          or is_reason(first_lost + slot, worn, seen, confusions)
+      }
+    } by {
+      unfold is_reason(slot, worn, seen, confusions)
+      unfold is_reason(first_lost + slot, worn, seen, confusions)
+    }
+  }
+
+  prove every reason in 0..reason_count {
+    if is_reason(reason, worn, seen, confusions) {
+      any form: Code { confusions.is_form(form, worn) and seen.fits(form) }
+    }
+  } by {
+    unfold is_reason(reason, worn, seen, confusions)
+    spec slot = reason % slot_count
+    prove confusions.is_form(worn, worn) and confusions.is_form(code.with_legs_swapped(worn), worn)
+    if color_at(worn, slot) != no_band {
+      prove confusions.is_damaged_at(code.without_band(worn, slot), worn, slot)
+      prove confusions.is_form(code.without_band(worn, slot), worn)
+      prove every read in confusions.readings_of(color_at(worn, slot)) {
+        confusions.is_form(code.with_color(worn, slot, read), worn)
+      } by {
+        prove confusions.is_damaged_at(code.with_color(worn, slot, read), worn, slot)
+      }
+    }
+  }
+}
+
+pub spec fn fits_if_lost(seen: LegPattern, leg: Leg, at: Height) -> Bool {
+  band_at(leg, at) != no_band and seen.fits(code.leg_without_band(leg, at))
+}
+
+pub spec fn fits_if_misread(
+  seen: LegPattern,
+  leg: Leg,
+  at: Height,
+  confusions: Confusions,
+) -> Bool {
+  not seen.fits(leg) and any read in confusions.readings_of(band_at(leg, at)) {
+    seen.fits(code.leg_with_color(leg, at, read))
+  }
+}
+
+// Each reason, a leg at a time.
+pub proof fn reasons_by_leg(worn: Code, seen: Pattern, confusions: Confusions, at: Height) {
+  require seen.is_valid(255)
+
+  spec (left, right) = (code.left_leg(worn), code.right_leg(worn))
+  spec (on_left, on_right) = (seen.on(0), seen.on(1))
+  claim is_reason(as_banded, worn, seen, confusions)
+    == (on_left.fits(left) and on_right.fits(right))
+  claim is_reason(swapped, worn, seen, confusions) == (on_left.fits(right) and on_right.fits(left))
+  claim is_reason(first_lost + at, worn, seen, confusions)
+    == (on_right.fits(right) and fits_if_lost(on_left, left, at))
+  claim is_reason(first_lost + 4 + at, worn, seen, confusions)
+    == (on_left.fits(left) and fits_if_lost(on_right, right, at))
+  claim is_reason(at, worn, seen, confusions)
+    == (on_right.fits(right) and fits_if_misread(on_left, left, at, confusions))
+  claim is_reason(4 + at, worn, seen, confusions)
+    == (on_left.fits(left) and fits_if_misread(on_right, right, at, confusions))
+
+  unfold is_reason(as_banded, worn, seen, confusions)
+  unfold is_reason(swapped, worn, seen, confusions)
+  unfold is_reason(first_lost + at, worn, seen, confusions)
+  unfold is_reason(first_lost + 4 + at, worn, seen, confusions)
+  unfold is_reason(at, worn, seen, confusions)
+  unfold is_reason(4 + at, worn, seen, confusions)
+  code.join_of_legs(worn)
+  code.slots_by_leg(worn, at, 0)
+  joined_legs_fit(seen, left, right)
+  joined_legs_fit(seen, right, left)
+  joined_legs_fit(seen, code.leg_without_band(left, at), right)
+  joined_legs_fit(seen, left, code.leg_without_band(right, at))
+  prove every read: Color {
+    seen.fits(code.with_color(worn, at, read))
+        == (on_left.fits(code.leg_with_color(left, at, read)) and on_right.fits(right))
+      and seen.fits(code.with_color(worn, at + 4, read))
+        == (on_left.fits(left) and on_right.fits(code.leg_with_color(right, at, read)))
+  } by {
+    code.slots_by_leg(worn, at, read)
+    joined_legs_fit(seen, code.leg_with_color(left, at, read), right)
+    joined_legs_fit(seen, left, code.leg_with_color(right, at, read))
+  }
+}
+
+proof fn joined_legs_fit(seen: Pattern, left: Leg, right: Leg) {
+  require seen.is_valid(255)
+  claim seen.fits(code.join(left, right)) == (seen.on(0).fits(left) and seen.on(1).fits(right))
+
+  code.legs_of_join(left, right)
+  sighting.fits_by_leg(seen, code.join(left, right))
+}
