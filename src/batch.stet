@@ -43,6 +43,14 @@ pub fn Desk.new(resolver: Resolver) -> Desk { Desk { scratch: resolver.new_scrat
 // A sighting that's from `start` to `end` of the text, and whose matches stop at `found_end`.
 data Query { seen: Pattern, start: Size, end: Size, next_line: Size, found_end: Size = 0 }
 
+// Each query's pattern means what its text says.
+spec fn are_read_from(queries: [Query], text: [u8], resolver: Resolver) -> Bool {
+  every query in queries {
+    query.start <= query.end <= text.size
+      and sighting.stand_for([query.seen], text[query.start..query.end], resolver.palette)
+  }
+}
+
 // Replaces the answers with those for the lines from `start` to `end`. It stops early once they
 // weigh `enough`, and returns how far it got. Any text after `end` is only looked at, but
 // the last lines are read faster if there's some.
@@ -99,12 +107,17 @@ simd fn read_queries(
   end: Size,
   edit queries: List<Query>,
 ) {
+  claim are_read_from(queries, text, resolver)
+
   queries.clear()
   var at = start
   while at < end and queries.size < max_lines {
+    invariant are_read_from(queries, text, resolver)
+
     (symbols, word_end, next_line) = resolver.speller.read_last_word(text, at) else break
     seen = sighting.pattern_of(symbols) else break
     if next_line > end { break }
+    proof sighting.symbols_stand_for(seen, symbols, text[at..word_end], resolver.palette)
     queries.push(Query { seen, start: at, end: word_end, next_line })
     at = next_line
   }
@@ -117,8 +130,12 @@ simd fn find_entries(
   edit probes: List<Probe>,
   edit found: List<Match>,
 ) {
+  proved require every query in queries { query.seen.is_valid(resolver.index.color_count) }
+
   found.clear()
   for at in 0..queries.size {
+    invariant every query in queries { query.seen.is_valid(resolver.index.color_count) }
+
     if queries.get(at + fetch_ahead) is some(later) { resolver.index.prefetch(later.seen) }
     resolver.index.add_entries(queries[at].seen, edit probes, edit found)
     queries[at].found_end = found.size

@@ -20,12 +20,19 @@ pub type BandCount = Int where 0 <= it <= leg_slots
 // A place for a band on one leg, from the top down.
 pub type Height = Int where 0 <= it < leg_slots
 
+// 0 for the left leg, and 1 for the right.
+pub type Side = Int where 0 <= it <= 1
+
 pub type Leg = u32
 pub type Code = u64
 
 pub inline fn join(left: Leg, right: Leg) -> Code { (u64(left) << 32) | u64(right) }
 pub inline fn left_leg(code: Code) -> Leg { u32(code >> 32) }
 pub inline fn right_leg(code: Code) -> Leg { u32.wrap(code) }
+
+pub inline fn leg_on(code: Code, side: Side) -> Leg {
+  if side == 0 { left_leg(code) } else { right_leg(code) }
+}
 
 // Packs a leg's colors, which are listed from the top down.
 pub fn pack_leg(colors: [Color]) -> Leg {

@@ -2,19 +2,28 @@
 //
 // Only the codes as they were banded are stored, in a row for each of their legs. A mishap leaves
 // one leg as it was, so a search goes through a few rows, and judges the other legs in them.
-import ./code { leg_slots }
-import ./labels { Labels }
-import ./matches { Fit, Match, match_of, only }
+part probes, proofs/index, proofs/probes
+
+import masks
+import ./code { Code, Height, Leg, Side, band_at, leg_on, leg_slots }
+import ./labels { Bird, Labels }
+import ./matches {
+  Fit, Match, Reason, all_have_reasons, fit_of, gives, has_number, has_reason, is_reason, match_of,
+  number_in, only,
+}
 import ./mishaps { Confusions }
-import ./rows { Rows, Side, Wearer, digits_of, pack, row_of }
-import ./sighting { Pattern }
+import ./palette { Palette }
+import ./rows { Rows, Wearer, digits_of, key_for, pack, row_of }
+import ./sighting { LegPattern, Pattern }
 import ./verdicts {
-  Judge, Judges, Key, Legs, Marks, Row, fits_if_damaged, fits_unchanged, meanings,
+  Judge, Judges, Key, Legs, Marks, Row, digit_at, explains, fits_if_damaged, fits_unchanged,
+  key_fits, mark_at, meaning, verdict_by,
 }
 
 pub type Index {
   pub readonly birds: Labels,
   pub readonly confusions: Confusions,
+  pub readonly color_count: Size,
   judges: Judges,
   digit_count: Int where 0 <= it <= verdicts.max_digit,
   has_shared_digits: Bool,
@@ -24,6 +33,16 @@ pub type Index {
   keys: Legs,
   all_keys: Row,
 }
+  claim @digit_count == min(@color_count, verdicts.max_digit)
+    and @has_shared_digits == (@color_count > verdicts.max_digit)
+  claim @confusions.are_within(@color_count)
+    and verdicts.lists_misreads(@judges.misread_from, @color_count, @confusions)
+  claim are_rows_of(@rows, @birds) and have_colors(@birds, @color_count)
+  claim every bird in @birds.all {
+    every side in 0..2 {
+      is_worn(key_of(@birds, bird, side), @digit_count, @max_bands, @keys, @all_keys)
+    }
+  }
 
 // The birds may be listed in any number of parts.
 pub fn Index.new(
@@ -32,20 +51,40 @@ pub fn Index.new(
   take birds: Labels,
   parts: [List<Wearer>],
 ) -> Index {
-  var all_bands: Key = 0
-  for part in parts {
-    for wearer in part { all_bands |= wearer.left | wearer.right }
+  proved require confusions.are_within(color_count)
+    and have_colors(birds, color_count)
+    and birds.are_listed_in(parts)
+  claim identical(result.birds, old birds)
+    and result.confusions == confusions
+    and result.color_count == color_count
+
+  max_bands = most_bands(parts)
+  filled = Rows.new(parts, 1 << (4 * max_bands))
+  (keys, all_keys) = row_of_keys(filled.used_keys())
+  prove are_rows_of(filled, birds)
+  prove every bird in birds.all {
+    every side in 0..2 {
+      is_worn(
+        key_of(birds, bird, side),
+        min(color_count, verdicts.max_digit),
+        max_bands,
+        keys,
+        all_keys,
+      )
+    }
+  } by {
+    spec wearer = wearer_for(birds, bird)
+    prove rows.is_among(wearer, parts)
+      and filled.has(wearer, side)
+      and wearer.key_on(side) == key_of(birds, bird, side)
+    prove has_at_most(wearer.key_on(side), max_bands)
+    key_has_digits(leg_on(birds.worn(bird), side), color_count)
   }
 
-  max_bands = (16 - all_bands.leading_zeros()).ceil_div(4)
-  filled = Rows.new(parts, 1 << (4 * max_bands))
-  used_keys = filled.used_keys()
-  all_keys = Row { start: 0, end: used_keys.size }
-  var keys = Legs.new(used_keys.size)
-  for at, key in used_keys { keys.set(all_keys, at, key) }
   Index {
     birds,
     confusions,
+    color_count,
     judges: Judges.new(color_count, confusions),
     digit_count: min(color_count, verdicts.max_digit),
     has_shared_digits: color_count > verdicts.max_digit,
@@ -56,8 +95,54 @@ pub fn Index.new(
   }
 }
 
+// The most bands on any leg.
+fn most_bands(parts: [List<Wearer>]) -> code.BandCount {
+  claim every part in parts {
+    every wearer in part {
+      has_at_most(wearer.left, result) and has_at_most(wearer.right, result)
+    }
+  }
+
+  var highest: Key = 0
+  for done, part in parts {
+    invariant every earlier in parts[..done] {
+      every wearer in earlier { max(wearer.left, wearer.right) <= highest }
+    }
+
+    for at, wearer in part {
+      invariant every earlier in parts[..done] {
+        every other in earlier { max(other.left, other.right) <= highest }
+      }
+
+      invariant every other in part[..at] { max(other.left, other.right) <= highest }
+
+      highest = max(highest, max(wearer.left, wearer.right))
+    }
+  }
+
+  bands = (16 - highest.leading_zeros()).ceil_div(4)
+  prove every key: Key { key > highest or has_at_most(key, bands) } by bits
+  bands
+}
+
+fn row_of_keys(used: [Key]) -> (Legs, Row) {
+  claim every key in used { has_key(result.0, result.1, key) }
+
+  row = Row { start: 0, end: used.size }
+  var keys = Legs.new(used.size)
+  for at, key in used {
+    invariant every done in 0..at { keys.key_in(row, done) == used[done] }
+
+    keys.set(row, at, key)
+  }
+
+  (keys, row)
+}
+
 // Returns a match for each bird that fits any of the patterns, in the register's order.
 pub fn Index.find(self, patterns: [Pattern]) -> List<Match> {
+  proved require every seen in patterns { seen.is_valid(@color_count) }
+
   var found = List<Match>(), probes = List<Probe>()
   for seen in patterns {
     start = found.size
@@ -93,35 +178,6 @@ fn Index.recheck(self, seen: Pattern, edit found: [Match]) -> Size {
   count
 }
 
-// What was seen of one leg.
-data SeenLeg {
-  marks: Marks,
-  key: Key,   // It has 0 in the open slots.
-  open: u32,  // A bit for each slot that could have any color.
-  color_count: Int,
-}
-
-inline fn Index.seen_leg(self, seen: Pattern, side: Side) -> SeenLeg {
-  shift = 32 - 32 * side
-  colors = u32.wrap(seen.colors >> shift)
-  digits = if @has_shared_digits { digits_of(colors) } else { colors.swap_bytes() }
-  unread = u32.wrap(seen.unread >> shift).swap_bytes() & 0x1010_1010
-  hidden = u32.wrap(seen.hidden >> shift).swap_bytes() & 0x1111_1111
-  worn_slots = u32((u64(1) << (8 * @max_bands)) - 1)
-  SeenLeg {
-    marks: digits | unread | hidden,
-    key: pack(digits),
-    open: (unread | (hidden & worn_slots)) & 0x1010_1010,
-    color_count: ((digits + 0x0f0f_0f0f) & 0x1010_1010).count_ones(),
-  }
-}
-
-// A key whose rows are worth a search. It's packed like a match, with the key where the bird would
-// be.
-pub type Probe = Match
-
-inline fn key_of(probe: Probe) -> Key { u16(probe >> matches.reason_count) }
-
 // Adds matches in no order, which have an entry where the bird would be. A bird may have several.
 // The probes are scratch space.
 pub simd fn Index.add_entries(
@@ -130,61 +186,108 @@ pub simd fn Index.add_entries(
   edit probes: List<Probe>,
   edit found: List<Match>,
 ) {
+  proved require seen.is_valid(@color_count)
+  claim (old found).is_prefix_of(found) and @are_entries_for(found[old found.size..], seen)
+
   (left, right) = (@seen_leg(seen, 0), @seen_leg(seen, 1))
 
   // The leg that more is known of has fewer birds in its rows.
   side = Int(right.color_count > left.color_count)
   (anchor, other) = if side == 0 { (left, right) } else { (right, left) }
 
-  // First come the birds on which that leg was seen as it is.
+  // First come the birds on which that leg was seen as it is. On the rest it's damaged.
   other_judge = @judges.judge_for(other.marks)
+  @add_with_whole_anchor(anchor, other, side, other_judge, edit probes, edit found)
+  spec (middle, first) = (found.size, found[old found.size..])
+  @add_with_damaged_anchor(anchor, other, side, other_judge, edit probes, edit found)
+  prove found[old found.size..] == first + found[middle..]
+  proof both_searches_suffice(self, seen, side, first, found[middle..])
+}
+
+inline fn Index.add_with_whole_anchor(
+  self,
+  anchor: SeenLeg,
+  other: SeenLeg,
+  side: Side,
+  other_judge: Judge,
+  edit probes: List<Probe>,
+  edit found: List<Match>,
+) {
+  proved require anchor.is_valid(@max_bands) and @judges.is_judge_for(other_judge, other.marks)
+  claim (old found).is_prefix_of(found)
+    and @has_whole_anchors(found[old found.size..], anchor.marks, other.marks, side)
+
   @list_keys(anchor, edit probes)
-  for probe in probes {
-    @scan_row(
-      key_of(probe),
-      side,
-      other_judge,
-      verdict => verdict != 0,
-      verdict => meanings[1 - side][verdict],
-      edit found,
-    )
-    @scan_row(
-      key_of(probe),
-      1 - side,
-      other_judge,
-      fits_unchanged,
-      _ => only(matches.swapped),
-      edit found,
-    )
+  proof {
+    probes_find_whole_legs(self, probes, anchor.marks)
+    matches.one_reason_each()
   }
 
-  // On the rest it's damaged, and the other leg is as it was. Either one's rows would find them.
+  @scan_rows(
+    probes,
+    side,
+    other_judge,
+    verdict => verdict != 0,
+    (_, verdict) => meaning(verdict, 1 - side),
+    edit found,
+  )
+  spec (middle, in_place) = (found.size, found[old found.size..])
+  @scan_rows(
+    probes,
+    1 - side,
+    other_judge,
+    fits_unchanged,
+    (_, _) => only(matches.swapped),
+    edit found,
+  )
+  prove found[old found.size..] == in_place + found[middle..]
+  proof entries_join(self, in_place, found[middle..])
+}
+
+// The other leg is as it was, so either one's rows would find these birds.
+inline fn Index.add_with_damaged_anchor(
+  self,
+  anchor: SeenLeg,
+  other: SeenLeg,
+  side: Side,
+  other_judge: Judge,
+  edit probes: List<Probe>,
+  edit found: List<Match>,
+) {
+  proved require anchor.is_valid(@max_bands)
+    and other.is_valid(@max_bands)
+    and @judges.is_judge_for(other_judge, other.marks)
+  claim (old found).is_prefix_of(found)
+    and @has_damaged_anchors(found[old found.size..], anchor.marks, other.marks, side)
+
   anchor_judge = @judges.judge_for(anchor.marks)
   if other.color_count + 1 >= anchor.color_count
       and (other.open == 0 or anchor.open != 0 or anchor.color_count < @max_bands) {
     @list_keys(other, edit probes)
-    for probe in probes {
-      @scan_row(
-        key_of(probe),
-        1 - side,
-        anchor_judge,
-        fits_if_damaged,
-        verdict => meanings[side][verdict],
-        edit found,
-      )
+    proof {
+      probes_find_whole_legs(self, probes, other.marks)
+      only_damage_explains_more(side)
     }
+
+    @scan_rows(
+      probes,
+      1 - side,
+      anchor_judge,
+      fits_if_damaged,
+      (_, verdict) => meaning(verdict, side),
+      edit found,
+    )
   } else {
     @list_damaged_keys(anchor, side, anchor_judge, edit probes)
-    for probe in probes {
-      @scan_row(
-        key_of(probe),
-        side,
-        other_judge,
-        fits_unchanged,
-        _ => matches.fit_of(probe),
-        edit found,
-      )
+    prove every probe in probes {
+      every reason in 0..18 {
+        has_reason(fit_of(probe), reason) == has_reason(probe, reason)
+      }
+    } by {
+      matches.reasons_are_in_fit(probe)
     }
+
+    @scan_rows(probes, side, other_judge, fits_unchanged, (probe, _) => fit_of(probe), edit found)
   }
 }
 
@@ -198,6 +301,58 @@ inline fn Index.prefetch_rows(self, key: Key) {
   if @rows.starts.get(row_of(key, 0)) is some(start) { @rows.other_legs.prefetch<4>(start) }
 }
 
+// Goes through each probe's row on this side, and judges the other legs in it.
+inline fn Index.scan_rows(
+  self,
+  probes: [Probe],
+  side: Side,
+  judge: Judge,
+  is_wanted: fn(u8) -> Bool,
+  fit_for: fn(Probe, u8) -> Fit,
+  edit found: List<Match>,
+) {
+  proved require every probe in probes {
+    every verdict: u8 {
+      fit_for(probe, verdict) < 1 << matches.reason_count
+        and (fit_for(probe, verdict) != 0 or not is_wanted(verdict))
+    }
+  }
+
+  claim (old found).is_prefix_of(found) and all_have_reasons(found[old found.size..])
+  claim every bird: Bird {
+    spec verdict = verdict_by(judge, key_of(@birds, bird, 1 - side))
+    every reason in 0..18 {
+      @entries_give(found[old found.size..], bird, reason)
+        == (@birds.all.has(bird) and is_wanted(verdict) and any probe in probes {
+          number_in(probe) == key_of(@birds, bird, side)
+            and has_reason(fit_for(probe, verdict), reason)
+        })
+    }
+  }
+
+  spec var added = List<Match>()
+  for done, probe in probes {
+    invariant found == old found + added and all_have_reasons(added)
+    invariant every bird: Bird {
+      spec verdict = verdict_by(judge, key_of(@birds, bird, 1 - side))
+      every reason in 0..18 {
+        @entries_give(added, bird, reason)
+          == (@birds.all.has(bird) and is_wanted(verdict) and any i in 0..done {
+            number_in(probes[i]) == key_of(@birds, bird, side)
+              and has_reason(fit_for(probes[i], verdict), reason)
+          })
+      }
+    }
+
+    spec size = found.size
+    @scan_row(key_in(probe), side, judge, is_wanted, verdict => fit_for(probe, verdict), edit found)
+    proof entries_join(self, added, found[size..])
+    spec added = added + found[size..]
+  }
+
+  prove found[old found.size..] == added
+}
+
 inline fn Index.scan_row(
   self,
   key: Key,
@@ -207,6 +362,23 @@ inline fn Index.scan_row(
   fit_for: fn(u8) -> Fit,
   edit found: List<Match>,
 ) {
+  proved require every verdict: u8 {
+    fit_for(verdict) < 1 << matches.reason_count
+      and (fit_for(verdict) != 0 or not is_wanted(verdict))
+  }
+
+  claim (old found).is_prefix_of(found) and all_have_reasons(found[old found.size..])
+  claim every bird: Bird {
+    spec verdict = verdict_by(judge, key_of(@birds, bird, 1 - side))
+    every reason in 0..18 {
+      @entries_give(found[old found.size..], bird, reason)
+        == (@birds.all.has(bird)
+          and key_of(@birds, bird, side) == key
+          and is_wanted(verdict)
+          and has_reason(fit_for(verdict), reason))
+    }
+  }
+
   row = @rows.row(row_of(key, side))
   @rows.other_legs.scan(
     row,
@@ -216,78 +388,28 @@ inline fn Index.scan_row(
     entry => @rows.wearers.prefetch(entry),
     edit found,
   )
-}
 
-// Replaces the probes with the key of each worn leg that fits as it is. Some may have no row.
-inline fn Index.list_keys(self, seen: SeenLeg, edit probes: List<Probe>) {
-  probes.clear()
-  if seen.open == 0 {
-    probes.push(match_of(seen.key, only(matches.as_banded)))
-  } else if seen.open.is_power_of_two() {
-    slot = seen.open.trailing_zeros() / 8
-    first = Int(verdicts.mark_at(seen.marks, slot) == verdicts.unread)
-    for digit in first..@digit_count + 1 {
-      key = seen.key | u16(digit << (4 * slot))
-      @prefetch_rows(key)
-      probes.push(match_of(key, only(matches.as_banded)))
+  spec added = found[old found.size..]
+  proof row_has_its_birds(self, key, side)
+  prove every one in added {
+    spec bird = @rows.wearers[number_in(one)]
+    spec verdict = verdict_by(judge, key_of(@birds, bird, 1 - side))
+    @birds.all.has(bird)
+      and key_of(@birds, bird, side) == key
+      and is_wanted(verdict)
+      and fit_of(one) == fit_for(verdict)
+      and every reason in 0..18 {
+        has_reason(one, reason) == has_reason(fit_for(verdict), reason)
+      }
+  } by {
+    prove added.has(one)
+    matches.reasons_are_in_fit(one)
+  }
+
+  prove every entry in row.start..row.end {
+    spec verdict = verdict_by(judge, @rows.other_legs.key_in(row, entry))
+    if is_wanted(verdict) {
+      any one in added { number_in(one) == entry }
     }
-  } else {
-    @scan_keys(
-      @judges.judge_for(seen.marks),
-      fits_unchanged,
-      _ => only(matches.as_banded),
-      edit probes,
-    )
-  }
-}
-
-// Replaces the probes with the key of each worn leg that fits if it's damaged, and the reasons why.
-inline fn Index.list_damaged_keys(
-  self,
-  seen: SeenLeg,
-  side: Side,
-  judge: Judge,
-  edit probes: List<Probe>,
-) {
-  probes.clear()
-  if seen.open != 0 {
-    return @scan_keys(judge, fits_if_damaged, verdict => meanings[side][verdict], edit probes)
-  }
-
-  // A bit for each digit in each slot that may have been misread.
-  var misreads: u64 = 0
-  for slot in 0..leg_slots {
-    misreads |= u64(@judges.misread_from[(seen.key >> (4 * slot)) & 15]) << (16 * slot)
-  }
-
-  while misreads != 0 {
-    (slot, digit) = (misreads.trailing_zeros() / 16, misreads.trailing_zeros() % 16)
-    misreads &= misreads - 1
-    key = seen.key & ~u16(15 << (4 * slot)) | u16(digit << (4 * slot))
-    probes.push(match_of(key, only(matches.first_misread + leg_slots * side + slot)))
-  }
-
-  if seen.color_count >= @max_bands { return }
-  for slot in 0..=seen.color_count {
-    above = seen.key & u16((1 << (4 * slot)) - 1)
-    for digit in 1..=@digit_count {
-      key = above | u16(digit << (4 * slot)) | ((seen.key - above) << 4)
-      probes.push(match_of(key, only(matches.first_lost + leg_slots * side + slot)))
-    }
-  }
-}
-
-// Fills an empty list with a probe for each key whose verdict is wanted.
-inline fn Index.scan_keys(
-  self,
-  judge: Judge,
-  is_wanted: fn(u8) -> Bool,
-  fit_for: fn(u8) -> Fit,
-  edit probes: List<Probe>,
-) {
-  @keys.scan(@all_keys, judge, is_wanted, fit_for, _ => {}, edit probes)
-  for edit probe in probes {
-    probe =
-      match_of(@keys.key_at(@all_keys, Int(probe >> matches.reason_count)), matches.fit_of(probe))
   }
 }

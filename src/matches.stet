@@ -53,6 +53,10 @@ pub spec fn has_reason(found: Match, reason: Int) -> Bool {
 // What's in the bird's place, which before a search ends is an entry or a key.
 pub spec fn number_in(found: Match) -> Int { found >> reason_count }
 
+pub spec fn has_number(found: [Match], number: Int) -> Bool {
+  any one in found { number_in(one) == number }
+}
+
 // Some match in the list has this number and this reason.
 pub spec fn gives(found: [Match], number: Int, reason: Int) -> Bool {
   any one in found { number_in(one) == number and has_reason(one, reason) }

@@ -19,11 +19,12 @@ const max_usual_line = 255 + reason_size + ending_size
 const max_usual_outcome = 256 + labels.max_name
 
 pub type Resolver {
-  palette: Palette,
+  pub readonly palette: Palette,
   pub readonly speller: Speller,
   pub readonly index: Index,
   phrases: Phrases,
 }
+  claim @speller.words == sighting.marked_words(@palette) and @index.color_count == @palette.size()
 
 // Lists that are kept from one report to the next.
 pub type Scratch { adviser: Adviser, forms: List<Explained> = [] }
@@ -33,7 +34,16 @@ pub fn Resolver.new_scratch(self) -> Scratch { Scratch { adviser: Adviser.new(@p
 data Explained { form: Code, reason: Int }
 
 pub fn Resolver.new(study: Plan, register_file: [u8]) -> Resolver {
+  // It searches the register's birds, each with its line's code, and allows for the plan's
+  // confusions.
+  claim if succeeds {
+    result.index.birds.are_of(register_file, study.palette)
+      and result.index.confusions == study.confusions
+      and identical(result.palette, study.palette)
+  }
+
   (birds, wearers) = labels.read(register_file, study.palette)
+  proof index.written_birds_have_colors(birds, register_file, study.palette)
   Resolver {
     palette: study.palette,
     speller: Speller.new(study.palette, sighting.marks),

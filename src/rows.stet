@@ -2,12 +2,9 @@
 // and one for its right leg, which lists its left.
 part proofs/rows
 
-import ./code { Code, Leg, band_at, leg_slots }
+import ./code { Code, Leg, Side, band_at, leg_slots }
 import ./labels { Bird }
 import ./verdicts { Key, Legs, Marks, Row, digit_at, digit_of, mark_at }
-
-// 0 for the left leg, and 1 for the right.
-pub type Side = Int where 0 <= it <= 1
 
 // A bird, and the key of each of its legs.
 pub data Wearer { bird: Bird, left: Key, right: Key }

@@ -95,6 +95,14 @@ pub fn parse(text: Str, names: Palette) -> List<Pattern> {
 // One leg of a pattern.
 pub data LegPattern { colors: Leg = 0, unread: Leg = 0, hidden: Leg = 0 }
 
+pub inline fn Pattern.on(self, side: code.Side) -> LegPattern {
+  LegPattern {
+    colors: code.leg_on(@colors, side),
+    unread: code.leg_on(@unread, side),
+    hidden: code.leg_on(@hidden, side),
+  }
+}
+
 fn join(left: LegPattern, right: LegPattern) -> Pattern {
   claim result.on(0) == left and result.on(1) == right by bits
 

@@ -8,7 +8,7 @@
 part proofs/verdicts
 
 import masks
-import ./code { Color, Height, leg_slots, no_band }
+import ./code { Color, Height, Side, leg_slots, no_band }
 import ./matches { Fit, Match, match_of, only }
 import ./mishaps { Confusions }
 
@@ -221,6 +221,12 @@ pub inline fn Legs.scan(
 ) {
   proved require every verdict: u8 { fit_for(verdict) < 1 << matches.reason_count }
   claim (old found).is_prefix_of(found)
+  claim every place in row.start..row.end {
+    if is_wanted(verdict_by(judge, @key_in(row, place))) {
+      matches.has_number(found[old found.size..], place)
+    }
+  }
+
   claim every one: Match {
     spec verdict = verdict_by(judge, @key_in(row, matches.number_in(one)))
     found[old found.size..].has(one)
@@ -233,6 +239,10 @@ pub inline fn Legs.scan(
   spec var added = List<Match>()
   while at < row.end {
     invariant at >= row.start and found == old found + added
+    invariant every place in row.start..min(at, row.end) {
+      if is_wanted(verdict_by(judge, @key_in(row, place))) { matches.has_number(added, place) }
+    }
+
     invariant every one: Match {
       spec verdict = verdict_by(judge, @key_in(row, matches.number_in(one)))
       added.has(one)
@@ -247,6 +257,12 @@ pub inline fn Legs.scan(
     wanted &= u64.max_value() >> (lanes - min(row.end - at, lanes))
     while wanted != 0 {
       invariant found == old found + added
+      invariant every place in row.start..min(at + lanes, row.end) {
+        if is_wanted(verdict_by(judge, @key_in(row, place))) and not has_bit(wanted, place - at) {
+          matches.has_number(added, place)
+        }
+      }
+
       invariant every k in 0..lanes {
         if has_bit(wanted, k) { at + k < row.end and is_wanted(verdicts[k]) }
       }
@@ -270,6 +286,8 @@ pub inline fn Legs.scan(
 
     at += lanes
   }
+
+  prove found[old found.size..] == added
 }
 
 inline fn Legs.judge_block(self, row: Row, at: Size, judge: Judge) -> [u8; lanes] {
@@ -294,7 +312,17 @@ pub inline fn fits_unchanged(verdict: u8) -> Bool { verdict & unchanged == uncha
 pub inline fn fits_if_damaged(verdict: u8) -> Bool { (verdict != 0) & (verdict != unchanged) }
 
 // What each verdict means on the left leg and on the right, if the other leg fits as it is.
-pub const meanings: [[Fit; 256]; 2] = [list_meanings(0), list_meanings(leg_slots)]
+const meanings: [[Fit; 256]; 2] = [list_meanings(0), list_meanings(leg_slots)]
+
+pub inline fn meaning(verdict: u8, side: Side) -> Fit {
+  claim result < 1 << matches.reason_count and (result != 0) == (verdict != 0)
+  claim every reason in 0..18 {
+    matches.has_reason(result, reason) == explains(verdict, side, reason)
+  }
+
+  proof meanings_are_right(verdict, side)
+  meanings[side][verdict]
+}
 
 fn list_meanings(first_slot: Int) -> [Fit; 256] {
   claim every verdict in 0..256 { result[verdict] == meaning_of(u8(verdict), first_slot) }
@@ -304,7 +332,7 @@ fn list_meanings(first_slot: Int) -> [Fit; 256] {
   fits
 }
 
-pub fn meaning_of(verdict: u8, first_slot: Int) -> Fit {
+fn meaning_of(verdict: u8, first_slot: Int) -> Fit {
   (misreads, losses) = (u32(verdict & 15), u32(verdict >> 4))
   whole = if fits_unchanged(verdict) {
     only(matches.as_banded)

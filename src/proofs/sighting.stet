@@ -1,22 +1,6 @@
 // Why patterns mean what a sighting's text says.
 part of sighting
 
-pub spec fn Pattern.on(self, side: Int) -> LegPattern {
-  if side == 0 {
-    LegPattern {
-      colors: code.left_leg(@colors),
-      unread: code.left_leg(@unread),
-      hidden: code.left_leg(@hidden),
-    }
-  } else {
-    LegPattern {
-      colors: code.right_leg(@colors),
-      unread: code.right_leg(@unread),
-      hidden: code.right_leg(@hidden),
-    }
-  }
-}
-
 pub spec fn Pattern.is_valid(self, color_count: Int) -> Bool {
   @on(0).is_valid(color_count) and @on(1).is_valid(color_count)
 }

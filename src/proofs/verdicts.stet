@@ -133,10 +133,25 @@ pub proof fn digits_are_right() {
   prove are_digits_right
 }
 
-pub proof fn meanings_are_right() {
-  claim every side in 0..2 {
-    every verdict: u8 { meanings[side][verdict] == meaning_of(verdict, 4 * side) }
+// If the other leg fits as it is, a leg on this side with this verdict gives the bird this reason.
+pub spec fn explains(verdict: u8, side: Side, reason: Int) -> Bool {
+  at = reason % code.slot_count - leg_slots * side
+  if reason == matches.as_banded { return fits_unchanged(verdict) }
+  if reason < 0 or reason >= matches.swapped or at < 0 or at >= leg_slots { return false }
+  if reason >= matches.first_lost {
+    has_bit(verdict, at + 4)
+  } else {
+    has_bit(verdict, at) and not fits_unchanged(verdict)
   }
+}
+
+proof fn meanings_are_right(verdict: u8, side: Side) {
+  spec fit = meaning_of(verdict, 4 * side)
+  claim meanings[side][verdict] == fit
+  claim fit < 1 << matches.reason_count and (fit != 0) == (verdict != 0) by bits
+  claim every reason in 0..18 {
+    matches.has_reason(fit, reason) == explains(verdict, side, reason)
+  } by bits
 }
 
 pub spec fn Legs.key_in(self, row: Row, at: Int) -> Key {
