@@ -51,6 +51,38 @@ spec fn are_read_from(queries: [Query], text: [u8], resolver: Resolver) -> Bool 
   }
 }
 
+// Each query's part of the list begins where the one before it ends.
+spec fn start_of(queries: [Query], at: Int) -> Int {
+  if 0 < at <= queries.size { queries[at - 1].found_end } else { 0 }
+}
+
+// The first `count` queries have parts of the list, which are their entries.
+spec fn have_entries(queries: [Query], count: Int, found: [Match], resolver: Resolver) -> Bool {
+  every at in 0..min(count, queries.size) {
+    start_of(queries, at) <= queries[at].found_end <= found.size
+      and resolver.index.are_entries_for(
+        found[start_of(queries, at)..queries[at].found_end],
+        queries[at].seen,
+      )
+  }
+}
+
+// The same, for their answers.
+spec fn have_answers(queries: [Query], count: Int, found: [Match], resolver: Resolver) -> Bool {
+  every at in 0..min(count, queries.size) {
+    start_of(queries, at) <= queries[at].found_end <= found.size
+      and resolver.index.is_answer(found[start_of(queries, at)..queries[at].found_end], [
+        queries[at].seen,
+      ])
+  }
+}
+
+// The queries are the first of the others, apart from where their matches end.
+spec fn ask_the_same(queries: [Query], others: [Query]) -> Bool {
+  queries.size <= others.size
+    and every at, query in queries { query == Query { ..others[at], found_end: query.found_end } }
+}
+
 // Replaces the answers with those for the lines from `start` to `end`. It stops early once they
 // weigh `enough`, and returns how far it got. Any text after `end` is only looked at, but
 // the last lines are read faster if there's some.
@@ -131,36 +163,84 @@ simd fn find_entries(
   edit found: List<Match>,
 ) {
   proved require every query in queries { query.seen.is_valid(resolver.index.color_count) }
+  claim ask_the_same(queries, old queries) and have_entries(queries, queries.size, found, resolver)
 
   found.clear()
   for at in 0..queries.size {
-    invariant every query in queries { query.seen.is_valid(resolver.index.color_count) }
+    invariant queries.size == old queries.size and ask_the_same(queries, old queries)
+    invariant have_entries(queries, at, found, resolver) and found.size == start_of(queries, at)
 
     if queries.get(at + fetch_ahead) is some(later) { resolver.index.prefetch(later.seen) }
+    spec (before, earlier) = (found, queries)
     resolver.index.add_entries(queries[at].seen, edit probes, edit found)
     queries[at].found_end = found.size
+    prove every done in 0..at {
+      found[start_of(queries, done)..queries[done].found_end]
+        == before[start_of(earlier, done)..earlier[done].found_end]
+    }
+
+    prove found[start_of(queries, at)..queries[at].found_end] == found[before.size..]
+    prove have_entries(queries, at + 1, found, resolver)
     if found.size >= max_entries { return queries.truncate(at + 1) }
   }
 }
 
 simd fn sort_matches(resolver: Resolver, edit queries: [Query], edit found: List<Match>) {
+  proved require have_entries(queries, queries.size, found, resolver)
+  claim ask_the_same(queries, old queries) and have_answers(queries, queries.size, found, resolver)
+
   var start: Size = 0, kept: Size = 0
-  for edit query in queries {
-    size = query.found_end - start
-    if kept != start { found.copy_items(start, kept, size) }
-    count = resolver.index.identify(query.seen, edit found[kept..][..size])
-    first = kept
-    kept += matches.sort_and_merge(edit found[kept..][..count])
+  for at in 0..queries.size {
+    invariant ask_the_same(queries, old queries) and queries[at..] == (old queries)[at..]
+    invariant kept == start_of(queries, at) <= start == start_of(old queries, at)
+    invariant start <= found.size == old found.size and found[start..] == (old found)[start..]
+    invariant have_answers(queries, at, found[..kept], resolver)
+
+    (first, end) = (kept, queries[at].found_end)
+    spec (before, earlier) = (found, queries)
+    prove queries[at] == (old queries)[at] and found[start..end] == (old found)[start..end]
+    kept += settle(resolver, queries[at].seen, start, end, first, edit found)
 
     // Writing fetches each label well ahead, which leaves the first few.
-    for at in first..min(kept, report.fetch_ahead) {
-      resolver.index.birds.prefetch(matches.bird_of(found[at]))
+    for place in first..min(kept, report.fetch_ahead) {
+      resolver.index.birds.prefetch(matches.bird_of(found[place]))
     }
 
-    (start, query.found_end) = (query.found_end, kept)
+    (start, queries[at].found_end) = (end, kept)
+    prove every done in 0..at {
+      found[..kept][start_of(queries, done)..queries[done].found_end]
+        == before[..first][start_of(earlier, done)..earlier[done].found_end]
+    }
+
+    prove found[..kept][start_of(queries, at)..queries[at].found_end] == found[first..kept]
   }
 
   found.truncate(kept)
+}
+
+// Turns the entries from `start` to `end` into an answer that begins at `first`, and returns its
+// size.
+inline fn settle(
+  resolver: Resolver,
+  seen: Pattern,
+  start: Size,
+  end: Size,
+  first: Size,
+  edit found: [Match],
+) -> Size {
+  proved require first <= start <= end <= found.size
+    and resolver.index.are_entries_for(found[start..end], seen)
+  claim first + result <= end and resolver.index.is_answer(found[first..first + result], [seen])
+  claim found[..first] == (old found)[..first] and found[end..] == (old found)[end..]
+
+  size = end - start
+  if first != start { found.copy_items(start, first, size) }
+  prove found[first..first + size] == (old found)[start..end]
+  count = resolver.index.identify(seen, edit found[first..first + size])
+  prove found[first..first + count] == found[first..first + size][..count]
+  merged = resolver.index.put_in_order(edit found[first..first + count], proof_only([seen]))
+  prove found[first..first + merged] == found[first..first + count][..merged]
+  merged
 }
 
 // Returns where the next line starts.

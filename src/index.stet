@@ -2,7 +2,7 @@
 //
 // Only the codes as they were banded are stored, in a row for each of their legs. A mishap leaves
 // one leg as it was, so a search goes through a few rows, and judges the other legs in them.
-part probes, proofs/index, proofs/probes
+part probes, proofs/digits, proofs/index, proofs/probes
 
 import masks
 import ./code { Code, Height, Leg, Side, band_at, leg_on, leg_slots }
@@ -139,42 +139,133 @@ fn row_of_keys(used: [Key]) -> (Legs, Row) {
   (keys, row)
 }
 
+// The number is a bird's, and that bird has this reason to fit the pattern.
+pub spec fn Index.fits_by(self, number: Int, seen: Pattern, reason: Int) -> Bool {
+  0 <= number <= u32.max_value()
+    and @birds.all.has(u32(number))
+    and is_reason(reason, @birds.worn(u32(number)), seen, @confusions)
+}
+
+// These have each bird that fits any of the patterns, with all of its reasons, and nothing else.
+pub spec fn Index.are_matches_for(self, found: [Match], patterns: [Pattern]) -> Bool {
+  all_have_reasons(found) and every number: Int {
+    every reason in 0..18 {
+      gives(found, number, reason) == any seen in patterns { @fits_by(number, seen, reason) }
+    }
+  }
+}
+
+// Each of them is listed once, in the register's order.
+pub spec fn Index.is_answer(self, found: [Match], patterns: [Pattern]) -> Bool {
+  opaque
+  matches.is_in_order(found) and @are_matches_for(found, patterns)
+}
+
 // Returns a match for each bird that fits any of the patterns, in the register's order.
 pub fn Index.find(self, patterns: [Pattern]) -> List<Match> {
   proved require every seen in patterns { seen.is_valid(@color_count) }
+  claim @is_answer(result, patterns)
 
   var found = List<Match>(), probes = List<Probe>()
-  for seen in patterns {
+  for done, seen in patterns {
+    invariant @are_matches_for(found, patterns[..done])
+
+    spec before = found
     start = found.size
     @add_entries(seen, edit probes, edit found)
     count = @identify(seen, edit found[start..])
+    spec added = found[start..][..count]
     found.truncate(start + count)
+    prove found == before + added and patterns[..done + 1] == patterns[..done] + [seen]
+    proof matches_join(self, before, patterns[..done], added, seen)
   }
 
-  count = matches.sort_and_merge(edit found)
+  count = @put_in_order(edit found, proof_only(patterns))
   found.truncate(count)
   found
+}
+
+// Returns how many matches are left.
+pub inline fn Index.put_in_order(
+  self,
+  edit found: [Match],
+  patterns: ProofOnly<List<Pattern>>,
+) -> Size {
+  proved require @are_matches_for(found, patterns)
+  claim result <= found.size and @is_answer(found[..result], patterns)
+
+  matches.sort_and_merge(edit found)
 }
 
 // Replaces each entry with its bird, and drops any that don't really fit. Returns how many are
 // left.
 pub inline fn Index.identify(self, seen: Pattern, edit found: [Match]) -> Size {
-  for edit entry in found {
-    entry = match_of(@rows.wearers[Int(entry >> matches.reason_count)], matches.fit_of(entry))
+  proved require @are_entries_for(found, seen)
+  claim result <= found.size and @are_matches_for(found[..result], [seen])
+
+  proof unfold @are_entries_for(found, seen)
+  @look_up_birds(edit found)
+  prove @are_rough_matches(found, seen)
+  if @has_shared_digits { return @recheck(seen, edit found) }
+  proof rough_matches_are_exact(self, found, seen)
+  found.size
+}
+
+inline fn Index.look_up_birds(self, edit found: [Match]) {
+  claim every one in found { number_in(one) <= u32.max_value() }
+  claim if all_have_reasons(old found) { all_have_reasons(found) }
+  claim every bird: Bird {
+    every reason in 0..18 {
+      gives(found, bird, reason) == @entries_give(old found, bird, reason)
+    }
   }
 
-  if @has_shared_digits { @recheck(seen, edit found) } else { found.size }
+  for at in 0..found.size {
+    invariant found[at..] == (old found)[at..]
+    invariant every done in 0..at {
+      spec entry = (old found)[done]
+      number_in(entry) < @rows.wearers.size
+        and number_in(found[done]) == @rows.wearers[number_in(entry)]
+        and fit_of(found[done]) == fit_of(entry)
+    }
+
+    entry = found[at]
+    found[at] = match_of(@rows.wearers[Int(entry >> matches.reason_count)], fit_of(entry))
+  }
+
+  prove every at, one in found {
+    every reason in 0..18 {
+      has_reason(one, reason) == has_reason((old found)[at], reason)
+    }
+  } by {
+    matches.reasons_are_in_fit(one)
+    matches.reasons_are_in_fit((old found)[at])
+  }
 }
 
 fn Index.recheck(self, seen: Pattern, edit found: [Match]) -> Size {
+  proved require @are_rough_matches(found, seen)
+  claim result <= found.size and @are_matches_for(found[..result], [seen])
+
   var count: Size = 0
   for at in 0..found.size {
-    bird = matches.bird_of(found[at])
-    fit = matches.recheck(matches.fit_of(found[at]), @birds.code_of(bird), seen, @confusions)
+    invariant count <= at and found[at..] == (old found)[at..]
+    invariant @are_rechecked(found[..count], (old found)[..at], seen)
+
+    spec kept = found[..count]
+    rough = found[at]
+    prove rough == (old found)[at]
+    proof rough_match_has_right_bands(self, old found, seen, rough)
+    bird = matches.bird_of(rough)
+    fit = matches.recheck(fit_of(rough), @birds.code_of(bird), seen, @confusions)
     found[count] = match_of(bird, fit)
     count += Int(fit != 0)
+    proof one_more_rechecked(self, kept, (old found)[..at], seen, rough, match_of(bird, fit))
+    prove (old found)[..at + 1] == (old found)[..at] + [rough]
+    prove found[..count] == if fit != 0 { kept + [match_of(bird, fit)] } else { kept }
   }
 
+  proof rechecked_matches_are_exact(self, found[..count], old found, seen)
   count
 }
 

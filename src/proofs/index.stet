@@ -212,3 +212,10 @@ proof fn both_searches_suffice(
   unfold index.are_entries_for(first + second, seen)
   entries_join(index, first, second)
 }
+
+proof fn matches_join(index: Index, a: [Match], patterns: [Pattern], b: [Match], seen: Pattern) {
+  require index.are_matches_for(a, patterns), index.are_matches_for(b, [seen])
+  claim index.are_matches_for(a + b, patterns + [seen])
+
+  matches.gives_joins(a, b)
+}
