@@ -245,10 +245,22 @@ inline fn settle(
 
 // Returns where the next line starts.
 simd fn Answers.write_reports(edit self, resolver: Resolver, text: [u8], edit desk: Desk) -> Size {
+  proved require are_read_from(desk.queries, text, resolver)
+  proved require have_answers(desk.queries, desk.queries.size, desk.found, resolver)
+
   var start: Size = 0, next_line: Size = 0
-  for query in desk.queries {
+  for at, query in desk.queries {
+    invariant start == start_of(desk.queries, at)
+
     count = query.found_end - start
     written = text[query.start..query.end]
+    prove desk.found[start..][..count] == desk.found[start..query.found_end]
+    proof report.answer_is_right(
+      resolver,
+      desk.found[start..query.found_end],
+      [query.seen],
+      written,
+    )
     resolver.write_report(
       written,
       [query.seen],

@@ -5,7 +5,7 @@
 part probes, proofs/digits, proofs/index, proofs/probes
 
 import masks
-import ./code { Code, Height, Leg, Side, band_at, leg_on, leg_slots }
+import ./code { Code, Color, Height, Leg, Side, band_at, leg_on, leg_slots }
 import ./labels { Bird, Labels }
 import ./matches {
   Fit, Match, Reason, all_have_reasons, fit_of, gives, has_number, has_reason, is_reason, match_of,

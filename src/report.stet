@@ -1,9 +1,12 @@
 // Puts the answer to a sighting into words.
+part proofs/report
+
 import ./advice { Adviser, Outcome }
 import ./code { Code, slot_count }
 import ./index { Index }
-import ./labels
+import ./labels { Bird }
 import ./matches { Match, bird_of, only }
+import ./mishaps
 import ./palette { Palette }
 import ./plan { Plan }
 import ./sheet { Sheet }
@@ -52,10 +55,31 @@ pub fn Resolver.new(study: Plan, register_file: [u8]) -> Resolver {
   }
 }
 
+// The bird is in the register, and after at most one mishap it could have been written down so.
+pub spec fn Resolver.could_be(self, bird: Bird, written: [u8]) -> Bool {
+  @index.birds.all.has(bird) and any form: Code {
+    @index.confusions.is_form(form, @index.birds.worn(bird))
+      and sighting.describes(written, form, @palette)
+  }
+}
+
+// Every bird that the sighting could be is listed, once and in the register's order, and no other
+// is.
+pub spec fn Resolver.lists_who_fits(self, found: [Match], written: [u8]) -> Bool {
+  matches.is_in_order(found)
+    and (every one in found { @could_be(bird_of(one), written) })
+    and every bird: Bird {
+      if @could_be(bird, written) {
+        any one in found { bird_of(one) == bird }
+      }
+    }
+}
+
 // Writes the report, and returns the number of birds in it.
 pub fn Resolver.resolve(self, written: Str, edit scratch: Scratch, edit out: Sheet) -> Size {
   patterns = sighting.parse(written, @palette)
   found = @index.find(patterns)
+  proof answer_is_right(self, found, patterns, written)
   @write_report(written, patterns, found, found.size, edit scratch, edit out)
   found.size
 }
@@ -70,6 +94,9 @@ pub inline fn Resolver.write_report(
   edit scratch: Scratch,
   edit out: Sheet,
 ) {
+  // Every report is written here, so this holds however its birds were found.
+  proved require count <= found.size and @lists_who_fits(found[..count], written)
+
   out.add(written)
   if @phrases.counts.get(count) is some(phrase) {
     out.add_phrase(phrase)

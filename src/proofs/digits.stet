@@ -12,7 +12,7 @@ spec fn Index.are_rough_matches(self, found: [Match], seen: Pattern) -> Bool {
     }
 }
 
-proof fn mark_shows_color(seen: LegPattern, color_count: Int, at: Height, color: code.Color) {
+proof fn mark_shows_color(seen: LegPattern, color_count: Int, at: Height, color: Color) {
   require seen.is_valid(color_count)
 
   spec digits_agree = verdicts.shows(mark_at(marks_for(seen), at), verdicts.digit_of(color))
@@ -111,7 +111,7 @@ proof fn misread_band_by_digits(index: Index, seen: LegPattern, leg: Leg, at: He
   spec readings = index.confusions.readings_of(worn)
   verdicts.digits_are_right()
   whole_leg_by_digits(seen, leg, index.color_count, at)
-  prove every read: code.Color {
+  prove every read: Color {
     seen.fits(code.leg_with_color(leg, at, read))
       == (fits_apart_from(seen, leg, at) and seen.shows(at, read))
   }

@@ -43,6 +43,29 @@ proof fn damage_by_leg(confusions: Confusions, form: Code, worn: Code, at: Heigh
   } by bits
 }
 
+pub proof fn forms_have_no_gaps(confusions: Confusions, form: Code, worn: Code) {
+  require confusions.is_form(form, worn),
+    code.is_gapless(code.left_leg(worn)),
+    code.is_gapless(code.right_leg(worn))
+  claim code.is_gapless(code.left_leg(form)) and code.is_gapless(code.right_leg(form))
+
+  forms_by_leg(confusions, form, worn)
+  damage_leaves_no_gap(code.left_leg(worn))
+  damage_leaves_no_gap(code.right_leg(worn))
+}
+
+proof fn damage_leaves_no_gap(leg: Leg) {
+  require code.is_gapless(leg)
+  claim every at in 0..4 { code.is_gapless(code.leg_without_band(leg, at)) } by bits
+  claim every at in 0..4 {
+    every read: Color {
+      band_at(leg, at) == no_band
+        or read == no_band
+        or code.is_gapless(code.leg_with_color(leg, at, read))
+    }
+  } by bits
+}
+
 // Mishaps treat both legs alike.
 proof fn forms_mirror(confusions: Confusions, form: Code, worn: Code) {
   spec (mirrored_form, mirrored) = (code.with_legs_swapped(form), code.with_legs_swapped(worn))
