@@ -12,7 +12,8 @@ fn advise(parsed: Plan, birds: [Text], seen: Str) -> Check? {
   var adviser = Adviser.new(parsed.palette.size())
   slot = try adviser.best_slot(index.birds, found)
   var outcomes = Map<Color, List<Int>>()
-  for outcome in adviser.list_outcomes(slot, found) {
+  count = adviser.list_outcomes(slot, found, proof_only(index.birds))
+  for outcome in adviser.outcomes[..count] {
     outcomes.get_or_insert(outcome.color, []).push(random_study.position_of(outcome.bird, index))
   }
 

@@ -217,14 +217,51 @@ pub inline fn without_repeats(fit: Fit, worn: Code) -> Fit {
   fit & ~(u32(slots) << first_lost)
 }
 
+// Given these reasons, the bird may really be wearing this.
+pub spec fn is_look(real: Code, worn: Code, fit: Fit) -> Bool {
+  any reason in 0..18 {
+    has_reason(fit, reason)
+      and real
+        == if first_lost <= reason < swapped {
+          code.without_band(worn, reason - first_lost)
+        } else {
+          worn
+        }
+  }
+}
+
 // A closer look corrects a misread color or swapped legs, but a lost band is still gone. So each
 // slot may show its own color, or the one below it. These two codes have, between them, every color
 // that the bird could show in each slot.
 pub inline fn close_ups(worn: Code, fit: Fit) -> (Code, Code) {
+  claim every real: Code {
+    every slot in 0..8 {
+      if is_look(real, worn, fit) {
+        color_at(real, slot) == color_at(result.0, slot)
+          or color_at(real, slot) == color_at(result.1, slot)
+      }
+    }
+  }
+
   losses = u8.wrap(fit >> first_lost)
   (by_any, by_all) = moved_slots[losses]
   may_be_whole = fit != u32(losses) << first_lost
-  (move_up(worn, by_any), move_up(worn, by_all & (u64(may_be_whole) -% 1)))
+  by_every_reason = by_all & (u64(may_be_whole) -% 1)
+  prove every slot in 0..8 {
+    every reason in 0..18 {
+      if has_reason(fit, reason) {
+        spec is_moved = first_lost <= reason < swapped and moves(reason - first_lost, slot)
+        color_at(by_any, slot) == (if is_moved { 0xff } else { 0 })
+          or color_at(by_every_reason, slot) == (if is_moved { 0xff } else { 0 })
+      }
+    }
+  } by {
+    one_mask_agrees(fit, by_any, by_all, slot, reason)
+  }
+
+  proof what_moves_up(worn, by_any)
+  proof what_moves_up(worn, by_every_reason)
+  (move_up(worn, by_any), move_up(worn, by_every_reason))
 }
 
 inline fn move_up(worn: Code, slots: u64) -> Code {
@@ -236,20 +273,25 @@ inline fn move_up(worn: Code, slots: u64) -> Code {
 const moved_slots: [(u64, u64); 256] = list_moved_slots()
 
 fn list_moved_slots() -> [(u64, u64); 256] {
-  var moved = [(u64(0), u64(0)); 256]
-  for losses in 1..256 {
-    var by_any: u64 = 0, by_all = u64.max_value()
-    for slot in 0..slot_count {
-      if losses & (1 << slot) != 0 {
-        by_any |= from_slot_down(slot)
-        by_all &= from_slot_down(slot)
-      }
-    }
+  claim every losses in 0..256 { are_moved_by(result[losses].0, result[losses].1, u8(losses)) }
 
-    moved[losses] = (by_any, by_all)
+  var moved = [(u64(0), u64(0)); 256]
+  for losses in 0..256 { moved[losses] = slots_moved_by(u8(losses)) }
+  moved
+}
+
+fn slots_moved_by(losses: u8) -> (u64, u64) {
+  claim are_moved_by(result.0, result.1, losses) by bits
+
+  var by_any: u64 = 0, by_all = u64.max_value()
+  for slot in 0..slot_count {
+    if (losses >> slot) & 1 != 0 {
+      by_any |= from_slot_down(slot)
+      by_all &= from_slot_down(slot)
+    }
   }
 
-  moved
+  (by_any, by_all)
 }
 
 fn from_slot_down(slot: Slot) -> u64 {

@@ -44,6 +44,19 @@ pub spec fn Confusions.is_damaged_at(self, form: Code, worn: Code, slot: Slot) -
       or any read in @read_as[color_at(worn, slot)] { form == code.with_color(worn, slot, read) })
 }
 
+// The forms are of two kinds. A bird with all its bands may be seen as it is, swapped or misread.
+pub spec fn Confusions.is_reading(self, form: Code, worn: Code) -> Bool {
+  form == worn or form == code.with_legs_swapped(worn) or any slot in 0..slot_count {
+    any read in @readings_of(color_at(worn, slot)) { form == code.with_color(worn, slot, read) }
+  }
+}
+
+pub spec fn is_after_loss(form: Code, worn: Code) -> Bool {
+  any slot in 0..slot_count {
+    color_at(worn, slot) != no_band and form == code.without_band(worn, slot)
+  }
+}
+
 // No sighting fits both birds, whichever mishap each of them has.
 pub spec fn Confusions.are_distinguishable(self, a: Code, b: Code) -> Bool {
   claim if result { a != b } by { prove @is_form(a, a) }

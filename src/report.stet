@@ -2,7 +2,7 @@
 part proofs/report
 
 import ./advice { Adviser, Outcome }
-import ./code { Code, slot_count }
+import ./code { Code, Slot, slot_count }
 import ./index { Index }
 import ./labels { Bird }
 import ./matches { Match, bird_of, only }
@@ -75,6 +75,20 @@ pub spec fn Resolver.lists_who_fits(self, found: [Match], written: [u8]) -> Bool
     }
 }
 
+// The sighting could be this bird, with these bands on its legs. Only a loss changes the bands: the
+// other mishaps are the observer's.
+spec fn Resolver.could_be_wearing(self, bird: Bird, real: Code, written: [u8]) -> Bool {
+  worn = @index.birds.worn(bird)
+  @index.birds.all.has(bird)
+    and if real == worn {
+      any form: Code {
+        @index.confusions.is_reading(form, worn) and sighting.describes(written, form, @palette)
+      }
+    } else {
+      mishaps.is_after_loss(real, worn) and sighting.describes(written, real, @palette)
+    }
+}
+
 // Writes the report, and returns the number of birds in it.
 pub fn Resolver.resolve(self, written: Str, edit scratch: Scratch, edit out: Sheet) -> Size {
   patterns = sighting.parse(written, @palette)
@@ -96,6 +110,7 @@ pub inline fn Resolver.write_report(
 ) {
   // Every report is written here, so this holds however its birds were found.
   proved require count <= found.size and @lists_who_fits(found[..count], written)
+  proved require @has_every_look(found[..count], written)
 
   out.add(written)
   if @phrases.counts.get(count) is some(phrase) {
@@ -117,7 +132,7 @@ pub inline fn Resolver.write_report(
   if count < 2 {
     out.size -= line_break.size - 1  // No indented line follows.
   } else {
-    @write_advice(found[..count], edit scratch.adviser, edit out)
+    @write_advice(proof_only(written), found[..count], edit scratch.adviser, edit out)
   }
 }
 
@@ -212,10 +227,38 @@ simd fn Resolver.write_any_bird(
   out.add(line_break)
 }
 
-simd fn Resolver.write_advice(self, found: [Match], edit adviser: Adviser, edit out: Sheet) {
+simd fn Resolver.write_advice(
+  self,
+  written: ProofOnly<List<u8>>,
+  found: [Match],
+  edit adviser: Adviser,
+  edit out: Sheet,
+) {
+  proved require @has_every_look(found, written)
+
   slot = adviser.best_slot(@index.birds, found) else return out.add("{wording.no_check}\n")
+  count = adviser.list_outcomes(slot, found, proof_only(@index.birds))
+  @write_check(written, slot, adviser.outcomes[..count], edit out)
+}
+
+inline fn Resolver.write_check(
+  self,
+  written: ProofOnly<List<u8>>,
+  slot: Slot,
+  outcomes: [Outcome],
+  edit out: Sheet,
+) {
+  // The check never rules out the bird that was really seen: it's under the color that it has
+  // there.
+  proved require every bird: Bird {
+    every real: Code {
+      if @could_be_wearing(bird, real, written) {
+        outcomes.has(Outcome { color: code.color_at(real, slot), bird })
+      }
+    }
+  }
+
   out.add_phrase(@phrases.checks[slot])
-  outcomes = adviser.list_outcomes(slot, found)
   var done: Size = 0
   while done < outcomes.size {
     out.reserve(max_usual_outcome)

@@ -224,6 +224,43 @@ pub proof fn reasons_are_forms(worn: Code, seen: Pattern, confusions: Confusions
   }
 }
 
+// A form that fits has a reason of its own kind.
+pub proof fn form_has_reason(form: Code, worn: Code, seen: Pattern, confusions: Confusions) {
+  require seen.fits(form)
+  claim if confusions.is_reading(form, worn) {
+    any reason in 0..reason_count {
+      (is_whole(reason) or reason == swapped) and is_reason(reason, worn, seen, confusions)
+    }
+  }
+
+  claim if mishaps.is_after_loss(form, worn) {
+    any reason in first_lost..swapped {
+      form == code.without_band(worn, reason - first_lost)
+        and is_reason(reason, worn, seen, confusions)
+    }
+  }
+
+  unfold is_reason(as_banded, worn, seen, confusions)
+  unfold is_reason(swapped, worn, seen, confusions)
+  prove every slot in 0..slot_count {
+    if any read in confusions.readings_of(color_at(worn, slot)) {
+      form == code.with_color(worn, slot, read)
+    } {
+      is_reason(as_banded, worn, seen, confusions) or is_reason(slot, worn, seen, confusions)
+    }
+  } by {
+    unfold is_reason(slot, worn, seen, confusions)
+  }
+
+  prove every slot in 0..slot_count {
+    if color_at(worn, slot) != no_band and form == code.without_band(worn, slot) {
+      is_reason(first_lost + slot, worn, seen, confusions)
+    }
+  } by {
+    unfold is_reason(first_lost + slot, worn, seen, confusions)
+  }
+}
+
 pub spec fn fits_if_lost(seen: LegPattern, leg: Leg, at: Height) -> Bool {
   band_at(leg, at) != no_band and seen.fits(code.leg_without_band(leg, at))
 }
@@ -287,4 +324,51 @@ proof fn joined_legs_fit(seen: Pattern, left: Leg, right: Leg) {
 
   code.legs_of_join(left, right)
   sighting.fits_by_leg(seen, code.join(left, right))
+}
+
+// Losing the first band changes what's in the second slot.
+spec fn moves(lost: Slot, slot: Slot) -> Bool { lost <= slot and lost / 4 == slot / 4 }
+
+spec fn are_moved_by(by_any: u64, by_all: u64, losses: u8) -> Bool {
+  every slot in 0..8 {
+    color_at(by_any, slot)
+        == (if any lost in 0..8 { has_bit(losses, lost) and moves(lost, slot) } { 0xff } else { 0 })
+      and color_at(by_all, slot)
+        == (if every lost in 0..8 { not has_bit(losses, lost) or moves(lost, slot) } {
+          0xff
+        } else {
+          0
+        })
+  }
+}
+
+proof fn one_mask_agrees(fit: Fit, by_any: u64, by_all: u64, slot: Slot, reason: Reason) {
+  spec losses = u8.wrap(fit >> first_lost)
+
+  require are_moved_by(by_any, by_all, losses), has_reason(fit, reason)
+
+  spec by_every_reason = by_all & (u64(fit != u32(losses) << first_lost) -% 1)
+  spec mask = if first_lost <= reason < swapped and moves(reason - first_lost, slot) {
+    0xff
+  } else {
+    0
+  }
+
+  claim color_at(by_any, slot) == mask or color_at(by_every_reason, slot) == mask
+
+  prove if first_lost <= reason < swapped {
+    has_bit(losses, reason - first_lost)
+  } else {
+    fit != u32(losses) << first_lost
+  } by bits
+
+  prove by_every_reason == if fit != u32(losses) << first_lost { 0 } else { by_all } by bits
+}
+
+proof fn what_moves_up(worn: Code, slots: u64) {
+  claim every slot in 0..8 {
+    spec below = if slot % 4 == 3 { no_band } else { color_at(worn, slot + 1) }
+    (color_at(slots, slot) != 0 or color_at(move_up(worn, slots), slot) == color_at(worn, slot))
+      and (color_at(slots, slot) != 0xff or color_at(move_up(worn, slots), slot) == below)
+  } by bits
 }

@@ -43,6 +43,11 @@ proof fn damage_by_leg(confusions: Confusions, form: Code, worn: Code, at: Heigh
   } by bits
 }
 
+pub proof fn two_kinds_of_form(confusions: Confusions, form: Code, worn: Code) {
+  claim confusions.is_form(form, worn)
+    == (confusions.is_reading(form, worn) or is_after_loss(form, worn))
+}
+
 pub proof fn forms_have_no_gaps(confusions: Confusions, form: Code, worn: Code) {
   require confusions.is_form(form, worn),
     code.is_gapless(code.left_leg(worn)),
