@@ -247,6 +247,7 @@ inline fn settle(
 simd fn Answers.write_reports(edit self, resolver: Resolver, text: [u8], edit desk: Desk) -> Size {
   proved require are_read_from(desk.queries, text, resolver)
   proved require have_answers(desk.queries, desk.queries.size, desk.found, resolver)
+  claim @line_count == old @line_count + desk.queries.size
 
   var start: Size = 0, next_line: Size = 0
   for at, query in desk.queries {

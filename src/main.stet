@@ -41,6 +41,9 @@ fn Exit.or_worse(self, other: Exit) -> Exit {
 
 data Failure { exit: Exit, message: Text }
 
+// The only way in which a file is ever changed is the one update in `issue`.
+claim never uses files except [files.read, issue]
+
 fn main() -> u8 {
   command = cli.read<Command>("bandcodes") catch e { return cli.report(e) }
   exit = run(command) catch failure {
@@ -67,8 +70,17 @@ fn run(command: Command) -> Exit {
 // The codes are saved before they're printed, so nobody bands a bird with one that could come up
 // again. Other runs wait their turn for the register.
 fn issue(study: Plan, path: Path, count: Count, prefix: Prefix) {
+  claim never uses files except [io.update]
+  claim io.update.calls.size <= 1
+  claim before io.write_stdout(_) { io.update returned _ }
+
   var new_lines = List<u8>()
   io.update(path, contents => {
+    // What's saved begins with what was there, and ends with what will be printed.
+    claim if succeeds {
+      contents is some(had) and (result == had + new_lines or result == had + ['\n'] + new_lines)
+    }
+
     // If a mistyped name made a new register, every code would be issued a second time.
     file = contents
       else fail Invalid { message: "no such file. To start a register, make an empty one" }

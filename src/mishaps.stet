@@ -15,6 +15,14 @@ pub fn Confusions.new() -> Confusions {
 
 pub fn Confusions.add(edit self, worn: Color, read: Color) {
   require worn != no_band, read != no_band
+  claim every color: Color {
+    every other: Color {
+      @readings_of(color).has(other)
+        == ((old self).readings_of(color).has(other)
+          or color == worn and other == read and worn != read)
+    }
+  }
+
   claim every count in Int(read)..256 {
     if (old self).are_within(count) { @are_within(count) }
   }

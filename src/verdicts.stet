@@ -312,7 +312,7 @@ pub inline fn fits_unchanged(verdict: u8) -> Bool { verdict & unchanged == uncha
 pub inline fn fits_if_damaged(verdict: u8) -> Bool { (verdict != 0) & (verdict != unchanged) }
 
 // What each verdict means on the left leg and on the right, if the other leg fits as it is.
-const meanings: [[Fit; 256]; 2] = [list_meanings(0), list_meanings(leg_slots)]
+const meanings: [[Fit; 256]; 2] = [list_meanings(0), list_meanings(1)]
 
 pub inline fn meaning(verdict: u8, side: Side) -> Fit {
   claim result < 1 << matches.reason_count and (result != 0) == (verdict != 0)
@@ -324,15 +324,16 @@ pub inline fn meaning(verdict: u8, side: Side) -> Fit {
   meanings[side][verdict]
 }
 
-fn list_meanings(first_slot: Int) -> [Fit; 256] {
-  claim every verdict in 0..256 { result[verdict] == meaning_of(u8(verdict), first_slot) }
+fn list_meanings(side: Side) -> [Fit; 256] {
+  claim every verdict in 0..256 { result[verdict] == meaning_of(u8(verdict), side) }
 
   var fits = [u32(0); 256]
-  for verdict in 0..256 { fits[verdict] = meaning_of(u8(verdict), first_slot) }
+  for verdict in 0..256 { fits[verdict] = meaning_of(u8(verdict), side) }
   fits
 }
 
-fn meaning_of(verdict: u8, first_slot: Int) -> Fit {
+fn meaning_of(verdict: u8, side: Side) -> Fit {
+  first_slot = leg_slots * side
   (misreads, losses) = (u32(verdict & 15), u32(verdict >> 4))
   whole = if fits_unchanged(verdict) {
     only(matches.as_banded)

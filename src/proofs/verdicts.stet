@@ -146,7 +146,7 @@ pub spec fn explains(verdict: u8, side: Side, reason: Int) -> Bool {
 }
 
 proof fn meanings_are_right(verdict: u8, side: Side) {
-  spec fit = meaning_of(verdict, 4 * side)
+  spec fit = meaning_of(verdict, side)
   claim meanings[side][verdict] == fit
   claim fit < 1 << matches.reason_count and (fit != 0) == (verdict != 0) by bits
   claim every reason in 0..18 {
