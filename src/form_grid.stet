@@ -123,9 +123,9 @@ pub inline fn FormGrid.has_taken_misread(self, left: LegNumber, right: LegNumber
 pub inline fn FormGrid.add_if_free(edit self, left: LegNumber, right: LegNumber) -> Bool {
   claim @includes(old self)
   claim if result {
-    @holds(@code_of(left, right))
-      and (old self).is_free(@code_of(left, right))
-      and keeps_to(@code_of(left, right), @stock, @layout)
+    @holds(@code_at(left, right))
+      and (old self).is_free(@code_at(left, right))
+      and keeps_to(@code_at(left, right), @stock, @layout)
   }
 
   (on_left, on_right) = (@left.entries[left], @right.entries[right])
@@ -146,7 +146,7 @@ pub inline fn FormGrid.add_if_free(edit self, left: LegNumber, right: LegNumber)
 }
 
 inline fn FormGrid.add(edit self, left: LegNumber, right: LegNumber) {
-  claim @includes(old self) and @holds(@code_of(left, right))
+  claim @includes(old self) and @holds(@code_at(left, right))
 
   (on_left, on_right) = (@left.entries[left], @right.entries[right])
   @bits.set_both(on_left.losses, right, left, on_right.losses)
@@ -166,7 +166,7 @@ fn FormGrid.has_taken_extra(edit self, left: LegNumber, right: LegNumber) -> Boo
   claim if not result {
     (every misread in @left.more_of(left) { not @bits.is_set(misread, right) })
       and (every misread in @right.more_of(right) { not @bits.is_set(left, misread) })
-      and (not @has_strays or @has_no_stray_of(@code_of(left, right)))
+      and (not @has_strays or @has_no_stray_of(@code_at(left, right)))
   }
 
   if @left.more_misreads_of(left).any(misread => @bits.has(misread, right)) { return true }
@@ -179,7 +179,7 @@ fn FormGrid.has_taken_extra(edit self, left: LegNumber, right: LegNumber) -> Boo
 fn FormGrid.add_extras(edit self, left: LegNumber, right: LegNumber) {
   claim @bits.includes(old @bits) and @includes(old self)
   claim if @has_strays {
-    @holds(@code_of(left, right))
+    @holds(@code_at(left, right))
   } else {
     (every misread in @left.more_of(left) { @bits.is_set(misread, right) })
       and every misread in @right.more_of(right) { @bits.is_set(left, misread) }
@@ -220,6 +220,8 @@ fn FormGrid.add_form_by_form(edit self, worn: Code) {
 }
 
 pub inline fn FormGrid.code_of(self, left: LegNumber, right: LegNumber) -> Code {
+  claim result == @code_at(left, right)
+
   code.join(@left.entries[left].leg, @right.entries[right].leg)
 }
 

@@ -1,6 +1,11 @@
 // What it means for the grid to have a form, and why a code's entries lead to all of its forms.
 part of form_grid
 
+// This is `code_of`, with a value for any numbers.
+pub spec fn FormGrid.code_at(self, left: LegNumber, right: LegNumber) -> Code {
+  code.join(@left.entries.get(left)?.leg else 0, @right.entries.get(right)?.leg else 0)
+}
+
 // Every form of this code is taken.
 pub spec fn FormGrid.holds(self, worn: Code) -> Bool {
   every form: Code {
@@ -73,7 +78,7 @@ spec fn FormGrid.is_near(
 
 proof fn form_is_near(grid: FormGrid, left: LegNumber, right: LegNumber, form: Code) {
   require left < grid.left.entries.size, right < grid.right.entries.size
-  require grid.confusions.is_form(form, grid.code_of(left, right))
+  require grid.confusions.is_form(form, grid.code_at(left, right))
   claim if grid.left.number_of(code.left_leg(form)) is some(row)
       and grid.right.number_of(code.right_leg(form)) is some(column) {
     grid.is_near(left, right, row, column)
@@ -84,7 +89,7 @@ proof fn form_is_near(grid: FormGrid, left: LegNumber, right: LegNumber, form: C
   spec (on_left, on_right) = (grid.left.entries[left].leg, grid.right.entries[right].leg)
   spec (stock, layout, confusions) = (grid.stock, grid.layout, grid.confusions)
   code.legs_of_join(on_left, on_right)
-  mishaps.forms_by_leg(confusions, form, grid.code_of(left, right))
+  mishaps.forms_by_leg(confusions, form, grid.code_at(left, right))
   leg_table.entry_is_numbered(grid.left, stock, layout.left, confusions, left)
   leg_table.entry_is_numbered(grid.right, stock, layout.right, confusions, right)
   leg_table.damage_is_listed(grid.left, stock, layout.left, confusions, left, code.left_leg(form))
@@ -114,10 +119,10 @@ proof fn holds_if_near_is_set(grid: FormGrid, left: LegNumber, right: LegNumber)
     if grid.right.lists(right, column) { grid.bits.is_set(left, column) }
   }
 
-  claim grid.holds(grid.code_of(left, right))
+  claim grid.holds(grid.code_at(left, right))
 
   prove every form: Code {
-    if grid.confusions.is_form(form, grid.code_of(left, right)) { grid.has(form) }
+    if grid.confusions.is_form(form, grid.code_at(left, right)) { grid.has(form) }
   } by {
     form_is_near(grid, left, right, form)
   }
@@ -125,7 +130,7 @@ proof fn holds_if_near_is_set(grid: FormGrid, left: LegNumber, right: LegNumber)
 
 proof fn is_free_if_near_is(grid: FormGrid, left: LegNumber, right: LegNumber) {
   require left < grid.left.entries.size, right < grid.right.entries.size
-  require not grid.has_strays or grid.has_no_stray_of(grid.code_of(left, right))
+  require not grid.has_strays or grid.has_no_stray_of(grid.code_at(left, right))
   require not grid.bits.is_set(left, right),
     not (grid.has_equal_legs and grid.bits.is_set(right, left))
   require every row: LegNumber {
@@ -136,14 +141,14 @@ proof fn is_free_if_near_is(grid: FormGrid, left: LegNumber, right: LegNumber) {
     if grid.right.lists(right, column) { not grid.bits.is_set(left, column) }
   }
 
-  claim grid.is_free(grid.code_of(left, right))
-  claim keeps_to(grid.code_of(left, right), grid.stock, grid.layout)
+  claim grid.is_free(grid.code_at(left, right))
+  claim keeps_to(grid.code_at(left, right), grid.stock, grid.layout)
 
   code.legs_of_join(grid.left.entries[left].leg, grid.right.entries[right].leg)
   leg_table.entry_is_numbered(grid.left, grid.stock, grid.layout.left, grid.confusions, left)
   leg_table.entry_is_numbered(grid.right, grid.stock, grid.layout.right, grid.confusions, right)
   prove every form: Code {
-    if grid.confusions.is_form(form, grid.code_of(left, right)) { not grid.has(form) }
+    if grid.confusions.is_form(form, grid.code_at(left, right)) { not grid.has(form) }
   } by {
     form_is_near(grid, left, right, form)
   }
