@@ -40,8 +40,6 @@ pub simd fn Adviser.best_slot(edit self, birds: Labels, found: [Match]) -> Slot?
   if @close_ups.size < found.size { @close_ups.grow_to(found.size, CloseUps {}) }
   list_close_ups(birds, found, edit @close_ups[..found.size])
   for group in 0..@counts.size {
-    invariant every done in 0..group { are_counts(@counts[done], @close_ups[..found.size], done) }
-
     count_colors(@close_ups[..found.size], u8(group * group_size), edit @counts[group])
   }
 
@@ -99,20 +97,10 @@ inline fn count_colors(close_ups: [CloseUps], first_color: Color, edit counts: [
   var done: Size = 0
   while done < close_ups.size {
     invariant done <= close_ups.size
-    invariant every k in 0..lanes {
-      sums[k] == count_showing(close_ups[..done], slot_of(k), colors[k])
-    }
 
     end = min(done + max_byte_count, close_ups.size)
     tally = tally_colors(close_ups[done..end], colors)
-    spec before = sums
-    for k in 0..lanes {
-      invariant every i in 0..lanes {
-        sums[i] == before[i] + if i < k { tally[i] } else { 0 }
-      }
-
-      sums[k] += tally[k]
-    }
+    for k in 0..lanes { sums[k] += tally[k] }
 
     done = end
   }
@@ -130,16 +118,8 @@ inline fn tally_colors(birds: [CloseUps], colors: [u8; lanes]) -> [u8; lanes] {
     }
 
     (first, second) = (bird.first.le_bytes(), bird.second.le_bytes())
-    prove every i in 0..8 {
-      first[i] == color_at(bird.first, 7 - i) and second[i] == color_at(bird.second, 7 - i)
-    }
 
-    spec before = tally
     for k in 0..lanes {
-      invariant every i in 0..lanes {
-        tally[i] == before[i] + Int(i < k and bird.show(slot_of(i), colors[i]))
-      }
-
       tally[k] += u8((first[k % slot_count] == colors[k]) | (second[k % slot_count] == colors[k]))
     }
   }
@@ -171,6 +151,23 @@ pub fn Adviser.list_outcomes(
   count = list_starts(@counts, slot, edit @next_places, proof_only(@close_ups[..found.size]))
   if @outcomes.size < count { @outcomes.grow_to(count, Outcome {}) }
   place_all(@close_ups[..found.size], found, slot, edit @outcomes[..count], edit @next_places)
+
+  // Both of each bird's close-ups were placed, and they cover its looks.
+  prove every one in found {
+    every real: Code {
+      if matches.is_look(real, birds.worn(matches.bird_of(one)), matches.fit_of(one)) {
+        @outcomes[..count].has(outcome_of(real, slot, matches.bird_of(one)))
+      }
+    }
+  } by {
+    spec at = found.find(one) else 0
+    spec (own, bird) = (@close_ups[..found.size][at], matches.bird_of(one))
+    prove found[at] == one and own.cover(one, birds)
+    prove own.show(slot, color_at(real, slot))
+    prove @outcomes[..count].has(outcome_of(own.first, slot, bird))
+    prove @outcomes[..count].has(outcome_of(own.second, slot, bird))
+  }
+
   count
 }
 
@@ -188,7 +185,6 @@ inline fn list_starts(
   var count: Size = 0
   for color in 0..starts.size {
     invariant count == start_of(close_ups, slot, color)
-    invariant every done in 0..color { starts[done] == start_of(close_ups, slot, done) }
 
     starts[color] = count
     count += groups[color / group_size][color % group_size * slot_count + slot_count - 1 - slot]
@@ -210,14 +206,8 @@ inline fn place_all(
 
   claim every at, own in close_ups {
     at < found.size
-      and outcomes.has(Outcome {
-        color: color_at(own.first, slot),
-        bird: matches.bird_of(found[at]),
-      })
-      and outcomes.has(Outcome {
-        color: color_at(own.second, slot),
-        bird: matches.bird_of(found[at]),
-      })
+      and outcomes.has(outcome_of(own.first, slot, matches.bird_of(found[at])))
+      and outcomes.has(outcome_of(own.second, slot, matches.bird_of(found[at])))
   }
 
   spec starts = next_places
@@ -229,24 +219,9 @@ inline fn place_all(
     }
 
     invariant every done in 0..at {
-      is_placed(
-        Outcome {
-          color: color_at(close_ups[done].first, slot),
-          bird: matches.bird_of(found[done]),
-        },
-        outcomes,
-        starts,
-        next_places,
-      )
-        and is_placed(
-          Outcome {
-            color: color_at(close_ups[done].second, slot),
-            bird: matches.bird_of(found[done]),
-          },
-          outcomes,
-          starts,
-          next_places,
-        )
+      spec (earlier, wearer) = (close_ups[done], matches.bird_of(found[done]))
+      is_placed(outcome_of(earlier.first, slot, wearer), outcomes, starts, next_places)
+        and is_placed(outcome_of(earlier.second, slot, wearer), outcomes, starts, next_places)
     }
 
     bird = matches.bird_of(found[at])

@@ -144,8 +144,6 @@ simd fn read_queries(
   queries.clear()
   var at = start
   while at < end and queries.size < max_lines {
-    invariant are_read_from(queries, text, resolver)
-
     (symbols, word_end, next_line) = resolver.speller.read_last_word(text, at) else break
     seen = sighting.pattern_of(symbols) else break
     if next_line > end { break }
@@ -167,20 +165,14 @@ simd fn find_entries(
 
   found.clear()
   for at in 0..queries.size {
-    invariant queries.size == old queries.size and ask_the_same(queries, old queries)
     invariant have_entries(queries, at, found, resolver) and found.size == start_of(queries, at)
 
     if queries.get(at + fetch_ahead) is some(later) { resolver.index.prefetch(later.seen) }
-    spec (before, earlier) = (found, queries)
+    spec before = found
     resolver.index.add_entries(queries[at].seen, edit probes, edit found)
     queries[at].found_end = found.size
-    prove every done in 0..at {
-      found[start_of(queries, done)..queries[done].found_end]
-        == before[start_of(earlier, done)..earlier[done].found_end]
-    }
 
     prove found[start_of(queries, at)..queries[at].found_end] == found[before.size..]
-    prove have_entries(queries, at + 1, found, resolver)
     if found.size >= max_entries { return queries.truncate(at + 1) }
   }
 }
@@ -191,14 +183,13 @@ simd fn sort_matches(resolver: Resolver, edit queries: [Query], edit found: List
 
   var start: Size = 0, kept: Size = 0
   for at in 0..queries.size {
-    invariant ask_the_same(queries, old queries) and queries[at..] == (old queries)[at..]
     invariant kept == start_of(queries, at) <= start == start_of(old queries, at)
     invariant start <= found.size == old found.size and found[start..] == (old found)[start..]
+
+    // The answers are packed at the front, and never reach the entries that are still to come.
     invariant have_answers(queries, at, found[..kept], resolver)
 
     (first, end) = (kept, queries[at].found_end)
-    spec (before, earlier) = (found, queries)
-    prove queries[at] == (old queries)[at] and found[start..end] == (old found)[start..end]
     kept += settle(resolver, queries[at].seen, start, end, first, edit found)
 
     // Writing fetches each label well ahead, which leaves the first few.
@@ -207,12 +198,6 @@ simd fn sort_matches(resolver: Resolver, edit queries: [Query], edit found: List
     }
 
     (start, queries[at].found_end) = (end, kept)
-    prove every done in 0..at {
-      found[..kept][start_of(queries, done)..queries[done].found_end]
-        == before[..first][start_of(earlier, done)..earlier[done].found_end]
-    }
-
-    prove found[..kept][start_of(queries, at)..queries[at].found_end] == found[first..kept]
   }
 
   found.truncate(kept)
@@ -235,12 +220,8 @@ inline fn settle(
 
   size = end - start
   if first != start { found.copy_items(start, first, size) }
-  prove found[first..first + size] == (old found)[start..end]
   count = resolver.index.identify(seen, edit found[first..first + size])
-  prove found[first..first + count] == found[first..first + size][..count]
-  merged = resolver.index.put_in_order(edit found[first..first + count], proof_only([seen]))
-  prove found[first..first + merged] == found[first..first + count][..merged]
-  merged
+  resolver.index.put_in_order(edit found[first..first + count], proof_only([seen]))
 }
 
 // Returns where the next line starts.
@@ -255,7 +236,6 @@ simd fn Answers.write_reports(edit self, resolver: Resolver, text: [u8], edit de
 
     count = query.found_end - start
     written = text[query.start..query.end]
-    prove desk.found[start..][..count] == desk.found[start..query.found_end]
     proof report.answer_is_right(
       resolver,
       desk.found[start..query.found_end],

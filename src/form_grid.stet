@@ -81,7 +81,6 @@ pub fn FormGrid.add_worn(edit self, codes: [Code]) {
   spec first = self
   merge(edit @bits.bytes, other.bits.bytes)
   proof merged_bits(@bits, first.bits, other.bits)
-  prove @includes(first) and @includes(other)
 }
 
 simd fn FormGrid.add_each(edit self, codes: [Code]) {
@@ -92,7 +91,6 @@ simd fn FormGrid.add_each(edit self, codes: [Code]) {
 
     proof {
       leg_table.number_has_entry(@left, @stock, @layout.left, @confusions, code.left_leg(worn))
-      leg_table.number_has_entry(@right, @stock, @layout.right, @confusions, code.right_leg(worn))
       code.join_of_legs(worn)
     }
 
@@ -158,7 +156,6 @@ inline fn FormGrid.add(edit self, left: LegNumber, right: LegNumber) {
   }
 
   proof if not @has_strays { holds_if_near_is_set(self, left, right) }
-  prove @bits.includes(old @bits)
 }
 
 // The extra forms are the strays, and the misreads that a leg's entry has no room for.
@@ -187,7 +184,6 @@ fn FormGrid.add_extras(edit self, left: LegNumber, right: LegNumber) {
 
   if @has_strays { return @add_form_by_form(@code_of(left, right)) }
   for done, misread in @left.more_misreads_of(left) {
-    invariant @bits.includes(old @bits)
     invariant every i in 0..done { @bits.is_set(@left.more_of(left)[i], right) }
 
     @bits.set(misread, right)
@@ -207,7 +203,6 @@ fn FormGrid.add_form_by_form(edit self, worn: Code) {
 
   @confusions.list_forms(worn, edit @forms)
   for done, form in @forms {
-    invariant @bits.includes(old @bits) and @includes(old self)
     invariant every i in 0..done { @has(@forms[i]) }
 
     if @left.number_of(code.left_leg(form)) is some(left)

@@ -9,7 +9,7 @@ import ./code { Code, Color, Height, Leg, Side, band_at, leg_on, leg_slots }
 import ./labels { Bird, Labels }
 import ./matches {
   Fit, Match, Reason, all_have_reasons, fit_of, gives, has_number, has_reason, is_reason, match_of,
-  number_in, only,
+  number_in, only, reason_count,
 }
 import ./mishaps { Confusions }
 import ./palette { Palette }
@@ -61,7 +61,6 @@ pub fn Index.new(
   max_bands = most_bands(parts)
   filled = Rows.new(parts, 1 << (4 * max_bands))
   (keys, all_keys) = row_of_keys(filled.used_keys())
-  prove are_rows_of(filled, birds)
   prove every bird in birds.all {
     every side in 0..2 {
       is_worn(
@@ -109,20 +108,10 @@ fn most_bands(parts: [List<Wearer>]) -> code.BandCount {
       every wearer in earlier { max(wearer.left, wearer.right) <= highest }
     }
 
-    for at, wearer in part {
-      invariant every earlier in parts[..done] {
-        every other in earlier { max(other.left, other.right) <= highest }
-      }
-
-      invariant every other in part[..at] { max(other.left, other.right) <= highest }
-
-      highest = max(highest, max(wearer.left, wearer.right))
-    }
+    for wearer in part { highest = max(highest, max(wearer.left, wearer.right)) }
   }
 
-  bands = (16 - highest.leading_zeros()).ceil_div(4)
-  prove every key: Key { key > highest or has_at_most(key, bands) } by bits
-  bands
+  (16 - highest.leading_zeros()).ceil_div(4)
 }
 
 fn row_of_keys(used: [Key]) -> (Legs, Row) {
@@ -149,7 +138,7 @@ pub spec fn Index.fits_by(self, number: Int, seen: Pattern, reason: Int) -> Bool
 // These have each bird that fits any of the patterns, with all of its reasons, and nothing else.
 pub spec fn Index.are_matches_for(self, found: [Match], patterns: [Pattern]) -> Bool {
   all_have_reasons(found) and every number: Int {
-    every reason in 0..18 {
+    every reason in 0..reason_count {
       gives(found, number, reason) == any seen in patterns { @fits_by(number, seen, reason) }
     }
   }
@@ -168,6 +157,7 @@ pub fn Index.find(self, patterns: [Pattern]) -> List<Match> {
 
   var found = List<Match>(), probes = List<Probe>()
   for done, seen in patterns {
+    // A bird that fits several patterns has a match for each, until they're merged.
     invariant @are_matches_for(found, patterns[..done])
 
     spec before = found
@@ -176,7 +166,6 @@ pub fn Index.find(self, patterns: [Pattern]) -> List<Match> {
     count = @identify(seen, edit found[start..])
     spec added = found[start..][..count]
     found.truncate(start + count)
-    prove found == before + added and patterns[..done + 1] == patterns[..done] + [seen]
     proof matches_join(self, before, patterns[..done], added, seen)
   }
 
@@ -203,9 +192,7 @@ pub inline fn Index.identify(self, seen: Pattern, edit found: [Match]) -> Size {
   proved require @are_entries_for(found, seen)
   claim result <= found.size and @are_matches_for(found[..result], [seen])
 
-  proof unfold @are_entries_for(found, seen)
   @look_up_birds(edit found)
-  prove @are_rough_matches(found, seen)
   if @has_shared_digits { return @recheck(seen, edit found) }
   proof rough_matches_are_exact(self, found, seen)
   found.size
@@ -215,13 +202,12 @@ inline fn Index.look_up_birds(self, edit found: [Match]) {
   claim every one in found { number_in(one) <= u32.max_value() }
   claim if all_have_reasons(old found) { all_have_reasons(found) }
   claim every bird: Bird {
-    every reason in 0..18 {
+    every reason in 0..reason_count {
       gives(found, bird, reason) == @entries_give(old found, bird, reason)
     }
   }
 
   for at in 0..found.size {
-    invariant found[at..] == (old found)[at..]
     invariant every done in 0..at {
       spec entry = (old found)[done]
       number_in(entry) < @rows.wearers.size
@@ -230,16 +216,13 @@ inline fn Index.look_up_birds(self, edit found: [Match]) {
     }
 
     entry = found[at]
-    found[at] = match_of(@rows.wearers[Int(entry >> matches.reason_count)], fit_of(entry))
+    found[at] = match_of(@rows.wearers[Int(entry >> reason_count)], fit_of(entry))
   }
 
   prove every at, one in found {
-    every reason in 0..18 {
+    every reason in 0..reason_count {
       has_reason(one, reason) == has_reason((old found)[at], reason)
     }
-  } by {
-    matches.reasons_are_in_fit(one)
-    matches.reasons_are_in_fit((old found)[at])
   }
 }
 
@@ -250,19 +233,18 @@ fn Index.recheck(self, seen: Pattern, edit found: [Match]) -> Size {
   var count: Size = 0
   for at in 0..found.size {
     invariant count <= at and found[at..] == (old found)[at..]
+
+    // Only the reasons that aren't real have been dropped.
     invariant @are_rechecked(found[..count], (old found)[..at], seen)
 
     spec kept = found[..count]
     rough = found[at]
-    prove rough == (old found)[at]
     proof rough_match_has_right_bands(self, old found, seen, rough)
     bird = matches.bird_of(rough)
     fit = matches.recheck(fit_of(rough), @birds.code_of(bird), seen, @confusions)
     found[count] = match_of(bird, fit)
     count += Int(fit != 0)
     proof one_more_rechecked(self, kept, (old found)[..at], seen, rough, match_of(bird, fit))
-    prove (old found)[..at + 1] == (old found)[..at] + [rough]
-    prove found[..count] == if fit != 0 { kept + [match_of(bird, fit)] } else { kept }
   }
 
   proof rechecked_matches_are_exact(self, found[..count], old found, seen)
@@ -291,7 +273,6 @@ pub simd fn Index.add_entries(
   @add_with_whole_anchor(anchor, other, side, other_judge, edit probes, edit found)
   spec (middle, first) = (found.size, found[old found.size..])
   @add_with_damaged_anchor(anchor, other, side, other_judge, edit probes, edit found)
-  prove found[old found.size..] == first + found[middle..]
   proof both_searches_suffice(self, seen, side, first, found[middle..])
 }
 
@@ -355,11 +336,7 @@ inline fn Index.add_with_damaged_anchor(
   if other.color_count + 1 >= anchor.color_count
       and (other.open == 0 or anchor.open != 0 or anchor.color_count < @max_bands) {
     @list_keys(other, edit probes)
-    proof {
-      probes_find_whole_legs(self, probes, other.marks)
-      only_damage_explains_more(side)
-    }
-
+    proof probes_find_whole_legs(self, probes, other.marks)
     @scan_rows(
       probes,
       1 - side,
@@ -371,11 +348,9 @@ inline fn Index.add_with_damaged_anchor(
   } else {
     @list_damaged_keys(anchor, side, anchor_judge, edit probes)
     prove every probe in probes {
-      every reason in 0..18 {
+      every reason in 0..reason_count {
         has_reason(fit_of(probe), reason) == has_reason(probe, reason)
       }
-    } by {
-      matches.reasons_are_in_fit(probe)
     }
 
     @scan_rows(probes, side, other_judge, fits_unchanged, (probe, _) => fit_of(probe), edit found)
@@ -404,7 +379,7 @@ inline fn Index.scan_rows(
 ) {
   proved require every probe in probes {
     every verdict: u8 {
-      fit_for(probe, verdict) < 1 << matches.reason_count
+      fit_for(probe, verdict) < 1 << reason_count
         and (fit_for(probe, verdict) != 0 or not is_wanted(verdict))
     }
   }
@@ -412,7 +387,7 @@ inline fn Index.scan_rows(
   claim (old found).is_prefix_of(found) and all_have_reasons(found[old found.size..])
   claim every bird: Bird {
     spec verdict = verdict_by(judge, key_of(@birds, bird, 1 - side))
-    every reason in 0..18 {
+    every reason in 0..reason_count {
       @entries_give(found[old found.size..], bird, reason)
         == (@birds.all.has(bird) and is_wanted(verdict) and any probe in probes {
           number_in(probe) == key_of(@birds, bird, side)
@@ -422,26 +397,11 @@ inline fn Index.scan_rows(
   }
 
   spec var added = List<Match>()
-  for done, probe in probes {
-    invariant found == old found + added and all_have_reasons(added)
-    invariant every bird: Bird {
-      spec verdict = verdict_by(judge, key_of(@birds, bird, 1 - side))
-      every reason in 0..18 {
-        @entries_give(added, bird, reason)
-          == (@birds.all.has(bird) and is_wanted(verdict) and any i in 0..done {
-            number_in(probes[i]) == key_of(@birds, bird, side)
-              and has_reason(fit_for(probes[i], verdict), reason)
-          })
-      }
-    }
-
+  for probe in probes {
     spec size = found.size
     @scan_row(key_in(probe), side, judge, is_wanted, verdict => fit_for(probe, verdict), edit found)
-    proof entries_join(self, added, found[size..])
     spec added = added + found[size..]
   }
-
-  prove found[old found.size..] == added
 }
 
 inline fn Index.scan_row(
@@ -454,14 +414,13 @@ inline fn Index.scan_row(
   edit found: List<Match>,
 ) {
   proved require every verdict: u8 {
-    fit_for(verdict) < 1 << matches.reason_count
-      and (fit_for(verdict) != 0 or not is_wanted(verdict))
+    fit_for(verdict) < 1 << reason_count and (fit_for(verdict) != 0 or not is_wanted(verdict))
   }
 
   claim (old found).is_prefix_of(found) and all_have_reasons(found[old found.size..])
   claim every bird: Bird {
     spec verdict = verdict_by(judge, key_of(@birds, bird, 1 - side))
-    every reason in 0..18 {
+    every reason in 0..reason_count {
       @entries_give(found[old found.size..], bird, reason)
         == (@birds.all.has(bird)
           and key_of(@birds, bird, side) == key
@@ -489,7 +448,7 @@ inline fn Index.scan_row(
       and key_of(@birds, bird, side) == key
       and is_wanted(verdict)
       and fit_of(one) == fit_for(verdict)
-      and every reason in 0..18 {
+      and every reason in 0..reason_count {
         has_reason(one, reason) == has_reason(fit_for(verdict), reason)
       }
   } by {

@@ -65,7 +65,6 @@ pub fn read(
   var hashes = List<List<u64>?>(), wearers = List<List<Wearer>>()
   for at in 0..parts.size {
     invariant hashes.size == at == wearers.size and labeled.size == parts.size
-    invariant every k in at..parts.size { labeled[k] == as_read[k] }
     invariant every k in 0..at {
       hashes[k] == as_read[k].hashes and wearers[k] == as_read[k].wearers
     }
@@ -76,14 +75,8 @@ pub fn read(
 
   register.check(file, palette, hashes)
   birds = Labels { bytes, all: proof_only(birds_in(wearers)) }
-  prove every at, part in parts {
-    is_labeled(part, palette, bounds[at], birds.bytes[bounds[at]..bounds[at + 1]], wearers[at])
-  } by {
-    unfold as_read[at].is_of(part, palette, bounds[at], birds.bytes[bounds[at]..bounds[at + 1]])
-  }
 
   proof parts_join_up(birds, wearers, parts, bounds, palette, parts.size)
-  prove wearers[..parts.size] == wearers and parts[..parts.size] == parts
   (birds, wearers)
 }
 
@@ -92,11 +85,7 @@ fn list_bounds(parts: [[u8]]) -> List<Int> {
   claim result.size == parts.size + 1 and are_bounds(result)
 
   var bounds: List<Int> = [0]
-  for at, count in parallel.map(parts, max_cells) {
-    invariant bounds.size == at + 1 and are_bounds(bounds)
-
-    bounds.push(bounds[at] + count * cell_size)
-  }
+  for at, count in parallel.map(parts, max_cells) { bounds.push(bounds[at] + count * cell_size) }
 
   bounds
 }
@@ -140,6 +129,8 @@ simd fn label_part(
   spec var texts = List<List<u8>>()
   loop {
     invariant used % cell_size == 0 and texts + codes_in(reader.rest) == codes_in(part)
+
+    // Each label is written after the earlier ones, so their codes stay as they were.
     invariant has_labels(texts, palette, start, cells, used, wearers)
 
     entry = reader.next(palette, colors) else break
@@ -147,10 +138,6 @@ simd fn label_part(
     wearer = wearer_of(u32((start + used) / cell_size), entry.worn)
     wearers.push(wearer)
     used += write_label(edit cells[used..], entry.name, entry.written, entry.worn)
-    prove cells[..used_before] == cells_before[..used_before]
-    prove code_at(cells, used_before) == entry.worn by {
-      code_in_part(cells, used_before, cells.size, 0)
-    }
 
     proof one_more_label(
       texts, palette, start, cells_before, used_before, wearers_before, entry.written, cells, used,

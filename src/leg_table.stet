@@ -60,7 +60,6 @@ pub fn LegTable.new(stock: [Color], bands: BandCount, confusions: Confusions) ->
     table.add_entry(leg, confusions)
   }
 
-  proof table_is_done(table, legs, stock, bands, confusions)
   table
 }
 
@@ -70,8 +69,8 @@ fn list_legs(stock: [Color], bands: BandCount) -> List<Leg> {
   claim is_every_leg(result, stock, bands)
 
   var legs: List<Leg> = [0]
-  proof bare_leg_is_every_leg(stock)
   for band in 0..bands {
+    // Adding a band to each leg adds a digit to its number.
     invariant is_every_leg(legs, stock, band)
 
     longer = List.filled_by(legs.size * stock.size, number => {
@@ -91,15 +90,12 @@ fn LegTable.add_entry(edit self, leg: Leg, confusions: Confusions) {
   claim @entries.size == old @entries.size + 1 and @entries[old @entries.size].leg == leg
   claim every number in 0..old @entries.size { @entries[number] == (old @entries)[number] }
 
-  spec before = self
   itself = [u16(@entries.size); 4]
   losses = list_losses(leg, @short, itself)
   (misreads, has_more_misreads) =
     list_misreads(leg, @whole, confusions, itself, edit @more_misreads)
   @entries.push(Entry { leg, losses, misreads, has_more_misreads })
   @more_starts.push(u32(@more_misreads.size))
-  prove every number in 0..before.entries.size { @more_of(number) == before.more_of(number) }
-  prove @more_of(before.entries.size) == @more_misreads[before.more_misreads.size..]
 }
 
 inline fn list_losses(leg: Leg, short: Numbering, itself: Forms) -> Forms {
@@ -136,15 +132,10 @@ inline fn list_misreads(
   for band in 0..leg_slots {
     invariant listed.size == count and more == old more + listed[min(count, 4)..]
     invariant every k in 0..min(count, 4) { misreads[k] == listed[k] }
-    invariant every at in 0..band {
-      has_misreads_at(leg, at, confusions.readings_of(band_at(leg, at)), listed, whole)
-    }
 
     if band_at(leg, band) == no_band { continue }
     readings = confusions.readings_of(band_at(leg, band))
     for done, read in readings {
-      invariant listed.size == count and more == old more + listed[min(count, 4)..]
-      invariant every k in 0..min(count, 4) { misreads[k] == listed[k] }
       invariant every at in 0..band {
         has_misreads_at(leg, at, confusions.readings_of(band_at(leg, at)), listed, whole)
       }
@@ -186,11 +177,7 @@ fn Numbering.new(stock: [Color], bands: BandCount, first: Int) -> Numbering {
   claim result.is_for(stock, bands, first)
 
   var worth = [[u32(max_legs); 256]; leg_slots]
-  for band in 0..leg_slots {
-    invariant every at in 0..band { has_worths(worth[at], stock, bands, at) }
-
-    worth[band] = list_worths(stock, bands, band)
-  }
+  for band in 0..leg_slots { worth[band] = list_worths(stock, bands, band) }
 
   numbering = Numbering { first: u32(first), worth }
   prove every leg: Leg { numbering.numbers(leg, stock, bands, first) } by {

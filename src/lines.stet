@@ -40,11 +40,6 @@ pub fn words_of(line: [u8]) -> List<Str> {
 
   var words = List<Str>()
   for word in text.words() {
-    invariant words.size <= line.word_list().size
-      and _rest.remaining() == line.word_list()[words.size..]
-    invariant every at, kept in words { kept.bytes == line.word_list()[at] and kept != "#" }
-
-    prove word.bytes == line.word_list()[words.size]
     if word == "#" { break }
     words.push(word)
   }

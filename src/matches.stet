@@ -81,18 +81,14 @@ pub inline fn sort_and_merge(edit matches: [Match]) -> Size {
   numbers.sort_u64s(edit matches)
 
   spec sorted = matches
-  prove every one in sorted { (old matches).has(one) }
-  prove every one in old matches { sorted.has(one) }
   prove gives_the_same(sorted, old matches)
   var last = matches[0], count: Size = 0
-  proof merge_starts(sorted)
   for at in 1..matches.size {
     invariant count < at and matches.size == sorted.size and matches[at..] == sorted[at..]
     invariant is_merged(matches[..count] + [last], sorted[..at])
 
     found = matches[at]
     spec (done, before) = (matches[..count], last)
-    prove found == sorted[at]
     matches[count] = last
     is_new = (found ^ last) >> reason_count != 0
     count += Int(is_new)
@@ -100,7 +96,6 @@ pub inline fn sort_and_merge(edit matches: [Match]) -> Size {
     proof merge_goes_on(done, before, sorted, at)
     prove last == (if is_new { found } else { found | before })
       and is_new == (number_in(found) != number_in(before)) by bits
-    prove matches[..count] == if is_new { done + [before] } else { done }
   }
 
   spec done = matches[..count]
@@ -114,7 +109,7 @@ pub inline fn sort_and_merge(edit matches: [Match]) -> Size {
 pub fn recheck(rough: Fit, worn: Code, seen: Pattern, confusions: Confusions) -> Fit {
   claim result < 1 << reason_count
   claim if seen.is_valid(255) and has_right_bands(rough, worn, seen) {
-    every reason in 0..18 {
+    every reason in 0..reason_count {
       has_reason(result, reason)
         == (suggests(rough, reason) and is_reason(reason, worn, seen, confusions))
     }
@@ -122,10 +117,6 @@ pub fn recheck(rough: Fit, worn: Code, seen: Pattern, confusions: Confusions) ->
 
   whole = if keeps_all_bands(rough) { recheck_whole(worn, seen, confusions) } else { 0 }
   moved = recheck_moved(rough, worn, seen)
-  prove (whole | moved) < 1 << reason_count by bits
-  prove every reason in 0..18 {
-    has_reason(whole | moved, reason) == (has_reason(whole, reason) or has_reason(moved, reason))
-  } by bits
 
   whole | moved
 }
@@ -139,7 +130,7 @@ inline fn recheck_whole(worn: Code, seen: Pattern, confusions: Confusions) -> Fi
   spec has_unread_bands = seen.is_valid(255) and code.empty_slots(worn) & seen.unread == 0
   claim result < 1 << reason_count
   claim if has_unread_bands {
-    every reason in 0..18 {
+    every reason in 0..reason_count {
       has_reason(result, reason) == (is_whole(reason) and is_reason(reason, worn, seen, confusions))
     }
   }
@@ -147,7 +138,6 @@ inline fn recheck_whole(worn: Code, seen: Pattern, confusions: Confusions) -> Fi
   differences = (worn & seen.known()) ^ seen.colors
   proof {
     if has_unread_bands { what_differences_say(worn, seen, confusions) }
-    one_reason_each()
   }
 
   if differences == 0 { return only(as_banded) }
@@ -160,7 +150,7 @@ inline fn recheck_whole(worn: Code, seen: Pattern, confusions: Confusions) -> Fi
 // Keeps each loss, and the swap, if it fits.
 inline fn recheck_moved(rough: Fit, worn: Code, seen: Pattern) -> Fit {
   claim result < 1 << reason_count
-  claim every reason in 0..18 {
+  claim every reason in 0..reason_count {
     has_reason(result, reason)
       == (has_reason(rough, reason)
         and if reason == swapped {
@@ -171,10 +161,8 @@ inline fn recheck_moved(rough: Fit, worn: Code, seen: Pattern) -> Fit {
   }
 
   var fit: Fit = 0
-  proof one_reason_each()
   for slot in 0..slot_count {
-    invariant fit < 1 << reason_count
-    invariant every reason in 0..18 {
+    invariant every reason in 0..reason_count {
       has_reason(fit, reason)
         == (first_lost <= reason < first_lost + slot
           and has_reason(rough, reason)
@@ -201,7 +189,7 @@ inline fn has(fit: Fit, reason: Reason) -> Bool {
 
 inline fn with_reason(fit: Fit, reason: Reason) -> Fit {
   claim (result < 1 << reason_count) == (fit < 1 << reason_count) by bits
-  claim every other in 0..18 {
+  claim every other in 0..reason_count {
     has_reason(result, other) == (has_reason(fit, other) or other == reason)
   } by bits
 
@@ -219,7 +207,8 @@ pub inline fn without_repeats(fit: Fit, worn: Code) -> Fit {
 
 // Given these reasons, the bird may really be wearing this.
 pub spec fn is_look(real: Code, worn: Code, fit: Fit) -> Bool {
-  any reason in 0..18 {
+  opaque
+  any reason in 0..reason_count {
     has_reason(fit, reason)
       and real
         == if first_lost <= reason < swapped {
@@ -248,7 +237,7 @@ pub inline fn close_ups(worn: Code, fit: Fit) -> (Code, Code) {
   may_be_whole = fit != u32(losses) << first_lost
   by_every_reason = by_all & (u64(may_be_whole) -% 1)
   prove every slot in 0..8 {
-    every reason in 0..18 {
+    every reason in 0..reason_count {
       if has_reason(fit, reason) {
         spec is_moved = first_lost <= reason < swapped and moves(reason - first_lost, slot)
         color_at(by_any, slot) == (if is_moved { 0xff } else { 0 })

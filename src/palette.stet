@@ -73,8 +73,6 @@ pub fn split_legs(text: Str) -> (Str, Str) {
   claim succeeds == (text.parts('/') is [first, second] and first.size > 0 and second.size > 0)
 
   (left, rest) = text.cut('/')
-  proof parts_three(text, '/')
-  proof if rest is some(right) { parts_join(left, '/', right) } else { parts_one(text, '/') }
   if rest is some(right) and not left.is_empty() and not right.is_empty() and not right.has('/') {
     return (left, right)
   }
@@ -104,14 +102,12 @@ pub fn Palette.parse_code(self, text: Str) -> Code {
     }
   } by {
     notation.code_splits(@words(), worn)
-    code.join_of_legs(worn)
   }
 
   (left, right) = split_legs(text)
   (left_leg, right_leg) = (@parse_leg(left), @parse_leg(right))
   proof {
     code.legs_of_join(left_leg, right_leg)
-    notation.code_splits(@words(), code.join(left_leg, right_leg))
     notation.same_parts(text, @words().written(code.join(left_leg, right_leg)), '/')
   }
 
@@ -156,14 +152,12 @@ fn Palette.parse_bands(self, text: Str) -> Leg {
       if at < count { @is_named(colors[at], text.parts(',')[at]) } else { colors[at] == no_band }
     }
 
-    prove name.bytes == text.parts(',')[count]
     if count == leg_slots { fail too_many_bands() }
     colors[count] = @color(name)
     count += 1
   }
 
   packed = code.pack_leg(colors)
-  prove @has_names(packed, text.parts(','))
   prove every leg: Leg {
     if @has_names(leg, text.parts(',')) { leg == packed }
   } by {

@@ -56,8 +56,6 @@ pub fn pick_one_by_one(plan: Plan, in_use: [Code], wanted: Size) -> List<Code> {
   }
 
   for candidate in Candidates.new(plan.stock, plan.layout) {
-    invariant _rest.stock == plan.stock and _rest.layout == plan.layout
-    invariant every picked in codes { keeps_to(picked, plan.stock, plan.layout) }
     invariant every worn in in_use { holds_forms(taken, plan.confusions, worn) }
     invariant every picked in codes { holds_forms(taken, plan.confusions, picked) }
     invariant every picked in codes {

@@ -28,14 +28,6 @@ pub spec fn is_stock(colors: [Color]) -> Bool {
   not colors.has(code.no_band) and every at, color in colors { colors.find(color) == at }
 }
 
-pub proof fn stock_is_stock(plan: Plan) {
-  claim is_stock(plan.stock)
-
-  prove every j in 0..plan.stock.size {
-    every i in 0..j { plan.stock[i] < plan.stock[j] }
-  }
-}
-
 pub proof fn new_code_can_be_written(plan: Plan, picked: Code) {
   require keeps_to(picked, plan.stock, plan.layout)
   claim plan.palette.words().can_write(picked)
@@ -54,8 +46,6 @@ pub fn parse(file: [u8]) -> Plan {
   var colors = Palette.new(), stock = List<Color>(), confusions = Confusions.new()
   var bands: Layout? = none
   lines.each_line(file, words => {
-    invariant has_only_named_colors(colors, stock, confusions)
-
     rest = words[1..]
     match words[0] {
       "stock" => for name in rest { stock.push(colors.add(name)) }

@@ -16,17 +16,12 @@ inline fn Index.seen_leg(self, seen: Pattern, side: Side) -> SeenLeg {
 
   leg = seen.on(side)
   digits = if @has_shared_digits { digits_of(leg.colors) } else { leg.colors.swap_bytes() }
-  result_leg = SeenLeg.new(digits, leg.unread, leg.hidden, @max_bands)
-  prove every at in 0..4 {
-    mark_at(leg.colors.swap_bytes(), at) == band_at(leg.colors, at)
-  } by bits
-
   proof if seen.is_valid(@color_count) {
     verdicts.digits_are_right()
     seen_leg_is_valid(leg, digits, @max_bands)
   }
 
-  result_leg
+  SeenLeg.new(digits, leg.unread, leg.hidden, @max_bands)
 }
 
 inline fn SeenLeg.new(
@@ -50,7 +45,7 @@ inline fn SeenLeg.new(
 // be.
 pub type Probe = Match
 
-inline fn key_in(probe: Probe) -> Key { u16(probe >> matches.reason_count) }
+inline fn key_in(probe: Probe) -> Key { u16(probe >> reason_count) }
 
 inline fn add_probe(edit probes: List<Probe>, key: Key, reason: Reason) {
   claim every other: Key {
@@ -58,16 +53,14 @@ inline fn add_probe(edit probes: List<Probe>, key: Key, reason: Reason) {
   }
 
   claim every other: Key {
-    every why in 0..18 {
+    every why in 0..reason_count {
       gives(probes, other, why) == (gives(old probes, other, why) or other == key and why == reason)
     }
   }
 
   claim if all_have_reasons(old probes) { all_have_reasons(probes) }
 
-  proof matches.one_reason_each()
   probe = match_of(key, only(reason))
-  proof matches.reasons_are_in_fit(probe)
   probes.push(probe)
 }
 
@@ -152,11 +145,9 @@ inline fn Index.scan_damaged_keys(
   @scan_keys(judge, fits_if_damaged, verdict => meaning(verdict, side), edit probes)
   proof only_damage_explains_more(side)
   prove every probe in probes {
-    every reason in 0..18 {
+    every reason in 0..reason_count {
       has_reason(probe, reason) == explains(verdict_by(judge, key_in(probe)), side, reason)
     }
-  } by {
-    matches.reasons_are_in_fit(probe)
   }
 }
 
@@ -164,7 +155,7 @@ inline fn Index.add_misread_keys(self, seen: SeenLeg, side: Side, edit probes: L
   proved require probes.is_empty()
   claim all_have_reasons(probes)
   claim every key: Key {
-    every reason in 0..18 {
+    every reason in 0..reason_count {
       gives(probes, key, reason) == @is_misread_key(key, seen.key, reason - leg_slots * side)
     }
   }
@@ -172,7 +163,6 @@ inline fn Index.add_misread_keys(self, seen: SeenLeg, side: Side, edit probes: L
   // A bit for each digit in each slot that may have been misread.
   var misreads = @misread_digits(seen.key)
   while misreads != 0 {
-    invariant all_have_reasons(probes)
     invariant every bit in 0..64 {
       if has_bit(misreads, bit) {
         verdicts.may_misread(@judges.misread_from, bit % 16, digit_at(seen.key, bit / 16))
@@ -180,7 +170,7 @@ inline fn Index.add_misread_keys(self, seen: SeenLeg, side: Side, edit probes: L
     }
 
     invariant every key: Key {
-      every reason in 0..18 {
+      every reason in 0..reason_count {
         spec at = reason - leg_slots * side
         gives(probes, key, reason)
           == (@is_misread_key(key, seen.key, at)
@@ -208,7 +198,6 @@ inline fn Index.misread_digits(self, key: Key) -> u64 {
   }
 
   var misreads: u64 = 0
-  proof zero_has_no_bits()
   for slot in 0..leg_slots {
     invariant every at in 0..4 {
       every digit in 0..16 {
@@ -218,7 +207,6 @@ inline fn Index.misread_digits(self, key: Key) -> u64 {
     }
 
     digits = @judges.misread_from[(key >> (4 * slot)) & 15]
-    proof digits_are_added(misreads, digits, slot)
     misreads |= u64(digits) << (16 * slot)
   }
 
@@ -231,7 +219,7 @@ inline fn Index.add_longer_keys(self, seen: SeenLeg, side: Side, edit probes: Li
   spec first_loss = matches.first_lost + leg_slots * side
   claim all_have_reasons(probes)
   claim every key: Key {
-    every reason in 0..18 {
+    every reason in 0..reason_count {
       gives(probes, key, reason)
         == (gives(old probes, key, reason)
           or reason - first_loss <= seen.color_count
@@ -241,19 +229,11 @@ inline fn Index.add_longer_keys(self, seen: SeenLeg, side: Side, edit probes: Li
 
   for slot in 0..seen.color_count + 1 {
     invariant all_have_reasons(probes)
-    invariant every key: Key {
-      every reason in 0..18 {
-        gives(probes, key, reason)
-          == (gives(old probes, key, reason)
-            or reason - first_loss < slot and @is_longer_key(key, seen.key, reason - first_loss))
-      }
-    }
 
     spec before = probes
     for digit in 1..@digit_count + 1 {
-      invariant all_have_reasons(probes)
       invariant every key: Key {
-        every reason in 0..18 {
+        every reason in 0..reason_count {
           gives(probes, key, reason)
             == (gives(before, key, reason)
               or reason == first_loss + slot
@@ -294,8 +274,7 @@ inline fn Index.scan_keys(
   fit_for: fn(u8) -> Fit,
   edit probes: List<Probe>,
 ) {
-  proved require probes.is_empty()
-    and every verdict: u8 { fit_for(verdict) < 1 << matches.reason_count }
+  proved require probes.is_empty() and every verdict: u8 { fit_for(verdict) < 1 << reason_count }
   claim every probe in probes {
     number_in(probe) <= u16.max_value()
       and is_wanted(verdict_by(judge, key_in(probe)))
@@ -313,19 +292,15 @@ inline fn Index.scan_keys(
   prove every one in places {
     spec verdict = verdict_by(judge, @keys.key_in(@all_keys, number_in(one)))
     is_wanted(verdict) and fit_of(one) == fit_for(verdict)
-  } by {
-    prove places[0..].has(one)
   }
 
   for at in 0..probes.size {
-    invariant probes.size == places.size and probes[at..] == places[at..]
     invariant every done in 0..at {
       number_in(probes[done]) == @keys.key_in(@all_keys, number_in(places[done]))
         and fit_of(probes[done]) == fit_of(places[done])
     }
 
     place = probes[at]
-    probes[at] =
-      match_of(@keys.key_at(@all_keys, Int(place >> matches.reason_count)), fit_of(place))
+    probes[at] = match_of(@keys.key_at(@all_keys, Int(place >> reason_count)), fit_of(place))
   }
 }

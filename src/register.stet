@@ -36,16 +36,13 @@ pub fn split(file: [u8], size: Size = part_size) -> List<[u8]> {
   claim codes_in_parts(result) == codes_in_file(file)
 
   var parts = List<[u8]>(), rest = lines.without_byte_order_mark(file)
-  proof nothing_has_no_codes()
   while not rest.is_empty() {
     invariant codes_in_parts(parts) + codes_in(rest) == codes_in_file(file)
 
     cut = min(size, rest.size)
     end = min(cut + rest[cut..].find_or_end('\n') + 1, rest.size)
     proof codes_split(rest, end)
-    spec before = parts
     parts.push(rest[..end])
-    prove parts[..before.size] == before
     rest = rest[end..]
   }
 
@@ -80,10 +77,7 @@ pub inline fn Reader.next(edit self, palette: Palette, colors: Speller) -> Entry
     @has_failed or codes_in(old @rest) == []
   }
 
-  proof nothing_has_no_codes()
   while not @rest.is_empty() {
-    invariant codes_in(@rest) == codes_in(old @rest)
-
     text = @rest
     if read_usual_line(text, colors) is some((entry, next_line)) {
       @hashes.push(repeats.hash_of(text, entry.name.size))
@@ -128,7 +122,6 @@ inline fn read_usual_line(text: [u8], colors: Speller) -> (Entry, Size)? {
   if name.is_empty() or text.get(name.size) != ' ' or name == "#".bytes { return none }
   (worn, end, next_line) = try colors.read_last_word(text, name.size + 1)
   proof {
-    prove text[..next_line] == name + [' '] + text[name.size + 1..end] + text[end..next_line]
     usual_line(name, colors.words, worn, text[end..next_line])
     codes_split(text, next_line)
   }
@@ -147,16 +140,11 @@ fn read_any_line(line: [u8], palette: Palette) -> Entry? {
   }
 
   bare = line.strip_suffix("\r") else line
-  prove bare.word_list() == line.word_list() by {
-    lines.space_after(bare, '\r')
-    prove bare == line or bare + ['\r'] == line
-  }
+  prove bare.word_list() == line.word_list() by { lines.space_after(bare, '\r') }
 
   words = lines.words_of(bare)
   if words.is_empty() { return none }
   (name, written) = name_and_code(words)
-  prove words.map(word => word.bytes)[0] == name.bytes
-    and words.map(word => word.bytes)[1] == written.bytes
   Entry { name, written, worn: palette.parse_code(written) }
 }
 
@@ -203,13 +191,8 @@ inline fn ascii_word_size(text: [u8]) -> Size {
 
   var at: Size = 0
   while at <= text.size - 16 {
-    invariant at <= text.size and every done in 0..at { text[done] > ' ' }
-
     window = text[at..][..16]
     ends = masks.bitmask_x16(k => (window[k] <= ' ') | (window[k] > '~'))
-    prove every k in 0..16 { k >= ends.trailing_zeros() or (u64(ends) >> k) & 1 != 1 } by bits
-    prove every k in 0..16 { k >= ends.trailing_zeros() or window[k] > ' ' }
-    prove every done in at..at + min(ends.trailing_zeros(), 16) { window[done - at] > ' ' }
     if ends != 0 { return at + ends.trailing_zeros() }
     at += 16
   }
@@ -283,7 +266,6 @@ fn with_lines_added(file: [u8], new_lines: [u8]) -> List<u8> {
   proof {
     last_line_ends(file)
     file_grows(new_file, new_lines)
-    nothing_has_no_codes()
   }
 
   new_file.extend(new_lines)
@@ -308,9 +290,6 @@ fn read_in_use(
   texts = split(file)
   var parts = parallel.map(texts, text => read_part(text, palette, colors, prefix))
   spec read = parts
-  prove every at, text in texts {
-    read[at].hashes is none or palette.words().spell_all(read[at].codes, codes_in(text))
-  }
 
   var hashes = List<List<u64>?>()
   for at in 0..parts.size {
@@ -329,14 +308,6 @@ fn read_in_use(
   for at, part in parts {
     invariant palette.words().spell_all(codes, codes_in_parts(texts[..at]))
 
-    prove texts[..at + 1][..at] == texts[..at]
-    proof notation.spellings_join(
-      palette.words(),
-      codes,
-      codes_in_parts(texts[..at]),
-      part.codes,
-      codes_in(texts[at]),
-    )
     codes.extend(part.codes)
   }
 
@@ -387,10 +358,9 @@ fn lines_for(codes: [Code], colors: Speller, prefix: [u8], numbered: [Run]) -> L
 
   var text = List<u8>(), number = 1, next_run = 0
   text.reserve(codes.size * (prefix.size + likely_line_size + colors.max_code_size()))
-  proof nothing_has_no_codes()
   for at, picked in codes {
+    // The lines so far read back as their codes.
     invariant colors.words.spell_all(codes[..at], codes_in(text))
-    invariant is_ended(text) and codes_in_file(text) == codes_in(text)
 
     while numbered.get(next_run) is some(run) and run.first == number {
       number = run.last + 1

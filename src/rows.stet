@@ -113,9 +113,6 @@ pub fn Rows.new(parts: [List<Wearer>], key_count: Size) -> Rows {
   var filling = Filling.new(count_entries(parts, 2 * key_count))
   for done, part in parts {
     invariant filling.room.sum() + 2 * count_of(parts[..done]) == 2 * count_of(parts)
-    invariant every wearer: Wearer {
-      every side in 0..2 { filling.has(wearer, side) == is_among(wearer, parts[..done]) }
-    }
 
     for at, wearer in part {
       invariant filling.room.sum() + 2 * (count_of(parts[..done]) + at) == 2 * count_of(parts)
@@ -130,11 +127,6 @@ pub fn Rows.new(parts: [List<Wearer>], key_count: Size) -> Rows {
     }
   }
 
-  prove every left in filling.room { left == 0 }
-  prove every wearer: Wearer {
-    every side in 0..2 { filling.has(wearer, side) == filling.rows.has(wearer, side) }
-  }
-
   take filling.rows
 }
 
@@ -143,8 +135,6 @@ fn count_entries(parts: [List<Wearer>], row_count: Size) -> List<Size> {
 
   var sizes = List<Size>.filled(row_count, 0)
   for done, part in parts {
-    invariant sizes.sum() == 2 * count_of(parts[..done])
-
     for at, wearer in part {
       invariant sizes.sum() == 2 * (count_of(parts[..done]) + at)
 
@@ -175,7 +165,6 @@ fn Filling.new(take sizes: List<Size>) -> Filling {
   }
 
   total = starts[sizes.size]
-  proof starts_rise(starts)
   Filling {
     rows: Rows { starts, other_legs: Legs.new(total), wearers: List.filled(total, u32(0)) },
     room: sizes,
@@ -196,19 +185,6 @@ inline fn Filling.place(edit self, wearer: Wearer, side: Side) {
   @room[number] -= 1
   @rows.other_legs.set(row, entry, wearer.key_on(1 - side))
   @rows.wearers[entry] = wearer.bird
-  prove @rows.has_at(wearer, side, entry)
-  prove every other: Wearer {
-    every on in 0..2 {
-      spec own = row_of(other.key_on(on), on)
-      every at in @rows.row(own).start..@rows.row(own).end {
-        if own == number and at == entry {
-          @rows.has_at(other, on, at) == (other == wearer and on == side)
-        } else {
-          @rows.has_at(other, on, at) == (old @rows).has_at(other, on, at)
-        }
-      }
-    }
-  }
 }
 
 // A key that's too large to have a row gets an empty one.

@@ -9,7 +9,7 @@ import ./code { Code, Color }
 import ./form_grid { ColorCount, FormGrid, Opening }
 import ./leg_table { LegNumber }
 import ./mishaps { Confusions }
-import ./plan as plans { Layout, Plan, is_stock, keeps_to }
+import ./plan { Layout, Plan, is_stock, keeps_to }
 
 // With fewer birds than one for this many candidates in a pass, most codes are still open.
 const crowded_ratio = 8
@@ -21,8 +21,7 @@ const lefts_at_once = 128
 
 type InUse = ProofOnly<List<Code>>
 
-// The rule that holds each time a code is tried. The order in which they're tried doesn't matter to
-// it.
+// This holds each time a code is tried, in whatever order they come.
 spec fn is_safe(taken: FormGrid, codes: [Code], in_use: [Code]) -> Bool {
   opaque
   taken.confusions.are_apart(codes, in_use)
@@ -37,7 +36,6 @@ pub fn pick(plan: Plan, in_use: [Code], wanted: Size) -> List<Code> {
   claim plan.confusions.are_apart(result, in_use) and result.size <= wanted
   claim every picked in result { keeps_to(picked, plan.stock, plan.layout) }
 
-  proof plans.stock_is_stock(plan)
   if plan.layout.right > 0 {
     return pick_ending_on_right(plan.stock, plan.layout, plan.confusions, in_use, wanted)
   }
@@ -47,11 +45,6 @@ pub fn pick(plan: Plan, in_use: [Code], wanted: Size) -> List<Code> {
   mirrored = in_use.map(worn => code.with_legs_swapped(worn))
   found = pick_ending_on_right(plan.stock, layout, plan.confusions, mirrored, wanted)
   codes = found.map(picked => code.with_legs_swapped(picked))
-  prove every at, picked in codes {
-    code.with_legs_swapped(picked) == found[at] and keeps_to(picked, plan.stock, plan.layout)
-  } by {
-    code.swap_by_leg(found[at])
-  }
 
   proof mishaps.apart_mirror(plan.confusions, codes, in_use, found, mirrored)
   codes
@@ -146,8 +139,6 @@ fn try_pass(
   claim is_safe(taken, codes, in_use) and codes.size <= wanted
 
   for first in 0..opens.size by block_size {
-    invariant is_safe(taken, codes, in_use) and codes.size < wanted
-
     end = min(first + block_size, opens.size)
     try_block(edit taken, edit opens[first..end], wanted, edit codes, in_use)
     if codes.size == wanted { return }
@@ -171,8 +162,6 @@ fn try_first_pass(
 
   var block = [Open { turn: 0, left: 0, right: 0 }; block_size]
   for first in 0..order.pass_size() by block_size {
-    invariant is_safe(taken, codes, in_use) and codes.size < wanted
-
     size = min(order.pass_size() - first, block_size)
     order.list_first_pass(first, edit block[..size])
     try_block(edit taken, edit block[..size], wanted, edit codes, in_use)

@@ -84,9 +84,6 @@ pub fn parse(text: Str, names: Palette) -> List<Pattern> {
   (lefts, rights) = (parse_leg(left, names), parse_leg(right, names))
   patterns = lefts.flat_map(on_left => rights.map(on_right => join(on_left, on_right)))
   prove every seen in patterns { lefts.has(seen.on(0)) and rights.has(seen.on(1)) }
-  prove every on_left in lefts {
-    every on_right in rights { patterns.has(join(on_left, on_right)) }
-  }
 
   proof legs_stand_for(patterns, lefts, rights, text, names)
   patterns
@@ -119,10 +116,7 @@ data Top { size: BandCount, pattern: LegPattern }
 fn parse_leg(text: Str, names: Palette) -> List<LegPattern> {
   claim if succeeds { stand_for_leg(result, text, names) }
 
-  if text == palette.bare_leg {
-    proof bare_leg_fits(names.size())
-    return [LegPattern {}]
-  }
+  if text == palette.bare_leg { return [LegPattern {}] }
 
   (tops, is_below_hidden) = parse_tops(text, names)
   if tops.is_empty() { fail palette.too_many_bands() }
@@ -138,16 +132,13 @@ fn parse_tops(text: Str, names: Palette) -> (List<Top>, Bool) {
   var tops: List<Top> = [Top { size: 0, pattern: LegPattern {} }], is_below_hidden = false
   spec notes = text.parts(',')
   spec var done = 0
-  proof no_notes_yet(names)
   for word in text.split(',') {
     invariant 0 <= done <= notes.size and _rest.remaining() == notes[done..]
     invariant follow(tops, is_below_hidden, notes[..done], names)
 
-    prove notes[..done + 1] == notes[..done] + [word.bytes]
     spec so_far = notes[..done]
     spec done += 1
     if word == "*" {
-      proof star_follows(tops, is_below_hidden, so_far, names)
       is_below_hidden = true
       continue
     }
@@ -217,9 +208,7 @@ fn with_band(tops: [Top], seen: Color?, color_count: ProofOnly<Int>) -> List<Top
   claim are_valid(result, color_count) and add_band(tops, result, seen)
 
   var longer = List<Top>()
-  for done, top in tops {
-    invariant are_valid(longer, color_count) and add_band(tops[..done], longer, seen)
-
+  for top in tops {
     if top.size < leg_slots { longer.push(top.with_band(seen)) }
   }
 

@@ -58,8 +58,6 @@ pub fn Speller.new(colors: Palette, marks: [Text] = []) -> Speller {
   }
 
   for color in 1..colors.size() + 1 {
-    invariant speller.names.size == color
-
     name = colors.name(u8(color))
     speller.names.push(concat([name, ","]))
     speller.short_names[color] = speller.names[color].load_le64_padded()
@@ -76,10 +74,6 @@ fn Speller.add(edit self, name: [u8], symbol: u8) {
   if name is [letter] { @by_letter[letter] = symbol } else { @has_only_letters = false }
   if name.size >= lookahead { return }
   (low, high) = (name.load_le64_padded(), name[min(name.size, 8)..].load_le64_padded())
-  proof {
-    notation.words_are_usable(@words, symbol)
-    padded_is_packed(name, low, high)
-  }
 
   var slot = first_slot(low, high)
   while @by_hash[slot].low != 0 { slot = next_slot(slot) }
@@ -145,7 +139,6 @@ simd fn Speller.read_names(self, text: [u8], start: Size) -> (Leg, Size)? {
     size = try name_size(window)
     symbol = @symbol_for(window, size)
     if symbol == 0 {
-      proof notation.bare_leg_is_written(@words)
       return if band == 0 and window[..size] == palette.bare_leg.bytes {
         (0, at + size)
       } else {
@@ -160,7 +153,6 @@ simd fn Speller.read_names(self, text: [u8], start: Size) -> (Leg, Size)? {
     at += size
     proof notation.leg_is_written(@words, leg, band + 1)
     if window[size] != ',' { return (leg, at) }
-    prove text[start..at + 1] == text[start..at] + [',']
     at += 1
   }
 
@@ -176,7 +168,6 @@ inline fn name_size(window: [u8]) -> Size? {
 
   ends = masks.bitmask_x16(k => (window[k] <= ' ') | (window[k] == ',') | (window[k] == '/'))
   if ends == 0 { return none }
-  prove every k in 0..16 { k >= ends.trailing_zeros() or (u64(ends) >> k) & 1 != 1 } by bits
   ends.trailing_zeros()
 }
 
@@ -188,7 +179,6 @@ inline fn Speller.symbol_for(self, window: [u8], size: Size) -> u8 {
 
   low = window.load_le64(0) & low_bytes(min(size, 8))
   high = window.load_le64(8) & low_bytes(max(size - 8, 0))
-  proof masked_is_packed(window, size)
 
   var slot = first_slot(low, high)
   while (@by_hash[slot].low != low) | (@by_hash[slot].high != high) {
@@ -198,7 +188,6 @@ inline fn Speller.symbol_for(self, window: [u8], size: Size) -> u8 {
 
   symbol = @by_hash[slot].symbol
   proof if symbol != 0 {
-    notation.words_are_usable(@words, symbol)
     packing_is_unique(@words.of(symbol), window[..size], low, high)
   }
 
@@ -227,8 +216,6 @@ pub inline fn Speller.read_last_word(self, text: [u8], at: Size) -> (Code, Size,
   (right, end) = try @read_leg(text, slash + 1)
   line_feed = if text[end] == '\r' { end + 1 } else { end }
   if text.get(line_feed) != '\n' { return none }
-  proof code.legs_of_join(left, right)
-  prove text[at..end] == text[at..slash] + ['/'] + text[slash + 1..end]
   (code.join(left, right), end, line_feed + 1)
 }
 
@@ -279,9 +266,6 @@ inline fn Speller.write_name(self, color: Color, edit out: List<u8>) {
   end = out.size + @names[color].size
   if @names[color].size <= 8 {
     out.put_le64(@short_names[color])
-    prove every k in 0..8 {
-      out[old out.size + k] == u8.wrap(@short_names[color] >> (8 * k))
-    }
 
     out.truncate(end)
   } else {

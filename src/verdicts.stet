@@ -82,8 +82,6 @@ fn list_misreads(color_count: Size, confusions: Confusions) -> [u16; 16] {
 
   var misread_from = [u16(0); 16]
   for color in 1..color_count + 1 {
-    invariant lists_misreads(misread_from, color - 1, confusions)
-
     worn = digit_of(u8(color))
     readings = confusions.readings_of(u8(color))
     spec before = misread_from
@@ -112,11 +110,6 @@ inline fn add_misread(edit misread_from: [u16; 16], worn: Digit, read: Digit) {
         == (may_misread(old misread_from, digit, mark) or digit == worn and mark == read)
     }
   }
-
-  spec bits = misread_from[read]
-  prove every digit in 0..16 {
-    has_bit(bits | (u16(1) << worn), digit) == (has_bit(bits, digit) or digit == worn)
-  } by bits
 
   misread_from[read] |= u16(1) << worn
 }
@@ -238,7 +231,6 @@ pub inline fn Legs.scan(
   var at = row.start
   spec var added = List<Match>()
   while at < row.end {
-    invariant at >= row.start and found == old found + added
     invariant every place in row.start..min(at, row.end) {
       if is_wanted(verdict_by(judge, @key_in(row, place))) { matches.has_number(added, place) }
     }
@@ -253,7 +245,6 @@ pub inline fn Legs.scan(
 
     verdicts = @judge_block(row, at, judge)
     var wanted = masks.bitmask_x64(k => is_wanted(verdicts[k]))
-    proof first_lanes(wanted, min(row.end - at, lanes))
     wanted &= u64.max_value() >> (lanes - min(row.end - at, lanes))
     while wanted != 0 {
       invariant found == old found + added
@@ -286,8 +277,6 @@ pub inline fn Legs.scan(
 
     at += lanes
   }
-
-  prove found[old found.size..] == added
 }
 
 inline fn Legs.judge_block(self, row: Row, at: Size, judge: Judge) -> [u8; lanes] {
@@ -298,8 +287,6 @@ inline fn Legs.judge_block(self, row: Row, at: Size, judge: Judge) -> [u8; lanes
   (first, second, third, fourth) = (judge[0], judge[1], judge[2], judge[3])
   var verdicts = [u8(0); lanes]
   for k in 0..lanes {
-    invariant every i in 0..k { verdicts[i] == verdict_by(judge, @key_in(row, at + i)) }
-
     proof digits_of_bytes(upper[k], lower[k])
     verdicts[k] =
       first[upper[k] & 15] & second[upper[k] >> 4] & third[lower[k] & 15] & fourth[lower[k] >> 4]
@@ -316,7 +303,7 @@ const meanings: [[Fit; 256]; 2] = [list_meanings(0), list_meanings(1)]
 
 pub inline fn meaning(verdict: u8, side: Side) -> Fit {
   claim result < 1 << matches.reason_count and (result != 0) == (verdict != 0)
-  claim every reason in 0..18 {
+  claim every reason in 0..matches.reason_count {
     matches.has_reason(result, reason) == explains(verdict, side, reason)
   }
 

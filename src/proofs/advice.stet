@@ -55,6 +55,10 @@ proof fn starts_rise(close_ups: [CloseUps], slot: Slot, count: Int) {
   if count > 0 { starts_rise(close_ups, slot, count - 1) }
 }
 
+spec fn outcome_of(look: Code, slot: Slot, bird: Bird) -> Outcome {
+  Outcome { color: color_at(look, slot), bird }
+}
+
 // It's in the part of its color's places that's been filled.
 spec fn is_placed(
   outcome: Outcome,

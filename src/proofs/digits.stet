@@ -6,7 +6,7 @@ spec fn Index.are_rough_matches(self, found: [Match], seen: Pattern) -> Bool {
     and all_have_reasons(found)
     and (every one in found { number_in(one) <= u32.max_value() })
     and every bird: Bird {
-      every reason in 0..18 {
+      every reason in 0..reason_count {
         gives(found, bird, reason) == (@birds.all.has(bird) and @seems(bird, seen, reason))
       }
     }
@@ -159,7 +159,6 @@ proof fn seeming_and_real_reasons(index: Index, bird: Bird, seen: Pattern, reaso
   prove has_colors(leg_on(worn, 0), index.color_count)
     and has_colors(leg_on(worn, 1), index.color_count)
   matches.reasons_by_leg(worn, seen, index.confusions, at)
-  code.slots_by_leg(worn, at, 0)
   unread_bands_by_leg(seen, worn)
   verdict_on_colors(index, seen.on(0), left, at)
   verdict_on_colors(index, seen.on(1), right, at)
@@ -181,13 +180,11 @@ proof fn rough_matches_are_exact(index: Index, found: [Match], seen: Pattern) {
   claim index.are_matches_for(found, [seen])
 
   prove every number: Int {
-    every reason in 0..18 {
+    every reason in 0..reason_count {
       gives(found, number, reason) == index.fits_by(number, seen, reason)
     }
   } by {
     if 0 <= number <= u32.max_value() {
-      prove gives(found, u32(number), reason)
-        == (index.birds.all.has(u32(number)) and index.seems(u32(number), seen, reason))
       if index.birds.all.has(u32(number)) {
         seeming_and_real_reasons(index, u32(number), seen, reason)
       }
@@ -202,9 +199,8 @@ proof fn rough_match_has_right_bands(index: Index, found: [Match], seen: Pattern
   claim index.birds.all.has(bird)
     and matches.has_right_bands(fit_of(rough), index.birds.worn(bird), seen)
 
-  matches.reasons_are_in_fit(rough)
   matches.what_keeps_all_bands(fit_of(rough))
-  prove every reason in 0..18 {
+  prove every reason in 0..reason_count {
     if has_reason(rough, reason) {
       index.birds.all.has(bird)
         and (not matches.is_whole(reason)
@@ -214,7 +210,6 @@ proof fn rough_match_has_right_bands(index: Index, found: [Match], seen: Pattern
           or code.color_at(index.birds.worn(bird), reason - matches.first_lost) != 0)
     }
   } by {
-    prove gives(found, bird, reason)
     seeming_and_real_reasons(index, bird, seen, reason)
   }
 }
@@ -222,7 +217,7 @@ proof fn rough_match_has_right_bands(index: Index, found: [Match], seen: Pattern
 // The kept matches have the real reasons among those that the rough ones suggest.
 spec fn Index.are_rechecked(self, kept: [Match], rough: [Match], seen: Pattern) -> Bool {
   all_have_reasons(kept) and every number: Int {
-    every reason in 0..18 {
+    every reason in 0..reason_count {
       gives(kept, number, reason)
         == (@fits_by(number, seen, reason) and are_suggesting(rough, number, reason))
     }
@@ -244,7 +239,7 @@ proof fn one_more_rechecked(
   real: Match,
 ) {
   require index.are_rechecked(kept, done, seen), number_in(real) == number_in(rough)
-  require every reason in 0..18 {
+  require every reason in 0..reason_count {
     has_reason(fit_of(real), reason)
       == (matches.suggests(fit_of(rough), reason) and index.fits_by(number_in(rough), seen, reason))
   }
@@ -255,10 +250,8 @@ proof fn one_more_rechecked(
     seen,
   )
 
-  matches.reasons_are_in_fit(real)
-  matches.gives_joins(kept, [real])
   prove every number: Int {
-    every reason in 0..18 {
+    every reason in 0..reason_count {
       are_suggesting(done + [rough], number, reason)
         == (are_suggesting(done, number, reason)
           or number == number_in(rough) and matches.suggests(fit_of(rough), reason))
@@ -271,24 +264,19 @@ proof fn rechecked_matches_are_exact(index: Index, kept: [Match], rough: [Match]
   claim index.are_matches_for(kept, [seen])
 
   prove every one in rough {
-    every why in 0..18 {
+    every why in 0..reason_count {
       if has_reason(one, why) {
         has_reason(fit_of(one), why)
           and (not matches.is_whole(why) or matches.keeps_all_bands(fit_of(one)))
       }
     }
-  } by {
-    matches.reasons_are_in_fit(one)
-    matches.what_keeps_all_bands(fit_of(one))
   }
 
   prove every number: Int {
-    every reason in 0..18 {
+    every reason in 0..reason_count {
       if index.fits_by(number, seen, reason) { are_suggesting(rough, number, reason) }
     }
   } by {
     seeming_and_real_reasons(index, u32(number), seen, reason)
-    prove gives(rough, u32(number), reason)
-      or matches.is_whole(reason) and gives(rough, u32(number), matches.as_banded)
   }
 }

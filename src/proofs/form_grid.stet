@@ -144,9 +144,6 @@ proof fn is_free_if_near_is(grid: FormGrid, left: LegNumber, right: LegNumber) {
   claim grid.is_free(grid.code_at(left, right))
   claim keeps_to(grid.code_at(left, right), grid.stock, grid.layout)
 
-  code.legs_of_join(grid.left.entries[left].leg, grid.right.entries[right].leg)
-  leg_table.entry_is_numbered(grid.left, grid.stock, grid.layout.left, grid.confusions, left)
-  leg_table.entry_is_numbered(grid.right, grid.stock, grid.layout.right, grid.confusions, right)
   prove every form: Code {
     if grid.confusions.is_form(form, grid.code_at(left, right)) { not grid.has(form) }
   } by {

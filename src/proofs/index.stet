@@ -70,7 +70,6 @@ proof fn key_has_digits(leg: Leg, color_count: Int) {
   }
 
   verdicts.digits_are_right()
-  code.what_count_says(leg)
 }
 
 proof fn row_has_its_birds(index: Index, key: Key, side: Side) {
@@ -81,7 +80,6 @@ proof fn row_has_its_birds(index: Index, key: Key, side: Side) {
       and key_of(birds, filled.wearers[entry], side) == key
       and key_of(birds, filled.wearers[entry], 1 - side) == filled.other_legs.key_in(row, entry)
   } by {
-    unfold are_rows_of(filled, birds)
     spec (bird, other) = (filled.wearers[entry], filled.other_legs.key_in(row, entry))
     spec wearer = if side == 0 {
       Wearer { bird, left: key, right: other }
@@ -90,7 +88,6 @@ proof fn row_has_its_birds(index: Index, key: Key, side: Side) {
     }
 
     prove filled.has_at(wearer, side, entry)
-    prove filled.has(wearer, side)
   }
 
   claim every bird in birds.all {
@@ -112,7 +109,7 @@ spec fn Index.entries_give(self, found: [Match], bird: Bird, reason: Int) -> Boo
 
 proof fn entries_join(index: Index, a: [Match], b: [Match]) {
   claim every bird: Bird {
-    every reason in 0..18 {
+    every reason in 0..reason_count {
       index.entries_give(a + b, bird, reason)
         == (index.entries_give(a, bird, reason) or index.entries_give(b, bird, reason))
     }
@@ -152,7 +149,7 @@ spec fn Index.seems(self, bird: Bird, seen: Pattern, reason: Int) -> Bool {
 pub spec fn Index.are_entries_for(self, found: [Match], seen: Pattern) -> Bool {
   opaque
   seen.is_valid(@color_count) and all_have_reasons(found) and every bird: Bird {
-    every reason in 0..18 {
+    every reason in 0..reason_count {
       @entries_give(found, bird, reason) == (@birds.all.has(bird) and @seems(bird, seen, reason))
     }
   }
@@ -166,7 +163,7 @@ spec fn Index.has_whole_anchors(
   side: Side,
 ) -> Bool {
   all_have_reasons(found) and every bird: Bird {
-    every reason in 0..18 {
+    every reason in 0..reason_count {
       @entries_give(found, bird, reason)
         == (@birds.all.has(bird)
           and (@seems_whole_on(bird, side, anchor, other, reason)
@@ -183,7 +180,7 @@ spec fn Index.has_damaged_anchors(
   side: Side,
 ) -> Bool {
   all_have_reasons(found) and every bird: Bird {
-    every reason in 0..18 {
+    every reason in 0..reason_count {
       spec is_true = @birds.all.has(bird) and @seems_whole_on(bird, 1 - side, other, anchor, reason)
       if @entries_give(found, bird, reason) {
         is_true
@@ -209,13 +206,10 @@ proof fn both_searches_suffice(
 
   claim index.are_entries_for(first + second, seen)
 
-  unfold index.are_entries_for(first + second, seen)
   entries_join(index, first, second)
 }
 
 proof fn matches_join(index: Index, a: [Match], patterns: [Pattern], b: [Match], seen: Pattern) {
   require index.are_matches_for(a, patterns), index.are_matches_for(b, [seen])
   claim index.are_matches_for(a + b, patterns + [seen])
-
-  matches.gives_joins(a, b)
 }

@@ -5,11 +5,6 @@ spec fn code_at(bytes: [u8], at: Int) -> Code {
   if 0 <= at <= bytes.size - 8 { bytes.load_le64(at) } else { 0 }
 }
 
-proof fn code_in_part(bytes: [u8], start: Int, end: Int, at: Int) {
-  require 0 <= start, 0 <= at, start + at + 8 <= end <= bytes.size
-  claim code_at(bytes[start..end], at) == code_at(bytes, start + at)
-}
-
 pub spec fn is_rising(birds: [Bird]) -> Bool {
   every at in 1..birds.size { birds[at - 1] < birds[at] }
 }
@@ -76,14 +71,6 @@ proof fn one_more_label(
     at == Int(wearer.bird) * cell_size - start
   require palette.words().spell(code_at(cells, at), text), rows.wears(wearer, code_at(cells, at))
   claim has_labels(texts + [text], palette, start, cells, used, wearers + [wearer])
-
-  prove every earlier in wearers {
-    code_at(cells, Int(earlier.bird) * cell_size - start)
-      == code_at(before, Int(earlier.bird) * cell_size - start)
-  } by {
-    code_in_part(cells, 0, at, Int(earlier.bird) * cell_size - start)
-    code_in_part(before, 0, at, Int(earlier.bird) * cell_size - start)
-  }
 }
 
 proof fn parts_join_up(
@@ -119,24 +106,8 @@ proof fn parts_join_up(
 
   if count > 0 {
     spec last = count - 1
-    spec (before, own) = (birds_in(wearers[..last]), wearers[last].map(wearer => wearer.bird))
     parts_join_up(birds, wearers, parts, bounds, palette, last)
     part_in_place(birds, wearers[last], parts[last], bounds[last], bounds[count], palette)
-    prove wearers[..count][..last] == wearers[..last] and parts[..count][..last] == parts[..last]
-    prove all == before + own
-    prove all.map(bird => birds.worn(bird))
-      == before.map(bird => birds.worn(bird)) + own.map(bird => birds.worn(bird))
-    notation.spellings_join(
-      palette.words(),
-      before.map(bird => birds.worn(bird)),
-      codes_in_parts(parts[..last]),
-      own.map(bird => birds.worn(bird)),
-      codes_in(parts[last]),
-    )
-    prove every wearer: Wearer {
-      rows.is_among(wearer, wearers[..count])
-        == (rows.is_among(wearer, wearers[..last]) or wearers[last].has(wearer))
-    }
   }
 }
 
@@ -161,10 +132,5 @@ proof fn part_in_place(
   prove every wearer in wearers {
     birds.worn(wearer.bird)
       == code_at(birds.bytes[start..end], Int(wearer.bird) * cell_size - start)
-  } by {
-    unfold birds.worn(wearer.bird)
-    code_in_part(birds.bytes, start, end, Int(wearer.bird) * cell_size - start)
   }
-
-  prove every wearer in wearers { rows.wears(wearer, birds.worn(wearer.bird)) }
 }

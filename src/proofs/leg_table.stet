@@ -50,10 +50,6 @@ pub proof fn entry_is_numbered(
   require table.is_for(stock, bands, confusions), number < table.entries.size
   claim is_stock(stock) and is_made_of(table.entries[number].leg, stock, bands)
   claim table.number_of(table.entries[number].leg) == number
-
-  unfold table.is_for(stock, bands, confusions)
-  prove table.entries.map(entry => entry.leg)[number] == table.entries[number].leg
-  prove table.whole.numbers(table.entries[number].leg, stock, bands, 0)
 }
 
 pub proof fn number_has_entry(
@@ -67,9 +63,6 @@ pub proof fn number_has_entry(
   claim if table.whole_number_of(leg) is some(number) {
     number < table.entries.size and table.entries[number].leg == leg
   }
-
-  unfold table.is_for(stock, bands, confusions)
-  prove table.whole.numbers(leg, stock, bands, 0)
 }
 
 // A leg with too many bands has no number.
@@ -82,10 +75,6 @@ pub proof fn long_leg_is_stray(
 ) {
   require table.is_for(stock, bands, confusions), bands < 4, band_at(leg, bands) != no_band
   claim table.number_of(leg) is none
-
-  unfold table.is_for(stock, bands, confusions)
-  prove table.whole.numbers(leg, stock, bands, 0)
-  prove table.short.numbers(leg, stock, max(bands - 1, 0), stock.size.power(bands))
 }
 
 // Each damaged form of a whole leg is listed, unless it has a color that isn't in stock.
@@ -106,49 +95,12 @@ pub proof fn damage_is_listed(
     }
   }
 
-  unfold table.is_for(stock, bands, confusions)
   entry_is_numbered(table, stock, bands, confusions, number)
   spec entry = table.entries[number]
   prove table.whole.numbers(form, stock, bands, 0)
-  prove table.short.numbers(form, stock, max(bands - 1, 0), stock.size.power(bands))
-  prove has_losses(entry.leg, entry.losses, table.short)
-  prove has_misreads(
-    entry.leg,
-    entry.misreads,
-    entry.has_more_misreads,
-    table.more_of(number),
-    table.whole,
-    confusions,
-  )
   prove every at in 0..4 {
     if band_at(entry.leg, at) != no_band and form == code.leg_without_band(entry.leg, at) {
       table.number_of(form) is some(found) and entry.losses.has(found)
-    }
-  } by {
-    prove at < bands and every k in 0..4 { k < bands - 1 or band_at(form, k) == no_band } by {
-      cases bands
-    }
-
-    prove not is_made_of(form, stock, bands) by { cases bands }
-    prove table.whole.number_of(form) is none
-  }
-
-  prove every at in 0..4 {
-    every read in confusions.readings_of(band_at(entry.leg, at)) {
-      if band_at(entry.leg, at) != no_band and form == code.leg_with_color(entry.leg, at, read) {
-        if table.number_of(form) is some(found) {
-          table.lists(number, found)
-        } else {
-          not stock.has(read) and stock.has(band_at(entry.leg, at))
-        }
-      }
-    }
-  } by {
-    prove band_at(form, bands - 1) != no_band
-    prove table.short.number_of(form) is none
-    if stock.has(read) {
-      prove is_made_of(form, stock, bands)
-      prove 0 <= value_of(form, stock, bands) < table.entries.size
     }
   }
 }
@@ -212,23 +164,6 @@ spec fn has_misreads_at(
   }
 }
 
-proof fn table_is_done(
-  table: LegTable,
-  legs: [Leg],
-  stock: [Color],
-  bands: BandCount,
-  confusions: Confusions,
-) {
-  require is_stock(stock), table.has_forms(confusions), is_every_leg(legs, stock, bands)
-  require table.whole.is_for(stock, bands, 0)
-  require table.short.is_for(stock, max(bands - 1, 0), stock.size.power(bands))
-  require table.entries.size == legs.size
-  require every number in 0..legs.size { table.entries[number].leg == legs[number] }
-  claim table.is_for(stock, bands, confusions)
-
-  prove table.entries.map(entry => entry.leg) == legs
-}
-
 // The number that a leg's top bands spell, with each color's place in the stock as its digit.
 spec fn value_of(leg: Leg, stock: [Color], bands: BandCount) -> Int {
   claim result >= 0
@@ -246,16 +181,6 @@ spec fn is_every_leg(legs: [Leg], stock: [Color], bands: BandCount) -> Bool {
     and every leg: Leg {
       if is_made_of(leg, stock, bands) { legs.get(value_of(leg, stock, bands)) == leg }
     }
-}
-
-proof fn bare_leg_is_every_leg(stock: [Color]) {
-  claim is_every_leg([0], stock, 0)
-
-  prove every leg: Leg {
-    if is_made_of(leg, stock, 0) { leg == 0 }
-  } by {
-    code.same_bands(leg, 0)
-  }
 }
 
 proof fn value_ignores_lower_bands(a: Leg, b: Leg, stock: [Color], bands: BandCount) {
@@ -292,9 +217,6 @@ proof fn one_more_band(legs: [Leg], longer: [Leg], stock: [Color], band: Height)
     prove is_made_of(top, stock, band)
     value_ignores_lower_bands(leg, top, stock, band)
     prove 0 <= digit < stock.size and stock[digit] == band_at(leg, band)
-    prove number == value_of(top, stock, band) * stock.size + digit
-    prove number / stock.size == value_of(top, stock, band) and number % stock.size == digit
-    prove number < longer.size
     code.same_bands(longer[number], leg)
   }
 }
@@ -337,13 +259,5 @@ proof fn worths_add_up(numbering: Numbering, leg: Leg, stock: [Color], bands: Ba
     + worth_of(band_at(leg, 1), stock, bands, 1)
     + worth_of(band_at(leg, 2), stock, bands, 2)
     + worth_of(band_at(leg, 3), stock, bands, 3)
-  prove numbering.number_of(leg)
-    == if numbering.first + total < max_legs { some(u16(numbering.first + total)) } else { none }
-  prove if is_made_of(leg, stock, bands) { total == value_of(leg, stock, bands) } by {
-    unfold value_of(leg, stock, bands) 5
-    unfold stock.size.power(3) 4
-    cases bands
-  }
-
-  prove is_made_of(leg, stock, bands) or total >= max_legs
+  prove if is_made_of(leg, stock, bands) { total == value_of(leg, stock, bands) }
 }

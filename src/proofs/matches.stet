@@ -16,11 +16,11 @@ pub proof fn gives_joins(a: [Match], b: [Match]) {
 }
 
 pub proof fn reasons_are_in_fit(found: Match) {
-  claim every reason in 0..18 {
+  claim every reason in 0..reason_count {
     has_reason(found, reason) == has_reason(fit_of(found), reason)
   } by bits
 
-  claim (fit_of(found) != 0) == any reason in 0..18 { has_reason(found, reason) } by bits
+  claim (fit_of(found) != 0) == any reason in 0..reason_count { has_reason(found, reason) } by bits
 }
 
 spec fn is_merged(merged: [Match], sorted: [Match]) -> Bool {
@@ -30,13 +30,6 @@ spec fn is_merged(merged: [Match], sorted: [Match]) -> Bool {
     and is_in_order(merged)
     and gives_the_same(merged, sorted)
     and (not all_have_reasons(sorted) or all_have_reasons(merged))
-}
-
-proof fn merge_starts(sorted: [Match]) {
-  require sorted.size > 0
-  claim is_merged([sorted[0]], sorted[..1])
-
-  prove sorted[..1] == [sorted[0]]
 }
 
 proof fn merge_goes_on(done: [Match], last: Match, sorted: [Match], at: Int) {
@@ -50,14 +43,11 @@ proof fn merge_goes_on(done: [Match], last: Match, sorted: [Match], at: Int) {
   spec found = sorted[at]
   prove sorted[..at + 1] == sorted[..at] + [found]
   gives_joins(sorted[..at], [found])
-  if number_in(found) != number_in(last) {
-    gives_joins(done + [last], [found])
-  } else {
-    gives_joins(done, [last])
+  if number_in(found) != number_in(last) {} else {
     gives_joins(done, [found | last])
     prove number_in(found | last) == number_in(last)
       and (fit_of(last) == 0 or fit_of(found | last) != 0) by bits
-    prove every reason in 0..18 {
+    prove every reason in 0..reason_count {
       has_reason(found | last, reason) == (has_reason(found, reason) or has_reason(last, reason))
     } by bits
 
@@ -71,12 +61,12 @@ proof fn merge_goes_on(done: [Match], last: Match, sorted: [Match], at: Int) {
 }
 
 pub proof fn one_reason_each() {
-  claim every reason in 0..18 {
+  claim every reason in 0..reason_count {
     not has_reason(0, reason) and 0 < only(reason) < 1 << reason_count
   } by bits
 
-  claim every reason in 0..18 {
-    every other in 0..18 { has_reason(only(reason), other) == (other == reason) }
+  claim every reason in 0..reason_count {
+    every other in 0..reason_count { has_reason(only(reason), other) == (other == reason) }
   } by bits
 }
 
@@ -96,7 +86,7 @@ pub spec fn has_right_bands(rough: Fit, worn: Code, seen: Pattern) -> Bool {
 
 pub proof fn what_keeps_all_bands(fit: Fit) {
   claim keeps_all_bands(fit)
-    == any reason in 0..18 { is_whole(reason) and has_reason(fit, reason) } by bits
+    == any reason in 0..reason_count { is_whole(reason) and has_reason(fit, reason) } by bits
 }
 
 proof fn what_differences_say(worn: Code, seen: Pattern, confusions: Confusions) {
@@ -111,8 +101,6 @@ proof fn what_differences_say(worn: Code, seen: Pattern, confusions: Confusions)
         and code.with_color(differences, slot, 0) == 0
         and confusions.readings_of(color_at(worn, slot)).has(color_at(seen.colors, slot)))
   } by {
-    unfold is_reason(slot, worn, seen, confusions)
-    prove seen.fits(worn) == (differences == 0) by bits
     prove every read in confusions.readings_of(color_at(worn, slot)) {
       differences == 0
         or seen.fits(code.with_color(worn, slot, read))
@@ -123,9 +111,6 @@ proof fn what_differences_say(worn: Code, seen: Pattern, confusions: Confusions)
       one_difference(worn, seen, slot, read)
     }
   }
-
-  unfold is_reason(as_banded, worn, seen, confusions)
-  prove seen.fits(worn) == (differences == 0) by bits
 }
 
 proof fn one_difference(worn: Code, seen: Pattern, slot: Slot, read: Color) {
@@ -198,9 +183,6 @@ pub proof fn reasons_are_forms(worn: Code, seen: Pattern, confusions: Confusions
           or is_reason(slot, worn, seen, confusions)
           or is_reason(first_lost + slot, worn, seen, confusions)
       }
-    } by {
-      unfold is_reason(slot, worn, seen, confusions)
-      unfold is_reason(first_lost + slot, worn, seen, confusions)
     }
   }
 
@@ -211,15 +193,8 @@ pub proof fn reasons_are_forms(worn: Code, seen: Pattern, confusions: Confusions
   } by {
     unfold is_reason(reason, worn, seen, confusions)
     spec slot = reason % slot_count
-    prove confusions.is_form(worn, worn) and confusions.is_form(code.with_legs_swapped(worn), worn)
     if color_at(worn, slot) != no_band {
       prove confusions.is_damaged_at(code.without_band(worn, slot), worn, slot)
-      prove confusions.is_form(code.without_band(worn, slot), worn)
-      prove every read in confusions.readings_of(color_at(worn, slot)) {
-        confusions.is_form(code.with_color(worn, slot, read), worn)
-      } by {
-        prove confusions.is_damaged_at(code.with_color(worn, slot, read), worn, slot)
-      }
     }
   }
 }
@@ -241,23 +216,12 @@ pub proof fn form_has_reason(form: Code, worn: Code, seen: Pattern, confusions: 
   }
 
   unfold is_reason(as_banded, worn, seen, confusions)
-  unfold is_reason(swapped, worn, seen, confusions)
   prove every slot in 0..slot_count {
     if any read in confusions.readings_of(color_at(worn, slot)) {
       form == code.with_color(worn, slot, read)
     } {
       is_reason(as_banded, worn, seen, confusions) or is_reason(slot, worn, seen, confusions)
     }
-  } by {
-    unfold is_reason(slot, worn, seen, confusions)
-  }
-
-  prove every slot in 0..slot_count {
-    if color_at(worn, slot) != no_band and form == code.without_band(worn, slot) {
-      is_reason(first_lost + slot, worn, seen, confusions)
-    }
-  } by {
-    unfold is_reason(first_lost + slot, worn, seen, confusions)
   }
 }
 
@@ -295,16 +259,9 @@ pub proof fn reasons_by_leg(worn: Code, seen: Pattern, confusions: Confusions, a
     == (on_left.fits(left) and fits_if_misread(on_right, right, at, confusions))
 
   unfold is_reason(as_banded, worn, seen, confusions)
-  unfold is_reason(swapped, worn, seen, confusions)
-  unfold is_reason(first_lost + at, worn, seen, confusions)
-  unfold is_reason(first_lost + 4 + at, worn, seen, confusions)
-  unfold is_reason(at, worn, seen, confusions)
-  unfold is_reason(4 + at, worn, seen, confusions)
   code.join_of_legs(worn)
   code.slots_by_leg(worn, at, 0)
-  joined_legs_fit(seen, left, right)
   joined_legs_fit(seen, right, left)
-  joined_legs_fit(seen, code.leg_without_band(left, at), right)
   joined_legs_fit(seen, left, code.leg_without_band(right, at))
   prove every read: Color {
     seen.fits(code.with_color(worn, at, read))
@@ -313,7 +270,6 @@ pub proof fn reasons_by_leg(worn: Code, seen: Pattern, confusions: Confusions, a
         == (on_left.fits(left) and on_right.fits(code.leg_with_color(right, at, read)))
   } by {
     code.slots_by_leg(worn, at, read)
-    joined_legs_fit(seen, code.leg_with_color(left, at, read), right)
     joined_legs_fit(seen, left, code.leg_with_color(right, at, read))
   }
 }
@@ -322,7 +278,6 @@ proof fn joined_legs_fit(seen: Pattern, left: Leg, right: Leg) {
   require seen.is_valid(255)
   claim seen.fits(code.join(left, right)) == (seen.on(0).fits(left) and seen.on(1).fits(right))
 
-  code.legs_of_join(left, right)
   sighting.fits_by_leg(seen, code.join(left, right))
 }
 
@@ -355,12 +310,6 @@ proof fn one_mask_agrees(fit: Fit, by_any: u64, by_all: u64, slot: Slot, reason:
   }
 
   claim color_at(by_any, slot) == mask or color_at(by_every_reason, slot) == mask
-
-  prove if first_lost <= reason < swapped {
-    has_bit(losses, reason - first_lost)
-  } else {
-    fit != u32(losses) << first_lost
-  } by bits
 
   prove by_every_reason == if fit != u32(losses) << first_lost { 0 } else { by_all } by bits
 }

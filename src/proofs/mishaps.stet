@@ -78,7 +78,6 @@ proof fn forms_mirror(confusions: Confusions, form: Code, worn: Code) {
 
   code.swap_by_leg(form)
   code.swap_by_leg(worn)
-  forms_by_leg(confusions, form, worn)
   forms_by_leg(confusions, mirrored_form, mirrored)
 }
 
@@ -90,7 +89,6 @@ proof fn distinguishable_mirror(confusions: Confusions, a: Code, b: Code) {
     not (confusions.is_form(seen, a) and confusions.is_form(seen, b))
   } by {
     forms_mirror(confusions, seen, a)
-    forms_mirror(confusions, seen, b)
   }
 }
 
@@ -110,14 +108,6 @@ pub proof fn apart_mirror(
   prove every i in 0..new_codes.size {
     every j in 0..in_use.size { confusions.are_distinguishable(new_codes[i], in_use[j]) }
   } by {
-    prove confusions.are_distinguishable(new_mirrored[i], mirrored[j])
     distinguishable_mirror(confusions, new_codes[i], in_use[j])
-  }
-
-  prove every i in 0..new_codes.size {
-    every j in 0..i { confusions.are_distinguishable(new_codes[i], new_codes[j]) }
-  } by {
-    prove confusions.are_distinguishable(new_mirrored[i], new_mirrored[j])
-    distinguishable_mirror(confusions, new_codes[i], new_codes[j])
   }
 }

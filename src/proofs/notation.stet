@@ -13,13 +13,6 @@ pub proof fn same_top_bands(words: Words, a: Leg, b: Leg, count: code.BandCount)
   if count > 0 { same_top_bands(words, a, b, count - 1) }
 }
 
-pub proof fn bare_leg_is_written(words: Words) {
-  claim words.can_write_leg(0) and words.written_leg(0) == bare_leg.bytes
-
-  unfold words.written_leg(0)
-  code.what_count_says(0)
-}
-
 pub proof fn leg_is_written(words: Words, leg: Leg, count: Int) {
   require 1 <= count <= 4
   require every at in 0..4 {
@@ -30,8 +23,6 @@ pub proof fn leg_is_written(words: Words, leg: Leg, count: Int) {
   claim words.written_leg(leg)
     == words.with_commas(leg, count - 1) + words.of(band_at(leg, count - 1))
 
-  unfold words.written_leg(leg)
-  code.what_count_says(leg)
   prove band_count(leg) == count
 }
 
@@ -48,13 +39,10 @@ pub proof fn leg_splits(words: Words, leg: Leg) {
   }
 
   unfold words.written_leg(leg)
-  code.what_count_says(leg)
   if leg != 0 {
     spec last = words.of(band_at(leg, band_count(leg) - 1))
-    words_are_usable(words, band_at(leg, band_count(leg) - 1))
     top_splits(words, leg, band_count(leg) - 1, last)
     parts_one(last, ',')
-    parts_one(bare_leg.bytes, ',')
   }
 }
 
@@ -95,9 +83,4 @@ pub proof fn same_parts(a: [u8], b: [u8], separator: u8) {
 
   parts_rejoin(a, a.parts(separator), [separator])
   parts_rejoin(b, b.parts(separator), [separator])
-}
-
-pub proof fn spellings_join(words: Words, a: [Code], a_texts: [[u8]], b: [Code], b_texts: [[u8]]) {
-  require words.spell_all(a, a_texts), words.spell_all(b, b_texts)
-  claim words.spell_all(a + b, a_texts + b_texts)
 }

@@ -10,8 +10,6 @@ pub proof fn spelling_is_unique(colors: Palette, a: Code, b: Code, text: [u8]) {
   notation.code_splits(colors.words(), b)
   leg_is_unique(colors, code.left_leg(a), code.left_leg(b))
   leg_is_unique(colors, code.right_leg(a), code.right_leg(b))
-  code.join_of_legs(a)
-  code.join_of_legs(b)
 }
 
 proof fn leg_is_unique(colors: Palette, a: Leg, b: Leg) {
@@ -53,9 +51,6 @@ pub proof fn names_are_distinct(colors: Palette) {
 proof fn names_decide(colors: Palette, a: Leg, b: Leg, names: [[u8]]) {
   require colors.has_names(a, names), colors.has_names(b, names)
   claim a == b
-
-  names_are_distinct(colors)
-  code.same_bands(a, b)
 }
 
 proof fn leg_by_names(colors: Palette, leg: Leg, text: [u8]) {

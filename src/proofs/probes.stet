@@ -94,7 +94,7 @@ spec fn Index.are_whole_probes(self, probes: [Probe], seen: Marks) -> Bool {
 // They may leave out that a leg fits as it is.
 spec fn Index.are_damaged_probes(self, probes: [Probe], seen: Marks, side: Side) -> Bool {
   all_have_reasons(probes) and every key: Key {
-    every reason in 0..18 {
+    every reason in 0..reason_count {
       spec is_true = explains(@judges.verdict(seen, key), side, reason)
       if gives(probes, key, reason) {
         is_true
@@ -150,15 +150,6 @@ proof fn one_open_slot(seen: SeenLeg, max_bands: code.BandCount, slot: Height) {
   } by bits
 }
 
-proof fn digits_are_added(misreads: u64, digits: u16, slot: Height) {
-  claim every at in 0..4 {
-    every digit in 0..16 {
-      has_bit(misreads | (u64(digits) << (16 * slot)), 16 * at + digit)
-        == (has_bit(misreads, 16 * at + digit) or at == slot and (u64(digits) >> digit) & 1 == 1)
-    }
-  } by bits
-}
-
 spec fn Index.is_misread_key(self, key: Key, seen: Key, at: Int) -> Bool {
   0 <= at < leg_slots
     and verdicts.may_misread(@judges.misread_from, digit_at(key, at), digit_at(seen, at))
@@ -176,7 +167,7 @@ proof fn damage_is_probed(index: Index, probes: [Probe], seen: SeenLeg, side: Si
 
   require seen.is_valid(index.max_bands), seen.open == 0, all_have_reasons(probes)
   require every key: Key {
-    every reason in 0..18 {
+    every reason in 0..reason_count {
       gives(probes, key, reason)
         == (index.is_misread_key(key, seen.key, reason - leg_slots * side)
           or reason - first_loss <= seen.color_count < index.max_bands
@@ -187,7 +178,7 @@ proof fn damage_is_probed(index: Index, probes: [Probe], seen: SeenLeg, side: Si
   claim index.are_damaged_probes(probes, seen.marks, side)
 
   prove every key: Key {
-    every reason in 0..18 {
+    every reason in 0..reason_count {
       spec is_true = explains(index.judges.verdict(seen.marks, key), side, reason)
       if gives(probes, key, reason) {
         is_true

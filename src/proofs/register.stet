@@ -9,22 +9,11 @@ pub spec fn codes_in_parts(parts: [[u8]]) -> List<List<u8>> {
   }
 }
 
-pub proof fn nothing_has_no_codes() {
-  claim codes_in([]) == []
-
-  unfold codes_in([])
-  parts_one([], '\n')
-}
+pub proof fn nothing_has_no_codes() { claim codes_in([]) == [] }
 
 proof fn lines_join(a: [u8], b: [u8]) {
   claim codes_in(a + ['\n'] + b) == codes_in(a) + codes_in(b)
   claim if not a.has('\n') { codes_in(a) == code_on(a) }
-
-  unfold codes_in(a + ['\n'] + b)
-  unfold codes_in(a)
-  unfold codes_in(b)
-  parts_join(a, '\n', b)
-  flat_map_join(a.parts('\n'), b.parts('\n'), line => code_on(line))
 }
 
 proof fn codes_join(a: [u8], b: [u8]) {
@@ -35,8 +24,6 @@ proof fn codes_join(a: [u8], b: [u8]) {
   if a.size > 0 and b.size > 0 {
     spec lines_of_a = a[..a.size - 1]
     prove a == lines_of_a + ['\n'] + [] and a + b == lines_of_a + ['\n'] + b
-    lines_join(lines_of_a, [])
-    lines_join(lines_of_a, b)
   }
 }
 
@@ -45,16 +32,11 @@ proof fn codes_split(text: [u8], at: Int) {
   claim codes_in(text) == codes_in(text[..at]) + codes_in(text[at..])
 
   codes_join(text[..at], text[at..])
-  prove text[..at] + text[at..] == text
 }
 
 proof fn first_line(text: [u8], end: Int) {
   require end == text.find_or_end('\n')
   claim codes_in(text) == code_on(text[..end]) + codes_in(text[min(end + 1, text.size)..])
-
-  nothing_has_no_codes()
-  lines_join(text[..end], text[min(end + 1, text.size)..])
-  prove end == text.size or text == text[..end] + ['\n'] + text[end + 1..]
 }
 
 proof fn usual_line(name: [u8], words: Words, worn: Code, ending: [u8]) {
@@ -88,11 +70,7 @@ proof fn new_line(prefix: [u8], number: Int, words: Words, worn: Code) {
   spec line = name + [' '] + words.written(worn) + ['\n']
   claim codes_in(line) == [words.written(worn)] and codes_in_file(line) == [words.written(worn)]
 
-  prove signed_decimal(number).size > 0
-    and every byte in signed_decimal(number) { byte == '-' or byte.is_digit() }
-  prove name[name.size - 1] == '-' or name[name.size - 1].is_digit()
   usual_line(name, words, worn, ['\n'])
-  prove lines.unmarked(line) == lines.unmarked(name) + [' '] + words.written(worn) + ['\n']
   usual_line(lines.unmarked(name), words, worn, ['\n'])
 }
 
@@ -101,7 +79,6 @@ proof fn last_line_ends(file: [u8]) {
 
   prove lines.unmarked(file + ['\n']) == lines.unmarked(file) + ['\n'] + []
 
-  lines_join(lines.unmarked(file), [])
   nothing_has_no_codes()
 }
 
@@ -109,11 +86,5 @@ proof fn file_grows(file: [u8], more: [u8]) {
   require is_ended(file), codes_in_file(more) == codes_in(more)
   claim codes_in_file(file + more) == codes_in_file(file) + codes_in(more)
 
-  nothing_has_no_codes()
-  if file.size > 0 {
-    prove lines.unmarked(file + more) == lines.unmarked(file) + more
-    codes_join(lines.unmarked(file), more)
-  } else {
-    prove file + more == more
-  }
+  if file.size > 0 { codes_join(lines.unmarked(file), more) }
 }

@@ -14,7 +14,8 @@ pub proof fn answer_is_right(
 
   unfold resolver.index.is_answer(found, patterns)
   prove every bird: Bird {
-    resolver.could_be(bird, written) == any reason in 0..18 { matches.gives(found, bird, reason) }
+    resolver.could_be(bird, written)
+      == any reason in 0..matches.reason_count { matches.gives(found, bird, reason) }
   } by {
     text_agrees_with_patterns(resolver, bird, patterns, written)
   }
@@ -23,7 +24,9 @@ pub proof fn answer_is_right(
     matches.number_in(one) <= u32.max_value() and resolver.could_be(bird_of(one), written)
   } by {
     matches.reasons_are_in_fit(one)
-    prove any reason in 0..18 { matches.gives(found, matches.number_in(one), reason) }
+    prove any reason in 0..matches.reason_count {
+      matches.gives(found, matches.number_in(one), reason)
+    }
   }
 
   prove every bird: Bird {
@@ -45,13 +48,13 @@ proof fn text_agrees_with_patterns(
 
   spec (worn, confusions) = (resolver.index.birds.worn(bird), resolver.index.confusions)
   claim resolver.could_be(bird, written) == any seen in patterns {
-    any reason in 0..18 { resolver.index.fits_by(bird, seen, reason) }
+    any reason in 0..matches.reason_count { resolver.index.fits_by(bird, seen, reason) }
   }
 
   if resolver.index.birds.all.has(bird) {
     forms_are_described(resolver, bird, patterns, written)
     prove every seen in patterns {
-      (any reason in 0..18 { resolver.index.fits_by(bird, seen, reason) })
+      (any reason in 0..matches.reason_count { resolver.index.fits_by(bird, seen, reason) })
         == any form: Code { confusions.is_form(form, worn) and seen.fits(form) }
     } by {
       matches.reasons_are_forms(worn, seen, confusions)
@@ -108,11 +111,9 @@ proof fn look_is_listed(
   spec (worn, confusions) = (resolver.index.birds.worn(bird), resolver.index.confusions)
   forms_are_described(resolver, bird, patterns, written)
   prove every one in found {
-    every reason in 0..18 {
+    every reason in 0..matches.reason_count {
       matches.has_reason(matches.fit_of(one), reason) == matches.has_reason(one, reason)
     }
-  } by {
-    matches.reasons_are_in_fit(one)
   }
 
   prove every form: Code {
@@ -124,10 +125,8 @@ proof fn look_is_listed(
     }
   } by {
     matches.form_has_reason(form, worn, seen, confusions)
-    prove every reason in 0..18 {
+    prove every reason in 0..matches.reason_count {
       if matches.is_reason(reason, worn, seen, confusions) { matches.gives(found, bird, reason) }
-    } by {
-      prove resolver.index.fits_by(bird, seen, reason)
     }
   }
 

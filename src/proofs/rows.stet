@@ -9,15 +9,6 @@ spec fn are_starts(starts: [Size], total: Int) -> Bool {
   }
 }
 
-proof fn starts_rise(starts: [Size]) {
-  require starts.size > 0, every at in 1..starts.size { starts[at - 1] <= starts[at] }
-  claim are_starts(starts, starts[starts.size - 1])
-
-  prove every j in 0..starts.size {
-    every i in 0..j { starts[i] <= starts[j] }
-  }
-}
-
 // Like `Rows.has`, for the part of the row that's been filled.
 spec fn Filling.has(self, wearer: Wearer, side: Side) -> Bool {
   number = row_of(wearer.key_on(side), side)

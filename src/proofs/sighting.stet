@@ -71,7 +71,6 @@ proof fn legs_stand_for(
 
   claim stand_for(patterns, text, names)
 
-  prove every seen in patterns { seen.is_valid(names.size()) }
   prove every seen in patterns {
     every form: Code {
       seen.fits(form)
@@ -86,11 +85,6 @@ proof fn legs_stand_for(
       == ((any seen in lefts { seen.fits(code.left_leg(form)) })
         and any seen in rights { seen.fits(code.right_leg(form)) })
   }
-}
-
-proof fn bare_leg_fits(color_count: Size) {
-  claim LegPattern {}.is_valid(color_count)
-  claim every leg: Leg { LegPattern {}.fits(leg) == (leg == 0) } by bits
 }
 
 spec fn Top.is_valid(self, color_count: Int) -> Bool {
@@ -156,35 +150,6 @@ spec fn follow(tops: [Top], is_below_hidden: Bool, notes: [[u8]], names: Palette
   }
 }
 
-proof fn no_notes_yet(names: Palette) {
-  claim follow([Top { size: 0, pattern: LegPattern {} }], false, [], names)
-}
-
-proof fn star_follows(tops: [Top], is_below_hidden: Bool, notes: [[u8]], names: Palette) {
-  require follow(tops, is_below_hidden, notes, names)
-  claim follow(tops, true, notes + ["*".bytes], names)
-
-  prove (notes + ["*".bytes])[..notes.size] == notes
-  prove every leg: Leg {
-    every count in 0..5 {
-      if has_top(leg, count) {
-        describes_top(notes + ["*".bytes], leg, count, names) == ends_by(tops, leg, count)
-      }
-    }
-  } by {
-    prove describes_top(notes + ["*".bytes], leg, count, names)
-      == any fewer in 0..count + 1 { describes_top(notes, leg, fewer, names) }
-    prove every fewer in 0..count + 1 { has_top(leg, fewer) }
-    prove every top in tops {
-      if top.size <= count and top.fits(leg) { describes_top(notes, leg, top.size, names) }
-    }
-
-    prove every fewer in 0..count + 1 {
-      if describes_top(notes, leg, fewer, names) { ends_by(tops, leg, count) }
-    }
-  }
-}
-
 proof fn band_follows(
   tops: [Top],
   longer: [Top],
@@ -204,23 +169,6 @@ proof fn band_follows(
     }
 
   claim follow(longer, false, notes + [word], names)
-
-  prove (notes + [word])[..notes.size] == notes
-
-  palette.names_are_distinct(names)
-  prove every leg: Leg {
-    every count in 0..5 {
-      if has_top(leg, count) {
-        describes_top(notes + [word], leg, count, names) == ends_at(longer, leg, count)
-      }
-    }
-  } by {
-    if count > 0 {
-      prove has_top(leg, count - 1)
-      prove is_noted(band_at(leg, count - 1), seen)
-        == (word == "?".bytes or names.is_named(band_at(leg, count - 1), word))
-    }
-  }
 }
 
 proof fn top_is_finished(top: Top, is_below_hidden: Bool, color_count: Int) {
@@ -256,17 +204,12 @@ proof fn tops_stand_for(
     every at, top in tops { patterns[at] == top.finished(is_below_hidden) }
   claim stand_for_leg(patterns, text, names)
 
-  prove every at, top in tops { patterns[at].is_valid(names.size()) } by {
-    top_is_finished(top, is_below_hidden, names.size())
-  }
-
   prove every leg: Leg {
     if is_gapless(leg) {
       (any seen in patterns { seen.fits(leg) }) == describes_leg(text, leg, names)
     }
   } by {
     code.what_count_says(leg)
-    prove has_top(leg, band_count(leg))
     prove every at, top in tops {
       patterns[at].fits(leg)
         == (top.fits(leg)
@@ -278,13 +221,6 @@ proof fn tops_stand_for(
     } by {
       top_is_finished(top, is_below_hidden, names.size())
     }
-
-    prove (any seen in patterns { seen.fits(leg) })
-      == if is_below_hidden {
-        ends_by(tops, leg, band_count(leg))
-      } else {
-        ends_at(tops, leg, band_count(leg))
-      }
   }
 }
 
@@ -316,7 +252,6 @@ pub proof fn symbols_stand_for(seen: Pattern, symbols: Code, text: [u8], names: 
 
   notation.code_splits(marked_words(names), symbols)
   symbols_stand_for_leg(seen.on(0), code.left_leg(symbols), names)
-  symbols_stand_for_leg(seen.on(1), code.right_leg(symbols), names)
   legs_stand_for([seen], [seen.on(0)], [seen.on(1)], text, names)
 }
 

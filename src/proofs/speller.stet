@@ -15,50 +15,9 @@ spec fn is_packed(name: [u8], low: u64, high: u64) -> Bool {
   }
 }
 
-proof fn padded_is_packed(name: [u8], low: u64, high: u64) {
-  require notation.is_word(name), name.size < lookahead
-  require low == name.load_le64_padded(), high == name[min(name.size, 8)..].load_le64_padded()
-  claim is_packed(name, low, high) and low != 0
-
-  prove byte_of(low, 0) == name[0]
-}
-
-proof fn masked_bytes(word: u64, count: Int) {
-  require 0 <= count <= 8
-  claim every k in 0..8 {
-    byte_of(word & low_bytes(count), k) == if k < count { byte_of(word, k) } else { 0 }
-  } by bits
-}
-
-proof fn masked_is_packed(window: [u8], size: Size) {
-  require window.size == lookahead, size < lookahead
-  claim is_packed(
-    window[..size],
-    window.load_le64(0) & low_bytes(min(size, 8)),
-    window.load_le64(8) & low_bytes(max(size - 8, 0)),
-  )
-
-  loaded_word_has_bytes(window, 0)
-  loaded_word_has_bytes(window, 8)
-  masked_bytes(window.load_le64(0), min(size, 8))
-  masked_bytes(window.load_le64(8), max(size - 8, 0))
-}
-
 proof fn packing_is_unique(a: [u8], b: [u8], low: u64, high: u64) {
   require is_packed(a, low, high), is_packed(b, low, high), not a.has(0), not b.has(0)
   claim a == b and (low == 0 or a.size > 0)
-
-  prove every k in 0..16 { (a.get(k) else 0) == (b.get(k) else 0) } by {
-    if k < 8 {
-      prove byte_of(low, k) == (a.get(k) else 0)
-    } else {
-      prove byte_of(high, k - 8) == (a.get(k) else 0)
-    }
-  }
-
-  prove (a.get(min(a.size, b.size)) else 0) == (b.get(min(a.size, b.size)) else 0)
-  prove a.size == b.size
-  prove low == 0 or any k in 0..8 { byte_of(low, k) != 0 } by bits
 }
 
 // The word begins with the letters of the leg's bands, with commas between them.
@@ -93,8 +52,6 @@ proof fn letters_are_leg(speller: Speller, text: [u8], at: Size, leg: Leg, count
   spec words = speller.words
   loaded_word_has_bytes(text, at)
   notation.leg_is_written(words, leg, count)
-  prove every k in 0..count { words.of(band_at(leg, k)) == [text[at + 2 * k]] }
-  prove every k in 0..count - 1 { text[at + 2 * k + 1] == ',' }
   prove every k in 0..count { text[at..at + 2 * k] == words.with_commas(leg, k) }
   prove text[at..at + 2 * count - 1] == text[at..at + 2 * count - 2] + [text[at + 2 * (count - 1)]]
 }

@@ -149,7 +149,7 @@ proof fn meanings_are_right(verdict: u8, side: Side) {
   spec fit = meaning_of(verdict, side)
   claim meanings[side][verdict] == fit
   claim fit < 1 << matches.reason_count and (fit != 0) == (verdict != 0) by bits
-  claim every reason in 0..18 {
+  claim every reason in 0..matches.reason_count {
     matches.has_reason(fit, reason) == explains(verdict, side, reason)
   } by bits
 }
@@ -162,11 +162,4 @@ proof fn digits_of_bytes(upper: u8, lower: u8) {
   spec key = u16(upper) | (u16(lower) << 8)
   claim digit_at(key, 0) == upper & 15 and digit_at(key, 1) == upper >> 4 by bits
   claim digit_at(key, 2) == lower & 15 and digit_at(key, 3) == lower >> 4 by bits
-}
-
-proof fn first_lanes(mask: u64, count: Int) {
-  require 0 < count <= lanes
-  claim every k in 0..64 {
-    has_bit(mask & (u64.max_value() >> (lanes - count)), k) == (has_bit(mask, k) and k < count)
-  } by bits
 }
