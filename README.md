@@ -72,15 +72,34 @@ To repeat them, run `python3 bench/make_load.py PROGRAM FOLDER` and then `bench/
 A *sieve* picks the codes if the stock has at most 57 colors, or 39 with three bands on a leg, or 15 with four. It runs out of ten colors with four bands on each leg in under a second. With a larger stock, or when only a few of a plan's codes are in use or wanted, the codes are tried one by one instead, at 1 to 3 million a second. Running out of codes is then the slow case.
 
 ## What's proved, and what's tested
-These are proved for every plan and register, once they've been read:
-- No code that's picked can be confused with a code in the register, or with another new one, after at most one mishap to each bird. In particular, no code is picked twice or reissued.
-- A code that's picked has only stocked colors, and the plan's number of bands on each leg.
-- The shifts and masks that it uses for a lost band, a misread color and swapped legs move just the bands that they should.
-- The new contents of the register begin with the old contents, byte for byte.
+The proofs hold for every plan, register and sighting, on the fast code that the command runs. They start from the plan once it's been read. They're about the runs that succeed, so they don't rule out a wrong refusal or a crash.
 
-These are only tested, mostly against plain versions on generated studies:
-- That the sieve picks the same codes as trying them one by one.
-- That `resolve` finds every bird that fits a sighting and no other, and the choice of the band to check.
-- Reading and writing plans, registers, codes and sightings, and printing the reports in order.
-- That `issue` refuses only when no further code fits.
+**Proved of `issue`** (`register.issue`, `picker.pick` and `main.issue`)
+- Every code on the register's lines counts as in use, however large the file is. A line whose code can't be read is never passed over.
+- No new code can be confused with one of those, or with another new one, after at most one mishap to each bird. In particular, no code is picked twice or reissued. That's so whether or not the sieve picks them.
+- The new lines have as many codes as were asked for, each with only stocked colors and the plan's number of bands on each leg.
+- The new register begins with the old one, byte for byte, and ends with the new lines. A later run with the same colors finds the old codes in it, and then the new ones.
+- A written code reads back as the same code, and no two codes are written alike.
+- No file is changed except by one update in `issue`, and the codes aren't printed until that has succeeded.
+
+**Proved of `resolve`** (`Resolver.new`, `Resolver.write_report` and `Resolver.write_check`)
+- There's a bird for each of the register's lines, and it has that line's code.
+- The list that a report is written from has every bird that the sighting's text could be after at most one mishap, and no other. Each is there once, in the register's order. That's so for operands and for standard input, and `sighting.describes` says what `?`, `*` and `none` mean.
+- The list that a check is written from has each of those birds under the color that it would really show there, whichever mishap explains the sighting. So the check never rules out the true bird.
+
+These proofs stop at the lists. Turning those into text is only tested.
+
+**Checked on every run**, which the proofs rely on. The command stops if one fails:
+- A part of the register that couldn't be read never leaves the command running without its birds.
+- A color's name is one word, no color is in stock twice, and a prefix has no space in it.
+- The sieve's table has a place for each leg that has lost a band, and no index or sum is out of range.
+
+**Only tested**, mostly against plain versions on generated studies:
+- That the plan's lines give the stock, the layout and the confusions that they say.
+- That good registers and sightings are accepted, and that other mistakes, such as a repeated name, are refused with the right line. That's tried in the first, middle and last parts of a large register.
+- That `issue` refuses only when no further code fits, that the sieve picks the same codes as trying them one by one, and the new birds' names.
+- The words of a report, including its names, mishaps and colors, and that the band to check is the best one.
+- That the command hands the right files to the proved code, and answers each line of standard input once and in order.
 - That a crash, a failing disk or two runs at once can't lose a code or issue it twice. Those are simulated, and the built program is also tried with eight runs at once, and with 100,000 birds.
+
+`stet prove --list-claims` lists the claims. The lemmas are in src/proofs/, and a proof from scratch takes about two minutes.
