@@ -75,7 +75,7 @@ A *sieve* picks the codes if the stock has at most 57 colors, or 39 with three b
 The proofs hold for every plan, register and sighting, on the fast code that the command runs. They start from the plan once it's been read. They're about the runs that succeed, so they don't rule out a wrong refusal or a crash.
 
 **Proved of `issue`** (`register.issue`, `picker.pick` and `main.issue`)
-- Every code on the register's lines counts as in use, however large the file is. A line whose code can't be read is never passed over.
+- Every line's code, which is its second word, counts as in use, however large the register is. One that can't be read is never passed over.
 - No new code can be confused with one of those, or with another new one, after at most one mishap to each bird. In particular, no code is picked twice or reissued. That's so whether or not the sieve picks them.
 - The new lines have as many codes as were asked for, each with only stocked colors and the plan's number of bands on each leg.
 - The new register begins with the old one, byte for byte, and ends with the new lines. A later run with the same colors finds the old codes in it, and then the new ones.
@@ -99,7 +99,7 @@ These proofs stop at the lists. Turning those into text is only tested.
 - That good registers and sightings are accepted, and that other mistakes, such as a repeated name, are refused with the right line. That's tried in the first, middle and last parts of a large register.
 - That `issue` refuses only when no further code fits, that the sieve picks the same codes as trying them one by one, and the new birds' names.
 - The words of a report, including its names, mishaps and colors, and that the band to check is the best one.
-- That the command hands the right files to the proved code, and answers each line of standard input once and in order.
+- That the command hands the right files to the proved code, saves and prints what that returns, and answers each line of standard input once and in order.
 - That a crash, a failing disk or two runs at once can't lose a code or issue it twice. Those are simulated, and the built program is also tried with eight runs at once, and with 100,000 birds.
 
 `stet prove --list-claims` lists the claims. The lemmas are in src/proofs/, and a proof from scratch takes about two minutes.
