@@ -39,3 +39,70 @@ test "a malformed line is refused" {
     "stock R\nbands 1 1\n{each("bands 1 1", "confuse R", "fade", "colors R")}"
   ) fails Invalid { .. }
 }
+
+// What a researcher might put in a plan. With only six colors, the rules often overlap.
+type Shade = a | b | c | d | e | f
+type Group = List<Shade> where it.size >= 2
+data Rule { is_one_way: Bool, group: Group }
+data Draft { stocked: List<Shade>, layout: Layout, rules: List<Rule>, bands_line: u8 }
+
+// A color is listed just before the first rule that needs it, or else at the end.
+fn Draft.lines(self) -> List<Text> {
+  var written = List<Text>(), listed = List<Shade>()
+  for rule in @rules {
+    written.extend(@list_new(rule.group, edit listed))
+    written.push(line_of(if rule.is_one_way { "fade" } else { "confuse" }, rule.group))
+  }
+
+  written.extend(@list_new(Shade.all, edit listed))
+  written.insert(@bands_line % (written.size + 1), "bands {@layout.left} {@layout.right}")
+  written
+}
+
+fn Draft.list_new(self, shades: [Shade], edit listed: List<Shade>) -> List<Text> {
+  first_new = listed.size
+  for shade in shades { _ = listed.push_unique(shade) }
+  listed[first_new..]
+    .chunks_by(shade => @stocked.has(shade))
+    .map(run => line_of(if @stocked.has(run[0]) { "stock" } else { "other" }, run))
+}
+
+fn line_of(keyword: Str, shades: [Shade]) -> Text {
+  "{keyword} {shades.map(shade => shade.name).join(" ")}"
+}
+
+// All that decides which codes are issued. A misreading is the color that's worn, and the one read.
+data Meaning { stock: Set<Text>, layout: Layout, misreadings: Set<(Text, Text)> }
+
+fn Draft.meaning(self) -> Meaning {
+  var misreadings = Set<(Text, Text)>()
+  for worn in Shade.all {
+    for read in Shade.all {
+      if worn != read and @rules.any(rule => rule.allows(worn, read)) {
+        misreadings.add((worn.name, read.name))
+      }
+    }
+  }
+
+  Meaning { stock: Set.of(@stocked.map(shade => "{shade.name}")), layout: @layout, misreadings }
+}
+
+fn Rule.allows(self, worn: Shade, read: Shade) -> Bool {
+  @group.has(read) and if @is_one_way { @group[0] == worn } else { @group.has(worn) }
+}
+
+fn Plan.meaning(self) -> Meaning {
+  var misreadings = Set<(Text, Text)>()
+  for worn in @palette.names {
+    for read in @confusions.readings_of(@palette.color(worn)) {
+      misreadings.add((worn, @palette.name(read)))
+    }
+  }
+
+  stock = Set.of(@stock.map(color => "{@palette.name(color)}"))
+  Meaning { stock, layout: @layout, misreadings }
+}
+
+test "a plan has just the stock, layout and confusions that its lines say" (draft: Draft) {
+  expect parse(draft.lines().join("\n")).meaning() == draft.meaning()
+}
