@@ -48,6 +48,19 @@ test "a register is never made by accident, and an empty one will do" with scena
   })
 }
 
+test "colors in a comment that lacks its space are never issued" with scenarios {
+  (line, word) = each(("stock R O G #B W ran out", "#B"), ("stock R O G# B W ran out", "G#"))
+  with_tool(() => {
+    write_file("plan", "bands 2 2\n{line}\n")
+    write_file("birds", "")
+    expect run_command("issue plan birds 3") == refusal(
+      2,
+      "plan: line 2: can't stock '{word}'. To start a comment, put a space on each side of the #",
+    )
+    expect read_file("birds") == ""
+  })
+}
+
 test "two people who issue at once get different codes" with scenarios {
   with_tool(() => check_concurrent("issue plan birds 2", "issue plan birds 3 --prefix b"))
 }
