@@ -106,3 +106,21 @@ fn Plan.meaning(self) -> Meaning {
 test "a plan has just the stock, layout and confusions that its lines say" (draft: Draft) {
   expect parse(draft.lines().join("\n")).meaning() == draft.meaning()
 }
+
+// Only a # with a space on each side has to be understood. The rest may be refused.
+test "however a comment is typed, it never changes which codes are issued" (
+  draft: Draft,
+  position: u8,
+  mentioned: List<Shade>,
+) {
+  mark = each(" # ", "\t#\t", " #", "# ", "#", " ## ", " #\u{a0}")
+  var written = draft.lines()
+  at = position % written.size
+  written[at] += mark + line_of("was", mentioned)
+  parsed = parse(written.join("\n")) catch _ {
+    expect mark != " # " and mark != "\t#\t"
+    return
+  }
+
+  expect parsed.meaning() == draft.meaning()
+}
