@@ -16,7 +16,7 @@
 ## Other rules
 - Swapped legs count as the bird's one mishap, so a sighting that's swapped and also misread may not list the bird. `?` and `*` don't count as mishaps.
 - Confusions don't chain: listing R with O, and O with Y, doesn't confuse R with Y.
-- Color names are case-sensitive, so `b` and `B` can be two blues. A color can't be named `none`, or have `,`, `/`, `?` or `*` in its name.
+- Color names are case-sensitive, so `b` and `B` can be two blues. A color can't be named `none`, or have `,`, `/`, `?` or `*` in its name. A stocked one can't have `#` either, since that's likely to be a comment without its space.
 - Old codes may have any number of bands up to the limit, and may be equal. Birds' names have to be unique.
 - One line that can't be understood in the plan or the register stops the command. A bad sighting is reported, and the rest are still resolved.
 - `#12` is a word and not a comment. Control characters other than tabs are refused, even in a comment. CR LF and a byte-order mark are accepted.

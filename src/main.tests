@@ -61,6 +61,16 @@ test "colors in a comment that lacks its space are never issued" with scenarios 
   })
 }
 
+test "an older bird may wear a color that has a # in its name" with scenarios {
+  with_tool(() => {
+    write_file("plan", plan_text + "other #5\n")
+    write_file("birds", "A1 #5/R\n")
+    expect run_command("resolve plan birds '#5/R'")
+      == CommandResult { stdout: "#5/R fits 1 bird\n  A1  #5/R  as banded\n" }
+    expect run_command("issue plan birds 1") == CommandResult { stdout: "new-1 R,R/R,R\n" }
+  })
+}
+
 test "two people who issue at once get different codes" with scenarios {
   with_tool(() => check_concurrent("issue plan birds 2", "issue plan birds 3 --prefix b"))
 }

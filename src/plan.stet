@@ -48,7 +48,10 @@ pub fn parse(file: [u8]) -> Plan {
   lines.each_line(file, words => {
     rest = words[1..]
     match words[0] {
-      "stock" => for name in rest { stock.push(colors.add(name)) }
+      "stock" => for name in rest {
+        refuse_stray_comment(name)
+        stock.push(colors.add(name))
+      }
       "other" => for name in rest { _ = colors.add(name) }
       "bands" => {
         if bands is not none { fail Invalid { message: "there's already a bands line" } }
@@ -72,6 +75,16 @@ pub fn parse(file: [u8]) -> Plan {
 
   layout = bands else fail Invalid { message: "the plan needs a line such as: bands 2 2" }
   Plan { palette: colors, stock, layout, confusions }
+}
+
+// The words of a comment that lacks its space would be issued as colors. The other kinds of line
+// refuse such words, or are unharmed by them.
+fn refuse_stray_comment(stocked: Str) {
+  if stocked.has('#') {
+    fail Invalid {
+      message: "can't stock '{stocked}'. To start a comment, put a space on each side of the #",
+    }
+  }
 }
 
 fn parse_layout(words: [Str]) -> Layout {
