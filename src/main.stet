@@ -45,6 +45,8 @@ data Failure { exit: Exit, message: Text }
 claim never uses files except [files.read, issue]
 
 fn main() -> u8 {
+  claim io.update.calls.size <= 1
+
   command = cli.read<Command>("bandcodes") catch e { return cli.report(e) }
   exit = run(command) catch failure {
     print_error(failure.message)
@@ -55,6 +57,9 @@ fn main() -> u8 {
 }
 
 fn run(command: Command) -> Exit {
+  claim io.update.calls.size <= 1
+  claim if command is :resolve(_, _, _) { io.update never called }
+
   match command {
     :issue(plan_file, register_file, count, options) => {
       issue(read_plan(plan_file.path()), register_file.path(), count, options.prefix)
@@ -72,6 +77,7 @@ fn run(command: Command) -> Exit {
 fn issue(study: Plan, path: Path, count: Count, prefix: Prefix) {
   claim never uses files except [io.update]
   claim io.update.calls.size <= 1
+  claim never uses Stdout except [io.write_stdout]
   claim before io.write_stdout(_) { io.update returned _ }
 
   var new_lines = List<u8>()
@@ -79,6 +85,17 @@ fn issue(study: Plan, path: Path, count: Count, prefix: Prefix) {
     // What's saved begins with what was there, and ends with what will be printed.
     claim if succeeds {
       contents is some(had) and (result == had + new_lines or result == had + ['\n'] + new_lines)
+    }
+
+    // It's what `register.issue` made of this plan and this file, so its claims hold of the save.
+    claim if succeeds {
+      any register.issue(given_plan, given_file, given_count) returned made {
+        identical(given_plan, study)
+          and contents == given_file
+          and given_count == count
+          and result == made.new_file
+          and new_lines == made.new_lines
+      }
     }
 
     // If a mistyped name made a new register, every code would be issued a second time.
