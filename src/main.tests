@@ -1,7 +1,7 @@
 // These tests run the real main on a simulated machine.
 import server/scenarios {
-  CommandResult, check_all_or_nothing, check_concurrent, read_file, run_command, start_command,
-  write_file,
+  CommandResult, check_all_or_nothing, check_concurrent, read_file, run_command, set_disk_fault,
+  start_command, write_file,
 }
 
 const plan_text = "stock R O G B W\nother M\nbands 2 2\nconfuse R O\nfade B W\n"
@@ -79,6 +79,14 @@ test "whatever fails, the register has all of the new codes or none" with scenar
   with_tool(() => check_all_or_nothing("issue plan birds 2"))
 }
 
+test "codes that couldn't be saved aren't printed" with scenarios {
+  with_tool(() => {
+    set_disk_fault(:full)
+    expect run_command("issue plan birds 2") == refusal(3, "birds: the disk is full")
+    expect read_file("birds") == old_birds
+  })
+}
+
 test "codes that couldn't be printed stay in the register" with scenarios {
   with_tool(() => {
     process = start_command("issue plan birds 1")
@@ -113,8 +121,9 @@ test "resolve takes sightings as operands, or else as lines" with scenarios {
 
 test "a sighting that fits no bird, or can't be read, doesn't stop the rest" with scenarios {
   with_tool(() => {
-    expect run_command("resolve plan birds W/W G,B/M")
-      == CommandResult { exit_code: 1, stdout: "W/W fits 0 birds\n" + one_bird }
+    unmatched = CommandResult { exit_code: 1, stdout: "W/W fits 0 birds\n" + one_bird }
+    expect run_command("resolve plan birds W/W G,B/M") == unmatched
+    expect run_command("resolve plan birds", input: "W/W\nG,B/M\n") == unmatched
     expect run_command("resolve plan birds", input: "\nX/R\nW/W\nR, O/G\nG,B/M\n")
       == CommandResult {
         exit_code: 2,
