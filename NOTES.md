@@ -1,6 +1,10 @@
 # Notes
 
 ## Open questions about the spec
+- **Can a closer look see through a faded band?** Here it can. With `fade B W`, a bird whose blue band looks white is listed only under B in the band to check. If the band still looks white up close, the check points to other birds, which breaks rule 6. The alternative is to list the bird under W too, so that some checks would rule out fewer birds, or none.
+- **Is it one mishap if two bands of a color both fade?** Here it's two, so `G,G/B,B` seen as `G,G/W,W` isn't found. Counting it as one would leave fewer codes, and some that are already issued would overlap.
+- **Does rule 2 have to survive other programs?** Only runs of `issue` take turns. An editor that saves an older copy drops the codes issued since, and a line that's added just as `issue` replaces the file can be lost. A hard link keeps the old file. Those codes can then be issued again. The alternative is a second record of issued codes that nobody edits, to check the register against.
+- **Should a hopeless count be refused at once?** Here `issue` first finds how many codes fit, while other runs wait. With 16 colors and `bands 4 3`, refusing ten million takes over three minutes, and larger plans take longer. The alternative is a limit on the count.
 - **Who lists the mishaps?** The spec names three kinds, and takes only "likely confusions" as input. So the user lists the colors that get confused, while a lost band and swapped legs always count. That gives fewer codes than a switch for each would, but never an unsafe one.
 - **Does an observer know which band is gone?** Here they don't. The bands that are left slide together, so `R,O` and `O,R` can both turn into `R`.
 - **Who records a new code?** The command does, in the register, before it prints the code. If it only printed, running it twice would issue the same codes twice.

@@ -35,7 +35,9 @@ new-2 G,R/B,R
 In both files, a `#` that stands by itself as a word starts a comment. List a color before you use it in `confuse` or `fade`. A code is packed into 64 bits, which allows 255 colors and 4 bands on each leg.
 
 ## Issuing codes
-`bandcodes issue PLAN REGISTER COUNT [--prefix TEXT]` adds COUNT lines to the register, and then prints them. Start a new study with an empty file. Rename the new birds as you band them, and keep dead birds' lines, so that their codes stay reserved.
+`bandcodes issue PLAN REGISTER COUNT [--prefix TEXT]` adds COUNT lines to the register, and then prints them. Start a new study with an empty file. Rename the new birds as you band them, and keep dead birds' lines, so that their codes stay reserved. A line that's commented out reserves nothing.
+
+Several people can issue codes at once, but don't have the register open in an editor meanwhile, since saving the older copy would drop the new codes. Share it by a symbolic link and not a hard one, because `issue` replaces the file.
 
 If there isn't room for them all, it issues none, and says how many it found. It takes each code that fits, in a fixed order that spreads the colors, so a cleverer choice might have fitted more. Ten colors give about 450 codes with two bands on each leg, and about 26,000 with three.
 
@@ -52,9 +54,9 @@ A new code is safe against the plan and the register as they are when it's issue
 | `R,O/*` | The right leg wasn't seen |
 | `*,R,*/*` | There was red somewhere on the left leg |
 
-Bands are counted from the top, among those that the bird still wears. The band to check is the one that leaves the fewest birds in the worst case, if a closer look gets its leg and its true color right. A bird is under several colors if it may have lost a band.
+Bands are counted from the top, among those that the bird still wears. The band to check is the one that leaves the fewest birds in the worst case, if a closer look gets its leg and its true color right. A bird is under several colors if it may have lost a band. It isn't under the color that its band may have faded to, so if that's possible, add what you found to the sighting and resolve it again.
 
-The exit code is 1 if there are too few codes or a sighting fits no bird, 2 for bad input, and 3 if `issue` couldn't update the register or print the codes.
+The exit code is 1 if there are too few codes or a sighting fits no bird, 2 for bad input, and 3 if `issue` couldn't update the register or print the codes. If `resolve` can't write its output, it's 101, or 141 for a closed pipe.
 
 ## Speed
 These times are for a large scheme on four cores: 14 colors, three bands on each leg, four confusions and 5,000 older birds.
@@ -69,23 +71,23 @@ These times are for a large scheme on four cores: 14 colors, three bands on each
 
 To repeat them, run `python3 bench/make_load.py PROGRAM FOLDER` and then `bench/time.sh PROGRAM FOLDER`. A tiny study takes 2 or 3 ms. `STET_CORES=1` keeps it to one core, where the million sightings take 0.4 s and 11 MB.
 
-A *sieve* picks the codes if the stock has at most 57 colors, or 39 with three bands on a leg, or 15 with four. It runs out of ten colors with four bands on each leg in under a second. With a larger stock, or when only a few of a plan's codes are in use or wanted, the codes are tried one by one instead, at 1 to 3 million a second. Running out of codes is then the slow case.
+A *sieve* picks the codes if the stock has at most 57 colors, or 39 with three bands on a leg, or 15 with four. It runs out of ten colors with four bands on each leg in under a second. With a larger stock, or when only a few of a plan's codes are in use or wanted, the codes are tried one by one instead, at 1 to 3 million a second. Running out of codes can then take minutes or longer.
 
 ## What's proved, and what's tested
 The proofs hold for every plan, register and sighting, on the fast code that the command runs. They start from the plan once it's been read. They're about the runs that succeed, so they don't rule out a wrong refusal or a crash.
 
-**Proved of `issue`** (`register.issue`, `picker.pick` and `main.issue`)
+**Proved of `issue`** (`register.issue`, `picker.pick` and src/main.stet)
 - Every line's code, which is its second word, counts as in use, however large the register is. One that can't be read is never passed over.
 - No new code can be confused with one of those, or with another new one, after at most one mishap to each bird. In particular, no code is picked twice or reissued. That's so whether or not the sieve picks them.
 - The new lines have as many codes as were asked for, each with only stocked colors and the plan's number of bands on each leg.
 - The new register begins with the old one, byte for byte, and ends with the new lines. A later run with the same colors finds the old codes in it, and then the new ones.
 - A written code reads back as the same code, and no two codes are written alike.
-- No file is changed except by one update in `issue`, and the codes aren't printed until that has succeeded.
+- A run changes no file except by one update in `issue`, which saves that new register. `issue` writes nothing to standard output until that has succeeded.
 
 **Proved of `resolve`** (`Resolver.new`, `Resolver.write_report` and `Resolver.write_check`)
 - There's a bird for each of the register's lines, and it has that line's code.
 - The list that a report is written from has every bird that the sighting's text could be after at most one mishap, and no other. Each is there once, in the register's order. That's so for operands and for standard input, and `sighting.describes` says what `?`, `*` and `none` mean.
-- The list that a check is written from has each of those birds under the color that it would really show there, whichever mishap explains the sighting. So the check never rules out the true bird.
+- The list that a check is written from has each of those birds under the color of the band that it really wears there, whichever mishap explains the sighting. So the check never rules out the true bird, as long as a closer look finds the band's color from before any fading.
 
 These proofs stop at the lists. Turning those into text is only tested.
 
@@ -95,11 +97,11 @@ These proofs stop at the lists. Turning those into text is only tested.
 - The sieve's table has a place for each leg that has lost a band, and no index or sum is out of range.
 
 **Only tested**, mostly against plain versions on generated studies:
-- That the plan's lines give the stock, the layout and the confusions that they say.
+- That the plan's lines give the stock, the layout and the confusions that they say, and that a comment never changes those.
 - That good registers and sightings are accepted, and that other mistakes, such as a repeated name, are refused with the right line. That's tried in the first, middle and last parts of a large register.
 - That `issue` refuses only when no further code fits, that the sieve picks the same codes as trying them one by one, and the new birds' names.
-- The words of a report, including its names, mishaps and colors, and that the band to check is the best one.
-- That the command hands the right files to the proved code, saves and prints what that returns, and answers each line of standard input once and in order.
+- The words of a report, including its names, mishaps and colors, that the band to check is the best one, and that it has no bird under a color that the bird couldn't show.
+- That the command hands the right files and count to the proved code, prints what that returns, and answers each line of standard input once and in order.
 - That a crash, a failing disk or two runs at once can't lose a code or issue it twice. Those are simulated, and the built program is also tried with eight runs at once, and with 100,000 birds.
 
 `stet prove --list-claims` lists the claims. The lemmas are in src/proofs/, and a proof from scratch takes about two minutes.
