@@ -1,4 +1,4 @@
-import ./model { Legs, Noted, Study }
+import ./model { Noted, Study }
 import ./plan { Plan }
 import ./random_study
 import ./sighting
@@ -25,10 +25,8 @@ fn advise(parsed: Plan, birds: [Text], seen: Str) -> Check? {
 fn plain_outcomes(study: Study, noted: Noted, slot: Int) -> Map<Color, List<Int>> {
   var outcomes = Map<Color, List<Int>>()
   for bird, legs in study.birds {
-    var real = legs.after_losses().filter(look => noted.fits(look))
-    if study.readings(legs).any(look => noted.fits(look)) { real.push(legs) }
-    for look in real {
-      band = if slot < 4 { look.left.get(slot) } else { look.right.get(slot - 4) }
+    for encounter in study.encounters(legs).filter(possible => noted.fits(possible.seen)) {
+      band = encounter.up_close.band_in(slot)
       _ = outcomes.get_or_insert(band.map(hue => u8(Int(hue) + 1)) else 0, []).push_unique(bird)
     }
   }
@@ -42,7 +40,7 @@ fn worst_case(outcomes: Map<Color, List<Int>>) -> Int? {
 
 test "the check keeps the real bird, and no other band does better" (study: Study, random: Noted) {
   parsed = plan.parse(study.plan_text())
-  for noted in study.sightings(random).first_items(9) {
+  for noted in study.sightings(random).first_items(11) {
     by_slot = List.filled_by(8, slot => plain_outcomes(study, noted, slot))
     fitting = study.birds.count(bird => study.looks(bird).any(look => noted.fits(look)))
     useful = by_slot.filter(outcomes => outcomes.any((_, birds) => birds.size < fitting))

@@ -8,11 +8,15 @@ pub data Legs { left: Bands, right: Bands }
 type StockSize = Int where 0 <= it <= 3
 type BandCount = Int where 0 <= it <= 2
 
+// A line of the plan. Only `confuse` goes both ways.
+pub data Mixup { kind: MixupKind, first: Hue, second: Hue }
+pub type MixupKind = fade | confuse
+
 pub data Study {
   stock_size: StockSize,
   left: BandCount,
   right: BandCount,
-  fades: List<(Hue, Hue)>,
+  mixups: List<Mixup>,
   birds: List<Legs>,
 } where left + right > 0
 
@@ -22,7 +26,10 @@ pub fn Study.plan_text(self) -> Text {
     text += "{if at < @stock_size { "stock" } else { "other" }} {hue.name}\n"
   }
 
-  for (worn, read) in @fades { text += "fade {worn.name} {read.name}\n" }
+  for mixup in @mixups {
+    text += "{mixup.kind.name} {mixup.first.name} {mixup.second.name}\n"
+  }
+
   text
 }
 
@@ -50,7 +57,7 @@ fn Study.possible_legs(self, bands: Int) -> List<List<Hue>> {
 }
 
 // The bird as it is after losing each of its bands.
-pub fn Legs.after_losses(self) -> List<Legs> {
+fn Legs.after_losses(self) -> List<Legs> {
   shorter_legs(@left).map(left => Legs { left, right: @right })
     + shorter_legs(@right).map(right => Legs { left: @left, right })
 }
@@ -59,22 +66,49 @@ fn shorter_legs(leg: [Hue]) -> List<List<Hue>> {
   List.filled_by(leg.size, at => leg[..at] + leg[at + 1..])
 }
 
-// What an observer could report of a bird that has all its bands.
-pub fn Study.readings(self, bird: Legs) -> List<Legs> {
-  [bird, Legs { left: bird.right, right: bird.left }]
-    + @misread_legs(bird.left).map(left => Legs { left, right: bird.right })
-    + @misread_legs(bird.right).map(right => Legs { left: bird.left, right })
+// The bird as it is after one of its bands has faded.
+fn Study.after_fading(self, bird: Legs) -> List<Legs> {
+  bird.recolored(@mixups.filter(mixup => mixup.kind is :fade))
 }
 
-fn Study.misread_legs(self, leg: [Hue]) -> List<List<Hue>> {
+// What an observer could report of a bird that has all its bands.
+fn Study.readings(self, bird: Legs) -> List<Legs> {
+  backward = @mixups
+    .filter(mixup => mixup.kind is :confuse)
+    .map(mixup => Mixup { ..mixup, first: mixup.second, second: mixup.first })
+  [bird, Legs { left: bird.right, right: bird.left }] + bird.recolored(@mixups + backward)
+}
+
+// Each way to turn one band from a mixup's first color to its second.
+fn Legs.recolored(self, mixups: [Mixup]) -> List<Legs> {
+  recolored_legs(@left, mixups).map(left => Legs { left, right: @right })
+    + recolored_legs(@right, mixups).map(right => Legs { left: @left, right })
+}
+
+fn recolored_legs(leg: [Hue], mixups: [Mixup]) -> List<List<Hue>> {
   var legs = List<List<Hue>>()
   for at, hue in leg {
-    for (worn, read) in @fades {
-      if hue == worn { legs.push(leg[..at] + [read] + leg[at + 1..]) }
+    for mixup in mixups {
+      if hue == mixup.first { legs.push(leg[..at] + [mixup.second] + leg[at + 1..]) }
     }
   }
 
   legs
+}
+
+// What an observer could report of a bird, and what a closer look would then find.
+pub data Encounter { seen: Legs, up_close: Legs }
+
+// A slip is corrected up close, and a faded band may still show its original color.
+pub fn Study.encounters(self, bird: Legs) -> List<Encounter> {
+  changed = bird.after_losses() + @after_fading(bird)
+  @readings(bird).map(seen => Encounter { seen, up_close: bird })
+    + changed.map(real => Encounter { seen: real, up_close: real })
+}
+
+// Slots 0 to 3 are on the left leg.
+pub fn Legs.band_in(self, slot: Int) -> Hue? {
+  if slot < 4 { @left.get(slot) } else { @right.get(slot - 4) }
 }
 
 pub fn Study.looks(self, bird: Legs) -> List<Legs> { @readings(bird) + bird.after_losses() }
@@ -118,20 +152,27 @@ pub fn Noted.fits(self, look: Legs) -> Bool {
   describes(@left, look.left) and describes(@right, look.right)
 }
 
-// Random notes seldom fit a bird, so this also gives each way to see the first few: in full, with a
-// band unread on each leg, and with either leg hidden.
+// Random notes seldom fit a bird, so this also gives each way to see the first few.
 pub fn Study.sightings(self, random: Noted) -> List<Noted> {
   var sightings: List<Noted> = [random]
   for look in @birds.first_items(2).flat_map(bird => @looks(bird)) {
-    sightings.extend([
-      Noted { left: notes_of(look.left), right: notes_of(look.right) },
-      Noted { left: notes_of(look.left, unread: 0), right: notes_of(look.right, unread: 1) },
-      Noted { left: notes_of(look.left), right: [:hidden_stretch] },
-      Noted { left: [:hidden_stretch], right: notes_of(look.right) },
-    ])
+    sightings.extend(look.notings())
   }
 
-  sightings.first_items(60)
+  sightings.first_items(75)
+}
+
+// Ways to note these legs: in full, with a band unread on each, with either one hidden, and with
+// just a glimpse of one band.
+pub fn Legs.notings(self) -> List<Noted> {
+  hidden: List<Note> = [:hidden_stretch]
+  [
+    Noted { left: notes_of(@left), right: notes_of(@right) },
+    Noted { left: notes_of(@left, unread: 0), right: notes_of(@right, unread: 1) },
+    Noted { left: notes_of(@left), right: hidden },
+    Noted { left: hidden, right: notes_of(@right) },
+    Noted { left: hidden + notes_of(@left.first_items(1)) + hidden, right: hidden },
+  ]
 }
 
 fn notes_of(leg: [Hue], unread: Int? = none) -> List<Note> {

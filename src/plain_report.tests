@@ -99,7 +99,7 @@ fn Resolver.band_name(self, worn: Code, slot: Slot) -> Text {
   "{slot_name(slot)} ({@palette.name(color_at(worn, slot))})"
 }
 
-fn slot_name(slot: Slot) -> Text {
+pub fn slot_name(slot: Slot) -> Text {
   "{if slot < leg_slots { "left" } else { "right" }} band {slot % leg_slots + 1}"
 }
 

@@ -1,6 +1,6 @@
 import sim
 import ./lines { Invalid }
-import ./model { Noted, Study }
+import ./model { Legs, Noted, Study }
 import ./plain_report
 import ./plan
 import ./random_study
@@ -77,6 +77,25 @@ test "the report names just the birds that fit" (study: Study, random: Noted) {
     report = resolver.report(noted.written())
     expect report.bird_count == expected.size
     for at, start in expected { expect report.text.lines()[at + 1].starts_with(start) }
+  }
+}
+
+// This starts from what happened to a bird, and follows the printed check as its observer would.
+// Random birds seldom look alike, so another is banded with just what was seen.
+test "whatever befell a bird, it's under the color that's found up close" (
+  study: Study,
+  bird: Legs,
+) {
+  slot_names = List.filled_by(slot_count, slot => plain_report.slot_name(slot))
+  for encounter in Set.of(study.encounters(bird)) {
+    birds = "{study.register_text()}real {bird.written()}\nother {encounter.seen.written()}"
+    resolver = resolver_for(study.plan_text(), birds)
+    for noted in encounter.seen.notings() {
+      (_, some(check)) = resolver.report(noted.written()).text.cut_text("  check ") else continue
+      slot = slot_names.find_where(name => check.starts_with(name)) else panic("it names a band")
+      heading = "    {encounter.up_close.band_in(slot)?.name else "none"}:"
+      expect check.lines().any(line => line.starts_with(heading) and line.words().has("real"))
+    }
   }
 }
 
