@@ -3,14 +3,20 @@ part proofs/mishaps
 
 import ./code { Code, Color, Height, Leg, Slot, band_at, color_at, no_band, slot_count }
 
-// For each color, the others that it may be read as.
-pub type Confusions { read_as: List<List<Color>> } where read_as.size == 256
+// For each color, the others that it may be read as, and those of them that it may really fade to.
+pub type Confusions { read_as: List<List<Color>>, fades_to: List<List<Color>> }
+  where read_as.size == 256 and fades_to.size == 256
   claim @read_as[no_band].is_empty() and every readings in @read_as { not readings.has(no_band) }
+  claim every worn: Color {
+    every at, faded in @fades_to[worn] {
+      faded != worn and @read_as[worn].has(faded) and not @fades_to[worn][..at].has(faded)
+    }
+  }
 
 pub fn Confusions.new() -> Confusions {
   claim result.are_within(0)
 
-  Confusions { read_as: List.filled(256, List<Color>()) }
+  Confusions { read_as: List.filled(256, List<Color>()), fades_to: List.filled(256, List<Color>()) }
 }
 
 pub fn Confusions.add(edit self, worn: Color, read: Color) {
@@ -30,7 +36,18 @@ pub fn Confusions.add(edit self, worn: Color, read: Color) {
   if worn != read { _ = @read_as[worn].push_unique(read) }
 }
 
+pub fn Confusions.add_fade(edit self, worn: Color, faded: Color) {
+  require worn != no_band, faded != no_band
+  claim every count in Int(faded)..256 {
+    if (old self).are_within(count) { @are_within(count) }
+  }
+
+  @add(worn, faded)
+  if worn != faded { _ = @fades_to[worn].push_unique(faded) }
+}
+
 pub inline fn Confusions.readings_of(self, worn: Color) -> [Color] { @read_as[worn] }
+pub inline fn Confusions.fades_of(self, worn: Color) -> [Color] { @fades_to[worn] }
 
 // A band is only ever read as one of the first `count` colors.
 pub spec fn Confusions.are_within(self, count: Int) -> Bool {
@@ -62,6 +79,13 @@ pub spec fn Confusions.is_reading(self, form: Code, worn: Code) -> Bool {
 pub spec fn is_after_loss(form: Code, worn: Code) -> Bool {
   any slot in 0..slot_count {
     color_at(worn, slot) != no_band and form == code.without_band(worn, slot)
+  }
+}
+
+// One of the readings, in which the band itself has changed.
+pub spec fn Confusions.is_after_fading(self, form: Code, worn: Code) -> Bool {
+  any slot in 0..slot_count {
+    any faded in @fades_of(color_at(worn, slot)) { form == code.with_color(worn, slot, faded) }
   }
 }
 

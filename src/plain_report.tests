@@ -1,6 +1,7 @@
 // The plain version of resolving a sighting, which tries every form of every bird.
 import ./code { BandCount, Code, Color, Leg, Slot, color_at, leg_slots, no_band, slot_count }
 import ./lines
+import ./mishaps { Confusions }
 import ./palette { Palette }
 import ./plan { Plan }
 
@@ -19,7 +20,7 @@ pub fn birds_in(file: [u8], study: Plan) -> Birds {
 // A bird, and a form of its code that fits the sighting.
 data Match { bird: Int, form: Code }
 
-data Resolver { palette: Palette, birds: Birds }
+data Resolver { palette: Palette, confusions: Confusions, birds: Birds }
 
 // The text has a line ending after each line.
 pub fn resolve(study: Plan, birds: Birds, written: Str) -> Text {
@@ -36,7 +37,8 @@ pub fn resolve(study: Plan, birds: Birds, written: Str) -> Text {
     }
   }
 
-  Resolver { palette: study.palette, birds }.report(written, matches) + "\n"
+  resolver = Resolver { palette: study.palette, confusions: study.confusions, birds }
+  resolver.report(written, matches) + "\n"
 }
 
 fn Resolver.report(self, written: Str, matches: [Match]) -> Text {
@@ -45,7 +47,7 @@ fn Resolver.report(self, written: Str, matches: [Match]) -> Text {
   for own in by_bird { @write_bird(own, edit text) }
 
   if by_bird.size > 1 {
-    if best_check(@birds.codes, matches) is some(check) {
+    if best_check(@birds.codes, matches, @confusions) is some(check) {
       @write_check(check, edit text)
     } else {
       text.add("\n  no single band would tell them apart")
@@ -110,23 +112,34 @@ data Check { slot: Slot, outcomes: List<Outcome> }
 
 // Picks the slot that leaves the fewest birds in the worst case, and then on the whole. Returns
 // none if no slot could rule out any bird. The matches have to be in order of bird.
-fn best_check(codes: [Code], matches: [Match]) -> Check? {
+fn best_check(codes: [Code], matches: [Match], confusions: Confusions) -> Check? {
   bird_count = matches.chunks_by(found => found.bird).size
   if bird_count < 2 { return none }
 
-  close_ups = matches.map(found => Match { ..found, form: up_close(codes[found.bird], found.form) })
+  close_ups = matches.flat_map(found => {
+    up_close(codes[found.bird], found.form, confusions).map(form => Match { ..found, form })
+  })
+
   List
     .filled_by(slot_count, slot => check_at(slot, close_ups))
     .filter(check => check.outcomes.any(outcome => outcome.birds.size < bird_count))
     .min_by(check => check.birds_left())
 }
 
-// A closer look corrects a misread color or swapped legs, but a lost band is still gone.
-fn up_close(worn: Code, form: Code) -> Code {
-  if explain(worn, form) is :lost(_) { form } else { worn }
+// A closer look corrects a confused color or swapped legs. A lost band is still gone, and a faded
+// one may show either color.
+fn up_close(worn: Code, form: Code, confusions: Confusions) -> List<Code> {
+  match explain(worn, form) {
+    :lost(_) => [form]
+    :misread(slot) if confusions.fades_of(color_at(worn, slot)).has(color_at(form, slot)) => [
+      worn,
+      form,
+    ]
+    else => [worn]
+  }
 }
 
-// A bird that may or may not have lost a band can be under several outcomes.
+// A bird whose band may have been lost or faded can be under several outcomes.
 fn check_at(slot: Slot, close_ups: [Match]) -> Check {
   var outcomes = List<Outcome>()
   for close_up in close_ups {

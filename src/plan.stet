@@ -65,7 +65,7 @@ pub fn parse(file: [u8]) -> Plan {
       }
       "fade" => {
         group = two_or_more_colors(colors, rest)
-        for read in group[1..] { confusions.add(group[0], read) }
+        for faded in group[1..] { confusions.add_fade(group[0], faded) }
       }
       else => fail Invalid {
         message: "expected stock, other, bands, confuse or fade, but got '{words[0]}'",

@@ -71,20 +71,27 @@ fn line_of(keyword: Str, shades: [Shade]) -> Text {
   "{keyword} {shades.map(shade => shade.name).join(" ")}"
 }
 
-// All that decides which codes are issued. A misreading is the color that's worn, and the one read.
-data Meaning { stock: Set<Text>, layout: Layout, misreadings: Set<(Text, Text)> }
+// All that decides the codes and the reports. Each pair is the color that's worn, and the one read.
+data Meaning {
+  stock: Set<Text>,
+  layout: Layout,
+  misreadings: Set<(Text, Text)>,
+  fades: Set<(Text, Text)>,
+}
 
 fn Draft.meaning(self) -> Meaning {
-  var misreadings = Set<(Text, Text)>()
+  var misreadings = Set<(Text, Text)>(), fades = Set<(Text, Text)>()
   for worn in Shade.all {
     for read in Shade.all {
-      if worn != read and @rules.any(rule => rule.allows(worn, read)) {
+      for rule in @rules.filter(listed => worn != read and listed.allows(worn, read)) {
         misreadings.add((worn.name, read.name))
+        if rule.is_one_way { fades.add((worn.name, read.name)) }
       }
     }
   }
 
-  Meaning { stock: Set.of(@stocked.map(shade => "{shade.name}")), layout: @layout, misreadings }
+  stock = Set.of(@stocked.map(shade => "{shade.name}"))
+  Meaning { stock, layout: @layout, misreadings, fades }
 }
 
 fn Rule.allows(self, worn: Shade, read: Shade) -> Bool {
@@ -92,18 +99,22 @@ fn Rule.allows(self, worn: Shade, read: Shade) -> Bool {
 }
 
 fn Plan.meaning(self) -> Meaning {
-  var misreadings = Set<(Text, Text)>()
+  var misreadings = Set<(Text, Text)>(), fades = Set<(Text, Text)>()
   for worn in @palette.names {
     for read in @confusions.readings_of(@palette.color(worn)) {
       misreadings.add((worn, @palette.name(read)))
     }
+
+    for faded in @confusions.fades_of(@palette.color(worn)) {
+      fades.add((worn, @palette.name(faded)))
+    }
   }
 
   stock = Set.of(@stock.map(color => "{@palette.name(color)}"))
-  Meaning { stock, layout: @layout, misreadings }
+  Meaning { stock, layout: @layout, misreadings, fades }
 }
 
-test "a plan has just the stock, layout and confusions that its lines say" (draft: Draft) {
+test "a plan has just the stock, layout, confusions and fades that its lines say" (draft: Draft) {
   expect parse(draft.lines().join("\n")).meaning() == draft.meaning()
 }
 

@@ -75,8 +75,9 @@ pub spec fn Resolver.lists_who_fits(self, found: [Match], written: [u8]) -> Bool
     }
 }
 
-// The sighting could be this bird, with these bands on its legs. Only a loss changes the bands: the
-// other mishaps are the observer's.
+// The sighting could be this bird, and a closer look could find these bands on its legs. It
+// corrects the observer's slips, but a lost band is still gone, and a faded one may show either
+// color.
 spec fn Resolver.could_be_wearing(self, bird: Bird, real: Code, written: [u8]) -> Bool {
   worn = @index.birds.worn(bird)
   @index.birds.all.has(bird)
@@ -85,7 +86,8 @@ spec fn Resolver.could_be_wearing(self, bird: Bird, real: Code, written: [u8]) -
         @index.confusions.is_reading(form, worn) and sighting.describes(written, form, @palette)
       }
     } else {
-      mishaps.is_after_loss(real, worn) and sighting.describes(written, real, @palette)
+      (mishaps.is_after_loss(real, worn) or @index.confusions.is_after_fading(real, worn))
+        and sighting.describes(written, real, @palette)
     }
 }
 
