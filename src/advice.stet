@@ -1,7 +1,9 @@
 // Chooses the band that's worth a closer look, when a sighting fits several birds.
 part proofs/advice
 
+import masks
 import ./code { Code, Color, Slot, color_at, slot_count }
+import ./fading { Fading }
 import ./labels { Bird, Labels }
 import ./matches { Match }
 
@@ -16,13 +18,22 @@ const max_byte_count = 255
 // The lists are kept from one sighting to the next, and may be longer than it needs.
 pub type Adviser {
   close_ups: List<CloseUps> = [],
+  suspects: List<CloseUps> = [],  // Those of the birds that may have a faded band.
   // For each color, how many birds could show it in each slot, from the last slot to the first.
   counts: List<[u32; lanes]>,
   pub readonly outcomes: List<Outcome> = [],
   next_places: List<Size>,
 }
 
-data CloseUps { first: Code = 0, second: Code = 0 }
+// A bird's code as it was banded, and two that have every color that it could show without fading.
+data CloseUps { worn: Code = 0, first: Code = 0, second: Code = 0 }
+
+// Takes a color that the band can fade to. The bird may be under it already, by a loss.
+inline fn CloseUps.gain(self, slot: Slot, faded: Color, fading: Fading) -> Bool {
+  fading.fits(@worn, slot, faded)
+    and color_at(@first, slot) != faded
+    and color_at(@second, slot) != faded
+}
 
 pub fn Adviser.new(color_count: Size) -> Adviser {
   group_count = color_count / group_size + 1
@@ -34,8 +45,9 @@ pub fn Adviser.new(color_count: Size) -> Adviser {
 
 // Picks the slot that leaves the fewest birds in the worst case, and then on the whole. Returns
 // none if no slot could rule out any bird.
-pub simd fn Adviser.best_slot(edit self, birds: Labels, found: [Match]) -> Slot? {
-  claim @is_ready_for(birds, found)
+pub simd fn Adviser.best_slot(edit self, birds: Labels, found: [Match], fading: Fading) -> Slot? {
+  proved require agree(found, birds, fading)
+  claim @is_ready_for(birds, found, fading)
 
   if @close_ups.size < found.size { @close_ups.grow_to(found.size, CloseUps {}) }
   list_close_ups(birds, found, edit @close_ups[..found.size])
@@ -43,6 +55,9 @@ pub simd fn Adviser.best_slot(edit self, birds: Labels, found: [Match]) -> Slot?
     count_colors(@close_ups[..found.size], u8(group * group_size), edit @counts[group])
   }
 
+  proof lanes_hold_counts(@counts, @close_ups[..found.size])
+  count_fades(@close_ups[..found.size], found, fading, edit @suspects, edit @counts)
+  proof counts_add_up(@close_ups[..found.size], fading)
   choose_slot(@counts, found.size)
 }
 
@@ -53,8 +68,9 @@ inline fn list_close_ups(birds: Labels, found: [Match], edit close_ups: [CloseUp
   for at, one in found {
     invariant every done in 0..at { close_ups[done].cover(found[done], birds) }
 
-    (first, second) = matches.close_ups(birds.code_of(matches.bird_of(one)), matches.fit_of(one))
-    close_ups[at] = CloseUps { first, second }
+    worn = birds.code_of(matches.bird_of(one))
+    (first, second) = matches.close_ups(worn, matches.fit_of(one))
+    close_ups[at] = CloseUps { worn, first, second }
   }
 }
 
@@ -127,45 +143,190 @@ inline fn tally_colors(birds: [CloseUps], colors: [u8; lanes]) -> [u8; lanes] {
   tally
 }
 
+// Adds the colors that birds gain by fading. This goes a bird at a time, so it first leaves out
+// the slots and the birds that can't gain any.
+inline fn count_fades(
+  close_ups: [CloseUps],
+  found: [Match],
+  fading: Fading,
+  edit suspects: List<CloseUps>,
+  edit groups: [[u32; lanes]],
+) {
+  proved require have_reasons(close_ups, found, fading)
+  claim every slot in 0..8 {
+    every color in 0..groups.size * group_size {
+      count_in(groups, slot, color)
+        == count_in(old groups, slot, color) + count_gaining(close_ups, slot, color, fading)
+    }
+  }
+
+  open = fading.open_slots()
+  proof nothing_gained_outside(open, close_ups, fading)
+  if open == 0 { return }
+  if suspects.size < found.size { suspects.grow_to(found.size, CloseUps {}) }
+  count = list_suspects(close_ups, found, open, edit suspects[..found.size], proof_only(fading))
+
+  var slots = u64(open)
+  while slots != 0 {
+    invariant every k in 0..8 {
+      every color in 0..groups.size * group_size {
+        count_in(groups, k, color)
+          == count_in(old groups, k, color)
+            + if has_bit(open, k) and not has_bit(slots, k) {
+              count_gaining(close_ups, k, color, fading)
+            } else {
+              0
+            }
+      }
+    }
+
+    invariant every k in 0..64 { not has_bit(slots, k) or k < 8 and has_bit(open, k) }
+
+    slot = masks.first_set_bit(slots)
+    slots = masks.clear_first_set_bit(slots)
+    count_fades_in(slot, suspects[..count], fading, edit groups)
+  }
+}
+
+// Keeps the birds that fit as banded, or with one of these slots misread. Returns how many do.
+inline fn list_suspects(
+  close_ups: [CloseUps],
+  found: [Match],
+  slots: u8,
+  edit suspects: [CloseUps],
+  fading: ProofOnly<Fading>,
+) -> Size {
+  require close_ups.size == found.size, suspects.size == found.size
+  proved require have_reasons(close_ups, found, fading) and fading.is_only_in(slots)
+  claim result <= suspects.size and gain_the_same(suspects[..result], close_ups, fading)
+
+  reasons = matches.only(matches.as_banded) | (u32(slots) << matches.first_misread)
+  var count: Size = 0
+  for at, own in close_ups {
+    invariant count <= at and gain_the_same(suspects[..count], close_ups[..at], fading)
+
+    spec before = suspects[..count]
+    fit = matches.fit_of(found[at])
+    suspects[count] = own
+    count += Int(fit & reasons != 0)
+    proof one_more_suspect(before, close_ups[..at], own, fit, slots, fading)
+    prove suspects[..count] == if fit & reasons != 0 { before + [own] } else { before }
+    prove close_ups[..at + 1] == close_ups[..at] + [own]
+  }
+
+  count
+}
+
+inline fn count_fades_in(
+  slot: Slot,
+  close_ups: [CloseUps],
+  fading: Fading,
+  edit groups: [[u32; lanes]],
+) {
+  claim are_raised_in(slot, groups, old groups, close_ups, fading)
+
+  for at, own in close_ups {
+    invariant are_raised_in(slot, groups, old groups, close_ups[..at], fading)
+
+    spec before = groups
+    fades = fading.confusions.fades_of(color_at(own.worn, slot))
+    for done, faded in fades {
+      invariant every k in 0..8 {
+        every color in 0..groups.size * group_size {
+          count_in(groups, k, color)
+            == count_in(before, k, color) + Int(
+              k == slot
+                and own.show_only_faded(slot, color, fading)
+                and fades[..done].has(u8(color))
+            )
+        }
+      }
+
+      add_to_count(edit groups, slot, faded, own.gain(slot, faded, fading))
+    }
+  }
+}
+
+inline fn add_to_count(edit groups: [[u32; lanes]], slot: Slot, color: Color, is_counted: Bool) {
+  claim every k in 0..8 {
+    every other in 0..groups.size * group_size {
+      count_in(groups, k, other)
+        == count_in(old groups, k, other) + Int(is_counted and k == slot and other == color)
+    }
+  }
+
+  groups[color / group_size][lane_of(slot, color)] += u32(is_counted)
+}
+
+inline fn lane_of(slot: Slot, color: Size) -> Int {
+  color % group_size * slot_count + slot_count - 1 - slot
+}
+
+// A closer look could find this color in that slot of the match's bird.
+pub spec fn could_show(
+  one: Match,
+  slot: Slot,
+  color: Color,
+  birds: Labels,
+  fading: Fading,
+) -> Bool {
+  if not matches.has_bird(one) { return false }
+  worn = birds.worn(matches.bird_of(one))
+  fading.allows(worn, slot, color) or any real: Code {
+    matches.is_look(real, worn, matches.fit_of(one)) and color_at(real, slot) == color
+  }
+}
+
 // Lists the outcomes by color, and then in the order of the matches, which have to be those that
-// `best_slot` was last given. A bird that may or may not have lost a band can be under two colors.
-// Returns how many there are.
-pub fn Adviser.list_outcomes(
+// `best_slot` was last given. A bird whose band may have been lost or faded can be under several
+// colors. Returns how many there are.
+pub inline fn Adviser.list_outcomes(
   edit self,
   slot: Slot,
   found: [Match],
+  fading: Fading,
   birds: ProofOnly<Labels>,
 ) -> Size {
-  proved require @is_ready_for(birds, found)
+  proved require @is_ready_for(birds, found, fading)
 
-  // Whatever a bird may really be wearing, it's listed under the color that a closer look would
-  // find.
+  // Each bird is listed under every color that a closer look could find.
   claim result <= @outcomes.size and every one in found {
-    every real: Code {
-      if matches.is_look(real, birds.worn(matches.bird_of(one)), matches.fit_of(one)) {
-        @outcomes[..result].has(Outcome { color: color_at(real, slot), bird: matches.bird_of(one) })
+    every color: Color {
+      if could_show(one, slot, color, birds, fading) {
+        @outcomes[..result].has(Outcome { color, bird: matches.bird_of(one) })
       }
     }
   }
 
-  count = list_starts(@counts, slot, edit @next_places, proof_only(@close_ups[..found.size]))
+  count = list_starts(
+    @counts,
+    slot,
+    edit @next_places,
+    proof_only(@close_ups[..found.size]),
+    proof_only(fading),
+  )
   if @outcomes.size < count { @outcomes.grow_to(count, Outcome {}) }
-  place_all(@close_ups[..found.size], found, slot, edit @outcomes[..count], edit @next_places)
+  place_all(
+    @close_ups[..found.size],
+    found,
+    slot,
+    fading,
+    edit @outcomes[..count],
+    edit @next_places,
+  )
 
-  // Both of each bird's close-ups were placed, and they cover its looks.
+  // Each bird was placed under the colors of its close-ups, and they cover its looks.
   prove every one in found {
-    every real: Code {
-      if matches.is_look(real, birds.worn(matches.bird_of(one)), matches.fit_of(one)) {
-        @outcomes[..count].has(outcome_of(real, slot, matches.bird_of(one)))
+    every color: Color {
+      if could_show(one, slot, color, birds, fading) {
+        @outcomes[..count].has(Outcome { color, bird: matches.bird_of(one) })
       }
     }
   } by {
     spec at = found.find(one) else 0
-    spec (own, bird) = (@close_ups[..found.size][at], matches.bird_of(one))
+    spec own = @close_ups[..found.size][at]
     prove found[at] == one and own.cover(one, birds)
-    prove own.show(slot, color_at(real, slot))
-    prove @outcomes[..count].has(outcome_of(own.first, slot, bird))
-    prove @outcomes[..count].has(outcome_of(own.second, slot, bird))
+    prove own.are_under(slot, color, fading)
   }
 
   count
@@ -177,17 +338,19 @@ inline fn list_starts(
   slot: Slot,
   edit starts: [Size],
   close_ups: ProofOnly<List<CloseUps>>,
+  fading: ProofOnly<Fading>,
 ) -> Size {
   require starts.size == groups.size * group_size
-  proved require every group, counts in groups { are_counts(counts, close_ups, group) }
-  claim every color in 0..starts.size { starts[color] == start_of(close_ups, slot, color) }
+  proved require are_full_counts(groups, close_ups, fading)
+  claim every color in 0..starts.size { starts[color] == start_of(close_ups, slot, color, fading) }
 
   var count: Size = 0
   for color in 0..starts.size {
-    invariant count == start_of(close_ups, slot, color)
+    invariant count == start_of(close_ups, slot, color, fading)
 
     starts[color] = count
-    count += groups[color / group_size][color % group_size * slot_count + slot_count - 1 - slot]
+    prove count_in(groups, slot, color) == count_under(close_ups, slot, color, fading)
+    count += groups[color / group_size][lane_of(slot, color)]
   }
 
   count
@@ -197,44 +360,111 @@ inline fn place_all(
   close_ups: [CloseUps],
   found: [Match],
   slot: Slot,
+  fading: Fading,
   edit outcomes: [Outcome],
   edit next_places: [Size],
 ) {
   proved require every color in 0..next_places.size {
-    next_places[color] == start_of(close_ups, slot, color)
+    next_places[color] == start_of(close_ups, slot, color, fading)
   }
 
   claim every at, own in close_ups {
-    at < found.size
-      and outcomes.has(outcome_of(own.first, slot, matches.bird_of(found[at])))
-      and outcomes.has(outcome_of(own.second, slot, matches.bird_of(found[at])))
+    at < found.size and every color: Color {
+      if own.are_under(slot, color, fading) {
+        outcomes.has(Outcome { color, bird: matches.bird_of(found[at]) })
+      }
+    }
   }
 
   spec starts = next_places
-  proof starts_rise(close_ups, slot, next_places.size)
+  proof starts_rise(close_ups, slot, next_places.size, fading)
   for at, own in close_ups {
     invariant at <= found.size
     invariant every color in 0..next_places.size {
-      next_places[color] == starts[color] + count_showing(close_ups[..at], slot, color)
+      next_places[color] == starts[color] + count_under(close_ups[..at], slot, color, fading)
     }
 
     invariant every done in 0..at {
-      spec (earlier, wearer) = (close_ups[done], matches.bird_of(found[done]))
-      is_placed(outcome_of(earlier.first, slot, wearer), outcomes, starts, next_places)
-        and is_placed(outcome_of(earlier.second, slot, wearer), outcomes, starts, next_places)
+      every color: Color {
+        if close_ups[done].are_under(slot, color, fading) {
+          is_placed(
+            Outcome { color, bird: matches.bird_of(found[done]) },
+            outcomes,
+            starts,
+            next_places,
+          )
+        }
+      }
     }
 
-    bird = matches.bird_of(found[at])
-    (first, second) = (color_at(own.first, slot), color_at(own.second, slot))
     prove every color in 0..next_places.size {
-      count_showing(close_ups[..at + 1], slot, color)
-          == count_showing(close_ups[..at], slot, color) + Int(own.show(slot, color))
-        and count_showing(close_ups[..at + 1], slot, color) <= count_showing(close_ups, slot, color)
+      count_under(close_ups[..at + 1], slot, color, fading)
+          == count_under(close_ups[..at], slot, color, fading)
+            + Int(own.are_under(slot, color, fading))
+        and count_under(close_ups[..at + 1], slot, color, fading)
+          <= count_under(close_ups, slot, color, fading)
     }
 
-    place(edit outcomes, edit next_places, Outcome { color: first, bird }, proof_only(starts))
-    if second != first {
-      place(edit outcomes, edit next_places, Outcome { color: second, bird }, proof_only(starts))
+    place_bird(
+      own,
+      matches.bird_of(found[at]),
+      slot,
+      fading,
+      edit outcomes,
+      edit next_places,
+      proof_only(starts),
+    )
+  }
+}
+
+inline fn place_bird(
+  own: CloseUps,
+  bird: Bird,
+  slot: Slot,
+  fading: Fading,
+  edit outcomes: [Outcome],
+  edit next_places: [Size],
+  starts: ProofOnly<List<Size>>,
+) {
+  proved require starts.size == next_places.size and every later in 0..starts.size {
+    starts[later] <= next_places[later] and every color in 0..later {
+      next_places[color] + Int(own.are_under(slot, color, fading)) <= starts[later]
+    }
+  }
+
+  claim every color in 0..next_places.size {
+    next_places[color] == (old next_places)[color] + Int(own.are_under(slot, color, fading))
+  }
+
+  claim every other: Outcome {
+    if other.bird == bird and own.are_under(slot, other.color, fading)
+        or is_placed(other, old outcomes, starts, old next_places) {
+      is_placed(other, outcomes, starts, next_places)
+    }
+  }
+
+  (first, second) = (color_at(own.first, slot), color_at(own.second, slot))
+  place(edit outcomes, edit next_places, Outcome { color: first, bird }, starts)
+  if second != first {
+    place(edit outcomes, edit next_places, Outcome { color: second, bird }, starts)
+  }
+
+  fades = fading.confusions.fades_of(color_at(own.worn, slot))
+  for done, faded in fades {
+    invariant every color in 0..next_places.size {
+      next_places[color]
+        == (old next_places)[color] + Int(own.are_under_by(fades[..done], slot, color, fading))
+    }
+
+    invariant every other: Outcome {
+      if other.bird == bird and own.are_under_by(fades[..done], slot, other.color, fading)
+          or is_placed(other, old outcomes, starts, old next_places) {
+        is_placed(other, outcomes, starts, next_places)
+      }
+    }
+
+    if own.gain(slot, faded, fading) {
+      place(edit outcomes, edit next_places, Outcome { color: faded, bird }, starts)
     }
   }
 }

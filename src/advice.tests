@@ -8,11 +8,13 @@ data Check { slot: Slot, outcomes: Map<Color, List<Int>> }
 fn advise(parsed: Plan, birds: [Text], seen: Str) -> Check? {
   codes = birds.map(written => parsed.palette.parse_code(written))
   index = random_study.index_of(parsed, codes)
-  found = index.find(sighting.parse(seen, parsed.palette))
+  patterns = sighting.parse(seen, parsed.palette)
+  found = index.find(patterns)
   var adviser = Adviser.new(parsed.palette.size())
-  slot = try adviser.best_slot(index.birds, found)
+  fading = Fading { patterns, confusions: index.confusions }
+  slot = try adviser.best_slot(index.birds, found, fading)
   var outcomes = Map<Color, List<Int>>()
-  count = adviser.list_outcomes(slot, found, proof_only(index.birds))
+  count = adviser.list_outcomes(slot, found, fading, proof_only(index.birds))
   for outcome in adviser.outcomes[..count] {
     outcomes.get_or_insert(outcome.color, []).push(random_study.position_of(outcome.bird, index))
   }

@@ -81,6 +81,14 @@ pub inline fn empty_slots(code: Code) -> u64 {
   (~(((code & low_bits) + low_bits) | code | low_bits) >> 7) * 0xff
 }
 
+// Takes 0xff or 0 in each slot, and returns a bit for each, with the first slot's lowest.
+pub inline fn slot_bits(slots: u64) -> u8 {
+  claim every slot in 0..8 { has_bit(result, slot) == has_bit(color_at(slots, slot), 0) } by bits
+
+  // The product gathers a bit from each slot into its top byte.
+  u8(((slots & 0x0101_0101_0101_0101) *% 0x8040_2010_0804_0201) >> 56)
+}
+
 pub inline fn color_at(code: Code, slot: Slot) -> Color {
   claim result == code.be_bytes()[slot]
 

@@ -53,6 +53,8 @@ pub spec fn has_reason(found: Match, reason: Int) -> Bool {
 // What's in the bird's place, which before a search ends is an entry or a key.
 pub spec fn number_in(found: Match) -> Int { found >> reason_count }
 
+pub spec fn has_bird(found: Match) -> Bool { number_in(found) <= u32.max_value() }
+
 pub spec fn has_number(found: [Match], number: Int) -> Bool {
   any one in found { number_in(one) == number }
 }
@@ -199,13 +201,10 @@ inline fn with_reason(fit: Fit, reason: Reason) -> Fit {
 // Losing either of two equal bands in a row gives the same form. This blames the lower one.
 pub inline fn without_repeats(fit: Fit, worn: Code) -> Fit {
   same_as_next = code.empty_slots(worn ^ move_up(worn, u64.max_value()))
-
-  // The product gathers a bit from each slot into its top byte, with the first slot's lowest.
-  slots = ((same_as_next & 0x0101_0101_0101_0101) *% 0x8040_2010_0804_0201) >> 56
-  fit & ~(u32(slots) << first_lost)
+  fit & ~(u32(code.slot_bits(same_as_next)) << first_lost)
 }
 
-// Given these reasons, the bird may really be wearing this.
+// Given these reasons, the bird may really be wearing this, if no band has faded.
 pub spec fn is_look(real: Code, worn: Code, fit: Fit) -> Bool {
   opaque
   any reason in 0..reason_count {
@@ -221,7 +220,7 @@ pub spec fn is_look(real: Code, worn: Code, fit: Fit) -> Bool {
 
 // A closer look corrects a misread color or swapped legs, but a lost band is still gone. So each
 // slot may show its own color, or the one below it. These two codes have, between them, every color
-// that the bird could show in each slot.
+// that the bird could show in each slot, unless a band has faded.
 pub inline fn close_ups(worn: Code, fit: Fit) -> (Code, Code) {
   claim every real: Code {
     every slot in 0..8 {

@@ -4,19 +4,22 @@ part proofs/mishaps
 import ./code { Code, Color, Height, Leg, Slot, band_at, color_at, no_band, slot_count }
 
 // For each color, the others that it may be read as, and those of them that it may really fade to.
-pub type Confusions { read_as: List<List<Color>>, fades_to: List<List<Color>> }
-  where read_as.size == 256 and fades_to.size == 256
+pub type Confusions {
+  read_as: List<List<Color>>,
+  fades_to: [List<Color>; 256],
+  pub readonly faded_colors: List<Color> = [],  // Those that any color fades to.
+} where read_as.size == 256
   claim @read_as[no_band].is_empty() and every readings in @read_as { not readings.has(no_band) }
-  claim every worn: Color {
-    every at, faded in @fades_to[worn] {
-      faded != worn and @read_as[worn].has(faded) and not @fades_to[worn][..at].has(faded)
+  claim every worn, fades in @fades_to {
+    every at, faded in fades {
+      @read_as[worn].has(faded) and @faded_colors.has(faded) and not fades[..at].has(faded)
     }
   }
 
 pub fn Confusions.new() -> Confusions {
   claim result.are_within(0)
 
-  Confusions { read_as: List.filled(256, List<Color>()), fades_to: List.filled(256, List<Color>()) }
+  Confusions { read_as: List.filled(256, List<Color>()), fades_to: [List<Color>(); 256] }
 }
 
 pub fn Confusions.add(edit self, worn: Color, read: Color) {
@@ -43,7 +46,10 @@ pub fn Confusions.add_fade(edit self, worn: Color, faded: Color) {
   }
 
   @add(worn, faded)
-  if worn != faded { _ = @fades_to[worn].push_unique(faded) }
+  if worn != faded {
+    _ = @fades_to[worn].push_unique(faded)
+    _ = @faded_colors.push_unique(faded)
+  }
 }
 
 pub inline fn Confusions.readings_of(self, worn: Color) -> [Color] { @read_as[worn] }

@@ -3,6 +3,7 @@ part proofs/report
 
 import ./advice { Adviser, Outcome }
 import ./code { Code, Slot, slot_count }
+import ./fading { Fading }
 import ./index { Index }
 import ./labels { Bird }
 import ./matches { Match, bird_of, only }
@@ -112,7 +113,7 @@ pub inline fn Resolver.write_report(
 ) {
   // Every report is written here, so this holds however its birds were found.
   proved require count <= found.size and @lists_who_fits(found[..count], written)
-  proved require @has_every_look(found[..count], written)
+  proved require @has_every_look(found[..count], patterns, written)
 
   out.add(written)
   if @phrases.counts.get(count) is some(phrase) {
@@ -134,7 +135,7 @@ pub inline fn Resolver.write_report(
   if count < 2 {
     out.size -= line_break.size - 1  // No indented line follows.
   } else {
-    @write_advice(proof_only(written), found[..count], edit scratch.adviser, edit out)
+    @write_advice(proof_only(written), patterns, found[..count], edit scratch.adviser, edit out)
   }
 }
 
@@ -232,14 +233,16 @@ simd fn Resolver.write_any_bird(
 simd fn Resolver.write_advice(
   self,
   written: ProofOnly<List<u8>>,
+  patterns: [Pattern],
   found: [Match],
   edit adviser: Adviser,
   edit out: Sheet,
 ) {
-  proved require @has_every_look(found, written)
+  proved require @has_every_look(found, patterns, written)
 
-  slot = adviser.best_slot(@index.birds, found) else return out.add("{wording.no_check}\n")
-  count = adviser.list_outcomes(slot, found, proof_only(@index.birds))
+  fading = Fading { patterns, confusions: @index.confusions }
+  slot = adviser.best_slot(@index.birds, found, fading) else return out.add("{wording.no_check}\n")
+  count = adviser.list_outcomes(slot, found, fading, proof_only(@index.birds))
   @write_check(written, slot, adviser.outcomes[..count], edit out)
 }
 

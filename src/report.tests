@@ -30,10 +30,9 @@ test "each bird is listed with the mishap that would explain it" {
       A2  W/R,G  if left and right were swapped
       A3  R,G/B  if right band 1 (B) was read as W
       A4  R,G/O,W  if right band 1 (O) was lost
-      check right band 1:
-        R: A2
-        B: A3
-        W: A1 A4
+      check left band 1:
+        R: A1 A3 A4
+        W: A2
     """
 }
 
@@ -50,7 +49,8 @@ test "a bird is listed once, however many mishaps could explain it" {
 
 test "a missing band can be the detail that decides" {
   expect resolve("A1 G/B\nA2 G/G,G,B", "G/?").contains("fits 1 bird")
-  expect resolve("A1 G/B\nA2 G/B,B,B", "G/B,*").ends_with("band 2:\n    none: A1\n    B: A2")
+  expect resolve("A1 G/B\nA2 G/B,B,B", "G/B,*")
+    .ends_with("band 2:\n    none: A1\n    B: A2\n    W: A2")
 }
 
 test "old birds with the same code are all reported" {

@@ -23,6 +23,15 @@ pub proof fn reasons_are_in_fit(found: Match) {
   claim (fit_of(found) != 0) == any reason in 0..reason_count { has_reason(found, reason) } by bits
 }
 
+pub proof fn birds_differ(found: [Match]) {
+  require is_in_order(found)
+  claim every later in 0..found.size {
+    every at in 0..later { number_in(found[at]) < number_in(found[later]) }
+  }
+
+  if found.size > 0 { birds_differ(found[..found.size - 1]) }
+}
+
 spec fn is_merged(merged: [Match], sorted: [Match]) -> Bool {
   merged.size > 0
     and sorted.size > 0

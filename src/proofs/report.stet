@@ -10,7 +10,7 @@ pub proof fn answer_is_right(
   require sighting.stand_for(patterns, written, resolver.palette),
     resolver.index.is_answer(found, patterns)
   claim resolver.lists_who_fits(found, written)
-  claim resolver.has_every_look(found, written)
+  claim resolver.has_every_look(found, patterns, written)
 
   unfold resolver.index.is_answer(found, patterns)
   prove every bird: Bird {
@@ -29,12 +29,15 @@ pub proof fn answer_is_right(
     }
   }
 
+  fades_have_reasons(resolver, found, patterns)
   prove every bird: Bird {
     every real: Code {
-      if resolver.could_be_wearing(bird, real, written) { resolver.has_look(found, bird, real) }
+      if resolver.could_be_wearing(bird, real, written) {
+        resolver.has_colors_of(found, patterns, bird, real)
+      }
     }
   } by {
-    look_is_listed(resolver, found, patterns, written, bird, real)
+    colors_are_listed(resolver, found, patterns, written, bird, real)
   }
 }
 
@@ -79,11 +82,116 @@ proof fn forms_are_described(resolver: Resolver, bird: Bird, patterns: [Pattern]
   }
 }
 
-// The matches' reasons allow for whatever each bird could really be wearing.
-pub spec fn Resolver.has_every_look(self, found: [Match], written: [u8]) -> Bool {
-  every bird: Bird {
+spec fn Resolver.fading(self, patterns: [Pattern]) -> Fading {
+  Fading { patterns, confusions: @index.confusions }
+}
+
+// The matches' reasons and the patterns allow for whatever each bird could really be wearing.
+pub spec fn Resolver.has_every_look(
+  self,
+  found: [Match],
+  patterns: [Pattern],
+  written: [u8],
+) -> Bool {
+  advice.agree(found, @index.birds, @fading(patterns)) and every bird: Bird {
     every real: Code {
-      if @could_be_wearing(bird, real, written) { @has_look(found, bird, real) }
+      if @could_be_wearing(bird, real, written) { @has_colors_of(found, patterns, bird, real) }
+    }
+  }
+}
+
+spec fn Resolver.has_colors_of(
+  self,
+  found: [Match],
+  patterns: [Pattern],
+  bird: Bird,
+  real: Code,
+) -> Bool {
+  every slot in 0..8 {
+    any one in found {
+      matches.number_in(one) == bird
+        and advice.could_show(one, slot, code.color_at(real, slot), @index.birds, @fading(patterns))
+    }
+  }
+}
+
+// A bird has just one match, which has all of its reasons.
+proof fn reasons_of(resolver: Resolver, found: [Match], patterns: [Pattern], one: Match) {
+  require matches.is_in_order(found),
+    resolver.index.are_matches_for(found, patterns),
+    found.has(one)
+  claim matches.has_bird(one) and resolver.index.birds.all.has(bird_of(one))
+  claim every reason in 0..matches.reason_count {
+    matches.has_reason(matches.fit_of(one), reason) == any seen in patterns {
+      matches.is_reason(
+        reason,
+        resolver.index.birds.worn(bird_of(one)),
+        seen,
+        resolver.index.confusions,
+      )
+    }
+  }
+
+  matches.reasons_are_in_fit(one)
+  matches.birds_differ(found)
+  prove every reason in 0..matches.reason_count {
+    matches.has_reason(one, reason) == matches.gives(found, matches.number_in(one), reason)
+  }
+}
+
+proof fn fades_have_reasons(resolver: Resolver, found: [Match], patterns: [Pattern]) {
+  require matches.is_in_order(found), resolver.index.are_matches_for(found, patterns)
+  claim advice.agree(found, resolver.index.birds, resolver.fading(patterns))
+
+  prove every one in found {
+    matches.has_bird(one)
+      and resolver.fading(patterns)
+        .agrees_with(resolver.index.birds.worn(bird_of(one)), matches.fit_of(one))
+  } by {
+    reasons_of(resolver, found, patterns, one)
+    spec (worn, confusions) = (resolver.index.birds.worn(bird_of(one)), resolver.index.confusions)
+    prove every seen in patterns {
+      every slot in 0..8 {
+        every faded in confusions.fades_of(code.color_at(worn, slot)) {
+          if seen.fits(code.with_color(worn, slot, faded)) {
+            matches.is_reason(matches.as_banded, worn, seen, confusions)
+              or matches.is_reason(slot, worn, seen, confusions)
+          }
+        }
+      }
+    } by {
+      unfold matches.is_reason(matches.as_banded, worn, seen, confusions)
+      unfold matches.is_reason(slot, worn, seen, confusions)
+    }
+  }
+}
+
+// A faded bird shows the colors that it was banded with, apart from the one that fading allows.
+proof fn colors_are_listed(
+  resolver: Resolver,
+  found: [Match],
+  patterns: [Pattern],
+  written: [u8],
+  bird: Bird,
+  real: Code,
+) {
+  require sighting.stand_for(patterns, written, resolver.palette),
+    resolver.index.are_matches_for(found, patterns)
+  require resolver.could_be_wearing(bird, real, written)
+  claim resolver.has_colors_of(found, patterns, bird, real)
+
+  spec (worn, confusions) = (resolver.index.birds.worn(bird), resolver.index.confusions)
+  if real == worn or mishaps.is_after_loss(real, worn) {
+    look_is_listed(resolver, found, patterns, written, bird, real)
+  } else {
+    prove confusions.is_reading(real, worn)
+    mishaps.two_kinds_of_form(confusions, real, worn)
+    forms_are_described(resolver, bird, patterns, written)
+    look_is_listed(resolver, found, patterns, written, bird, worn)
+    prove any seen in patterns { seen.fits(real) }
+    prove every slot in 0..8 {
+      code.color_at(real, slot) == code.color_at(worn, slot)
+        or resolver.fading(patterns).allows(worn, slot, code.color_at(real, slot))
     }
   }
 }
@@ -105,10 +213,14 @@ proof fn look_is_listed(
 ) {
   require sighting.stand_for(patterns, written, resolver.palette),
     resolver.index.are_matches_for(found, patterns)
-  require resolver.could_be_wearing(bird, real, written)
-  claim resolver.has_look(found, bird, real)
 
   spec (worn, confusions) = (resolver.index.birds.worn(bird), resolver.index.confusions)
+
+  require resolver.could_be_wearing(bird, real, written),
+    real == worn or mishaps.is_after_loss(real, worn)
+
+  claim resolver.has_look(found, bird, real)
+
   forms_are_described(resolver, bird, patterns, written)
   prove every one in found {
     every reason in 0..matches.reason_count {
