@@ -46,7 +46,7 @@ pub fn Adviser.new(color_count: Size) -> Adviser {
 // Picks the slot that leaves the fewest birds in the worst case, and then on the whole. Returns
 // none if no slot could rule out any bird.
 pub simd fn Adviser.best_slot(edit self, birds: Labels, found: [Match], fading: Fading) -> Slot? {
-  proved require agree(found, birds, fading)
+  proved require matches.all_have_reasons(found) and agree(found, birds, fading)
   claim @is_ready_for(birds, found, fading)
 
   if @close_ups.size < found.size { @close_ups.grow_to(found.size, CloseUps {}) }
@@ -63,6 +63,7 @@ pub simd fn Adviser.best_slot(edit self, birds: Labels, found: [Match], fading: 
 
 inline fn list_close_ups(birds: Labels, found: [Match], edit close_ups: [CloseUps]) {
   require close_ups.size == found.size
+  proved require matches.all_have_reasons(found)
   claim every at, one in found { close_ups[at].cover(one, birds) }
 
   for at, one in found {
@@ -272,9 +273,7 @@ pub spec fn could_show(
 ) -> Bool {
   if not matches.has_bird(one) { return false }
   worn = birds.worn(matches.bird_of(one))
-  fading.allows(worn, slot, color) or any real: Code {
-    matches.is_look(real, worn, matches.fit_of(one)) and color_at(real, slot) == color
-  }
+  fading.allows(worn, slot, color) or matches.may_show(worn, matches.fit_of(one), slot, color)
 }
 
 // Lists the outcomes by color, and then in the order of the matches, which have to be those that
@@ -295,6 +294,13 @@ pub inline fn Adviser.list_outcomes(
       if could_show(one, slot, color, birds, fading) {
         @outcomes[..result].has(Outcome { color, bird: matches.bird_of(one) })
       }
+    }
+  }
+
+  // No bird is listed under any other color.
+  claim every outcome in @outcomes[..result] {
+    any one in found {
+      could_show(one, slot, outcome.color, birds, fading) and matches.bird_of(one) == outcome.bird
     }
   }
 
@@ -329,6 +335,14 @@ pub inline fn Adviser.list_outcomes(
     prove own.are_under(slot, color, fading)
   }
 
+  prove every at, one in found {
+    every color: Color {
+      if @close_ups[..found.size][at].are_under(slot, color, fading) {
+        could_show(one, slot, color, birds, fading)
+      }
+    }
+  }
+
   count
 }
 
@@ -343,6 +357,7 @@ inline fn list_starts(
   require starts.size == groups.size * group_size
   proved require are_full_counts(groups, close_ups, fading)
   claim every color in 0..starts.size { starts[color] == start_of(close_ups, slot, color, fading) }
+  claim result == start_of(close_ups, slot, starts.size, fading)
 
   var count: Size = 0
   for color in 0..starts.size {
@@ -368,6 +383,8 @@ inline fn place_all(
     next_places[color] == start_of(close_ups, slot, color, fading)
   }
 
+  proved require outcomes.size == start_of(close_ups, slot, next_places.size, fading)
+  claim every outcome in outcomes { is_earned(outcome, close_ups, found, slot, fading) }
   claim every at, own in close_ups {
     at < found.size and every color: Color {
       if own.are_under(slot, color, fading) {
@@ -397,6 +414,12 @@ inline fn place_all(
       }
     }
 
+    invariant every outcome: Outcome {
+      if is_filled_with(outcome, outcomes, starts, next_places) {
+        is_earned(outcome, close_ups, found, slot, fading)
+      }
+    }
+
     prove every color in 0..next_places.size {
       count_under(close_ups[..at + 1], slot, color, fading)
           == count_under(close_ups[..at], slot, color, fading)
@@ -415,6 +438,9 @@ inline fn place_all(
       proof_only(starts),
     )
   }
+
+  proof every_place_has_a_color(close_ups, slot, next_places.size, fading)
+  prove every at in 0..outcomes.size { is_filled_with(outcomes[at], outcomes, starts, next_places) }
 }
 
 inline fn place_bird(
@@ -443,6 +469,13 @@ inline fn place_bird(
     }
   }
 
+  claim every other: Outcome {
+    if is_filled_with(other, outcomes, starts, next_places) {
+      other.bird == bird and own.are_under(slot, other.color, fading)
+        or is_filled_with(other, old outcomes, starts, old next_places)
+    }
+  }
+
   (first, second) = (color_at(own.first, slot), color_at(own.second, slot))
   place(edit outcomes, edit next_places, Outcome { color: first, bird }, starts)
   if second != first {
@@ -460,6 +493,13 @@ inline fn place_bird(
       if other.bird == bird and own.are_under_by(fades[..done], slot, other.color, fading)
           or is_placed(other, old outcomes, starts, old next_places) {
         is_placed(other, outcomes, starts, next_places)
+      }
+    }
+
+    invariant every other: Outcome {
+      if is_filled_with(other, outcomes, starts, next_places) {
+        other.bird == bird and own.are_under(slot, other.color, fading)
+          or is_filled_with(other, old outcomes, starts, old next_places)
       }
     }
 
@@ -482,6 +522,12 @@ inline fn place(
   claim every other: Outcome {
     if other == outcome or is_placed(other, old outcomes, starts, old next_places) {
       is_placed(other, outcomes, starts, next_places)
+    }
+  }
+
+  claim every other: Outcome {
+    if is_filled_with(other, outcomes, starts, next_places) {
+      other == outcome or is_filled_with(other, old outcomes, starts, old next_places)
     }
   }
 

@@ -207,15 +207,15 @@ pub inline fn without_repeats(fit: Fit, worn: Code) -> Fit {
 // Given these reasons, the bird may really be wearing this, if no band has faded.
 pub spec fn is_look(real: Code, worn: Code, fit: Fit) -> Bool {
   opaque
-  any reason in 0..reason_count {
-    has_reason(fit, reason)
-      and real
-        == if first_lost <= reason < swapped {
-          code.without_band(worn, reason - first_lost)
-        } else {
-          worn
-        }
-  }
+  any reason in 0..reason_count { has_reason(fit, reason) and real == look_for(reason, worn) }
+}
+
+pub spec fn look_for(reason: Int, worn: Code) -> Code {
+  if first_lost <= reason < swapped { code.without_band(worn, reason - first_lost) } else { worn }
+}
+
+pub spec fn may_show(worn: Code, fit: Fit, slot: Slot, color: Color) -> Bool {
+  any real: Code { is_look(real, worn, fit) and color_at(real, slot) == color }
 }
 
 // A closer look corrects a misread color or swapped legs, but a lost band is still gone. So each
@@ -231,8 +231,17 @@ pub inline fn close_ups(worn: Code, fit: Fit) -> (Code, Code) {
     }
   }
 
+  // And they have no other color.
+  claim if 0 < fit < 1 << reason_count {
+    every slot in 0..8 {
+      may_show(worn, fit, slot, color_at(result.0, slot))
+        and may_show(worn, fit, slot, color_at(result.1, slot))
+    }
+  }
+
   losses = u8.wrap(fit >> first_lost)
   (by_any, by_all) = moved_slots[losses]
+  proof moved_slots_are_right(losses)
   may_be_whole = fit != u32(losses) << first_lost
   by_every_reason = by_all & (u64(may_be_whole) -% 1)
   prove every slot in 0..8 {
@@ -249,6 +258,10 @@ pub inline fn close_ups(worn: Code, fit: Fit) -> (Code, Code) {
 
   proof what_moves_up(worn, by_any)
   proof what_moves_up(worn, by_every_reason)
+  proof {
+    if 0 < fit < 1 << reason_count { masks_show_looks(worn, fit, by_any, by_all) }
+  }
+
   (move_up(worn, by_any), move_up(worn, by_every_reason))
 }
 

@@ -2,7 +2,7 @@
 part proofs/report
 
 import ./advice { Adviser, Outcome }
-import ./code { Code, Slot, slot_count }
+import ./code { Code, Color, Slot, slot_count }
 import ./fading { Fading }
 import ./index { Index }
 import ./labels { Bird }
@@ -92,6 +92,12 @@ spec fn Resolver.could_be_wearing(self, bird: Bird, real: Code, written: [u8]) -
     }
 }
 
+spec fn Resolver.could_show(self, bird: Bird, slot: Slot, color: Color, written: [u8]) -> Bool {
+  any real: Code {
+    @could_be_wearing(bird, real, written) and code.color_at(real, slot) == color
+  }
+}
+
 // Writes the report, and returns the number of birds in it.
 pub fn Resolver.resolve(self, written: Str, edit scratch: Scratch, edit out: Sheet) -> Size {
   patterns = sighting.parse(written, @palette)
@@ -114,6 +120,7 @@ pub inline fn Resolver.write_report(
   // Every report is written here, so this holds however its birds were found.
   proved require count <= found.size and @lists_who_fits(found[..count], written)
   proved require @has_every_look(found[..count], patterns, written)
+  proved require @has_no_other_look(found[..count], patterns, written)
 
   out.add(written)
   if @phrases.counts.get(count) is some(phrase) {
@@ -239,6 +246,7 @@ simd fn Resolver.write_advice(
   edit out: Sheet,
 ) {
   proved require @has_every_look(found, patterns, written)
+  proved require @has_no_other_look(found, patterns, written)
 
   fading = Fading { patterns, confusions: @index.confusions }
   slot = adviser.best_slot(@index.birds, found, fading) else return out.add("{wording.no_check}\n")
@@ -261,6 +269,11 @@ inline fn Resolver.write_check(
         outcomes.has(Outcome { color: code.color_at(real, slot), bird })
       }
     }
+  }
+
+  // No bird is under a color that it couldn't show there.
+  proved require every outcome in outcomes {
+    @could_show(outcome.bird, slot, outcome.color, written)
   }
 
   out.add_phrase(@phrases.checks[slot])

@@ -5,13 +5,11 @@ spec fn CloseUps.show(self, slot: Slot, color: Int) -> Bool {
   color_at(@first, slot) == color or color_at(@second, slot) == color
 }
 
-// They're of this match's bird, and show every color that it could without fading.
+// They're of this match's bird, and show just the colors that it could without fading.
 spec fn CloseUps.cover(self, one: Match, birds: Labels) -> Bool {
-  matches.has_bird(one) and @worn == birds.worn(matches.bird_of(one)) and every real: Code {
-    every slot in 0..8 {
-      if matches.is_look(real, birds.worn(matches.bird_of(one)), matches.fit_of(one)) {
-        @show(slot, color_at(real, slot))
-      }
+  matches.has_bird(one) and @worn == birds.worn(matches.bird_of(one)) and every slot in 0..8 {
+    every color: Color {
+      @show(slot, color) == matches.may_show(@worn, matches.fit_of(one), slot, color)
     }
   }
 }
@@ -195,6 +193,43 @@ spec fn is_placed(
 ) -> Bool {
   outcome.color < min(starts.size, next_places.size)
     and any at in starts[outcome.color]..next_places[outcome.color] { outcomes.get(at) == outcome }
+}
+
+// It's in a place that's been filled, whichever color that's for.
+spec fn is_filled_with(
+  outcome: Outcome,
+  outcomes: [Outcome],
+  starts: [Size],
+  next_places: [Size],
+) -> Bool {
+  any color in 0..min(starts.size, next_places.size) {
+    any at in starts[color]..next_places[color] { outcomes.get(at) == outcome }
+  }
+}
+
+spec fn is_earned(
+  outcome: Outcome,
+  close_ups: [CloseUps],
+  found: [Match],
+  slot: Slot,
+  fading: Fading,
+) -> Bool {
+  any at in 0..min(close_ups.size, found.size) {
+    matches.number_in(found[at]) == outcome.bird
+      and close_ups[at].are_under(slot, outcome.color, fading)
+  }
+}
+
+proof fn every_place_has_a_color(close_ups: [CloseUps], slot: Slot, count: Int, fading: Fading) {
+  claim every at in 0..start_of(close_ups, slot, count, fading) {
+    any color in 0..count {
+      start_of(close_ups, slot, color, fading)
+        <= at
+        < start_of(close_ups, slot, color, fading) + count_under(close_ups, slot, color, fading)
+    }
+  }
+
+  if count > 0 { every_place_has_a_color(close_ups, slot, count - 1, fading) }
 }
 
 // The color's next place isn't one that another color has filled.

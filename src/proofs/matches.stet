@@ -234,6 +234,20 @@ pub proof fn form_has_reason(form: Code, worn: Code, seen: Pattern, confusions: 
   }
 }
 
+// And a reason has a form of its own kind that fits.
+pub proof fn reason_has_form(reason: Reason, worn: Code, seen: Pattern, confusions: Confusions) {
+  require is_reason(reason, worn, seen, confusions)
+  claim if first_lost <= reason < swapped {
+    mishaps.is_after_loss(look_for(reason, worn), worn) and seen.fits(look_for(reason, worn))
+  } else {
+    any form: Code { confusions.is_reading(form, worn) and seen.fits(form) }
+  }
+
+  unfold is_reason(reason, worn, seen, confusions)
+  prove confusions.is_reading(worn, worn)
+    and confusions.is_reading(code.with_legs_swapped(worn), worn)
+}
+
 pub spec fn fits_if_lost(seen: LegPattern, leg: Leg, at: Height) -> Bool {
   band_at(leg, at) != no_band and seen.fits(code.leg_without_band(leg, at))
 }
@@ -306,6 +320,10 @@ spec fn are_moved_by(by_any: u64, by_all: u64, losses: u8) -> Bool {
   }
 }
 
+proof fn moved_slots_are_right(losses: u8) {
+  claim are_moved_by(moved_slots[losses].0, moved_slots[losses].1, losses)
+}
+
 proof fn one_mask_agrees(fit: Fit, by_any: u64, by_all: u64, slot: Slot, reason: Reason) {
   spec losses = u8.wrap(fit >> first_lost)
 
@@ -321,6 +339,56 @@ proof fn one_mask_agrees(fit: Fit, by_any: u64, by_all: u64, slot: Slot, reason:
   claim color_at(by_any, slot) == mask or color_at(by_every_reason, slot) == mask
 
   prove by_every_reason == if fit != u32(losses) << first_lost { 0 } else { by_all } by bits
+}
+
+// Some reason moves the slot just if the mask says so.
+spec fn has_reason_for(fit: Fit, slots: u64, slot: Slot) -> Bool {
+  any reason in 0..reason_count {
+    has_reason(fit, reason)
+      and color_at(slots, slot)
+        == if first_lost <= reason < swapped and moves(reason - first_lost, slot) {
+          0xff
+        } else {
+          0
+        }
+  }
+}
+
+proof fn both_masks_have_reasons(fit: Fit, by_any: u64, by_all: u64, slot: Slot) {
+  spec losses = u8.wrap(fit >> first_lost)
+
+  require are_moved_by(by_any, by_all, losses), 0 < fit < 1 << reason_count
+
+  claim has_reason_for(fit, by_any, slot) by bits
+  claim has_reason_for(fit, by_all & (u64(fit != u32(losses) << first_lost) -% 1), slot) by bits
+}
+
+proof fn masks_show_looks(worn: Code, fit: Fit, by_any: u64, by_all: u64) {
+  spec losses = u8.wrap(fit >> first_lost)
+  spec by_every_reason = by_all & (u64(fit != u32(losses) << first_lost) -% 1)
+
+  require are_moved_by(by_any, by_all, losses), 0 < fit < 1 << reason_count
+
+  claim every slot in 0..8 {
+    may_show(worn, fit, slot, color_at(move_up(worn, by_any), slot))
+      and may_show(worn, fit, slot, color_at(move_up(worn, by_every_reason), slot))
+  } by {
+    both_masks_have_reasons(fit, by_any, by_all, slot)
+    reason_shows(worn, fit, by_any, slot)
+    reason_shows(worn, fit, by_every_reason, slot)
+  }
+}
+
+proof fn reason_shows(worn: Code, fit: Fit, slots: u64, slot: Slot) {
+  require has_reason_for(fit, slots, slot)
+  claim may_show(worn, fit, slot, color_at(move_up(worn, slots), slot))
+
+  what_moves_up(worn, slots)
+  prove every reason in 0..reason_count {
+    if has_reason(fit, reason) { is_look(look_for(reason, worn), worn, fit) }
+  } by {
+    unfold is_look(look_for(reason, worn), worn, fit)
+  }
 }
 
 proof fn what_moves_up(worn: Code, slots: u64) {

@@ -11,6 +11,7 @@ pub proof fn answer_is_right(
     resolver.index.is_answer(found, patterns)
   claim resolver.lists_who_fits(found, written)
   claim resolver.has_every_look(found, patterns, written)
+  claim resolver.has_no_other_look(found, patterns, written)
 
   unfold resolver.index.is_answer(found, patterns)
   prove every bird: Bird {
@@ -38,6 +39,18 @@ pub proof fn answer_is_right(
     }
   } by {
     colors_are_listed(resolver, found, patterns, written, bird, real)
+  }
+
+  prove every one in found {
+    every slot in 0..8 {
+      every color: Color {
+        if advice.could_show(one, slot, color, resolver.index.birds, resolver.fading(patterns)) {
+          resolver.could_show(bird_of(one), slot, color, written)
+        }
+      }
+    }
+  } by {
+    color_is_possible(resolver, found, patterns, written, one, slot, color)
   }
 }
 
@@ -112,6 +125,94 @@ spec fn Resolver.has_colors_of(
       matches.number_in(one) == bird
         and advice.could_show(one, slot, code.color_at(real, slot), @index.birds, @fading(patterns))
     }
+  }
+}
+
+// They allow for nothing else.
+pub spec fn Resolver.has_no_other_look(
+  self,
+  found: [Match],
+  patterns: [Pattern],
+  written: [u8],
+) -> Bool {
+  matches.all_have_reasons(found) and every one in found {
+    every slot in 0..8 {
+      every color: Color {
+        if advice.could_show(one, slot, color, @index.birds, @fading(patterns)) {
+          @could_show(bird_of(one), slot, color, written)
+        }
+      }
+    }
+  }
+}
+
+proof fn color_is_possible(
+  resolver: Resolver,
+  found: [Match],
+  patterns: [Pattern],
+  written: [u8],
+  one: Match,
+  slot: Slot,
+  color: Color,
+) {
+  require sighting.stand_for(patterns, written, resolver.palette), found.has(one)
+  require matches.is_in_order(found), resolver.index.are_matches_for(found, patterns)
+  require advice.could_show(one, slot, color, resolver.index.birds, resolver.fading(patterns))
+  claim resolver.could_show(bird_of(one), slot, color, written)
+
+  spec bird = bird_of(one)
+  spec (worn, confusions) = (resolver.index.birds.worn(bird), resolver.index.confusions)
+  reasons_of(resolver, found, patterns, one)
+  if resolver.fading(patterns).allows(worn, slot, color) {
+    spec real = code.with_color(worn, slot, color)
+    prove confusions.is_after_fading(real, worn) and confusions.is_reading(real, worn)
+    mishaps.two_kinds_of_form(confusions, real, worn)
+    forms_are_described(resolver, bird, patterns, written)
+    prove resolver.could_be_wearing(bird, real, written)
+  } else {
+    prove every reason in 0..matches.reason_count {
+      every seen in patterns {
+        if matches.is_reason(reason, worn, seen, confusions) {
+          resolver.could_be_wearing(bird, matches.look_for(reason, worn), written)
+        }
+      }
+    } by {
+      reason_is_possible(resolver, patterns, written, bird, seen, reason)
+    }
+
+    prove every real: Code {
+      if matches.is_look(real, worn, matches.fit_of(one)) {
+        resolver.could_be_wearing(bird, real, written)
+      }
+    } by {
+      unfold matches.is_look(real, worn, matches.fit_of(one))
+    }
+  }
+}
+
+proof fn reason_is_possible(
+  resolver: Resolver,
+  patterns: [Pattern],
+  written: [u8],
+  bird: Bird,
+  seen: Pattern,
+  reason: matches.Reason,
+) {
+  spec (worn, confusions) = (resolver.index.birds.worn(bird), resolver.index.confusions)
+
+  require sighting.stand_for(patterns, written, resolver.palette),
+    resolver.index.birds.all.has(bird)
+  require patterns.has(seen), matches.is_reason(reason, worn, seen, confusions)
+
+  claim resolver.could_be_wearing(bird, matches.look_for(reason, worn), written)
+
+  forms_are_described(resolver, bird, patterns, written)
+  matches.reason_has_form(reason, worn, seen, confusions)
+  prove every form: Code {
+    confusions.is_form(form, worn)
+      == (confusions.is_reading(form, worn) or mishaps.is_after_loss(form, worn))
+  } by {
+    mishaps.two_kinds_of_form(confusions, form, worn)
   }
 }
 
@@ -228,6 +329,16 @@ proof fn look_is_listed(
     }
   }
 
+  prove every one in found {
+    every reason in 0..matches.reason_count {
+      if matches.has_reason(one, reason) {
+        matches.is_look(matches.look_for(reason, worn), worn, matches.fit_of(one))
+      }
+    }
+  } by {
+    unfold matches.is_look(matches.look_for(reason, worn), worn, matches.fit_of(one))
+  }
+
   prove every form: Code {
     every seen in patterns {
       if seen.fits(form)
@@ -239,6 +350,10 @@ proof fn look_is_listed(
     matches.form_has_reason(form, worn, seen, confusions)
     prove every reason in 0..matches.reason_count {
       if matches.is_reason(reason, worn, seen, confusions) { matches.gives(found, bird, reason) }
+    }
+
+    prove any reason in 0..matches.reason_count {
+      matches.gives(found, bird, reason) and real == matches.look_for(reason, worn)
     }
   }
 
