@@ -113,8 +113,6 @@ inline fn count_colors(close_ups: [CloseUps], first_color: Color, edit counts: [
 
   var done: Size = 0
   while done < close_ups.size {
-    invariant done <= close_ups.size
-
     end = min(done + max_byte_count, close_ups.size)
     tally = tally_colors(close_ups[done..end], colors)
     for k in 0..lanes { sums[k] += tally[k] }
@@ -204,6 +202,7 @@ inline fn list_suspects(
   reasons = matches.only(matches.as_banded) | (u32(slots) << matches.first_misread)
   var count: Size = 0
   for at, own in close_ups {
+    // The birds that were left out gain nothing.
     invariant count <= at and gain_the_same(suspects[..count], close_ups[..at], fading)
 
     spec before = suspects[..count]
@@ -211,8 +210,6 @@ inline fn list_suspects(
     suspects[count] = own
     count += Int(fit & reasons != 0)
     proof one_more_suspect(before, close_ups[..at], own, fit, slots, fading)
-    prove suspects[..count] == if fit & reasons != 0 { before + [own] } else { before }
-    prove close_ups[..at + 1] == close_ups[..at] + [own]
   }
 
   count
@@ -328,19 +325,6 @@ pub inline fn Adviser.list_outcomes(
         @outcomes[..count].has(Outcome { color, bird: matches.bird_of(one) })
       }
     }
-  } by {
-    spec at = found.find(one) else 0
-    spec own = @close_ups[..found.size][at]
-    prove found[at] == one and own.cover(one, birds)
-    prove own.are_under(slot, color, fading)
-  }
-
-  prove every at, one in found {
-    every color: Color {
-      if @close_ups[..found.size][at].are_under(slot, color, fading) {
-        could_show(one, slot, color, birds, fading)
-      }
-    }
   }
 
   count
@@ -364,7 +348,6 @@ inline fn list_starts(
     invariant count == start_of(close_ups, slot, color, fading)
 
     starts[color] = count
-    prove count_in(groups, slot, color) == count_under(close_ups, slot, color, fading)
     count += groups[color / group_size][lane_of(slot, color)]
   }
 
@@ -393,8 +376,10 @@ inline fn place_all(
     }
   }
 
-  spec starts = next_places
+  // Each color's places end before the next one's begin, so no outcome is written over another.
   proof starts_rise(close_ups, slot, next_places.size, fading)
+
+  spec starts = next_places
   for at, own in close_ups {
     invariant at <= found.size
     invariant every color in 0..next_places.size {
@@ -420,14 +405,6 @@ inline fn place_all(
       }
     }
 
-    prove every color in 0..next_places.size {
-      count_under(close_ups[..at + 1], slot, color, fading)
-          == count_under(close_ups[..at], slot, color, fading)
-            + Int(own.are_under(slot, color, fading))
-        and count_under(close_ups[..at + 1], slot, color, fading)
-          <= count_under(close_ups, slot, color, fading)
-    }
-
     place_bird(
       own,
       matches.bird_of(found[at]),
@@ -440,7 +417,6 @@ inline fn place_all(
   }
 
   proof every_place_has_a_color(close_ups, slot, next_places.size, fading)
-  prove every at in 0..outcomes.size { is_filled_with(outcomes[at], outcomes, starts, next_places) }
 }
 
 inline fn place_bird(

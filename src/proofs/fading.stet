@@ -30,7 +30,6 @@ proof fn fitting_slot_is_found(worn: Code, slot: Slot, color: Color, seen: Patte
   claim has_bit(slots_that_could_be(color, seen), slot)
 
   spec everywhere = u64(color) * 0x0101_0101_0101_0101
-  prove color_at(everywhere, slot) == color by bits
   same_color_is_found(code.with_color(worn, slot, color), everywhere, slot, seen)
 }
 

@@ -184,8 +184,6 @@ pub proof fn reasons_are_forms(worn: Code, seen: Pattern, confusions: Confusions
       any reason in 0..reason_count { is_reason(reason, worn, seen, confusions) }
     }
   } by {
-    unfold is_reason(as_banded, worn, seen, confusions)
-    unfold is_reason(swapped, worn, seen, confusions)
     prove every slot in 0..slot_count {
       if confusions.is_damaged_at(form, worn, slot) {
         is_reason(as_banded, worn, seen, confusions)
@@ -201,10 +199,6 @@ pub proof fn reasons_are_forms(worn: Code, seen: Pattern, confusions: Confusions
     }
   } by {
     unfold is_reason(reason, worn, seen, confusions)
-    spec slot = reason % slot_count
-    if color_at(worn, slot) != no_band {
-      prove confusions.is_damaged_at(code.without_band(worn, slot), worn, slot)
-    }
   }
 }
 
@@ -224,7 +218,6 @@ pub proof fn form_has_reason(form: Code, worn: Code, seen: Pattern, confusions: 
     }
   }
 
-  unfold is_reason(as_banded, worn, seen, confusions)
   prove every slot in 0..slot_count {
     if any read in confusions.readings_of(color_at(worn, slot)) {
       form == code.with_color(worn, slot, read)
@@ -242,10 +235,6 @@ pub proof fn reason_has_form(reason: Reason, worn: Code, seen: Pattern, confusio
   } else {
     any form: Code { confusions.is_reading(form, worn) and seen.fits(form) }
   }
-
-  unfold is_reason(reason, worn, seen, confusions)
-  prove confusions.is_reading(worn, worn)
-    and confusions.is_reading(code.with_legs_swapped(worn), worn)
 }
 
 pub spec fn fits_if_lost(seen: LegPattern, leg: Leg, at: Height) -> Bool {
@@ -300,8 +289,6 @@ pub proof fn reasons_by_leg(worn: Code, seen: Pattern, confusions: Confusions, a
 proof fn joined_legs_fit(seen: Pattern, left: Leg, right: Leg) {
   require seen.is_valid(255)
   claim seen.fits(code.join(left, right)) == (seen.on(0).fits(left) and seen.on(1).fits(right))
-
-  sighting.fits_by_leg(seen, code.join(left, right))
 }
 
 // Losing the first band changes what's in the second slot.
@@ -386,8 +373,6 @@ proof fn reason_shows(worn: Code, fit: Fit, slots: u64, slot: Slot) {
   what_moves_up(worn, slots)
   prove every reason in 0..reason_count {
     if has_reason(fit, reason) { is_look(look_for(reason, worn), worn, fit) }
-  } by {
-    unfold is_look(look_for(reason, worn), worn, fit)
   }
 }
 

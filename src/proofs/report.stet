@@ -323,11 +323,6 @@ proof fn look_is_listed(
   claim resolver.has_look(found, bird, real)
 
   forms_are_described(resolver, bird, patterns, written)
-  prove every one in found {
-    every reason in 0..matches.reason_count {
-      matches.has_reason(matches.fit_of(one), reason) == matches.has_reason(one, reason)
-    }
-  }
 
   prove every one in found {
     every reason in 0..matches.reason_count {
@@ -335,8 +330,6 @@ proof fn look_is_listed(
         matches.is_look(matches.look_for(reason, worn), worn, matches.fit_of(one))
       }
     }
-  } by {
-    unfold matches.is_look(matches.look_for(reason, worn), worn, matches.fit_of(one))
   }
 
   prove every form: Code {
