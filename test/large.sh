@@ -28,6 +28,12 @@ expect_own_bird 's|B|W|'
 "$PROGRAM" resolve plan birds '*/*' > report
 test "$(head -n 1 report)" = '*/* fits 100,000 birds'
 
+# With no band made out, the birds under white are those with white or blue on the band to check.
+"$PROGRAM" resolve plan birds '?,?,?/?,?,?' > report
+field=$(awk '$1 == "check" { print 1 + 3 * ($2 == "right") + $4 }' report)
+awk -F '[ ,/]' -v field="$field" '$field == "W" || $field == "B" { print $1 }' birds > pale
+grep '^    W:' report | cut -c 8- | tr ' ' '\n' | cmp pale -
+
 # Reports that are far larger than a core's share of the output still come out whole and in order.
 mixed='*/* R,R,R/* ?,?,?/R,O,Y */* G,*/*,B,* */R,O'
 for _ in 1 2 3; do printf '%s\n' "$mixed" | tr ' ' '\n'; done > seen
