@@ -13,7 +13,7 @@ stock R O G B W  # the colors for new codes
 other M          # colors on older birds, or that one may be mistaken for
 bands 2 2        # a new code's bands on the left and right legs
 confuse R O      # any of these may be read as any other
-fade B W         # the first may be read as the rest, but not the other way
+fade B W         # a band of the first color may turn into any of the rest
 $ cat birds.txt
 A17 R,O/G,B
 A52 R,W/G,B
@@ -32,14 +32,16 @@ new-1 R,R/R,R
 new-2 G,R/B,R
 ```
 
+`confuse` is the observer's slip, which a closer look corrects. `fade` means that the band itself may have changed, so up close it may show either color. Two bands that fade are two mishaps, even if they're of one color, so `G,G/B,B` isn't found from the sighting `G,G/W,W`.
+
 In both files, a `#` that stands by itself as a word starts a comment. List a color before you use it in `confuse` or `fade`. A code is packed into 64 bits, which allows 255 colors and 4 bands on each leg.
 
 ## Issuing codes
 `bandcodes issue PLAN REGISTER COUNT [--prefix TEXT]` adds COUNT lines to the register, and then prints them. Start a new study with an empty file. Rename the new birds as you band them, and keep dead birds' lines, so that their codes stay reserved. A line that's commented out reserves nothing.
 
-Several people can issue codes at once, but don't have the register open in an editor meanwhile, since saving the older copy would drop the new codes. Share it by a symbolic link and not a hard one, because `issue` replaces the file.
+Several people can issue codes at once, but only runs of `issue` take turns, and the register is the only record. So don't edit it meanwhile, since saving an older copy would drop the new codes, which could then be issued again. Share it by a symbolic link and not a hard one, because `issue` replaces the file.
 
-If there isn't room for them all, it issues none, and says how many it found. It takes each code that fits, in a fixed order that spreads the colors, so a cleverer choice might have fitted more. Ten colors give about 450 codes with two bands on each leg, and about 26,000 with three.
+If there isn't room for them all, it issues none, and says how many it found. There's no limit on COUNT, and refusing a huge one can take minutes, while other runs wait. It takes each code that fits, in a fixed order that spreads the colors, so a cleverer choice might have fitted more. Ten colors give about 450 codes with two bands on each leg, and about 26,000 with three.
 
 A new code is safe against the plan and the register as they are when it's issued. Older codes may be confusable with each other, and a confusion that you list later may make others so. `resolve` reports all of those birds.
 
@@ -54,7 +56,7 @@ A new code is safe against the plan and the register as they are when it's issue
 | `R,O/*` | The right leg wasn't seen |
 | `*,R,*/*` | There was red somewhere on the left leg |
 
-Bands are counted from the top, among those that the bird still wears. The band to check is the one that leaves the fewest birds in the worst case, if a closer look gets its leg and its true color right. A bird is under several colors if it may have lost a band. It isn't under the color that its band may have faded to, so if that's possible, add what you found to the sighting and resolve it again.
+Bands are counted from the top, among those that the bird still wears. The band to check is the one that leaves the fewest birds in the worst case, if a closer look gets its leg and its color right. A bird is under several colors if it may have lost a band, or if that band may have faded, even where `?` or `*` hid it. Fading is then the bird's one mishap, so a bird that only fits by a swap, a loss or another band's misreading gains no color. If no finding would rule out a bird, the report says that no single band would tell them apart.
 
 The exit code is 1 if there are too few codes or a sighting fits no bird, 2 for bad input, and 3 if `issue` couldn't update the register or print the codes. If `resolve` can't write its output, it's 101, or 141 for a closed pipe.
 
@@ -69,7 +71,7 @@ These times are for a large scheme on four cores: 14 colors, three bands on each
 | Resolve one sighting | 14 ms | 11 MB |
 | Resolve a million, 30% of them partial | 0.16 s, or 0.22 s to write the 300 MB to a file | 21 MB |
 
-To repeat them, run `python3 bench/make_load.py PROGRAM FOLDER` and then `bench/time.sh PROGRAM FOLDER`. A tiny study takes 2 or 3 ms. `STET_CORES=1` keeps it to one core, where the million sightings take 0.4 s and 11 MB.
+To repeat them, run `python3 bench/make_load.py PROGRAM FOLDER` and then `bench/time.sh PROGRAM FOLDER`. A tiny study takes 2 or 3 ms. `STET_CORES=1` keeps it to one core, where the million sightings take 0.4 s and 11 MB. Allowing for faded bands in the checks adds about a tenth to the times for the million.
 
 A *sieve* picks the codes if the stock has at most 57 colors, or 39 with three bands on a leg, or 15 with four. It runs out of ten colors with four bands on each leg in under a second. With a larger stock, or when only a few of a plan's codes are in use or wanted, the codes are tried one by one instead, at 1 to 3 million a second. Running out of codes can then take minutes or longer.
 
@@ -87,7 +89,8 @@ The proofs hold for every plan, register and sighting, on the fast code that the
 **Proved of `resolve`** (`Resolver.new`, `Resolver.write_report` and `Resolver.write_check`)
 - There's a bird for each of the register's lines, and it has that line's code.
 - The list that a report is written from has every bird that the sighting's text could be after at most one mishap, and no other. Each is there once, in the register's order. That's so for operands and for standard input, and `sighting.describes` says what `?`, `*` and `none` mean.
-- The list that a check is written from has each of those birds under the color of the band that it really wears there, whichever mishap explains the sighting. So the check never rules out the true bird, as long as a closer look finds the band's color from before any fading.
+- The list that a check is written from has each of those birds under every color that a closer look could find there, whichever mishap explains the sighting. For a band that may have faded, that's both its original color and the faded one. So after at most one mishap, the check never rules out the true bird.
+- That list has no bird under a color that it couldn't show there, given the sighting.
 
 These proofs stop at the lists. Turning those into text is only tested.
 
@@ -97,10 +100,10 @@ These proofs stop at the lists. Turning those into text is only tested.
 - The sieve's table has a place for each leg that has lost a band, and no index or sum is out of range.
 
 **Only tested**, mostly against plain versions on generated studies:
-- That the plan's lines give the stock, the layout and the confusions that they say, and that a comment never changes those.
+- That the plan's lines give the stock, the layout, the confusions and the fades that they say, and that a comment never changes those.
 - That good registers and sightings are accepted, and that other mistakes, such as a repeated name, are refused with the right line. That's tried in the first, middle and last parts of a large register.
 - That `issue` refuses only when no further code fits, that the sieve picks the same codes as trying them one by one, and the new birds' names.
-- The words of a report, including its names, mishaps and colors, that the band to check is the best one, and that it has no bird under a color that the bird couldn't show.
+- The words of a report, including its names, mishaps and colors, that a check is given whenever one could help, that its band is the best one, and that it has its colors and birds in order, with none repeated.
 - That the command hands the right files and count to the proved code, prints what that returns, and answers each line of standard input once and in order.
 - That a crash, a failing disk or two runs at once can't lose a code or issue it twice. Those are simulated, and the built program is also tried with eight runs at once, and with 100,000 birds.
 
