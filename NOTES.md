@@ -7,8 +7,8 @@ There are none.
 1. A new code can't be mistaken for any other bird's, old or new, even after one mishap to each of the two birds.
 2. A code that's in the register is never changed, dropped or issued again, even if a run crashes or two people issue codes at once.
 3. A sighting is reported with every bird that it could be, after at most one mishap, and with no other bird.
-4. A new code uses only stocked colors, and has the number of bands that I asked for on each leg.
-5. I get all the codes that I asked for, or none. I'm only refused when no further code fits beside those that were picked.
+4. Every new code keeps to my `bands`, `metal`, `pattern` and `once` lines. Each of its bands is a stocked color, the metal, or the color that its pattern names there.
+5. I get all the codes that I asked for, or none. I'm refused only when no further code that the scheme allows would fit beside those that were picked.
 6. After at most one mishap, the bird that I really saw is listed under the color that I find on the band to check, even if that band has faded.
 7. No bird is listed under a color that it couldn't show there, given my sighting.
 
@@ -21,11 +21,17 @@ The owner has decided these:
 - When a band is lost, those that are left slide together, so `R,O` and `O,R` can both turn into `R`.
 - `issue` records the codes itself, before it prints them.
 - If a pair of colors is on both a `confuse` line and a `fade` line, the fading counts.
+- The scheme only limits new codes. The register may hold any, and `resolve` treats the metal as an `other` color.
+- A pattern that allows no code, given the whole plan but not the register, is bad input to both commands.
+- A plan with no `metal`, `pattern` or `once` line keeps the order of codes that it had before there were schemes.
 
 And also:
 - Swapped legs count as the bird's one mishap, so a sighting that's swapped and also misread may not list the bird. `?` and `*` don't count as mishaps.
 - Confusions and fading don't chain: listing R with O, and O with Y, doesn't confuse R with Y, or let it fade to Y.
-- Color names are case-sensitive, so `b` and `B` can be two blues. A color can't be named `none`, or have `,`, `/`, `?` or `*` in its name. A stocked one can't have `#` either, since that's likely to be a comment without its space.
+- Color names are case-sensitive, so `b` and `B` can be two blues. A color can't be named `none`, or have `,`, `/`, `?` or `*` in its name. A stocked one or the metal can't have `#` either, since that's likely to be a comment without its space.
+- Patterns are judged once the whole plan has been read, so any other mistake in it is reported before a pattern that allows no code.
+- A plan with no pattern is never bad input for allowing no code. `issue` finds room for 0, as it does with no stock.
+- Reordering or repeating `pattern` and `once` lines doesn't change the codes, and nor does asking for them in smaller batches.
 - Old codes may have any number of bands up to the limit, and may be equal. Birds' names have to be unique.
 - One line that can't be understood in the plan or the register stops the command. A bad sighting is reported, and the rest are still resolved.
 - `#12` is a word and not a comment. Control characters other than tabs are refused, even in a comment. CR LF and a byte-order mark are accepted.
