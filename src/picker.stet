@@ -1,9 +1,8 @@
 // Picks new codes whose forms overlap with no other bird's.
 import ./candidates { Candidates }
 import ./code { Code }
-import ./code_set { CodeSet }
 import ./form_grid
-import ./mishaps { Confusions }
+import ./picks { Picks }
 import ./plan { Plan, keeps_to }
 import ./sieve
 
@@ -47,37 +46,11 @@ pub fn pick_one_by_one(plan: Plan, in_use: [Code], wanted: Size) -> List<Code> {
   claim every picked in result { keeps_to(picked, plan.stock, plan.layout) }
   claim result.size <= wanted
 
-  var taken = CodeSet.new(), forms = List<Code>(), codes = List<Code>()
-  for at, worn in in_use {
-    invariant every i in 0..at { holds_forms(taken, plan.confusions, in_use[i]) }
-
-    plan.confusions.list_forms(worn, edit forms)
-    taken.add_all(forms)
-  }
-
+  var picks = Picks.new(plan.confusions, in_use)
   for candidate in Candidates.new(plan.stock, plan.layout) {
-    invariant every worn in in_use { holds_forms(taken, plan.confusions, worn) }
-    invariant every picked in codes { holds_forms(taken, plan.confusions, picked) }
-    invariant every picked in codes {
-      every worn in in_use { plan.confusions.are_distinguishable(picked, worn) }
-    }
-
-    invariant every i in 0..codes.size {
-      every j in 0..i { plan.confusions.are_distinguishable(codes[i], codes[j]) }
-    }
-
-    if codes.size == wanted { break }
-    plan.confusions.list_forms(candidate, edit forms)
-    if forms.any(form => taken.has(form)) { continue }
-    taken.add_all(forms)
-    codes.push(candidate)
+    if picks.codes.size == wanted { break }
+    picks.add_if_free(candidate)
   }
 
-  codes
-}
-
-spec fn holds_forms(taken: CodeSet, confusions: Confusions, worn: Code) -> Bool {
-  every form: Code {
-    if confusions.is_form(form, worn) { taken.has(form) }
-  }
+  picks.codes
 }

@@ -1,0 +1,44 @@
+// The codes that have been picked so far, and the forms that they and the older birds have taken.
+import ./code { Code }
+import ./code_set { CodeSet }
+import ./mishaps { Confusions }
+
+pub type Picks {
+  pub readonly confusions: Confusions,
+  pub readonly in_use: ProofOnly<List<Code>>,
+  pub readonly codes: List<Code> = [],
+  taken: CodeSet,
+  forms: List<Code>,  // Scratch space.
+}
+  claim @confusions.are_apart(@codes, @in_use)
+  claim every worn in @in_use { holds_forms(@taken, @confusions, worn) }
+  claim every picked in @codes { holds_forms(@taken, @confusions, picked) }
+
+spec fn holds_forms(taken: CodeSet, confusions: Confusions, worn: Code) -> Bool {
+  every form: Code {
+    if confusions.is_form(form, worn) { taken.has(form) }
+  }
+}
+
+pub fn Picks.new(confusions: Confusions, in_use: [Code]) -> Picks {
+  claim result.confusions == confusions and result.in_use == in_use and result.codes.is_empty()
+
+  var taken = CodeSet.new(), forms = List<Code>()
+  for at, worn in in_use {
+    invariant every i in 0..at { holds_forms(taken, confusions, in_use[i]) }
+
+    confusions.list_forms(worn, edit forms)
+    taken.add_all(forms)
+  }
+
+  Picks { confusions, in_use: proof_only(in_use), taken, forms }
+}
+
+pub fn Picks.add_if_free(edit self, candidate: Code) {
+  claim @codes == old @codes or @codes == old @codes + [candidate]
+
+  @confusions.list_forms(candidate, edit @forms)
+  if @forms.any(form => @taken.has(form)) { return }
+  @taken.add_all(@forms)
+  @codes.push(candidate)
+}
