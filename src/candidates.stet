@@ -11,7 +11,7 @@ import ./code { Code, Color, leg_slots }
 import ./plan { Layout, keeps_to }
 
 // 2^64 over the golden ratio.
-const golden_fraction: u64 = 0x9e37_79b9_7f4a_7c15
+pub const golden_fraction: u64 = 0x9e37_79b9_7f4a_7c15
 
 pub type Candidates {
   pub readonly stock: [Color],

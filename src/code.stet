@@ -81,6 +81,11 @@ pub inline fn empty_slots(code: Code) -> u64 {
   (~(((code & low_bits) + low_bits) | code | low_bits) >> 7) * 0xff
 }
 
+// The number of bands of this color, over both legs.
+pub inline fn count_of(code: Code, color: Color) -> Int {
+  empty_slots(code ^ (u64(color) * 0x0101_0101_0101_0101)).count_ones() / 8
+}
+
 // Takes 0xff or 0 in each slot, and returns a bit for each, with the first slot's lowest.
 pub inline fn slot_bits(slots: u64) -> u8 {
   claim every slot in 0..8 { has_bit(result, slot) == has_bit(color_at(slots, slot), 0) } by bits

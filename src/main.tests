@@ -29,8 +29,10 @@ test "a refused issue leaves the register as it was" with scenarios {
   with_tool(() => {
     expect run_command("issue plan birds 500")
       == refusal(1, "found room for only 50 of 500, so no codes were issued")
-    expect run_command("issue birds birds 1")
-      == refusal(2, "birds: line 1: expected stock, other, bands, confuse or fade, but got 'A17'")
+    expect run_command("issue birds birds 1") == refusal(
+      2,
+      "birds: line 1: expected stock, other, metal, bands, confuse or fade, but got 'A17'",
+    )
     expect run_command("issue nothing birds 1") == refusal(2, "nothing: no such file or folder")
     expect run_command("issue plan birds {each("0", "-1", "x", "1 --prefix 'a b'")}").exit_code == 2
     expect read_file("birds") == old_birds
@@ -68,6 +70,16 @@ test "an older bird may wear a color that has a # in its name" with scenarios {
     expect run_command("resolve plan birds '#5/R'")
       == CommandResult { stdout: "#5/R fits 1 bird\n  A1  #5/R  as banded\n" }
     expect run_command("issue plan birds 1") == CommandResult { stdout: "new-1 R,R/R,R\n" }
+  })
+}
+
+fn with_files(rules: Str, birds: Str, scene: fn()) {
+  scenarios.run(main, autostart: false, files: [("plan", rules), ("birds", birds)], scene)
+}
+
+test "a new code has one metal ring, wherever there's room for it" with scenarios {
+  with_files("stock R\nmetal M\nbands 2 1\n", "A M,R/R\n", () => {
+    expect run_command("issue plan birds 1") == CommandResult { stdout: "new-1 R,R/M\n" }
   })
 }
 

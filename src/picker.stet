@@ -1,10 +1,12 @@
 // Picks new codes whose forms overlap with no other bird's.
 import ./candidates { Candidates }
 import ./code { Code }
+import ./fillings
 import ./form_grid
 import ./picks { Picks }
 import ./plan { Plan, keeps_to }
 import ./sieve
+import ./templates
 
 // Past this many bits of the sieve's grid for each bird, a set of the forms is smaller.
 const max_bits_per_bird = 2048
@@ -27,13 +29,18 @@ pub fn pick(plan: Plan, in_use: [Code], wanted: Size) -> List<Code> {
     every j in 0..i { result[i] != result[j] }
   }
 
-  // A new code has only stocked colors, and the plan's number of bands on each leg.
-  claim every picked in result { keeps_to(picked, plan.stock, plan.layout) }
+  // A new code keeps to the plan's scheme. With none, it has only stocked colors.
+  claim every picked in result { plan.allows(picked) }
+  claim if plan.scheme.is_empty() {
+    every picked in result { keeps_to(picked, plan.stock, plan.layout) }
+  }
 
   claim result.size <= wanted
-  tested claim same as pick_one_by_one
+  tested claim if plan.scheme.is_empty() { result == pick_one_by_one(plan, in_use, wanted) }
 
-  if form_grid.size_for(plan.stock, plan.layout) is some(bits)
+  if not plan.scheme.is_empty() {
+    pick_for_scheme(plan, in_use, wanted)
+  } else if form_grid.size_for(plan.stock, plan.layout) is some(bits)
       and bits / max_bits_per_bird <= in_use.size + wanted {
     sieve.pick(plan, in_use, wanted)
   } else {
@@ -50,6 +57,31 @@ pub fn pick_one_by_one(plan: Plan, in_use: [Code], wanted: Size) -> List<Code> {
   for candidate in Candidates.new(plan.stock, plan.layout) {
     if picks.codes.size == wanted { break }
     picks.add_if_free(candidate)
+  }
+
+  picks.codes
+}
+
+// The templates each offer a candidate in turn, so that none of them crowds the others out.
+fn pick_for_scheme(plan: Plan, in_use: [Code], wanted: Size) -> List<Code> {
+  var picks = Picks.new(plan.confusions, in_use), turn: Size = 0
+  var sources = fillings.list(templates.list(plan.scheme, plan.layout), plan.stock)
+  while not sources.is_empty() {
+    var has_one_run_out = false
+    for source in sources {
+      if picks.codes.size == wanted { return picks.codes }
+      if source.at(turn, plan.stock) is some(candidate) {
+        picks.add_if_free(candidate)
+      } else {
+        has_one_run_out = true
+      }
+    }
+
+    if has_one_run_out {
+      sources.retain(source => source.at(turn, plan.stock) is not none)
+    }
+
+    turn += 1
   }
 
   picks.codes

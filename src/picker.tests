@@ -1,5 +1,7 @@
+import ./code
 import ./model { Legs, Study }
 import ./plan as plans
+import ./scheme_model
 
 fn pick_for(study: Study, wanted: Size) -> List<Legs> {
   parsed = plans.parse(study.plan_text())
@@ -40,5 +42,50 @@ test "ten colors, two to a leg, give over 450 codes" {
 test "a plan that's too large for the sieve still gives codes" {
   (colors, bands) = each((58, "1 1"), (16, "4 0"), (255, "4 4"))
   parsed = plans.parse("bands {bands}\nstock {List.filled_by(colors, i => "c{i}").join(" ")}")
+  expect pick(parsed, [], 20).size == 20
+}
+
+test "new codes keep to the scheme and apart, and none that would fit is left" (study: Study) {
+  rules = scheme_model.any_rules(study.stock_size, study.left, study.right)
+  parsed = plans.parse(rules.plan_text(study.mixups))
+  allowed = Map.of(rules.allowed_codes(), legs => (parsed.palette.parse_code(legs.written()), legs))
+  in_use = study.birds.map(bird => parsed.palette.parse_code(bird.written()))
+  var birds = copy study.birds
+  for picked in pick(parsed, in_use, 1000) {
+    legs = allowed.get(picked) else panic("the scheme doesn't allow the code")
+    expect not birds.any(bird => study.can_confuse(bird, legs))
+    birds.push(legs)
+  }
+
+  for _, left_over in allowed { expect birds.any(bird => study.can_confuse(bird, left_over)) }
+}
+
+fn eight_colors_and_metal(more: Str) -> Plan {
+  plans.parse("stock R O Y G B W K P\nmetal M\nconfuse R O\nfade B W\n{more}")
+}
+
+fn is_spread(codes: [Code], stock: [code.Color]) -> Bool {
+  uses = stock.map(color => codes.sum(worn => worn.be_bytes().count(band => band == color)))
+  uses.all(most => uses.all(least => most <= 2 * least))
+}
+
+test "eight colors and metal, two to a leg, give at least 105 codes" {
+  expect pick(eight_colors_and_metal("bands 2 2"), [], 105).size == 105
+}
+
+test "a scheme's first hundred codes use no color more than twice as often as another" {
+  parsed = eight_colors_and_metal("bands 3 3")
+  codes = pick(parsed, [], 100)
+  expect codes.size == 100 and is_spread(codes, parsed.stock)
+}
+
+test "a scheme gives the same codes in two batches as in one" {
+  parsed = eight_colors_and_metal("bands 2 2")
+  first = pick(parsed, [], each(1, 7, 50))
+  expect first + pick(parsed, first, 1000) == pick(parsed, [], 1000)
+}
+
+test "a scheme with the largest stock and layout still gives codes" {
+  parsed = plans.parse("bands 4 4\nstock {List.filled_by(254, i => "c{i}").join(" ")}\nmetal M")
   expect pick(parsed, [], 20).size == 20
 }

@@ -1,16 +1,27 @@
-// A study's banding plan: the colors, how many bands new birds get, and the likely confusions.
-import ./code { BandCount, Code, Color, leg_slots }
+// A study's banding plan: the colors, which codes new birds may get, and the likely confusions.
+import ./code { BandCount, Code, Color, Slot, leg_slots }
 import ./lines { Invalid }
 import ./mishaps { Confusions }
 import ./palette { Palette }
+import ./scheme { Scheme }
 
 // How many bands a new code has on each leg.
 pub data Layout { left: BandCount, right: BandCount } where left + right > 0
+
+pub spec fn Layout.has_band(self, slot: Slot) -> Bool {
+  if slot < leg_slots { slot < @left } else { slot - leg_slots < @right }
+}
+
+// Returns 0xff in each slot that has a band, and 0 in the others.
+pub fn Layout.banded_slots(self) -> u64 { code.join(top_slots(@left), top_slots(@right)) }
+
+fn top_slots(count: BandCount) -> u32 { ~u32(u64(0xffff_ffff) >> (8 * count)) }
 
 pub type Plan {
   pub readonly palette: Palette,
   pub readonly stock: Stock,
   pub readonly layout: Layout,
+  pub readonly scheme: Scheme,
   pub readonly confusions: Confusions,
 }
   claim has_only_named_colors(@palette, @stock, @confusions)
@@ -28,8 +39,10 @@ pub spec fn is_stock(colors: [Color]) -> Bool {
   not colors.has(code.no_band) and every at, color in colors { colors.find(color) == at }
 }
 
+pub spec fn Plan.allows(self, worn: Code) -> Bool { @scheme.allows(worn, @stock, @layout) }
+
 pub proof fn new_code_can_be_written(plan: Plan, picked: Code) {
-  require keeps_to(picked, plan.stock, plan.layout)
+  require plan.allows(picked)
   claim plan.palette.words().can_write(picked)
 
   code.what_count_says(code.left_leg(picked))
@@ -44,7 +57,7 @@ pub spec fn keeps_to(worn: Code, stock: [Color], layout: Layout) -> Bool {
 
 pub fn parse(file: [u8]) -> Plan {
   var colors = Palette.new(), stock = List<Color>(), confusions = Confusions.new()
-  var bands: Layout? = none
+  var bands: Layout? = none, rules = Scheme {}
   lines.each_line(file, words => {
     rest = words[1..]
     match words[0] {
@@ -57,6 +70,12 @@ pub fn parse(file: [u8]) -> Plan {
         if bands is not none { fail Invalid { message: "there's already a bands line" } }
         bands = parse_layout(rest)
       }
+      "metal" => {
+        if rules.metal is not none { fail Invalid { message: "there's already a metal line" } }
+        [name] = rest else fail Invalid { message: "metal takes one color" }
+        refuse_stray_comment(name)
+        rules.metal = colors.add(name)
+      }
       "confuse" => {
         group = two_or_more_colors(colors, rest)
         for worn in group {
@@ -68,13 +87,13 @@ pub fn parse(file: [u8]) -> Plan {
         for faded in group[1..] { confusions.add_fade(group[0], faded) }
       }
       else => fail Invalid {
-        message: "expected stock, other, bands, confuse or fade, but got '{words[0]}'",
+        message: "expected stock, other, metal, bands, confuse or fade, but got '{words[0]}'",
       }
     }
   })
 
   layout = bands else fail Invalid { message: "the plan needs a line such as: bands 2 2" }
-  Plan { palette: colors, stock, layout, confusions }
+  Plan { palette: colors, stock, layout, scheme: rules, confusions }
 }
 
 // The words of a comment that lacks its space would be issued as colors. The other kinds of line

@@ -40,6 +40,26 @@ test "a malformed line is refused" {
   ) fails Invalid { .. }
 }
 
+test "the metal takes its place among the colors, and isn't in stock" {
+  plan = parse("stock R\nmetal M\nstock B\nbands 1 1")
+  expect plan.palette.names == ["R", "M", "B"]
+  expect plan.stock == [1, 3] and plan.scheme.metal == 2
+}
+
+test "a mistake in a scheme is reported with its line" {
+  (two_lines, problem) = each(
+    ("\nmetal", "metal takes one color"),
+    ("\nmetal M N", "metal takes one color"),
+    ("metal M\nmetal N", "there's already a metal line"),
+    ("\nmetal R", "the color 'R' is listed twice"),
+    ("other M\nmetal M", "the color 'M' is listed twice"),
+    ("metal M\nstock M", "the color 'M' is listed twice"),
+    ("\nmetal M?", "a color can't be named none, or have any of , / ? * in its name"),
+    ("\nmetal M#", "can't stock 'M#'. To start a comment, put a space on each side of the #"),
+  )
+  expect parse("stock R\n{two_lines}\nbands 2 2") fails Invalid { message: "line 3: {problem}" }
+}
+
 // What a researcher might put in a plan. With only six colors, the rules often overlap.
 type Shade = a | b | c | d | e | f
 type Group = List<Shade> where it.size >= 2

@@ -8,7 +8,7 @@ import ./lines { Invalid, is_ended }
 import ./notation { Words }
 import ./palette { Palette }
 import ./picker
-import ./plan as plans { Plan, keeps_to }
+import ./plan as plans { Plan }
 import ./repeats
 import ./speller { Speller }
 
@@ -236,7 +236,7 @@ pub fn issue(plan: Plan, file: [u8], count: Size, prefix: Prefix) -> Issued {
   // other.
   claim if succeeds {
     result.new_codes.size == count
-      and (every picked in result.new_codes { keeps_to(picked, plan.stock, plan.layout) })
+      and (every picked in result.new_codes { plan.allows(picked) })
       and plan.confusions.are_apart(result.new_codes, result.old_codes)
   }
 
