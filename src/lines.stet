@@ -55,12 +55,16 @@ pub spec fn is_before_comment(kept: [[u8]], words: [[u8]]) -> Bool {
 
 // Calls `handle` with the words of each line that has any, and adds the line's number to a failure.
 pub fn each_line(file: [u8], handle: fn([Str]) fails Invalid) {
+  each_numbered_line(file, (_, words) => handle(words))
+}
+
+pub fn each_numbered_line(file: [u8], handle: fn(Int, [Str]) fails Invalid) {
   var line_number = 0
   for line in without_byte_order_mark(file).split('\n') {
     line_number += 1
     {
       words = words_of(line.strip_suffix("\r") else line)
-      if not words.is_empty() { handle(words) }
+      if not words.is_empty() { handle(line_number, words) }
     } catch e {
       fail e.on_line(line_number)
     }

@@ -31,7 +31,7 @@ test "a refused issue leaves the register as it was" with scenarios {
       == refusal(1, "found room for only 50 of 500, so no codes were issued")
     expect run_command("issue birds birds 1") == refusal(
       2,
-      "birds: line 1: expected stock, other, metal, bands, confuse or fade, but got 'A17'",
+      "birds: line 1: expected stock, other, metal, bands, pattern, confuse or fade, but got 'A17'",
     )
     expect run_command("issue nothing birds 1") == refusal(2, "nothing: no such file or folder")
     expect run_command("issue plan birds {each("0", "-1", "x", "1 --prefix 'a b'")}").exit_code == 2
@@ -80,6 +80,38 @@ fn with_files(rules: Str, birds: Str, scene: fn()) {
 test "a new code has one metal ring, wherever there's room for it" with scenarios {
   with_files("stock R\nmetal M\nbands 2 1\n", "A M,R/R\n", () => {
     expect run_command("issue plan birds 1") == CommandResult { stdout: "new-1 R,R/M\n" }
+  })
+}
+
+test "a year color is issued only where a pattern names it" with scenarios {
+  with_files("stock G\nother Y\nmetal M\nbands 2 2\npattern Y,?/*,M\n", "", () => {
+    expect run_command("issue plan birds 1") == CommandResult { stdout: "new-1 Y,G/G,M\n" }
+    expect run_command("issue plan birds 1")
+      == refusal(1, "found room for only 0 of 1, so no codes were issued")
+    expect read_file("birds") == "new-1 Y,G/G,M\n"
+  })
+}
+
+test "only the places that a pattern leaves open are searched" with scenarios {
+  stock = "stock a b c d e f g h i j k l m n o p q r s t\n"
+  with_files(stock + "metal M\nbands 4 4\npattern a,b,c,d/e,?,f,M\n", "", () => {
+    expect run_command("issue plan birds 2")
+      == refusal(1, "found room for only 1 of 2, so no codes were issued")
+  })
+}
+
+test "a pattern that allows no code stops both commands" with scenarios {
+  (rules, line) = each(
+    ("stock R G\nbands 2 2\npattern R,?/*\npattern R,G/G,R\nmetal M\n", 4),
+    ("stock R G\npattern R,?,?/*\nbands 2 2\n", 2),
+  )
+  birds = each("", "A R,G/G,R\n")
+  with_files(rules, birds, () => {
+    expected =
+      refusal(2, "plan: line {line}: this pattern allows no code, given the rest of the plan")
+    expect run_command("issue plan birds 1") == expected
+    expect run_command("resolve plan birds R,G/G,R") == expected
+    expect read_file("birds") == birds
   })
 }
 

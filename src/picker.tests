@@ -46,7 +46,7 @@ test "a plan that's too large for the sieve still gives codes" {
 }
 
 test "new codes keep to the scheme and apart, and none that would fit is left" (study: Study) {
-  rules = scheme_model.any_rules(study.stock_size, study.left, study.right)
+  rules = scheme_model.any_rules(study.stock_size, study.left, study.right).with_usable_patterns()
   parsed = plans.parse(rules.plan_text(study.mixups))
   allowed = Map.of(rules.allowed_codes(), legs => (parsed.palette.parse_code(legs.written()), legs))
   in_use = study.birds.map(bird => parsed.palette.parse_code(bird.written()))
@@ -74,7 +74,7 @@ test "eight colors and metal, two to a leg, give at least 105 codes" {
 }
 
 test "a scheme's first hundred codes use no color more than twice as often as another" {
-  parsed = eight_colors_and_metal("bands 3 3")
+  parsed = eight_colors_and_metal("bands 3 3\n{each("", "other X\npattern X,*/*,M")}")
   codes = pick(parsed, [], 100)
   expect codes.size == 100 and is_spread(codes, parsed.stock)
 }
@@ -88,4 +88,16 @@ test "a scheme gives the same codes in two batches as in one" {
 test "a scheme with the largest stock and layout still gives codes" {
   parsed = plans.parse("bands 4 4\nstock {List.filled_by(254, i => "c{i}").join(" ")}\nmetal M")
   expect pick(parsed, [], 20).size == 20
+}
+
+// A lost year band makes each code of one pattern look like a code of the other.
+test "patterns that compete for room share it, in whatever order they're listed" {
+  rules = "bands 2 2\nother X Z\npattern X,?/?,M\npattern Z,?/?,M"
+  reordered = "bands 2 2\nother X Z\npattern Z,?/?,M\npattern X,?/?,M\npattern Z,?/?,M"
+  parsed = eight_colors_and_metal(rules)
+  codes = pick(parsed, [], 10)
+  expect codes == pick(eight_colors_and_metal(reordered), [], 10)
+
+  year = parsed.palette.color(each("X", "Z"))
+  expect codes.count(worn => code.color_at(worn, 0) == year) >= 4
 }

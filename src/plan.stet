@@ -4,6 +4,8 @@ import ./lines { Invalid }
 import ./mishaps { Confusions }
 import ./palette { Palette }
 import ./scheme { Scheme }
+import ./sighting { Pattern }
+import ./templates
 
 // How many bands a new code has on each leg.
 pub data Layout { left: BandCount, right: BandCount } where left + right > 0
@@ -57,8 +59,8 @@ pub spec fn keeps_to(worn: Code, stock: [Color], layout: Layout) -> Bool {
 
 pub fn parse(file: [u8]) -> Plan {
   var colors = Palette.new(), stock = List<Color>(), confusions = Confusions.new()
-  var bands: Layout? = none, rules = Scheme {}
-  lines.each_line(file, words => {
+  var bands: Layout? = none, rules = Scheme {}, pattern_lines = List<PatternLine>()
+  lines.each_numbered_line(file, (line_number, words) => {
     rest = words[1..]
     match words[0] {
       "stock" => for name in rest {
@@ -76,6 +78,12 @@ pub fn parse(file: [u8]) -> Plan {
         refuse_stray_comment(name)
         rules.metal = colors.add(name)
       }
+      "pattern" => {
+        [written] = rest else fail Invalid { message: "pattern takes one word, as in Y,?/*,M" }
+        patterns = sighting.parse(written, colors)
+        rules.patterns.extend(patterns)
+        pattern_lines.push(PatternLine { line_number, patterns })
+      }
       "confuse" => {
         group = two_or_more_colors(colors, rest)
         for worn in group {
@@ -87,13 +95,24 @@ pub fn parse(file: [u8]) -> Plan {
         for faded in group[1..] { confusions.add_fade(group[0], faded) }
       }
       else => fail Invalid {
-        message: "expected stock, other, metal, bands, confuse or fade, but got '{words[0]}'",
+        message: "expected stock, other, metal, bands, pattern, confuse or fade, but got '{words[0]}'",
       }
     }
   })
 
   layout = bands else fail Invalid { message: "the plan needs a line such as: bands 2 2" }
+  for line in pattern_lines { line.refuse_if_unusable(rules, stock, layout) }
   Plan { palette: colors, stock, layout, scheme: rules, confusions }
+}
+
+// A pattern can only be judged once the whole plan has been read.
+data PatternLine { line_number: Int, patterns: List<Pattern> }
+
+fn PatternLine.refuse_if_unusable(self, rules: Scheme, stock: [Color], layout: Layout) {
+  if not @patterns.any(pattern => templates.can_fill(pattern, rules, stock, layout)) {
+    problem = Invalid { message: "this pattern allows no code, given the rest of the plan" }
+    fail problem.on_line(@line_number)
+  }
 }
 
 // The words of a comment that lacks its space would be issued as colors. The other kinds of line

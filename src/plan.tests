@@ -1,4 +1,6 @@
+import sim
 import ./code
+import ./scheme_model
 
 fn may_be_read_as(plan: Plan, worn: Str, read: Str) -> Bool {
   var forms = List<code.Code>()
@@ -46,6 +48,8 @@ test "the metal takes its place among the colors, and isn't in stock" {
   expect plan.stock == [1, 3] and plan.scheme.metal == 2
 }
 
+const no_code = "this pattern allows no code, given the rest of the plan"
+
 test "a mistake in a scheme is reported with its line" {
   (two_lines, problem) = each(
     ("\nmetal", "metal takes one color"),
@@ -56,8 +60,27 @@ test "a mistake in a scheme is reported with its line" {
     ("metal M\nstock M", "the color 'M' is listed twice"),
     ("\nmetal M?", "a color can't be named none, or have any of , / ? * in its name"),
     ("\nmetal M#", "can't stock 'M#'. To start a comment, put a space on each side of the #"),
+    ("\npattern", "pattern takes one word, as in Y,?/*,M"),
+    ("\npattern R,? /*", "pattern takes one word, as in Y,?/*,M"),
+    ("\npattern R,?", "expected two legs, as in R,O/G,B or R,O/none, but got 'R,?'"),
+    ("\npattern R,/*", "'' isn't one of the plan's colors"),
+    ("\npattern ?,?,?,?,?/*", "a leg can have at most 4 bands"),
+    ("\npattern M,?/*\nmetal M", "'M' isn't one of the plan's colors"),
+    ("metal M\npattern M,?/*,M", no_code),
+    ("pattern */*\npattern */none\npattern R/*", no_code),
   )
   expect parse("stock R\n{two_lines}\nbands 2 2") fails Invalid { message: "line 3: {problem}" }
+}
+
+test "a scheme is refused just when a pattern allows no code, at the first of those" (_seed: u8) {
+  (left, right) = sim.one_of([(1, 0), (0, 3), (1, 1), (2, 1), (2, 2), (4, 1)])
+  rules = scheme_model.any_rules(Sim.below(4), left, right)
+  if rules.patterns.find_where(pattern => not rules.is_usable(pattern)) is some(at) {
+    line_number = scheme_model.first_pattern_line + at
+    expect parse(rules.plan_text([])) fails Invalid { message: "line {line_number}: {no_code}" }
+  } else {
+    _ = parse(rules.plan_text([]))
+  }
 }
 
 // What a researcher might put in a plan. With only six colors, the rules often overlap.

@@ -1,0 +1,21 @@
+import sim
+import ./fillings
+import ./plan as plans
+import ./scheme_model
+
+test "the templates give just the codes that the scheme allows" (_seed: u8) {
+  (left, right) = sim.one_of([(1, 0), (0, 4), (1, 1), (2, 2), (4, 1), (2, 3)])
+  rules = scheme_model.any_rules(Sim.below(4), left, right).with_usable_patterns()
+  parsed = plans.parse(rules.plan_text([]))
+  var found = Set<Code>()
+  for source in fillings.list(list(parsed.scheme, parsed.layout), parsed.stock) {
+    var turn: Size = 0
+    while source.at(turn, parsed.stock) is some(filled) {
+      found.add(filled)
+      turn += 1
+    }
+  }
+
+  expect found
+    == Set.of(rules.allowed_codes().map(legs => parsed.palette.parse_code(legs.written())))
+}
