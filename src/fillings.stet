@@ -10,11 +10,14 @@ import ./candidates { golden_fraction }
 import ./code { Code, Color, Slot }
 import ./templates { Template }
 
-pub data Fillings { template: Template, first_pass: Int }
+pub data Fillings { template: Template, first_pass: Int? }
 
-pub fn list(templates: [Template], stock: [Color]) -> List<Fillings> {
+pub fn list(templates: [Template], stock: [Color], once: [Color]) -> List<Fillings> {
+  // If no color can be repeated, a pass's sum may leave the same one out of all its codes.
+  has_passes = stock.any(color => not once.has(color))
   List.filled_by(templates.size, at => {
-    Fillings { template: templates[at], first_pass: at * stock.size / templates.size }
+    first_pass = if has_passes { some(at * stock.size / templates.size) } else { none }
+    Fillings { template: templates[at], first_pass }
   })
 }
 
@@ -24,7 +27,7 @@ pub fn Fillings.at(self, turn: Size, stock: [Color]) -> Code? {
 }
 
 // In the first pass, the digits of the slots that are still open add up to `sum`.
-fn fill(template: Template, sum: Int, turn: Size, stock: [Color]) -> Code? {
+fn fill(template: Template, sum: Int?, turn: Size, stock: [Color]) -> Code? {
   if template.open == 0 {
     return if turn == 0 { template.fixed } else { none }
   }
@@ -33,14 +36,13 @@ fn fill(template: Template, sum: Int, turn: Size, stock: [Color]) -> Code? {
 
   digit = (turn + shift_for(template, sum, stock.size)) % stock.size
   rest = template.with_color(first_open_slot(template), stock[digit])
-  fill(rest, sum - digit, turn / stock.size, stock)
+  fill(rest, sum.map(total => total - digit), turn / stock.size, stock)
 }
 
 inline fn first_open_slot(template: Template) -> Slot { template.open.leading_zeros() / 8 }
 
-fn shift_for(template: Template, sum: Int, color_count: Size) -> Int {
-  is_last = template.open.count_ones() <= 8
-  if is_last { return sum.floor_mod(color_count) }
+fn shift_for(template: Template, sum: Int?, color_count: Size) -> Int {
+  if template.open_count() == 1 and sum is some(total) { return total.floor_mod(color_count) }
 
   mixed = template.fixed *% golden_fraction
   Int(((mixed ^ (mixed >> 32)) *% golden_fraction).mul_high(u64(color_count)))

@@ -31,7 +31,7 @@ test "a refused issue leaves the register as it was" with scenarios {
       == refusal(1, "found room for only 50 of 500, so no codes were issued")
     expect run_command("issue birds birds 1") == refusal(
       2,
-      "birds: line 1: expected stock, other, metal, bands, pattern, confuse or fade, but got 'A17'",
+      "birds: line 1: expected stock, other, metal, bands, pattern, once, confuse or fade, but got 'A17'",
     )
     expect run_command("issue nothing birds 1") == refusal(2, "nothing: no such file or folder")
     expect run_command("issue plan birds {each("0", "-1", "x", "1 --prefix 'a b'")}").exit_code == 2
@@ -112,6 +112,13 @@ test "a pattern that allows no code stops both commands" with scenarios {
     expect run_command("issue plan birds 1") == expected
     expect run_command("resolve plan birds R,G/G,R") == expected
     expect read_file("birds") == birds
+  })
+}
+
+test "once counts the bands that a pattern names, on both legs" with scenarios {
+  rules = "stock B G\nmetal M\npattern B,?/M\npattern ?,B/G\nonce B G\nbands 2 1\n"
+  with_files(rules, "A B,G/none\n", () => {
+    expect run_command("issue plan birds 1") == CommandResult { stdout: "new-1 M,B/G\n" }
   })
 }
 
@@ -265,6 +272,32 @@ test "colors that fade to each other may leave nothing to check" with scenarios 
       check left band 2:
         B: A
         W: A C
+    """)
+}
+
+test "a scheme makes no difference to reports" with scenarios {
+  rules = each(
+    "stock R G\nmetal M\nother W\nbands 2 2\nconfuse M W\nonce R\npattern */?,M\n",
+    "stock R G\nother M W\nbands 2 2\nconfuse M W\n",
+  )
+  birds = "A R,R/G,W\nC R,R/G,M\nD R,R/G,G\nE M,M/R\n"
+  expect_reports(rules, birds, ["R,R/G,M", "R,R/G,?", "M/R"], """
+    R,R/G,M fits 2 birds
+      A  R,R/G,W  if right band 2 (W) was read as M
+      C  R,R/G,M  as banded
+      check right band 2:
+        M: C
+        W: A
+    R,R/G,? fits 3 birds
+      A  R,R/G,W  as banded
+      C  R,R/G,M  as banded
+      D  R,R/G,G  as banded
+      check right band 2:
+        G: D
+        M: C
+        W: A
+    M/R fits 1 bird
+      E  M,M/R  if left band 2 (M) was lost
     """)
 }
 

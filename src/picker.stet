@@ -65,13 +65,14 @@ pub fn pick_one_by_one(plan: Plan, in_use: [Code], wanted: Size) -> List<Code> {
 // The templates each offer a candidate in turn, so that none of them crowds the others out.
 fn pick_for_scheme(plan: Plan, in_use: [Code], wanted: Size) -> List<Code> {
   var picks = Picks.new(plan.confusions, in_use), turn: Size = 0
-  var sources = fillings.list(templates.list(plan.scheme, plan.layout), plan.stock)
+  var sources =
+    fillings.list(templates.list(plan.scheme, plan.layout), plan.stock, plan.scheme.once)
   while not sources.is_empty() {
     var has_one_run_out = false
     for source in sources {
       if picks.codes.size == wanted { return picks.codes }
       if source.at(turn, plan.stock) is some(candidate) {
-        picks.add_if_free(candidate)
+        if not plan.scheme.repeats_once_color(candidate) { picks.add_if_free(candidate) }
       } else {
         has_one_run_out = true
       }

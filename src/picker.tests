@@ -101,3 +101,9 @@ test "patterns that compete for room share it, in whatever order they're listed"
   year = parsed.palette.color(each("X", "Z"))
   expect codes.count(worn => code.color_at(worn, 0) == year) >= 4
 }
+
+test "the colors are spread even if each code has all but one of them" {
+  parsed = plans.parse("stock a b c d e f\nmetal M\nbands 3 3\npattern */*,M\nonce a b c d e f")
+  codes = pick(parsed, [], 30)
+  expect codes.size == 30 and is_spread(codes, parsed.stock)
+}

@@ -84,6 +84,10 @@ pub fn parse(file: [u8]) -> Plan {
         rules.patterns.extend(patterns)
         pattern_lines.push(PatternLine { line_number, patterns })
       }
+      "once" => {
+        if rest.is_empty() { fail Invalid { message: "once needs at least one color" } }
+        for name in rest { _ = rules.once.push_unique(colors.color(name)) }
+      }
       "confuse" => {
         group = two_or_more_colors(colors, rest)
         for worn in group {
@@ -95,7 +99,7 @@ pub fn parse(file: [u8]) -> Plan {
         for faded in group[1..] { confusions.add_fade(group[0], faded) }
       }
       else => fail Invalid {
-        message: "expected stock, other, metal, bands, pattern, confuse or fade, but got '{words[0]}'",
+        message: "expected stock, other, metal, bands, pattern, once, confuse or fade, but got '{words[0]}'",
       }
     }
   })

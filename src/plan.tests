@@ -68,6 +68,10 @@ test "a mistake in a scheme is reported with its line" {
     ("\npattern M,?/*\nmetal M", "'M' isn't one of the plan's colors"),
     ("metal M\npattern M,?/*,M", no_code),
     ("pattern */*\npattern */none\npattern R/*", no_code),
+    ("\npattern */*\nonce R", no_code),
+    ("other Y\npattern Y,?/Y,?\nonce Y", no_code),
+    ("\nonce", "once needs at least one color"),
+    ("\nonce R G\nstock G", "'G' isn't one of the plan's colors"),
   )
   expect parse("stock R\n{two_lines}\nbands 2 2") fails Invalid { message: "line 3: {problem}" }
 }

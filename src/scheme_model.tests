@@ -4,7 +4,14 @@ import sim
 import ./model { Hue, Legs, Mixup, Note, Noted }
 
 // The first hues are in stock, and any that's neither stocked nor the metal is an `other` color.
-pub data Rules { stock_size: Int, left: Int, right: Int, metal: Hue?, patterns: List<Noted> }
+pub data Rules {
+  stock_size: Int,
+  left: Int,
+  right: Int,
+  metal: Hue?,
+  patterns: List<Noted>,
+  once: List<Hue>,
+}
 
 pub fn any_rules(stock_size: Int, left: Int, right: Int) -> Rules {
   Rules {
@@ -12,6 +19,7 @@ pub fn any_rules(stock_size: Int, left: Int, right: Int) -> Rules {
     left,
     right,
     metal: if Sim.below(3) > 0 { Hue.d } else { none },
+    once: List.filled_by(Sim.below(4), _ => sim.one_of(Hue.all)),
     patterns: List.filled_by(Sim.below(4), _ => Noted {
       left: any_notes(left),
       right: any_notes(right),
@@ -49,6 +57,7 @@ pub fn Rules.plan_text(self, mixups: [Mixup]) -> Text {
   }
 
   for pattern in @patterns { text += "pattern {pattern.written()}\n" }
+  for hues in @once.chunks(2) { text += "once {hues.map(hue => hue.name).join(" ")}\n" }
   for mixup in mixups {
     text += "{mixup.kind.name} {mixup.first.name} {mixup.second.name}\n"
   }
@@ -70,6 +79,7 @@ fn every_leg(bands: Int) -> List<List<Hue>> {
 fn Rules.allows(self, bird: Legs) -> Bool {
   bands = bird.left + bird.right
   if @metal is some(metal) and bands.count(hue => hue == metal) != 1 { return false }
+  if @once.any(single => bands.count(hue => hue == single) > 1) { return false }
   if @patterns.is_empty() { return bands.all(hue => @needs_no_naming(hue)) }
   @patterns.any(pattern => @fits(pattern.left, bird.left) and @fits(pattern.right, bird.right))
 }

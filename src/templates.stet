@@ -9,6 +9,8 @@ pub data Template { fixed: Code, open: u64 }
 
 pub inline fn Template.is_open(self, slot: Slot) -> Bool { color_at(@open, slot) != no_band }
 
+pub inline fn Template.open_count(self) -> Int { @open.count_ones() / 8 }
+
 // They're sorted, so that the order of the plan's patterns makes no difference.
 pub fn list(scheme: Scheme, layout: Layout) -> List<Template> {
   if scheme.patterns.is_empty() { return list_for(any_code, scheme, layout) }
@@ -23,7 +25,14 @@ const any_code = Pattern { hidden: u64.max_value() }
 
 // Whether the pattern allows any code, given the rest of the plan.
 pub fn can_fill(pattern: Pattern, scheme: Scheme, stock: [Color], layout: Layout) -> Bool {
-  list_for(pattern, scheme, layout).any(template => template.open == 0 or not stock.is_empty())
+  list_for(pattern, scheme, layout).any(template => {
+    // This is how many open slots the stock could fill.
+    supply = stock.sum(color => {
+      if scheme.once.has(color) { 1 - code.count_of(template.fixed, color) } else { slot_count }
+    })
+
+    not scheme.repeats_once_color(template.fixed) and template.open_count() <= supply
+  })
 }
 
 fn list_for(pattern: Pattern, scheme: Scheme, layout: Layout) -> List<Template> {

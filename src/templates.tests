@@ -8,10 +8,14 @@ test "the templates give just the codes that the scheme allows" (_seed: u8) {
   rules = scheme_model.any_rules(Sim.below(4), left, right).with_usable_patterns()
   parsed = plans.parse(rules.plan_text([]))
   var found = Set<Code>()
-  for source in fillings.list(list(parsed.scheme, parsed.layout), parsed.stock) {
+  for source in fillings.list(
+    list(parsed.scheme, parsed.layout),
+    parsed.stock,
+    parsed.scheme.once,
+  ) {
     var turn: Size = 0
     while source.at(turn, parsed.stock) is some(filled) {
-      found.add(filled)
+      if not parsed.scheme.repeats_once_color(filled) { found.add(filled) }
       turn += 1
     }
   }
