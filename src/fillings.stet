@@ -7,43 +7,48 @@
 // and each template begins with a different one, so that they don't compete for the same forms. In
 // trials with 5 to 14 colors, 5 to 10% more codes fitted than with no passes.
 import ./candidates { golden_fraction }
-import ./code { Code, Color, Slot }
+import ./code { Code, Color }
 import ./templates { Template }
 
-pub data Fillings { template: Template, first_pass: Int? }
+// The sum is modulo the number of colors, and where it starts decides which pass comes first.
+pub data Fillings { template: Template, has_passes: Bool, digit_sum: Int }
 
 pub fn list(templates: [Template], stock: [Color], once: [Color]) -> List<Fillings> {
   // If no color can be repeated, a pass's sum may leave the same one out of all its codes.
   has_passes = stock.any(color => not once.has(color))
   List.filled_by(templates.size, at => {
-    first_pass = if has_passes { some(at * stock.size / templates.size) } else { none }
-    Fillings { template: templates[at], first_pass }
+    Fillings { template: templates[at], has_passes, digit_sum: at * stock.size / templates.size }
   })
 }
 
 // Returns none once every code has had its turn.
-pub fn Fillings.at(self, turn: Size, stock: [Color]) -> Code? {
-  fill(@template, @first_pass, turn, stock)
-}
-
-// In the first pass, the digits of the slots that are still open add up to `sum`.
-fn fill(template: Template, sum: Int?, turn: Size, stock: [Color]) -> Code? {
-  if template.open == 0 {
-    return if turn == 0 { template.fixed } else { none }
+pub inline fn Fillings.at(self, turn: Size, stock: [Color]) -> Code? {
+  var rest = self, digits = turn
+  while rest.template.open != 0 {
+    if stock.is_empty() { return none }
+    digit = wrapped(digits % stock.size - rest.shift(stock.size), stock.size)
+    rest = rest.with_digit(digit, stock)
+    digits /= stock.size
   }
 
-  if stock.is_empty() { return none }
-
-  digit = (turn + shift_for(template, sum, stock.size)) % stock.size
-  rest = template.with_color(first_open_slot(template), stock[digit])
-  fill(rest, sum.map(total => total - digit), turn / stock.size, stock)
+  if digits == 0 { rest.template.fixed } else { none }
 }
 
-inline fn first_open_slot(template: Template) -> Slot { template.open.leading_zeros() / 8 }
+// Fills the first open slot.
+inline fn Fillings.with_digit(self, digit: Int, stock: [Color]) -> Fillings {
+  Fillings {
+    ..self,
+    template: @template.with_color(@template.open.leading_zeros() / 8, stock[digit]),
+    digit_sum: wrapped(@digit_sum + digit - stock.size, stock.size),
+  }
+}
 
-fn shift_for(template: Template, sum: Int?, color_count: Size) -> Int {
-  if template.open_count() == 1 and sum is some(total) { return total.floor_mod(color_count) }
+inline fn Fillings.shift(self, color_count: Size) -> Int {
+  if @has_passes and @template.open_count() == 1 { return @digit_sum }
 
-  mixed = template.fixed *% golden_fraction
+  mixed = @template.fixed *% golden_fraction
   Int(((mixed ^ (mixed >> 32)) *% golden_fraction).mul_high(u64(color_count)))
 }
+
+// This is `floor_mod` without the division, for a number from -base up to base.
+inline fn wrapped(number: Int, base: Size) -> Int { number + Int(number < 0) * base }

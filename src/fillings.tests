@@ -5,7 +5,12 @@ test "each way to fill a template has one turn, and then there are no more" {
     (Template { fixed: 0x0100_0000_0000_0000, open: 0x00ff_0000_0000_0000 }, 1),
     (Template { fixed: 0x0001_0000_0002_0300, open: 0xff00_ff00_ff00_00ff }, 4),
   )
-  fillings = Fillings { template, first_pass: each(some(0), some(5), none) }
+  fillings = Fillings {
+    template,
+    has_passes: each(true, false),
+    digit_sum: each(0, stock.size / 2),
+  }
+
   count = stock.size.pow(open_count)
   var seen = Set<Code>()
   for turn in 0..count {

@@ -72,7 +72,8 @@ fn pick_for_scheme(plan: Plan, in_use: [Code], wanted: Size) -> List<Code> {
     for source in sources {
       if picks.codes.size == wanted { return picks.codes }
       if source.at(turn, plan.stock) is some(candidate) {
-        if not plan.scheme.repeats_once_color(candidate) { picks.add_if_free(candidate) }
+        if plan.scheme.repeats_once_color(candidate) or picks.has_taken_loss(candidate) { continue }
+        picks.add_if_free(candidate)
       } else {
         has_one_run_out = true
       }

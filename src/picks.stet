@@ -34,7 +34,17 @@ pub fn Picks.new(confusions: Confusions, in_use: [Code]) -> Picks {
   Picks { confusions, in_use: proof_only(in_use), taken, forms }
 }
 
-pub fn Picks.add_if_free(edit self, candidate: Code) {
+// Once the forms are crowded, this rules out nearly every code, in one or two lookups.
+pub inline fn Picks.has_taken_loss(self, candidate: Code) -> Bool {
+  for slot in 0..code.slot_count {
+    if code.color_at(candidate, slot) == code.no_band { continue }
+    if @taken.has(code.without_band(candidate, slot)) { return true }
+  }
+
+  false
+}
+
+pub inline fn Picks.add_if_free(edit self, candidate: Code) {
   claim @codes == old @codes or @codes == old @codes + [candidate]
 
   @confusions.list_forms(candidate, edit @forms)
