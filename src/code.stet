@@ -82,7 +82,20 @@ pub inline fn empty_slots(code: Code) -> u64 {
 }
 
 // The number of bands of this color, over both legs.
+pub spec fn bands_of(code: Code, color: Color) -> Int {
+  Int(color_at(code, 0) == color)
+    + Int(color_at(code, 1) == color)
+    + Int(color_at(code, 2) == color)
+    + Int(color_at(code, 3) == color)
+    + Int(color_at(code, 4) == color)
+    + Int(color_at(code, 5) == color)
+    + Int(color_at(code, 6) == color)
+    + Int(color_at(code, 7) == color)
+}
+
 pub inline fn count_of(code: Code, color: Color) -> Int {
+  claim result == bands_of(code, color) by bits
+
   empty_slots(code ^ (u64(color) * 0x0101_0101_0101_0101)).count_ones() / 8
 }
 

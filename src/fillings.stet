@@ -6,6 +6,8 @@
 // The last digit is shifted by the others' sum instead. That makes passes, as in candidates.stet,
 // and each template begins with a different one, so that they don't compete for the same forms. In
 // trials with 5 to 14 colors, 5 to 10% more codes fitted than with no passes.
+part proofs/fillings
+
 import ./candidates { golden_fraction }
 import ./code { Code, Color }
 import ./templates { Template }
@@ -14,6 +16,9 @@ import ./templates { Template }
 pub data Fillings { template: Template, has_passes: Bool, digit_sum: Int }
 
 pub fn list(templates: [Template], stock: [Color], once: [Color]) -> List<Fillings> {
+  claim result.size == templates.size
+  claim every at, source in result { source.template == templates[at] and source.is_valid(stock) }
+
   // If no color can be repeated, a pass's sum may leave the same one out of all its codes.
   has_passes = stock.any(color => not once.has(color))
   List.filled_by(templates.size, at => {
@@ -23,10 +28,36 @@ pub fn list(templates: [Template], stock: [Color], once: [Color]) -> List<Fillin
 
 // Returns none once every code has had its turn.
 pub inline fn Fillings.at(self, turn: Size, stock: [Color]) -> Code? {
+  proved require @is_valid(stock)
+  claim if result is some(filled) { @template.gives(filled, stock) }
+
+  // Every code comes up at its turn, and before the turns run out.
+  claim every worn: Code {
+    if @template.gives(worn, stock) {
+      (if turn == @turn_of(worn, stock) { result == worn })
+        and (if turn <= @turn_of(worn, stock) { result is not none })
+    }
+  }
+
   var rest = self, digits = turn
   while rest.template.open != 0 {
+    invariant rest.is_valid(stock)
+    invariant every worn: Code {
+      if rest.template.gives(worn, stock) { @template.gives(worn, stock) }
+    }
+
+    invariant every worn: Code {
+      if @template.gives(worn, stock) and turn == @turn_of(worn, stock) {
+        rest.template.gives(worn, stock) and digits == rest.turn_of(worn, stock)
+      }
+    }
+
+    invariant (turn < turn_count(@template.open, stock.size))
+      == (digits < turn_count(rest.template.open, stock.size))
+
     if stock.is_empty() { return none }
     digit = wrapped(digits % stock.size - rest.shift(stock.size), stock.size)
+    proof one_digit(rest, digits, digit, stock)
     rest = rest.with_digit(digit, stock)
     digits /= stock.size
   }
@@ -36,14 +67,21 @@ pub inline fn Fillings.at(self, turn: Size, stock: [Color]) -> Code? {
 
 // Fills the first open slot.
 inline fn Fillings.with_digit(self, digit: Int, stock: [Color]) -> Fillings {
+  proved require @is_valid(stock) and @template.open != 0 and 0 <= digit < stock.size
+  claim never panics
+
   Fillings {
     ..self,
-    template: @template.with_color(@template.open.leading_zeros() / 8, stock[digit]),
+    template: @template.with_color(first_slot(@template.open), stock[digit]),
     digit_sum: wrapped(@digit_sum + digit - stock.size, stock.size),
   }
 }
 
+inline fn first_slot(open: u64) -> Int { open.leading_zeros() / 8 }
+
 inline fn Fillings.shift(self, color_count: Size) -> Int {
+  claim if 0 <= @digit_sum < color_count { 0 <= result < color_count }
+
   if @has_passes and @template.open_count() == 1 { return @digit_sum }
 
   mixed = @template.fixed *% golden_fraction

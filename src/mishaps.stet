@@ -102,6 +102,10 @@ pub spec fn Confusions.are_distinguishable(self, a: Code, b: Code) -> Bool {
   every seen: Code { not (@is_form(seen, a) and @is_form(seen, b)) }
 }
 
+pub spec fn Confusions.clashes(self, candidate: Code, codes: [Code]) -> Bool {
+  any worn in codes { not @are_distinguishable(candidate, worn) }
+}
+
 // No new code can be mistaken for one that's in use, or for another new one.
 pub spec fn Confusions.are_apart(self, new_codes: [Code], in_use: [Code]) -> Bool {
   (every picked in new_codes {

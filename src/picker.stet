@@ -1,10 +1,12 @@
 // Picks new codes whose forms overlap with no other bird's.
+part proofs/picker
+
 import ./candidates { Candidates }
 import ./code { Code }
-import ./fillings
+import ./fillings { Fillings }
 import ./form_grid
 import ./picks { Picks }
-import ./plan { Plan, keeps_to }
+import ./plan as plans { Plan, keeps_to }
 import ./sieve
 import ./templates
 
@@ -36,7 +38,19 @@ pub fn pick(plan: Plan, in_use: [Code], wanted: Size) -> List<Code> {
   }
 
   claim result.size <= wanted
+
+  // It only falls short of a scheme's codes if there's no room for another.
+  claim if result.size < wanted and not plan.scheme.is_empty() {
+    leave_no_room(plan, in_use, result)
+  }
+
   tested claim if plan.scheme.is_empty() { result == pick_one_by_one(plan, in_use, wanted) }
+
+  prove every worn: Code {
+    if plan.scheme.is_empty() and keeps_to(worn, plan.stock, plan.layout) { plan.allows(worn) }
+  } by {
+    plans.without_scheme(plan, worn)
+  }
 
   if not plan.scheme.is_empty() {
     pick_for_scheme(plan, in_use, wanted)
@@ -45,6 +59,15 @@ pub fn pick(plan: Plan, in_use: [Code], wanted: Size) -> List<Code> {
     sieve.pick(plan, in_use, wanted)
   } else {
     pick_one_by_one(plan, in_use, wanted)
+  }
+}
+
+// Every code that the plan allows could be mistaken for one of these.
+pub spec fn leave_no_room(plan: Plan, in_use: [Code], picked: [Code]) -> Bool {
+  every worn: Code {
+    if plan.allows(worn) {
+      plan.confusions.clashes(worn, in_use) or plan.confusions.clashes(worn, picked)
+    }
   }
 }
 
@@ -64,25 +87,37 @@ pub fn pick_one_by_one(plan: Plan, in_use: [Code], wanted: Size) -> List<Code> {
 
 // The templates each offer a candidate in turn, so that none of them crowds the others out.
 fn pick_for_scheme(plan: Plan, in_use: [Code], wanted: Size) -> List<Code> {
+  claim plan.confusions.are_apart(result, in_use) and result.size <= wanted
+  claim every picked in result { plan.allows(picked) }
+  claim result.size == wanted or leave_no_room(plan, in_use, result)
+
   var picks = Picks.new(plan.confusions, in_use), turn: Size = 0
-  var sources =
-    fillings.list(templates.list(plan.scheme, plan.layout), plan.stock, plan.scheme.once)
+  var sources = fillings.list(
+    templates.list(plan.scheme, proof_only(plan.stock), plan.layout),
+    plan.stock,
+    plan.scheme.once,
+  )
+  var unspent = List<Fillings>()
   while not sources.is_empty() {
-    var has_one_run_out = false
-    for source in sources {
+    invariant picks.codes.size <= wanted and every picked in picks.codes { plan.allows(picked) }
+    invariant every source in sources { suits(source, plan) }
+    invariant leaves_none_out(plan, picks, sources, turn)
+
+    unspent.clear()
+    for done, source in sources {
+      invariant picks.codes.size <= wanted and every picked in picks.codes { plan.allows(picked) }
+      invariant every kept in unspent { suits(kept, plan) }
+      invariant leaves_none_out(plan, picks, sources, turn)
+      invariant every i in 0..done { has_had_turn(plan, picks, sources[i], turn, unspent) }
+
       if picks.codes.size == wanted { return picks.codes }
-      if source.at(turn, plan.stock) is some(candidate) {
-        if plan.scheme.repeats_once_color(candidate) or picks.has_taken_loss(candidate) { continue }
-        picks.add_if_free(candidate)
-      } else {
-        has_one_run_out = true
-      }
+      candidate = source.at(turn, plan.stock) else continue
+      unspent.push(source)
+      if plan.scheme.repeats_once_color(candidate) or picks.has_taken_loss(candidate) { continue }
+      picks.add_if_free(candidate)
     }
 
-    if has_one_run_out {
-      sources.retain(source => source.at(turn, plan.stock) is not none)
-    }
-
+    swap(edit sources, edit unspent)
     turn += 1
   }
 

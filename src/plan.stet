@@ -14,8 +14,20 @@ pub spec fn Layout.has_band(self, slot: Slot) -> Bool {
   if slot < leg_slots { slot < @left } else { slot - leg_slots < @right }
 }
 
+pub spec fn Layout.fits(self, worn: Code) -> Bool {
+  every slot in 0..8 {
+    (code.color_at(worn, slot) != code.no_band) == @has_band(slot)
+  }
+}
+
 // Returns 0xff in each slot that has a band, and 0 in the others.
-pub fn Layout.banded_slots(self) -> u64 { code.join(top_slots(@left), top_slots(@right)) }
+pub fn Layout.banded_slots(self) -> u64 {
+  claim every slot in 0..8 {
+    code.color_at(result, slot) == if @has_band(slot) { 0xff } else { 0 }
+  } by bits
+
+  code.join(top_slots(@left), top_slots(@right))
+}
 
 fn top_slots(count: BandCount) -> u32 { ~u32(u64(0xffff_ffff) >> (8 * count)) }
 
@@ -27,6 +39,7 @@ pub type Plan {
   pub readonly confusions: Confusions,
 }
   claim has_only_named_colors(@palette, @stock, @confusions)
+  claim @scheme.is_valid(@stock) and @scheme.is_within(@palette.size())
 
 spec fn has_only_named_colors(colors: Palette, stock: [Color], confusions: Confusions) -> Bool {
   confusions.are_within(colors.size()) and every color in stock { color <= colors.size() }
@@ -47,8 +60,35 @@ pub proof fn new_code_can_be_written(plan: Plan, picked: Code) {
   require plan.allows(picked)
   claim plan.palette.words().can_write(picked)
 
+  prove every pattern in plan.scheme.patterns {
+    if pattern.fits(picked) {
+      every slot in 0..8 {
+        code.color_at(pattern.colors, slot) == code.no_band
+          or code.color_at(picked, slot) <= plan.palette.size()
+      }
+    }
+  } by {
+    named_colors_are_within(pattern, picked, plan.palette.size())
+  }
+
+  prove every slot in 0..8 { code.color_at(picked, slot) <= plan.palette.size() }
+
+  code.colors_by_leg(picked)
   code.what_count_says(code.left_leg(picked))
   code.what_count_says(code.right_leg(picked))
+}
+
+proof fn named_colors_are_within(pattern: Pattern, worn: Code, count: Size) {
+  require pattern.is_valid(count), pattern.fits(worn)
+  claim every slot in 0..8 {
+    code.color_at(pattern.colors, slot) == code.no_band or code.color_at(worn, slot) <= count
+  } by bits
+}
+
+pub proof fn without_scheme(plan: Plan, worn: Code) {
+  claim if plan.scheme.is_empty() { plan.allows(worn) == keeps_to(worn, plan.stock, plan.layout) }
+
+  code.colors_by_leg(worn)
 }
 
 // The code has only stocked colors, and the layout's number of bands on each leg.
@@ -61,6 +101,9 @@ pub fn parse(file: [u8]) -> Plan {
   var colors = Palette.new(), stock = List<Color>(), confusions = Confusions.new()
   var bands: Layout? = none, rules = Scheme {}, pattern_lines = List<PatternLine>()
   lines.each_numbered_line(file, (line_number, words) => {
+    invariant has_only_named_colors(colors, stock, confusions)
+    invariant rules.is_valid(stock) and rules.is_within(colors.size())
+
     rest = words[1..]
     match words[0] {
       "stock" => for name in rest {

@@ -240,6 +240,16 @@ pub fn issue(plan: Plan, file: [u8], count: Size, prefix: Prefix) -> Issued {
       and plan.confusions.are_apart(result.new_codes, result.old_codes)
   }
 
+  // Under a scheme, it's only short of codes if no more would fit beside the register's and those
+  // that were picked.
+  claim if fails TooFewCodes and not plan.scheme.is_empty() {
+    any picker.pick(_, worn, _) returned picked {
+      plan.palette.words().spell_all(worn, codes_in_file(file))
+        and picked.size < count
+        and picker.leave_no_room(plan, worn, picked)
+    }
+  }
+
   colors = Speller.new(plan.palette)
   (in_use, numbered) = read_in_use(file, plan.palette, colors, prefix)
   codes = picker.pick(plan, in_use, count)

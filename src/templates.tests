@@ -9,7 +9,7 @@ test "the templates give just the codes that the scheme allows" (_seed: u8) {
   parsed = plans.parse(rules.plan_text([]))
   var found = Set<Code>()
   for source in fillings.list(
-    list(parsed.scheme, parsed.layout),
+    list(parsed.scheme, proof_only(parsed.stock), parsed.layout),
     parsed.stock,
     parsed.scheme.once,
   ) {

@@ -41,3 +41,10 @@ pub proof fn slots_by_leg(worn: Code, at: Height, color: Color) {
   claim with_color(worn, at + 4, color)
     == join(left_leg(worn), leg_with_color(right_leg(worn), at, color)) by bits
 }
+
+pub proof fn colors_by_leg(worn: Code) {
+  claim every at in 0..4 {
+    band_at(left_leg(worn), at) == color_at(worn, at)
+      and band_at(right_leg(worn), at) == color_at(worn, at + 4)
+  } by bits
+}
