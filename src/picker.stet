@@ -99,14 +99,12 @@ fn pick_for_scheme(plan: Plan, in_use: [Code], wanted: Size) -> List<Code> {
   )
   var unspent = List<Fillings>()
   while not sources.is_empty() {
-    invariant picks.codes.size <= wanted and every picked in picks.codes { plan.allows(picked) }
     invariant every source in sources { suits(source, plan) }
     invariant leaves_none_out(plan, picks, sources, turn)
 
     unspent.clear()
     for done, source in sources {
       invariant picks.codes.size <= wanted and every picked in picks.codes { plan.allows(picked) }
-      invariant every kept in unspent { suits(kept, plan) }
       invariant leaves_none_out(plan, picks, sources, turn)
       invariant every i in 0..done { has_had_turn(plan, picks, sources[i], turn, unspent) }
 

@@ -39,9 +39,6 @@ pub fn Picks.new(confusions: Confusions, in_use: [Code]) -> Picks {
   var taken = CodeSet.new(), forms = List<Code>()
   for at, worn in in_use {
     invariant every i in 0..at { holds_forms(taken, confusions, in_use[i]) }
-    invariant every form: Code {
-      if taken.has(form) { is_form_of_any(form, in_use, confusions) }
-    }
 
     confusions.list_forms(worn, edit forms)
     taken.add_all(forms)

@@ -40,13 +40,8 @@ pub fn list(scheme: Scheme, stock: ProofOnly<List<Color>>, layout: Layout) -> Li
     }
   }
 
-  prove every worn: Code {
-    scheme.allows(worn, stock, layout) == (scheme.keeps_once(worn) and give(listed, worn, stock))
-  }
-
   templates.sort_by(template => template.fixed)
   templates.dedup()
-  prove every template: Template { templates.has(template) == listed.has(template) }
   prove every worn: Code { give(templates, worn, stock) == give(listed, worn, stock) }
   templates
 }

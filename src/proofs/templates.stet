@@ -46,8 +46,8 @@ proof fn one_ring_is_placed(
   require template.with_color(slot, metal).gives(worn, stock)
   claim template.gives_with_metal(worn, stock, metal)
 
-  prove every at in 0..8 { (color_at(worn, at) == metal) == (at == slot) } by { cases at }
-  prove bands_of(worn, metal) == 1 by { cases slot }
+  prove every at in 0..8 { (color_at(worn, at) == metal) == (at == slot) }
+  prove bands_of(worn, metal) == 1
 }
 
 proof fn ring_has_a_place(template: Template, worn: Code, stock: [Color], metal: Color) {
@@ -56,13 +56,11 @@ proof fn ring_has_a_place(template: Template, worn: Code, stock: [Color], metal:
     template.is_open(slot) and template.with_color(slot, metal).gives(worn, stock)
   }
 
-  prove any slot in 0..8 { color_at(worn, slot) == metal }
   prove every slot in 0..8 {
     if color_at(worn, slot) == metal {
       template.is_open(slot) and template.with_color(slot, metal).gives(worn, stock)
     }
   } by {
-    prove color_at(template.fixed, slot) != metal by { cases slot }
-    prove every at in 0..8 { at == slot or color_at(worn, at) != metal } by { cases slot }
+    prove color_at(template.fixed, slot) != metal
   }
 }
