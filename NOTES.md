@@ -29,6 +29,7 @@ And also:
 - Swapped legs count as the bird's one mishap, so a sighting that's swapped and also misread may not list the bird. `?` and `*` don't count as mishaps.
 - Confusions and fading don't chain: listing R with O, and O with Y, doesn't confuse R with Y, or let it fade to Y.
 - Color names are case-sensitive, so `b` and `B` can be two blues. A color can't be named `none`, or have `,`, `/`, `?` or `*` in its name. A stocked one or the metal can't have `#` either, since that's likely to be a comment without its space.
+- `once B G` limits each color by itself, so a code may have one B and one G.
 - Patterns are judged once the whole plan has been read, so any other mistake in it is reported before a pattern that allows no code.
 - A plan with no pattern is never bad input for allowing no code. `issue` finds room for 0, as it does with no stock.
 - Reordering or repeating `pattern` and `once` lines doesn't change the codes, and nor does asking for them in smaller batches.

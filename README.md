@@ -34,7 +34,7 @@ new-2 G,R/B,R
 
 `confuse` is the observer's slip, which a closer look corrects. `fade` means that the band itself may have changed, so up close it may show either color. Two bands that fade are two mishaps, even if they're of one color, so `G,G/B,B` isn't found from the sighting `G,G/W,W`.
 
-In both files, a `#` that stands by itself as a word starts a comment. List a color before you use it in `confuse` or `fade`. A code is packed into 64 bits, which allows 255 colors and 4 bands on each leg.
+In both files, a `#` that stands by itself as a word starts a comment. List a color before you use it on another line. A code is packed into 64 bits, which allows 255 colors and 4 bands on each leg.
 
 ## Issuing codes
 `bandcodes issue PLAN REGISTER COUNT [--prefix TEXT]` adds COUNT lines to the register, and then prints them. Start a new study with an empty file. Rename the new birds as you band them, and keep dead birds' lines, so that their codes stay reserved. A line that's commented out reserves nothing.
@@ -44,6 +44,41 @@ Several people can issue codes at once, but only runs of `issue` take turns, and
 If there isn't room for them all, it issues none, and says how many it found. There's no limit on COUNT, and refusing a huge one can take minutes, while other runs wait. It takes each code that fits, in a fixed order that spreads the colors, so a cleverer choice might have fitted more. Ten colors give about 450 codes with two bands on each leg, and about 26,000 with three.
 
 A new code is safe against the plan and the register as they are when it's issued. Older codes may be confusable with each other, and a confusion that you list later may make others so. `resolve` reports all of those birds.
+
+## Banding schemes
+Three optional lines limit which codes are issued, in any mix.
+
+| Line | Every new code |
+|-|-|
+| `metal M` | has exactly one of this ring among its `bands`. The line lists the color, so don't also put it in `stock` or `other` |
+| `pattern Y,?/*,M` | fits this as banded, or fits another `pattern` line. It's written like a sighting, but `?` and `*` stand only for stocked colors and the metal |
+| `once B G` | has at most one band of each of these colors, over both legs, counting those that a pattern names |
+
+Make the year colors `other` colors, so that they're issued only where the pattern names them. Then change the pattern each year, and keep the register:
+
+```console
+$ cat plan.txt
+stock R O G B W
+other Y P        # yellow for 2027, and pink for 2028
+metal M
+bands 3 2
+confuse R O
+fade B W
+once B           # two blue bands would fade together
+pattern Y,*/?,M  # the year at the top left, and the ring at the bottom right
+$ touch scheme-birds.txt
+$ bandcodes issue plan.txt scheme-birds.txt 3 --prefix 2027-
+2027-1 Y,R,O/W,M
+2027-2 Y,G,W/W,M
+2027-3 Y,B,O/O,M
+$ sed -i 's/^pattern Y/pattern P/' plan.txt
+$ bandcodes issue plan.txt scheme-birds.txt 3 --prefix 2028-
+2028-1 P,W,W/G,M
+2028-2 P,O,O/B,M
+2028-3 P,W,R/O,M
+```
+
+The ring and the year band have mishaps like any other, so no new code differs from an older one by its year alone. The register may hold codes of any scheme, and `resolve` answers as if the metal were an `other` color. Both commands refuse a plan with a pattern that allows no code, such as one with no place for the ring, and give its line.
 
 ## Resolving sightings
 `bandcodes resolve PLAN REGISTER [SIGHTING...]` reads a sighting from each line of standard input if it's given none. Quote `?` and `*` in a shell.
@@ -61,7 +96,7 @@ Bands are counted from the top, among those that the bird still wears. The band 
 The exit code is 1 if there are too few codes or a sighting fits no bird, 2 for bad input, and 3 if `issue` couldn't update the register or print the codes. If `resolve` can't write its output, it's 101, or 141 for a closed pipe.
 
 ## Speed
-These times are for a large scheme on four cores: 14 colors, three bands on each leg, four confusions and 5,000 older birds.
+These times are for a large study on four cores: 14 colors, three bands on each leg, four confusions and 5,000 older birds.
 
 | Job | Time | Memory |
 |-|-|-|
@@ -73,15 +108,18 @@ These times are for a large scheme on four cores: 14 colors, three bands on each
 
 To repeat them, run `python3 bench/make_load.py PROGRAM FOLDER` and then `bench/time.sh PROGRAM FOLDER`. A tiny study takes 2 or 3 ms. `STET_CORES=1` keeps it to one core, where the million sightings take 0.4 s and 11 MB. Allowing for faded bands in the checks adds about a tenth to the times for the million.
 
-A *sieve* picks the codes if the stock has at most 57 colors, or 39 with three bands on a leg, or 15 with four. It runs out of ten colors with four bands on each leg in under a second. With a larger stock, or when only a few of a plan's codes are in use or wanted, the codes are tried one by one instead, at 1 to 3 million a second. Running out of codes can then take minutes or longer.
+With no `metal`, `pattern` or `once` line, a *sieve* picks the codes if the stock has at most 57 colors, or 39 with three bands on a leg, or 15 with four. It runs out of ten colors with four bands on each leg in under a second. With a larger stock, or when only a few of a plan's codes are in use or wanted, the codes are tried one by one instead, at 1 to 3 million a second. Running out of codes can then take minutes or longer.
+
+With any of those lines, codes are tried one by one, but only the places that the scheme leaves open are varied. Running out takes about 0.4 s for 14 colors and metal at `bands 3 3`, and 10 ms for 20 colors at `bands 4 4` with three places open. A code is tried once for each way that it fits a pattern, so dozens of broad patterns that overlap can take the 0.4 s to about 2 s. Running out of ten colors and metal at `bands 4 4`, with no pattern, takes about 45 s.
 
 ## What's proved, and what's tested
-The proofs hold for every plan, register and sighting, on the fast code that the command runs. They start from the plan once it's been read. They're about the runs that succeed, so they don't rule out a wrong refusal or a crash.
+The proofs hold for every plan, register and sighting, on the fast code that the command runs. They start from the plan once it's been read. Apart from the one on too little room, they're about the runs that succeed, so they don't rule out a wrong refusal or a crash.
 
 **Proved of `issue`** (`register.issue`, `picker.pick` and src/main.stet)
 - Every line's code, which is its second word, counts as in use, however large the register is. One that can't be read is never passed over.
 - No new code can be confused with one of those, or with another new one, after at most one mishap to each bird. In particular, no code is picked twice or reissued. That's so whether or not the sieve picks them.
-- The new lines have as many codes as were asked for, each with only stocked colors and the plan's number of bands on each leg.
+- The new lines have as many codes as were asked for. Each keeps to the plan's `bands`, `metal`, `pattern` and `once` lines, and has only stocked colors and the metal, except where its pattern names a color.
+- With a `metal`, `pattern` or `once` line, it only finds too little room if every code that the scheme allows could be confused with one in the register, or with one that it had picked.
 - The new register begins with the old one, byte for byte, and ends with the new lines. A later run with the same colors finds the old codes in it, and then the new ones.
 - A written code reads back as the same code, and no two codes are written alike.
 - A run changes no file except by one update in `issue`, which saves that new register. `issue` writes nothing to standard output until that has succeeded.
@@ -101,8 +139,10 @@ These proofs stop at the lists. Turning those into text is only tested.
 
 **Only tested**, mostly against plain versions on generated studies:
 - That the plan's lines give the stock, the layout, the confusions and the fades that they say, and that a comment never changes those.
+- That the `metal`, `pattern` and `once` lines are read as they're written, that a pattern is refused just when it allows no code, and that they make no difference to reports.
+- How many codes fit, that the colors are spread, and that patterns share the room.
 - That good registers and sightings are accepted, and that other mistakes, such as a repeated name, are refused with the right line. That's tried in the first, middle and last parts of a large register.
-- That `issue` refuses only when no further code fits, that the sieve picks the same codes as trying them one by one, and the new birds' names.
+- That a plan with no scheme is refused only when no further code fits, that the sieve picks the same codes as trying them one by one, and the new birds' names.
 - The words of a report, including its names, mishaps and colors, that a check is given whenever one could help, that its band is the best one, and that it has its colors and birds in order, with none repeated.
 - That the command hands the right files and count to the proved code, prints what that returns, and answers each line of standard input once and in order.
 - That a crash, a failing disk or two runs at once can't lose a code or issue it twice. Those are simulated, and the built program is also tried with eight runs at once, and with 100,000 birds.

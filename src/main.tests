@@ -92,6 +92,17 @@ test "a year color is issued only where a pattern names it" with scenarios {
   })
 }
 
+test "the pattern can change from one year to the next, as in the README" with scenarios {
+  rules = "stock R O G B W\nother Y P\nmetal M\nbands 3 2\nconfuse R O\nfade B W\nonce B\n"
+  with_files(rules + "pattern Y,*/?,M\n", "", () => {
+    expect run_command("issue plan birds 3 --prefix 2027-")
+      == CommandResult { stdout: "2027-1 Y,R,O/W,M\n2027-2 Y,G,W/W,M\n2027-3 Y,B,O/O,M\n" }
+    write_file("plan", rules + "pattern P,*/?,M\n")
+    expect run_command("issue plan birds 3 --prefix 2028-")
+      == CommandResult { stdout: "2028-1 P,W,W/G,M\n2028-2 P,O,O/B,M\n2028-3 P,W,R/O,M\n" }
+  })
+}
+
 test "only the places that a pattern leaves open are searched" with scenarios {
   stock = "stock a b c d e f g h i j k l m n o p q r s t\n"
   with_files(stock + "metal M\nbands 4 4\npattern a,b,c,d/e,?,f,M\n", "", () => {
