@@ -5,24 +5,26 @@ There are none.
 
 ## Rules that must always hold
 1. A new code can't be mistaken for any other bird's, old or new, even after one mishap to each of the two birds.
-2. A code that's in the register is never changed, dropped or issued again, even if a run crashes or two people issue codes at once.
+2. A code that's in the register is never changed, dropped or issued again, even if a run crashes or two people issue codes or rename birds at once.
 3. A sighting is reported with every bird that it could be, after at most one mishap, and with no other bird.
 4. Every new code keeps to my `bands`, `metal`, `pattern` and `once` lines. Each of its bands is a stocked color, the metal, or the color that its pattern names there.
 5. I get all the codes that I asked for, or none. I'm refused only when no further code that the scheme allows would fit beside those that were picked.
 6. After at most one mishap, the bird that I really saw is listed under the color that I find on the band to check, even if that band has faded.
 7. No bird is listed under a color that it couldn't show there, given my sighting.
+8. A rename never leaves two birds with one name.
+9. A rename that's refused changes nothing.
 
 ## Other rules
 The owner has decided these:
 - Two bands that fade are two mishaps, even if they're of one color.
-- Only runs of `issue` take turns, so rule 2 doesn't cover other programs. There's no second record to guard against editors or hard links.
-- There's no limit on the count, though refusing a huge one can take minutes.
+- Only runs of `issue` and `rename` take turns, so rule 2 doesn't cover other programs. There's no second record to guard against editors or hard links.
+- There's no limit on the count, though refusing a huge one can take minutes. The README's times for running out of a scheme's codes are fine.
 - A lost band and swapped legs always count as mishaps. The plan only lists those of color.
 - When a band is lost, those that are left slide together, so `R,O` and `O,R` can both turn into `R`.
 - `issue` records the codes itself, before it prints them.
 - If a pair of colors is on both a `confuse` line and a `fade` line, the fading counts.
 - The scheme only limits new codes. The register may hold any, and `resolve` treats the metal as an `other` color.
-- A pattern that allows no code, given the whole plan but not the register, is bad input to both commands.
+- A pattern that allows no code, given the whole plan but not the register, is bad input to every command.
 - A plan with no `metal`, `pattern` or `once` line keeps the order of codes that it had before there were schemes.
 
 And also:
@@ -38,6 +40,9 @@ And also:
 - `#12` is a word and not a comment. Control characters other than tabs are refused, even in a comment. CR LF and a byte-order mark are accepted.
 - `issue` never creates the register, since a mistyped name would hand out every code again.
 - A new bird is named with the prefix and the lowest number that's free. The same files always give the same codes.
-- Codes that were saved but couldn't be printed stay in the register.
+- Codes or a new name that were saved but couldn't be printed stay in the register. That's exit code 3, and isn't a refusal.
+- A new name that wouldn't read back as it was typed is bad input, since it could drop a code or repeat a name (rules 2 and 8). That's one that's empty, is a lone `#`, isn't UTF-8, or has a space or a control character. So is one that would put a byte-order mark at the very start of the register.
+- `rename` reports a mistake in the plan first, then one in the register, then OLD, and then NEW. So it can't mend a register that already has two birds with one name.
+- OLD and NEW may start with a dash. Only `-h`, `--help` and `--` need a `--` before them.
 - Birds are reported in the register's order. One that fits as banded is shown without the mishaps that would also fit.
 - A check has its colors in the plan's order, after `none`, and names a bird once under each. Of two bands with the same worst case, it takes the one whose lists' sizes have the smaller sum of squares, and then the first, from the top of the left leg.
