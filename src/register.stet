@@ -395,3 +395,64 @@ fn lines_for(codes: [Code], colors: Speller, prefix: [u8], numbered: [Run]) -> L
 
   text
 }
+
+// `summary` is the bird's new name and its code, on a line such as `issue` prints.
+pub data Renamed { summary: List<u8>, new_file: List<u8> }
+
+// A name that can't be used, in a register that has no mistakes.
+pub data BadName { message: Text }
+
+// Replaces one bird's name, and keeps every other byte.
+pub fn rename(palette: Palette, file: [u8], old_name: Str, new_name: Str) -> Renamed {
+  check_line_by_line(file, palette)
+  text = lines.without_byte_order_mark(file)
+  bird = find_bird(text, palette, old_name)
+    else fail BadName { message: "there's no bird named '{old_name}'" }
+  start = file.size - text.size + bird.start
+  check_name(new_name, start)
+  if new_name != old_name and find_bird(text, palette, new_name) is not none {
+    fail BadName { message: "there's already a bird named '{new_name}'" }
+  }
+
+  Renamed {
+    summary: concat([new_name, " ", bird.written, "\n"]),
+    new_file: concat([file[..start], new_name, file[start + old_name.size..]]),
+  }
+}
+
+// Where a bird's name starts, and its code as it's written.
+data Found { start: Size, written: [u8] }
+
+fn find_bird(text: [u8], palette: Palette, name: [u8]) -> Found? {
+  var start: Size = 0
+  while start < text.size {
+    rest = text[start..]
+    line = rest[..rest.find_or_end('\n')]
+    if line.words().first() == name and read_any_line(line, palette) is some(entry) {
+      indent = line.size - line.trim_start().size
+      return Found { start: start + indent, written: entry.written }
+    }
+
+    start += min(line.size + 1, rest.size)
+  }
+
+  none
+}
+
+// Fails unless the name would read back as itself from this place in the file. One that didn't
+// could turn its line into a comment, and so free its code, or pass for another bird's name.
+fn check_name(name: Str, start: Size) {
+  reason = if name.is_empty() {
+    "it's empty"
+  } else if not is_unbroken(name) {
+    "it has a space or a control character, or isn't UTF-8"
+  } else if name == "#" {
+    "that starts a comment"
+  } else if start == 0 and name.starts_with("\u{feff}") {
+    "its byte-order mark would be skipped at the start of the register"
+  } else {
+    return
+  }
+
+  fail BadName { message: "can't name a bird '{name}', since {reason}" }
+}
