@@ -7,7 +7,7 @@ import ./batch { Answers, Desk }
 import ./lines { Invalid }
 import ./pieces { Cutter, Piece }
 import ./plan { Plan }
-import ./register { Prefix, TooFewCodes }
+import ./register { BadName, Prefix, TooFewCodes }
 import ./report { Resolver }
 import ./sheet { Sheet }
 import ./supplies { Supplies, max_output, output_target }
@@ -16,6 +16,8 @@ import ./supplies { Supplies, max_output, output_target }
 type Command =
   // add new codes to the register, and print them
   | issue(plan: cli.File, register: cli.File, count: Count, IssueOptions)
+  // give the bird named OLD the name NEW, and print that with its code
+  | rename(plan: cli.File, register: cli.File, old: cli.AnyText, new: cli.AnyText)
   // list the birds that fit each sighting, such as 'R,?/*', or each line of standard input
   | resolve(plan: cli.File, register: cli.File, sighting: List<Text>)
 
@@ -41,8 +43,8 @@ fn Exit.or_worse(self, other: Exit) -> Exit {
 
 data Failure { exit: Exit, message: Text }
 
-// The only way in which a file is ever changed is the one update in `issue`.
-claim never uses files except [files.read, issue]
+// The only way in which a file is ever changed is the one update in `issue` or in `rename`.
+claim never uses files except [files.read, issue, rename]
 
 fn main() -> u8 {
   claim io.update.calls.size <= 1
@@ -63,6 +65,10 @@ fn run(command: Command) -> Exit {
   match command {
     :issue(plan_file, register_file, count, options) => {
       issue(read_plan(plan_file.path()), register_file.path(), count, options.prefix)
+      :done
+    }
+    :rename(plan_file, register_file, old_name, new_name) => {
+      rename(read_plan(plan_file.path()), register_file.path(), old_name.text(), new_name.text())
       :done
     }
     :resolve(plan_file, register_file, sightings) => {
@@ -98,9 +104,7 @@ fn issue(study: Plan, path: Path, count: Count, prefix: Prefix) {
       }
     }
 
-    // If a mistyped name made a new register, every code would be issued a second time.
-    file = contents
-      else fail Invalid { message: "no such file. To start a register, make an empty one" }
+    file = contents else fail missing_register()
     issued = register.issue(study, file, count, prefix)
     new_lines = issued.new_lines
     issued.new_file
@@ -121,6 +125,51 @@ fn issue(study: Plan, path: Path, count: Count, prefix: Prefix) {
       message: "the new codes are at the end of the register, but couldn't be printed: {e.unquoted()}",
     }
   }
+}
+
+// This takes turns with other runs too, so it can't undo their work or miss a name that they gave.
+fn rename(study: Plan, path: Path, old_name: Str, new_name: Str) {
+  claim never uses files except [io.update]
+  claim io.update.calls.size <= 1
+  claim never uses Stdout except [io.write_stdout]
+  claim before io.write_stdout(_) { io.update returned _ }
+
+  var summary = List<u8>()
+  io.update(path, contents => {
+    // Nothing is saved but what `register.rename` made of this file and these names.
+    claim if succeeds {
+      any register.rename(_, given_file, given_old, given_new) returned made {
+        contents == given_file
+          and given_old == old_name
+          and given_new == new_name
+          and result == made.new_file
+          and summary == made.summary
+      }
+    }
+
+    file = contents else fail missing_register()
+    renamed = register.rename(study.palette, file, old_name, new_name)
+    summary = renamed.summary
+    renamed.new_file
+  }) catch e {
+    fail match e {
+      Invalid(problem) => invalid_file(path, problem)
+      BadName(problem) => Failure { exit: :bad_input, message: problem.message }
+      io.Error(problem) => Failure { exit: :write_failed, message: "{problem.unquoted()}" }
+    }
+  }
+
+  io.write_stdout(summary) catch e {
+    fail Failure {
+      exit: :write_failed,
+      message: "the new name is in the register, but couldn't be printed: {e.unquoted()}",
+    }
+  }
+}
+
+// If a mistyped name made a new register, every code would be issued a second time.
+fn missing_register() -> Invalid {
+  Invalid { message: "no such file. To start a register, make an empty one" }
 }
 
 // A bad sighting doesn't stop the rest. The worst outcome decides the exit code.
