@@ -47,11 +47,22 @@ test "$code" -eq 1
 grep -q 'found room for only' error
 cmp printed birds
 
-# A mistake far down the register stops both commands, though it's in a part that another core reads.
+# The first, a middle and the last bird are renamed, and a name at the far end counts as taken.
+cp birds renamed
+for number in 1 50000 100000; do
+  "$PROGRAM" rename plan renamed "new-$number" "TX/$number"
+done > output
+code=0
+"$PROGRAM" rename plan renamed new-2 TX/100000 2> error || code=$?
+test "$code" -eq 2
+sed -E 's:^new-(1|50000|100000) :TX/\1 :' birds | cmp renamed -
+grep '^TX/' renamed | cmp output -
+
+# A mistake far down the register stops every command, though it's in a part that another core reads.
 expect_refusal() {
   sed "15000$1" birds > spoiled
   cp spoiled before
-  for command in 'issue plan spoiled 1' 'resolve plan spoiled R/R'; do
+  for command in 'issue plan spoiled 1' 'rename plan spoiled new-1 A1' 'resolve plan spoiled R/R'; do
     code=0
     "$PROGRAM" $command > output 2> error || code=$?
     test "$code" -eq 2

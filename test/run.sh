@@ -16,6 +16,27 @@ test "$(cut -d ' ' -f 2 birds | sort -u | wc -l)" -eq 161
 sort ./*.out > printed
 tail -n +2 birds | sort | diff printed -
 
+# They each rename a bird at once, and all try to give another the same name. Just one of them can.
+cut -d ' ' -f 2 birds > codes
+for person in a b c d e f g h; do
+  "$PROGRAM" rename plan birds "${person}1" "ring/$person" > "$person.own" &
+  "$PROGRAM" rename plan birds "${person}2" '#12' > "$person.same" 2> "$person.error" &
+done
+wait
+
+cut -d ' ' -f 2 birds | cmp codes -
+test "$(grep -c '^ring/' birds)" -eq 8
+test "$(grep '^ring/' birds | sort)" = "$(sort ./*.own)"
+test "$(grep '^#12 ' birds)" = "$(cat ./*.same)"
+test "$(cat ./*.error | grep -c "already a bird named '#12'")" -eq 7
+
+# A name that isn't UTF-8 would leave a register that can't be read.
+cp birds before
+code=0
+"$PROGRAM" rename plan birds A17 "$(printf 'A\377')" 2> error || code=$?
+test "$code" -eq 2
+cmp before birds
+
 # Each sighting is answered before the next is typed.
 mkfifo typed answers
 timeout 60 "$PROGRAM" resolve plan birds < typed > answers &
