@@ -1,5 +1,5 @@
 // The register of codes in use: a text file with a line for each bird, such as `A17 R,O/G,B`.
-part proofs/register
+part proofs/register, proofs/names
 
 import masks
 import parallel
@@ -29,6 +29,24 @@ pub spec fn codes_in(text: [u8]) -> List<List<u8>> {
 spec fn code_on(line: [u8]) -> List<List<u8>> {
   words = line.word_list()
   if words.size >= 2 and words[0] != "#".bytes and words[1] != "#".bytes { [words[1]] } else { [] }
+}
+
+// The birds' names, which are the first words of the same lines.
+pub spec fn names_in_file(file: [u8]) -> List<List<u8>> { names_in(lines.unmarked(file)) }
+
+pub spec fn names_in(text: [u8]) -> List<List<u8>> {
+  opaque
+  text.parts('\n').flat_map(line => name_on(line))
+}
+
+spec fn name_on(line: [u8]) -> List<List<u8>> {
+  if code_on(line).size == 0 { [] } else { [line.word_list()[0]] }
+}
+
+pub spec fn are_distinct(names: [[u8]]) -> Bool {
+  every at, name in names {
+    every earlier in 0..at { names[earlier] != name }
+  }
 }
 
 // Cuts the file into parts that are whole lines.
@@ -139,10 +157,7 @@ fn read_any_line(line: [u8], palette: Palette) -> Entry? {
     }
   }
 
-  bare = line.strip_suffix("\r") else line
-  prove bare.word_list() == line.word_list() by { lines.space_after(bare, '\r') }
-
-  words = lines.words_of(bare)
+  words = words_on(line)
   if words.is_empty() { return none }
   (name, written) = name_and_code(words)
   Entry { name, written, worn: palette.parse_code(written) }
@@ -168,15 +183,45 @@ pub fn check(file: [u8], palette: Palette, take hashes_by_part: List<List<u64>?>
 }
 
 fn check_line_by_line(file: [u8], palette: Palette) {
-  var names = Set<Text>()
-  lines.each_line(file, words => {
-    (name, written) = name_and_code(words)
-    if not names.add(name) {
-      fail Invalid { message: "there's already a bird named '{name}'" }
-    }
+  claim if succeeds { are_distinct(names_in_file(file)) }
 
-    _ = palette.parse_code(written)
-  })
+  var names = Set<List<u8>>(), line_number = 0
+  spec var seen = List<List<u8>>()
+  for line in lines.without_byte_order_mark(file).split('\n') {
+    invariant seen + _rest.remaining().flat_map(later => name_on(later)) == names_in_file(file)
+    invariant are_distinct(seen) and every name in seen { names.has(name) }
+
+    line_number += 1
+    check_line(line, palette, edit names) catch e { fail e.on_line(line_number) }
+    spec seen = seen + name_on(line)
+  }
+}
+
+fn check_line(line: [u8], palette: Palette, edit names: Set<List<u8>>) {
+  claim every name in old names { names.has(name) }
+  claim if succeeds {
+    every name in name_on(line) { names.has(name) and not (old names).has(name) }
+  }
+
+  words = words_on(line)
+  if words.is_empty() { return }
+  (name, written) = name_and_code(words)
+  if not names.add(name.bytes) {
+    fail Invalid { message: "there's already a bird named '{name}'" }
+  }
+
+  _ = palette.parse_code(written)
+}
+
+fn words_on(line: [u8]) -> List<Str> {
+  claim if succeeds {
+    lines.is_before_comment(result.map(word => word.bytes), line.word_list())
+  }
+
+  bare = line.strip_suffix("\r") else line
+  prove bare.word_list() == line.word_list() by { lines.space_after(bare, '\r') }
+
+  lines.words_of(bare)
 }
 
 fn name_and_code(words: [Str]) -> (Str, Str) {
@@ -404,14 +449,53 @@ pub data BadName { message: Text }
 
 // Replaces one bird's name, and keeps every other byte.
 pub fn rename(palette: Palette, file: [u8], old_name: Str, new_name: Str) -> Renamed {
+  // The next run finds no two birds with one name, and the same codes in the same order.
+  claim if succeeds { are_distinct(names_in_file(result.new_file)) }
+  claim if succeeds { codes_in_file(result.new_file) == codes_in_file(file) }
+
+  // It finds the new name in place of the old one, and the summary has that bird's code.
+  claim if succeeds {
+    spec (names, codes) = (names_in_file(file), codes_in_file(file))
+    any at in 0..min(names.size, codes.size) {
+      names[at] == old_name.bytes
+        and names_in_file(result.new_file) == names[..at] + [new_name.bytes] + names[at + 1..]
+        and result.summary == new_name.bytes + [' '] + codes[at] + ['\n']
+    }
+  }
+
+  // All that's before and after the name is kept, byte for byte.
+  claim if succeeds {
+    any at in 0..=file.size - old_name.size {
+      file[at..at + old_name.size] == old_name.bytes
+        and result.new_file == file[..at] + new_name.bytes + file[at + old_name.size..]
+    }
+  }
+
+  // A name is only refused for one of these reasons.
+  claim if fails BadName(_) {
+    not names_in_file(file).has(old_name.bytes)
+      or new_name != old_name and names_in_file(file).has(new_name.bytes)
+      or not is_name(new_name)
+      or new_name.chars.any(char => char.is_unsafe_to_print())
+      or new_name.starts_with("\u{feff}")
+  }
+
   check_line_by_line(file, palette)
   text = lines.without_byte_order_mark(file)
   bird = find_bird(text, palette, old_name)
     else fail BadName { message: "there's no bird named '{old_name}'" }
-  start = file.size - text.size + bird.start
+  indent = bird.line.size - bird.line.trim_start().size
+  start = file.size - text.size + bird.line_start + indent
   check_name(new_name, start)
   if new_name != old_name and find_bird(text, palette, new_name) is not none {
     fail BadName { message: "there's already a bird named '{new_name}'" }
+  }
+
+  prove indent == bird.line.word_start(0)
+  proof {
+    text_renamed(text, bird.line_start, bird.line, old_name, new_name)
+    mark_is_kept(file, bird.line_start + indent, old_name.size, new_name)
+    stays_distinct(names_in(text), names_in(text[..bird.line_start]).size, new_name)
   }
 
   Renamed {
@@ -420,28 +504,43 @@ pub fn rename(palette: Palette, file: [u8], old_name: Str, new_name: Str) -> Ren
   }
 }
 
-// Where a bird's name starts, and its code as it's written.
-data Found { start: Size, written: [u8] }
+// A bird's line, and its code as it's written there.
+data Found { line_start: Size, line: [u8], written: [u8] }
 
 fn find_bird(text: [u8], palette: Palette, name: [u8]) -> Found? {
-  var start: Size = 0
-  while start < text.size {
-    rest = text[start..]
-    line = rest[..rest.find_or_end('\n')]
-    if line.words().first() == name and read_any_line(line, palette) is some(entry) {
-      indent = line.size - line.trim_start().size
-      return Found { start: start + indent, written: entry.written }
-    }
-
-    start += min(line.size + 1, rest.size)
+  claim if succeeds { (result is not none) == names_in(text).has(name) }
+  claim if succeeds and result is some(bird) {
+    is_line_at(text, bird.line_start, bird.line)
+      and name_on(bird.line) == [name]
+      and code_on(bird.line) == [bird.written]
   }
 
+  var line_start: Size = 0
+  while line_start < text.size {
+    invariant line_start == text.size or line_start < text.size and is_ended(text[..line_start])
+    invariant names_in(text).has(name) == names_in(text[line_start..]).has(name)
+
+    rest = text[line_start..]
+    line = rest[..rest.find_or_end('\n')]
+    proof first_name(rest, line.size)
+    if line.words().first() == name and read_any_line(line, palette) is some(entry) {
+      return Found { line_start, line, written: entry.written }
+    }
+
+    line_start += min(line.size + 1, rest.size)
+  }
+
+  proof nothing_has_no_names()
   none
 }
 
 // Fails unless the name would read back as itself from this place in the file. One that didn't
 // could turn its line into a comment, and so free its code, or pass for another bird's name.
 fn check_name(name: Str, start: Size) {
+  claim if succeeds {
+    is_name(name) and (start > 0 or lines.unmarked(name) == name.bytes)
+  }
+
   reason = if name.is_empty() {
     "it's empty"
   } else if not is_unbroken(name) {

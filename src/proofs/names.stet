@@ -1,0 +1,141 @@
+// Lemmas about the names that a register's text has, and about replacing one of them.
+part of register
+
+spec fn is_name(name: [u8]) -> Bool {
+  name.size > 0 and name != "#".bytes and lines.is_unspaced(name)
+}
+
+spec fn is_line_at(text: [u8], start: Int, line: [u8]) -> Bool {
+  0 <= start <= text.size
+    and is_ended(text[..start])
+    and line == text[start..][..text[start..].find_or_end('\n')]
+}
+
+// The text with `word` in place of the `size` bytes at `start`.
+spec fn spliced(text: [u8], start: Int, size: Int, word: [u8]) -> [u8] {
+  require 0 <= start <= start + size <= text.size
+
+  text[..start] + word + text[start + size..]
+}
+
+proof fn nothing_has_no_names() { claim names_in([]) == [] }
+
+proof fn names_of_lines(a: [u8], b: [u8]) {
+  claim names_in(a + ['\n'] + b) == names_in(a) + names_in(b)
+}
+
+proof fn names_join(a: [u8], b: [u8]) {
+  require is_ended(a)
+  claim names_in(a + b) == names_in(a) + names_in(b)
+
+  nothing_has_no_names()
+  if a.size > 0 {
+    spec lines_of_a = a[..a.size - 1]
+    prove a == lines_of_a + ['\n'] + [] and a + b == lines_of_a + ['\n'] + b
+    names_of_lines(lines_of_a, [])
+    names_of_lines(lines_of_a, b)
+  }
+}
+
+proof fn first_name(text: [u8], end: Int) {
+  require end == text.find_or_end('\n')
+  claim names_in(text) == name_on(text[..end]) + names_in(text[min(end + 1, text.size)..])
+}
+
+proof fn a_name_for_each_code(text: [u8]) {
+  decreases text.size
+  claim names_in(text).size == codes_in(text).size
+
+  if text.size > 0 {
+    spec end = text.find_or_end('\n')
+    first_name(text, end)
+    first_line(text, end)
+    a_name_for_each_code(text[min(end + 1, text.size)..])
+  }
+}
+
+// `below` starts with the line's ending, if it has one.
+proof fn around_line(above: [u8], line: [u8], below: [u8]) {
+  require is_ended(above), not line.has('\n'), below.size == 0 or below[0] == '\n'
+
+  spec (text, rest) = (above + (line + below), below[min(1, below.size)..])
+  claim names_in(text) == names_in(above) + name_on(line) + names_in(rest)
+  claim codes_in(text) == codes_in(above) + code_on(line) + codes_in(rest)
+
+  spec tail = line + below
+  prove tail.find_or_end('\n') == line.size
+  prove tail[..line.size] == line and tail[min(line.size + 1, tail.size)..] == rest
+  names_join(above, tail)
+  codes_join(above, tail)
+  first_name(tail, line.size)
+  first_line(tail, line.size)
+}
+
+proof fn indent_is_skipped(indent: [u8], rest: [u8]) {
+  require every byte in indent { byte.is_space() }
+  decreases indent.size
+  claim (indent + rest).word_list() == rest.word_list()
+
+  if indent.size > 0 {
+    indent_is_skipped(indent[1..], rest)
+    lines.space_before(indent[0], indent[1..] + rest)
+    prove indent + rest == [indent[0]] + (indent[1..] + rest)
+  }
+}
+
+proof fn line_renamed(line: [u8], old_name: [u8], new_name: [u8]) {
+  require name_on(line) == [old_name], is_name(new_name)
+
+  spec start = line.word_start(0)
+  spec end = start + old_name.size
+  claim end < line.size and line[start..end] == old_name and line[end].is_space()
+  claim name_on(spliced(line, start, old_name.size, new_name)) == [new_name]
+  claim code_on(spliced(line, start, old_name.size, new_name)) == code_on(line)
+
+  prove start < line.size and end == line.word_end(start + 1)
+  prove line.word_list() == [old_name] + line[end..].word_list()
+  prove end < line.size
+  lines.first_word(new_name, line[end..])
+  indent_is_skipped(line[..start], new_name + line[end..])
+  prove spliced(line, start, old_name.size, new_name) == line[..start] + (new_name + line[end..])
+}
+
+proof fn text_renamed(text: [u8], line_start: Int, line: [u8], old_name: [u8], new_name: [u8]) {
+  require is_line_at(text, line_start, line), name_on(line) == [old_name], is_name(new_name)
+
+  spec start = line_start + line.word_start(0)
+  spec end = start + old_name.size
+  spec (names, at) = (names_in(text), names_in(text[..line_start]).size)
+  claim end < text.size and text[start..end] == old_name and text[end].is_space()
+  claim at < names.size and names[at] == old_name
+  claim at < codes_in(text).size and code_on(line) == [codes_in(text)[at]]
+  claim names_in(spliced(text, start, old_name.size, new_name))
+    == names[..at] + [new_name] + names[at + 1..]
+  claim codes_in(spliced(text, start, old_name.size, new_name)) == codes_in(text)
+
+  line_renamed(line, old_name, new_name)
+  spec (above, below) = (text[..line_start], text[line_start + line.size..])
+  spec new_line = spliced(line, line.word_start(0), old_name.size, new_name)
+  prove text == above + (line + below)
+  prove spliced(text, start, old_name.size, new_name) == above + (new_line + below)
+  around_line(above, line, below)
+  around_line(above, new_line, below)
+  a_name_for_each_code(above)
+}
+
+// The new name neither makes a byte-order mark at the start of the file, nor breaks one.
+proof fn mark_is_kept(file: [u8], start: Int, size: Int, name: [u8]) {
+  require 0 <= start <= start + size < lines.unmarked(file).size
+  require start == 0 or lines.unmarked(file)[start - 1].is_space()
+  require lines.unmarked(file)[start + size].is_space()
+  require file.size - lines.unmarked(file).size + start > 0 or lines.unmarked(name) == name
+
+  spec text = lines.unmarked(file)
+  claim lines.unmarked(spliced(file, file.size - text.size + start, size, name))
+    == spliced(text, start, size, name)
+}
+
+proof fn stays_distinct(names: [[u8]], at: Int, name: [u8]) {
+  require are_distinct(names), 0 <= at < names.size, name == names[at] or not names.has(name)
+  claim are_distinct(names[..at] + [name] + names[at + 1..])
+}
