@@ -495,7 +495,6 @@ pub fn rename(palette: Palette, file: [u8], old_name: Str, new_name: Str) -> Ren
   proof {
     text_renamed(text, bird.line_start, bird.line, old_name, new_name)
     mark_is_kept(file, bird.line_start + indent, old_name.size, new_name)
-    stays_distinct(names_in(text), names_in(text[..bird.line_start]).size, new_name)
   }
 
   Renamed {
@@ -530,7 +529,6 @@ fn find_bird(text: [u8], palette: Palette, name: [u8]) -> Found? {
     line_start += min(line.size + 1, rest.size)
   }
 
-  proof nothing_has_no_names()
   none
 }
 

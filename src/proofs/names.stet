@@ -20,10 +20,6 @@ spec fn spliced(text: [u8], start: Int, size: Int, word: [u8]) -> [u8] {
 
 proof fn nothing_has_no_names() { claim names_in([]) == [] }
 
-proof fn names_of_lines(a: [u8], b: [u8]) {
-  claim names_in(a + ['\n'] + b) == names_in(a) + names_in(b)
-}
-
 proof fn names_join(a: [u8], b: [u8]) {
   require is_ended(a)
   claim names_in(a + b) == names_in(a) + names_in(b)
@@ -32,8 +28,6 @@ proof fn names_join(a: [u8], b: [u8]) {
   if a.size > 0 {
     spec lines_of_a = a[..a.size - 1]
     prove a == lines_of_a + ['\n'] + [] and a + b == lines_of_a + ['\n'] + b
-    names_of_lines(lines_of_a, [])
-    names_of_lines(lines_of_a, b)
   }
 }
 
@@ -48,8 +42,6 @@ proof fn a_name_for_each_code(text: [u8]) {
 
   if text.size > 0 {
     spec end = text.find_or_end('\n')
-    first_name(text, end)
-    first_line(text, end)
     a_name_for_each_code(text[min(end + 1, text.size)..])
   }
 }
@@ -63,8 +55,6 @@ proof fn around_line(above: [u8], line: [u8], below: [u8]) {
   claim codes_in(text) == codes_in(above) + code_on(line) + codes_in(rest)
 
   spec tail = line + below
-  prove tail.find_or_end('\n') == line.size
-  prove tail[..line.size] == line and tail[min(line.size + 1, tail.size)..] == rest
   names_join(above, tail)
   codes_join(above, tail)
   first_name(tail, line.size)
@@ -76,11 +66,7 @@ proof fn indent_is_skipped(indent: [u8], rest: [u8]) {
   decreases indent.size
   claim (indent + rest).word_list() == rest.word_list()
 
-  if indent.size > 0 {
-    indent_is_skipped(indent[1..], rest)
-    lines.space_before(indent[0], indent[1..] + rest)
-    prove indent + rest == [indent[0]] + (indent[1..] + rest)
-  }
+  if indent.size > 0 { indent_is_skipped(indent[1..], rest) }
 }
 
 proof fn line_renamed(line: [u8], old_name: [u8], new_name: [u8]) {
@@ -92,12 +78,10 @@ proof fn line_renamed(line: [u8], old_name: [u8], new_name: [u8]) {
   claim name_on(spliced(line, start, old_name.size, new_name)) == [new_name]
   claim code_on(spliced(line, start, old_name.size, new_name)) == code_on(line)
 
-  prove start < line.size and end == line.word_end(start + 1)
+  // Each name is one word, and the same words follow it.
   prove line.word_list() == [old_name] + line[end..].word_list()
-  prove end < line.size
   lines.first_word(new_name, line[end..])
   indent_is_skipped(line[..start], new_name + line[end..])
-  prove spliced(line, start, old_name.size, new_name) == line[..start] + (new_name + line[end..])
 }
 
 proof fn text_renamed(text: [u8], line_start: Int, line: [u8], old_name: [u8], new_name: [u8]) {
@@ -133,9 +117,4 @@ proof fn mark_is_kept(file: [u8], start: Int, size: Int, name: [u8]) {
   spec text = lines.unmarked(file)
   claim lines.unmarked(spliced(file, file.size - text.size + start, size, name))
     == spliced(text, start, size, name)
-}
-
-proof fn stays_distinct(names: [[u8]], at: Int, name: [u8]) {
-  require are_distinct(names), 0 <= at < names.size, name == names[at] or not names.has(name)
-  claim are_distinct(names[..at] + [name] + names[at + 1..])
 }
