@@ -54,10 +54,6 @@ pub spec fn is_before_comment(kept: [[u8]], words: [[u8]]) -> Bool {
 }
 
 // Calls `handle` with the words of each line that has any, and adds the line's number to a failure.
-pub fn each_line(file: [u8], handle: fn([Str]) fails Invalid) {
-  each_numbered_line(file, (_, words) => handle(words))
-}
-
 pub fn each_numbered_line(file: [u8], handle: fn(Int, [Str]) fails Invalid) {
   var line_number = 0
   for line in without_byte_order_mark(file).split('\n') {

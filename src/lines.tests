@@ -1,6 +1,6 @@
 fn lines_of(file: [u8]) -> List<Text> {
   var found = List<Text>()
-  each_line(file, words => found.push(words.join("|")))
+  each_numbered_line(file, (_, words) => found.push(words.join("|")))
   found
 }
 

@@ -9,7 +9,7 @@ pub data Birds { names: List<Text>, codes: List<Code> }
 
 pub fn birds_in(file: [u8], study: Plan) -> Birds {
   var birds = Birds { names: [], codes: [] }
-  lines.each_line(file, words => {
+  lines.each_numbered_line(file, (_, words) => {
     birds.names.push(words[0])
     birds.codes.push(study.palette.parse_code(words[1]))
   })

@@ -66,7 +66,7 @@ test "issuing one at a time gives the codes that issuing all at once does" (stud
 // The plain versions of reading the register and naming new birds.
 fn plain_parse(file: [u8], palette: Palette) -> Register {
   var names = Set<Text>(), codes = List<Code>()
-  lines.each_line(file, words => {
+  lines.each_numbered_line(file, (_, words) => {
     [name, written] = words
       else fail Invalid { message: "expected a bird's name and its code, as in: A17 R,O/G,B" }
 
