@@ -43,6 +43,6 @@ And also:
 - Codes or a new name that were saved but couldn't be printed stay in the register. That's exit code 3, and isn't a refusal.
 - A new name that wouldn't read back as it was typed is bad input, since it could drop a code or repeat a name (rules 2 and 8). That's one that's empty, is a lone `#`, isn't UTF-8, or has a space or a control character. So is one that would put a byte-order mark at the very start of the register.
 - `rename` reports a mistake in the plan first, then one in the register, then OLD, and then NEW. So it can't mend a register that already has two birds with one name.
-- OLD and NEW may start with a dash. Only `-h`, `--help` and `--` need a `--` before them.
+- OLD and NEW may start with a dash. One that would ask for help, such as `-h`, needs a `--` before it, as does `--` itself.
 - Birds are reported in the register's order. One that fits as banded is shown without the mishaps that would also fit.
 - A check has its colors in the plan's order, after `none`, and names a bird once under each. Of two bands with the same worst case, it takes the one whose lists' sizes have the smaller sum of squares, and then the first, from the top of the left leg.

@@ -37,13 +37,25 @@ new-2 G,R/B,R
 In both files, a `#` that stands by itself as a word starts a comment. List a color before you use it on another line. A code is packed into 64 bits, which allows 255 colors and 4 bands on each leg.
 
 ## Issuing codes
-`bandcodes issue PLAN REGISTER COUNT [--prefix TEXT]` adds COUNT lines to the register, and then prints them. Start a new study with an empty file. Rename the new birds as you band them, and keep dead birds' lines, so that their codes stay reserved. A line that's commented out reserves nothing.
+`bandcodes issue PLAN REGISTER COUNT [--prefix TEXT]` adds COUNT lines to the register, and then prints them. Start a new study with an empty file. Use `rename` as you band the new birds, and keep dead birds' lines, so that their codes stay reserved. A line that's commented out reserves nothing.
 
-Several people can issue codes at once, but only runs of `issue` take turns, and the register is the only record. So don't edit it meanwhile, since saving an older copy would drop the new codes, which could then be issued again. Share it by a symbolic link and not a hard one, because `issue` replaces the file.
+Several people can issue codes and rename birds at once, but only runs of `issue` and `rename` take turns, and the register is the only record. So don't edit it meanwhile, since saving an older copy would drop the new codes, which could then be issued again. Share it by a symbolic link and not a hard one, because both commands replace the file.
 
 If there isn't room for them all, it issues none, and says how many it found. There's no limit on COUNT, and refusing a huge one can take minutes, while other runs wait. It takes each code that fits, in a fixed order that spreads the colors, so a cleverer choice might have fitted more. Ten colors give about 450 codes with two bands on each leg, and about 26,000 with three.
 
 A new code is safe against the plan and the register as they are when it's issued. Older codes may be confusable with each other, and a confusion that you list later may make others so. `resolve` reports all of those birds.
+
+## Renaming a bird
+`bandcodes rename PLAN REGISTER OLD NEW` gives the bird named OLD the name NEW, and then prints that with its code.
+
+```console
+$ bandcodes rename plan.txt birds.txt new-2 2731-04417
+2731-04417 G,R/B,R
+```
+
+Only the name changes, so your spacing, comments and line endings stay as they were. Names match whole, and case matters. The old name is then free for a later `issue`.
+
+NEW is written just as you type it. In a shell, quote a name such as `'#12'`. A rename is refused, and changes nothing, if no bird is named OLD, if another is named NEW, or if NEW wouldn't read back as a name. So it can't be empty or a lone `#`, or have a space or a control character.
 
 ## Banding schemes
 Three optional lines limit which codes are issued, in any mix.
@@ -78,7 +90,7 @@ $ bandcodes issue plan.txt scheme-birds.txt 3 --prefix 2028-
 2028-3 P,W,R/O,M
 ```
 
-The ring and the year band have mishaps like any other, so no new code differs from an older one by its year alone. The register may hold codes of any scheme, and `resolve` answers as if the metal were an `other` color. Both commands refuse a plan with a pattern that allows no code, such as one with no place for the ring, and give its line.
+The ring and the year band have mishaps like any other, so no new code differs from an older one by its year alone. The register may hold codes of any scheme, and `resolve` answers as if the metal were an `other` color. Every command refuses a plan with a pattern that allows no code, such as one with no place for the ring, and gives its line.
 
 ## Resolving sightings
 `bandcodes resolve PLAN REGISTER [SIGHTING...]` reads a sighting from each line of standard input if it's given none. Quote `?` and `*` in a shell.
@@ -93,7 +105,7 @@ The ring and the year band have mishaps like any other, so no new code differs f
 
 Bands are counted from the top, among those that the bird still wears. The band to check is the one that leaves the fewest birds in the worst case, if a closer look gets its leg and its color right. A bird is under several colors if it may have lost a band, or if that band may have faded, even where `?` or `*` hid it. Fading is then the bird's one mishap, so a bird that only fits by a swap, a loss or another band's misreading gains no color. If no finding would rule out a bird, the report says that no single band would tell them apart.
 
-The exit code is 1 if there are too few codes or a sighting fits no bird, 2 for bad input, and 3 if `issue` couldn't update the register or print the codes. If `resolve` can't write its output, it's 101, or 141 for a closed pipe.
+The exit code is 1 if there are too few codes or a sighting fits no bird, 2 for bad input, and 3 if `issue` or `rename` couldn't update the register, or couldn't print what it had saved. If `resolve` can't write its output, it's 101, or 141 for a closed pipe.
 
 ## Speed
 These times are for a large study on four cores: 14 colors, three bands on each leg, four confusions and 5,000 older birds.
@@ -106,14 +118,14 @@ These times are for a large study on four cores: 14 colors, three bands on each 
 | Resolve one sighting | 14 ms | 11 MB |
 | Resolve a million, 30% of them partial | 0.16 s, or 0.22 s to write the 300 MB to a file | 21 MB |
 
-To repeat them, run `python3 bench/make_load.py PROGRAM FOLDER` and then `bench/time.sh PROGRAM FOLDER`. A tiny study takes 2 or 3 ms. `STET_CORES=1` keeps it to one core, where the million sightings take 0.4 s and 11 MB. Allowing for faded bands in the checks adds about a tenth to the times for the million.
+To repeat them, run `python3 bench/make_load.py PROGRAM FOLDER` and then `bench/time.sh PROGRAM FOLDER`. Renaming a bird takes about twice as long as issuing 500 more. A tiny study takes 2 or 3 ms. `STET_CORES=1` keeps it to one core, where the million sightings take 0.4 s and 11 MB. Allowing for faded bands in the checks adds about a tenth to the times for the million.
 
 With no `metal`, `pattern` or `once` line, a *sieve* picks the codes if the stock has at most 57 colors, or 39 with three bands on a leg, or 15 with four. It runs out of ten colors with four bands on each leg in under a second. With a larger stock, or when only a few of a plan's codes are in use or wanted, the codes are tried one by one instead, at 1 to 3 million a second. Running out of codes can then take minutes or longer.
 
 With any of those lines, codes are tried one by one, but only the places that the scheme leaves open are varied. Running out takes about 0.4 s for 14 colors and metal at `bands 3 3`, and 10 ms for 20 colors at `bands 4 4` with three places open. A code is tried once for each way that it fits a pattern, so dozens of broad patterns that overlap can take the 0.4 s to about 2 s. Running out of ten colors and metal at `bands 4 4`, with no pattern, takes about 45 s.
 
 ## What's proved, and what's tested
-The proofs hold for every plan, register and sighting, on the fast code that the command runs. They start from the plan once it's been read. Apart from the one on too little room, they're about the runs that succeed, so they don't rule out a wrong refusal or a crash.
+The proofs hold for every plan, register and sighting, on the fast code that the command runs. They start from the plan once it's been read. Apart from those on too little room and on refused renames, they're about the runs that succeed, so they don't rule out a wrong refusal or a crash.
 
 **Proved of `issue`** (`register.issue`, `picker.pick` and src/main.stet)
 - Every line's code, which is its second word, counts as in use, however large the register is. One that can't be read is never passed over.
@@ -122,7 +134,14 @@ The proofs hold for every plan, register and sighting, on the fast code that the
 - With a `metal`, `pattern` or `once` line, it only finds too little room if every code that the scheme allows could be confused with one in the register, or with one that it had picked.
 - The new register begins with the old one, byte for byte, and ends with the new lines. A later run with the same colors finds the old codes in it, and then the new ones.
 - A written code reads back as the same code, and no two codes are written alike.
-- A run changes no file except by one update in `issue`, which saves that new register. `issue` writes nothing to standard output until that has succeeded.
+- A run changes no file except by one update, which saves that new register. `issue` writes nothing to standard output until that has succeeded.
+
+**Proved of `rename`** (`register.rename` and src/main.stet)
+- No two birds in the new register have one name.
+- It has the same codes in the same order, and the same names but for NEW in place of OLD. Every byte before and after that name is kept.
+- The line to be printed is NEW and that bird's code.
+- A name is refused only if no bird is named OLD, another is named NEW, or NEW is empty, is a lone `#`, has a space or a control character, isn't UTF-8 or starts with a byte-order mark.
+- A run changes no file except by one update, which saves that new register, so a refusal saves nothing. `rename` writes nothing to standard output until the update has succeeded.
 
 **Proved of `resolve`** (`Resolver.new`, `Resolver.write_report` and `Resolver.write_check`)
 - There's a bird for each of the register's lines, and it has that line's code.
@@ -144,7 +163,8 @@ These proofs stop at the lists. Turning those into text is only tested.
 - That good registers and sightings are accepted, and that other mistakes, such as a repeated name, are refused with the right line. That's tried in the first, middle and last parts of a large register.
 - That a plan with no scheme is refused only when no further code fits, that the sieve picks the same codes as trying them one by one, and the new birds' names.
 - The words of a report, including its names, mishaps and colors, that a check is given whenever one could help, that its band is the best one, and that it has its colors and birds in order, with none repeated.
-- That the command hands the right files and count to the proved code, prints what that returns, and answers each line of standard input once and in order.
-- That a crash, a failing disk or two runs at once can't lose a code or issue it twice. Those are simulated, and the built program is also tried with eight runs at once, and with 100,000 birds.
+- That `rename` refuses a bad plan or register as `issue` does, that its message has the name at fault, and that a byte-order mark is only refused at the very start of the register.
+- That the command hands the right files, count and names to the proved code, prints what that returns, and answers each line of standard input once and in order.
+- That a crash, a failing disk or two runs at once can't lose a code, issue it twice, undo a rename or give two birds one name. Those are simulated, and the built program is also tried with eight issues or 16 renames at once, and with 100,000 birds.
 
 `stet prove --list-claims` lists the claims. The lemmas are in src/proofs/, and a proof from scratch takes about two minutes.
