@@ -125,31 +125,36 @@ With no `metal`, `pattern` or `once` line, a *sieve* picks the codes if the stoc
 With any of those lines, codes are tried one by one, but only the places that the scheme leaves open are varied. Running out takes about 0.4 s for 14 colors and metal at `bands 3 3`, and 10 ms for 20 colors at `bands 4 4` with three places open. A code is tried once for each way that it fits a pattern, so dozens of broad patterns that overlap can take the 0.4 s to about 2 s. Running out of ten colors and metal at `bands 4 4`, with no pattern, takes about 45 s.
 
 ## What's proved, and what's tested
-The proofs hold for every plan, register and sighting, on the fast code that the command runs. They start from the plan once it's been read. Apart from those on too little room and on refused renames, they're about the runs that succeed, so they don't rule out a wrong refusal or a crash.
+The proofs hold for every plan, register and sighting, on the fast code that the command runs. A *mishap* is one band lost, one band misread or faded as the plan allows, or left and right swapped.
+
+The proofs share three gaps:
+- Reading the plan is only tested.
+- They don't rule out a crash, or a wrong refusal, except where a rule below says when you're refused.
+- They say what's in a saved register, but not that the next run will accept it. That's only tested.
 
 **Proved of `issue`** (`register.issue`, `picker.pick` and src/main.stet)
-- Every line's code, which is its second word, counts as in use, however large the register is. One that can't be read is never passed over.
-- No new code can be confused with one of those, or with another new one, after at most one mishap to each bird. In particular, no code is picked twice or reissued. That's so whether or not the sieve picks them.
+- Every code in the register counts as in use, however large the register is. If one can't be read, nothing is issued.
+- No new code can be confused with one of those, or with another new one, after at most one mishap to each bird. So no code is picked twice, or reissued while it's in the register.
 - The new lines have as many codes as were asked for. Each keeps to the plan's `bands`, `metal`, `pattern` and `once` lines, and has only stocked colors and the metal, except where its pattern names a color.
-- With a `metal`, `pattern` or `once` line, it only finds too little room if every code that the scheme allows could be confused with one in the register, or with one that it had picked.
-- The new register begins with the old one, byte for byte, and ends with the new lines. A later run with the same colors finds the old codes in it, and then the new ones.
+- With a `metal`, `pattern` or `once` line, you're refused for lack of room only if every code that the scheme allows could be confused with one in the register, or with one picked earlier in that run.
+- The new register begins with the old one, byte for byte, and ends with the new lines. Its codes are the old ones and then the new ones.
 - A written code reads back as the same code, and no two codes are written alike.
 - A run changes no file except by one update, which saves that new register. `issue` writes nothing to standard output until that has succeeded.
 
 **Proved of `rename`** (`register.rename` and src/main.stet)
-- No two birds in the new register have one name.
+- No two birds in the new register have exactly the same name.
 - It has the same codes in the same order, and the same names but for NEW in place of OLD. Every byte before and after that name is kept.
 - The line to be printed is NEW and that bird's code.
 - A name is refused only if no bird is named OLD, another is named NEW, or NEW is empty, is a lone `#`, has a space or a control character, isn't UTF-8 or starts with a byte-order mark.
 - A run changes no file except by one update, which saves that new register, so a refusal saves nothing. `rename` writes nothing to standard output until the update has succeeded.
 
 **Proved of `resolve`** (`Resolver.new`, `Resolver.write_report` and `Resolver.write_check`)
-- There's a bird for each of the register's lines, and it has that line's code.
-- The list that a report is written from has every bird that the sighting's text could be after at most one mishap, and no other. Each is there once, in the register's order. That's so for operands and for standard input, and `sighting.describes` says what `?`, `*` and `none` mean.
-- The list that a check is written from has each of those birds under every color that a closer look could find there, whichever mishap explains the sighting. For a band that may have faded, that's both its original color and the faded one. So after at most one mishap, the check never rules out the true bird.
-- That list has no bird under a color that it couldn't show there, given the sighting.
+- It searches every bird that was in the register when the run began, each with its own code. It doesn't see later changes, so start it again after an `issue` or a `rename`.
+- It finds every bird that a sighting could be after at most one mishap, and no other. Each is found once, in the register's order. That includes partial sightings, on the command line or on standard input.
+- A check puts each of those birds under every color that it could show on the band to check. For a band that may have faded, that's both its original color and the faded one. So after at most one mishap, the check never rules out the true bird, if the closer look is right and a missing band is really gone, and wasn't just overlooked.
+- A check puts no bird under a color that it couldn't show there, given the sighting.
 
-These proofs stop at the lists. Turning those into text is only tested.
+These proofs cover which birds and colors are found. Printing them, under the right names, is only tested.
 
 **Checked on every run**, which the proofs rely on. The command stops if one fails:
 - A part of the register that couldn't be read never leaves the command running without its birds.
@@ -161,10 +166,10 @@ These proofs stop at the lists. Turning those into text is only tested.
 - That the `metal`, `pattern` and `once` lines are read as they're written, that a pattern is refused just when it allows no code, and that they make no difference to reports.
 - How many codes fit, that the colors are spread, and that patterns share the room.
 - That good registers and sightings are accepted, and that other mistakes, such as a repeated name, are refused with the right line. That's tried in the first, middle and last parts of a large register.
-- That a plan with no scheme is refused only when no further code fits, that the sieve picks the same codes as trying them one by one, and the new birds' names.
+- That with no scheme you're refused only when no further code fits, that the sieve picks the same codes as trying them one by one, and that each new bird gets a name that's free.
 - The words of a report, including its names, mishaps and colors, that a check is given whenever one could help, that its band is the best one, and that it has its colors and birds in order, with none repeated.
-- That `rename` refuses a bad plan or register as `issue` does, that its message has the name at fault, and that a byte-order mark is only refused at the very start of the register.
-- That the command hands the right files, count and names to the proved code, prints what that returns, and answers each line of standard input once and in order.
+- That `rename` refuses a bad plan or register as `issue` does, that it refuses a NEW that has a control character or isn't UTF-8, that its message has the name at fault, and that a byte-order mark is only refused at the very start of the register.
+- That the command hands the right files, count and names to the proved code, prints what that returns, gives the right exit code, and answers each line of standard input once and in order.
 - That a crash, a failing disk or two runs at once can't lose a code, issue it twice, undo a rename or give two birds one name. Those are simulated, and the built program is also tried with eight issues or 16 renames at once, and with 100,000 birds.
 
 `stet prove --list-claims` lists the claims. The lemmas are in src/proofs/, and a proof from scratch takes about two minutes.
