@@ -26,3 +26,23 @@ Each is as README.md or NOTES.md says.
 
 ### What's called proved
 README.md said that a later run finds the codes in a new register. The claims say that the codes are on its lines, but not that it will be accepted: a name repeated by `issue`, or a control character let in by `rename`, would leave them all true. It also didn't say that exit codes are only tested, that `resolve` reads the register once, or that the check takes a lost band to be gone. The next commit corrects those.
+
+## 2027-01-07, of ac76ddb
+**I found no bug.** This is the same code, so I looked where the review above didn't.
+
+### What I tried
+- 1,368 issues and renames with an error, a kill or an interrupt put into one system call by `strace`. The register was always the old one or the new one, nothing unsaved was printed, and the next run worked and cleared away the hidden file.
+- Appending to the register, moving it, repointing its link and removing the lock file, each while an `issue` was paused. No code was lost or repeated. A save keeps the owner, group, read and write permissions, ACL and attributes, and works with a 255-byte or non-UTF-8 file name.
+- 400 studies of up to 9,000 birds against a model of my own, with names of 1 to 300 bytes, 300 KB comments, thousands of birds in one report and bad lines among the sightings, on 1 to 4 cores. The reports and errors agreed byte for byte and in order. New names filled the right gaps, beside ones such as `new-07`, `new-+7` and numbers past 2^64.
+- 610 plans of 7 to 58 colors with no scheme, run out in several batches. All 33 million codes were those of a plain picker of my own, and one more was refused.
+- 9,000 plans, with every stock size and `bands` line, and four schemes with up to 30 colors. None crashed, and with 6 to 30 colors a batch of 100 was well spread.
+- `resolve` on a terminal, on non-blocking pipes and for a caller that waits for each answer. Closed standard streams, output sent to the register itself, a count of 2^56 and 255 colors that are all confused.
+
+### For the owner to decide
+These could hurt a user, though an owner could fairly want them. The plan and register are those of README.md's first example, unless I say otherwise. The numbers go on from the list above.
+
+6. **A bird whose blue bands have all faded can be reported as another bird, even "as banded".** Two fades are two mishaps, as the owner decided, but README.md only says that the bird isn't found, and the review above saw no wrong bird. With `bands 3 2`, issue 176 codes into an empty register. `new-32 O,B,B/R,B` fades to `O,W,W/R,W`, which "fits 1 bird", `new-176`, as banded. With `bands 2 2` and 53 codes, `new-30 B,W/R,B` fades to a sighting that fits only `new-47`. With `bands 3 3` run out, 32 of the 240 birds with several blue bands gave one wrong bird. Should README.md say so, and advise `once` for every color that fades?
+7. **A save that's reported as failed may have happened.** Make the sync of the folder fail, with `strace -e inject=fsync:error=EIO:when=2 bandcodes rename plan.txt birds.txt A17 X`. It exits with 3 and "the system reported an error", and the bird is now X. With `when=1` the exit code and the message are the same, and the bird is still A17. `issue` likewise keeps codes that it never printed, so trying again uses up a second batch. Should the message say to look at the register?
+8. **An `issue` that's waiting its turn keeps the plan that it started with.** Suspend a long `issue`, start a second whose plan has `other Y P` and `pattern Y,?/*`, change that to `pattern P,?/*`, and end the first. The second then issues Y codes with no warning. README.md speaks of the plan as it is when a code is issued, and only warns against editing the register. Should the plan be read after the wait?
+9. **Joining two registers with `cat` can hide a bird.** If the first ends with `A17 R,O/G,B # nest 4` and no line ending, the second's `C1 R,R/R,R` becomes part of that comment. `R,R/R,R` then fits 0 birds, and is the next code issued. A ring number typed as `# 12 R,R/R,R` frees its code too. If instead the second file starts with a byte-order mark, that joins its first name unseen, so reports show C1, `rename` says that there's no bird named C1, and A17 can be renamed C1. Should a comment that holds a whole code, or a mark in mid-file, get a warning?
+10. **Nothing says when a new confusion spoils codes that are already issued.** README.md names this gap. Issue 40 codes into an empty register, and add `confuse G B`. Twenty full sightings now fit several birds, where none did, and the next `issue` says nothing. `resolve` does list them all. Should there be a way to find those codes before they're put on birds?
