@@ -1,7 +1,7 @@
 // These tests run the real main on a simulated machine.
 import server/scenarios {
-  CommandResult, check_all_or_nothing, check_concurrent, read_file, run_command, set_disk_fault,
-  start_command, write_file,
+  CommandResult, HostProcess, check_all_or_nothing, check_concurrent, read_file, run_command,
+  set_disk_fault, start_command, wait, write_file,
 }
 
 const plan_text = "stock R O G B W\nother M\nbands 2 2\nconfuse R O\nfade B W\n"
@@ -463,6 +463,27 @@ test "nothing is resolved against a register that's only partly understood" with
 
 test "a reader sees the register from before an issue or after it" with scenarios {
   with_tool(() => check_concurrent("issue plan birds 2", "resolve plan birds '*/*'"))
+}
+
+// Types a line for a `resolve` that's left running, and returns what it prints in reply.
+fn ask(process: HostProcess, line: Str) -> Text {
+  printed = process.stdout().size
+  process.type_text("{line}\n")
+  wait(10ms)
+  process.stdout()[printed..]
+}
+
+test "a resolve that's left running finds new birds, and uses new names" with scenarios {
+  with_tool(() => {
+    process = start_command("resolve plan birds")
+    expect ask(process, "?,R/*,B,*").starts_with("?,R/*,B,* fits 1 bird\n  A17 ")
+
+    expect run_command("issue plan birds 2").exit_code == 0
+    expect ask(process, "?,R/*,B,*").contains("  new-2  G,R/B,R  as banded\n")
+
+    expect run_command("rename plan birds new-2 TX1").exit_code == 0
+    expect ask(process, "G,R/B,R") == "G,R/B,R fits 1 bird\n  TX1  G,R/B,R  as banded\n"
+  })
 }
 
 // Changes one byte of a valid file, or cuts the file short there.
