@@ -1,7 +1,7 @@
 // These tests run the real main on a simulated machine.
 import server/scenarios {
-  CommandResult, HostProcess, check_all_or_nothing, check_concurrent, read_file, run_command,
-  set_disk_fault, start_command, wait, write_file,
+  CommandResult, HostProcess, check_all_or_nothing, check_concurrent, read_file, remove_file,
+  run_command, set_disk_fault, start_command, wait, write_file,
 }
 
 const plan_text = "stock R O G B W\nother M\nbands 2 2\nconfuse R O\nfade B W\n"
@@ -469,7 +469,7 @@ test "a reader sees the register from before an issue or after it" with scenario
 fn ask(process: HostProcess, line: Str) -> Text {
   printed = process.stdout().size
   process.type_text("{line}\n")
-  wait(10ms)
+  wait(1s)
   process.stdout()[printed..]
 }
 
@@ -483,6 +483,67 @@ test "a resolve that's left running finds new birds, and uses new names" with sc
 
     expect run_command("rename plan birds new-2 TX1").exit_code == 0
     expect ask(process, "G,R/B,R") == "G,R/B,R fits 1 bird\n  TX1  G,R/B,R  as banded\n"
+  })
+}
+
+// What may happen between two sightings. Some of the edits keep the file's size.
+type Event =
+  | issue
+  | rename
+  | swap_codes
+  | change_confusion
+  | add_color
+  | pause
+  | spoil(StudyFile)
+  | remove(StudyFile)
+
+type StudyFile = plan | birds
+type Events = List<Event> where it.size <= 3
+type Rounds = List<Events> where it.size <= 4
+
+fn Event.happen(self) {
+  match self {
+    :issue => _ = run_command("issue plan birds 1")
+    :rename => if run_command("rename plan birds A17 A18").exit_code != 0 {
+      _ = run_command("rename plan birds A18 A17")
+    }
+    :swap_codes => swap_in_file("birds", "R,O/G,B", "R,W/G,B")
+    :change_confusion => swap_in_file("plan", "confuse R O", "confuse R W")
+    :add_color => {
+      swap_in_file("plan", "other M\n", "other K M\n")
+      swap_in_file("birds", "G,B/R,M", "G,B/R,K")
+    }
+    :pause => wait(3s)
+    :spoil(file) => swap_in_file(file.name, "R", "?")
+    :remove(file) => remove_file(file.name)
+  }
+}
+
+fn swap_in_file(name: Str, one: Str, other: Str) {
+  if read_file(name) is some(text) {
+    write_file(name, text.replace(one, "\0").replace(other, one).replace("\0", other))
+  }
+}
+
+test "whatever happens to the files, each line is answered as a new run would answer it" (
+  rounds: Rounds,
+) with scenarios {
+  with_tool(() => {
+    process = start_command("resolve plan birds")
+    expect ask(process, "G,B/M") == one_bird
+    for events in rounds {
+      for event in events { event.happen() }
+      new_run = run_command("resolve plan birds", input: "R,R/*\n*/*\n")
+      expect ask(process, "R,R/*\n*/*") == new_run.stdout
+      expect process.stderr() == new_run.stderr
+      if new_run.exit_code == 2 {
+        expect process.wait_for_exit(1m) == 2
+        return
+      }
+    }
+
+    process.close_input()
+    expect process.wait_for_exit(1m) == 0
   })
 }
 
