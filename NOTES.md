@@ -13,6 +13,7 @@ There are none.
 7. No bird is listed under a color that it couldn't show there, given my sighting.
 8. A rename never leaves two birds with one name.
 9. A rename that's refused changes nothing.
+10. A sighting that I enter after an `issue` or `rename` has finished is answered with its birds and names.
 
 ## Other rules
 The owner has decided these:
@@ -37,6 +38,7 @@ And also:
 - Reordering or repeating `pattern` and `once` lines doesn't change the codes, and nor does asking for them in smaller batches.
 - Old codes may have any number of bands up to the limit, and may be equal. Birds' names have to be unique.
 - One line that can't be understood in the plan or the register stops the command. A bad sighting is reported, and the rest are still resolved.
+- A `resolve` that's left running only looks at the files when a line arrives, even a blank one. So a mistake that's mended before then, or that's followed only by the end of the input, doesn't stop it.
 - `#12` is a word and not a comment. Control characters other than tabs are refused, even in a comment. CR LF and a byte-order mark are accepted.
 - `issue` never creates the register, since a mistyped name would hand out every code again.
 - A new bird is named with the prefix and the lowest number that's free. The same files always give the same codes.

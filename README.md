@@ -95,6 +95,8 @@ The ring and the year band have mishaps like any other, so no new code differs f
 ## Resolving sightings
 `bandcodes resolve PLAN REGISTER [SIGHTING...]` reads a sighting from each line of standard input if it's given none. Quote `?` and `*` in a shell.
 
+You can leave it running. Each line is answered from the plan and the register as they are when it arrives, or later. If either has become bad or missing, it stops as a new run would, after the earlier answers. One that isn't an ordinary file, such as a pipe, is read once.
+
 | Sighting | Meaning |
 |-|-|
 | `R,O/G` | Red over orange on the left, and only green on the right |
@@ -149,7 +151,7 @@ The proofs share three gaps:
 - A run changes no file except by one update, which saves that new register, so a refusal saves nothing. `rename` writes nothing to standard output until the update has succeeded.
 
 **Proved of `resolve`** (`Resolver.new`, `Resolver.write_report` and `Resolver.write_check`)
-- It searches every bird that was in the register when the run began, each with its own code. It doesn't see later changes, so start it again after an `issue` or a `rename`.
+- It searches every bird that was in the register when it last read it, each with its own code. Noticing a change, and reading the files again, is only tested.
 - It finds every bird that a sighting could be after at most one mishap, and no other. Each is found once, in the register's order. That includes partial sightings, on the command line or on standard input.
 - A check puts each of those birds under every color that it could show on the band to check. For a band that may have faded, that's both its original color and the faded one. So after at most one mishap, the check never rules out the true bird, if the closer look is right and a missing band is really gone, and wasn't just overlooked.
 - A check puts no bird under a color that it couldn't show there, given the sighting.
@@ -170,6 +172,7 @@ These proofs cover which birds and colors are found. Printing them, under the ri
 - The words of a report, including its names, mishaps and colors, that a check is given whenever one could help, that its band is the best one, and that it has its colors and birds in order, with none repeated.
 - That `rename` refuses a bad plan or register as `issue` does, that it refuses a NEW that has a control character or isn't UTF-8, that its message has the name at fault, and that a byte-order mark is only refused at the very start of the register.
 - That the command hands the right files, count and names to the proved code, prints what that returns, gives the right exit code, and answers each line of standard input once and in order.
+- That a `resolve` that's left running answers or stops as a new run would, after issues, renames, edits and removals. The built program is also tried with pipes, links and edits that keep a file's size and time.
 - That a crash, a failing disk or two runs at once can't lose a code, issue it twice, undo a rename or give two birds one name. Those are simulated, and the built program is also tried with eight issues or 16 renames at once, and with 100,000 birds.
 
 `stet prove --list-claims` lists the claims. The lemmas are in src/proofs/, and a proof from scratch takes about two minutes.

@@ -11,6 +11,7 @@ import ./register { BadName, Prefix, TooFewCodes }
 import ./report { Resolver }
 import ./sheet { Sheet }
 import ./supplies { Supplies, max_output, output_target }
+import ./watched { WatchedFile }
 
 // Issues leg-band color codes that survive a mishap, and works out which birds a sighting could be.
 type Command =
@@ -72,8 +73,12 @@ fn run(command: Command) -> Exit {
       :done
     }
     :resolve(plan_file, register_file, sightings) => {
-      resolver = read_resolver(read_plan(plan_file.path()), register_file.path())
-      if sightings.is_empty() { resolve_input(resolver) } else { resolve_all(resolver, sightings) }
+      var files = StudyFiles {
+        plan: WatchedFile.new(plan_file.path()),
+        register: WatchedFile.new(register_file.path()),
+      }
+
+      if sightings.is_empty() { resolve_input(files) } else { resolve_all(files.read(), sightings) }
     }
   }
 }
@@ -172,6 +177,17 @@ fn missing_register() -> Invalid {
   Invalid { message: "no such file. To start a register, make an empty one" }
 }
 
+data StudyFiles { plan: WatchedFile, register: WatchedFile }
+
+fn StudyFiles.read(edit self) -> Resolver {
+  @plan.read() catch e { fail unreadable(e) }
+  study = parse_plan(@plan.path, @plan.contents)
+  @register.read() catch e { fail unreadable(e) }
+  Resolver.new(study, @register.contents) catch Invalid(e) { fail invalid_file(@register.path, e) }
+}
+
+fn StudyFiles.have_changed(edit self) -> Bool { @plan.has_changed() or @register.has_changed() }
+
 // A bad sighting doesn't stop the rest. The worst outcome decides the exit code.
 fn resolve_all(resolver: Resolver, sightings: [Text]) -> Exit {
   var exit = Exit.done
@@ -196,14 +212,44 @@ data Answered { piece: Piece, done: Size, answers: Answers }
 
 data Progress { exit: Exit = :done, line_count: Size = 0 }
 
+// Standard input, and the files that its lines are answered from.
+data Input { cutter: Cutter, files: StudyFiles, held: Piece? = none }
+
+// Returns none at the end of the input, or if the files changed before more of it arrived. The
+// piece is then held for the next call, which has to come after they've been read again.
+fn Input.next(edit self, size: Size) -> Piece? {
+  if @held is not none { return @held.take() }
+  is_newly_read = not @cutter.has_line()
+  piece = try @cutter.next(size, () => io.read_stdin_chunk())
+  if is_newly_read and @files.have_changed() {
+    @held = piece
+    return none
+  }
+
+  piece
+}
+
+fn resolve_input(take files: StudyFiles) -> Exit {
+  var input = Input { cutter: Cutter.new(), files }, progress = Progress {}
+  loop {
+    resolver = input.files.read()
+    (progress, input) = resolve_until_change(resolver, input, progress)
+    if input.held is none { return progress.exit }
+  }
+}
+
 // The cores each answer a piece of the input at a time, and the answers are printed in order.
-fn resolve_input(resolver: Resolver) -> Exit {
+fn resolve_until_change(
+  resolver: Resolver,
+  take input: Input,
+  progress: Progress,
+) -> (Progress, Input) {
   with Shared = Supplies.new() {
-    (progress, _) = cores.fold_stream(
-      Cutter.new(),
-      (edit cutter) => cutter.next(Shared.next_piece_size(), () => io.read_stdin_chunk()),
+    cores.fold_stream(
+      input,
+      (edit source) => source.next(Shared.next_piece_size()),
       :in_order,
-      Progress {},
+      progress,
       (take piece) => {
         var answers = Shared.take_answers() else Answers.new(max_output + output_target)
         done = answer_piece(resolver, piece, 0, max_output, edit answers)
@@ -211,10 +257,8 @@ fn resolve_input(resolver: Resolver) -> Exit {
       },
       (edit so_far, take answered) => print_piece(resolver, answered, edit so_far),
     ) catch e {
-      fail Failure { exit: :bad_input, message: "{e.unquoted()}" }
+      fail unreadable(e)
     }
-
-    progress.exit
   }
 }
 
@@ -271,16 +315,17 @@ fn refuse(place: Str, problem: Invalid) -> Exit {
   :bad_input
 }
 
-fn read_resolver(study: Plan, path: Path) -> Resolver {
-  Resolver.new(study, read(path)) catch Invalid(e) { fail invalid_file(path, e) }
-}
-
 fn read_plan(path: Path) -> Plan {
-  plan.parse(read(path)) catch Invalid(e) { fail invalid_file(path, e) }
+  file = io.read(path) catch e { fail unreadable(e) }
+  parse_plan(path, file)
 }
 
-fn read(path: Path) -> List<u8> {
-  io.read(path) catch e { fail Failure { exit: :bad_input, message: "{e.unquoted()}" } }
+fn parse_plan(path: Path, file: [u8]) -> Plan {
+  plan.parse(file) catch Invalid(e) { fail invalid_file(path, e) }
+}
+
+fn unreadable(problem: io.Error) -> Failure {
+  Failure { exit: :bad_input, message: "{problem.unquoted()}" }
 }
 
 fn invalid_file(path: Path, problem: Invalid) -> Failure {

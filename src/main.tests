@@ -465,6 +465,12 @@ test "a reader sees the register from before an issue or after it" with scenario
   with_tool(() => check_concurrent("issue plan birds 2", "resolve plan birds '*/*'"))
 }
 
+test "so does one whose sightings are on standard input" with scenarios {
+  with_tool(
+    () => check_concurrent("issue plan birds 2", "resolve plan birds", second_input: "*/*\n")
+  )
+}
+
 // Types a line for a `resolve` that's left running, and returns what it prints in reply.
 fn ask(process: HostProcess, line: Str) -> Text {
   printed = process.stdout().size
@@ -483,6 +489,26 @@ test "a resolve that's left running finds new birds, and uses new names" with sc
 
     expect run_command("rename plan birds new-2 TX1").exit_code == 0
     expect ask(process, "G,R/B,R") == "G,R/B,R fits 1 bird\n  TX1  G,R/B,R  as banded\n"
+  })
+}
+
+test "line numbers, the exit code and a half-typed line outlast a change" with scenarios {
+  with_tool(() => {
+    process = start_command("resolve plan birds")
+    process.type_text("X/R\n\nZ/R\nG,B")
+    wait(1s)
+    write_file("birds", "C1 G,B/M\n")
+    expect ask(process, "/M\nY/R") == "G,B/M fits 1 bird\n  C1  G,B/M  as banded\n"
+
+    // The last line only arrives when the input ends.
+    process.type_text("G,B/M")
+    wait(1s)
+    write_file("birds", "C2 G,B/M\n")
+    process.close_input()
+    expect process.wait_for_exit(1m) == 2
+    expect process.stdout().ends_with("  C2  G,B/M  as banded\n")
+    expect process.stderr().lines().last()
+      == "bandcodes: line 5: 'Y' isn't one of the plan's colors"
   })
 }
 

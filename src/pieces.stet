@@ -16,10 +16,12 @@ pub type Cutter {
 
 pub fn Cutter.new() -> Cutter { Cutter {} }
 
+pub fn Cutter.has_line(self) -> Bool { @start != @lines_end }
+
 // Returns lines of about `size` bytes. It only reads when it has no whole line, so someone who
 // types a sighting gets its answer at once.
 pub fn Cutter.next<E>(edit self, size: Size, read: fn() -> List<u8>? fails E) -> Piece? {
-  while @start == @lines_end {
+  while not @has_line() {
     if @has_ended { return none }
     @add(read())
   }
