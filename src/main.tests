@@ -134,6 +134,30 @@ test "once counts the bands that a pattern names, on both legs" with scenarios {
   })
 }
 
+fn fade_warning(color: Str, count: Int) -> Text {
+  "bandcodes: warning: there are several {color} bands in {count} of the new codes. If they fade "
+    + "together, the bird may be taken for another. To avoid such codes, add to the plan: "
+    + "once {color}\n"
+}
+
+test "issue warns of codes whose bands could fade together" with scenarios {
+  with_files("stock B\nother W\nbands 1 1\nfade B W\n", "", () => {
+    expect run_command("issue plan birds 1")
+      == CommandResult { stdout: "new-1 B/B\n", stderr: fade_warning("B", 1) }
+  })
+}
+
+test "the bird that fades into another isn't issued without a warning" with scenarios {
+  rules = plan_text.replace("bands 2 2", "bands 3 2")
+  with_files(rules, "", () => {
+    issued = run_command("issue plan birds 176")
+    expect issued.stdout.contains("new-32 O,B,B/R,B\n")
+    expect run_command("resolve plan birds O,W,W/R,W").stdout.contains("new-176")
+    expect issued.stderr
+      == fade_warning("B", issued.stdout.lines().count(line => line.count("B") > 1))
+  })
+}
+
 test "two people who issue at once get different codes" with scenarios {
   with_tool(() => check_concurrent("issue plan birds 2", "issue plan birds 3 --prefix b"))
 }
