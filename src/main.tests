@@ -3,6 +3,7 @@ import server/scenarios {
   CommandResult, HostProcess, check_all_or_nothing, check_concurrent, read_file, remove_file,
   run_command, set_disk_fault, start_command, wait, write_file,
 }
+import ./model { Hue, Study }
 
 const plan_text = "stock R O G B W\nother M\nbands 2 2\nconfuse R O\nfade B W\n"
 const old_birds = "A17 R,O/G,B\nA52 R,W/G,B\nB03 G,B/R,M\n"
@@ -155,6 +156,48 @@ test "the bird that fades into another isn't issued without a warning" with scen
     expect run_command("resolve plan birds O,W,W/R,W").stdout.contains("new-176")
     expect issued.stderr
       == fade_warning("B", issued.stdout.lines().count(line => line.count("B") > 1))
+  })
+}
+
+test "each color that could fade together is warned of once, in the plan's order" (
+  study: Study,
+  count: u8,
+) with scenarios {
+  with_files(study.plan_text(), study.register_text(), () => {
+    issued = run_command("issue plan birds {1 + count % 8}")
+    if issued.exit_code != 0 {
+      expect issued.exit_code == 1 and not issued.stderr.contains("warning")
+      return
+    }
+
+    codes = issued.stdout.lines().filter_map(line => line.cut(' ').1)
+    var expected = ""
+    for hue in Hue.all {
+      at_risk = codes.count(written => written.count(hue.name) > 1)
+      if study.can_fade(hue) and at_risk > 0 { expected += fade_warning(hue.name, at_risk) }
+    }
+
+    expect issued.stderr == expected
+  })
+}
+
+test "with the lines that are suggested, no new bird is lost when a color fades" with scenarios {
+  rules = "stock G B W Y\nother K\nbands 2 2\nfade Y K\nfade B W K\nfade G G\nconfuse G W\n"
+  with_files(rules, "", () => {
+    advice = run_command("issue plan birds 20").stderr.lines().map(line => "{line.last_bytes(6)}")
+    expect advice == ["once B", "once Y"]
+
+    write_file("plan", rules + advice.join("\n"))
+    write_file("birds", "")
+    issued = run_command("issue plan birds 15")
+    expect issued.exit_code == 0 and issued.stderr == ""
+    for line in issued.stdout.lines() {
+      (name, some(written)) = line.cut(' ') else panic("a line has a name and a code")
+      for (color, faded) in [("B", "W"), ("B", "K"), ("Y", "K")] {
+        report = run_command("resolve plan birds {written.replace(color, faded)}").stdout
+        expect report.contains(" fits 1 bird\n  {name} ")
+      }
+    }
   })
 }
 

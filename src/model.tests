@@ -66,6 +66,10 @@ fn shorter_legs(leg: [Hue]) -> List<List<Hue>> {
   List.filled_by(leg.size, at => leg[..at] + leg[at + 1..])
 }
 
+pub fn Study.can_fade(self, hue: Hue) -> Bool {
+  @mixups.any(mixup => mixup.kind is :fade and mixup.first == hue and mixup.second != hue)
+}
+
 // The bird as it is after one of its bands has faded.
 fn Study.after_fading(self, bird: Legs) -> List<Legs> {
   bird.recolored(@mixups.filter(mixup => mixup.kind is :fade))
