@@ -34,6 +34,8 @@ new-2 G,R/B,R
 
 `confuse` is the observer's slip, which a closer look corrects. `fade` means that the band itself may have changed, so up close it may show either color. Two bands that fade are two mishaps, even if they're of one color, so `G,G/B,B` isn't found from the sighting `G,G/W,W`.
 
+**Two mishaps can name one wrong bird,** even "as banded": that sighting may fit just one other bird. Bands of one color tend to fade together, so give the plan a `once` line for each color that fades, such as `once B`.
+
 In both files, a `#` that stands by itself as a word starts a comment. List a color before you use it on another line. A code is packed into 64 bits, which allows 255 colors and 4 bands on each leg.
 
 ## Issuing codes
@@ -44,6 +46,10 @@ Several people can issue codes and rename birds at once, but only runs of `issue
 If there isn't room for them all, it issues none, and says how many it found. There's no limit on COUNT, and refusing a huge one can take minutes, while other runs wait. It takes each code that fits, in a fixed order that spreads the colors, so a cleverer choice might have fitted more. Ten colors give about 450 codes with two bands on each leg, and about 26,000 with three.
 
 A new code is safe against the plan and the register as they are when it's issued. Older codes may be confusable with each other, and a confusion that you list later may make others so. `resolve` reports all of those birds.
+
+If any new codes have several bands of a color that may fade, `issue` warns once for each such color. It says how many of them do, and suggests the `once` line.
+
+Warnings go to standard error, and only when codes were saved. They don't change the codes, standard output or the exit code.
 
 ## Renaming a bird
 `bandcodes rename PLAN REGISTER OLD NEW` gives the bird named OLD the name NEW, and then prints that with its code.
@@ -169,6 +175,7 @@ These proofs cover which birds and colors are found. Printing them, under the ri
 - How many codes fit, that the colors are spread, and that patterns share the room.
 - That good registers and sightings are accepted, and that other mistakes, such as a repeated name, are refused with the right line. That's tried in the first, middle and last parts of a large register.
 - That with no scheme you're refused only when no further code fits, that the sieve picks the same codes as trying them one by one, and that each new bird gets a name that's free.
+- That `issue` gives the right warnings, and only when it has saved codes.
 - The words of a report, including its names, mishaps and colors, that a check is given whenever one could help, that its band is the best one, and that it has its colors and birds in order, with none repeated.
 - That `rename` refuses a bad plan or register as `issue` does, that it refuses a NEW that has a control character or isn't UTF-8, that its message has the name at fault, and that a byte-order mark is only refused at the very start of the register.
 - That the command hands the right files, count and names to the proved code, prints what that returns, gives the right exit code, and answers each line of standard input once and in order.

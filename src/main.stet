@@ -91,7 +91,7 @@ fn issue(study: Plan, path: Path, count: Count, prefix: Prefix) {
   claim never uses Stdout except [io.write_stdout]
   claim before io.write_stdout(_) { io.update returned _ }
 
-  var new_lines = List<u8>()
+  var new_lines = List<u8>(), warnings = List<Text>()
   io.update(path, contents => {
     // What's saved begins with what was there, and ends with what will be printed.
     claim if succeeds {
@@ -111,7 +111,7 @@ fn issue(study: Plan, path: Path, count: Count, prefix: Prefix) {
 
     file = contents else fail missing_register()
     issued = register.issue(study, file, count, prefix)
-    new_lines = issued.new_lines
+    (new_lines, warnings) = (issued.new_lines, issued.warnings)
     issued.new_file
   }) catch e {
     fail match e {
@@ -125,11 +125,14 @@ fn issue(study: Plan, path: Path, count: Count, prefix: Prefix) {
   }
 
   io.write_stdout(new_lines) catch e {
+    warn(warnings)
     fail Failure {
       exit: :write_failed,
       message: "the new codes are at the end of the register, but couldn't be printed: {e.unquoted()}",
     }
   }
+
+  warn(warnings)  // These come last, so that a long list of codes doesn't scroll them away.
 }
 
 // This takes turns with other runs too, so it can't undo their work or miss a name that they gave.
@@ -330,6 +333,10 @@ fn unreadable(problem: io.Error) -> Failure {
 
 fn invalid_file(path: Path, problem: Invalid) -> Failure {
   Failure { exit: :bad_input, message: "{path.display()}: {problem.message}" }
+}
+
+fn warn(warnings: [Text]) {
+  for warning in warnings { print_error("warning: {warning}") }
 }
 
 fn print_error(message: Str) {

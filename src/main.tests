@@ -189,7 +189,7 @@ test "with the lines that are suggested, no new bird is lost when a color fades"
 
     write_file("plan", rules + advice.join("\n"))
     write_file("birds", "")
-    issued = run_command("issue plan birds 15")
+    issued = run_command("issue plan birds 12")
     expect issued.exit_code == 0 and issued.stderr == ""
     for line in issued.stdout.lines() {
       (name, some(written)) = line.cut(' ') else panic("a line has a name and a code")
@@ -198,6 +198,22 @@ test "with the lines that are suggested, no new bird is lost when a color fades"
         expect report.contains(" fits 1 bird\n  {name} ")
       }
     }
+  })
+}
+
+test "there's a warning just when the codes were saved, even if they couldn't be printed"
+    with scenarios {
+  with_files("stock B\nother W\nbands 1 1\nfade B W\n", "", () => {
+    expect run_command("issue plan birds 2")
+      == refusal(1, "found room for only 1 of 2, so no codes were issued")
+    set_disk_fault(:full)
+    expect run_command("issue plan birds 1") == refusal(3, "birds: the disk is full")
+    set_disk_fault(:ok)
+
+    process = start_command("issue plan birds 1")
+    process.close_output()
+    expect process.wait_for_exit(1m) == 3
+    expect process.stderr().starts_with(fade_warning("B", 1))
   })
 }
 

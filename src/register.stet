@@ -11,6 +11,7 @@ import ./picker
 import ./plan as plans { Plan }
 import ./repeats
 import ./speller { Speller }
+import ./warnings
 
 // A large file is read in parts of about this size, on all the cores.
 pub const part_size = 128 << 10
@@ -257,6 +258,7 @@ pub data TooFewCodes { available: Size }
 pub data Issued {
   new_lines: List<u8>,
   new_file: List<u8>,
+  warnings: List<Text>,
   old_codes: ProofOnly<List<Code>>,
   new_codes: ProofOnly<List<Code>>,
 }
@@ -306,7 +308,13 @@ pub fn issue(plan: Plan, file: [u8], count: Size, prefix: Prefix) -> Issued {
 
   new_lines = lines_for(codes, colors, prefix, numbered)
   new_file = with_lines_added(file, new_lines)
-  Issued { new_lines, new_file, old_codes: proof_only(in_use), new_codes: proof_only(codes) }
+  Issued {
+    new_lines,
+    new_file,
+    warnings: warnings.of_fading(plan, codes),
+    old_codes: proof_only(in_use),
+    new_codes: proof_only(codes),
+  }
 }
 
 fn with_lines_added(file: [u8], new_lines: [u8]) -> List<u8> {

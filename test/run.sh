@@ -37,6 +37,12 @@ code=0
 test "$code" -eq 2
 cmp before birds
 
+# A warning that can't be written changes nothing.
+printf 'stock B\nother W\nbands 1 1\nfade B W\n' > blue
+: > fresh
+"$PROGRAM" issue blue fresh 1 > output 2> /dev/full
+test "$(cat output fresh)" = "$(printf 'new-1 B/B\nnew-1 B/B')"
+
 # Each sighting is answered before the next is typed.
 mkfifo typed answers
 timeout 60 "$PROGRAM" resolve plan birds < typed > answers &
