@@ -135,6 +135,38 @@ test "once counts the bands that a pattern names, on both legs" with scenarios {
   })
 }
 
+const only_red = "stock R\nother O G B\nbands 2 2\nconfuse R O\n"
+
+test "a code in a comment isn't issued, and nor is one that could be mistaken for it"
+    with scenarios {
+  birds = each(
+    "A17 R,O/G,B # nest 4C1 R,R/R,R\n",
+    "# 12 R,R/R,R\n",
+    "# 12 R,O/R,O seen twice\r\nA17 R,O/G,B\r\n",
+    "\u{feff}#\tR,R/R,R",
+  )
+  with_files(only_red, birds, () => {
+    expect run_command("issue plan birds 1")
+      == refusal(1, "found room for only 0 of 1, so no codes were issued")
+  })
+}
+
+test "a comment's other words reserve nothing, and nor does the plan's" with scenarios {
+  birds = "\u{feff}# new-1 G,G/B,B\n# R,?/R,R R,R/R,Z (R,R/R,R) seen\u{a0}and/or heard\n"
+  with_files(only_red + "# R,R/R,R\n", birds, () => {
+    expect run_command("issue plan birds 1") == CommandResult { stdout: "new-1 R,R/R,R\n" }
+  })
+}
+
+test "a code in a comment is no bird" with scenarios {
+  with_files(only_red, "A17 R,O/G,B # C1 R,R/R,R\n", () => {
+    expect run_command("resolve plan birds R,R/R,R")
+      == CommandResult { exit_code: 1, stdout: "R,R/R,R fits 0 birds\n" }
+    expect run_command("rename plan birds C1 C2") == refusal(2, "there's no bird named 'C1'")
+    expect run_command("rename plan birds A17 C1") == CommandResult { stdout: "C1 R,O/G,B\n" }
+  })
+}
+
 fn fade_warning(color: Str, count: Int) -> Text {
   "bandcodes: warning: there are several {color} bands in {count} of the new codes. If they fade "
     + "together, the bird may be taken for another. To avoid such codes, add to the plan: "
