@@ -4,6 +4,7 @@ part proofs/register, proofs/names
 import masks
 import parallel
 import ./code { Code }
+import ./comments
 import ./lines { Invalid, is_ended }
 import ./notation { Words }
 import ./palette { Palette }
@@ -285,6 +286,15 @@ pub fn issue(plan: Plan, file: [u8], count: Size, prefix: Prefix) -> Issued {
     result.new_codes.size == count
       and (every picked in result.new_codes { plan.allows(picked) })
       and plan.confusions.are_apart(result.new_codes, result.old_codes)
+  }
+
+  // Nor can one be mistaken for a code in a comment.
+  claim if succeeds {
+    every worn: Code {
+      if comments.have_code(lines.unmarked(file), worn, plan.palette) {
+        every picked in result.new_codes { plan.confusions.are_distinguishable(picked, worn) }
+      }
+    }
   }
 
   // Under a scheme, it's only short of codes if no more would fit beside the register's and those

@@ -63,6 +63,23 @@ test "issuing one at a time gives the codes that issuing all at once does" (stud
   expect issue(parsed, file, 1, "new-") fails TooFewCodes { available: 0 }
 }
 
+test "a code is in use wherever in a comment it is, just as if it were a bird's" (study: Study) {
+  parsed = plans.parse(study.plan_text())
+  var file: Text = sim.one_of(["", "\u{feff}"])
+  for at, bird in study.birds {
+    file += sim.one_of(["{at} ", "# ", "#\t#{at} ", " # a/? ", "#{at} d,d,d,d/d,d,d,d # nest 4C1 "])
+    file += bird.written()
+    file += sim.one_of(["\n", "\r\n", " # and/or a,e/a\n", " # (a/a) a/a,\n"])
+  }
+
+  expected = picker.pick(parsed, parse(study.register_text(), parsed.palette).codes, 1000)
+  expect parse(issue(parsed, file, expected.size, "new-").new_lines, parsed.palette).codes
+    == expected
+  expect issue(parsed, file, expected.size + 1, "new-") fails TooFewCodes {
+    available: expected.size,
+  }
+}
+
 // The plain versions of reading the register and naming new birds.
 fn plain_parse(file: [u8], palette: Palette) -> Register {
   var names = Set<Text>(), codes = List<Code>()
