@@ -14,6 +14,7 @@ There are none.
 8. A rename never leaves two birds with one name.
 9. A rename that's refused changes nothing.
 10. A sighting that I enter after an `issue` or `rename` has finished is answered with its birds and names.
+11. No new code can be mistaken for a code in the register, even one in a comment.
 
 ## Other rules
 The owner has decided these:

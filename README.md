@@ -39,7 +39,9 @@ new-2 G,R/B,R
 In both files, a `#` that stands by itself as a word starts a comment. List a color before you use it on another line. A code is packed into 64 bits, which allows 255 colors and 4 bands on each leg.
 
 ## Issuing codes
-`bandcodes issue PLAN REGISTER COUNT [--prefix TEXT]` adds COUNT lines to the register, and then prints them. Start a new study with an empty file. Use `rename` as you band the new birds, and keep dead birds' lines, so that their codes stay reserved. A line that's commented out reserves nothing.
+`bandcodes issue PLAN REGISTER COUNT [--prefix TEXT]` adds COUNT lines to the register, and then prints them. Start a new study with an empty file. Use `rename` as you band the new birds, and keep dead birds' lines, so that their codes stay reserved. Deleting a code frees it.
+
+If a word in one of the register's comments would be accepted as a bird's code, `issue` treats that code as in use, mishaps included. It's still no bird: `resolve` doesn't list it, `rename` doesn't find it, and it reserves no name. Other words are ignored, such as `(R,O/G,B)` or `R,?/G,B`, and so are the plan's comments.
 
 Several people can issue codes and rename birds at once, but only runs of `issue` and `rename` take turns, and the register is the only record. So don't edit it meanwhile, since saving an older copy would drop the new codes, which could then be issued again. Share it by a symbolic link and not a hard one, because both commands replace the file.
 
@@ -141,11 +143,11 @@ The proofs share three gaps:
 - They say what's in a saved register, but not that the next run will accept it. That's only tested.
 
 **Proved of `issue`** (`register.issue`, `picker.pick` and src/main.stet)
-- Every code in the register counts as in use, however large the register is. If one can't be read, nothing is issued.
+- Every code in the register counts as in use, however large the register is, and so does each word of a comment that's a code. If a bird's code can't be read, nothing is issued.
 - No new code can be confused with one of those, or with another new one, after at most one mishap to each bird. So no code is picked twice, or reissued while it's in the register.
 - The new lines have as many codes as were asked for. Each keeps to the plan's `bands`, `metal`, `pattern` and `once` lines, and has only stocked colors and the metal, except where its pattern names a color.
-- With a `metal`, `pattern` or `once` line, you're refused for lack of room only if every code that the scheme allows could be confused with one in the register, or with one picked earlier in that run.
-- The new register begins with the old one, byte for byte, and ends with the new lines. Its codes are the old ones and then the new ones.
+- With a `metal`, `pattern` or `once` line, you're refused for lack of room only if every code that the scheme allows could be confused with one in the register or its comments, or with one picked earlier in that run.
+- The new register begins with the old one, byte for byte, and ends with the new lines. Its birds' codes are the old ones and then the new ones.
 - A written code reads back as the same code, and no two codes are written alike.
 - A run changes no file except by one update, which saves that new register. `issue` writes nothing to standard output until that has succeeded.
 
@@ -167,6 +169,7 @@ These proofs cover which birds and colors are found. Printing them, under the ri
 **Checked on every run**, which the proofs rely on. The command stops if one fails:
 - A part of the register that couldn't be read never leaves the command running without its birds.
 - A color's name is one word, no color is in stock twice, and a prefix has no space in it.
+- The register's comments are UTF-8 when they're searched for codes.
 - The sieve's table has a place for each leg that has lost a band, and no index or sum is out of range.
 
 **Only tested**, mostly against plain versions on generated studies:

@@ -746,3 +746,11 @@ test "a bird in any part of a large register is found, and keeps its name and co
     expect run_command("issue plan birds 1") == CommandResult { stdout: "new-2 G,R/B,R\n" }
   })
 }
+
+test "a code in a comment in any part of a large register is in use" with scenarios {
+  file = large_register("# new-1 R,R/R,R", each(0..=2))
+  with_tool(() => {
+    write_file("birds", file)
+    expect run_command("issue plan birds 1") == CommandResult { stdout: "new-1 G,R/B,R\n" }
+  })
+}

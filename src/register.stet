@@ -33,6 +33,12 @@ spec fn code_on(line: [u8]) -> List<List<u8>> {
   if words.size >= 2 and words[0] != "#".bytes and words[1] != "#".bytes { [words[1]] } else { [] }
 }
 
+// The register has this code, for a bird or in a comment.
+spec fn has_code(file: [u8], worn: Code, palette: Palette) -> Bool {
+  comments.have_code(lines.unmarked(file), worn, palette)
+    or any written in codes_in_file(file) { palette.words().spell(worn, written) }
+}
+
 // The birds' names, which are the first words of the same lines.
 pub spec fn names_in_file(file: [u8]) -> List<List<u8>> { names_in(lines.unmarked(file)) }
 
@@ -54,14 +60,21 @@ pub spec fn are_distinct(names: [[u8]]) -> Bool {
 // Cuts the file into parts that are whole lines.
 pub fn split(file: [u8], size: Size = part_size) -> List<[u8]> {
   claim codes_in_parts(result) == codes_in_file(file)
+  claim result.flat_map(part => comments.words_in(part)) == comments.words_in(lines.unmarked(file))
 
   var parts = List<[u8]>(), rest = lines.without_byte_order_mark(file)
   while not rest.is_empty() {
     invariant codes_in_parts(parts) + codes_in(rest) == codes_in_file(file)
+    invariant parts.flat_map(part => comments.words_in(part)) + comments.words_in(rest)
+      == comments.words_in(lines.unmarked(file))
 
     cut = min(size, rest.size)
     end = min(cut + rest[cut..].find_or_end('\n') + 1, rest.size)
-    proof codes_split(rest, end)
+    proof {
+      codes_split(rest, end)
+      comments.words_split(rest, end)
+    }
+
     parts.push(rest[..end])
     rest = rest[end..]
   }
@@ -300,16 +313,17 @@ pub fn issue(plan: Plan, file: [u8], count: Size, prefix: Prefix) -> Issued {
   // Under a scheme, it's only short of codes if no more would fit beside the register's and those
   // that were picked.
   claim if fails TooFewCodes and not plan.scheme.is_empty() {
-    any picker.pick(_, worn, _) returned picked {
-      plan.palette.words().spell_all(worn, codes_in_file(file))
+    any picker.pick(_, in_use, _) returned picked {
+      (every worn in in_use { has_code(file, worn, plan.palette) })
         and picked.size < count
-        and picker.leave_no_room(plan, worn, picked)
+        and picker.leave_no_room(plan, in_use, picked)
     }
   }
 
   colors = Speller.new(plan.palette)
-  (in_use, numbered) = read_in_use(file, plan.palette, colors, prefix)
-  codes = picker.pick(plan, in_use, count)
+  (on_birds, numbered) = read_in_use(file, plan.palette, colors, prefix)
+  spec old_codes = on_birds
+  codes = picker.pick(plan, on_birds + read_commented(file, plan.palette), count)
   if codes.size < count { fail TooFewCodes { available: codes.size } }
 
   prove every picked in codes { plan.palette.words().can_write(picked) } by {
@@ -322,7 +336,7 @@ pub fn issue(plan: Plan, file: [u8], count: Size, prefix: Prefix) -> Issued {
     new_lines,
     new_file,
     warnings: warnings.of_fading(plan, codes),
-    old_codes: proof_only(in_use),
+    old_codes: proof_only(old_codes),
     new_codes: proof_only(codes),
   }
 }
@@ -406,6 +420,27 @@ simd fn read_part(part: [u8], palette: Palette, colors: Speller, prefix: [u8]) -
   }
 
   InUse { codes, numbered, hashes: reader.finish() }
+}
+
+// The file has to have been checked.
+fn read_commented(file: [u8], palette: Palette) -> List<Code> {
+  claim every worn: Code {
+    result.has(worn) == comments.have_code(lines.unmarked(file), worn, palette)
+  }
+
+  texts = split(file)
+  var codes = List<Code>()
+  for at, found in parallel.map(texts, text => comments.codes_in(text, palette)) {
+    invariant comments.are_codes_among(
+      codes,
+      texts[..at].flat_map(text => comments.words_in(text)),
+      palette,
+    )
+
+    codes.extend(found)
+  }
+
+  codes
 }
 
 inline fn add_number(edit runs: List<Run>, number: Int) {

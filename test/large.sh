@@ -47,6 +47,10 @@ test "$code" -eq 1
 grep -q 'found room for only' error
 cmp printed birds
 
+# With every other bird commented out, there's no more room than there was.
+sed 'n; s/^/# /' birds > commented
+"$PROGRAM" issue plan commented 1000000 2>&1 | cmp error -
+
 # The first, a middle and the last bird are renamed, and a name at the far end counts as taken.
 cp birds renamed
 for number in 1 50000 100000; do
