@@ -249,6 +249,22 @@ test "there's a warning just when the codes were saved, even if they couldn't be
   })
 }
 
+fn cut_warning(line_number: Int) -> Text {
+  "bandcodes: warning: the register's line {line_number} had no ending, so the file may have been "
+    + "cut short. Check it before banding\n"
+}
+
+test "issue warns when it has to end the register's last line" with scenarios {
+  birds = "A1 G,G,G/O,O,O\nA2 O,O,G/R"
+  with_files("stock R\nother O G\nbands 3 3\n", birds, () => {
+    expect run_command("issue plan birds 2")
+      == refusal(1, "found room for only 1 of 2, so no codes were issued")
+    expect run_command("issue plan birds 1")
+      == CommandResult { stdout: "new-1 R,R,R/R,R,R\n", stderr: cut_warning(2) }
+    expect read_file("birds") == "{birds}\nnew-1 R,R,R/R,R,R\n"
+  })
+}
+
 test "two people who issue at once get different codes" with scenarios {
   with_tool(() => check_concurrent("issue plan birds 2", "issue plan birds 3 --prefix b"))
 }
