@@ -265,6 +265,27 @@ test "issue warns when it has to end the register's last line" with scenarios {
   })
 }
 
+test "wherever a register is cut, it's refused or warned of, unless that's between lines"
+    with scenarios {
+  mark = each("", "\u{feff}")
+  written = ["A1 O,O,G/R,G\r\n", "\n", " # R/G\n", "A2 G/O,R \n"]
+  with_files("stock R G\nother O\nbands 3 3\n", "", () => {
+    for at, line in written {
+      for size in 0..line.size {
+        write_file("birds", mark + written[..at].join("") + line[..size])
+        issued = run_command("issue plan birds 1")
+        if issued.exit_code == 0 {
+          expect issued.stderr == if size == 0 { "" } else { cut_warning(at + 1) }
+        } else {
+          expect issued.exit_code == 2 and size > 0
+          expect issued.stderr.starts_with("bandcodes: birds: line {at + 1}: ")
+          expect issued.stderr.lines().size == 1
+        }
+      }
+    }
+  })
+}
+
 test "two people who issue at once get different codes" with scenarios {
   with_tool(() => check_concurrent("issue plan birds 2", "issue plan birds 3 --prefix b"))
 }
