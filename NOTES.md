@@ -44,7 +44,7 @@ And also:
 - `issue` never creates the register, since a mistyped name would hand out every code again.
 - A new bird is named with the prefix and the lowest number that's free. The same files always give the same codes.
 - Codes or a new name that were saved but couldn't be printed stay in the register. That's exit code 3, and isn't a refusal.
-- Warnings come after the codes, and are given even if those couldn't be printed. Those about fading are in the order that the plan lists the colors, and count bands that a pattern names.
+- Warnings come after the codes, and are given even if those couldn't be printed. One about the register's last line comes first, even if that line is a comment or only spaces. An empty register or a lone byte-order mark gets none. Those about fading are in the order that the plan lists the colors, and count bands that a pattern names.
 - A new name that wouldn't read back as it was typed is bad input, since it could drop a code or repeat a name (rules 2 and 8). That's one that's empty, is a lone `#`, isn't UTF-8, or has a space or a control character. So is one that would put a byte-order mark at the very start of the register.
 - `rename` reports a mistake in the plan first, then one in the register, then OLD, and then NEW. So it can't mend a register that already has two birds with one name.
 - OLD and NEW may start with a dash. One that would ask for help, such as `-h`, needs a `--` before it, as does `--` itself.

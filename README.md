@@ -51,6 +51,8 @@ A new code is safe against the plan and the register as they are when it's issue
 
 If any new codes have several bands of a color that may fade, `issue` warns once for each such color. It says how many of them do, and suggests the `once` line.
 
+If `issue` has to end the register's last line, it warns with that line's number. Some editors leave such a line, but so does a copy that was cut short, whose lost codes could be issued again. Check the register before banding. A cut between lines can't be noticed.
+
 Warnings go to standard error, and only when codes were saved. They don't change the codes, standard output or the exit code.
 
 ## Renaming a bird

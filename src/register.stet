@@ -335,7 +335,7 @@ pub fn issue(plan: Plan, file: [u8], count: Size, prefix: Prefix) -> Issued {
   Issued {
     new_lines,
     new_file,
-    warnings: warnings.of_fading(plan, codes),
+    warnings: warnings.for_issue(plan, file, codes),
     old_codes: proof_only(old_codes),
     new_codes: proof_only(codes),
   }

@@ -1,9 +1,24 @@
 // What to know before banding with new codes. None of it changes which codes are issued.
 import ./code { Code, Color }
+import ./lines
 import ./plan { Plan }
 
+pub fn for_issue(plan: Plan, old_file: [u8], new_codes: [Code]) -> List<Text> {
+  of_last_line(old_file) + of_fading(plan, new_codes)
+}
+
+// What's left of a code that was cut short may read as another, and the whole one is then free.
+fn of_last_line(file: [u8]) -> List<Text> {
+  if lines.without_byte_order_mark(file).last() is none | some('\n') { return [] }
+  line_number = file.count(byte => byte == '\n') + 1
+  [
+    "the register's line {line_number} had no ending, so the file may have been cut short. "
+      + "Check it before banding",
+  ]
+}
+
 // Bands of one color tend to fade together, and a code only allows for one mishap.
-pub fn of_fading(plan: Plan, new_codes: [Code]) -> List<Text> {
+fn of_fading(plan: Plan, new_codes: [Code]) -> List<Text> {
   var warnings = List<Text>()
   for at, name in plan.palette.names {
     color = Color(at + 1)
