@@ -368,6 +368,32 @@ test "a name that would spoil the register is refused" with scenarios {
   })
 }
 
+test "a new name or a prefix can't have a character that can't be seen" with scenarios {
+  (char, number) = each(("\u{a0}", "U+00A0"), ("\u{200b}", "U+200B"), ("\u{feff}", "U+FEFF"))
+  with_tool(() => {
+    expect run_command("rename plan birds A17 'A52{char}'")
+      == refusal(2, "there's an invisible character, {number}, in the name 'A52{char}'")
+    expect run_command("issue plan birds 1 --prefix 'A{char}'").exit_code == 2
+    expect read_file("birds") == old_birds
+  })
+}
+
+test "nor can a plan or a register, which stops every command" with scenarios {
+  (name, text, problem) = each(
+    (
+      "birds",
+      "A17 R,O/G,B\n\u{feff}C1 R,R/R,R\n",
+      "line 2: there's an invisible character, U+FEFF",
+    ),
+    ("plan", "stock R O G\u{a0}B W\nbands 2 2\n", "line 1: there's an invisible character, U+00A0"),
+  )
+  command = each("issue plan birds 1", "rename plan birds A17 C2", "resolve plan birds R,R/R,R")
+  with_files(plan_text, "", () => {
+    write_file(name, text)
+    expect run_command(command) == refusal(2, "{name}: {problem}")
+  })
+}
+
 test "rename refuses a bad plan or register as issue does" with scenarios {
   (birds, problem) = each(
     ("new-1 R,O/G,B\n\nA52 R,Z/G,B\n", "line 3: 'Z' isn't one of the plan's colors"),
