@@ -187,6 +187,77 @@ test "a name may start with a byte-order mark, except where that would be skippe
   expect parse(renamed.new_file, small_plan().palette).names == [name, "B"]
 }
 
+// The owner's list, as messages give them.
+const invisible = "U+00A0 U+00AD U+1680 U+2000 U+2001 U+2002 U+2003 U+2004 U+2005 U+2006 U+2007 "
+  + "U+2008 U+2009 U+200A U+200B U+202F U+205F U+2060 U+3000 U+FEFF"
+
+test "just the listed characters are refused, wherever they are but in a comment" {
+  palette = small_plan().palette
+  (start, end) = each((0xa0, 0x3100), (0xfe00, 0x10000))
+  for number in start..end {
+    char = Char.of(u32(number)) else panic("these aren't surrogates")
+    shown = "U+{number.hex(4).upper_ascii()}"
+    if invisible.contains(shown) {
+      expect_refused_outside_comments(char, shown)
+    } else if not char.is_unsafe_to_print() {
+      expect parse("{char}A{char} R/G", palette).names == ["{char}A{char}"]
+      expect plans.parse("bands 1 1\nstock {char}").palette.names == ["{char}"]
+      expect rename(palette, "A R/G", "A", "{char}").new_file == "{char} R/G".bytes
+      expect Prefix.of("{char}") is not none
+    }
+  }
+}
+
+fn expect_refused_outside_comments(char: Char, shown: Str) {
+  problem = "there's an invisible character, {shown}"
+  for at in 0..="A12 R/G #".size {
+    file = "\u{feff}B1 B/B\n{with_char("A12 R/G # x", at, char)}\n# This leaves room to read ahead."
+    expect issue(small_plan(), file, 1, "new-") fails Invalid { message: "line 2: {problem}" }
+    expect plans.parse("bands 1 1\n{with_char("stock R # x", at, char)}") fails Invalid {
+      message: "line 2: {problem}",
+    }
+  }
+
+  for at in 0..=2 {
+    name = with_char("C1", at, char)
+    expect try_rename("A R/R\nB G/G\n", "B", name) fails BadName {
+      message: "{problem}, in the name '{name}'",
+    }
+
+    expect Prefix.of(name) is none
+  }
+
+  expect parse("A R/G # {char}x{char}\n# {char}", small_plan().palette).names == ["A"]
+  expect plans.parse("bands 1 1 # {char}\nstock R # x{char}").palette.names == ["R"]
+}
+
+fn with_char(text: Str, at: Int, char: Char) -> Text { "{text[..at]}{char}{text[at..]}" }
+
+test "whatever is saved, the next run accepts it and finds the names that were printed" (
+  drawn: Text,
+) {
+  study = random_study.any_plan(sim.one_of([3, 30]), Sim.below(3), 2, 3)
+  var file = random_study.any_register(study, Sim.below(3)).into_bytes()
+  if Sim.below(2) == 0 { _ = file.pop() }
+  birds = plain_parse(file, study.palette) catch _ { return }
+  var names = birds.names
+  for _ in 0..6 {
+    word = any_name(names + [drawn])
+    if Sim.below(2) == 0 and not names.is_empty() {
+      at = Sim.below(names.size)
+      renamed = rename(study.palette, file, names[at], word) catch BadName(_) { continue }
+      (file, names[at]) = (renamed.new_file, word)
+    } else {
+      prefix = Prefix.of(word) else continue
+      issued = issue(study, file, 1, prefix) catch TooFewCodes(_) { continue }
+      file = issued.new_file
+      names.push(issued.new_lines.cut(' ').0.utf8_lossy())
+    }
+
+    expect parse(file, study.palette).names == names
+  }
+}
+
 test "any register is refused as `issue` refuses it, or has just one name changed" (_seed: u8) {
   study = random_study.any_plan(sim.one_of([1, 5, 30]), Sim.below(6), 2, 3)
   var file = random_study.any_register(study, 1 + Sim.below(6)).into_bytes()
@@ -207,7 +278,7 @@ test "any register is refused as `issue` refuses it, or has just one name change
 
 // This is often a name that's in use, or nearly one.
 fn any_name(in_use: [Text]) -> Text {
-  extras: List<Text> = ["#", " ", "\t", "\n", "\r", "\u{feff}", "\u{a0}", "0"]
+  extras: List<Text> = ["#", " ", "\t", "\n", "\r", "\u{feff}", "\u{a0}", "\u{200b}", "0"]
   stem = sim.one_of(in_use + ["", "#", "TX/4471", "dead", "A0"])
   "{random_study.rarely(extras)}{stem}{random_study.rarely(extras)}"
 }
