@@ -15,6 +15,7 @@ There are none.
 9. A rename that's refused changes nothing.
 10. A sighting that I enter after an `issue` or `rename` has finished is answered with its birds and names.
 11. No new code can be mistaken for a code in the register, even one in a comment.
+12. Whatever `issue` or `rename` saves, the next run accepts.
 
 ## Other rules
 The owner has decided these:
@@ -45,8 +46,9 @@ And also:
 - A new bird is named with the prefix and the lowest number that's free. The same files always give the same codes.
 - Codes or a new name that were saved but couldn't be printed stay in the register. That's exit code 3, and isn't a refusal.
 - Warnings come after the codes, and are given even if those couldn't be printed. One about the register's last line comes first, even if that line is a comment or only spaces. An empty register or a lone byte-order mark gets none. Those about fading are in the order that the plan lists the colors, and count bands that a pattern names.
-- A new name that wouldn't read back as it was typed is bad input, since it could drop a code or repeat a name (rules 2 and 8). That's one that's empty, is a lone `#`, isn't UTF-8, or has a space or a control character. So is one that would put a byte-order mark at the very start of the register.
-- `rename` reports a mistake in the plan first, then one in the register, then OLD, and then NEW. So it can't mend a register that already has two birds with one name.
+- A new name that wouldn't read back as it was typed is bad input, since it could drop a bird or repeat a name (rules 2 and 8). That's one that's empty, is a lone `#`, isn't UTF-8, or has a space or a control character.
+- `rename` reports a mistake in the plan first, then one in the register, then OLD, and then NEW. So it can't mend a register that already has two birds with one name, or a name with an invisible character.
+- A message gives only the first invisible character. In a sighting or in OLD, one is just part of an unknown color or name.
 - OLD and NEW may start with a dash. One that would ask for help, such as `-h`, needs a `--` before it, as does `--` itself.
 - Birds are reported in the register's order. One that fits as banded is shown without the mishaps that would also fit.
 - A check has its colors in the plan's order, after `none`, and names a bird once under each. Of two bands with the same worst case, it takes the one whose lists' sizes have the smaller sum of squares, and then the first, from the top of the left leg.

@@ -38,6 +38,8 @@ new-2 G,R/B,R
 
 In both files, a `#` that stands by itself as a word starts a comment. List a color before you use it on another line. A code is packed into 64 bits, which allows 255 colors and 4 bands on each leg.
 
+*Invisible characters* could make two names look the same, so they're bad input outside comments, and in a new name or a prefix. They are U+00A0, U+00AD, U+1680, U+2000 to U+200B, U+202F, U+205F, U+2060, U+3000 and U+FEFF. A byte-order mark that starts a file is accepted.
+
 ## Issuing codes
 `bandcodes issue PLAN REGISTER COUNT [--prefix TEXT]` adds COUNT lines to the register, and then prints them. Start a new study with an empty file. Use `rename` as you band the new birds, and keep dead birds' lines, so that their codes stay reserved. Deleting a code frees it.
 
@@ -65,7 +67,7 @@ $ bandcodes rename plan.txt birds.txt new-2 2731-04417
 
 Only the name changes, so your spacing, comments and line endings stay as they were. Names match whole, and case matters. The old name is then free for a later `issue`.
 
-NEW is written just as you type it. In a shell, quote a name such as `'#12'`. A rename is refused, and changes nothing, if no bird is named OLD, if another is named NEW, or if NEW wouldn't read back as a name. So it can't be empty or a lone `#`, or have a space or a control character.
+NEW is written just as you type it. In a shell, quote a name such as `'#12'`. A rename is refused, and changes nothing, if no bird is named OLD, if another is named NEW, or if NEW wouldn't read back as a name. So it can't be empty or a lone `#`, or have a space, a control character or an invisible one.
 
 ## Banding schemes
 Three optional lines limit which codes are issued, in any mix.
@@ -157,7 +159,7 @@ The proofs share three gaps:
 - No two birds in the new register have exactly the same name.
 - It has the same codes in the same order, and the same names but for NEW in place of OLD. Every byte before and after that name is kept.
 - The line to be printed is NEW and that bird's code.
-- A name is refused only if no bird is named OLD, another is named NEW, or NEW is empty, is a lone `#`, has a space or a control character, isn't UTF-8 or starts with a byte-order mark.
+- A name is refused only if no bird is named OLD, another is named NEW, or NEW is empty, is a lone `#`, has a space, a control character or an invisible one, or isn't UTF-8. Which characters count as invisible is only tested.
 - A run changes no file except by one update, which saves that new register, so a refusal saves nothing. `rename` writes nothing to standard output until the update has succeeded.
 
 **Proved of `resolve`** (`Resolver.new`, `Resolver.write_report` and `Resolver.write_check`)
@@ -182,7 +184,9 @@ These proofs cover which birds and colors are found. Printing them, under the ri
 - That with no scheme you're refused only when no further code fits, that the sieve picks the same codes as trying them one by one, and that each new bird gets a name that's free.
 - That `issue` gives the right warnings, and only when it has saved codes.
 - The words of a report, including its names, mishaps and colors, that a check is given whenever one could help, that its band is the best one, and that it has its colors and birds in order, with none repeated.
-- That `rename` refuses a bad plan or register as `issue` does, that it refuses a NEW that has a control character or isn't UTF-8, that its message has the name at fault, and that a byte-order mark is only refused at the very start of the register.
+- That `rename` refuses a bad plan or register as `issue` does, that it refuses a NEW that has a control character or isn't UTF-8, and that its message has the name at fault.
+- That just the listed invisible characters are refused, in the files, NEW and a prefix, and never in a comment.
+- That the next run accepts whatever `issue` or `rename` saves.
 - That the command hands the right files, count and names to the proved code, prints what that returns, gives the right exit code, and answers each line of standard input once and in order.
 - That a `resolve` that's left running answers or stops as a new run would, after issues, renames, edits and removals. The built program is also tried with pipes, links and edits that keep a file's size and time.
 - That a crash, a failing disk or two runs at once can't lose a code, issue it twice, undo a rename or give two birds one name. Those are simulated, and the built program is also tried with eight issues or 16 renames at once, and with 100,000 birds.

@@ -47,6 +47,47 @@ pub fn words_of(line: [u8]) -> List<Str> {
   words
 }
 
+// Returns the words of a line of the plan or the register, which may end with a CR. An invisible
+// character is refused in them, since it could make two names look the same, or two colors one.
+pub fn words_in_file(line: [u8]) -> List<Str> {
+  claim if succeeds {
+    is_before_comment(result.map(word => word.bytes), line.word_list())
+  }
+
+  bare = line.strip_suffix("\r") else line
+  prove bare.word_list() == line.word_list() by { space_after(bare, '\r') }
+
+  words = words_of(bare)
+  if bare.is_ascii() { return words }
+  for word in words {
+    if invisible_problem(word) is some(message) { fail Invalid { message } }
+  }
+
+  words
+}
+
+// These look like a space, or like nothing at all.
+pub table is_invisible(char: Char) -> Bool {
+  '\u{a0}' or '\u{ad}' or '\u{1680}' or '\u{2000}'..='\u{200b}' => true
+  '\u{202f}' or '\u{205f}' or '\u{2060}' or '\u{3000}' or '\u{feff}' => true
+  else => false
+}
+
+// Names the first invisible character, if there is one.
+pub fn invisible_problem(text: Str) -> Text? {
+  claim (result is not none) == text.chars.any(is_invisible)
+
+  for char in text.chars {
+    invariant text.chars.any(is_invisible) == _rest.chars.any(is_invisible)
+
+    if is_invisible(char) {
+      return "there's an invisible character, U+{Int(char).hex(4).upper_ascii()}"
+    }
+  }
+
+  none
+}
+
 pub spec fn is_before_comment(kept: [[u8]], words: [[u8]]) -> Bool {
   kept.size <= words.size
     and (every at, word in kept { word == words[at] and word != "#".bytes })
@@ -59,7 +100,7 @@ pub fn each_numbered_line(file: [u8], handle: fn(Int, [Str]) fails Invalid) {
   for line in without_byte_order_mark(file).split('\n') {
     line_number += 1
     {
-      words = words_of(line.strip_suffix("\r") else line)
+      words = words_in_file(line)
       if not words.is_empty() { handle(line_number, words) }
     } catch e {
       fail e.on_line(line_number)

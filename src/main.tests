@@ -359,7 +359,6 @@ test "a name that would spoil the register is refused" with scenarios {
     ("#", "that starts a comment"),
     ("TX 4471", "it has a space or a control character, or isn't UTF-8"),
     ("B03 ", "it has a space or a control character, or isn't UTF-8"),
-    ("\u{feff}B03", "its byte-order mark would be skipped at the start of the register"),
   )
   with_tool(() => {
     expect run_command("rename plan birds A17 '{name}'")
@@ -748,6 +747,13 @@ test "whatever happens to the files, each line is answered as a new run would an
 
     process.close_input()
     expect process.wait_for_exit(1m) == 0
+  })
+}
+
+test "a sighting with an invisible character is refused as any unknown color is" with scenarios {
+  with_tool(() => {
+    expect run_command("resolve plan birds", input: "G,B/M\u{a0}\n")
+      == refusal(2, "line 1: 'M\u{a0}' isn't one of the plan's colors")
   })
 }
 

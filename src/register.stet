@@ -172,7 +172,7 @@ fn read_any_line(line: [u8], palette: Palette) -> Entry? {
     }
   }
 
-  words = words_on(line)
+  words = lines.words_in_file(line)
   if words.is_empty() { return none }
   (name, written) = name_and_code(words)
   Entry { name, written, worn: palette.parse_code(written) }
@@ -218,7 +218,7 @@ fn check_line(line: [u8], palette: Palette, edit names: Set<List<u8>>) {
     every name in name_on(line) { names.has(name) and not (old names).has(name) }
   }
 
-  words = words_on(line)
+  words = lines.words_in_file(line)
   if words.is_empty() { return }
   (name, written) = name_and_code(words)
   if not names.add(name.bytes) {
@@ -226,17 +226,6 @@ fn check_line(line: [u8], palette: Palette, edit names: Set<List<u8>>) {
   }
 
   _ = palette.parse_code(written)
-}
-
-fn words_on(line: [u8]) -> List<Str> {
-  claim if succeeds {
-    lines.is_before_comment(result.map(word => word.bytes), line.word_list())
-  }
-
-  bare = line.strip_suffix("\r") else line
-  prove bare.word_list() == line.word_list() by { lines.space_after(bare, '\r') }
-
-  lines.words_of(bare)
 }
 
 fn name_and_code(words: [Str]) -> (Str, Str) {
@@ -261,7 +250,9 @@ inline fn ascii_word_size(text: [u8]) -> Size {
 }
 
 // The start of new birds' names. It has to read back as part of one word.
-pub type Prefix = Text where is_unbroken(it), "can't have a space or a control character"
+pub type Prefix = Text
+  where is_unbroken(it), "can't have a space or a control character",
+    lines.invisible_problem(it) is none, "can't have an invisible character"
 
 fn is_unbroken(text: Str) -> Bool {
   text.bytes.all(byte => not byte.is_space()) and text.chars.all(c => not c.is_unsafe_to_print())
@@ -529,21 +520,20 @@ pub fn rename(palette: Palette, file: [u8], old_name: Str, new_name: Str) -> Ren
     not names_in_file(file).has(old_name.bytes)
       or new_name != old_name and names_in_file(file).has(new_name.bytes)
       or not is_name(new_name)
-      or new_name.chars.any(char => char.is_unsafe_to_print())
-      or new_name.starts_with("\u{feff}")
+      or new_name.chars.any(char => char.is_unsafe_to_print() or lines.is_invisible(char))
   }
 
   check_line_by_line(file, palette)
   text = lines.without_byte_order_mark(file)
   bird = find_bird(text, palette, old_name)
     else fail BadName { message: "there's no bird named '{old_name}'" }
-  indent = bird.line.size - bird.line.trim_start().size
-  start = file.size - text.size + bird.line_start + indent
-  check_name(new_name, start)
+  check_name(new_name)
   if new_name != old_name and find_bird(text, palette, new_name) is not none {
     fail BadName { message: "there's already a bird named '{new_name}'" }
   }
 
+  indent = bird.line.size - bird.line.trim_start().size
+  start = file.size - text.size + bird.line_start + indent
   prove indent == bird.line.word_start(0)
   proof {
     text_renamed(text, bird.line_start, bird.line, old_name, new_name)
@@ -585,11 +575,13 @@ fn find_bird(text: [u8], palette: Palette, name: [u8]) -> Found? {
   none
 }
 
-// Fails unless the name would read back as itself from this place in the file. One that didn't
-// could turn its line into a comment, and so free its code, or pass for another bird's name.
-fn check_name(name: Str, start: Size) {
-  claim if succeeds {
-    is_name(name) and (start > 0 or lines.unmarked(name) == name.bytes)
+// Fails unless the name would read back as itself. One that didn't could turn its line into a
+// comment, and so drop its bird, or pass for another bird's name.
+fn check_name(name: Str) {
+  claim if succeeds { is_name(name) and lines.unmarked(name) == name.bytes }
+
+  if lines.invisible_problem(name) is some(problem) {
+    fail BadName { message: "{problem}, in the name '{name}'" }
   }
 
   reason = if name.is_empty() {
@@ -598,8 +590,6 @@ fn check_name(name: Str, start: Size) {
     "it has a space or a control character, or isn't UTF-8"
   } else if name == "#" {
     "that starts a comment"
-  } else if start == 0 and name.starts_with("\u{feff}") {
-    "its byte-order mark would be skipped at the start of the register"
   } else {
     return
   }

@@ -179,12 +179,16 @@ test "a name that wouldn't read back is refused" {
   expect try_rename("A R/R\nB G/G\n", "A", name) fails BadName { .. }
 }
 
-test "a name may start with a byte-order mark, except where that would be skipped" {
+test "a name can't start with a byte-order mark, wherever its line is" {
   name = each("\u{feff}B", "\u{feff}#", "\u{feff}")
-  expect try_rename("A R/R\nB G/G\n", "A", name) fails BadName { .. }
+  file = "{each("", "\u{feff}", " ", "\n")}A R/R\nB G/G\n"
+  expect try_rename(file, "A", name) fails BadName { .. }
+}
 
-  renamed = try_rename("{each("\u{feff}", " ", "\n")}A R/R\nB G/G\n", "A", name)
-  expect parse(renamed.new_file, small_plan().palette).names == [name, "B"]
+test "only one byte-order mark is skipped at the start of a file" {
+  problem = "line 1: there's an invisible character, U+FEFF"
+  expect parse("\u{feff}\u{feff}A R/R\n", small_plan().palette) fails Invalid { message: problem }
+  expect plans.parse("\u{feff}\u{feff}bands 1 1\n") fails Invalid { message: problem }
 }
 
 // The owner's list, as messages give them.

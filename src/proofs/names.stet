@@ -112,7 +112,7 @@ proof fn mark_is_kept(file: [u8], start: Int, size: Int, name: [u8]) {
   require 0 <= start <= start + size < lines.unmarked(file).size
   require start == 0 or lines.unmarked(file)[start - 1].is_space()
   require lines.unmarked(file)[start + size].is_space()
-  require file.size - lines.unmarked(file).size + start > 0 or lines.unmarked(name) == name
+  require lines.unmarked(name) == name
 
   spec text = lines.unmarked(file)
   claim lines.unmarked(spliced(file, file.size - text.size + start, size, name))
