@@ -3,10 +3,6 @@ part of comments
 
 pub proof fn nothing_has_no_words() { claim words_in([]) == [] }
 
-proof fn lines_join(a: [u8], b: [u8]) {
-  claim words_in(a + ['\n'] + b) == words_in(a) + words_in(b)
-}
-
 pub proof fn words_split(text: [u8], at: Int) {
   require 0 < at <= text.size, at == text.size or text[at - 1] == '\n'
   claim words_in(text) == words_in(text[..at]) + words_in(text[at..])
@@ -15,7 +11,5 @@ pub proof fn words_split(text: [u8], at: Int) {
   if at < text.size {
     spec above = text[..at - 1]
     prove text[..at] == above + ['\n'] + [] and text == above + ['\n'] + text[at..]
-    lines_join(above, [])
-    lines_join(above, text[at..])
   }
 }
