@@ -107,7 +107,7 @@ The ring and the year band have mishaps like any other, so no new code differs f
 ## Resolving sightings
 `bandcodes resolve PLAN REGISTER [SIGHTING...]` reads a sighting from each line of standard input if it's given none. Quote `?` and `*` in a shell.
 
-You can leave it running. Each line is answered from the plan and the register as they are when it arrives, or later. If either has become bad or missing, it stops as a new run would, after the earlier answers. One that isn't an ordinary file, such as a pipe, is read once.
+You can leave it running. Each line is answered from the plan and the register as they are when it arrives, or later. If either has become bad or missing, it stops as a new run would, after the earlier answers. One that isn't an ordinary file, such as a pipe, is read once. A network disk may be slow to show a change that another machine made.
 
 | Sighting | Meaning |
 |-|-|
@@ -132,7 +132,7 @@ These times are for a large study on four cores: 14 colors, three bands on each 
 | Resolve one sighting | 14 ms | 11 MB |
 | Resolve a million, 30% of them partial | 0.16 s, or 0.22 s to write the 300 MB to a file | 21 MB |
 
-To repeat them, run `python3 bench/make_load.py PROGRAM FOLDER` and then `bench/time.sh PROGRAM FOLDER`. Renaming a bird takes about twice as long as issuing 500 more. A tiny study takes 2 or 3 ms. `STET_CORES=1` keeps it to one core, where the million sightings take 0.4 s and 11 MB. Allowing for faded bands in the checks adds about a tenth to the times for the million.
+To repeat them, run `python3 bench/make_load.py PROGRAM FOLDER` and then `bench/time.sh PROGRAM FOLDER`. Renaming a bird takes about twice as long as issuing 500 more. A `resolve` that's left running reads both files again after each change, which takes as long as resolving one sighting. A tiny study takes 2 or 3 ms. `STET_CORES=1` keeps it to one core, where the million sightings take 0.4 s and 11 MB. Allowing for faded bands in the checks adds about a tenth to the times for the million.
 
 With no `metal`, `pattern` or `once` line, a *sieve* picks the codes if the stock has at most 57 colors, or 39 with three bands on a leg, or 15 with four. It runs out of ten colors with four bands on each leg in under a second. With a larger stock, or when only a few of a plan's codes are in use or wanted, the codes are tried one by one instead, at 1 to 3 million a second. Running out of codes can then take minutes or longer.
 
@@ -185,6 +185,7 @@ These proofs cover which birds and colors are found. Printing them, under the ri
 - That `issue` gives the right warnings, and only when it has saved codes.
 - The words of a report, including its names, mishaps and colors, that a check is given whenever one could help, that its band is the best one, and that it has its colors and birds in order, with none repeated.
 - That `rename` refuses a bad plan or register as `issue` does, that it refuses a NEW that has a control character or isn't UTF-8, and that its message has the name at fault.
+- That a code in a comment is no bird to `resolve` or `rename`, and reserves no name.
 - That just the listed invisible characters are refused, in the files, NEW and a prefix, and never in a comment.
 - That the next run accepts whatever `issue` or `rename` saves.
 - That the command hands the right files, count and names to the proved code, prints what that returns, gives the right exit code, and answers each line of standard input once and in order.
