@@ -4,21 +4,16 @@
 There are none.
 
 ## Rules that must always hold
-1. A new code can't be mistaken for any other bird's, old or new, even after one mishap to each of the two birds.
+1. A new code can't be mistaken for another new one, or for any code in the register or its comments, even after one mishap to each of the two birds.
 2. A code that's in the register is never changed, dropped or issued again, even if a run crashes or two people issue codes or rename birds at once.
-3. A sighting is reported with every bird that it could be, after at most one mishap, and with no other bird.
-4. Every new code keeps to my `bands`, `metal`, `pattern` and `once` lines. Each of its bands is a stocked color, the metal, or the color that its pattern names there.
-5. I get all the codes that I asked for, or none. I'm refused only when no further code that the scheme allows would fit beside those that were picked.
-6. After at most one mishap, the bird that I really saw is listed under the color that I find on the band to check, even if that band has faded.
-7. No bird is listed under a color that it couldn't show there, given my sighting.
-8. A rename never leaves two birds with one name.
-9. A rename that's refused changes nothing.
-10. A sighting that I enter after an `issue` or `rename` has finished is answered with its birds and names.
-11. No new code can be mistaken for a code in the register, even one in a comment.
-12. Whatever `issue` or `rename` saves, the next run accepts.
+3. Every new code keeps to the plan's `bands`, `metal`, `pattern` and `once` lines. Each of its bands is a stocked color, the metal, or the color that its pattern names there.
+4. `issue` gives all the codes that were asked for, or none. It's short of room only when no further code that the scheme allows would fit beside those that were picked.
+5. Whatever `issue` or `rename` saves, the next run accepts, so neither leaves two birds with one name.
+6. A rename that's refused changes nothing.
+7. A sighting is reported with every bird that it could be, after at most one mishap, and with no other. That includes the birds and names from any `issue` or `rename` that finished before it was entered.
+8. A check lists each bird under just the colors that it could show on that band, given the sighting. So after at most one mishap, the bird that was really seen is under the color that's found there, even if that band has faded.
 
 ## Other rules
-The owner has decided these:
 - Two bands that fade are two mishaps, even if they're of one color.
 - Only runs of `issue` and `rename` take turns, so rule 2 doesn't cover other programs. There's no second record to guard against editors or hard links.
 - There's no limit on the count, though refusing a huge one can take minutes. The README's times for running out of a scheme's codes are fine.
@@ -28,9 +23,6 @@ The owner has decided these:
 - If a pair of colors is on both a `confuse` line and a `fade` line, the fading counts.
 - The scheme only limits new codes. The register may hold any, and `resolve` treats the metal as an `other` color.
 - A pattern that allows no code, given the whole plan but not the register, is bad input to every command.
-- A plan with no `metal`, `pattern` or `once` line keeps the order of codes that it had before there were schemes.
-
-And also:
 - Swapped legs count as the bird's one mishap, so a sighting that's swapped and also misread may not list the bird. `?` and `*` don't count as mishaps.
 - Confusions and fading don't chain: listing R with O, and O with Y, doesn't confuse R with Y, or let it fade to Y.
 - Color names are case-sensitive, so `b` and `B` can be two blues. A color can't be named `none`, or have `,`, `/`, `?` or `*` in its name. A stocked one or the metal can't have `#` either, since that's likely to be a comment without its space.
@@ -46,7 +38,7 @@ And also:
 - A new bird is named with the prefix and the lowest number that's free. The same files always give the same codes.
 - Codes or a new name that were saved but couldn't be printed stay in the register. That's exit code 3, and isn't a refusal.
 - Warnings come after the codes, and are given even if those couldn't be printed. One about the register's last line comes first, even if that line is a comment or only spaces. An empty register or a lone byte-order mark gets none. Those about fading are in the order that the plan lists the colors, and count bands that a pattern names.
-- A new name that wouldn't read back as it was typed is bad input, since it could drop a bird or repeat a name (rules 2 and 8). That's one that's empty, is a lone `#`, isn't UTF-8, or has a space or a control character.
+- A new name that wouldn't read back as it was typed is bad input, since it could drop a bird or repeat a name (rules 2 and 5). That's one that's empty, is a lone `#`, isn't UTF-8, or has a space or a control character.
 - `rename` reports a mistake in the plan first, then one in the register, then OLD, and then NEW. So it can't mend a register that already has two birds with one name, or a name with an invisible character.
 - A message gives only the first invisible character. In a sighting or in OLD, one is just part of an unknown color or name.
 - OLD and NEW may start with a dash. One that would ask for help, such as `-h`, needs a `--` before it, as does `--` itself.
