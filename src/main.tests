@@ -5,11 +5,12 @@ import server/scenarios {
 }
 import ./model { Hue, Study }
 
-const plan_text = "stock R O G B W\nother M\nbands 2 2\nconfuse R O\nfade B W\n"
-const old_birds = "A17 R,O/G,B\nA52 R,W/G,B\nB03 G,B/R,M\n"
+const sample_plan = "stock R O G B W\nother M\nbands 2 2\nconfuse R O\nfade B W\n"
+const sample_birds = "A17 R,O/G,B\nA52 R,W/G,B\nB03 G,B/R,M\n"
 
-fn with_tool(scene: fn()) {
-  scenarios.run(main, autostart: false, files: [("plan", plan_text), ("birds", old_birds)], scene)
+// The machine starts with these in the files `plan` and `birds`.
+fn with_files(rules: Str = sample_plan, birds: Str = sample_birds, scene: fn()) {
+  scenarios.run(main, autostart: false, files: [("plan", rules), ("birds", birds)], scene)
 }
 
 fn refusal(exit_code: u8, message: Str) -> CommandResult {
@@ -17,17 +18,17 @@ fn refusal(exit_code: u8, message: Str) -> CommandResult {
 }
 
 test "issue prints the lines that it adds, and a second run carries on" with scenarios {
-  with_tool(() => {
+  with_files(() => {
     first = "new-1 R,R/R,R\nnew-2 G,R/B,R\n"
     second = "2027-1 W,R/O,R\n"
     expect run_command("issue plan birds 2") == CommandResult { stdout: first }
     expect run_command("issue plan birds 1 --prefix 2027-") == CommandResult { stdout: second }
-    expect read_file("birds") == old_birds + first + second
+    expect read_file("birds") == sample_birds + first + second
   })
 }
 
 test "a refused issue leaves the register as it was" with scenarios {
-  with_tool(() => {
+  with_files(() => {
     expect run_command("issue plan birds 500")
       == refusal(1, "found room for only 50 of 500, so no codes were issued")
     expect run_command("issue birds birds 1") == refusal(
@@ -36,12 +37,12 @@ test "a refused issue leaves the register as it was" with scenarios {
     )
     expect run_command("issue nothing birds 1") == refusal(2, "nothing: no such file or folder")
     expect run_command("issue plan birds {each("0", "-1", "x", "1 --prefix 'a b'")}").exit_code == 2
-    expect read_file("birds") == old_birds
+    expect read_file("birds") == sample_birds
   })
 }
 
 test "a register is never made by accident, and an empty one will do" with scenarios {
-  with_tool(() => {
+  with_files(() => {
     expect run_command("issue plan brids 1")
       == refusal(2, "brids: no such file. To start a register, make an empty one")
     expect read_file("brids") is none
@@ -53,9 +54,7 @@ test "a register is never made by accident, and an empty one will do" with scena
 
 test "colors in a comment that lacks its space are never issued" with scenarios {
   (line, word) = each(("stock R O G #B W ran out", "#B"), ("stock R O G# B W ran out", "G#"))
-  with_tool(() => {
-    write_file("plan", "bands 2 2\n{line}\n")
-    write_file("birds", "")
+  with_files("bands 2 2\n{line}\n", "", () => {
     expect run_command("issue plan birds 3") == refusal(
       2,
       "plan: line 2: can't stock '{word}'. To start a comment, put a space on each side of the #",
@@ -65,17 +64,11 @@ test "colors in a comment that lacks its space are never issued" with scenarios 
 }
 
 test "an older bird may wear a color that has a # in its name" with scenarios {
-  with_tool(() => {
-    write_file("plan", plan_text + "other #5\n")
-    write_file("birds", "A1 #5/R\n")
+  with_files(sample_plan + "other #5\n", "A1 #5/R\n", () => {
     expect run_command("resolve plan birds '#5/R'")
       == CommandResult { stdout: "#5/R fits 1 bird\n  A1  #5/R  as banded\n" }
     expect run_command("issue plan birds 1") == CommandResult { stdout: "new-1 R,R/R,R\n" }
   })
-}
-
-fn with_files(rules: Str, birds: Str, scene: fn()) {
-  scenarios.run(main, autostart: false, files: [("plan", rules), ("birds", birds)], scene)
 }
 
 test "a new code has one metal ring, wherever there's room for it" with scenarios {
@@ -181,7 +174,7 @@ test "issue warns of codes whose bands could fade together" with scenarios {
 }
 
 test "the bird that fades into another isn't issued without a warning" with scenarios {
-  rules = plan_text.replace("bands 2 2", "bands 3 2")
+  rules = sample_plan.replace("bands 2 2", "bands 3 2")
   with_files(rules, "", () => {
     issued = run_command("issue plan birds 176")
     expect issued.stdout.contains("new-32 O,B,B/R,B\n")
@@ -287,34 +280,34 @@ test "wherever a register is cut, it's refused or warned of, unless that's betwe
 }
 
 test "two people who issue at once get different codes" with scenarios {
-  with_tool(() => check_concurrent("issue plan birds 2", "issue plan birds 3 --prefix b"))
+  with_files(() => check_concurrent("issue plan birds 2", "issue plan birds 3 --prefix b"))
 }
 
 test "whatever fails, the register has all of the new codes or none" with scenarios {
-  with_tool(() => check_all_or_nothing("issue plan birds 2"))
+  with_files(() => check_all_or_nothing("issue plan birds 2"))
 }
 
 test "codes that couldn't be saved aren't printed" with scenarios {
-  with_tool(() => {
+  with_files(() => {
     set_disk_fault(:full)
     expect run_command("issue plan birds 2") == refusal(3, "birds: the disk is full")
-    expect read_file("birds") == old_birds
+    expect read_file("birds") == sample_birds
   })
 }
 
 test "codes that couldn't be printed stay in the register" with scenarios {
-  with_tool(() => {
+  with_files(() => {
     process = start_command("issue plan birds 1")
     process.close_output()
     expect process.wait_for_exit(1m) == 3
-    expect read_file("birds") == old_birds + "new-1 R,R/R,R\n"
+    expect read_file("birds") == sample_birds + "new-1 R,R/R,R\n"
   })
 }
 
 test "a renamed bird keeps its place, and its old name is free again" with scenarios {
   above = "# new-1 is in the blue bag\nnew-10 R,W/G,B\n"
   below = "\tR,O/G,B  # nest 4\nB03 G,B/R,M\n"
-  with_files(plan_text, "{above}new-1{below}", () => {
+  with_files(sample_plan, "{above}new-1{below}", () => {
     expect run_command("rename plan birds new-1 2731-04417")
       == CommandResult { stdout: "2731-04417 R,O/G,B\n" }
     expect run_command("rename plan birds new-10 B03")
@@ -343,7 +336,7 @@ const after_rename = """
 test "a ring number is written as it's typed, and can be changed back" with scenarios {
   name = each("TX/4471", "#12", "-7", "-A7", "007", "Å7")
   birds = "\u{feff}new-1 R,O/none\r\nnew-2 G,B/R,M"
-  with_files(plan_text, birds, () => {
+  with_files(sample_plan, birds, () => {
     expect run_command("rename plan birds new-1 '{name}'")
       == CommandResult { stdout: "{name} R,O/none\n" }
     expect read_file("birds") == "\u{feff}{name} R,O/none\r\nnew-2 G,B/R,M"
@@ -360,20 +353,20 @@ test "a name that would spoil the register is refused" with scenarios {
     ("TX 4471", "it has a space or a control character, or isn't UTF-8"),
     ("B03 ", "it has a space or a control character, or isn't UTF-8"),
   )
-  with_tool(() => {
+  with_files(() => {
     expect run_command("rename plan birds A17 '{name}'")
       == refusal(2, "can't name a bird '{name}', since {reason}")
-    expect read_file("birds") == old_birds
+    expect read_file("birds") == sample_birds
   })
 }
 
 test "a new name or a prefix can't have a character that can't be seen" with scenarios {
   (char, number) = each(("\u{a0}", "U+00A0"), ("\u{200b}", "U+200B"), ("\u{feff}", "U+FEFF"))
-  with_tool(() => {
+  with_files(() => {
     expect run_command("rename plan birds A17 'A52{char}'")
       == refusal(2, "there's an invisible character, {number}, in the name 'A52{char}'")
     expect run_command("issue plan birds 1 --prefix 'A{char}'").exit_code == 2
-    expect read_file("birds") == old_birds
+    expect read_file("birds") == sample_birds
   })
 }
 
@@ -387,7 +380,7 @@ test "nor can a plan or a register, which stops every command" with scenarios {
     ("plan", "stock R O G\u{a0}B W\nbands 2 2\n", "line 1: there's an invisible character, U+00A0"),
   )
   command = each("issue plan birds 1", "rename plan birds A17 C2", "resolve plan birds R,R/R,R")
-  with_files(plan_text, "", () => {
+  with_files(sample_plan, "", () => {
     write_file(name, text)
     expect run_command(command) == refusal(2, "{name}: {problem}")
   })
@@ -399,7 +392,7 @@ test "rename refuses a bad plan or register as issue does" with scenarios {
     ("new-1 R,O/G,B\nnew-1 R,W/G,B\n", "line 2: there's already a bird named 'new-1'"),
   )
   names = each("new-1 A17", "new-1 new-1", "nobody '#'")
-  with_files(plan_text, birds, () => {
+  with_files(sample_plan, birds, () => {
     expect run_command("rename plan birds {names}") == refusal(2, "birds: {problem}")
     for files in ["birds birds", "nothing birds", "plan brids"] {
       expect run_command("rename {files} {names}") == run_command("issue {files} 1")
@@ -418,27 +411,27 @@ test "a rename takes turns with any other run" with scenarios {
     "issue plan birds 2",
     "resolve plan birds '*/*'",
   )
-  with_tool(() => check_concurrent("rename plan birds A17 new-1", other))
+  with_files(() => check_concurrent("rename plan birds A17 new-1", other))
 }
 
 test "whatever fails, the register is as it was or has the new name" with scenarios {
-  with_tool(() => check_all_or_nothing("rename plan birds A52 2731-04417"))
+  with_files(() => check_all_or_nothing("rename plan birds A52 2731-04417"))
 }
 
 test "a name that couldn't be saved isn't printed" with scenarios {
-  with_tool(() => {
+  with_files(() => {
     set_disk_fault(:full)
     expect run_command("rename plan birds A17 C1") == refusal(3, "birds: the disk is full")
-    expect read_file("birds") == old_birds
+    expect read_file("birds") == sample_birds
   })
 }
 
 test "a name that couldn't be printed stays in the register" with scenarios {
-  with_tool(() => {
+  with_files(() => {
     process = start_command("rename plan birds A17 C1")
     process.close_output()
     expect process.wait_for_exit(1m) == 3
-    expect read_file("birds") == old_birds.replace("A17", "C1")
+    expect read_file("birds") == sample_birds.replace("A17", "C1")
   })
 }
 
@@ -457,7 +450,7 @@ const three_birds = """
 const one_bird = "G,B/M fits 1 bird\n  B03  G,B/R,M  if right band 1 (R) was lost\n"
 
 test "resolve takes sightings as operands, or else as lines" with scenarios {
-  with_tool(() => {
+  with_files(() => {
     expected = CommandResult { stdout: three_birds + one_bird }
     expect run_command("resolve plan birds 'R,?/G,B' G,B/M") == expected
     expect run_command("resolve plan birds", input: "# dawn\r\nR,?/G,B\r\n\r\nG,B/M # pond")
@@ -470,7 +463,7 @@ const blue_and_white = "A R,B/G,O\nC R,W/G,O\n"
 
 // The sightings are tried as operands, and as lines of standard input.
 fn expect_reports(rules: Str, birds: Str, sightings: [Text], reports: Str, exit_code: u8 = 0) {
-  scenarios.run(main, autostart: false, files: [("plan", rules), ("birds", birds)], () => {
+  with_files(rules, birds, () => {
     expected = CommandResult { exit_code, stdout: reports + "\n" }
     expect run_command("resolve plan birds '{sightings.join("' '")}'") == expected
     expect run_command("resolve plan birds", input: sightings.join("\n") + "\n") == expected
@@ -601,7 +594,7 @@ test "two bands that fade are two mishaps" with scenarios {
 }
 
 test "a sighting that fits no bird, or can't be read, doesn't stop the rest" with scenarios {
-  with_tool(() => {
+  with_files(() => {
     unmatched = CommandResult { exit_code: 1, stdout: "W/W fits 0 birds\n" + one_bird }
     expect run_command("resolve plan birds W/W G,B/M") == unmatched
     expect run_command("resolve plan birds", input: "W/W\nG,B/M\n") == unmatched
@@ -618,7 +611,7 @@ test "a sighting that fits no bird, or can't be read, doesn't stop the rest" wit
 }
 
 test "lines that several cores answer come out in order, with the right numbers" with scenarios {
-  with_tool(() => {
+  with_files(() => {
     group = "R,?/G,B\nG,B/M\n".repeat(100) + "X/R\n"
     refusals =
       [201, 402, 603].map(line => "bandcodes: line {line}: 'X' isn't one of the plan's colors\n")
@@ -631,19 +624,18 @@ test "lines that several cores answer come out in order, with the right numbers"
 }
 
 test "nothing is resolved against a register that's only partly understood" with scenarios {
-  with_tool(() => {
-    write_file("birds", old_birds + "C1 R,P/G,B\n")
+  with_files(sample_plan, sample_birds + "C1 R,P/G,B\n", () => {
     expect run_command("resolve plan birds G,B/M")
       == refusal(2, "birds: line 4: 'P' isn't one of the plan's colors")
   })
 }
 
 test "a reader sees the register from before an issue or after it" with scenarios {
-  with_tool(() => check_concurrent("issue plan birds 2", "resolve plan birds '*/*'"))
+  with_files(() => check_concurrent("issue plan birds 2", "resolve plan birds '*/*'"))
 }
 
 test "so does one whose sightings are on standard input" with scenarios {
-  with_tool(
+  with_files(
     () => check_concurrent("issue plan birds 2", "resolve plan birds", second_input: "*/*\n")
   )
 }
@@ -657,7 +649,7 @@ fn ask(process: HostProcess, line: Str) -> Text {
 }
 
 test "a resolve that's left running finds new birds, and uses new names" with scenarios {
-  with_tool(() => {
+  with_files(() => {
     process = start_command("resolve plan birds")
     expect ask(process, "?,R/*,B,*").starts_with("?,R/*,B,* fits 1 bird\n  A17 ")
 
@@ -670,7 +662,7 @@ test "a resolve that's left running finds new birds, and uses new names" with sc
 }
 
 test "line numbers, the exit code and a half-typed line outlast a change" with scenarios {
-  with_tool(() => {
+  with_files(() => {
     process = start_command("resolve plan birds")
     process.type_text("X/R\n\nZ/R\nG,B")
     wait(1s)
@@ -731,7 +723,7 @@ fn swap_in_file(name: Str, one: Str, other: Str) {
 test "whatever happens to the files, each line is answered as a new run would answer it" (
   rounds: Rounds,
 ) with scenarios {
-  with_tool(() => {
+  with_files(() => {
     process = start_command("resolve plan birds")
     expect ask(process, "G,B/M") == one_bird
     for events in rounds {
@@ -751,7 +743,7 @@ test "whatever happens to the files, each line is answered as a new run would an
 }
 
 test "a sighting with an invisible character is refused as any unknown color is" with scenarios {
-  with_tool(() => {
+  with_files(() => {
     expect run_command("resolve plan birds", input: "G,B/M\u{a0}\n")
       == refusal(2, "line 1: 'M\u{a0}' isn't one of the plan's colors")
   })
@@ -760,11 +752,11 @@ test "a sighting with an invisible character is refused as any unknown color is"
 // Changes one byte of a valid file, or cuts the file short there.
 test "a damaged file or sighting never crashes the tool" (position: u8, new_byte: u8?)
     with scenarios {
-  (name, text) = each(("plan", plan_text), ("birds", old_birds), ("seen", "*,R,?/none\n"))
+  (name, text) = each(("plan", sample_plan), ("birds", sample_birds), ("seen", "*,R,?/none\n"))
   var damaged = copy text.bytes
   at = Int(position) % damaged.size
   if new_byte is some(byte) { damaged[at] = byte } else { damaged.truncate(at) }
-  with_tool(() => {
+  with_files(() => {
     write_file(name, damaged)
     input = if name == "seen" { damaged[..] } else { "*/*".bytes }
     expect run_command("resolve plan birds", input: input).exit_code <= 2
@@ -781,9 +773,10 @@ fn filler(label: Str) -> Text {
 // This many fill more than one of the parts that a register is read in.
 const filler_lines = register.part_size / 200
 
-// The line is in the first part, a middle one or the last, after `old_birds` and this many fillers.
+// The line is in the first part, a middle one or the last, after `sample_birds` and this many
+// fillers.
 fn large_register(line: Str, fillers_before: Int) -> Text {
-  var blocks: List<Text> = [old_birds, filler("a"), filler("b")]
+  var blocks: List<Text> = [sample_birds, filler("a"), filler("b")]
   blocks.insert(1 + fillers_before, "{line}\n")
   blocks.join("")
 }
@@ -796,8 +789,7 @@ test "a mistake in any part of a large register stops every command" with scenar
   fillers_before = each(0..=2)
   file = large_register(line, fillers_before)
   expect register.split(file).size > 2
-  with_tool(() => {
-    write_file("birds", file)
+  with_files(sample_plan, file, () => {
     expected = refusal(2, "birds: line {4 + fillers_before * filler_lines}: {problem}")
     expect run_command("issue plan birds 1") == expected
     expect run_command("rename plan birds A52 C2") == expected
@@ -808,8 +800,7 @@ test "a mistake in any part of a large register stops every command" with scenar
 
 test "a bird in any part of a large register is found, and keeps its name and code" with scenarios {
   file = large_register("new-1 R,R/R,R", each(0..=2))
-  with_tool(() => {
-    write_file("birds", file)
+  with_files(sample_plan, file, () => {
     expect run_command("resolve plan birds R,R/R,R")
       == CommandResult { stdout: "R,R/R,R fits 1 bird\n  new-1  R,R/R,R  as banded\n" }
     expect run_command("issue plan birds 1") == CommandResult { stdout: "new-2 G,R/B,R\n" }
@@ -818,8 +809,7 @@ test "a bird in any part of a large register is found, and keeps its name and co
 
 test "a code in a comment in any part of a large register is in use" with scenarios {
   file = large_register("# new-1 R,R/R,R", each(0..=2))
-  with_tool(() => {
-    write_file("birds", file)
+  with_files(sample_plan, file, () => {
     expect run_command("issue plan birds 1") == CommandResult { stdout: "new-1 G,R/B,R\n" }
   })
 }
