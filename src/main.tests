@@ -3,64 +3,17 @@ import server/scenarios {
   CommandResult, HostProcess, check_all_or_nothing, check_concurrent, read_file, remove_file,
   run_command, set_disk_fault, start_command, wait, write_file,
 }
-import ./model { Hue, Study }
 
-const sample_plan = "stock R O G B W\nother M\nbands 2 2\nconfuse R O\nfade B W\n"
-const sample_birds = "A17 R,O/G,B\nA52 R,W/G,B\nB03 G,B/R,M\n"
+pub const sample_plan = "stock R O G B W\nother M\nbands 2 2\nconfuse R O\nfade B W\n"
+pub const sample_birds = "A17 R,O/G,B\nA52 R,W/G,B\nB03 G,B/R,M\n"
 
 // The machine starts with these in the files `plan` and `birds`.
-fn with_files(rules: Str = sample_plan, birds: Str = sample_birds, scene: fn()) {
+pub fn with_files(rules: Str = sample_plan, birds: Str = sample_birds, scene: fn()) {
   scenarios.run(main, autostart: false, files: [("plan", rules), ("birds", birds)], scene)
 }
 
-fn refusal(exit_code: u8, message: Str) -> CommandResult {
+pub fn refusal(exit_code: u8, message: Str) -> CommandResult {
   CommandResult { exit_code, stderr: "bandcodes: {message}\n" }
-}
-
-test "issue prints the lines that it adds, and a second run carries on" with scenarios {
-  with_files(() => {
-    first = "new-1 R,R/R,R\nnew-2 G,R/B,R\n"
-    second = "2027-1 W,R/O,R\n"
-    expect run_command("issue plan birds 2") == CommandResult { stdout: first }
-    expect run_command("issue plan birds 1 --prefix 2027-") == CommandResult { stdout: second }
-    expect read_file("birds") == sample_birds + first + second
-  })
-}
-
-test "a refused issue leaves the register as it was" with scenarios {
-  with_files(() => {
-    expect run_command("issue plan birds 500")
-      == refusal(1, "found room for only 50 of 500, so no codes were issued")
-    expect run_command("issue birds birds 1") == refusal(
-      2,
-      "birds: line 1: expected stock, other, metal, bands, pattern, once, confuse or fade, but got 'A17'",
-    )
-    expect run_command("issue nothing birds 1") == refusal(2, "nothing: no such file or folder")
-    expect run_command("issue plan birds {each("0", "-1", "x", "1 --prefix 'a b'")}").exit_code == 2
-    expect read_file("birds") == sample_birds
-  })
-}
-
-test "a register is never made by accident, and an empty one will do" with scenarios {
-  with_files(() => {
-    expect run_command("issue plan brids 1")
-      == refusal(2, "brids: no such file. To start a register, make an empty one")
-    expect read_file("brids") is none
-
-    write_file("fresh", "")
-    expect run_command("issue plan fresh 1") == CommandResult { stdout: "new-1 R,R/R,R\n" }
-  })
-}
-
-test "colors in a comment that lacks its space are never issued" with scenarios {
-  (line, word) = each(("stock R O G #B W ran out", "#B"), ("stock R O G# B W ran out", "G#"))
-  with_files("bands 2 2\n{line}\n", "", () => {
-    expect run_command("issue plan birds 3") == refusal(
-      2,
-      "plan: line 2: can't stock '{word}'. To start a comment, put a space on each side of the #",
-    )
-    expect read_file("birds") == ""
-  })
 }
 
 test "an older bird may wear a color that has a # in its name" with scenarios {
@@ -68,40 +21,6 @@ test "an older bird may wear a color that has a # in its name" with scenarios {
     expect run_command("resolve plan birds '#5/R'")
       == CommandResult { stdout: "#5/R fits 1 bird\n  A1  #5/R  as banded\n" }
     expect run_command("issue plan birds 1") == CommandResult { stdout: "new-1 R,R/R,R\n" }
-  })
-}
-
-test "a new code has one metal ring, wherever there's room for it" with scenarios {
-  with_files("stock R\nmetal M\nbands 2 1\n", "A M,R/R\n", () => {
-    expect run_command("issue plan birds 1") == CommandResult { stdout: "new-1 R,R/M\n" }
-  })
-}
-
-test "a year color is issued only where a pattern names it" with scenarios {
-  with_files("stock G\nother Y\nmetal M\nbands 2 2\npattern Y,?/*,M\n", "", () => {
-    expect run_command("issue plan birds 1") == CommandResult { stdout: "new-1 Y,G/G,M\n" }
-    expect run_command("issue plan birds 1")
-      == refusal(1, "found room for only 0 of 1, so no codes were issued")
-    expect read_file("birds") == "new-1 Y,G/G,M\n"
-  })
-}
-
-test "the pattern can change from one year to the next, as in the README" with scenarios {
-  rules = "stock R O G B W\nother Y P\nmetal M\nbands 3 2\nconfuse R O\nfade B W\nonce B\n"
-  with_files(rules + "pattern Y,*/?,M\n", "", () => {
-    expect run_command("issue plan birds 3 --prefix 2027-")
-      == CommandResult { stdout: "2027-1 Y,R,O/W,M\n2027-2 Y,G,W/W,M\n2027-3 Y,B,O/O,M\n" }
-    write_file("plan", rules + "pattern P,*/?,M\n")
-    expect run_command("issue plan birds 3 --prefix 2028-")
-      == CommandResult { stdout: "2028-1 P,W,W/G,M\n2028-2 P,O,O/B,M\n2028-3 P,W,R/O,M\n" }
-  })
-}
-
-test "only the places that a pattern leaves open are searched" with scenarios {
-  stock = "stock a b c d e f g h i j k l m n o p q r s t\n"
-  with_files(stock + "metal M\nbands 4 4\npattern a,b,c,d/e,?,f,M\n", "", () => {
-    expect run_command("issue plan birds 2")
-      == refusal(1, "found room for only 1 of 2, so no codes were issued")
   })
 }
 
@@ -121,186 +40,12 @@ test "a pattern that allows no code stops every command" with scenarios {
   })
 }
 
-test "once counts the bands that a pattern names, on both legs" with scenarios {
-  rules = "stock B G\nmetal M\npattern B,?/M\npattern ?,B/G\nonce B G\nbands 2 1\n"
-  with_files(rules, "A B,G/none\n", () => {
-    expect run_command("issue plan birds 1") == CommandResult { stdout: "new-1 M,B/G\n" }
-  })
-}
-
-const only_red = "stock R\nother O G B\nbands 2 2\nconfuse R O\n"
-
-test "a code in a comment isn't issued, and nor is one that could be mistaken for it"
-    with scenarios {
-  birds = each(
-    "A17 R,O/G,B # nest 4C1 R,R/R,R\n",
-    "# 12 R,R/R,R\n",
-    "# 12 R,O/R,O seen twice\r\nA17 R,O/G,B\r\n",
-    "\u{feff}#\tR,R/R,R",
-  )
-  with_files(only_red, birds, () => {
-    expect run_command("issue plan birds 1")
-      == refusal(1, "found room for only 0 of 1, so no codes were issued")
-  })
-}
-
-test "a comment's other words reserve nothing, and nor does the plan's" with scenarios {
-  birds = "\u{feff}# new-1 G,G/B,B\n# R,?/R,R R,R/R,Z (R,R/R,R) seen\u{a0}and/or heard\n"
-  with_files(only_red + "# R,R/R,R\n", birds, () => {
-    expect run_command("issue plan birds 1") == CommandResult { stdout: "new-1 R,R/R,R\n" }
-  })
-}
-
 test "a code in a comment is no bird" with scenarios {
-  with_files(only_red, "A17 R,O/G,B # C1 R,R/R,R\n", () => {
+  with_files(sample_plan, "A17 R,O/G,B # C1 R,R/R,R\n", () => {
     expect run_command("resolve plan birds R,R/R,R")
       == CommandResult { exit_code: 1, stdout: "R,R/R,R fits 0 birds\n" }
     expect run_command("rename plan birds C1 C2") == refusal(2, "there's no bird named 'C1'")
     expect run_command("rename plan birds A17 C1") == CommandResult { stdout: "C1 R,O/G,B\n" }
-  })
-}
-
-fn fade_warning(color: Str, count: Int) -> Text {
-  "bandcodes: warning: there are several {color} bands in {count} of the new codes. If they fade "
-    + "together, the bird may be taken for another. To avoid such codes, add to the plan: "
-    + "once {color}\n"
-}
-
-test "issue warns of codes whose bands could fade together" with scenarios {
-  with_files("stock B\nother W\nbands 1 1\nfade B W\n", "", () => {
-    expect run_command("issue plan birds 1")
-      == CommandResult { stdout: "new-1 B/B\n", stderr: fade_warning("B", 1) }
-  })
-}
-
-test "the bird that fades into another isn't issued without a warning" with scenarios {
-  rules = sample_plan.replace("bands 2 2", "bands 3 2")
-  with_files(rules, "", () => {
-    issued = run_command("issue plan birds 176")
-    expect issued.stdout.contains("new-32 O,B,B/R,B\n")
-    expect run_command("resolve plan birds O,W,W/R,W").stdout.contains("new-176")
-    expect issued.stderr
-      == fade_warning("B", issued.stdout.lines().count(line => line.count("B") > 1))
-  })
-}
-
-test "each color that could fade together is warned of once, in the plan's order" (
-  study: Study,
-  count: u8,
-) with scenarios {
-  with_files(study.plan_text(), study.register_text(), () => {
-    issued = run_command("issue plan birds {1 + count % 8}")
-    if issued.exit_code != 0 {
-      expect issued.exit_code == 1 and not issued.stderr.contains("warning")
-      return
-    }
-
-    codes = issued.stdout.lines().filter_map(line => line.cut(' ').1)
-    var expected = ""
-    for hue in Hue.all {
-      at_risk = codes.count(written => written.count(hue.name) > 1)
-      if study.can_fade(hue) and at_risk > 0 { expected += fade_warning(hue.name, at_risk) }
-    }
-
-    expect issued.stderr == expected
-  })
-}
-
-test "with the lines that are suggested, no new bird is lost when a color fades" with scenarios {
-  rules = "stock G B W Y\nother K\nbands 2 2\nfade Y K\nfade B W K\nfade G G\nconfuse G W\n"
-  with_files(rules, "", () => {
-    advice = run_command("issue plan birds 20").stderr.lines().map(line => "{line.last_bytes(6)}")
-    expect advice == ["once B", "once Y"]
-
-    write_file("plan", rules + advice.join("\n"))
-    write_file("birds", "")
-    issued = run_command("issue plan birds 12")
-    expect issued.exit_code == 0 and issued.stderr == ""
-    for line in issued.stdout.lines() {
-      (name, some(written)) = line.cut(' ') else panic("a line has a name and a code")
-      for (color, faded) in [("B", "W"), ("B", "K"), ("Y", "K")] {
-        report = run_command("resolve plan birds {written.replace(color, faded)}").stdout
-        expect report.contains(" fits 1 bird\n  {name} ")
-      }
-    }
-  })
-}
-
-test "there's a warning just when the codes were saved, even if they couldn't be printed"
-    with scenarios {
-  with_files("stock B\nother W\nbands 1 1\nfade B W\n", "", () => {
-    expect run_command("issue plan birds 2")
-      == refusal(1, "found room for only 1 of 2, so no codes were issued")
-    set_disk_fault(:full)
-    expect run_command("issue plan birds 1") == refusal(3, "birds: the disk is full")
-    set_disk_fault(:ok)
-
-    process = start_command("issue plan birds 1")
-    process.close_output()
-    expect process.wait_for_exit(1m) == 3
-    expect process.stderr().starts_with(fade_warning("B", 1))
-  })
-}
-
-fn cut_warning(line_number: Int) -> Text {
-  "bandcodes: warning: the register's line {line_number} had no ending, so the file may have been "
-    + "cut short. Check it before banding\n"
-}
-
-test "issue warns when it has to end the register's last line" with scenarios {
-  birds = "A1 G,G,G/O,O,O\nA2 O,O,G/R"
-  with_files("stock R\nother O G\nbands 3 3\n", birds, () => {
-    expect run_command("issue plan birds 2")
-      == refusal(1, "found room for only 1 of 2, so no codes were issued")
-    expect run_command("issue plan birds 1")
-      == CommandResult { stdout: "new-1 R,R,R/R,R,R\n", stderr: cut_warning(2) }
-    expect read_file("birds") == "{birds}\nnew-1 R,R,R/R,R,R\n"
-  })
-}
-
-test "wherever a register is cut, it's refused or warned of, unless that's between lines"
-    with scenarios {
-  mark = each("", "\u{feff}")
-  written = ["A1 O,O,G/R,G\r\n", "\n", " # R/G\n", "A2 G/O,R \n"]
-  with_files("stock R G\nother O\nbands 3 3\n", "", () => {
-    for at, line in written {
-      for size in 0..line.size {
-        write_file("birds", mark + written[..at].join("") + line[..size])
-        issued = run_command("issue plan birds 1")
-        if issued.exit_code == 0 {
-          expect issued.stderr == if size == 0 { "" } else { cut_warning(at + 1) }
-        } else {
-          expect issued.exit_code == 2 and size > 0
-          expect issued.stderr.starts_with("bandcodes: birds: line {at + 1}: ")
-          expect issued.stderr.lines().size == 1
-        }
-      }
-    }
-  })
-}
-
-test "two people who issue at once get different codes" with scenarios {
-  with_files(() => check_concurrent("issue plan birds 2", "issue plan birds 3 --prefix b"))
-}
-
-test "whatever fails, the register has all of the new codes or none" with scenarios {
-  with_files(() => check_all_or_nothing("issue plan birds 2"))
-}
-
-test "codes that couldn't be saved aren't printed" with scenarios {
-  with_files(() => {
-    set_disk_fault(:full)
-    expect run_command("issue plan birds 2") == refusal(3, "birds: the disk is full")
-    expect read_file("birds") == sample_birds
-  })
-}
-
-test "codes that couldn't be printed stay in the register" with scenarios {
-  with_files(() => {
-    process = start_command("issue plan birds 1")
-    process.close_output()
-    expect process.wait_for_exit(1m) == 3
-    expect read_file("birds") == sample_birds + "new-1 R,R/R,R\n"
   })
 }
 
