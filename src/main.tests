@@ -73,7 +73,7 @@ test "a new name or a prefix can't have a character that can't be seen" with sce
   })
 }
 
-test "nor can a plan or a register, which stops every command" with scenarios {
+test "an invisible character in a plan or a register stops every command" with scenarios {
   (name, text, problem) = each(
     (
       "birds",

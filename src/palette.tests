@@ -21,7 +21,7 @@ test "a malformed code is refused" {
   expect palette_of(["R"]).parse_code(text) fails Invalid { .. }
 }
 
-test "a name that couldn't be read back is refused" {
+test "a color name that couldn't be read back is refused" {
   expect palette_of(["R", each("R", "none", "a,b", "a/b", "?", "*")]) fails Invalid { .. }
 }
 

@@ -21,7 +21,7 @@ test "confuse goes every way, and fade only from its first color" {
   expect not may_be_read_as(plan, "W", each("B", "G", "R"))
 }
 
-test "a mistake is reported with its line" {
+test "a mistake in a plan is reported with its line" {
   expect parse("stock R\nconfuse R X") fails Invalid {
     message: "line 2: 'X' isn't one of the plan's colors",
   }
@@ -33,7 +33,7 @@ test "a mistake is reported with its line" {
   expect parse("stock R") fails Invalid { message: "the plan needs a line such as: bands 2 2" }
 }
 
-test "a malformed line is refused" {
+test "a plan with a malformed line is refused" {
   expect parse(
     "stock R\n{each("bands 0 0", "bands 5 1", "bands -1 2", "bands 2", "bands a b")}"
   ) fails Invalid { .. }

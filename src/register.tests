@@ -43,12 +43,12 @@ test "new lines never run on from a last line that has no ending" {
   expect parse(issued.new_file, small_plan().palette).names == ["A1", "new-1"]
 }
 
-test "a name that's in use is passed over" {
+test "a new bird isn't given a name that's in use" {
   issued = issue(small_plan(), "n1 M,M,M/M\nn3 M,M,M/M\n", 2, "n")
   expect parse(issued.new_lines, small_plan().palette).names == ["n2", "n4"]
 }
 
-test "asking for too many says how many there are" {
+test "asking for too many codes says how many there's room for" {
   // Any other code shares a band with one of these, so only B/B is left.
   expect issue(small_plan(), "A1 R/R\nA2 G/G", 2, "new-") fails TooFewCodes { available: 1 }
 }
@@ -174,7 +174,7 @@ test "another bird's name is refused, however its line is laid out" {
   expect try_rename(file, "B", "A") fails BadName { message: "there's already a bird named 'A'" }
 }
 
-test "a name that wouldn't read back is refused" {
+test "a rename to a name that wouldn't read back is refused" {
   name = each("", "#", "# x", " B", "B\t", "x y", "x R/B\nB", "x\r", "\u{1b}", "\u{202e}x")
   expect try_rename("A R/R\nB G/G\n", "A", name) fails BadName { .. }
 }
@@ -195,7 +195,7 @@ test "only one byte-order mark is skipped at the start of a file" {
 const invisible = "U+00A0 U+00AD U+1680 U+2000 U+2001 U+2002 U+2003 U+2004 U+2005 U+2006 U+2007 "
   + "U+2008 U+2009 U+200A U+200B U+202F U+205F U+2060 U+3000 U+FEFF"
 
-test "just the listed characters are refused, wherever they are but in a comment" {
+test "just the listed invisible characters are refused, wherever they are but in a comment" {
   palette = small_plan().palette
   (start, end) = each((0xa0, 0x3100), (0xfe00, 0x10000))
   for number in start..end {

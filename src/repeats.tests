@@ -1,4 +1,4 @@
-test "a repeat is found within a list or between two" (lists: List<List<u8>>) {
+test "a repeated hash is found within a list or between two" (lists: List<List<u8>>) {
   hashes = lists.map(list => list.map(byte => hash_of([byte], 1)))
   expect has_repeat(hashes) == (Set.of(lists.flatten()).size < lists.flatten().size)
 }

@@ -12,7 +12,7 @@ test "codes are read whether the names are letters or words" {
   expect read_by([a, b], "none/{a},?\r") == 0x00000000_01ff0000
 }
 
-test "anything else is left to the palette" {
+test "a speller doesn't read a malformed code, or one with more after it" {
   names = each(["R", "G"], ["R", "Gr"])
   written =
     each("R", "R/", "/R", "R,/R", "R/R/R", "RR/R", "R,none/R", "R,R,R,R,R/R", "R/R ", "R/R\r\r")

@@ -23,7 +23,7 @@ test "issue warns of codes whose bands could fade together" with scenarios {
   })
 }
 
-test "the bird that fades into another isn't issued without a warning" with scenarios {
+test "a code that could fade into another bird's isn't issued without a warning" with scenarios {
   rules = sample_plan.replace("bands 2 2", "bands 3 2")
   with_files(rules, "", () => {
     issued = run_command("issue plan birds 176")
@@ -56,7 +56,7 @@ test "each color that could fade together is warned of once, in the plan's order
   })
 }
 
-test "with the lines that are suggested, no new bird is lost when a color fades" with scenarios {
+test "with the once lines that issue suggests, no new bird is lost to fading" with scenarios {
   rules = "stock G B W Y\nother K\nbands 2 2\nfade Y K\nfade B W K\nfade G G\nconfuse G W\n"
   with_files(rules, "", () => {
     advice = run_command("issue plan birds 20").stderr.lines().map(line => "{line.last_bytes(6)}")

@@ -69,11 +69,11 @@ test "nothing is resolved against a register that's only partly understood" with
   })
 }
 
-test "a reader sees the register from before an issue or after it" with scenarios {
+test "resolving operands sees the register from before an issue or after it" with scenarios {
   with_files(() => check_concurrent("issue plan birds 2", "resolve plan birds '*/*'"))
 }
 
-test "so does one whose sightings are on standard input" with scenarios {
+test "resolving standard input sees the register from before an issue or after it" with scenarios {
   with_files(
     () => check_concurrent("issue plan birds 2", "resolve plan birds", second_input: "*/*\n")
   )

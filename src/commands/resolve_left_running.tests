@@ -65,7 +65,8 @@ test "a resolve that's left running finds new birds, and uses new names" with sc
   })
 }
 
-test "line numbers, the exit code and a half-typed line outlast a change" with scenarios {
+test "line numbers, the exit code and a half-typed line outlast a change to the register"
+    with scenarios {
   with_files(() => {
     process = start_command("resolve plan birds")
     process.type_text("X/R\n\nZ/R\nG,B")
@@ -85,9 +86,8 @@ test "line numbers, the exit code and a half-typed line outlast a change" with s
   })
 }
 
-test "whatever happens to the files, each line is answered as a new run would answer it" (
-  rounds: Rounds,
-) with scenarios {
+test "whatever happens to the files, a running resolve answers as a new run would" (rounds: Rounds)
+    with scenarios {
   with_files(() => {
     process = start_command("resolve plan birds")
     expect ask(process, "G,B/M") == one_bird
