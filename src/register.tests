@@ -134,6 +134,12 @@ test "a name that's used twice is found, however its lines are laid out" {
   }
 }
 
+test "a line with a repeated name and a bad code is refused for its name" {
+  expect parse("A1 R/R\nA1 R/X\n", small_plan().palette) fails Invalid {
+    message: "line 2: there's already a bird named 'A1'",
+  }
+}
+
 test "new birds are named and written as the plain version would" (_seed: u8) {
   study = random_study.any_plan(30, 0, Sim.below(3), 2)
   prefix = sim.one_of(["", "n", "n1", "n0"])

@@ -17,6 +17,15 @@ test "issue prints the lines that it adds, and a second run carries on" with sce
   })
 }
 
+test "a new bird gets the lowest free number, and one with a leading zero doesn't take it"
+    with scenarios {
+  birds = "2027-1 G,G/G,G\n2027-02 G,G/G\n2027-3 G/G\n"
+  with_files("stock R\nother G\nbands 1 1\n", birds, () => {
+    expect run_command("issue plan birds 1 --prefix 2027-")
+      == CommandResult { stdout: "2027-2 R/R\n" }
+  })
+}
+
 test "a refused issue leaves the register as it was" with scenarios {
   with_files(() => {
     expect run_command("issue plan birds 500")
@@ -136,6 +145,9 @@ test "codes that couldn't be printed stay in the register" with scenarios {
     process = start_command("issue plan birds 1")
     process.close_output()
     expect process.wait_for_exit(1m) == 3
+    expect process.stderr().starts_with(
+      "bandcodes: the new codes are at the end of the register, but couldn't be printed: "
+    )
     expect read_file("birds") == sample_birds + "new-1 R,R/R,R\n"
   })
 }

@@ -123,3 +123,10 @@ test "wherever a register is cut, it's refused or warned of, unless that's betwe
     }
   })
 }
+
+test "a lone byte-order mark is given a line ending, with no warning" with scenarios {
+  with_files(sample_plan, "\u{feff}", () => {
+    expect run_command("issue plan birds 1") == CommandResult { stdout: "new-1 R,R/R,R\n" }
+    expect read_file("birds") == "\u{feff}\nnew-1 R,R/R,R\n"
+  })
+}

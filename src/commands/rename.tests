@@ -106,6 +106,8 @@ test "a name that couldn't be printed stays in the register" with scenarios {
     process = start_command("rename plan birds A17 C1")
     process.close_output()
     expect process.wait_for_exit(1m) == 3
+    expect process.stderr()
+      .starts_with("bandcodes: the new name is in the register, but couldn't be printed: ")
     expect read_file("birds") == sample_birds.replace("A17", "C1")
   })
 }

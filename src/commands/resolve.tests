@@ -42,6 +42,17 @@ test "a sighting that fits no bird, or can't be read, doesn't stop the rest" wit
   })
 }
 
+test "a refused line's number counts the comments and blank lines above it" with scenarios {
+  with_files(() => {
+    expect run_command("resolve plan birds", input: "# dawn\r\nW/W\r\n\r\nX/R\r\nG,B/M # pond")
+      == CommandResult {
+        exit_code: 2,
+        stdout: "W/W fits 0 birds\n" + one_bird,
+        stderr: "bandcodes: line 4: 'X' isn't one of the plan's colors\n",
+      }
+  })
+}
+
 test "a sighting with an invisible character is refused as any unknown color is" with scenarios {
   with_files(() => {
     expect run_command("resolve plan birds", input: "G,B/M\u{a0}\n")

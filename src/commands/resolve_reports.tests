@@ -1,6 +1,6 @@
 // The whole reports that `resolve` prints, with their mishaps and the band to check.
 import server/scenarios { CommandResult, run_command }
-import /src/main { with_files }
+import /src/main { sample_birds, sample_plan, with_files }
 
 const blue_fades = "stock R O G B W\nbands 2 2\nfade B W\n"
 const blue_and_white = "A R,B/G,O\nC R,W/G,O\n"
@@ -135,4 +135,35 @@ test "a scheme makes no difference to reports" with scenarios {
 
 test "two bands that fade are two mishaps" with scenarios {
   expect_reports(blue_fades, "A G,G/B,B\n", ["G,G/W,W"], "G,G/W,W fits 0 birds", exit_code: 1)
+}
+
+test "old birds are reported even if they share a code or have a bare leg" with scenarios {
+  birds = "A1 G/O\nA2 G/O\nA3 G/O,M,M\nA4 W,M/none\n"
+  expect_reports(sample_plan, birds, ["G/O", "G/O,*", "none/W,M"], """
+    G/O fits 2 birds
+      A1  G/O  as banded
+      A2  G/O  as banded
+      no single band would tell them apart
+    G/O,* fits 3 birds
+      A1  G/O  as banded
+      A2  G/O  as banded
+      A3  G/O,M,M  as banded
+      check right band 2:
+        none: A1 A2
+        M: A3
+    none/W,M fits 1 bird
+      A4  W,M/none  if left and right were swapped
+    """)
+}
+
+test "a glimpse of one band finds the birds that could show it at any height" with scenarios {
+  expect_reports(sample_plan, sample_birds.replace("A17", "#12"), ["*,O,*/*"], """
+    *,O,*/* fits 2 birds
+      #12  R,O/G,B  as banded
+      A52  R,W/G,B  if left band 1 (R) was read as O
+      check left band 2:
+        none: #12
+        O: #12
+        W: A52
+    """)
 }
