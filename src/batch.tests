@@ -1,5 +1,6 @@
 import sim
-import ./plain_report { Birds }
+import ./plain_register { Birds }
+import ./plain_report
 import ./plan { Plan }
 import ./random_study { rarely }
 
@@ -56,7 +57,7 @@ fn transcript(resolver: Resolver, input: [u8], enough: Size) -> Text {
 test "any lines are answered or refused as the plain version would" (_seed: u8) {
   study = random_study.any_study()
   file = random_study.any_register(study, sim.one_of([1, 4, 25]))
-  birds = plain_report.birds_in(file, study)
+  birds = plain_register.parse(file, study.palette)
   var input = List<u8>()
   for _ in 0..sim.one_of([1, 5, 30]) {
     input.extend(rarely([" ", "\n", "# dawn\n"]))
@@ -75,5 +76,5 @@ test "a batch ends at its limit of lines or of entries, and no line is lost" {
   file = List.filled_by(60, i => "{i} A,{["A", "B", "C"][i % 3]}/C,B\n").join("")
   input = each("B,B/B,B\n".repeat(max_lines + 2), "*/*\n".repeat(max_entries / 100))
   expect transcript(Resolver.new(study, file), input, 1 << 20)
-    == plain_transcript(study, plain_report.birds_in(file, study), input)
+    == plain_transcript(study, plain_register.parse(file, study.palette), input)
 }

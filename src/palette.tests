@@ -1,4 +1,4 @@
-import ./plain_report { write_code }
+import ./plain_register { write_code }
 
 fn palette_of(names: [Str]) -> Palette {
   var palette = Palette.new()

@@ -1,21 +1,9 @@
 // The plain version of resolving a sighting, which tries every form of every bird.
 import ./code { BandCount, Code, Color, Leg, Slot, color_at, leg_slots, no_band, slot_count }
-import ./lines
 import ./mishaps { Confusions }
 import ./palette { Palette }
+import ./plain_register { Birds, write_code }
 import ./plan { Plan }
-
-pub data Birds { names: List<Text>, codes: List<Code> }
-
-pub fn birds_in(file: [u8], study: Plan) -> Birds {
-  var birds = Birds { names: [], codes: [] }
-  lines.each_numbered_line(file, (_, words) => {
-    birds.names.push(words[0])
-    birds.codes.push(study.palette.parse_code(words[1]))
-  })
-
-  birds
-}
 
 // A bird, and a form of its code that fits the sighting.
 data Match { bird: Int, form: Code }
@@ -222,18 +210,4 @@ pub fn explain(worn: Code, form: Code) -> Mishap {
   // Of two equal bands in a row, this blames the lower one.
   slot = (worn ^ form).leading_zeros() / 8
   if form == code.without_band(worn, slot) { :lost(slot) } else { :misread(slot) }
-}
-
-pub fn write_code(colors: Palette, worn: Code, edit out: Text) {
-  write_leg(colors, code.left_leg(worn), edit out)
-  out.push('/')
-  write_leg(colors, code.right_leg(worn), edit out)
-}
-
-fn write_leg(colors: Palette, leg: Leg, edit out: Text) {
-  if leg == 0 { out.add(palette.bare_leg) }
-  for at in 0..code.band_count(leg) {
-    if at > 0 { out.push(',') }
-    out.add(colors.name(leg.be_bytes()[at]))
-  }
 }

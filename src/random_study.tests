@@ -3,7 +3,7 @@ import sim
 import ./code { Code, Color }
 import ./index { Index }
 import ./labels { Bird }
-import ./plain_report { write_code }
+import ./plain_register { write_code }
 import ./plan { Plan }
 
 // Names of one letter, of several, and of more than fit in any fixed space.

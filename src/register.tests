@@ -1,14 +1,11 @@
 import sim
 import ./model { Study }
-import ./plain_report
+import ./plain_register { Birds }
 import ./plan as plans
 import ./random_study
 
-// Bird i is names[i], and wears codes[i].
-data Register { names: List<Text>, codes: List<Code> }
-
-fn parse(file: [u8], palette: Palette, size: Size = part_size) -> Register {
-  var birds = Register { names: [], codes: [] }, hashes = List<List<u64>?>()
+fn parse(file: [u8], palette: Palette, size: Size = part_size) -> Birds {
+  var birds = Birds { names: [], codes: [] }, hashes = List<List<u64>?>()
   colors = Speller.new(palette)
   for part in split(file, size) {
     var reader = Reader.new(part)
@@ -80,29 +77,13 @@ test "a code is in use wherever in a comment it is, just as if it were a bird's"
   }
 }
 
-// The plain versions of reading the register and naming new birds.
-fn plain_parse(file: [u8], palette: Palette) -> Register {
-  var names = Set<Text>(), codes = List<Code>()
-  lines.each_numbered_line(file, (_, words) => {
-    [name, written] = words
-      else fail Invalid { message: "expected a bird's name and its code, as in: A17 R,O/G,B" }
-
-    if not names.add(name) {
-      fail Invalid { message: "there's already a bird named '{name}'" }
-    }
-
-    codes.push(palette.parse_code(written))
-  })
-
-  Register { names: names.keys(), codes }
-}
-
+// The plain version of naming new birds.
 fn plain_lines_for(codes: [Code], palette: Palette, prefix: Str, names_in_use: Set<Text>) -> Text {
   var text = "", number = 1
   for picked in codes {
     while names_in_use.has("{prefix}{number}") { number += 1 }
     text.add("{prefix}{number} ")
-    plain_report.write_code(palette, picked, edit text)
+    plain_register.write_code(palette, picked, edit text)
     text.push('\n')
     number += 1
   }
@@ -115,7 +96,7 @@ test "any register is read, or refused, as the plain version would" (_seed: u8) 
   var file = random_study.any_register(study, Sim.below(20)).into_bytes()
   size = sim.one_of([0, 100, part_size])
   for _ in 0..6 {
-    expected = plain_parse(file, study.palette) catch problem {
+    expected = plain_register.parse(file, study.palette) catch problem {
       expect parse(file, study.palette, size) fails Invalid { message: problem.message }
       return
     }
@@ -249,7 +230,7 @@ test "whatever is saved, the next run accepts it and finds the names that were p
   study = random_study.any_plan(sim.one_of([3, 30]), Sim.below(3), 2, 3)
   var file = random_study.any_register(study, Sim.below(3)).into_bytes()
   if Sim.below(2) == 0 { _ = file.pop() }
-  birds = plain_parse(file, study.palette) catch _ { return }
+  birds = plain_register.parse(file, study.palette) catch _ { return }
   var names = birds.names
   for _ in 0..6 {
     word = any_name(names + [drawn])
@@ -277,7 +258,7 @@ test "any register is refused as `issue` refuses it, or has just one name change
       return
     }
 
-    birds = plain_parse(file, study.palette)
+    birds = plain_register.parse(file, study.palette)
     for at in 0..birds.names.size {
       expect_plain_rename(study.palette, file, at, any_name(birds.names))
     }
@@ -296,14 +277,14 @@ fn any_name(in_use: [Text]) -> Text {
 // The plain version tries the new name wherever the old one's text is. The rename has to succeed
 // just when one of those files reads back as the same birds, with the one at `at` renamed.
 fn expect_plain_rename(palette: Palette, file: [u8], at: Int, new_name: Str) {
-  var wanted = plain_parse(file, palette)
+  var wanted = plain_register.parse(file, palette)
   old_name = replace(edit wanted.names[at], new_name)
   var written = ""
-  plain_report.write_code(palette, wanted.codes[at], edit written)
+  plain_register.write_code(palette, wanted.codes[at], edit written)
   for start in 0..file.size {
     rest = file[start..].strip_prefix(old_name) else continue
     new_file = concat([file[..start], new_name, rest])
-    read_back = plain_parse(new_file, palette) catch _ { continue }
+    read_back = plain_register.parse(new_file, palette) catch _ { continue }
     if read_back == wanted {
       expect rename(palette, file, old_name, new_name)
         == Renamed { summary: "{new_name} {written}\n".bytes, new_file }

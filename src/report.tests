@@ -1,6 +1,7 @@
 import sim
 import ./lines { Invalid }
 import ./model { Legs, Noted, Study }
+import ./plain_register
 import ./plain_report
 import ./plan
 import ./random_study
@@ -102,7 +103,7 @@ test "whatever befell a bird, it's under the color that's found up close" (
 test "a report is the plain version's, byte for byte" (_seed: u8) {
   study = random_study.any_study()
   file = random_study.any_register(study, sim.one_of([1, 3, 20, 150]))
-  birds = plain_report.birds_in(file, study)
+  birds = plain_register.parse(file, study.palette)
   resolver = Resolver.new(study, file)
   for _ in 0..12 {
     written = random_study.any_sighting(study, birds.codes)
