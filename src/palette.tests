@@ -1,6 +1,6 @@
 import ./plain_register { write_code }
 
-fn palette_of(names: [Str]) -> Palette {
+pub fn palette_of(names: [Str]) -> Palette {
   var palette = Palette.new()
   for name in names { _ = palette.add(name) }
   palette

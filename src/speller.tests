@@ -1,9 +1,9 @@
+import ./palette { palette_of }
+
 const padding = "\n# This leaves room to read ahead."
 
 fn read_by(names: [Str], written: Str) -> Code? {
-  var colors = Palette.new()
-  for name in names { _ = colors.add(name) }
-  Speller.new(colors, ["?"]).read_last_word(written + padding, 0).map(found => found.0)
+  Speller.new(palette_of(names), ["?"]).read_last_word(written + padding, 0).map(found => found.0)
 }
 
 test "codes are read whether the names are letters or words" {
