@@ -1,5 +1,5 @@
 #!/bin/sh
-# Tries the built program, $PROGRAM, on real files. It runs in an empty folder.
+# Issues and renames with the built program, $PROGRAM, on real files. It runs in an empty folder.
 set -eu
 
 printf 'stock R O Y G B W K P\nbands 2 2\nconfuse R O\nfade B W\n' > plan
@@ -42,16 +42,3 @@ printf 'stock B\nother W\nbands 1 1\nfade B W\n' > blue
 : > fresh
 "$PROGRAM" issue blue fresh 1 > output 2> /dev/full
 test "$(cat output fresh)" = "$(printf 'new-1 B/B\nnew-1 B/B')"
-
-# Each sighting is answered before the next is typed.
-mkfifo typed answers
-timeout 60 "$PROGRAM" resolve plan birds < typed > answers &
-exec 3> typed 4< answers
-for _ in 1 2 3; do
-  echo 'R,O/G,B' >&3
-  read -r first <&4
-  read -r second <&4
-  test "$first: $second" = 'R,O/G,B fits 1 bird: A17  R,O/G,B  as banded'
-done
-exec 3>&-
-wait $!

@@ -25,6 +25,15 @@ expect_end() {
   test "$(cat <&4)$(cat error)" = "$2"
 }
 
+# Each sighting is answered before the next is typed.
+printf 'stock R O Y G B W K P\nbands 2 2\nconfuse R O\nfade B W\n' > plan
+echo 'A17 R,O/G,B' > birds
+"$PROGRAM" issue plan birds 160 > output 2> error
+start plan birds
+for _ in 1 2 3; do expect_bird 'A17  R,O/G,B  as banded'; done
+expect_end 0 ''
+
+# This run follows a register through a link, while it's changed in several ways.
 printf 'stock R O G B W\nbands 2 2\n' > plan
 echo 'A10 R,O/G,B' > birds
 ln -s birds link
