@@ -66,6 +66,11 @@ pub fn words_in_file(line: [u8]) -> List<Str> {
   words
 }
 
+// The text has no space or control character, so it can be part of one word.
+pub fn is_unbroken(text: Str) -> Bool {
+  text.bytes.all(byte => not byte.is_space()) and text.chars.all(c => not c.is_unsafe_to_print())
+}
+
 // These look like a space, or like nothing at all.
 pub table is_invisible(char: Char) -> Bool {
   '\u{a0}' or '\u{ad}' or '\u{1680}' or '\u{2000}'..='\u{200b}' => true

@@ -7,7 +7,8 @@ import ./batch { Answers, Desk }
 import ./lines { Invalid }
 import ./pieces { Cutter, Piece }
 import ./plan { Plan }
-import ./register { BadName, Prefix, TooFewCodes }
+import ./register { Prefix, TooFewCodes }
+import ./renaming { BadName }
 import ./report { Resolver }
 import ./sheet { Sheet }
 import ./supplies { Supplies, max_output, output_target }
@@ -144,9 +145,9 @@ fn rename(study: Plan, path: Path, old_name: Str, new_name: Str) {
 
   var summary = List<u8>()
   io.update(path, contents => {
-    // Nothing is saved but what `register.rename` made of this file and these names.
+    // Nothing is saved but what `renaming.rename` made of this file and these names.
     claim if succeeds {
-      any register.rename(_, given_file, given_old, given_new) returned made {
+      any renaming.rename(_, given_file, given_old, given_new) returned made {
         contents == given_file
           and given_old == old_name
           and given_new == new_name
@@ -156,7 +157,7 @@ fn rename(study: Plan, path: Path, old_name: Str, new_name: Str) {
     }
 
     file = contents else fail missing_register()
-    renamed = register.rename(study.palette, file, old_name, new_name)
+    renamed = renaming.rename(study.palette, file, old_name, new_name)
     summary = renamed.summary
     renamed.new_file
   }) catch e {

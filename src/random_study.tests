@@ -129,3 +129,10 @@ pub fn index_of(study: Plan, codes: [Code]) -> Index {
 pub fn position_of(bird: Bird, in_index: Index) -> Int {
   in_index.birds.name_of(bird).to_int() else panic("the index is from index_of")
 }
+
+// This is often a name that's in use, or nearly one.
+pub fn any_name(in_use: [Text]) -> Text {
+  extras: List<Text> = ["#", " ", "\t", "\n", "\r", "\u{feff}", "\u{a0}", "\u{200b}", "0"]
+  stem = sim.one_of(in_use + ["", "#", "TX/4471", "dead", "A0"])
+  "{rarely(extras)}{stem}{rarely(extras)}"
+}

@@ -2,7 +2,8 @@ import sim
 import ./model { Study }
 import ./plain_register { Birds }
 import ./plan as plans
-import ./random_study
+import ./random_study { any_name }
+import ./renaming { BadName, rename }
 
 fn parse(file: [u8], palette: Palette, size: Size = part_size) -> Birds {
   var birds = Birds { names: [], codes: [] }, hashes = List<List<u64>?>()
@@ -21,7 +22,7 @@ fn parse(file: [u8], palette: Palette, size: Size = part_size) -> Birds {
   birds
 }
 
-fn small_plan() -> Plan { plans.parse("stock R G B\nother M\nbands 1 1") }
+pub fn small_plan() -> Plan { plans.parse("stock R G B\nother M\nbands 1 1") }
 
 test "birds are read in order, and old codes may be equal" {
   register = parse("# 2026\nA1 M,R/G  # dead\n#2 M,R/G\n", small_plan().palette)
@@ -135,43 +136,6 @@ test "new birds are named and written as the plain version would" (_seed: u8) {
     == plain_lines_for(codes, study.palette, prefix, names).bytes
 }
 
-fn try_rename(file: [u8], old_name: Str, new_name: Str) -> Renamed {
-  rename(small_plan().palette, file, old_name, new_name)
-}
-
-test "a rename changes the name, and no other byte" {
-  before = each("", "\u{feff}", "\u{feff} \t", "# R R/G\r\n\nRR R/B # R\nr B/B\n  ")
-  after = each(" R/G", "\tR/G  # R is R\r\nA1 R/G", "  R/G \n\n", " R/G\r")
-  name = each("2731-04417", "TX/4471", "#12", "##", "grün", "R/G", "R")
-  expect try_rename("{before}R{after}", "R", name)
-    == Renamed { summary: "{name} R/G\n".bytes, new_file: "{before}{name}{after}".bytes }
-}
-
-test "only a bird's whole name finds it, and the old name is at fault before the new one" {
-  name = each("new", "new-1", "New-10", "new-100", "bag", "#", "R/G", "", "new-10 R/G")
-  expect try_rename(
-    "# bag R/R\nnew-10 R/G # new-1\n",
-    name,
-    each("A1", "new-10", "a b", name),
-  ) fails BadName { message: "there's no bird named '{name}'" }
-}
-
-test "another bird's name is refused, however its line is laid out" {
-  file = each("\u{feff}A R/R\nB G/G\n", "B G/G\r\n\t A\tR/R # dead\r\n", "B G/G\nA R/R")
-  expect try_rename(file, "B", "A") fails BadName { message: "there's already a bird named 'A'" }
-}
-
-test "a rename to a name that wouldn't read back is refused" {
-  name = each("", "#", "# x", " B", "B\t", "x y", "x R/B\nB", "x\r", "\u{1b}", "\u{202e}x")
-  expect try_rename("A R/R\nB G/G\n", "A", name) fails BadName { .. }
-}
-
-test "a name can't start with a byte-order mark, wherever its line is" {
-  name = each("\u{feff}B", "\u{feff}#", "\u{feff}")
-  file = "{each("", "\u{feff}", " ", "\n")}A R/R\nB G/G\n"
-  expect try_rename(file, "A", name) fails BadName { .. }
-}
-
 test "only one byte-order mark is skipped at the start of a file" {
   problem = "line 1: there's an invisible character, U+FEFF"
   expect parse("\u{feff}\u{feff}A R/R\n", small_plan().palette) fails Invalid { message: problem }
@@ -211,7 +175,7 @@ fn expect_refused_outside_comments(char: Char, shown: Str) {
 
   for at in 0..=2 {
     name = with_char("C1", at, char)
-    expect try_rename("A R/R\nB G/G\n", "B", name) fails BadName {
+    expect rename(small_plan().palette, "A R/R\nB G/G\n", "B", name) fails BadName {
       message: "{problem}, in the name '{name}'",
     }
 
@@ -247,50 +211,4 @@ test "whatever is saved, the next run accepts it and finds the names that were p
 
     expect parse(file, study.palette).names == names
   }
-}
-
-test "any register is refused as `issue` refuses it, or has just one name changed" (_seed: u8) {
-  study = random_study.any_plan(sim.one_of([1, 5, 30]), Sim.below(6), 2, 3)
-  var file = random_study.any_register(study, 1 + Sim.below(6)).into_bytes()
-  for _ in 0..6 {
-    _ = issue(study, file, 0, "new-") catch Invalid(problem) {
-      expect rename(study.palette, file, "b0", "x") fails Invalid { message: problem.message }
-      return
-    }
-
-    birds = plain_register.parse(file, study.palette)
-    for at in 0..birds.names.size {
-      expect_plain_rename(study.palette, file, at, any_name(birds.names))
-    }
-
-    random_study.damage(edit file)
-  }
-}
-
-// This is often a name that's in use, or nearly one.
-fn any_name(in_use: [Text]) -> Text {
-  extras: List<Text> = ["#", " ", "\t", "\n", "\r", "\u{feff}", "\u{a0}", "\u{200b}", "0"]
-  stem = sim.one_of(in_use + ["", "#", "TX/4471", "dead", "A0"])
-  "{random_study.rarely(extras)}{stem}{random_study.rarely(extras)}"
-}
-
-// The plain version tries the new name wherever the old one's text is. The rename has to succeed
-// just when one of those files reads back as the same birds, with the one at `at` renamed.
-fn expect_plain_rename(palette: Palette, file: [u8], at: Int, new_name: Str) {
-  var wanted = plain_register.parse(file, palette)
-  old_name = replace(edit wanted.names[at], new_name)
-  var written = ""
-  plain_register.write_code(palette, wanted.codes[at], edit written)
-  for start in 0..file.size {
-    rest = file[start..].strip_prefix(old_name) else continue
-    new_file = concat([file[..start], new_name, rest])
-    read_back = plain_register.parse(new_file, palette) catch _ { continue }
-    if read_back == wanted {
-      expect rename(palette, file, old_name, new_name)
-        == Renamed { summary: "{new_name} {written}\n".bytes, new_file }
-      return
-    }
-  }
-
-  expect rename(palette, file, old_name, new_name) fails BadName { .. }
 }

@@ -1,4 +1,4 @@
-// Lemmas about the codes that a register's text has.
+// Lemmas about the codes and the names that a register's text has.
 part of register
 
 pub spec fn codes_in_parts(parts: [[u8]]) -> List<List<u8>> {
@@ -87,4 +87,47 @@ proof fn file_grows(file: [u8], more: [u8]) {
   claim codes_in_file(file + more) == codes_in_file(file) + codes_in(more)
 
   if file.size > 0 { codes_join(lines.unmarked(file), more) }
+}
+
+proof fn nothing_has_no_names() { claim names_in([]) == [] }
+
+proof fn names_join(a: [u8], b: [u8]) {
+  require is_ended(a)
+  claim names_in(a + b) == names_in(a) + names_in(b)
+
+  nothing_has_no_names()
+  if a.size > 0 {
+    spec lines_of_a = a[..a.size - 1]
+    prove a == lines_of_a + ['\n'] + [] and a + b == lines_of_a + ['\n'] + b
+  }
+}
+
+pub proof fn first_name(text: [u8], end: Int) {
+  require end == text.find_or_end('\n')
+  claim names_in(text) == name_on(text[..end]) + names_in(text[min(end + 1, text.size)..])
+}
+
+pub proof fn a_name_for_each_code(text: [u8]) {
+  decreases text.size
+  claim names_in(text).size == codes_in(text).size
+
+  if text.size > 0 {
+    spec end = text.find_or_end('\n')
+    a_name_for_each_code(text[min(end + 1, text.size)..])
+  }
+}
+
+// `below` starts with the line's ending, if it has one.
+pub proof fn around_line(above: [u8], line: [u8], below: [u8]) {
+  require is_ended(above), not line.has('\n'), below.size == 0 or below[0] == '\n'
+
+  spec (text, rest) = (above + (line + below), below[min(1, below.size)..])
+  claim names_in(text) == names_in(above) + name_on(line) + names_in(rest)
+  claim codes_in(text) == codes_in(above) + code_on(line) + codes_in(rest)
+
+  spec tail = line + below
+  names_join(above, tail)
+  codes_join(above, tail)
+  first_name(tail, line.size)
+  first_line(tail, line.size)
 }

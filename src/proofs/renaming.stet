@@ -1,5 +1,5 @@
-// Lemmas about the names that a register's text has, and about replacing one of them.
-part of register
+// Lemmas about replacing one of the names in a register's text.
+part of renaming
 
 spec fn is_name(name: [u8]) -> Bool {
   name.size > 0 and name != "#".bytes and lines.is_unspaced(name)
@@ -16,49 +16,6 @@ spec fn spliced(text: [u8], start: Int, size: Int, word: [u8]) -> [u8] {
   require 0 <= start <= start + size <= text.size
 
   text[..start] + word + text[start + size..]
-}
-
-proof fn nothing_has_no_names() { claim names_in([]) == [] }
-
-proof fn names_join(a: [u8], b: [u8]) {
-  require is_ended(a)
-  claim names_in(a + b) == names_in(a) + names_in(b)
-
-  nothing_has_no_names()
-  if a.size > 0 {
-    spec lines_of_a = a[..a.size - 1]
-    prove a == lines_of_a + ['\n'] + [] and a + b == lines_of_a + ['\n'] + b
-  }
-}
-
-proof fn first_name(text: [u8], end: Int) {
-  require end == text.find_or_end('\n')
-  claim names_in(text) == name_on(text[..end]) + names_in(text[min(end + 1, text.size)..])
-}
-
-proof fn a_name_for_each_code(text: [u8]) {
-  decreases text.size
-  claim names_in(text).size == codes_in(text).size
-
-  if text.size > 0 {
-    spec end = text.find_or_end('\n')
-    a_name_for_each_code(text[min(end + 1, text.size)..])
-  }
-}
-
-// `below` starts with the line's ending, if it has one.
-proof fn around_line(above: [u8], line: [u8], below: [u8]) {
-  require is_ended(above), not line.has('\n'), below.size == 0 or below[0] == '\n'
-
-  spec (text, rest) = (above + (line + below), below[min(1, below.size)..])
-  claim names_in(text) == names_in(above) + name_on(line) + names_in(rest)
-  claim codes_in(text) == codes_in(above) + code_on(line) + codes_in(rest)
-
-  spec tail = line + below
-  names_join(above, tail)
-  codes_join(above, tail)
-  first_name(tail, line.size)
-  first_line(tail, line.size)
 }
 
 proof fn indent_is_skipped(indent: [u8], rest: [u8]) {
@@ -102,9 +59,9 @@ proof fn text_renamed(text: [u8], line_start: Int, line: [u8], old_name: [u8], n
   spec new_line = spliced(line, line.word_start(0), old_name.size, new_name)
   prove text == above + (line + below)
   prove spliced(text, start, old_name.size, new_name) == above + (new_line + below)
-  around_line(above, line, below)
-  around_line(above, new_line, below)
-  a_name_for_each_code(above)
+  register.around_line(above, line, below)
+  register.around_line(above, new_line, below)
+  register.a_name_for_each_code(above)
 }
 
 // The new name neither makes a byte-order mark at the start of the file, nor breaks one.
