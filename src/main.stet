@@ -4,10 +4,10 @@ import cores
 import io
 import system
 import ./batch { Answers, Desk }
+import ./issuing { Prefix, TooFewCodes }
 import ./lines { Invalid }
 import ./pieces { Cutter, Piece }
 import ./plan { Plan }
-import ./register { Prefix, TooFewCodes }
 import ./renaming { BadName }
 import ./report { Resolver }
 import ./sheet { Sheet }
@@ -99,9 +99,9 @@ fn issue(study: Plan, path: Path, count: Count, prefix: Prefix) {
       contents is some(had) and (result == had + new_lines or result == had + ['\n'] + new_lines)
     }
 
-    // It's what `register.issue` made of this plan and this file, so its claims hold of the save.
+    // It's what `issuing.issue` made of this plan and this file, so its claims hold of the save.
     claim if succeeds {
-      any register.issue(given_plan, given_file, given_count) returned made {
+      any issuing.issue(given_plan, given_file, given_count) returned made {
         identical(given_plan, study)
           and contents == given_file
           and given_count == count
@@ -111,7 +111,7 @@ fn issue(study: Plan, path: Path, count: Count, prefix: Prefix) {
     }
 
     file = contents else fail missing_register()
-    issued = register.issue(study, file, count, prefix)
+    issued = issuing.issue(study, file, count, prefix)
     (new_lines, warnings) = (issued.new_lines, issued.warnings)
     issued.new_file
   }) catch e {

@@ -1,6 +1,7 @@
 // These tests run the real main on a simulated machine, and each tries several commands. The tests
 // of a single command are in commands/, and share the helpers here.
 import server/scenarios { CommandResult, read_file, run_command, write_file }
+import ./register
 
 pub const sample_plan = "stock R O G B W\nother M\nbands 2 2\nconfuse R O\nfade B W\n"
 pub const sample_birds = "A17 R,O/G,B\nA52 R,W/G,B\nB03 G,B/R,M\n"

@@ -1,8 +1,9 @@
 import sim
+import ./issuing { issue }
 import ./lines { Invalid }
 import ./plain_register
 import ./random_study { any_name }
-import ./register { issue, small_plan }
+import ./register { small_plan }
 
 fn try_rename(file: [u8], old_name: Str, new_name: Str) -> Renamed {
   rename(small_plan().palette, file, old_name, new_name)

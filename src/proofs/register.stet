@@ -16,7 +16,7 @@ proof fn lines_join(a: [u8], b: [u8]) {
   claim if not a.has('\n') { codes_in(a) == code_on(a) }
 }
 
-proof fn codes_join(a: [u8], b: [u8]) {
+pub proof fn codes_join(a: [u8], b: [u8]) {
   require is_ended(a) or b.size == 0
   claim codes_in(a + b) == codes_in(a) + codes_in(b)
 
@@ -39,7 +39,7 @@ proof fn first_line(text: [u8], end: Int) {
   claim codes_in(text) == code_on(text[..end]) + codes_in(text[min(end + 1, text.size)..])
 }
 
-proof fn usual_line(name: [u8], words: Words, worn: Code, ending: [u8]) {
+pub proof fn usual_line(name: [u8], words: Words, worn: Code, ending: [u8]) {
   require name.size > 0, name != "#".bytes, lines.is_unspaced(name)
   require words.are_usable(), words.can_write(worn), ending == ['\n'] or ending == ['\r', '\n']
   claim codes_in(name + [' '] + words.written(worn) + ending) == [words.written(worn)]
@@ -60,33 +60,6 @@ proof fn usual_line(name: [u8], words: Words, worn: Code, ending: [u8]) {
   prove bare + ending == line + ['\n'] + []
   lines_join(line, [])
   nothing_has_no_codes()
-}
-
-// This holds even if the prefix begins with a byte-order mark, and the line is the file's first.
-proof fn new_line(prefix: [u8], number: Int, words: Words, worn: Code) {
-  require lines.is_unspaced(prefix), words.are_usable(), words.can_write(worn)
-
-  spec name = prefix + signed_decimal(number)
-  spec line = name + [' '] + words.written(worn) + ['\n']
-  claim codes_in(line) == [words.written(worn)] and codes_in_file(line) == [words.written(worn)]
-
-  usual_line(name, words, worn, ['\n'])
-  usual_line(lines.unmarked(name), words, worn, ['\n'])
-}
-
-proof fn last_line_ends(file: [u8]) {
-  claim codes_in_file(file + ['\n']) == codes_in_file(file)
-
-  prove lines.unmarked(file + ['\n']) == lines.unmarked(file) + ['\n'] + []
-
-  nothing_has_no_codes()
-}
-
-proof fn file_grows(file: [u8], more: [u8]) {
-  require is_ended(file), codes_in_file(more) == codes_in(more)
-  claim codes_in_file(file + more) == codes_in_file(file) + codes_in(more)
-
-  if file.size > 0 { codes_join(lines.unmarked(file), more) }
 }
 
 proof fn nothing_has_no_names() { claim names_in([]) == [] }
