@@ -162,10 +162,17 @@ pub fn read_any_line(line: [u8], palette: Palette) -> Entry? {
     }
   }
 
-  words = lines.words_in_file(line)
-  if words.is_empty() { return none }
-  (name, written) = name_and_code(words)
+  (name, written) = try name_and_code(line)
   Entry { name, written, worn: palette.parse_code(written) }
+}
+
+// Returns the line's two words, or none if it has no bird.
+fn name_and_code(line: [u8]) -> (Str, Str)? {
+  match lines.words_in_file(line) {
+    [] => none
+    [name, written] => (name, written)
+    else => fail Invalid { message: "expected a bird's name and its code, as in: A17 R,O/G,B" }
+  }
 }
 
 // Fails with the file's first mistake, if a part couldn't be read or two names are the same.
@@ -208,20 +215,13 @@ fn check_line(line: [u8], palette: Palette, edit names: Set<List<u8>>) {
     every name in name_on(line) { names.has(name) and not (old names).has(name) }
   }
 
-  words = lines.words_in_file(line)
-  if words.is_empty() { return }
-  (name, written) = name_and_code(words)
+  // A repeated name is reported even if the code after it is bad too.
+  (name, written) = name_and_code(line) else return
   if not names.add(name.bytes) {
     fail Invalid { message: "there's already a bird named '{name}'" }
   }
 
   _ = palette.parse_code(written)
-}
-
-fn name_and_code(words: [Str]) -> (Str, Str) {
-  [name, written] = words
-    else fail Invalid { message: "expected a bird's name and its code, as in: A17 R,O/G,B" }
-  (name, written)
 }
 
 // This stops short near the end of the text.
