@@ -9,7 +9,7 @@ import ./notation { Words }
 import ./palette { Palette }
 import ./picker
 import ./plan as plans { Plan }
-import ./register { codes_in, codes_in_file, codes_in_parts, likely_line_size }
+import ./register { Unchecked, codes_in, codes_in_file, codes_in_parts, likely_line_size }
 import ./speller { Speller }
 import ./warnings
 
@@ -120,7 +120,7 @@ fn with_lines_added(file: [u8], new_lines: [u8]) -> List<u8> {
 data Run { first: Int, last: Int }
 
 // The birds that a part of the register already has.
-data InUse { codes: List<Code>, numbered: List<Run>, hashes: List<u64>? }
+data InUse { codes: List<Code>, numbered: List<Run> }
 
 fn read_in_use(
   file: [u8],
@@ -132,21 +132,8 @@ fn read_in_use(
   claim if succeeds { palette.words().spell_all(result.0, codes_in_file(file)) }
 
   texts = register.split(file)
-  var parts = parallel.map(texts, text => read_part(text, palette, colors, prefix))
-  spec read = parts
-
-  var hashes = List<List<u64>?>()
-  for at in 0..parts.size {
-    invariant hashes.size == at and parts.size == read.size
-    invariant every k in 0..parts.size {
-      parts[k].codes == read[k].codes
-        and read[k].hashes == if k < at { hashes[k] } else { parts[k].hashes }
-    }
-
-    hashes.push(parts[at].hashes.take())
-  }
-
-  register.check(file, palette, hashes)
+  unchecked = parallel.map(texts, text => read_part(text, palette, colors, prefix))
+  parts = register.check(file, palette, unchecked)
   var codes = List<Code>(), numbered = parts.flat_map(part => part.numbered)
   codes.reserve_exact(parts.sum(part => part.codes.size))
   for at, part in parts {
@@ -159,9 +146,9 @@ fn read_in_use(
   (codes, numbered)
 }
 
-simd fn read_part(part: [u8], palette: Palette, colors: Speller, prefix: [u8]) -> InUse {
+simd fn read_part(part: [u8], palette: Palette, colors: Speller, prefix: [u8]) -> Unchecked<InUse> {
   proved require colors.words == palette.words()
-  claim result.hashes is none or palette.words().spell_all(result.codes, codes_in(part))
+  claim result.name_hashes is none or palette.words().spell_all(result.found.codes, codes_in(part))
 
   var reader = register.Reader.new(part), codes = List<Code>(), numbered = List<Run>()
   codes.reserve(part.size / likely_line_size)
@@ -176,7 +163,7 @@ simd fn read_part(part: [u8], palette: Palette, colors: Speller, prefix: [u8]) -
     if number_in(entry.name, prefix) is some(number) { add_number(edit numbered, number) }
   }
 
-  InUse { codes, numbered, hashes: reader.finish() }
+  reader.finish(InUse { codes, numbered })
 }
 
 // The file has to have been checked.

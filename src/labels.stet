@@ -8,7 +8,7 @@ import parallel
 import ./code { Code }
 import ./notation
 import ./palette { Palette }
-import ./register { codes_in, codes_in_file, codes_in_parts }
+import ./register { Unchecked, codes_in, codes_in_file, codes_in_parts }
 import ./rows { Wearer, wearer_of }
 import ./speller { Speller }
 
@@ -60,20 +60,7 @@ pub fn read(
   (parts, colors) = (register.split(file, part_size), Speller.new(palette))
   bounds = list_bounds(parts)
   var bytes = List.filled(bounds[parts.size], u8(0))
-  var labeled = label_parts(parts, palette, colors, bounds, edit bytes)
-  spec as_read = labeled
-  var hashes = List<List<u64>?>(), wearers = List<List<Wearer>>()
-  for at in 0..parts.size {
-    invariant hashes.size == at == wearers.size and labeled.size == parts.size
-    invariant every k in 0..at {
-      hashes[k] == as_read[k].hashes and wearers[k] == as_read[k].wearers
-    }
-
-    hashes.push(labeled[at].hashes.take())
-    wearers.push(labeled[at].wearers.take())
-  }
-
-  register.check(file, palette, hashes)
+  wearers = register.check(file, palette, label_parts(parts, palette, colors, bounds, edit bytes))
   birds = Labels { bytes, all: proof_only(birds_in(wearers)) }
 
   proof parts_join_up(birds, wearers, parts, bounds, palette, parts.size)
@@ -90,7 +77,7 @@ fn list_bounds(parts: [[u8]]) -> List<Int> {
   bounds
 }
 
-data Labeled { wearers: List<Wearer>, hashes: List<u64>? }
+type Labeled = Unchecked<List<Wearer>>
 
 fn label_parts(
   parts: [[u8]],
@@ -105,7 +92,7 @@ fn label_parts(
   claim result.size == parts.size
   claim every at, part in parts {
     bounds[at + 1] <= bytes.size
-      and result[at].is_of(part, palette, bounds[at], bytes[bounds[at]..bounds[at + 1]])
+      and is_of_part(result[at], part, palette, bounds[at], bytes[bounds[at]..bounds[at + 1]])
   }
 
   parallel.map_parts(edit bytes, bounds, (at, edit cells) => {
@@ -122,7 +109,7 @@ simd fn label_part(
   edit cells: [u8],
 ) -> Labeled {
   proved require colors.words == palette.words() and start % cell_size == 0
-  claim result.is_of(part, palette, start, cells)
+  claim is_of_part(result, part, palette, start, cells)
 
   var reader = register.Reader.new(part), wearers = List<Wearer>(), used: Size = 0
   wearers.reserve_exact(cells.size / cell_size)
@@ -146,7 +133,7 @@ simd fn label_part(
     spec texts = texts + [entry.written]
   }
 
-  Labeled { wearers, hashes: reader.finish() }
+  reader.finish(wearers)
 }
 
 // A bird's text is at most a byte longer than its line.

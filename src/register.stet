@@ -75,7 +75,7 @@ pub fn split(file: [u8], size: Size = part_size) -> List<[u8]> {
 // A bird's name, its code as it's written, and its code. Old codes may overlap, or even be equal.
 pub data Entry { name: [u8], written: [u8], worn: Code }
 
-// Reads a part's birds in order. Every part's hashes then have to be given to `check`.
+// Reads a part's birds in order.
 pub type Reader {
   pub readonly rest: [u8],
   hashes: List<u64> = [],
@@ -125,11 +125,16 @@ pub inline fn Reader.next(edit self, palette: Palette, colors: Speller) -> Entry
   none
 }
 
-// Returns the hashes of the names, or none if the part has a mistake.
-pub fn Reader.finish(take self) -> List<u64>? {
-  claim (result is none) == old @has_failed
+// What was made of a part's birds, which can't be used until `check` has seen every part.
+pub type Unchecked<T> {
+  pub readonly found: T,
+  pub readonly name_hashes: List<u64>?,  // This is none if the part has a mistake.
+}
 
-  if @has_failed { none } else { take @hashes }
+pub fn Reader.finish<T>(take self, take found: T) -> Unchecked<T> {
+  claim (result.name_hashes is none) == old @has_failed and identical(result.found, old found)
+
+  Unchecked { found, name_hashes: if @has_failed { none } else { take @hashes } }
 }
 
 // Nearly every line is a name in ASCII, one space and a code. This also returns where the next
@@ -175,23 +180,28 @@ fn name_and_code(line: [u8]) -> (Str, Str)? {
   }
 }
 
-// Fails with the file's first mistake, if a part couldn't be read or two names are the same.
-pub fn check(file: [u8], palette: Palette, take hashes_by_part: List<List<u64>?>) {
+// Returns what was found in each part. Fails with the file's first mistake, if a part couldn't be
+// read or two names are the same.
+pub fn check<T>(file: [u8], palette: Palette, take parts: List<Unchecked<T>>) -> List<T> {
   claim if succeeds {
-    every own in old hashes_by_part { own is not none }
+    result.size == old parts.size and every at, part in old parts {
+      part.name_hashes is not none and identical(result[at], part.found)
+    }
   }
 
-  is_all_read = hashes_by_part.all(own => own is not none)
-  var hashes = List<List<u64>>()
-  for own in take hashes_by_part {
-    if take own is some(list) { hashes.push(list) }
+  is_all_read = parts.all(part => part.name_hashes is not none)
+  var found = List<T>(), hashes = List<List<u64>>()
+  for part in take parts {
+    found.push(take part.found)
+    if take part.name_hashes is some(own) { hashes.push(own) }
   }
 
-  if is_all_read and not repeats.has_repeat(hashes) { return }
-  check_line_by_line(file, palette)
+  if not is_all_read or repeats.has_repeat(hashes) { check_line_by_line(file, palette) }
   if not is_all_read {
     panic("a line that's refused in its part is refused in the whole file")
   }
+
+  found
 }
 
 pub fn check_line_by_line(file: [u8], palette: Palette) {

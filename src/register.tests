@@ -7,20 +7,19 @@ import ./renaming { BadName, rename }
 
 // Reads the file in parts, as the commands do.
 pub fn parse(file: [u8], palette: Palette, size: Size = part_size) -> Birds {
-  var birds = Birds { names: [], codes: [] }, hashes = List<List<u64>?>()
   colors = Speller.new(palette)
-  for part in split(file, size) {
-    var reader = Reader.new(part)
+  unchecked = split(file, size).map(part => {
+    var reader = Reader.new(part), birds = Birds { names: [], codes: [] }
     while reader.next(palette, colors) is some(entry) {
       birds.names.push(entry.name.utf8_lossy())
       birds.codes.push(entry.worn)
     }
 
-    hashes.push(reader.finish())
-  }
+    reader.finish(birds)
+  })
 
-  check(file, palette, hashes)
-  birds
+  parts = check(file, palette, unchecked)
+  Birds { names: parts.flat_map(part => part.names), codes: parts.flat_map(part => part.codes) }
 }
 
 pub fn small_plan() -> Plan { plans.parse("stock R G B\nother M\nbands 1 1") }

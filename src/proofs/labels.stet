@@ -19,9 +19,15 @@ spec fn birds_in(parts: [List<Wearer>]) -> List<Bird> {
   birds_in(parts[..parts.size - 1]) + parts[parts.size - 1].map(wearer => wearer.bird)
 }
 
-spec fn Labeled.is_of(self, part: [u8], palette: Palette, start: Int, cells: [u8]) -> Bool {
+spec fn is_of_part(
+  labeled: Labeled,
+  part: [u8],
+  palette: Palette,
+  start: Int,
+  cells: [u8],
+) -> Bool {
   opaque
-  @hashes is none or is_labeled(part, palette, start, cells, @wearers)
+  labeled.name_hashes is none or is_labeled(part, palette, start, cells, labeled.found)
 }
 
 spec fn is_labeled(
