@@ -2,6 +2,7 @@
 part proofs/comments
 
 import ./code { Code }
+import ./notation
 import ./palette { Palette }
 
 // Some word of a comment is this code, as it would be written for a bird.
@@ -19,7 +20,6 @@ spec fn words_on(line: [u8]) -> List<List<u8>> {
   if words.find("#".bytes) is some(mark) { words[mark + 1..] } else { [] }
 }
 
-// The text has to be whole lines of a register that has been checked.
 pub fn codes_in(text: [u8], palette: Palette) -> List<Code> {
   claim every worn: Code { result.has(worn) == have_code(text, worn, palette) }
 
@@ -50,9 +50,8 @@ fn add_codes_on(line: [u8], palette: Palette, edit codes: List<Code>) {
     codes.has(worn) == ((old codes).has(worn) or is_among(worn, words_on(line), palette))
   }
 
-  text = line.utf8() else panic("the register has been checked")
-  words = text.words().list()
-  mark = words.find("#") else return
+  words = line.words().list()
+  mark = words.find("#".bytes) else return
   for at in mark + 1..words.size {
     invariant every worn: Code {
       codes.has(worn)
@@ -63,10 +62,14 @@ fn add_codes_on(line: [u8], palette: Palette, edit codes: List<Code>) {
   }
 }
 
-fn as_code(word: Str, palette: Palette) -> Code? {
+fn as_code(word: [u8], palette: Palette) -> Code? {
   claim every worn: Code { (result == worn) == palette.words().spell(worn, word) }
 
   // Most words are ruled out here, before a message is made for them.
   if not word.has('/') { return none }
-  palette.parse_code(word) catch _ { return none }
+  prove every worn: Code { is_utf8(palette.words().written(worn)) } by {
+    notation.code_is_utf8(palette.words(), worn)
+  }
+
+  palette.parse_code(try word.utf8()) catch _ { return none }
 }

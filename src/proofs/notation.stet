@@ -84,3 +84,33 @@ pub proof fn same_parts(a: [u8], b: [u8], separator: u8) {
   parts_rejoin(a, a.parts(separator), [separator])
   parts_rejoin(b, b.parts(separator), [separator])
 }
+
+pub proof fn code_is_utf8(words: Words, worn: Code) {
+  claim is_utf8(words.written(worn))
+
+  leg_is_utf8(words, left_leg(worn))
+  leg_is_utf8(words, right_leg(worn))
+}
+
+proof fn leg_is_utf8(words: Words, leg: Leg) {
+  claim is_utf8(words.written_leg(leg))
+
+  if band_count(leg) > 0 {
+    spec last = band_count(leg) - 1
+    bands_are_utf8(words, leg, last)
+    word_is_utf8(words, band_at(leg, last))
+    utf8_join(words.with_commas(leg, last), words.of(band_at(leg, last)))
+  }
+}
+
+proof fn bands_are_utf8(words: Words, leg: Leg, count: code.BandCount) {
+  claim is_utf8(words.with_commas(leg, count))
+
+  if count > 0 {
+    bands_are_utf8(words, leg, count - 1)
+    word_is_utf8(words, band_at(leg, count - 1))
+    utf8_join(words.with_commas(leg, count - 1), words.of(band_at(leg, count - 1)))
+  }
+}
+
+proof fn word_is_utf8(words: Words, symbol: u8) { claim is_utf8(words.of(symbol)) }
