@@ -70,24 +70,24 @@ pub fn issue(plan: Plan, file: [u8], count: Size, prefix: Prefix) -> Issued {
   // Under a scheme, it's only short of codes if no more would fit beside the register's and those
   // that were picked.
   claim if fails TooFewCodes and not plan.scheme.is_empty() {
-    any picker.pick(_, in_use, _) returned picked {
-      (every worn in in_use { has_code(file, worn, plan.palette) })
+    any picker.pick(_, avoided, _) returned picked {
+      (every worn in avoided { has_code(file, worn, plan.palette) })
         and picked.size < count
-        and picker.leave_no_room(plan, in_use, picked)
+        and picker.leave_no_room(plan, avoided, picked)
     }
   }
 
   colors = Speller.new(plan.palette)
-  (on_birds, numbered) = read_in_use(file, plan.palette, colors, prefix)
-  spec old_codes = on_birds
-  codes = picker.pick(plan, on_birds + read_commented(file, plan.palette), count)
+  in_use = read_in_use(file, plan.palette, colors, prefix)
+  spec old_codes = in_use.on_birds
+  codes = picker.pick(plan, in_use.on_birds + in_use.in_comments, count)
   if codes.size < count { fail TooFewCodes { available: codes.size } }
 
   prove every picked in codes { plan.palette.words().can_write(picked) } by {
     plans.new_code_can_be_written(plan, picked)
   }
 
-  new_lines = lines_for(codes, colors, prefix, numbered)
+  new_lines = lines_for(codes, colors, prefix, in_use.numbered)
   new_file = with_lines_added(file, new_lines)
   Issued {
     new_lines,
@@ -119,72 +119,63 @@ fn with_lines_added(file: [u8], new_lines: [u8]) -> List<u8> {
 // The numbers from `first` to `last`, which all follow the prefix in birds' names.
 data Run { first: Int, last: Int }
 
-// The birds that a part of the register already has.
-data InUse { codes: List<Code>, numbered: List<Run> }
+// What new birds have to avoid, in a register or in a part of one.
+data InUse { on_birds: List<Code>, in_comments: List<Code>, numbered: List<Run> }
 
-fn read_in_use(
-  file: [u8],
-  palette: Palette,
-  colors: Speller,
-  prefix: [u8],
-) -> (List<Code>, List<Run>) {
+fn read_in_use(file: [u8], palette: Palette, colors: Speller, prefix: [u8]) -> InUse {
   proved require colors.words == palette.words()
-  claim if succeeds { palette.words().spell_all(result.0, codes_in_file(file)) }
+  claim if succeeds {
+    palette.words().spell_all(result.on_birds, codes_in_file(file))
+  }
+
+  claim if succeeds {
+    every worn: Code {
+      result.in_comments.has(worn) == comments.have_code(lines.unmarked(file), worn, palette)
+    }
+  }
 
   texts = register.split(file)
   unchecked = parallel.map(texts, text => read_part(text, palette, colors, prefix))
   parts = register.check(file, palette, unchecked)
-  var codes = List<Code>(), numbered = parts.flat_map(part => part.numbered)
-  codes.reserve_exact(parts.sum(part => part.codes.size))
+  var on_birds = List<Code>(), in_comments = List<Code>()
+  on_birds.reserve_exact(parts.sum(part => part.on_birds.size))
   for at, part in parts {
-    invariant palette.words().spell_all(codes, codes_in_parts(texts[..at]))
-
-    codes.extend(part.codes)
-  }
-
-  numbered.sort_by_int(run => run.first)
-  (codes, numbered)
-}
-
-simd fn read_part(part: [u8], palette: Palette, colors: Speller, prefix: [u8]) -> Unchecked<InUse> {
-  proved require colors.words == palette.words()
-  claim result.name_hashes is none or palette.words().spell_all(result.found.codes, codes_in(part))
-
-  var reader = register.Reader.new(part), codes = List<Code>(), numbered = List<Run>()
-  codes.reserve(part.size / likely_line_size)
-  spec var texts = List<List<u8>>()
-  loop {
-    invariant palette.words().spell_all(codes, texts)
-      and texts + codes_in(reader.rest) == codes_in(part)
-
-    entry = reader.next(palette, colors) else break
-    codes.push(entry.worn)
-    spec texts = texts + [entry.written]
-    if number_in(entry.name, prefix) is some(number) { add_number(edit numbered, number) }
-  }
-
-  reader.finish(InUse { codes, numbered })
-}
-
-// The file has to have been checked.
-fn read_commented(file: [u8], palette: Palette) -> List<Code> {
-  claim every worn: Code {
-    result.has(worn) == comments.have_code(lines.unmarked(file), worn, palette)
-  }
-
-  texts = register.split(file)
-  var codes = List<Code>()
-  for at, found in parallel.map(texts, text => comments.codes_in(text, palette)) {
+    invariant palette.words().spell_all(on_birds, codes_in_parts(texts[..at]))
     invariant comments.are_codes_among(
-      codes,
+      in_comments,
       texts[..at].flat_map(text => comments.words_in(text)),
       palette,
     )
 
-    codes.extend(found)
+    on_birds.extend(part.on_birds)
+    in_comments.extend(part.in_comments)
   }
 
-  codes
+  var numbered = parts.flat_map(part => part.numbered)
+  numbered.sort_by_int(run => run.first)
+  InUse { on_birds, in_comments, numbered }
+}
+
+simd fn read_part(part: [u8], palette: Palette, colors: Speller, prefix: [u8]) -> Unchecked<InUse> {
+  proved require colors.words == palette.words()
+  claim result.name_hashes is none
+    or palette.words().spell_all(result.found.on_birds, codes_in(part))
+  claim comments.are_codes_among(result.found.in_comments, comments.words_in(part), palette)
+
+  var reader = register.Reader.new(part), on_birds = List<Code>(), numbered = List<Run>()
+  on_birds.reserve(part.size / likely_line_size)
+  spec var texts = List<List<u8>>()
+  loop {
+    invariant palette.words().spell_all(on_birds, texts)
+      and texts + codes_in(reader.rest) == codes_in(part)
+
+    entry = reader.next(palette, colors) else break
+    on_birds.push(entry.worn)
+    spec texts = texts + [entry.written]
+    if number_in(entry.name, prefix) is some(number) { add_number(edit numbered, number) }
+  }
+
+  reader.finish(InUse { on_birds, in_comments: comments.codes_in(part, palette), numbered })
 }
 
 inline fn add_number(edit runs: List<Run>, number: Int) {

@@ -24,6 +24,12 @@ test "a line that can't be understood stops the issue, since its code may be in 
   expect issue(small_plan(), "A1 R/R\n{line}\n", 1, "new-") fails Invalid { .. }
 }
 
+test "a comment that isn't UTF-8 stops the issue, even where it looks like a code" {
+  expect issue(small_plan(), concat(["A1 R/R\n# G/", [u8(0xff)], "\n"]), 1, "new-") fails Invalid {
+    message: "line 2: the line isn't UTF-8",
+  }
+}
+
 test "new lines never run on from a last line that has no ending" {
   file = each("A1 R/R", "A1 R/R # note", "A1 R/R\r\n", "\u{feff}A1 R/R\n#")
   issued = issue(small_plan(), file, 1, "new-")
