@@ -106,7 +106,7 @@ fn with_lines_added(file: [u8], new_lines: [u8]) -> List<u8> {
   var new_file = List<u8>()
   new_file.reserve_exact(file.size + 1 + new_lines.size)
   new_file.extend(file)
-  if file.last() is some(byte) and byte != '\n' { new_file.push('\n') }
+  if lines.tail_of(file).needs_ending { new_file.push('\n') }
   proof {
     last_line_ends(file)
     file_grows(new_file, new_lines)

@@ -22,6 +22,21 @@ pub spec fn unmarked(file: [u8]) -> [u8] {
   }
 }
 
+// What follows a file's last line ending, or is all of a file that has none.
+//
+// Any bytes there get an ending before lines are added, so that nothing is joined to a new name.
+// But some editors save an empty file as a lone byte-order mark, so that's no sign of a lost code.
+pub table Tail         | needs_ending: Bool | may_be_cut_short: Bool {
+  nothing              | false              | false
+  lone_byte_order_mark | true               | false
+  unended_line         | true               | true
+}
+
+pub fn tail_of(file: [u8]) -> Tail {
+  if file.last() is none | some('\n') { return :nothing }
+  if without_byte_order_mark(file).is_empty() { :lone_byte_order_mark } else { :unended_line }
+}
+
 // Returns the words that come before the line's comment, if it has one. Only a # that's a word by
 // itself starts a comment, so a bird that's named #12 isn't skipped.
 pub fn words_of(line: [u8]) -> List<Str> {

@@ -9,7 +9,7 @@ pub fn for_issue(plan: Plan, old_file: [u8], new_codes: [Code]) -> List<Text> {
 
 // What's left of a code that was cut short may read as another, and the whole one is then free.
 fn of_last_line(file: [u8]) -> List<Text> {
-  if lines.without_byte_order_mark(file).last() is none | some('\n') { return [] }
+  if not lines.tail_of(file).may_be_cut_short { return [] }
   line_number = file.count(byte => byte == '\n') + 1
   [
     "the register's line {line_number} had no ending, so the file may have been cut short. "
