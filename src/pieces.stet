@@ -18,13 +18,20 @@ pub fn Cutter.new() -> Cutter { Cutter {} }
 
 pub fn Cutter.has_line(self) -> Bool { @start != @lines_end }
 
-// Returns lines of about `size` bytes. It only reads when it has no whole line, so someone who
+// Returns false at the end of the input. It only reads when it has no whole line, so someone who
 // types a sighting gets its answer at once.
-pub fn Cutter.next<E>(edit self, size: Size, read: fn() -> List<u8>? fails E) -> Piece? {
+pub fn Cutter.wait_for_line<E>(edit self, read: fn() -> List<u8>? fails E) -> Bool {
   while not @has_line() {
-    if @has_ended { return none }
+    if @has_ended { return false }
     @add(read())
   }
+
+  true
+}
+
+// Returns lines of about `size` bytes.
+pub fn Cutter.take_piece(edit self, size: Size) -> Piece {
+  require @has_line()
 
   ready = @pending[@start..@lines_end]
   cut = min(size, ready.size)

@@ -22,33 +22,37 @@ data Answered { piece: Piece, done: Size, answers: Answers }
 data Progress { exit: Exit = :done, line_count: Size = 0 }
 
 // Standard input, and the files that its lines are answered from.
-data Input { cutter: Cutter, files: StudyFiles, held: Piece? = none }
+data Input { cutter: Cutter, files: StudyFiles, state: InputState = :needs_files_read }
 
-// Returns none at the end of the input, or if the files changed before more of it arrived. The
-// piece is then held for the next call, which has to come after they've been read again.
-fn Input.next(edit self, size: Size) -> Piece? {
-  if @held is not none { return @held.take() }
-  is_newly_read = not @cutter.has_line()
-  piece = try @cutter.next(size, () => io.read_stdin_chunk())
-  if is_newly_read and @files.have_changed() {
-    @held = piece
-    return none
+type InputState = needs_files_read | ready | ended
+
+fn Input.read_files(edit self) -> Resolver {
+  @state = :ready
+  @files.read()
+}
+
+// Lines that arrive after a file has changed stay in the cutter while the files are read again.
+fn Input.wait_for_line(edit self) {
+  if @cutter.has_line() { return }
+  if not @cutter.wait_for_line(() => io.read_stdin_chunk()) {
+    @state = :ended
+  } else if @files.have_changed() {
+    @state = :needs_files_read
   }
-
-  piece
 }
 
 pub fn resolve(take files: StudyFiles) -> Exit {
   var input = Input { cutter: Cutter.new(), files }, progress = Progress {}
-  loop {
-    resolver = input.files.read()
-    (progress, input) = resolve_until_change(resolver, input, progress)
-    if input.held is none { return progress.exit }
+  while input.state is not :ended {
+    resolver = input.read_files()
+    (progress, input) = resolve_while_ready(resolver, input, progress)
   }
+
+  progress.exit
 }
 
 // The cores each answer a piece of the input at a time, and the answers are printed in order.
-fn resolve_until_change(
+fn resolve_while_ready(
   resolver: Resolver,
   take input: Input,
   progress: Progress,
@@ -56,7 +60,11 @@ fn resolve_until_change(
   with Shared = Supplies.new() {
     cores.fold_stream(
       input,
-      (edit source) => source.next(Shared.next_piece_size()),
+      (edit source) => {
+        source.wait_for_line()
+        if source.state is not :ready { return none }
+        some(source.cutter.take_piece(Shared.next_piece_size()))
+      },
       :in_order,
       progress,
       (take piece) => {
