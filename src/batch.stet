@@ -86,7 +86,7 @@ spec fn ask_the_same(queries: [Query], others: [Query]) -> Bool {
 // Replaces the answers with those for the lines from `start` to `end`. It stops early once they
 // weigh `enough`, and returns how far it got. Any text after `end` is only looked at, but
 // the last lines are read faster if there's some.
-pub fn Answers.answer(
+pub fn Answers.refill(
   edit self,
   resolver: Resolver,
   text: [u8],
@@ -104,7 +104,7 @@ pub fn Answers.answer(
       line = text[at..end][..text[at..end].find_or_end('\n')]
       has_ending = at + line.size < end
       bare = if has_ending { line.strip_suffix("\r") else line } else { line }
-      @answer_any_line(resolver, bare, edit desk.scratch)
+      @add_any_line(resolver, bare, edit desk.scratch)
       at = min(at + line.size + 1, end)
     } else {
       find_entries(resolver, edit desk.queries, edit desk.probes, edit desk.found)
@@ -116,7 +116,7 @@ pub fn Answers.answer(
   at
 }
 
-fn Answers.answer_any_line(edit self, resolver: Resolver, line: [u8], edit scratch: Scratch) {
+fn Answers.add_any_line(edit self, resolver: Resolver, line: [u8], edit scratch: Scratch) {
   @line_count += 1
   {
     match lines.words_of(line) {

@@ -29,7 +29,7 @@ fn transcript(resolver: Resolver, input: [u8], enough: Size) -> Text {
   var answers = Answers.new(0), desk = Desk.new(resolver)
   var text = "", done: Size = 0, line_count = 0
   while done < input.size {
-    done = answers.answer(
+    done = answers.refill(
       resolver,
       concat([input, "/A\nA/A\nA/A\nA/A\nA/A\n"]),
       done,

@@ -67,7 +67,7 @@ fn run(command: Command) -> Exit {
       if sightings.is_empty() {
         standard_input.resolve(files)
       } else {
-        resolve_all(files.read(), sightings)
+        resolve_operands(files.read(), sightings)
       }
     }
   }
@@ -171,17 +171,17 @@ fn missing_register() -> Invalid {
 }
 
 // A bad sighting doesn't stop the rest. The worst outcome decides the exit code.
-fn resolve_all(resolver: Resolver, sightings: [Text]) -> Exit {
+fn resolve_operands(resolver: Resolver, sightings: [Text]) -> Exit {
   var exit = Exit.done
   for at, written in sightings {
-    outcome = answer(resolver, written) catch e { refuse("sighting {at + 1}", e) }
+    outcome = print_report(resolver, written) catch e { refuse("sighting {at + 1}", e) }
     exit = exit.or_worse(outcome)
   }
 
   exit
 }
 
-fn answer(resolver: Resolver, written: Str) -> Exit {
+fn print_report(resolver: Resolver, written: Str) -> Exit {
   var out = Sheet {}, scratch = resolver.new_scratch()
   bird_count = resolver.resolve(written, edit scratch, edit out)
   Stdout.write(out.text())

@@ -16,9 +16,6 @@ locked port Shared = Supplies {
   return_answers,
 }
 
-// A piece, and the answers for its lines up to `done`.
-data Answered { piece: Piece, done: Size, answers: Answers }
-
 data Progress { exit: Exit = :done, line_count: Size = 0 }
 
 // Standard input, and the files that its lines are answered from.
@@ -67,42 +64,42 @@ fn resolve_while_ready(
       },
       :in_order,
       progress,
-      (take piece) => {
-        var answers = Shared.take_answers() else Answers.new(max_output + output_target)
-        done = answer_piece(resolver, piece, 0, max_output, edit answers)
-        Answered { piece, done, answers }
-      },
-      (edit so_far, take answered) => print_piece(resolver, answered, edit so_far),
+      (take piece) => Job.begin(resolver, piece),
+      (edit so_far, take job) => job.finish(resolver, edit so_far),
     ) catch e {
       fail unreadable(e)
     }
   }
 }
 
-fn answer_piece(
-  resolver: Resolver,
-  piece: Piece,
-  start: Size,
-  enough: Size,
-  edit answers: Answers,
-) -> Size {
-  var desk = Shared.take_desk() else Desk.new(resolver)
-  done = answers.answer(resolver, piece.text, start, piece.size, enough, edit desk)
-  Shared.return_desk(desk)
-  done
+// The work on one piece. The answers are for its lines from byte `start` up to `done`.
+data Job { piece: Piece, answers: Answers, start: Size = 0, done: Size = 0 }
+
+// Answers as much of the piece as a core may hold while it waits its turn to print.
+fn Job.begin(resolver: Resolver, take piece: Piece) -> Job {
+  answers = Shared.take_answers() else Answers.new(max_output + output_target)
+  var job = Job { piece, answers }
+  job.advance(resolver, max_output)
+  job
 }
 
-// Any lines that were set aside are answered here, and printed as they go.
-fn print_piece(resolver: Resolver, take answered: Answered, edit progress: Progress) {
-  piece = take answered.piece
-  var answers = take answered.answers, start: Size = 0, done = answered.done
-  print_answers(answers, edit progress)
-  while done < piece.size {
-    (start, done) = (done, answer_piece(resolver, piece, done, output_target, edit answers))
-    print_answers(answers, edit progress)
+// Prints the answers. Any lines that were set aside are answered here, and printed as they go.
+fn Job.finish(take self, resolver: Resolver, edit progress: Progress) {
+  print_answers(@answers, edit progress)
+  while @done < @piece.size {
+    @advance(resolver, output_target)
+    print_answers(@answers, edit progress)
   }
 
-  Shared.return_answers(answers, done - start)
+  Shared.return_answers(take @answers, @done - @start)
+}
+
+// Moves on to the next lines, and stops once their answers weigh `enough`.
+fn Job.advance(edit self, resolver: Resolver, enough: Size) {
+  var desk = Shared.take_desk() else Desk.new(resolver)
+  @start = @done
+  @done = @answers.refill(resolver, @piece.text, @start, @piece.size, enough, edit desk)
+  Shared.return_desk(desk)
 }
 
 fn print_answers(answers: Answers, edit progress: Progress) {
