@@ -30,8 +30,9 @@ data IssueOptions {
 Command is cli.Cli
 IssueOptions is cli.Cli
 
-// The only way in which a file is ever changed is the one update in `issue` or in `rename`.
+// The only way in which a file is ever changed is the one update that `issue` or `rename` asks for.
 claim never uses files except [files.read, issue, rename]
+claim never uses files except [files.read, save_and_print]
 
 fn main() -> u8 {
   claim io.update.calls.size <= 1
@@ -73,96 +74,107 @@ fn run(command: Command) -> Exit {
   }
 }
 
-// The codes are saved before they're printed, so nobody bands a bird with one that could come up
-// again. Other runs wait their turn for the register.
 fn issue(study: Plan, path: Path, count: Count, prefix: Prefix) {
   claim never uses files except [io.update]
   claim io.update.calls.size <= 1
   claim never uses Stdout except [io.write_stdout]
   claim before io.write_stdout(_) { io.update returned _ }
 
-  var new_lines = List<u8>(), warnings = List<Text>()
-  io.update(path, contents => {
+  save_and_print(path, "the new codes are at the end of the register", file => {
     // What's saved begins with what was there, and ends with what will be printed.
     claim if succeeds {
-      contents is some(had) and (result == had + new_lines or result == had + ['\n'] + new_lines)
+      result.new_file == file + result.output or result.new_file == file + ['\n'] + result.output
     }
 
     // It's what `issuing.issue` made of this plan and this file, so its claims hold of the save.
     claim if succeeds {
       any issuing.issue(given_plan, given_file, given_count) returned made {
         identical(given_plan, study)
-          and contents == given_file
+          and given_file == file
           and given_count == count
-          and result == made.new_file
-          and new_lines == made.new_lines
+          and result.new_file == made.new_file
+          and result.output == made.new_lines
       }
     }
 
-    file = contents else fail missing_register()
     issued = issuing.issue(study, file, count, prefix)
-    (new_lines, warnings) = (issued.new_lines, issued.warnings)
-    issued.new_file
-  }) catch e {
-    fail match e {
-      Invalid(problem) => invalid_file(path, problem)
-      TooFewCodes(short) => Failure {
-        exit: :fell_short,
-        message: "found room for only {short.available} of {count}, so no codes were issued",
-      }
-      io.Error(problem) => Failure { exit: :write_failed, message: "{problem.unquoted()}" }
-    }
-  }
-
-  io.write_stdout(new_lines) catch e {
-    warn(warnings)
+    Change { new_file: issued.new_file, output: issued.new_lines, warnings: issued.warnings }
+  }) catch TooFewCodes(short) {
     fail Failure {
-      exit: :write_failed,
-      message: "the new codes are at the end of the register, but couldn't be printed: {e.unquoted()}",
+      exit: :fell_short,
+      message: "found room for only {short.available} of {count}, so no codes were issued",
     }
   }
-
-  warn(warnings)  // These come last, so that a long list of codes doesn't scroll them away.
 }
 
-// This takes turns with other runs too, so it can't undo their work or miss a name that they gave.
 fn rename(study: Plan, path: Path, old_name: Str, new_name: Str) {
   claim never uses files except [io.update]
   claim io.update.calls.size <= 1
   claim never uses Stdout except [io.write_stdout]
   claim before io.write_stdout(_) { io.update returned _ }
 
-  var summary = List<u8>()
-  io.update(path, contents => {
+  save_and_print(path, "the new name is in the register", file => {
     // Nothing is saved but what `renaming.rename` made of this file and these names.
     claim if succeeds {
       any renaming.rename(_, given_file, given_old, given_new) returned made {
-        contents == given_file
+        given_file == file
           and given_old == old_name
           and given_new == new_name
-          and result == made.new_file
-          and summary == made.summary
+          and result.new_file == made.new_file
+          and result.output == made.summary
       }
     }
 
-    file = contents else fail missing_register()
     renamed = renaming.rename(study.palette, file, old_name, new_name)
-    summary = renamed.summary
-    renamed.new_file
+    Change { new_file: renamed.new_file, output: renamed.summary }
+  }) catch BadName(problem) {
+    fail Failure { exit: :bad_input, message: problem.message }
+  }
+}
+
+// A new register, and what to print once it has been saved.
+data Change { new_file: List<u8>, output: List<u8>, warnings: List<Text> = [] }
+
+// Runs take turns with the register, so none can undo another's work. Saving comes first, so that
+// nobody bands a bird with a code that could come up again. If the output is then lost, the message
+// starts with `what_was_saved`.
+fn save_and_print<E>(
+  path: Path,
+  what_was_saved: Str,
+  change_for: pure fn([u8]) -> Change fails E | Invalid,
+) {
+  claim io.update.calls.size <= 1
+
+  var output = List<u8>(), warnings = List<Text>()
+  io.update(path, contents => {
+    // Nothing is saved or kept for printing but the change that was made for this file.
+    claim if succeeds {
+      contents is some(had)
+        and result == change_for(had).new_file
+        and output == change_for(had).output
+    }
+
+    file = contents else fail missing_register()
+    change = change_for(file)
+    (output, warnings) = (change.output, change.warnings)
+    change.new_file
   }) catch e {
-    fail match e {
-      Invalid(problem) => invalid_file(path, problem)
-      BadName(problem) => Failure { exit: :bad_input, message: problem.message }
-      io.Error(problem) => Failure { exit: :write_failed, message: "{problem.unquoted()}" }
+    match e {
+      Invalid(problem) => fail invalid_file(path, problem)
+      io.Error(problem) => fail Failure { exit: :write_failed, message: "{problem.unquoted()}" }
+      else => fail e
     }
   }
 
-  io.write_stdout(summary) catch e {
+  io.write_stdout(output) catch e {
+    warn(warnings)
     fail Failure {
       exit: :write_failed,
-      message: "the new name is in the register, but couldn't be printed: {e.unquoted()}",
+      message: "{what_was_saved}, but couldn't be printed: {e.unquoted()}",
     }
   }
+
+  warn(warnings)  // These come last, so that a long list of codes doesn't scroll them away.
 }
 
 // If a mistyped name made a new register, every code would be issued a second time.
