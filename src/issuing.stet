@@ -77,8 +77,8 @@ pub fn issue(plan: Plan, file: [u8], count: Size, prefix: Prefix) -> Issued {
     }
   }
 
-  colors = Speller.new(plan.palette)
-  in_use = read_in_use(file, plan.palette, colors, prefix)
+  speller = Speller.new(plan.palette)
+  in_use = read_in_use(file, plan.palette, speller, prefix)
   spec old_codes = in_use.on_birds
   codes = picker.pick(plan, in_use.on_birds + in_use.in_comments, count)
   if codes.size < count { fail TooFewCodes { available: codes.size } }
@@ -87,7 +87,7 @@ pub fn issue(plan: Plan, file: [u8], count: Size, prefix: Prefix) -> Issued {
     plans.new_code_can_be_written(plan, picked)
   }
 
-  new_lines = lines_for(codes, colors, prefix, in_use.numbered)
+  new_lines = lines_for(codes, speller, prefix, in_use.numbered)
   new_file = with_lines_added(file, new_lines)
   Issued {
     new_lines,
@@ -122,8 +122,8 @@ data Run { first: Int, last: Int }
 // What new birds have to avoid, in a register or in a part of one.
 data InUse { on_birds: List<Code>, in_comments: List<Code>, numbered: List<Run> }
 
-fn read_in_use(file: [u8], palette: Palette, colors: Speller, prefix: [u8]) -> InUse {
-  proved require colors.words == palette.words()
+fn read_in_use(file: [u8], palette: Palette, speller: Speller, prefix: [u8]) -> InUse {
+  proved require speller.words == palette.words()
   claim if succeeds {
     palette.words().spell_all(result.on_birds, codes_in_file(file))
   }
@@ -135,7 +135,7 @@ fn read_in_use(file: [u8], palette: Palette, colors: Speller, prefix: [u8]) -> I
   }
 
   texts = register.split(file)
-  unchecked = parallel.map(texts, text => read_part(text, palette, colors, prefix))
+  unchecked = parallel.map(texts, text => read_part(text, palette, speller, prefix))
   parts = register.check(file, palette, unchecked)
   var on_birds = List<Code>(), in_comments = List<Code>()
   on_birds.reserve_exact(parts.sum(part => part.on_birds.size))
@@ -156,8 +156,13 @@ fn read_in_use(file: [u8], palette: Palette, colors: Speller, prefix: [u8]) -> I
   InUse { on_birds, in_comments, numbered }
 }
 
-simd fn read_part(part: [u8], palette: Palette, colors: Speller, prefix: [u8]) -> Unchecked<InUse> {
-  proved require colors.words == palette.words()
+simd fn read_part(
+  part: [u8],
+  palette: Palette,
+  speller: Speller,
+  prefix: [u8],
+) -> Unchecked<InUse> {
+  proved require speller.words == palette.words()
   claim result.name_hashes is none
     or palette.words().spell_all(result.found.on_birds, codes_in(part))
   claim comments.are_codes_among(result.found.in_comments, comments.words_in(part), palette)
@@ -169,7 +174,7 @@ simd fn read_part(part: [u8], palette: Palette, colors: Speller, prefix: [u8]) -
     invariant palette.words().spell_all(on_birds, texts)
       and texts + codes_in(reader.rest) == codes_in(part)
 
-    entry = reader.next(palette, colors) else break
+    entry = reader.next(palette, speller) else break
     on_birds.push(entry.worn)
     spec texts = texts + [entry.written]
     if number_in(entry.name, prefix) is some(number) { add_number(edit numbered, number) }
@@ -193,17 +198,17 @@ inline fn number_in(name: [u8], prefix: [u8]) -> Int? {
 }
 
 // Names each bird with the prefix and the lowest number that's free. The runs have to be sorted.
-fn lines_for(codes: [Code], colors: Speller, prefix: [u8], numbered: [Run]) -> List<u8> {
-  proved require colors.words.marks.is_empty() and lines.is_unspaced(prefix)
-  proved require every picked in codes { colors.words.can_write(picked) }
-  claim colors.words.spell_all(codes, codes_in(result))
+fn lines_for(codes: [Code], speller: Speller, prefix: [u8], numbered: [Run]) -> List<u8> {
+  proved require speller.words.marks.is_empty() and lines.is_unspaced(prefix)
+  proved require every picked in codes { speller.words.can_write(picked) }
+  claim speller.words.spell_all(codes, codes_in(result))
     and codes_in_file(result) == codes_in(result)
 
   var text = List<u8>(), number = 1, next_run = 0
-  text.reserve(codes.size * (prefix.size + likely_line_size + colors.max_code_size()))
+  text.reserve(codes.size * (prefix.size + likely_line_size + speller.max_code_size()))
   for at, picked in codes {
     // The lines so far read back as their codes.
-    invariant colors.words.spell_all(codes[..at], codes_in(text))
+    invariant speller.words.spell_all(codes[..at], codes_in(text))
 
     while numbered.get(next_run) is some(run) and run.first == number {
       number = run.last + 1
@@ -214,11 +219,11 @@ fn lines_for(codes: [Code], colors: Speller, prefix: [u8], numbered: [Run]) -> L
     text.extend(prefix)
     text.extend_number(number, 10)
     text.push(' ')
-    colors.write_line(picked, edit text)
-    spec line = prefix + signed_decimal(number) + [' '] + colors.words.written(picked) + ['\n']
+    speller.write_line(picked, edit text)
+    spec line = prefix + signed_decimal(number) + [' '] + speller.words.written(picked) + ['\n']
     prove text == before + line
     proof {
-      new_line(prefix, number, colors.words, picked)
+      new_line(prefix, number, speller.words, picked)
       register.codes_join(before, line)
       file_grows(before, line)
     }

@@ -57,10 +57,10 @@ pub fn read(
     result.0.are_of(file, palette) and result.0.are_listed_in(result.1)
   }
 
-  (parts, colors) = (register.split(file, part_size), Speller.new(palette))
+  (parts, speller) = (register.split(file, part_size), Speller.new(palette))
   bounds = list_bounds(parts)
   var bytes = List.filled(bounds[parts.size], u8(0))
-  wearers = register.check(file, palette, label_parts(parts, palette, colors, bounds, edit bytes))
+  wearers = register.check(file, palette, label_parts(parts, palette, speller, bounds, edit bytes))
   birds = Labels { bytes, all: proof_only(birds_in(wearers)) }
 
   proof parts_join_up(birds, wearers, parts, bounds, palette, parts.size)
@@ -82,11 +82,11 @@ type Labeled = Unchecked<List<Wearer>>
 fn label_parts(
   parts: [[u8]],
   palette: Palette,
-  colors: Speller,
+  speller: Speller,
   bounds: [Int],
   edit bytes: [u8],
 ) -> List<Labeled> {
-  proved require colors.words == palette.words()
+  proved require speller.words == palette.words()
     and bounds.size == parts.size + 1
     and are_bounds(bounds)
   claim result.size == parts.size
@@ -96,7 +96,7 @@ fn label_parts(
   }
 
   parallel.map_parts(edit bytes, bounds, (at, edit cells) => {
-    label_part(parts[at], palette, colors, bounds[at], edit cells)
+    label_part(parts[at], palette, speller, bounds[at], edit cells)
   })
 }
 
@@ -104,11 +104,11 @@ fn label_parts(
 simd fn label_part(
   part: [u8],
   palette: Palette,
-  colors: Speller,
+  speller: Speller,
   start: Int,
   edit cells: [u8],
 ) -> Labeled {
-  proved require colors.words == palette.words() and start % cell_size == 0
+  proved require speller.words == palette.words() and start % cell_size == 0
   claim is_of_part(result, part, palette, start, cells)
 
   var reader = register.Reader.new(part), wearers = List<Wearer>(), used: Size = 0
@@ -120,7 +120,7 @@ simd fn label_part(
     // Each label is written after the earlier ones, so their codes stay as they were.
     invariant has_labels(texts, palette, start, cells, used, wearers)
 
-    entry = reader.next(palette, colors) else break
+    entry = reader.next(palette, speller) else break
     spec (cells_before, used_before, wearers_before) = (cells, used, wearers)
     wearer = wearer_of(u32((start + used) / cell_size), entry.worn)
     wearers.push(wearer)

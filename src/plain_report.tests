@@ -1,7 +1,7 @@
 // The plain version of resolving a sighting, which tries every form of every bird.
 import ./code { BandCount, Code, Color, Leg, Slot, color_at, leg_slots, no_band, slot_count }
 import ./mishaps { Confusions }
-import ./palette { Palette }
+import ./palette { Palette, bare_leg, split_legs, too_many_bands }
 import ./plain_register { Birds, write_code }
 import ./plan { Plan }
 
@@ -12,7 +12,7 @@ data Resolver { palette: Palette, confusions: Confusions, birds: Birds }
 
 // The text has a line ending after each line.
 pub fn resolve(study: Plan, birds: Birds, written: Str) -> Text {
-  (left_text, right_text) = palette.split_legs(written)
+  (left_text, right_text) = split_legs(written)
   (left, right) = (parse_leg(left_text, study.palette), parse_leg(right_text, study.palette))
   var matches = List<Match>(), forms = List<Code>()
   for bird, worn in birds.codes {
@@ -79,7 +79,7 @@ fn Resolver.write_check(self, check: Check, edit out: Text) {
   out.add("\n  check {slot_name(check.slot)}:")
   for outcome in check.outcomes {
     out.add(
-      "\n    {if outcome.color == no_band { palette.bare_leg } else { @palette.name(outcome.color) }}:"
+      "\n    {if outcome.color == no_band { bare_leg } else { @palette.name(outcome.color) }}:"
     )
     for bird in outcome.birds { out.add(" {@birds.names[bird]}") }
   }
@@ -157,22 +157,22 @@ fn Check.birds_left(self) -> (Int, Int) {
 // The legs that have `size` bands, and have these colors in the bytes that `known` covers.
 data Shape { size: BandCount, known: u32, colors: u32 }
 
-fn parse_leg(text: Str, names: Palette) -> List<Shape> {
+fn parse_leg(text: Str, palette: Palette) -> List<Shape> {
   var shapes: List<Shape> = [Shape { size: 0, known: 0, colors: 0 }]
-  if text != palette.bare_leg {
+  if text != bare_leg {
     for word in text.split(',') {
       shapes = match word {
         "*" => with_hidden_stretch(shapes)
         "?" => shapes.filter_map(shape => shape.with_band(none))
         else => {
-          color = names.color(word)
+          color = palette.color(word)
           shapes.filter_map(shape => shape.with_band(color))
         }
       }
     }
   }
 
-  if shapes.is_empty() { fail palette.too_many_bands() }
+  if shapes.is_empty() { fail too_many_bands() }
   shapes
 }
 

@@ -41,8 +41,8 @@ pub type Plan {
   claim has_only_named_colors(@palette, @stock, @confusions)
   claim @scheme.is_valid(@stock) and @scheme.is_within(@palette.size())
 
-spec fn has_only_named_colors(colors: Palette, stock: [Color], confusions: Confusions) -> Bool {
-  confusions.are_within(colors.size()) and every color in stock { color <= colors.size() }
+spec fn has_only_named_colors(palette: Palette, stock: [Color], confusions: Confusions) -> Bool {
+  confusions.are_within(palette.size()) and every color in stock { color <= palette.size() }
 }
 
 // Colors are numbered as they're listed, so none is in stock twice.
@@ -98,19 +98,19 @@ pub spec fn keeps_to(worn: Code, stock: [Color], layout: Layout) -> Bool {
 }
 
 pub fn parse(file: [u8]) -> Plan {
-  var colors = Palette.new(), stock = List<Color>(), confusions = Confusions.new()
+  var palette = Palette.new(), stock = List<Color>(), confusions = Confusions.new()
   var bands: Layout? = none, rules = Scheme {}, pattern_lines = List<PatternLine>()
   lines.each_numbered_line(file, (line_number, words) => {
-    invariant has_only_named_colors(colors, stock, confusions)
-    invariant rules.is_valid(stock) and rules.is_within(colors.size())
+    invariant has_only_named_colors(palette, stock, confusions)
+    invariant rules.is_valid(stock) and rules.is_within(palette.size())
 
     rest = words[1..]
     match words[0] {
       "stock" => for name in rest {
         refuse_stray_comment(name)
-        stock.push(colors.add(name))
+        stock.push(palette.add(name))
       }
-      "other" => for name in rest { _ = colors.add(name) }
+      "other" => for name in rest { _ = palette.add(name) }
       "bands" => {
         if bands is not none { fail Invalid { message: "there's already a bands line" } }
         bands = parse_layout(rest)
@@ -119,26 +119,26 @@ pub fn parse(file: [u8]) -> Plan {
         if rules.metal is not none { fail Invalid { message: "there's already a metal line" } }
         [name] = rest else fail Invalid { message: "metal takes one color" }
         refuse_stray_comment(name)
-        rules.metal = colors.add(name)
+        rules.metal = palette.add(name)
       }
       "pattern" => {
         [written] = rest else fail Invalid { message: "pattern takes one word, as in Y,?/*,M" }
-        patterns = sighting.parse(written, colors)
+        patterns = sighting.parse(written, palette)
         rules.patterns.extend(patterns)
         pattern_lines.push(PatternLine { line_number, patterns })
       }
       "once" => {
         if rest.is_empty() { fail Invalid { message: "once needs at least one color" } }
-        for name in rest { _ = rules.once.push_unique(colors.color(name)) }
+        for name in rest { _ = rules.once.push_unique(palette.color(name)) }
       }
       "confuse" => {
-        group = two_or_more_colors(colors, rest)
+        group = two_or_more_colors(palette, rest)
         for worn in group {
           for read in group { confusions.add(worn, read) }
         }
       }
       "fade" => {
-        group = two_or_more_colors(colors, rest)
+        group = two_or_more_colors(palette, rest)
         for faded in group[1..] { confusions.add_fade(group[0], faded) }
       }
       else => fail Invalid {
@@ -149,7 +149,7 @@ pub fn parse(file: [u8]) -> Plan {
 
   layout = bands else fail Invalid { message: "the plan needs a line such as: bands 2 2" }
   for line in pattern_lines { line.refuse_if_unusable(rules, stock, layout) }
-  Plan { palette: colors, stock, layout, scheme: rules, confusions }
+  Plan { palette, stock, layout, scheme: rules, confusions }
 }
 
 // A pattern can only be judged once the whole plan has been read.
@@ -187,14 +187,14 @@ fn parse_layout(words: [Str]) -> Layout {
 
 fn parse_band_count(word: Str) -> BandCount? { BandCount.of(try word.to_int()) }
 
-fn two_or_more_colors(colors: Palette, names: [Str]) -> List<Color> {
+fn two_or_more_colors(palette: Palette, names: [Str]) -> List<Color> {
   claim if succeeds {
-    every color in result { color <= colors.size() }
+    every color in result { color <= palette.size() }
   }
 
   if names.size < 2 {
     fail Invalid { message: "a confusion needs at least two colors" }
   }
 
-  names.map(name => colors.color(name))
+  names.map(name => palette.color(name))
 }

@@ -91,8 +91,8 @@ pub fn Reader.new(part: [u8]) -> Reader {
 }
 
 // Returns none at the end of the part, or at a mistake.
-pub inline fn Reader.next(edit self, palette: Palette, colors: Speller) -> Entry? {
-  proved require colors.words == palette.words()
+pub inline fn Reader.next(edit self, palette: Palette, speller: Speller) -> Entry? {
+  proved require speller.words == palette.words()
   claim if result is some(entry) {
     palette.words().spell(entry.worn, entry.written)
       and codes_in(old @rest) == [entry.written] + codes_in(@rest)
@@ -102,7 +102,7 @@ pub inline fn Reader.next(edit self, palette: Palette, colors: Speller) -> Entry
 
   while not @rest.is_empty() {
     text = @rest
-    if read_usual_line(text, colors) is some((entry, next_line)) {
+    if read_usual_line(text, speller) is some((entry, next_line)) {
       @hashes.push(repeats.hash_of(text, entry.name.size))
       @rest = text[next_line..]
       return entry
@@ -139,18 +139,18 @@ pub fn Reader.finish<T>(take self, take found: T) -> Unchecked<T> {
 
 // Nearly every line is a name in ASCII, one space and a code. This also returns where the next
 // starts.
-inline fn read_usual_line(text: [u8], colors: Speller) -> (Entry, Size)? {
+inline fn read_usual_line(text: [u8], speller: Speller) -> (Entry, Size)? {
   claim if result is some((entry, next_line)) {
     next_line <= text.size
-      and colors.words.spell(entry.worn, entry.written)
+      and speller.words.spell(entry.worn, entry.written)
       and codes_in(text) == [entry.written] + codes_in(text[next_line..])
   }
 
   name = text[..ascii_word_size(text)]
   if name.is_empty() or text.get(name.size) != ' ' or name == "#".bytes { return none }
-  (worn, end, next_line) = try colors.read_last_word(text, name.size + 1)
+  (worn, end, next_line) = try speller.read_last_word(text, name.size + 1)
   proof {
-    usual_line(name, colors.words, worn, text[end..next_line])
+    usual_line(name, speller.words, worn, text[end..next_line])
     codes_split(text, next_line)
   }
 

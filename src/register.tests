@@ -7,10 +7,10 @@ import ./renaming { BadName, rename }
 
 // Reads the file in parts, as the commands do.
 pub fn parse(file: [u8], palette: Palette, size: Size = part_size) -> Birds {
-  colors = Speller.new(palette)
+  speller = Speller.new(palette)
   unchecked = split(file, size).map(part => {
     var reader = Reader.new(part), birds = Birds { names: [], codes: [] }
-    while reader.next(palette, colors) is some(entry) {
+    while reader.next(palette, speller) is some(entry) {
       birds.names.push(entry.name.utf8_lossy())
       birds.codes.push(entry.worn)
     }

@@ -6,43 +6,43 @@ import ./code {
   BandCount, Code, Color, Height, Leg, band_at, band_count, is_gapless, leg_slots, no_band,
 }
 import ./notation { Words }
-import ./palette { Palette }
+import ./palette { Palette, bare_leg, names_are_distinct, split_legs, too_many_bands }
 
 // What a sighting's text means: a bird that looks like this form could have been written down so.
-pub spec fn describes(text: [u8], form: Code, names: Palette) -> Bool {
+pub spec fn describes(text: [u8], form: Code, palette: Palette) -> Bool {
   text.parts('/') is [left, right]
-    and describes_leg(left, code.left_leg(form), names)
-    and describes_leg(right, code.right_leg(form), names)
+    and describes_leg(left, code.left_leg(form), palette)
+    and describes_leg(right, code.right_leg(form), palette)
 }
 
-spec fn describes_leg(text: [u8], leg: Leg, names: Palette) -> Bool {
-  if text == palette.bare_leg.bytes {
+spec fn describes_leg(text: [u8], leg: Leg, palette: Palette) -> Bool {
+  if text == bare_leg.bytes {
     leg == 0
   } else {
-    describes_top(text.parts(','), leg, band_count(leg), names)
+    describes_top(text.parts(','), leg, band_count(leg), palette)
   }
 }
 
 // The notes account for just the leg's top `count` bands.
-spec fn describes_top(notes: [[u8]], leg: Leg, count: Int, names: Palette) -> Bool {
+spec fn describes_top(notes: [[u8]], leg: Leg, count: Int, palette: Palette) -> Bool {
   decreases notes.size
 
   if notes.size == 0 { return count == 0 }
   (above, last) = (notes[..notes.size - 1], notes[notes.size - 1])
   if last == "*".bytes {
-    return any fewer in 0..count + 1 { describes_top(above, leg, fewer, names) }
+    return any fewer in 0..count + 1 { describes_top(above, leg, fewer, palette) }
   }
 
   0 < count <= leg_slots
-    and (last == "?".bytes or names.is_named(band_at(leg, count - 1), last))
-    and describes_top(above, leg, count - 1, names)
+    and (last == "?".bytes or palette.is_named(band_at(leg, count - 1), last))
+    and describes_top(above, leg, count - 1, palette)
 }
 
 // Between them, the patterns fit just the forms that the text describes.
-pub spec fn stand_for(patterns: [Pattern], text: [u8], names: Palette) -> Bool {
-  (every seen in patterns { seen.is_valid(names.size()) }) and every form: Code {
+pub spec fn stand_for(patterns: [Pattern], text: [u8], palette: Palette) -> Bool {
+  (every seen in patterns { seen.is_valid(palette.size()) }) and every form: Code {
     if is_gapless(code.left_leg(form)) and is_gapless(code.right_leg(form)) {
-      (any seen in patterns { seen.fits(form) }) == describes(text, form, names)
+      (any seen in patterns { seen.fits(form) }) == describes(text, form, palette)
     }
   }
 }
@@ -77,15 +77,15 @@ pub inline fn pattern_of(symbols: Code) -> Pattern? {
 
 // A form fits a sighting if it fits any of these. There's only one, unless a hidden stretch has
 // something below it, and then there's one for each number of bands that it could hide.
-pub fn parse(text: Str, names: Palette) -> List<Pattern> {
-  claim if succeeds { stand_for(result, text, names) }
+pub fn parse(text: Str, palette: Palette) -> List<Pattern> {
+  claim if succeeds { stand_for(result, text, palette) }
 
-  (left, right) = palette.split_legs(text)
-  (lefts, rights) = (parse_leg(left, names), parse_leg(right, names))
+  (left, right) = split_legs(text)
+  (lefts, rights) = (parse_leg(left, palette), parse_leg(right, palette))
   patterns = lefts.flat_map(on_left => rights.map(on_right => join(on_left, on_right)))
   prove every seen in patterns { lefts.has(seen.on(0)) and rights.has(seen.on(1)) }
 
-  proof legs_stand_for(patterns, lefts, rights, text, names)
+  proof legs_stand_for(patterns, lefts, rights, text, palette)
   patterns
 }
 
@@ -113,28 +113,28 @@ fn join(left: LegPattern, right: LegPattern) -> Pattern {
 // The top `size` bands of a leg.
 data Top { size: BandCount, pattern: LegPattern }
 
-fn parse_leg(text: Str, names: Palette) -> List<LegPattern> {
-  claim if succeeds { stand_for_leg(result, text, names) }
+fn parse_leg(text: Str, palette: Palette) -> List<LegPattern> {
+  claim if succeeds { stand_for_leg(result, text, palette) }
 
-  if text == palette.bare_leg { return [LegPattern {}] }
+  if text == bare_leg { return [LegPattern {}] }
 
-  (tops, is_below_hidden) = parse_tops(text, names)
-  if tops.is_empty() { fail palette.too_many_bands() }
+  (tops, is_below_hidden) = parse_tops(text, palette)
+  if tops.is_empty() { fail too_many_bands() }
   patterns = tops.map(top => top.finished(is_below_hidden))
-  proof tops_stand_for(patterns, tops, is_below_hidden, text, names)
+  proof tops_stand_for(patterns, tops, is_below_hidden, text, palette)
   patterns
 }
 
 // Also returns whether the notes end with a hidden stretch.
-fn parse_tops(text: Str, names: Palette) -> (List<Top>, Bool) {
-  claim if succeeds { follow(result.0, result.1, text.parts(','), names) }
+fn parse_tops(text: Str, palette: Palette) -> (List<Top>, Bool) {
+  claim if succeeds { follow(result.0, result.1, text.parts(','), palette) }
 
   var tops: List<Top> = [Top { size: 0, pattern: LegPattern {} }], is_below_hidden = false
   spec notes = text.parts(',')
   spec var done = 0
   for word in text.split(',') {
     invariant 0 <= done <= notes.size and _rest.remaining() == notes[done..]
-    invariant follow(tops, is_below_hidden, notes[..done], names)
+    invariant follow(tops, is_below_hidden, notes[..done], palette)
 
     spec so_far = notes[..done]
     spec done += 1
@@ -143,11 +143,11 @@ fn parse_tops(text: Str, names: Palette) -> (List<Top>, Bool) {
       continue
     }
 
-    if is_below_hidden { tops = with_hidden_stretch(tops, proof_only(names.size())) }
+    if is_below_hidden { tops = with_hidden_stretch(tops, proof_only(palette.size())) }
     is_below_hidden = false
-    color = if word == "?" { none } else { some(names.color(word)) }
-    longer = with_band(tops, color, proof_only(names.size()))
-    proof band_follows(tops, longer, color, so_far, word, names)
+    color = if word == "?" { none } else { some(palette.color(word)) }
+    longer = with_band(tops, color, proof_only(palette.size()))
+    proof band_follows(tops, longer, color, so_far, word, palette)
     tops = longer
   }
 

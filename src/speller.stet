@@ -5,7 +5,7 @@ part proofs/speller
 import masks
 import ./code { Code, Color, Leg, band_at, leg_slots }
 import ./notation { Words }
-import ./palette { Palette }
+import ./palette { Palette, bare_leg }
 
 // A leg is only read if this many bytes are left, counting from each of its names.
 pub const lookahead = 16
@@ -44,12 +44,12 @@ pub type Speller {
 
 // Each name is read as a symbol, which for a color is its number. `marks` are further names, which
 // take the symbols from 255 downward. A color that loses its symbol to one isn't read.
-pub fn Speller.new(colors: Palette, marks: [Text] = []) -> Speller {
+pub fn Speller.new(palette: Palette, marks: [Text] = []) -> Speller {
   proved require marks.size < 256 and every mark in marks { notation.is_word(mark) }
-  claim result.words == Words { names: colors.names, marks }
+  claim result.words == Words { names: palette.names, marks }
 
   var speller = Speller {
-    words: proof_only(Words { names: colors.names, marks }),
+    words: proof_only(Words { names: palette.names, marks }),
     by_letter: [0; 256],
     has_only_letters: true,
     by_hash: List.filled(1 << table_bits, Spelling {}),
@@ -57,8 +57,8 @@ pub fn Speller.new(colors: Palette, marks: [Text] = []) -> Speller {
     short_names: [0; 256],
   }
 
-  for color in 1..colors.size() + 1 {
-    name = colors.name(u8(color))
+  for color in 1..palette.size() + 1 {
+    name = palette.name(u8(color))
     speller.names.push(concat([name, ","]))
     speller.short_names[color] = speller.names[color].load_le64_padded()
     if color <= 255 - marks.size { speller.add(name, u8(color)) }
@@ -139,11 +139,7 @@ simd fn Speller.read_names(self, text: [u8], start: Size) -> (Leg, Size)? {
     size = try name_size(window)
     symbol = @symbol_for(window, size)
     if symbol == 0 {
-      return if band == 0 and window[..size] == palette.bare_leg.bytes {
-        (0, at + size)
-      } else {
-        none
-      }
+      return if band == 0 and window[..size] == bare_leg.bytes { (0, at + size) } else { none }
     }
 
     spec above = leg
@@ -238,7 +234,7 @@ inline fn Speller.write_leg(self, leg: Leg, ending: u8, edit out: List<u8>) {
   claim if is_known { out == old out + @words.written_leg(leg) + [ending] }
 
   proof code.what_count_says(leg)
-  if leg == 0 { out.extend("{palette.bare_leg},") }
+  if leg == 0 { out.extend("{bare_leg},") }
   spec (start, count) = (out, code.band_count(leg))
   spec var done = 0
   var rest = leg

@@ -3,7 +3,7 @@
 // Each line's ending comes with the next line's indent.
 import ./code { Code, Slot, leg_slots }
 import ./matches { reason_count }
-import ./palette { Palette }
+import ./palette { Palette, bare_leg }
 import ./sheet { Phrase, phrase_of }
 
 pub const line_break = "\n  "
@@ -23,13 +23,16 @@ pub data Phrases {
   headings: List<Phrase<32>>,
 }
 
-pub fn Phrases.new(colors: Palette) -> Phrases {
-  names: List<Text> =
-    List.filled_by(colors.size() + 1, color => if color == 0 { "" } else { colors.name(u8(color)) })
+pub fn Phrases.new(palette: Palette) -> Phrases {
+  names: List<Text> = List.filled_by(palette.size() + 1, color => if color == 0 {
+    ""
+  } else {
+    palette.name(u8(color))
+  })
+
   reason_texts =
     names.flat_map(name => List.filled_by(reason_count, reason => reason_text(reason, name)))
-  heading_texts =
-    names.map(name => "\n    {if name.is_empty() { palette.bare_leg } else { name[..] }}:")
+  heading_texts = names.map(name => "\n    {if name.is_empty() { bare_leg } else { name[..] }}:")
   Phrases {
     headings: heading_texts.map(text => phrase_of<32>(text)),
     heading_texts,

@@ -30,15 +30,15 @@ pub spec fn has_colors(leg: Leg, color_count: Int) -> Bool {
   code.is_gapless(leg) and every at in 0..4 { band_at(leg, at) <= color_count }
 }
 
-pub proof fn written_birds_have_colors(birds: Labels, file: [u8], names: Palette) {
-  require birds.are_of(file, names)
-  claim have_colors(birds, names.size())
+pub proof fn written_birds_have_colors(birds: Labels, file: [u8], palette: Palette) {
+  require birds.are_of(file, palette)
+  claim have_colors(birds, palette.size())
 
   prove every at, bird in birds.all {
-    every side in 0..2 { has_colors(leg_on(birds.worn(bird), side), names.size()) }
+    every side in 0..2 { has_colors(leg_on(birds.worn(bird), side), palette.size()) }
   } by {
-    prove names.words().can_write(birds.all.map(each_bird => birds.worn(each_bird))[at])
-    prove names.words().can_write_leg(leg_on(birds.worn(bird), side))
+    prove palette.words().can_write(birds.all.map(each_bird => birds.worn(each_bird))[at])
+    prove palette.words().can_write_leg(leg_on(birds.worn(bird), side))
     code.what_count_says(leg_on(birds.worn(bird), side))
   }
 }

@@ -44,10 +44,10 @@ pub proof fn fits_by_leg(seen: Pattern, form: Code) {
     == (seen.on(0).fits(code.left_leg(form)) and seen.on(1).fits(code.right_leg(form))) by bits
 }
 
-spec fn stand_for_leg(patterns: [LegPattern], text: [u8], names: Palette) -> Bool {
-  (every seen in patterns { seen.is_valid(names.size()) }) and every leg: Leg {
+spec fn stand_for_leg(patterns: [LegPattern], text: [u8], palette: Palette) -> Bool {
+  (every seen in patterns { seen.is_valid(palette.size()) }) and every leg: Leg {
     if is_gapless(leg) {
-      (any seen in patterns { seen.fits(leg) }) == describes_leg(text, leg, names)
+      (any seen in patterns { seen.fits(leg) }) == describes_leg(text, leg, palette)
     }
   }
 }
@@ -57,11 +57,11 @@ proof fn legs_stand_for(
   lefts: [LegPattern],
   rights: [LegPattern],
   text: [u8],
-  names: Palette,
+  palette: Palette,
 ) {
   require text.parts('/') is [left, right]
-    and stand_for_leg(lefts, left, names)
-    and stand_for_leg(rights, right, names)
+    and stand_for_leg(lefts, left, palette)
+    and stand_for_leg(rights, right, palette)
   require every seen in patterns { lefts.has(seen.on(0)) and rights.has(seen.on(1)) }
   require every on_left in lefts {
     every on_right in rights {
@@ -69,7 +69,7 @@ proof fn legs_stand_for(
     }
   }
 
-  claim stand_for(patterns, text, names)
+  claim stand_for(patterns, text, palette)
 
   prove every seen in patterns {
     every form: Code {
@@ -139,11 +139,11 @@ spec fn add_band(tops: [Top], longer: [Top], seen: Color?) -> Bool {
 }
 
 // The tops say what these notes do.
-spec fn follow(tops: [Top], is_below_hidden: Bool, notes: [[u8]], names: Palette) -> Bool {
-  are_valid(tops, names.size()) and every leg: Leg {
+spec fn follow(tops: [Top], is_below_hidden: Bool, notes: [[u8]], palette: Palette) -> Bool {
+  are_valid(tops, palette.size()) and every leg: Leg {
     every count in 0..5 {
       if has_top(leg, count) {
-        describes_top(notes, leg, count, names)
+        describes_top(notes, leg, count, palette)
           == if is_below_hidden { ends_by(tops, leg, count) } else { ends_at(tops, leg, count) }
       }
     }
@@ -156,19 +156,19 @@ proof fn band_follows(
   seen: Color?,
   notes: [[u8]],
   word: [u8],
-  names: Palette,
+  palette: Palette,
 ) {
-  require follow(tops, false, notes, names),
+  require follow(tops, false, notes, palette),
     add_band(tops, longer, seen),
-    are_valid(longer, names.size())
+    are_valid(longer, palette.size())
   require word != "*".bytes,
     if seen is some(color) {
-      word != "?".bytes and names.is_named(color, word)
+      word != "?".bytes and palette.is_named(color, word)
     } else {
       word == "?".bytes
     }
 
-  claim follow(longer, false, notes + [word], names)
+  claim follow(longer, false, notes + [word], palette)
 }
 
 proof fn top_is_finished(top: Top, is_below_hidden: Bool, color_count: Int) {
@@ -197,16 +197,16 @@ proof fn tops_stand_for(
   tops: [Top],
   is_below_hidden: Bool,
   text: [u8],
-  names: Palette,
+  palette: Palette,
 ) {
-  require text != palette.bare_leg.bytes, follow(tops, is_below_hidden, text.parts(','), names)
+  require text != bare_leg.bytes, follow(tops, is_below_hidden, text.parts(','), palette)
   require patterns.size == tops.size,
     every at, top in tops { patterns[at] == top.finished(is_below_hidden) }
-  claim stand_for_leg(patterns, text, names)
+  claim stand_for_leg(patterns, text, palette)
 
   prove every leg: Leg {
     if is_gapless(leg) {
-      (any seen in patterns { seen.fits(leg) }) == describes_leg(text, leg, names)
+      (any seen in patterns { seen.fits(leg) }) == describes_leg(text, leg, palette)
     }
   } by {
     code.what_count_says(leg)
@@ -219,7 +219,7 @@ proof fn tops_stand_for(
             top.size == band_count(leg)
           })
     } by {
-      top_is_finished(top, is_below_hidden, names.size())
+      top_is_finished(top, is_below_hidden, palette.size())
     }
   }
 }
@@ -241,36 +241,36 @@ pub spec fn is_pattern_of(seen: LegPattern, symbols: Leg) -> Bool {
   }
 }
 
-pub spec fn marked_words(names: Palette) -> Words { Words { names: names.names, marks } }
+pub spec fn marked_words(palette: Palette) -> Words { Words { names: palette.names, marks } }
 
 // The pattern that's made from a speller's symbols means what their text does.
-pub proof fn symbols_stand_for(seen: Pattern, symbols: Code, text: [u8], names: Palette) {
-  require marked_words(names).spell(symbols, text)
+pub proof fn symbols_stand_for(seen: Pattern, symbols: Code, text: [u8], palette: Palette) {
+  require marked_words(palette).spell(symbols, text)
   require is_pattern_of(seen.on(0), code.left_leg(symbols)),
     is_pattern_of(seen.on(1), code.right_leg(symbols))
-  claim stand_for([seen], text, names)
+  claim stand_for([seen], text, palette)
 
-  notation.code_splits(marked_words(names), symbols)
-  symbols_stand_for_leg(seen.on(0), code.left_leg(symbols), names)
-  legs_stand_for([seen], [seen.on(0)], [seen.on(1)], text, names)
+  notation.code_splits(marked_words(palette), symbols)
+  symbols_stand_for_leg(seen.on(0), code.left_leg(symbols), palette)
+  legs_stand_for([seen], [seen.on(0)], [seen.on(1)], text, palette)
 }
 
 // These are the words for the leg's symbols.
-spec fn are_notes_of(notes: [[u8]], symbols: Leg, names: Palette) -> Bool {
+spec fn are_notes_of(notes: [[u8]], symbols: Leg, palette: Palette) -> Bool {
   notes.size <= 4 and every at, note in notes {
     spec symbol = band_at(symbols, at)
     (note == "?".bytes) == (symbol == unread_symbol)
       and (note == "*".bytes) == (symbol == star_symbol)
-      and (symbol >= star_symbol or names.is_named(symbol, note))
+      and (symbol >= star_symbol or palette.is_named(symbol, note))
   }
 }
 
-proof fn symbols_stand_for_leg(seen: LegPattern, symbols: Leg, names: Palette) {
-  spec words = marked_words(names)
+proof fn symbols_stand_for_leg(seen: LegPattern, symbols: Leg, palette: Palette) {
+  spec words = marked_words(palette)
 
   require words.can_write_leg(symbols), is_pattern_of(seen, symbols)
 
-  claim stand_for_leg([seen], words.written_leg(symbols), names)
+  claim stand_for_leg([seen], words.written_leg(symbols), palette)
 
   spec notes = words.written_leg(symbols).parts(',')
   spec count = band_count(symbols)
@@ -278,27 +278,27 @@ proof fn symbols_stand_for_leg(seen: LegPattern, symbols: Leg, names: Palette) {
   code.what_count_says(symbols)
   prove is_gapless(symbols)
   shape_of_symbols(seen, symbols)
-  prove seen.is_valid(names.size())
+  prove seen.is_valid(palette.size())
   if symbols != 0 {
-    prove are_notes_of(notes, symbols, names)
+    prove are_notes_of(notes, symbols, palette)
     prove every leg: Leg {
       if is_gapless(leg) {
-        seen.fits(leg) == describes_top(notes, leg, band_count(leg), names)
+        seen.fits(leg) == describes_top(notes, leg, band_count(leg), palette)
       }
     } by {
       code.what_count_says(leg)
       if band_at(symbols, count - 1) == star_symbol {
-        plain_notes_describe(seen, symbols, notes[..count - 1], leg, names)
-        prove describes_top(notes, leg, band_count(leg), names)
+        plain_notes_describe(seen, symbols, notes[..count - 1], leg, palette)
+        prove describes_top(notes, leg, band_count(leg), palette)
           == any fewer in 0..band_count(leg) + 1 {
-            describes_top(notes[..count - 1], leg, fewer, names)
+            describes_top(notes[..count - 1], leg, fewer, palette)
           }
 
         prove seen.fits(leg)
           == (count - 1 <= band_count(leg)
-            and describes_top(notes[..count - 1], leg, count - 1, names))
+            and describes_top(notes[..count - 1], leg, count - 1, palette))
       } else {
-        plain_notes_describe(seen, symbols, notes, leg, names)
+        plain_notes_describe(seen, symbols, notes, leg, palette)
       }
     }
   }
@@ -331,22 +331,23 @@ proof fn plain_notes_describe(
   symbols: Leg,
   notes: [[u8]],
   leg: Leg,
-  names: Palette,
+  palette: Palette,
 ) {
-  require is_pattern_of(seen, symbols), are_notes_of(notes, symbols, names), is_gapless(leg)
+  require is_pattern_of(seen, symbols), are_notes_of(notes, symbols, palette), is_gapless(leg)
   require every at in 0..notes.size { band_at(symbols, at) != star_symbol }
   decreases notes.size
   claim every count in 0..band_count(leg) + 1 {
-    describes_top(notes, leg, count, names) == (count == notes.size and fits_top(seen, leg, count))
+    describes_top(notes, leg, count, palette)
+      == (count == notes.size and fits_top(seen, leg, count))
   }
 
   code.what_count_says(leg)
   if notes.size > 0 {
     spec last = notes.size - 1
-    palette.names_are_distinct(names)
-    plain_notes_describe(seen, symbols, notes[..last], leg, names)
+    names_are_distinct(palette)
+    plain_notes_describe(seen, symbols, notes[..last], leg, palette)
     prove last >= band_count(leg)
       or seen.shows(last, band_at(leg, last))
-        == (notes[last] == "?".bytes or names.is_named(band_at(leg, last), notes[last]))
+        == (notes[last] == "?".bytes or palette.is_named(band_at(leg, last), notes[last]))
   }
 }
