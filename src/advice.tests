@@ -1,16 +1,16 @@
 import ./model { Noted, Study }
-import ./plan { Plan }
+import ./plan as plans { Plan }
 import ./random_study
 import ./sighting
 
 data Check { slot: Slot, outcomes: Map<Color, List<Int>> }
 
-fn advise(parsed: Plan, birds: [Text], seen: Str) -> Check? {
-  codes = birds.map(written => parsed.palette.parse_code(written))
-  index = random_study.index_of(parsed, codes)
-  patterns = sighting.parse(seen, parsed.palette)
+fn advise(plan: Plan, birds: [Text], seen: Str) -> Check? {
+  codes = birds.map(written => plan.palette.parse_code(written))
+  index = random_study.index_of(plan, codes)
+  patterns = sighting.parse(seen, plan.palette)
   found = index.find(patterns)
-  var adviser = Adviser.new(parsed.palette.size())
+  var adviser = Adviser.new(plan.palette.size())
   fading = Fading { patterns, confusions: index.confusions }
   slot = try adviser.best_slot(index.birds, found, fading)
   var outcomes = Map<Color, List<Int>>()
@@ -41,12 +41,12 @@ fn worst_case(outcomes: Map<Color, List<Int>>) -> Int? {
 }
 
 test "the check keeps the real bird, and no other band does better" (study: Study, random: Noted) {
-  parsed = plan.parse(study.plan_text())
+  plan = plans.parse(study.plan_text())
   for noted in study.sightings(random).first_items(11) {
     by_slot = List.filled_by(8, slot => plain_outcomes(study, noted, slot))
     fitting = study.birds.count(bird => study.looks(bird).any(look => noted.fits(look)))
     useful = by_slot.filter(outcomes => outcomes.any((_, birds) => birds.size < fitting))
-    check = advise(parsed, study.birds.map(bird => bird.written()), noted.written()) else {
+    check = advise(plan, study.birds.map(bird => bird.written()), noted.written()) else {
       expect useful.is_empty()
       continue
     }
@@ -58,20 +58,20 @@ test "the check keeps the real bird, and no other band does better" (study: Stud
 }
 
 test "of two bands with the same worst case, the one that splits the rest is chosen" {
-  parsed = plan.parse("stock a b c\nbands 1 1")
-  expect advise(parsed, ["a/a", "a/a", "b/b", "b/c"], "?/?")?.slot == 4
+  plan = plans.parse("stock a b c\nbands 1 1")
+  expect advise(plan, ["a/a", "a/a", "b/b", "b/c"], "?/?")?.slot == 4
 }
 
 test "there's nothing to check for one bird, or for two that each lost what told them apart" {
-  parsed = plan.parse("stock a b c\nbands 2 1")
-  expect advise(parsed, ["a,b/c"], "*/*") is none
-  expect advise(parsed, ["a,b/c", "a,c/c"], "a/c") is none
+  plan = plans.parse("stock a b c\nbands 2 1")
+  expect advise(plan, ["a,b/c"], "*/*") is none
+  expect advise(plan, ["a,b/c", "a,c/c"], "a/c") is none
 }
 
 test "more birds than a byte can count are counted right" {
-  parsed = plan.parse("stock a b c\nbands 1 1")
+  plan = plans.parse("stock a b c\nbands 1 1")
   count = each(255, 256, 600)
   birds = List<Text>.filled(count, "a/a") + ["a/b", "b/b", "b/b"]
-  check = advise(parsed, birds, "?/?") else panic("b can be told from a")
+  check = advise(plan, birds, "?/?") else panic("b can be told from a")
   expect check.slot == 4 and check.outcomes.map((_, own) => own.size) == [count, 3]
 }

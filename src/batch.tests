@@ -1,11 +1,11 @@
 import sim
 import ./plain_register { Birds }
 import ./plain_report
-import ./plan { Plan }
+import ./plan as plans { Plan }
 import ./random_study { rarely }
 
 // The reports, with each refusal in its place among them.
-fn plain_transcript(study: Plan, birds: Birds, input: [u8]) -> Text {
+fn plain_transcript(plan: Plan, birds: Birds, input: [u8]) -> Text {
   var text = ""
   all_lines = input.split('\n').list()
   for at, line in all_lines {
@@ -14,7 +14,7 @@ fn plain_transcript(study: Plan, birds: Birds, input: [u8]) -> Text {
         if at + 1 < all_lines.size { line.strip_suffix("\r") else line } else { line }
       ) {
         [] => {}
-        [written] => text += plain_report.resolve(study, birds, written)
+        [written] => text += plain_report.resolve(plan, birds, written)
         else => fail Invalid { message: "expected one sighting, with no spaces in it" }
       }
     } catch e {
@@ -55,26 +55,26 @@ fn transcript(resolver: Resolver, input: [u8], enough: Size) -> Text {
 }
 
 test "any lines are answered or refused as the plain version would" (_seed: u8) {
-  study = random_study.any_study()
-  file = random_study.any_register(study, sim.one_of([1, 4, 25]))
-  birds = plain_register.parse(file, study.palette)
+  plan = random_study.any_study()
+  file = random_study.any_register(plan, sim.one_of([1, 4, 25]))
+  birds = plain_register.parse(file, plan.palette)
   var input = List<u8>()
   for _ in 0..sim.one_of([1, 5, 30]) {
     input.extend(rarely([" ", "\n", "# dawn\n"]))
-    input.extend(random_study.any_sighting(study, birds.codes))
+    input.extend(random_study.any_sighting(plan, birds.codes))
     input.extend("{rarely([" ", "\r", " # pond"])}\n")
   }
 
   for _ in 0..Sim.below(4) { random_study.damage(edit input) }
   if Sim.below(3) == 0 { input.pop() }
-  expect transcript(Resolver.new(study, file), input, sim.one_of([1, 500, 1 << 20]))
-    == plain_transcript(study, birds, input)
+  expect transcript(Resolver.new(plan, file), input, sim.one_of([1, 500, 1 << 20]))
+    == plain_transcript(plan, birds, input)
 }
 
 test "a batch ends at its limit of lines or of entries, and no line is lost" {
-  study = plan.parse("stock A B C\nbands 2 2\nfade A B")
+  plan = plans.parse("stock A B C\nbands 2 2\nfade A B")
   file = List.filled_by(60, i => "{i} A,{["A", "B", "C"][i % 3]}/C,B\n").join("")
   input = each("B,B/B,B\n".repeat(max_lines + 2), "*/*\n".repeat(max_entries / 100))
-  expect transcript(Resolver.new(study, file), input, 1 << 20)
-    == plain_transcript(study, plain_register.parse(file, study.palette), input)
+  expect transcript(Resolver.new(plan, file), input, 1 << 20)
+    == plain_transcript(plan, plain_register.parse(file, plan.palette), input)
 }

@@ -1,7 +1,7 @@
 import sim
 import ./code { Code }
 import ./model { Noted, Study }
-import ./plan
+import ./plan as plans
 import ./random_study { index_of, position_of }
 
 fn position_in(index: Index, found: Match) -> Int { position_of(matches.bird_of(found), index) }
@@ -40,19 +40,19 @@ test "a sighting finds every form of every bird that fits, and no other" (
   study: Study,
   random: Noted,
 ) {
-  parsed = plan.parse(study.plan_text())
-  codes = study.birds.map(bird => parsed.palette.parse_code(bird.written()))
-  index = index_of(parsed, codes)
+  plan = plans.parse(study.plan_text())
+  codes = study.birds.map(bird => plan.palette.parse_code(bird.written()))
+  index = index_of(plan, codes)
   looks = study.birds.map(bird => study.looks(bird))
   for noted in study.sightings(random) {
     var expected = Set<(Int, Code)>()
     for bird, own_looks in looks {
       for look in own_looks.filter(look => noted.fits(look)) {
-        expected.add((bird, parsed.palette.parse_code(look.written())))
+        expected.add((bird, plan.palette.parse_code(look.written())))
       }
     }
 
-    patterns = sighting.parse(noted.written(), parsed.palette)
+    patterns = sighting.parse(noted.written(), plan.palette)
     found = index.find(patterns)
     expect Set.of(
       found.flat_map(
@@ -64,7 +64,7 @@ test "a sighting finds every form of every bird that fits, and no other" (
 }
 
 test "colors with high numbers are found in any slot" {
-  parsed = plan.parse("bands 1 1\nstock {List.filled_by(255, i => "c{i + 1}").join(" ")}")
+  plan = plans.parse("bands 1 1\nstock {List.filled_by(255, i => "c{i + 1}").join(" ")}")
 
   // The last bird's colors have the same digits as the one before it.
   worn: Code = 0xff80ff80_ff80ffff
@@ -74,9 +74,9 @@ test "colors with high numbers are found in any slot" {
   }
 
   codes: List<Code> = [0x01020304_05060708, worn, twin]
-  index = index_of(parsed, codes)
+  index = index_of(plan, codes)
   text = each("c255,c128,c255,c128/c255,c128,c255,c255", "?,?,?,c128/*,c255,c255", "c255,*/?,?,?,?")
-  expect index.find(sighting.parse(text, parsed.palette)).map(found => position_in(index, found))
+  expect index.find(sighting.parse(text, plan.palette)).map(found => position_in(index, found))
     == [1]
 }
 
@@ -87,16 +87,16 @@ fn could_be(worn: Code, patterns: [Pattern], confusions: Confusions) -> Bool {
 }
 
 test "in a larger study, no bird that fits is missed, and no other is listed" (_seed: u8) {
-  study = random_study.any_study()
-  codes = random_study.any_codes(study, sim.one_of([1, 70, 300]))
-  index = index_of(study, codes)
+  plan = random_study.any_study()
+  codes = random_study.any_codes(plan, sim.one_of([1, 70, 300]))
+  index = index_of(plan, codes)
   for _ in 0..8 {
-    patterns = sighting.parse(random_study.any_sighting(study, codes), study.palette) catch _ {
+    patterns = sighting.parse(random_study.any_sighting(plan, codes), plan.palette) catch _ {
       continue
     }  // It has too many bands.
 
     birds = List.filled_by(codes.size, bird => bird)
     expect index.find(patterns).map(found => position_in(index, found))
-      == birds.filter(bird => could_be(codes[bird], patterns, study.confusions))
+      == birds.filter(bird => could_be(codes[bird], patterns, plan.confusions))
   }
 }

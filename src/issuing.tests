@@ -47,17 +47,17 @@ test "asking for too many codes says how many there's room for" {
 }
 
 test "issuing one at a time gives the codes that issuing all at once does" (study: Study) {
-  parsed = plans.parse(study.plan_text())
+  plan = plans.parse(study.plan_text())
   var file = study.register_text().into_bytes()
-  before = parse(file, parsed.palette).codes
-  all_at_once = picker.pick(parsed, before, 1000)
-  for _ in all_at_once { file = issue(parsed, file, 1, "new-").new_file }
-  expect parse(file, parsed.palette).codes == before + all_at_once
-  expect issue(parsed, file, 1, "new-") fails TooFewCodes { available: 0 }
+  before = parse(file, plan.palette).codes
+  all_at_once = picker.pick(plan, before, 1000)
+  for _ in all_at_once { file = issue(plan, file, 1, "new-").new_file }
+  expect parse(file, plan.palette).codes == before + all_at_once
+  expect issue(plan, file, 1, "new-") fails TooFewCodes { available: 0 }
 }
 
 test "a code is in use wherever in a comment it is, just as if it were a bird's" (study: Study) {
-  parsed = plans.parse(study.plan_text())
+  plan = plans.parse(study.plan_text())
   var file: Text = sim.one_of(["", "\u{feff}"])
   for at, bird in study.birds {
     file += sim.one_of(["{at} ", "# ", "#\t#{at} ", " # a/? ", "#{at} d,d,d,d/d,d,d,d # nest 4C1 "])
@@ -65,16 +65,13 @@ test "a code is in use wherever in a comment it is, just as if it were a bird's"
     file += sim.one_of(["\n", "\r\n", " # and/or a,e/a\n", " # (a/a) a/a,\n"])
   }
 
-  expected = picker.pick(parsed, parse(study.register_text(), parsed.palette).codes, 1000)
-  expect parse(issue(parsed, file, expected.size, "new-").new_lines, parsed.palette).codes
-    == expected
-  expect issue(parsed, file, expected.size + 1, "new-") fails TooFewCodes {
-    available: expected.size,
-  }
+  expected = picker.pick(plan, parse(study.register_text(), plan.palette).codes, 1000)
+  expect parse(issue(plan, file, expected.size, "new-").new_lines, plan.palette).codes == expected
+  expect issue(plan, file, expected.size + 1, "new-") fails TooFewCodes { available: expected.size }
 }
 
 test "new birds are named and written as the plain version would" (_seed: u8) {
-  study = random_study.any_plan(30, 0, Sim.below(3), 2)
+  plan = random_study.any_plan(30, 0, Sim.below(3), 2)
   prefix = sim.one_of(["", "n", "n1", "n0"])
   var names = Set<Text>()
   for _ in 0..Sim.below(20) {
@@ -82,7 +79,7 @@ test "new birds are named and written as the plain version would" (_seed: u8) {
   }
 
   file = names.map(name => "{name} none/none\n").join("")
-  codes = picker.pick(study, parse(file, study.palette).codes, 5)
-  expect issue(study, file, codes.size, prefix).new_lines
-    == plain_lines_for(codes, study.palette, prefix, names).bytes
+  codes = picker.pick(plan, parse(file, plan.palette).codes, 5)
+  expect issue(plan, file, codes.size, prefix).new_lines
+    == plain_lines_for(codes, plan.palette, prefix, names).bytes
 }

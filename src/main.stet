@@ -74,7 +74,7 @@ fn run(command: Command) -> Exit {
   }
 }
 
-fn issue(study: Plan, path: Path, count: Count, prefix: Prefix) {
+fn issue(plan: Plan, path: Path, count: Count, prefix: Prefix) {
   claim never uses files except [io.update]
   claim io.update.calls.size <= 1
   claim never uses Stdout except [io.write_stdout]
@@ -89,7 +89,7 @@ fn issue(study: Plan, path: Path, count: Count, prefix: Prefix) {
     // It's what `issuing.issue` made of this plan and this file, so its claims hold of the save.
     claim if succeeds {
       any issuing.issue(given_plan, given_file, given_count) returned made {
-        identical(given_plan, study)
+        identical(given_plan, plan)
           and given_file == file
           and given_count == count
           and result.new_file == made.new_file
@@ -97,7 +97,7 @@ fn issue(study: Plan, path: Path, count: Count, prefix: Prefix) {
       }
     }
 
-    issued = issuing.issue(study, file, count, prefix)
+    issued = issuing.issue(plan, file, count, prefix)
     Change { new_file: issued.new_file, output: issued.new_lines, warnings: issued.warnings }
   }) catch TooFewCodes(short) {
     fail Failure {
@@ -107,7 +107,7 @@ fn issue(study: Plan, path: Path, count: Count, prefix: Prefix) {
   }
 }
 
-fn rename(study: Plan, path: Path, old_name: Str, new_name: Str) {
+fn rename(plan: Plan, path: Path, old_name: Str, new_name: Str) {
   claim never uses files except [io.update]
   claim io.update.calls.size <= 1
   claim never uses Stdout except [io.write_stdout]
@@ -125,7 +125,7 @@ fn rename(study: Plan, path: Path, old_name: Str, new_name: Str) {
       }
     }
 
-    renamed = renaming.rename(study.palette, file, old_name, new_name)
+    renamed = renaming.rename(plan.palette, file, old_name, new_name)
     Change { new_file: renamed.new_file, output: renamed.summary }
   }) catch BadName(problem) {
     fail Failure { exit: :bad_input, message: problem.message }

@@ -11,12 +11,12 @@ data Match { bird: Int, form: Code }
 data Resolver { palette: Palette, confusions: Confusions, birds: Birds }
 
 // The text has a line ending after each line.
-pub fn resolve(study: Plan, birds: Birds, written: Str) -> Text {
+pub fn resolve(plan: Plan, birds: Birds, written: Str) -> Text {
   (left_text, right_text) = split_legs(written)
-  (left, right) = (parse_leg(left_text, study.palette), parse_leg(right_text, study.palette))
+  (left, right) = (parse_leg(left_text, plan.palette), parse_leg(right_text, plan.palette))
   var matches = List<Match>(), forms = List<Code>()
   for bird, worn in birds.codes {
-    study.confusions.list_forms(worn, edit forms)
+    plan.confusions.list_forms(worn, edit forms)
     for form in forms {
       if left.any(shape => shape.fits(code.left_leg(form)))
           and right.any(shape => shape.fits(code.right_leg(form))) {
@@ -25,7 +25,7 @@ pub fn resolve(study: Plan, birds: Birds, written: Str) -> Text {
     }
   }
 
-  resolver = Resolver { palette: study.palette, confusions: study.confusions, birds }
+  resolver = Resolver { palette: plan.palette, confusions: plan.confusions, birds }
   resolver.report(written, matches) + "\n"
 }
 

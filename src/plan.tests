@@ -175,10 +175,10 @@ test "however a comment is typed, it never changes which codes are issued" (
   var written = draft.lines()
   at = position % written.size
   written[at] += mark + line_of("was", mentioned)
-  parsed = parse(written.join("\n")) catch _ {
+  plan = parse(written.join("\n")) catch _ {
     expect mark != " # " and mark != "\t#\t"
     return
   }
 
-  expect parsed.meaning() == draft.meaning()
+  expect plan.meaning() == draft.meaning()
 }

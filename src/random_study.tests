@@ -4,7 +4,7 @@ import ./code { Code, Color }
 import ./index { Index }
 import ./labels { Bird }
 import ./plain_register { write_code }
-import ./plan { Plan }
+import ./plan as plans { Plan }
 
 // Names of one letter, of several, and of more than fit in any fixed space.
 fn color_name(number: Int, is_varied: Bool) -> Text {
@@ -31,35 +31,35 @@ pub fn any_plan(stock_size: Int, other_count: Int, left: Int, right: Int) -> Pla
     text += "{sim.one_of(["confuse", "fade"])} {group.join(" ")}\n"
   }
 
-  plan.parse(text) catch e { panic("{e.message}") }
+  plans.parse(text) catch e { panic("{e.message}") }
 }
 
 // Most legs are of the plan's stock and layout, and the rest may be anything.
-pub fn any_codes(study: Plan, count: Int) -> List<Code> {
+pub fn any_codes(plan: Plan, count: Int) -> List<Code> {
   List.filled_by(count, _ => {
-    code.join(any_leg(study, study.layout.left), any_leg(study, study.layout.right))
+    code.join(any_leg(plan, plan.layout.left), any_leg(plan, plan.layout.right))
   })
 }
 
-pub fn any_color(study: Plan) -> Color { u8(1 + Sim.below(study.palette.size())) }
+pub fn any_color(plan: Plan) -> Color { u8(1 + Sim.below(plan.palette.size())) }
 
-fn any_leg(study: Plan, bands: Int) -> code.Leg {
+fn any_leg(plan: Plan, bands: Int) -> code.Leg {
   code.pack_leg(
     if Sim.below(4) == 0 {
-      List.filled_by(Sim.below(5), _ => any_color(study))
+      List.filled_by(Sim.below(5), _ => any_color(plan))
     } else {
-      List.filled_by(bands, _ => study.stock[Sim.below(study.stock.size)])
+      List.filled_by(bands, _ => plan.stock[Sim.below(plan.stock.size)])
     }
   )
 }
 
 // Most lines are laid out as `issue` would write them.
-pub fn any_register(study: Plan, count: Int) -> Text {
+pub fn any_register(plan: Plan, count: Int) -> Text {
   var text: Text = sim.one_of(["", "\u{feff}"])
-  for at, worn in any_codes(study, count) {
+  for at, worn in any_codes(plan, count) {
     text += "{rarely([" ", "\n", "# A0 A/A\n"])}{rarely(["#", "é", "ring-".repeat(Sim.below(60))])}"
     text += "b{at}{rarely(["\t"])} "
-    write_code(study.palette, worn, edit text)
+    write_code(plan.palette, worn, edit text)
     text += "{rarely([" ", "\r", " # dead"])}\n"
   }
 
@@ -89,23 +89,23 @@ pub fn any_study() -> Plan {
 }
 
 // Some form of one of the codes, which may be partly hidden, or have too many bands.
-pub fn any_sighting(study: Plan, codes: [Code]) -> Text {
+pub fn any_sighting(plan: Plan, codes: [Code]) -> Text {
   var forms = List<Code>()
-  study.confusions.list_forms(codes[Sim.below(codes.size)], edit forms)
+  plan.confusions.list_forms(codes[Sim.below(codes.size)], edit forms)
   form = forms[Sim.below(forms.size)]
-  "{any_notes(study, code.left_leg(form))}/{any_notes(study, code.right_leg(form))}"
+  "{any_notes(plan, code.left_leg(form))}/{any_notes(plan, code.right_leg(form))}"
 }
 
-fn any_notes(study: Plan, leg: code.Leg) -> Text {
+fn any_notes(plan: Plan, leg: code.Leg) -> Text {
   var words: List<Text> =
-    List.filled_by(code.band_count(leg), at => "{study.palette.name(leg.be_bytes()[at])}")
+    List.filled_by(code.band_count(leg), at => "{plan.palette.name(leg.be_bytes()[at])}")
   for _ in 0..Sim.below(4) {
     at = Sim.below(words.size + 1)
     match Sim.below(8) {
       0 => words.insert(at, sim.one_of(["*", "*", "?"]))
       1 => words.replace_range(at, words.size, ["*"])
       2 => words.replace_range(0, at, ["*"])
-      3 => if at < words.size { words[at] = study.palette.name(any_color(study)) }
+      3 => if at < words.size { words[at] = plan.palette.name(any_color(plan)) }
       else => if at < words.size { words[at] = "?" }
     }
   }
@@ -114,16 +114,16 @@ fn any_notes(study: Plan, leg: code.Leg) -> Text {
 }
 
 // Each bird is named by its position.
-pub fn index_of(study: Plan, codes: [Code]) -> Index {
+pub fn index_of(plan: Plan, codes: [Code]) -> Index {
   var file = ""
   for at, worn in codes {
     file += "{at} "
-    write_code(study.palette, worn, edit file)
+    write_code(plan.palette, worn, edit file)
     file += "\n"
   }
 
-  (birds, wearers) = labels.read(file, study.palette)
-  Index.new(study.palette.size(), study.confusions, birds, wearers)
+  (birds, wearers) = labels.read(file, plan.palette)
+  Index.new(plan.palette.size(), plan.confusions, birds, wearers)
 }
 
 pub fn position_of(bird: Bird, in_index: Index) -> Int {

@@ -31,16 +31,16 @@ test "birds are read in order, and old codes may be equal" {
 }
 
 test "any register is read, or refused, as the plain version would" (_seed: u8) {
-  study = random_study.any_plan(sim.one_of([1, 5, 30, 250]), Sim.below(6), 2, 3)
-  var file = random_study.any_register(study, Sim.below(20)).into_bytes()
+  plan = random_study.any_plan(sim.one_of([1, 5, 30, 250]), Sim.below(6), 2, 3)
+  var file = random_study.any_register(plan, Sim.below(20)).into_bytes()
   size = sim.one_of([0, 100, part_size])
   for _ in 0..6 {
-    expected = plain_register.parse(file, study.palette) catch problem {
-      expect parse(file, study.palette, size) fails Invalid { message: problem.message }
+    expected = plain_register.parse(file, plan.palette) catch problem {
+      expect parse(file, plan.palette, size) fails Invalid { message: problem.message }
       return
     }
 
-    expect parse(file, study.palette, size) == expected
+    expect parse(file, plan.palette, size) == expected
     random_study.damage(edit file)
   }
 }
@@ -115,24 +115,24 @@ fn with_char(text: Str, at: Int, char: Char) -> Text { "{text[..at]}{char}{text[
 test "whatever is saved, the next run accepts it and finds the names that were printed" (
   drawn: Text,
 ) {
-  study = random_study.any_plan(sim.one_of([3, 30]), Sim.below(3), 2, 3)
-  var file = random_study.any_register(study, Sim.below(3)).into_bytes()
+  plan = random_study.any_plan(sim.one_of([3, 30]), Sim.below(3), 2, 3)
+  var file = random_study.any_register(plan, Sim.below(3)).into_bytes()
   if Sim.below(2) == 0 { _ = file.pop() }
-  birds = plain_register.parse(file, study.palette) catch _ { return }
+  birds = plain_register.parse(file, plan.palette) catch _ { return }
   var names = birds.names
   for _ in 0..6 {
     word = any_name(names + [drawn])
     if Sim.below(2) == 0 and not names.is_empty() {
       at = Sim.below(names.size)
-      renamed = rename(study.palette, file, names[at], word) catch BadName(_) { continue }
+      renamed = rename(plan.palette, file, names[at], word) catch BadName(_) { continue }
       (file, names[at]) = (renamed.new_file, word)
     } else {
       prefix = Prefix.of(word) else continue
-      issued = issue(study, file, 1, prefix) catch TooFewCodes(_) { continue }
+      issued = issue(plan, file, 1, prefix) catch TooFewCodes(_) { continue }
       file = issued.new_file
       names.push(issued.new_lines.cut(' ').0.utf8_lossy())
     }
 
-    expect parse(file, study.palette).names == names
+    expect parse(file, plan.palette).names == names
   }
 }

@@ -64,17 +64,17 @@ test "a name can't start with a byte-order mark, wherever its line is" {
 }
 
 test "any register is refused as `issue` refuses it, or has just one name changed" (_seed: u8) {
-  study = random_study.any_plan(sim.one_of([1, 5, 30]), Sim.below(6), 2, 3)
-  var file = random_study.any_register(study, 1 + Sim.below(6)).into_bytes()
+  plan = random_study.any_plan(sim.one_of([1, 5, 30]), Sim.below(6), 2, 3)
+  var file = random_study.any_register(plan, 1 + Sim.below(6)).into_bytes()
   for _ in 0..6 {
-    _ = issue(study, file, 0, "new-") catch Invalid(problem) {
-      expect rename(study.palette, file, "b0", "x") fails Invalid { message: problem.message }
+    _ = issue(plan, file, 0, "new-") catch Invalid(problem) {
+      expect rename(plan.palette, file, "b0", "x") fails Invalid { message: problem.message }
       return
     }
 
-    birds = plain_register.parse(file, study.palette)
+    birds = plain_register.parse(file, plan.palette)
     for at in 0..birds.names.size {
-      expect_plain_rename(study.palette, file, at, any_name(birds.names))
+      expect_plain_rename(plan.palette, file, at, any_name(birds.names))
     }
 
     random_study.damage(edit file)

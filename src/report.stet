@@ -37,22 +37,22 @@ pub fn Resolver.new_scratch(self) -> Scratch { Scratch { adviser: Adviser.new(@p
 
 data Explained { form: Code, reason: Int }
 
-pub fn Resolver.new(study: Plan, register_file: [u8]) -> Resolver {
+pub fn Resolver.new(plan: Plan, register_file: [u8]) -> Resolver {
   // It searches the register's birds, each with its line's code, and allows for the plan's
   // confusions.
   claim if succeeds {
-    result.index.birds.are_of(register_file, study.palette)
-      and result.index.confusions == study.confusions
-      and identical(result.palette, study.palette)
+    result.index.birds.are_of(register_file, plan.palette)
+      and result.index.confusions == plan.confusions
+      and identical(result.palette, plan.palette)
   }
 
-  (birds, wearers) = labels.read(register_file, study.palette)
-  proof index.written_birds_have_colors(birds, register_file, study.palette)
+  (birds, wearers) = labels.read(register_file, plan.palette)
+  proof index.written_birds_have_colors(birds, register_file, plan.palette)
   Resolver {
-    palette: study.palette,
-    speller: Speller.new(study.palette, sighting.marks),
-    index: Index.new(study.palette.size(), study.confusions, birds, wearers),
-    phrases: Phrases.new(study.palette),
+    palette: plan.palette,
+    speller: Speller.new(plan.palette, sighting.marks),
+    index: Index.new(plan.palette.size(), plan.confusions, birds, wearers),
+    phrases: Phrases.new(plan.palette),
   }
 }
 

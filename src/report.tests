@@ -3,11 +3,11 @@ import ./lines { Invalid }
 import ./model { Legs, Noted, Study }
 import ./plain_register
 import ./plain_report
-import ./plan
+import ./plan as plans
 import ./random_study
 
 fn resolver_for(plan_text: Str, register_text: Str) -> Resolver {
-  Resolver.new(plan.parse(plan_text), register_text)
+  Resolver.new(plans.parse(plan_text), register_text)
 }
 
 // The text has no line ending after its last line.
@@ -101,13 +101,13 @@ test "whatever befell a bird, it's under the color that's found up close" (
 }
 
 test "a report is the plain version's, byte for byte" (_seed: u8) {
-  study = random_study.any_study()
-  file = random_study.any_register(study, sim.one_of([1, 3, 20, 150]))
-  birds = plain_register.parse(file, study.palette)
-  resolver = Resolver.new(study, file)
+  plan = random_study.any_study()
+  file = random_study.any_register(plan, sim.one_of([1, 3, 20, 150]))
+  birds = plain_register.parse(file, plan.palette)
+  resolver = Resolver.new(plan, file)
   for _ in 0..12 {
-    written = random_study.any_sighting(study, birds.codes)
-    expected = plain_report.resolve(study, birds, written) catch problem {
+    written = random_study.any_sighting(plan, birds.codes)
+    expected = plain_report.resolve(plan, birds, written) catch problem {
       expect resolver.report(written) fails Invalid { message: problem.message }
       continue
     }

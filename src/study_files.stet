@@ -2,7 +2,7 @@
 import io
 import ./exits { invalid_file, unreadable }
 import ./lines { Invalid }
-import ./plan { Plan }
+import ./plan as plans { Plan }
 import ./report { Resolver }
 import ./watched { WatchedFile }
 
@@ -12,16 +12,16 @@ pub fn read_plan(path: Path) -> Plan {
 }
 
 fn parse_plan(path: Path, file: [u8]) -> Plan {
-  plan.parse(file) catch Invalid(e) { fail invalid_file(path, e) }
+  plans.parse(file) catch Invalid(e) { fail invalid_file(path, e) }
 }
 
 pub data StudyFiles { plan: WatchedFile, register: WatchedFile }
 
 pub fn StudyFiles.read(edit self) -> Resolver {
   @plan.read() catch e { fail unreadable(e) }
-  study = parse_plan(@plan.path, @plan.contents)
+  plan = parse_plan(@plan.path, @plan.contents)
   @register.read() catch e { fail unreadable(e) }
-  Resolver.new(study, @register.contents) catch Invalid(e) { fail invalid_file(@register.path, e) }
+  Resolver.new(plan, @register.contents) catch Invalid(e) { fail invalid_file(@register.path, e) }
 }
 
 pub fn StudyFiles.have_changed(edit self) -> Bool { @plan.has_changed() or @register.has_changed() }
