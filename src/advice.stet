@@ -318,7 +318,7 @@ pub inline fn Adviser.list_outcomes(
     edit @next_places,
   )
 
-  // Each bird was placed under the colors of its close-ups, and they cover its looks.
+  // Each bird was placed under the colors of its close-ups, which cover all that it could show.
   prove every one in found {
     every color: Color {
       if could_show(one, slot, color, birds, fading) {

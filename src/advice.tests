@@ -44,7 +44,7 @@ test "the check keeps the real bird, and no other band does better" (study: Stud
   plan = plans.parse(study.plan_text())
   for noted in study.sightings(random).first_items(11) {
     by_slot = List.filled_by(8, slot => plain_outcomes(study, noted, slot))
-    fitting = study.birds.count(bird => study.looks(bird).any(look => noted.fits(look)))
+    fitting = study.birds.count(bird => study.forms(bird).any(form => noted.fits(form)))
     useful = by_slot.filter(outcomes => outcomes.any((_, birds) => birds.size < fitting))
     check = advise(plan, study.birds.map(bird => bird.written()), noted.written()) else {
       expect useful.is_empty()

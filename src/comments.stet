@@ -17,7 +17,7 @@ pub spec fn words_in(text: [u8]) -> List<List<u8>> {
 
 spec fn words_on(line: [u8]) -> List<List<u8>> {
   words = line.word_list()
-  if words.find("#".bytes) is some(mark) { words[mark + 1..] } else { [] }
+  if words.find("#".bytes) is some(start) { words[start + 1..] } else { [] }
 }
 
 pub fn codes_in(text: [u8], palette: Palette) -> List<Code> {
@@ -51,11 +51,11 @@ fn add_codes_on(line: [u8], palette: Palette, edit codes: List<Code>) {
   }
 
   words = line.words().list()
-  mark = words.find("#".bytes) else return
-  for at in mark + 1..words.size {
+  start = words.find("#".bytes) else return
+  for at in start + 1..words.size {
     invariant every worn: Code {
       codes.has(worn)
-        == ((old codes).has(worn) or is_among(worn, line.word_list()[mark + 1..at], palette))
+        == ((old codes).has(worn) or is_among(worn, line.word_list()[start + 1..at], palette))
     }
 
     if as_code(words[at], palette) is some(worn) { codes.push(worn) }

@@ -265,7 +265,7 @@ pub simd fn Index.add_entries(
   (left, right) = (@seen_leg(seen, 0), @seen_leg(seen, 1))
 
   // The leg that more is known of has fewer birds in its rows.
-  side = Int(right.color_count > left.color_count)
+  side = Int(right.known_bands > left.known_bands)
   (anchor, other) = if side == 0 { (left, right) } else { (right, left) }
 
   // First come the birds on which that leg was seen as it is. On the rest it's damaged.
@@ -333,8 +333,8 @@ inline fn Index.add_with_damaged_anchor(
     and @has_damaged_anchors(found[old found.size..], anchor.marks, other.marks, side)
 
   anchor_judge = @judges.judge_for(anchor.marks)
-  if other.color_count + 1 >= anchor.color_count
-      and (other.open == 0 or anchor.open != 0 or anchor.color_count < @max_bands) {
+  if other.known_bands + 1 >= anchor.known_bands
+      and (other.open == 0 or anchor.open != 0 or anchor.known_bands < @max_bands) {
     @list_keys(other, edit probes)
     proof probes_find_whole_legs(self, probes, other.marks)
     @scan_rows(

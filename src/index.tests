@@ -43,12 +43,12 @@ test "a sighting finds every form of every bird that fits, and no other" (
   plan = plans.parse(study.plan_text())
   codes = study.birds.map(bird => plan.palette.parse_code(bird.written()))
   index = index_of(plan, codes)
-  looks = study.birds.map(bird => study.looks(bird))
+  forms = study.birds.map(bird => study.forms(bird))
   for noted in study.sightings(random) {
     var expected = Set<(Int, Code)>()
-    for bird, own_looks in looks {
-      for look in own_looks.filter(look => noted.fits(look)) {
-        expected.add((bird, plan.palette.parse_code(look.written())))
+    for bird, own_forms in forms {
+      for form in own_forms.filter(form => noted.fits(form)) {
+        expected.add((bird, plan.palette.parse_code(form.written())))
       }
     }
 

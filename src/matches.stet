@@ -205,17 +205,21 @@ pub inline fn without_repeats(fit: Fit, worn: Code) -> Fit {
 }
 
 // Given these reasons, the bird may really be wearing this, if no band has faded.
-pub spec fn is_look(real: Code, worn: Code, fit: Fit) -> Bool {
+pub spec fn is_close_up(real: Code, worn: Code, fit: Fit) -> Bool {
   opaque
-  any reason in 0..reason_count { has_reason(fit, reason) and real == look_for(reason, worn) }
+  any reason in 0..reason_count {
+    has_reason(fit, reason) and real == close_up_for(reason, worn)
+  }
 }
 
-pub spec fn look_for(reason: Int, worn: Code) -> Code {
+pub spec fn close_up_for(reason: Int, worn: Code) -> Code {
   if first_lost <= reason < swapped { code.without_band(worn, reason - first_lost) } else { worn }
 }
 
 pub spec fn may_show(worn: Code, fit: Fit, slot: Slot, color: Color) -> Bool {
-  any real: Code { is_look(real, worn, fit) and color_at(real, slot) == color }
+  any real: Code {
+    is_close_up(real, worn, fit) and color_at(real, slot) == color
+  }
 }
 
 // A closer look corrects a misread color or swapped legs, but a lost band is still gone. So each
@@ -224,7 +228,7 @@ pub spec fn may_show(worn: Code, fit: Fit, slot: Slot, color: Color) -> Bool {
 pub inline fn close_ups(worn: Code, fit: Fit) -> (Code, Code) {
   claim every real: Code {
     every slot in 0..8 {
-      if is_look(real, worn, fit) {
+      if is_close_up(real, worn, fit) {
         color_at(real, slot) == color_at(result.0, slot)
           or color_at(real, slot) == color_at(result.1, slot)
       }
@@ -259,7 +263,7 @@ pub inline fn close_ups(worn: Code, fit: Fit) -> (Code, Code) {
   proof what_moves_up(worn, by_any)
   proof what_moves_up(worn, by_every_reason)
   proof {
-    if 0 < fit < 1 << reason_count { masks_show_looks(worn, fit, by_any, by_all) }
+    if 0 < fit < 1 << reason_count { masks_show_close_ups(worn, fit, by_any, by_all) }
   }
 
   (move_up(worn, by_any), move_up(worn, by_every_reason))

@@ -115,10 +115,11 @@ pub fn Legs.band_in(self, slot: Int) -> Hue? {
   if slot < 4 { @left.get(slot) } else { @right.get(slot - 4) }
 }
 
-pub fn Study.looks(self, bird: Legs) -> List<Legs> { @readings(bird) + bird.after_losses() }
+// What an observer could report of the bird after at most one mishap.
+pub fn Study.forms(self, bird: Legs) -> List<Legs> { @readings(bird) + bird.after_losses() }
 
 pub fn Study.can_confuse(self, one: Legs, other: Legs) -> Bool {
-  Set.of(@looks(one)).has_any(Set.of(@looks(other)))
+  Set.of(@forms(one)).has_any(Set.of(@forms(other)))
 }
 
 // What an observer noted of one leg, from the top down.
@@ -152,15 +153,15 @@ pub data Noted { left: Notes, right: Notes }
 
 pub fn Noted.written(self) -> Text { "{notes_text(@left)}/{notes_text(@right)}" }
 
-pub fn Noted.fits(self, look: Legs) -> Bool {
-  describes(@left, look.left) and describes(@right, look.right)
+pub fn Noted.fits(self, form: Legs) -> Bool {
+  describes(@left, form.left) and describes(@right, form.right)
 }
 
 // Random notes seldom fit a bird, so this also gives each way to see the first few.
 pub fn Study.sightings(self, random: Noted) -> List<Noted> {
   var sightings: List<Noted> = [random]
-  for look in @birds.first_items(2).flat_map(bird => @looks(bird)) {
-    sightings.extend(look.notings())
+  for form in @birds.first_items(2).flat_map(bird => @forms(bird)) {
+    sightings.extend(form.notings())
   }
 
   sightings.first_items(75)

@@ -4,19 +4,19 @@ part proofs/notation
 import ./code { Code, Leg, band_at, band_count, left_leg, no_band, right_leg }
 import ./palette { bare_leg }
 
-// The word for each *symbol*. Color n's is names[n - 1], and the marks count down from 255.
-pub spec data Words { names: List<Text>, marks: List<Text> }
+// The word for each *symbol*. Color n's is names[n - 1], and the wildcards count down from 255.
+pub spec data Words { names: List<Text>, wildcards: List<Text> }
 
 // This is empty if the symbol has no word.
 pub spec fn Words.of(self, symbol: u8) -> [u8] {
   if symbol == no_band { return [] }
-  if 255 - symbol < @marks.size { return @marks[255 - symbol].bytes }
+  if 255 - symbol < @wildcards.size { return @wildcards[255 - symbol].bytes }
   if symbol <= @names.size { @names[symbol - 1].bytes } else { [] }
 }
 
 // No word could be taken for a bare leg, or for a separator.
 pub spec fn Words.are_usable(self) -> Bool {
-  (every name in @names { is_word(name) }) and every mark in @marks { is_word(mark) }
+  (every name in @names { is_word(name) }) and every wildcard in @wildcards { is_word(wildcard) }
 }
 
 pub spec fn is_word(word: [u8]) -> Bool {

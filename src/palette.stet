@@ -21,7 +21,7 @@ pub type Palette { pub readonly names: List<Text> = [], colors: Map<Text, Color>
   claim every at, name in @names { @colors.get(name) == at + 1 }
   claim every name, color in @colors { color != no_band and @names.get(Int(color) - 1) == name }
 
-pub spec fn Palette.words(self) -> Words { Words { names: @names, marks: [] } }
+pub spec fn Palette.words(self) -> Words { Words { names: @names, wildcards: [] } }
 
 pub fn Palette.new() -> Palette { Palette {} }
 

@@ -4,9 +4,9 @@ part of index
 // What was seen of one leg.
 data SeenLeg {
   marks: Marks,
-  key: Key,   // It has 0 in the open slots.
-  open: u32,  // A bit for each slot that could have any color.
-  color_count: Int,
+  key: Key,          // It has 0 in the open slots.
+  open: u32,         // A bit for each slot that could have any color.
+  known_bands: Int,  // How many had their color made out.
 }
 
 inline fn Index.seen_leg(self, seen: Pattern, side: Side) -> SeenLeg {
@@ -37,7 +37,7 @@ inline fn SeenLeg.new(
     marks: digits | unread | hidden,
     key: pack(digits),
     open: (unread | (hidden & worn_slots)) & 0x1010_1010,
-    color_count: ((digits + 0x0f0f_0f0f) & 0x1010_1010).count_ones(),
+    known_bands: ((digits + 0x0f0f_0f0f) & 0x1010_1010).count_ones(),
   }
 }
 
@@ -128,7 +128,7 @@ inline fn Index.list_damaged_keys(
   probes.clear()
   if seen.open != 0 { return @scan_damaged_keys(seen, side, judge, edit probes) }
   @add_misread_keys(seen, side, edit probes)
-  if seen.color_count < @max_bands { @add_longer_keys(seen, side, edit probes) }
+  if seen.known_bands < @max_bands { @add_longer_keys(seen, side, edit probes) }
   proof damage_is_probed(self, probes, seen, side)
 }
 
@@ -215,19 +215,19 @@ inline fn Index.misread_digits(self, key: Key) -> u64 {
 
 // Adds each key that's the seen one with a band put back.
 inline fn Index.add_longer_keys(self, seen: SeenLeg, side: Side, edit probes: List<Probe>) {
-  proved require all_have_reasons(probes) and 0 <= seen.color_count < leg_slots
+  proved require all_have_reasons(probes) and 0 <= seen.known_bands < leg_slots
   spec first_loss = matches.first_lost + leg_slots * side
   claim all_have_reasons(probes)
   claim every key: Key {
     every reason in 0..reason_count {
       gives(probes, key, reason)
         == (gives(old probes, key, reason)
-          or reason - first_loss <= seen.color_count
+          or reason - first_loss <= seen.known_bands
             and @is_longer_key(key, seen.key, reason - first_loss))
     }
   }
 
-  for slot in 0..seen.color_count + 1 {
+  for slot in 0..seen.known_bands + 1 {
     invariant all_have_reasons(probes)
 
     spec before = probes

@@ -15,13 +15,13 @@ pub inline fn hash_of(text: [u8], size: Size) -> u64 {
 
 inline fn mix(word: u64) -> u64 { word.mul_high(mixer) ^ (word *% mixer) }
 
-// Whether any hash is in these lists twice. Each hash marks a bit, and only those whose bit was
-// marked twice have to be sorted.
+// Whether any hash is in these lists twice. Each hash hits a bit, and only those whose bit was
+// hit twice have to be sorted.
 pub simd fn has_repeat(lists: [List<u64>]) -> Bool {
-  var marks = List.filled(lists.sum(list => list.size) / 4 + 1, Marks {})
+  var hits = List.filled(lists.sum(list => list.size) / 4 + 1, Hits {})
   for list in lists {
     for hash in list {
-      edit word = marks[word_of(hash, marks.size)]
+      edit word = hits[word_of(hash, hits.size)]
       word.twice |= word.once & bit_of(hash)
       word.once |= bit_of(hash)
     }
@@ -30,7 +30,7 @@ pub simd fn has_repeat(lists: [List<u64>]) -> Bool {
   var suspects = List<u64>()
   for list in lists {
     for hash in list {
-      if marks[word_of(hash, marks.size)].twice & bit_of(hash) != 0 { suspects.push(hash) }
+      if hits[word_of(hash, hits.size)].twice & bit_of(hash) != 0 { suspects.push(hash) }
     }
   }
 
@@ -42,7 +42,7 @@ pub simd fn has_repeat(lists: [List<u64>]) -> Bool {
   false
 }
 
-data Marks { once: u64 = 0, twice: u64 = 0 }
+data Hits { once: u64 = 0, twice: u64 = 0 }
 
 inline fn word_of(hash: u64, word_count: Size) -> Int { Int(hash.mul_high(u64(word_count))) }
 inline fn bit_of(hash: u64) -> u64 { u64(1) << ((hash >> 24) & 63) }

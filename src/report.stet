@@ -28,7 +28,8 @@ pub type Resolver {
   pub readonly index: Index,
   phrases: Phrases,
 }
-  claim @speller.words == sighting.marked_words(@palette) and @index.color_count == @palette.size()
+  claim @speller.words == sighting.words_with_wildcards(@palette)
+    and @index.color_count == @palette.size()
 
 // Lists that are kept from one report to the next.
 pub type Scratch { adviser: Adviser, forms: List<Explained> = [] }
@@ -50,7 +51,7 @@ pub fn Resolver.new(plan: Plan, register_file: [u8]) -> Resolver {
   proof index.written_birds_have_colors(birds, register_file, plan.palette)
   Resolver {
     palette: plan.palette,
-    speller: Speller.new(plan.palette, sighting.marks),
+    speller: Speller.new(plan.palette, sighting.wildcards),
     index: Index.new(plan.palette.size(), plan.confusions, birds, wearers),
     phrases: Phrases.new(plan.palette),
   }
@@ -119,8 +120,8 @@ pub inline fn Resolver.write_report(
 ) {
   // Every report is written here, so this holds however its birds were found.
   proved require count <= found.size and @lists_who_fits(found[..count], written)
-  proved require @has_every_look(found[..count], patterns, written)
-  proved require @has_no_other_look(found[..count], patterns, written)
+  proved require @has_every_close_up(found[..count], patterns, written)
+  proved require @has_no_other_close_up(found[..count], patterns, written)
 
   out.add(written)
   if @phrases.counts.get(count) is some(phrase) {
@@ -245,8 +246,8 @@ simd fn Resolver.write_advice(
   edit adviser: Adviser,
   edit out: Sheet,
 ) {
-  proved require @has_every_look(found, patterns, written)
-  proved require @has_no_other_look(found, patterns, written)
+  proved require @has_every_close_up(found, patterns, written)
+  proved require @has_no_other_close_up(found, patterns, written)
 
   fading = Fading { patterns, confusions: @index.confusions }
   slot = adviser.best_slot(@index.birds, found, fading) else return out.add("{wording.no_check}\n")

@@ -68,11 +68,11 @@ expect resolve("", "*/*") == "*/* fits 0 birds"
 
 test "the report names just the birds that fit" (study: Study, random: Noted) {
   resolver = resolver_for(study.plan_text(), study.register_text())
-  looks = study.birds.map(bird => study.looks(bird))
+  forms = study.birds.map(bird => study.forms(bird))
   for noted in study.sightings(random) {
     var expected = List<Text>()
     for at, bird in study.birds {
-      if looks[at].any(look => noted.fits(look)) { expected.push("  {at}  {bird.written()}  ") }
+      if forms[at].any(form => noted.fits(form)) { expected.push("  {at}  {bird.written()}  ") }
     }
 
     report = resolver.report(noted.written())

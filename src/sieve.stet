@@ -19,8 +19,6 @@ const block_size = 256
 // A core sieves this many left legs at a time.
 const lefts_at_once = 128
 
-type InUse = ProofOnly<List<Code>>
-
 // This holds each time a code is tried, in whatever order they come.
 spec fn is_safe(taken: FormGrid, codes: [Code], in_use: [Code]) -> Bool {
   opaque
@@ -83,7 +81,7 @@ fn try_open_codes(
   order: Order,
   wanted: Size,
   edit codes: List<Code>,
-  in_use: InUse,
+  in_use: ProofOnly<List<Code>>,
 ) {
   proved require is_safe(taken, codes, in_use) and codes.size < wanted
   claim is_safe(taken, codes, in_use) and codes.size <= wanted
@@ -133,7 +131,7 @@ fn try_pass(
   edit opens: [Open],
   wanted: Size,
   edit codes: List<Code>,
-  in_use: InUse,
+  in_use: ProofOnly<List<Code>>,
 ) {
   proved require is_safe(taken, codes, in_use) and codes.size < wanted
   claim is_safe(taken, codes, in_use) and codes.size <= wanted
@@ -155,7 +153,7 @@ fn try_first_pass(
   order: Order,
   wanted: Size,
   edit codes: List<Code>,
-  in_use: InUse,
+  in_use: ProofOnly<List<Code>>,
 ) {
   proved require is_safe(taken, codes, in_use) and codes.size < wanted
   claim is_safe(taken, codes, in_use) and codes.size <= wanted
@@ -175,7 +173,7 @@ simd fn try_block(
   edit block: [Open],
   wanted: Size,
   edit codes: List<Code>,
-  in_use: InUse,
+  in_use: ProofOnly<List<Code>>,
 ) {
   proved require is_safe(taken, codes, in_use) and codes.size < wanted
   claim is_safe(taken, codes, in_use) and codes.size <= wanted

@@ -58,7 +58,7 @@ pub inline fn Pattern.fits(self, form: Code) -> Bool {
 }
 
 // A speller that's given these reads ? as 255 and * as 254.
-pub const marks: List<Text> = ["?", "*"]
+pub const wildcards: List<Text> = ["?", "*"]
 
 // Takes a sighting as a speller read it. Returns none if a hidden stretch has something below it.
 pub inline fn pattern_of(symbols: Code) -> Pattern? {

@@ -42,14 +42,14 @@ pub type Speller {
       and @short_names[color] == @names[color].load_le64_padded()
   }
 
-// Each name is read as a symbol, which for a color is its number. `marks` are further names, which
-// take the symbols from 255 downward. A color that loses its symbol to one isn't read.
-pub fn Speller.new(palette: Palette, marks: [Text] = []) -> Speller {
-  proved require marks.size < 256 and every mark in marks { notation.is_word(mark) }
-  claim result.words == Words { names: palette.names, marks }
+// Each name is read as a symbol, which for a color is its number. `wildcards` are further names,
+// which take the symbols from 255 downward. A color that loses its symbol to one isn't read.
+pub fn Speller.new(palette: Palette, wildcards: [Text] = []) -> Speller {
+  proved require wildcards.size < 256 and every wildcard in wildcards { notation.is_word(wildcard) }
+  claim result.words == Words { names: palette.names, wildcards }
 
   var speller = Speller {
-    words: proof_only(Words { names: palette.names, marks }),
+    words: proof_only(Words { names: palette.names, wildcards }),
     by_letter: [0; 256],
     has_only_letters: true,
     by_hash: List.filled(1 << table_bits, Spelling {}),
@@ -61,10 +61,10 @@ pub fn Speller.new(palette: Palette, marks: [Text] = []) -> Speller {
     name = palette.name(u8(color))
     speller.names.push(concat([name, ","]))
     speller.short_names[color] = speller.names[color].load_le64_padded()
-    if color <= 255 - marks.size { speller.add(name, u8(color)) }
+    if color <= 255 - wildcards.size { speller.add(name, u8(color)) }
   }
 
-  for at, mark in marks { speller.add(mark, u8(255 - at)) }
+  for at, wildcard in wildcards { speller.add(wildcard, u8(255 - at)) }
   speller
 }
 
@@ -221,7 +221,7 @@ pub fn Speller.max_code_size(self) -> Size {
 
 // Appends the code, and a line ending.
 pub inline fn Speller.write_line(self, worn: Code, edit out: List<u8>) {
-  claim if @words.marks.is_empty() and @words.can_write(worn) {
+  claim if @words.wildcards.is_empty() and @words.can_write(worn) {
     out == old out + @words.written(worn) + ['\n']
   }
 
@@ -230,7 +230,7 @@ pub inline fn Speller.write_line(self, worn: Code, edit out: List<u8>) {
 }
 
 inline fn Speller.write_leg(self, leg: Leg, ending: u8, edit out: List<u8>) {
-  spec is_known = @words.marks.is_empty() and @words.can_write_leg(leg)
+  spec is_known = @words.wildcards.is_empty() and @words.can_write_leg(leg)
   claim if is_known { out == old out + @words.written_leg(leg) + [ending] }
 
   proof code.what_count_says(leg)

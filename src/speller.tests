@@ -19,7 +19,7 @@ test "a speller doesn't read a malformed code, or one with more after it" {
   expect read_by(names.map(name => name[..]), written) is none
 }
 
-test "a color isn't mistaken for the mark that has its number" {
+test "a color isn't mistaken for the wildcard that has its number" {
   names = List.filled_by(255, i => "c{i + 1}")
   expect read_by(names.map(name => name[..]), "c254/?") == 0xfe000000_ff000000
   expect read_by(names.map(name => name[..]), "c255/?") is none

@@ -231,7 +231,8 @@ pub proof fn form_has_reason(form: Code, worn: Code, seen: Pattern, confusions: 
 pub proof fn reason_has_form(reason: Reason, worn: Code, seen: Pattern, confusions: Confusions) {
   require is_reason(reason, worn, seen, confusions)
   claim if first_lost <= reason < swapped {
-    mishaps.is_after_loss(look_for(reason, worn), worn) and seen.fits(look_for(reason, worn))
+    mishaps.is_after_loss(close_up_for(reason, worn), worn)
+      and seen.fits(close_up_for(reason, worn))
   } else {
     any form: Code { confusions.is_reading(form, worn) and seen.fits(form) }
   }
@@ -350,7 +351,7 @@ proof fn both_masks_have_reasons(fit: Fit, by_any: u64, by_all: u64, slot: Slot)
   claim has_reason_for(fit, by_all & (u64(fit != u32(losses) << first_lost) -% 1), slot) by bits
 }
 
-proof fn masks_show_looks(worn: Code, fit: Fit, by_any: u64, by_all: u64) {
+proof fn masks_show_close_ups(worn: Code, fit: Fit, by_any: u64, by_all: u64) {
   spec losses = u8.wrap(fit >> first_lost)
   spec by_every_reason = by_all & (u64(fit != u32(losses) << first_lost) -% 1)
 
@@ -372,7 +373,7 @@ proof fn reason_shows(worn: Code, fit: Fit, slots: u64, slot: Slot) {
 
   what_moves_up(worn, slots)
   prove every reason in 0..reason_count {
-    if has_reason(fit, reason) { is_look(look_for(reason, worn), worn, fit) }
+    if has_reason(fit, reason) { is_close_up(close_up_for(reason, worn), worn, fit) }
   }
 }
 

@@ -38,7 +38,7 @@ spec fn SeenLeg.is_valid(self, max_bands: Int) -> Bool {
       and mark_at(@open, at) == (if is_open { 0x10 } else { 0 })
       and (at == 3 or mark != 0 and mark != verdicts.hidden or mark_at(@marks, at + 1) == mark)
   })
-    and @color_count
+    and @known_bands
       == Int(digit_at(@key, 0) != 0)
         + Int(digit_at(@key, 1) != 0)
         + Int(digit_at(@key, 2) != 0)
@@ -170,7 +170,7 @@ proof fn damage_is_probed(index: Index, probes: [Probe], seen: SeenLeg, side: Si
     every reason in 0..reason_count {
       gives(probes, key, reason)
         == (index.is_misread_key(key, seen.key, reason - leg_slots * side)
-          or reason - first_loss <= seen.color_count < index.max_bands
+          or reason - first_loss <= seen.known_bands < index.max_bands
             and index.is_longer_key(key, seen.key, reason - first_loss))
     }
   }
@@ -229,7 +229,7 @@ proof fn one_digit_differs(seen: SeenLeg, max_bands: code.BandCount, key: Key, a
 proof fn one_digit_more(seen: SeenLeg, max_bands: code.BandCount, key: Key, at: Height) {
   require seen.is_valid(max_bands), seen.open == 0
 
-  spec is_longer = at <= seen.color_count < max_bands
+  spec is_longer = at <= seen.known_bands < max_bands
     and digit_at(key, at) != 0
     and key == with_digit_inserted(seen.key, at, digit_at(key, at))
   claim if is_longer { verdicts.fits_without(seen.marks, key, at) } by bits

@@ -10,8 +10,8 @@ pub proof fn answer_is_right(
   require sighting.stand_for(patterns, written, resolver.palette),
     resolver.index.is_answer(found, patterns)
   claim resolver.lists_who_fits(found, written)
-  claim resolver.has_every_look(found, patterns, written)
-  claim resolver.has_no_other_look(found, patterns, written)
+  claim resolver.has_every_close_up(found, patterns, written)
+  claim resolver.has_no_other_close_up(found, patterns, written)
 
   unfold resolver.index.is_answer(found, patterns)
   prove every bird: Bird {
@@ -100,7 +100,7 @@ spec fn Resolver.fading(self, patterns: [Pattern]) -> Fading {
 }
 
 // The matches' reasons and the patterns allow for whatever each bird could really be wearing.
-pub spec fn Resolver.has_every_look(
+pub spec fn Resolver.has_every_close_up(
   self,
   found: [Match],
   patterns: [Pattern],
@@ -129,7 +129,7 @@ spec fn Resolver.has_colors_of(
 }
 
 // They allow for nothing else.
-pub spec fn Resolver.has_no_other_look(
+pub spec fn Resolver.has_no_other_close_up(
   self,
   found: [Match],
   patterns: [Pattern],
@@ -173,7 +173,7 @@ proof fn color_is_possible(
     prove every reason in 0..matches.reason_count {
       every seen in patterns {
         if matches.is_reason(reason, worn, seen, confusions) {
-          resolver.could_be_wearing(bird, matches.look_for(reason, worn), written)
+          resolver.could_be_wearing(bird, matches.close_up_for(reason, worn), written)
         }
       }
     } by {
@@ -181,11 +181,11 @@ proof fn color_is_possible(
     }
 
     prove every real: Code {
-      if matches.is_look(real, worn, matches.fit_of(one)) {
+      if matches.is_close_up(real, worn, matches.fit_of(one)) {
         resolver.could_be_wearing(bird, real, written)
       }
     } by {
-      unfold matches.is_look(real, worn, matches.fit_of(one))
+      unfold matches.is_close_up(real, worn, matches.fit_of(one))
     }
   }
 }
@@ -204,7 +204,7 @@ proof fn reason_is_possible(
     resolver.index.birds.all.has(bird)
   require patterns.has(seen), matches.is_reason(reason, worn, seen, confusions)
 
-  claim resolver.could_be_wearing(bird, matches.look_for(reason, worn), written)
+  claim resolver.could_be_wearing(bird, matches.close_up_for(reason, worn), written)
 
   forms_are_described(resolver, bird, patterns, written)
   matches.reason_has_form(reason, worn, seen, confusions)
@@ -283,12 +283,12 @@ proof fn colors_are_listed(
 
   spec (worn, confusions) = (resolver.index.birds.worn(bird), resolver.index.confusions)
   if real == worn or mishaps.is_after_loss(real, worn) {
-    look_is_listed(resolver, found, patterns, written, bird, real)
+    close_up_is_listed(resolver, found, patterns, written, bird, real)
   } else {
     prove confusions.is_reading(real, worn)
     mishaps.two_kinds_of_form(confusions, real, worn)
     forms_are_described(resolver, bird, patterns, written)
-    look_is_listed(resolver, found, patterns, written, bird, worn)
+    close_up_is_listed(resolver, found, patterns, written, bird, worn)
     prove any seen in patterns { seen.fits(real) }
     prove every slot in 0..8 {
       code.color_at(real, slot) == code.color_at(worn, slot)
@@ -297,14 +297,14 @@ proof fn colors_are_listed(
   }
 }
 
-spec fn Resolver.has_look(self, found: [Match], bird: Bird, real: Code) -> Bool {
+spec fn Resolver.has_close_up(self, found: [Match], bird: Bird, real: Code) -> Bool {
   any one in found {
     matches.number_in(one) == bird
-      and matches.is_look(real, @index.birds.worn(bird), matches.fit_of(one))
+      and matches.is_close_up(real, @index.birds.worn(bird), matches.fit_of(one))
   }
 }
 
-proof fn look_is_listed(
+proof fn close_up_is_listed(
   resolver: Resolver,
   found: [Match],
   patterns: [Pattern],
@@ -320,14 +320,14 @@ proof fn look_is_listed(
   require resolver.could_be_wearing(bird, real, written),
     real == worn or mishaps.is_after_loss(real, worn)
 
-  claim resolver.has_look(found, bird, real)
+  claim resolver.has_close_up(found, bird, real)
 
   forms_are_described(resolver, bird, patterns, written)
 
   prove every one in found {
     every reason in 0..matches.reason_count {
       if matches.has_reason(one, reason) {
-        matches.is_look(matches.look_for(reason, worn), worn, matches.fit_of(one))
+        matches.is_close_up(matches.close_up_for(reason, worn), worn, matches.fit_of(one))
       }
     }
   }
@@ -336,7 +336,7 @@ proof fn look_is_listed(
     every seen in patterns {
       if seen.fits(form)
           and if real == worn { confusions.is_reading(form, worn) } else { form == real } {
-        resolver.has_look(found, bird, real)
+        resolver.has_close_up(found, bird, real)
       }
     }
   } by {
@@ -346,7 +346,7 @@ proof fn look_is_listed(
     }
 
     prove any reason in 0..matches.reason_count {
-      matches.gives(found, bird, reason) and real == matches.look_for(reason, worn)
+      matches.gives(found, bird, reason) and real == matches.close_up_for(reason, worn)
     }
   }
 

@@ -241,16 +241,18 @@ pub spec fn is_pattern_of(seen: LegPattern, symbols: Leg) -> Bool {
   }
 }
 
-pub spec fn marked_words(palette: Palette) -> Words { Words { names: palette.names, marks } }
+pub spec fn words_with_wildcards(palette: Palette) -> Words {
+  Words { names: palette.names, wildcards }
+}
 
 // The pattern that's made from a speller's symbols means what their text does.
 pub proof fn symbols_stand_for(seen: Pattern, symbols: Code, text: [u8], palette: Palette) {
-  require marked_words(palette).spell(symbols, text)
+  require words_with_wildcards(palette).spell(symbols, text)
   require is_pattern_of(seen.on(0), code.left_leg(symbols)),
     is_pattern_of(seen.on(1), code.right_leg(symbols))
   claim stand_for([seen], text, palette)
 
-  notation.code_splits(marked_words(palette), symbols)
+  notation.code_splits(words_with_wildcards(palette), symbols)
   symbols_stand_for_leg(seen.on(0), code.left_leg(symbols), palette)
   legs_stand_for([seen], [seen.on(0)], [seen.on(1)], text, palette)
 }
@@ -266,7 +268,7 @@ spec fn are_notes_of(notes: [[u8]], symbols: Leg, palette: Palette) -> Bool {
 }
 
 proof fn symbols_stand_for_leg(seen: LegPattern, symbols: Leg, palette: Palette) {
-  spec words = marked_words(palette)
+  spec words = words_with_wildcards(palette)
 
   require words.can_write_leg(symbols), is_pattern_of(seen, symbols)
 
