@@ -333,8 +333,7 @@ inline fn Index.add_with_damaged_anchor(
     and @has_damaged_anchors(found[old found.size..], anchor.marks, other.marks, side)
 
   anchor_judge = @judges.judge_for(anchor.marks)
-  if other.known_bands + 1 >= anchor.known_bands
-      and (other.open == 0 or anchor.open != 0 or anchor.known_bands < @max_bands) {
+  if @is_other_leg_quicker(anchor, other) {
     @list_keys(other, edit probes)
     proof probes_find_whole_legs(self, probes, other.marks)
     @scan_rows(
@@ -355,6 +354,18 @@ inline fn Index.add_with_damaged_anchor(
 
     @scan_rows(probes, side, other_judge, fits_unchanged, (probe, _) => fit_of(probe), edit found)
   }
+}
+
+// Guesses whether the other leg, as it is, has fewer rows than the anchor has with any damage. The
+// same birds are found either way.
+//
+// A band that isn't known takes a row for each digit, and so does one that the anchor may have
+// lost. So the other leg can afford one known band fewer than the anchor. But if the anchor is
+// fully known and too long to have lost a band, it has just the few rows of its misreadings, and
+// those beat any open slot.
+inline fn Index.is_other_leg_quicker(self, anchor: SeenLeg, other: SeenLeg) -> Bool {
+  other.known_bands + 1 >= anchor.known_bands
+    and (other.open == 0 or anchor.open != 0 or anchor.known_bands < @max_bands)
 }
 
 // Fetches the rows that a search is most likely to need.

@@ -24,6 +24,8 @@ const text_at = 10
 // This stands for both sizes if they don't fit in a byte. They're then words in the first cell, and
 // the text begins in the next.
 const oversize = 255
+const long_name_size_at = 16
+const long_text_size_at = 24
 
 pub type Labels { bytes: List<u8>, pub readonly all: ProofOnly<List<Bird>> }
 
@@ -168,8 +170,8 @@ inline fn write_label(edit cells: [u8], name: [u8], written: [u8], worn: Code) -
     (cells[name_size_at], cells[text_size_at]) = (u8(name.size), u8(size))
   } else {
     (cells[name_size_at], cells[text_size_at]) = (oversize, oversize)
-    cells.store_le64(16, u64(name.size))
-    cells.store_le64(24, u64(size))
+    cells.store_le64(long_name_size_at, u64(name.size))
+    cells.store_le64(long_text_size_at, u64(size))
   }
 
   edit text = cells[start_for(size)..][..size]
@@ -190,13 +192,23 @@ pub inline fn Labels.prefetch(self, bird: Bird) { @bytes.prefetch(Int(bird) * ce
 
 pub fn Labels.text_of(self, bird: Bird) -> [u8] {
   cell = @cell(bird).bytes
-  size = if cell[text_size_at] == oversize { Int(cell.load_le64(24)) } else { cell[text_size_at] }
+  size = if cell[text_size_at] == oversize {
+    Int(cell.load_le64(long_text_size_at))
+  } else {
+    cell[text_size_at]
+  }
+
   @bytes[Int(bird) * cell_size + start_for(size)..][..size]
 }
 
 pub fn Labels.name_of(self, bird: Bird) -> [u8] {
   cell = @cell(bird).bytes
-  size = if cell[text_size_at] == oversize { Int(cell.load_le64(16)) } else { cell[name_size_at] }
+  size = if cell[text_size_at] == oversize {
+    Int(cell.load_le64(long_name_size_at))
+  } else {
+    cell[name_size_at]
+  }
+
   @text_of(bird)[..size]
 }
 

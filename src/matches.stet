@@ -198,6 +198,14 @@ inline fn with_reason(fit: Fit, reason: Reason) -> Fit {
   fit | only(reason)
 }
 
+// A bird that fits as banded needs no other explanation.
+pub inline fn reasons_to_show(found: Match) -> Fit {
+  claim result == if has_reason(found, as_banded) { only(as_banded) } else { fit_of(found) } by bits
+
+  // That reason has the highest bit, so a fit without it is always the smaller.
+  min(fit_of(found), only(as_banded))
+}
+
 // Losing either of two equal bands in a row gives the same form. This blames the lower one.
 pub inline fn without_repeats(fit: Fit, worn: Code) -> Fit {
   same_as_next = code.empty_slots(worn ^ move_up(worn, u64.max_value()))

@@ -24,20 +24,32 @@ inline fn Index.seen_leg(self, seen: Pattern, side: Side) -> SeenLeg {
   SeenLeg.new(digits, leg.unread, leg.hidden, @max_bands)
 }
 
+// Multiplying by this puts a byte in every slot of the marks.
+const each_slot: u32 = 0x0101_0101
+
+// The bit just above each slot's digit. The marks for unread and hidden both have it.
+const above_digits: u32 = each_slot * (verdicts.max_digit + 1)
+
 inline fn SeenLeg.new(
   digits: Marks,
   unread_slots: Leg,
   hidden_slots: Leg,
   max_bands: code.BandCount,
 ) -> SeenLeg {
-  unread = unread_slots.swap_bytes() & 0x1010_1010
-  hidden = hidden_slots.swap_bytes() & 0x1111_1111
+  // These turn each 0xff into its mark. Marks have their slots in the opposite order to a leg's.
+  unread = unread_slots.swap_bytes() & (each_slot * verdicts.unread)
+  hidden = hidden_slots.swap_bytes() & (each_slot * verdicts.hidden)
+
+  // No bird has a band below these slots, so a hidden slot there can only be empty.
   worn_slots = u32((u64(1) << (8 * max_bands)) - 1)
+
+  // Adding the highest digit to any but 0 carries into the bit above.
+  known = (digits + each_slot * verdicts.max_digit) & above_digits
   SeenLeg {
     marks: digits | unread | hidden,
     key: pack(digits),
-    open: (unread | (hidden & worn_slots)) & 0x1010_1010,
-    known_bands: ((digits + 0x0f0f_0f0f) & 0x1010_1010).count_ones(),
+    open: (unread | (hidden & worn_slots)) & above_digits,
+    known_bands: known.count_ones(),
   }
 }
 

@@ -18,9 +18,14 @@ import ./wording { Phrases, ending_size, line_break, reason_size }
 // How many birds ahead a label is fetched from memory.
 pub const fetch_ahead = 32
 
-// Room for all that's written for one bird in the usual way, counting what spills.
-const max_usual_line = 255 + reason_size + ending_size
-const max_usual_outcome = 256 + labels.max_name
+// Copying a cell or a phrase returns its size in a byte. With room for the most that a byte can
+// say, the next copy needs no test of its bounds. A longer label isn't written in the usual way.
+const max_copied_size = 255
+
+// Room for all that's written for one bird in the usual way, counting what spills. A line is a
+// label, a reason and an ending. An outcome is a heading, a space and a name.
+const max_usual_line = max_copied_size + reason_size + ending_size
+const max_usual_outcome = max_copied_size + 1 + labels.max_name
 
 pub type Resolver {
   pub readonly palette: Palette,
@@ -168,8 +173,7 @@ inline fn Resolver.write_usual_birds(
     bird = bird_of(found[done])
     cell = @index.birds.cell(bird)
 
-    // A bird that fits as it is needs no other explanation.
-    var fit = min(matches.fit_of(found[done]), only(matches.as_banded))
+    var fit = matches.reasons_to_show(found[done])
     if (fit & (fit - 1)) | (fit & unusual) != 0 {
       fit = matches.without_repeats(fit, cell.worn())
       if (fit & (fit - 1)) | (fit & unusual) != 0 { return (done, at) }
@@ -187,7 +191,7 @@ inline fn Resolver.write_usual_birds(
       size = cell.copy_text(edit line)
     } else {
       text = @index.birds.text_of(bird)
-      if text.size > 255 { return (done, at) }
+      if text.size > max_copied_size { return (done, at) }
       line[..text.size].copy_from(text)
       size = text.size
     }
@@ -208,7 +212,7 @@ simd fn Resolver.write_any_bird(
   edit out: Sheet,
 ) {
   worn = @index.birds.code_of(bird_of(found))
-  var fit = matches.without_repeats(min(matches.fit_of(found), only(matches.as_banded)), worn)
+  var fit = matches.without_repeats(matches.reasons_to_show(found), worn)
   forms.clear()
   while fit != 0 {
     reason = fit.trailing_zeros()
