@@ -8,10 +8,8 @@
 // 20% more codes, but it would give a whole season's birds the same left leg, so that a glimpse of
 // that leg would tell nothing, and it would use up the first color long before the others.
 import ./code { Code, Color, leg_slots }
+import ./mixing { golden_fraction }
 import ./plan { Layout, keeps_to }
-
-// 2^64 over the golden ratio.
-pub const golden_fraction: u64 = 0x9e37_79b9_7f4a_7c15
 
 pub type Candidates {
   pub readonly stock: [Color],

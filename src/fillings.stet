@@ -8,8 +8,8 @@
 // trials with 5 to 14 colors, 5 to 10% more codes fitted than with no passes.
 part proofs/fillings
 
-import ./candidates { golden_fraction }
 import ./code { Code, Color }
+import ./mixing { golden_fraction }
 import ./templates { Template }
 
 // The sum is modulo the number of colors, and where it starts decides which pass comes first.

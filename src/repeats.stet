@@ -1,6 +1,7 @@
 // Looks for a name that's used twice, by the names' hashes.
 import sorted/numbers
-import ./speller { low_bytes, mixer }
+import ./mixing { golden_fraction }
+import ./speller { low_bytes }
 
 // Hashes the first `size` bytes.
 pub inline fn hash_of(text: [u8], size: Size) -> u64 {
@@ -10,10 +11,10 @@ pub inline fn hash_of(text: [u8], size: Size) -> u64 {
     at += 8
   }
 
-  mix(hash ^ (text[at..].load_le64_padded() & low_bytes(size - at))) *% mixer
+  mix(hash ^ (text[at..].load_le64_padded() & low_bytes(size - at))) *% golden_fraction
 }
 
-inline fn mix(word: u64) -> u64 { word.mul_high(mixer) ^ (word *% mixer) }
+inline fn mix(word: u64) -> u64 { word.mul_high(golden_fraction) ^ (word *% golden_fraction) }
 
 // Whether any hash is in these lists twice. Each hash hits a bit, and only those whose bit was
 // hit twice have to be sorted.

@@ -4,14 +4,12 @@ part proofs/speller
 
 import masks
 import ./code { Code, Color, Leg, band_at, leg_slots }
+import ./mixing { golden_fraction }
 import ./notation { Words }
 import ./palette { Palette, bare_leg }
 
 // A leg is only read if this many bytes are left, counting from each of its names.
 pub const lookahead = 16
-
-// Multiplying by this mixes a word into its high bits. It's 2^64 over the golden ratio.
-pub const mixer: u64 = 0x9e37_79b9_7f4a_7c15
 
 const table_bits = 10
 
@@ -81,7 +79,7 @@ fn Speller.add(edit self, name: [u8], symbol: u8) {
 }
 
 inline fn first_slot(low: u64, high: u64) -> Int {
-  Int(((low +% high) *% mixer) >> (64 - table_bits))
+  Int(((low +% high) *% golden_fraction) >> (64 - table_bits))
 }
 
 inline fn next_slot(slot: Int) -> Int { (slot + 1) & ((1 << table_bits) - 1) }
