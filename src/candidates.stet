@@ -60,11 +60,7 @@ fn Candidates.current(self) -> Code {
   last_digit = (@pass - digit_sum).floor_mod(@stock.size)
   candidate = code.with_color(candidate, @slot_of(last_band), @stock[last_digit])
   prove @has_first_bands(candidate, last_band + 1)
-  prove every at in 0..4 {
-    code.band_at(code.left_leg(candidate), at) == code.color_at(candidate, at)
-      and code.band_at(code.right_leg(candidate), at) == code.color_at(candidate, at + 4)
-  } by bits
-
+  proof code.colors_by_leg(candidate)
   candidate
 }
 

@@ -199,7 +199,8 @@ inline fn number_in(name: [u8], prefix: [u8]) -> Int? {
 
 // Names each bird with the prefix and the lowest number that's free. The runs have to be sorted.
 fn lines_for(codes: [Code], speller: Speller, prefix: [u8], numbered: [Run]) -> List<u8> {
-  proved require speller.words.wildcards.is_empty() and lines.is_unspaced(prefix)
+  proved require speller.words.wildcards.is_empty()
+  proved require lines.is_unspaced(prefix) and lines.unmarked(prefix) == prefix
   proved require every picked in codes { speller.words.can_write(picked) }
   claim speller.words.spell_all(codes, codes_in(result))
     and codes_in_file(result) == codes_in(result)

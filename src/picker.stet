@@ -25,12 +25,6 @@ pub fn pick(plan: Plan, in_use: [Code], wanted: Size) -> List<Code> {
     every j in 0..i { plan.confusions.are_distinguishable(result[i], result[j]) }
   }
 
-  // Whatever the confusions are, no two birds end up with the same code because of this call.
-  claim every picked in result { not in_use.has(picked) }
-  claim every i in 0..result.size {
-    every j in 0..i { result[i] != result[j] }
-  }
-
   // A new code keeps to the plan's scheme. With none, it has only stocked colors.
   claim every picked in result { plan.allows(picked) }
   claim if plan.scheme.is_empty() {

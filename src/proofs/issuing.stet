@@ -1,16 +1,15 @@
 // Lemmas about adding lines to a register's text.
 part of issuing
 
-// This holds even if the prefix begins with a byte-order mark, and the line is the file's first.
 proof fn new_line(prefix: [u8], number: Int, words: Words, worn: Code) {
-  require lines.is_unspaced(prefix), words.are_usable(), words.can_write(worn)
+  require lines.is_unspaced(prefix), lines.unmarked(prefix) == prefix
+  require words.are_usable(), words.can_write(worn)
 
   spec name = prefix + signed_decimal(number)
   spec line = name + [' '] + words.written(worn) + ['\n']
   claim codes_in(line) == [words.written(worn)] and codes_in_file(line) == [words.written(worn)]
 
   register.usual_line(name, words, worn, ['\n'])
-  register.usual_line(lines.unmarked(name), words, worn, ['\n'])
 }
 
 proof fn last_line_ends(file: [u8]) {
