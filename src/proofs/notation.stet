@@ -88,6 +88,7 @@ pub proof fn same_parts(a: [u8], b: [u8], separator: u8) {
 pub proof fn code_is_utf8(words: Words, worn: Code) {
   claim is_utf8(words.written(worn))
 
+  // A code is its two legs, with a slash between them.
   leg_is_utf8(words, left_leg(worn))
   leg_is_utf8(words, right_leg(worn))
 }
@@ -98,7 +99,6 @@ proof fn leg_is_utf8(words: Words, leg: Leg) {
   if band_count(leg) > 0 {
     spec last = band_count(leg) - 1
     bands_are_utf8(words, leg, last)
-    word_is_utf8(words, band_at(leg, last))
     utf8_join(words.with_commas(leg, last), words.of(band_at(leg, last)))
   }
 }
@@ -108,9 +108,6 @@ proof fn bands_are_utf8(words: Words, leg: Leg, count: code.BandCount) {
 
   if count > 0 {
     bands_are_utf8(words, leg, count - 1)
-    word_is_utf8(words, band_at(leg, count - 1))
     utf8_join(words.with_commas(leg, count - 1), words.of(band_at(leg, count - 1)))
   }
 }
-
-proof fn word_is_utf8(words: Words, symbol: u8) { claim is_utf8(words.of(symbol)) }
