@@ -26,7 +26,7 @@ There are none.
 - Color names are case-sensitive, so `b` and `B` can be two blues. A color can't be named `none`, or have `,`, `/`, `?` or `*` in its name. A stocked one or the metal can't have `#` either, since that's likely to be a comment without its space.
 - Whether a pattern allows a code depends on the whole plan, but not on the register. Any other mistake in the plan is reported first.
 - A plan with no pattern is never bad input for allowing no code. `issue` finds room for 0, as it does with no stock.
-- Two birds in the register may have the same code, but not the same name.
+- A code in the register needn't keep to the `bands` line. Two birds may have the same code, but not the same name.
 - A message gives only the first invisible character. In a sighting or in OLD, one is just part of an unknown color or name.
 
 ### Issuing and renaming
@@ -41,5 +41,6 @@ There are none.
 
 ### Resolving
 - A bad sighting is reported, and the rest are still resolved.
+- A `resolve` that's left running only looks at the files when a line arrives, even a blank one. So a mistake that's mended before then, or that's followed only by the end of the input, doesn't stop it.
 - A bird that fits as banded is shown without the mishaps that would also fit.
 - A check has its colors in the plan's order, after `none`. Of two bands with the same worst case, it takes the one whose lists' sizes have the smaller sum of squares, and then the first, from the top of the left leg.
